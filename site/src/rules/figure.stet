@@ -1,0 +1,76 @@
+// A figure as the illustrator drew it, and what a scale does to it.
+import ./geometry { Extent, Length, Mm }
+
+pub const max_number = 999
+
+// The number of FIG. 7 has the letter 0, and that of FIG. 7B has the letter 2.
+pub data Number { whole: Int, letter: Int = 0 } where 1 <= whole <= max_number and 0 <= letter <= 26
+
+// Figure order is the order of these: 7, 7A, 7B, 8.
+pub fn Number.rank(self) -> Int { @whole * 27 + @letter }
+
+pub fn Number.text(self) -> Text {
+  if @letter == 0 { "{@whole}" } else { "{@whole}{Char(u8(64 + @letter))}" }
+}
+
+pub fn Number.caption(self) -> Text { "FIG. {@text()}" }
+
+// Reads "7", "7b" or "Fig. 7B".
+pub fn Number.parse(typed: Str) -> Number? {
+  upper = typed.trim().upper_ascii()
+  text = (upper.strip_prefix("FIG.") else upper.strip_prefix("FIG") else upper).trim()
+  last = try text.bytes.last()
+  letter = if last is 'A'..='Z' { Int(last) - 64 } else { 0 }
+  digits = if letter == 0 { text } else { text.first_bytes(text.size - 1) }
+  whole = try digits.parse_digits(10)
+  if 1 <= whole <= max_number { Number { whole, letter } } else { none }
+}
+
+// The height of a capital letter or a digit.
+pub type Lettering = Mm where 0.1 <= it <= 100.0, "Enter 0.1 to 100 mm."
+
+// A whole percentage of the size that a figure was drawn at. The top is what the smallest lettering
+// needs in order to reach the largest minimum.
+pub type Scale = Int where 1 <= it <= 100_000
+
+// `width` and `height` are the outline, a box round the whole drawing with its numerals.
+pub data Figure {
+  key id: Int,
+  number: Number,
+  title: Text = "",
+  width: Length,
+  height: Length,
+  lettering: Lettering,
+  stays_upright: Bool = false,
+}
+
+// The smallest scale at which the figure's lettering still reaches `minimum`.
+pub fn Figure.least_scale(self, minimum: Lettering) -> Scale {
+  claim @lettering * result >= minimum * 100
+  claim @lettering * (result - 1) < minimum * 100
+
+  (minimum.units * 100).ceil_div(@lettering.units)
+}
+
+// The room that the figure takes, which is rounded up so that the drawing never sticks out of it.
+pub fn Figure.extent_at(self, scale: Scale) -> Extent {
+  Extent { width: scaled_up(@width, scale), height: scaled_up(@height, scale) }
+}
+
+fn scaled_up(length: Length, scale: Scale) -> Mm {
+  claim 0 <= result.units * 100 - length.units * scale < 100
+
+  Mm.units((length.units * scale).ceil_div(100))
+}
+
+// The height of the smallest lettering on paper, which is rounded down so that it never flatters.
+pub fn Figure.lettering_at(self, scale: Scale) -> Mm {
+  claim 0 <= @lettering.units * scale - result.units * 100 < 100
+
+  Mm.units(@lettering.units * scale / 100)
+}
+
+// Whether the two would print alike. A title is only for the illustrator.
+pub fn Figure.looks_like(self, other: Figure) -> Bool {
+  self == Figure { ..other, id: @id, title: @title, stays_upright: @stays_upright }
+}
