@@ -1,0 +1,10 @@
+// All that the illustrator enters. Sheets are worked out from this.
+import ./figure { Figure }
+import ./office { Office }
+
+pub type Bond = sheet | scale
+
+// The figures with these ids have to share a sheet, or a scale.
+pub data Link { bond: Bond, ids: List<Int> }
+
+pub data Brief { office: Office = Office {}, figures: List<Figure> = [], links: List<Link> = [] }

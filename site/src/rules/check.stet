@@ -1,0 +1,110 @@
+// The checks that a proposed set has to pass. Each is proved to imply its promise.
+import ./brief { Link }
+import ./figure { Figure }
+import ./geometry { Rect }
+import ./office { Margin, Office }
+import ./promises
+import ./sheet { Placement, Sheet, all_placements }
+
+pub fn shows_each_once(sheets: [Sheet], figures: [Figure]) -> Bool {
+  claim result == promises.shows_each_once(sheets, figures)
+
+  all_placements(sheets).map(placed => placed.figure) == figures
+    and sheets.all(sheet => not sheet.placements.is_empty())
+}
+
+pub fn is_in_figure_order(figures: [Figure]) -> Bool {
+  claim result == promises.is_in_figure_order(figures)
+
+  for later, b in figures {
+    for earlier in 0..later {
+      a = figures[earlier]
+      if a.id == b.id or a.number.rank() >= b.number.rank() { return false }
+    }
+  }
+
+  true
+}
+
+pub fn is_sound(sheet: Sheet, office: Office) -> Bool {
+  claim if result { promises.is_sound(sheet, office) }
+
+  sheet.placements.all(placed => is_well_placed(placed, sheet.is_sideways, office))
+    and are_all_clear(sheet.placements, office.gap)
+}
+
+fn is_well_placed(placed: Placement, is_sideways: Bool, office: Office) -> Bool {
+  Placement { figure, scale, outline, caption } = placed
+  format = office.format
+  is_caption_under = if is_sideways {
+    caption.left > outline.right()
+  } else {
+    caption.top > outline.bottom()
+  }
+
+  format.field().contains(outline)
+    and format.field().contains(caption)
+    and outline.extent() == figure.extent_at(scale).turned_if(is_sideways)
+    and caption.extent() == format.caption_extent(figure.number).turned_if(is_sideways)
+    and is_caption_under
+    and scale >= figure.least_scale(office.min_lettering)
+    and format.caption_height >= office.min_lettering
+}
+
+fn are_all_clear(placements: [Placement], gap: Margin) -> Bool {
+  for later, b in placements {
+    for earlier in 0..later {
+      if not are_clear(placements[earlier], b, gap) { return false }
+    }
+  }
+
+  true
+}
+
+fn are_clear(a: Placement, b: Placement, gap: Margin) -> Bool {
+  has_gap(a.outline, b.outline, gap)
+    and has_gap(a.outline, b.caption, gap)
+    and has_gap(a.caption, b.outline, gap)
+    and has_gap(a.caption, b.caption, gap)
+}
+
+fn has_gap(a: Rect, b: Rect, gap: Margin) -> Bool {
+  a.right() + gap <= b.left
+    or b.right() + gap <= a.left
+    or a.bottom() + gap <= b.top
+    or b.bottom() + gap <= a.top
+}
+
+pub fn honours(sheets: [Sheet], link: Link) -> Bool {
+  claim result == promises.honours(sheets, link)
+
+  for index, sheet in sheets {
+    for placed in sheet.placements {
+      if link.ids.has(placed.figure.id) and not all_agree(sheets, link, index, placed.scale) {
+        return false
+      }
+    }
+  }
+
+  true
+}
+
+// Whether all the link's figures are on the sheet at `home`, or at `scale`, whichever it asks for.
+fn all_agree(sheets: [Sheet], link: Link, home: Int, scale: Int) -> Bool {
+  claim result == every index, sheet in sheets {
+    every placed in sheet.placements {
+      if link.ids.has(placed.figure.id) {
+        if link.bond is :scale { placed.scale == scale } else { index == home }
+      }
+    }
+  }
+
+  for index, sheet in sheets {
+    for placed in sheet.placements {
+      agrees = if link.bond is :scale { placed.scale == scale } else { index == home }
+      if not agrees and link.ids.has(placed.figure.id) { return false }
+    }
+  }
+
+  true
+}

@@ -1,0 +1,26 @@
+// A brief with sheets that keep every promise. The page shows and prints nothing else.
+import ./brief { Brief }
+import ./check
+import ./promises
+import ./sheet { Sheet }
+
+// Other modules can't build or change one, so a layout only gets here by passing the checks.
+pub type DrawingSet { pub readonly brief: Brief, pub readonly sheets: List<Sheet> }
+  claim promises.shows_each_once(@sheets, @brief.figures)
+  claim promises.is_in_figure_order(@brief.figures)
+  claim every sheet in @sheets { promises.is_sound(sheet, @brief.office) }
+  claim every link in @brief.links { promises.honours(@sheets, link) }
+
+pub fn DrawingSet.empty() -> DrawingSet { DrawingSet { brief: Brief {}, sheets: [] } }
+
+// Returns none if the sheets break a promise.
+pub fn DrawingSet.checked(brief: Brief, sheets: List<Sheet>) -> DrawingSet? {
+  claim if result is some(set) { set.brief == brief and set.sheets == sheets }
+
+  passes = check.shows_each_once(sheets, brief.figures)
+    and check.is_in_figure_order(brief.figures)
+    and sheets.all(sheet => check.is_sound(sheet, brief.office))
+    and brief.links.all(link => check.honours(sheets, link))
+
+  if passes { DrawingSet { brief, sheets } } else { none }
+}

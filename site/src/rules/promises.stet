@@ -1,0 +1,103 @@
+// What the page promises of every set of sheets. This is only for the prover, and is kept apart
+// from the code in check.stet so that one slip can't change both.
+import ./brief { Link }
+import ./figure { Figure }
+import ./geometry { Mm, Rect }
+import ./office { Format, Office }
+import ./sheet { Placement, Sheet }
+
+// Read from first to last, the sheets have just these figures, and none is blank.
+pub spec fn shows_each_once(sheets: [Sheet], figures: [Figure]) -> Bool {
+  sheets.flat_map(sheet => sheet.placements).map(placed => placed.figure) == figures
+    and every sheet in sheets { sheet.placements.size > 0 }
+}
+
+pub spec fn is_in_figure_order(figures: [Figure]) -> Bool {
+  every later in 0..figures.size {
+    every earlier in 0..later { comes_before(figures[earlier], figures[later]) }
+  }
+}
+
+spec fn comes_before(a: Figure, b: Figure) -> Bool {
+  a.id != b.id
+    and (a.number.whole < b.number.whole
+      or a.number.whole == b.number.whole and a.number.letter < b.number.letter)
+}
+
+pub spec fn is_sound(sheet: Sheet, office: Office) -> Bool {
+  has_clearance(sheet.placements, office.gap) and every placed in sheet.placements {
+    is_within_margins(placed.outline, office.format)
+      and is_within_margins(placed.caption, office.format)
+      and holds_its_figure(placed, sheet.is_sideways)
+      and is_captioned(placed, sheet.is_sideways, office.format)
+      and is_readable(placed, office)
+  }
+}
+
+// It also stays below the sheet's number.
+spec fn is_within_margins(rect: Rect, format: Format) -> Bool {
+  rect.left >= format.left
+    and rect.left + rect.width <= format.paper.width - format.right
+    and rect.top > format.top + format.caption_height
+    and rect.top + rect.height <= format.paper.height - format.bottom
+}
+
+spec fn holds_its_figure(placed: Placement, is_sideways: Bool) -> Bool {
+  across = if is_sideways { placed.outline.height } else { placed.outline.width }
+  down = if is_sideways { placed.outline.width } else { placed.outline.height }
+  across * 100 >= placed.figure.width * placed.scale
+    and down * 100 >= placed.figure.height * placed.scale
+}
+
+// The caption has its full size, and is under its figure as that is read.
+spec fn is_captioned(placed: Placement, is_sideways: Bool, format: Format) -> Bool {
+  (outline, caption) = (placed.outline, placed.caption)
+  length = format.caption_extent(placed.figure.number).width
+  if is_sideways {
+    caption.left > outline.left + outline.width
+      and caption.width == format.caption_height
+      and caption.height == length
+  } else {
+    caption.top > outline.top + outline.height
+      and caption.height == format.caption_height
+      and caption.width == length
+  }
+}
+
+spec fn is_readable(placed: Placement, office: Office) -> Bool {
+  placed.figure.lettering * placed.scale >= office.min_lettering * 100
+    and office.format.caption_height >= office.min_lettering
+}
+
+spec fn has_clearance(placements: [Placement], gap: Mm) -> Bool {
+  every i, a in placements {
+    every j, b in placements {
+      i == j
+        or are_apart(a.outline, b.outline, gap)
+          and are_apart(a.outline, b.caption, gap)
+          and are_apart(a.caption, b.caption, gap)
+    }
+  }
+}
+
+spec fn are_apart(a: Rect, b: Rect, gap: Mm) -> Bool {
+  b.left - (a.left + a.width) >= gap
+    or a.left - (b.left + b.width) >= gap
+    or b.top - (a.top + a.height) >= gap
+    or a.top - (b.top + b.height) >= gap
+}
+
+// Any two of the link's figures have one scale, or are on one sheet.
+pub spec fn honours(sheets: [Sheet], link: Link) -> Bool {
+  every i, one in sheets {
+    every j, other in sheets {
+      every a in one.placements {
+        every b in other.placements {
+          if link.ids.has(a.figure.id) and link.ids.has(b.figure.id) {
+            if link.bond is :scale { a.scale == b.scale } else { i == j }
+          }
+        }
+      }
+    }
+  }
+}

@@ -1,0 +1,18 @@
+// A sheet, and where its figures are on it.
+import ./figure { Figure, Scale }
+import ./geometry { Rect }
+
+// Both rectangles are measured from the top left corner of the paper, held upright.
+pub data Placement { figure: Figure, scale: Scale, outline: Rect, caption: Rect }
+
+// Offices want all the views on a sheet to stand the same way, so it's the sheet that is sideways.
+// The tops of its figures are then at the left.
+pub data Sheet { placements: List<Placement>, is_sideways: Bool = false, is_locked: Bool = false }
+
+pub fn Sheet.figures(self) -> List<Figure> { @placements.map(placed => placed.figure) }
+
+pub fn Sheet.has(self, id: Int) -> Bool { @placements.any(placed => placed.figure.id == id) }
+
+pub fn all_placements(sheets: [Sheet]) -> List<Placement> {
+  sheets.flat_map(sheet => sheet.placements)
+}
