@@ -8,3 +8,13 @@ pub type Bond = sheet | scale
 pub data Link { bond: Bond, ids: List<Int> }
 
 pub data Brief { office: Office = Office {}, figures: List<Figure> = [], links: List<Link> = [] }
+
+// The positions of a link's figures, in figure order.
+pub fn Brief.positions(self, link: Link) -> List<Int> {
+  var found = List<Int>()
+  for position, figure in @figures {
+    if link.ids.has(figure.id) { found.push(position) }
+  }
+
+  found
+}

@@ -8,6 +8,9 @@ pub type Length = Mm where 0.1 <= it <= 10_000.0, "Enter 0.1 to 10,000 mm."
 
 pub data Extent { width: Mm, height: Mm }
 
+// In hundredths of a square millimetre.
+pub fn Extent.area(self) -> Int { @width.units * @height.units }
+
 pub fn Extent.turned_if(self, is_turned: Bool) -> Extent {
   if is_turned { Extent { width: @height, height: @width } } else { self }
 }

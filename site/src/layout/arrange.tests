@@ -1,0 +1,90 @@
+import ../rules/brief { Link }
+import ../rules/examples { drawn }
+import ../rules/figure { Figure, Lettering }
+import ../rules/geometry { Length }
+import ../rules/office { Office }
+import ./briefs { likely_brief, summary }
+import ./plain_model
+
+fn outcome(figures: List<Figure>, links: List<Link> = [], office: Office = Office {}) -> Text {
+  summary(arrange(Brief { office, figures, links })) catch refusal {
+    refusal.problems.map(problem => problem.explain()).join(" ")
+  }
+}
+
+expect outcome([]) == ""
+
+test "figures shrink to save a sheet, and no further than they have to" {
+  expect outcome([drawn("1", 170.0, 200.0)]) == "1@100"
+
+  // Two captions and a gap leave 230 mm of the field's 254.
+  upright = Figure { ..drawn("1", 170.0, 200.0), stays_upright: true }
+  expect outcome([upright, drawn("2", 170.0, 200.0)]) == "1@58 2@57"
+}
+
+test "a sheet is added before lettering gets too small" {
+  expect outcome([
+    drawn("1", 170.0, 200.0, lettering: 4.0),
+    drawn("2", 170.0, 200.0, lettering: 4.0),
+  ]) == "1@100 | 2@100"
+}
+
+test "a figure with small lettering is enlarged past the largest scale" {
+  expect outcome([drawn("1", 50.0, 50.0, lettering: 2.0)]) == "1@160"
+}
+
+test "a wide figure is turned, unless it has to stay upright" {
+  wide = drawn("1", 400.0, 100.0)
+  expect outcome([wide]) == "turned 1@63"
+  expect outcome([Figure { ..wide, stays_upright: true }])
+    == "FIG. 1 doesn't fit an upright sheet. Its lettering needs 50%, making it 200 × 50 mm, and there is 170 × 254 mm for a figure and its caption."
+}
+
+test "a scale is shared across sheets, and along a chain of links" {
+  figures: List<Figure> = [
+    drawn("1", 300.0, 440.0), drawn("2", 100.0, 100.0), drawn("3", 60.0, 60.0),
+  ]
+  expect outcome(figures) == "1@55 | 2@100 3@100"
+  expect outcome(figures, links: [
+    Link { bond: :scale, ids: [1, 2] },
+    Link { bond: :scale, ids: [3, 2] },
+  ]) == "1@55 | 2@55 3@55"
+}
+
+test "a shared scale that is too large says whose lettering needs it" {
+  figures: List<Figure> = [drawn("1", 300.0, 440.0), drawn("2", 50.0, 50.0, lettering: 3.2)]
+  expect outcome(figures, links: [Link { bond: :scale, ids: [1, 2] }])
+    .starts_with("FIG. 1 doesn't fit a sheet. It shares a scale with FIG. 2, which needs 100%")
+}
+
+test "figures that share a sheet bring along those between them" {
+  figures = ["1", "2", "3"].map(number => drawn(number, 170.0, 110.0, lettering: 3.2))
+  expect outcome(figures, links: [Link { bond: :sheet, ids: [1, 2] }]) == "1@100 2@100 | 3@100"
+  expect outcome(figures, links: [Link { bond: :sheet, ids: [3, 2] }]) == "1@100 | 2@100 3@100"
+  expect outcome(figures, links: [Link { bond: :sheet, ids: [1, 3] }])
+    .starts_with("FIGS. 1 to 3 have to share a sheet")
+}
+
+test "a brief that contradicts itself is refused" {
+  expect outcome([drawn("1", 9.0, 9.0), drawn("1", 9.0, 9.0)]) == "There is already a FIG. 1."
+  expect outcome([], office: Office { min_lettering: 5.1 })
+    .starts_with("Captions are lettering too")
+}
+
+test "there are as few sheets as trying everything finds" (seed: u32) {
+  brief = likely_brief(seed, 6)
+  count = some(Int(arrange(brief).sheets.size)) catch _ { none }
+  expect count == plain_model.fewest_sheets(brief)
+}
+
+test "any figures under any limits are arranged or refused" (
+  office: Office,
+  shapes: List<(Length, Length, Lettering)>,
+) {
+  figures = List.filled_by(
+    min(shapes.size, 12),
+    at => drawn("{at + 1}", shapes[at].0, shapes[at].1, lettering: shapes[at].2),
+  )
+  expect outcome(figures, office: office).is_empty()
+    == (figures.is_empty() and office.format.caption_height >= office.min_lettering)
+}

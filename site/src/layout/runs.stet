@@ -1,0 +1,99 @@
+// Chooses which figures go on each sheet, with every figure at its least scale.
+import ../rules/brief { Brief }
+import ../rules/problem { Problem, refuse_if_any }
+import ./compose
+import ./packing { Packing }
+import ./scales { Scales }
+import ./split { split }
+
+// The figures from `start` up to `end`, which isn't included.
+pub data Run { start: Int, end: Int }
+
+pub fn choose_runs(brief: Brief, scales: Scales) -> List<Run> {
+  capacity = Capacity(brief, scales)
+  bundles = bundles_of(brief)
+  refuse_if_any(bundles.flat_map(bundle => misfits(bundle, brief, scales, capacity)))
+
+  reach = bundles.map(first => {
+    furthest = capacity.furthest(first.start)
+    Int(bundles.partition_point(last => last.end <= furthest))
+  })
+
+  cuts = split(reach, (from, to) => capacity.penalty(span(bundles, from, to)))
+  List.filled_by(cuts.size - 1, index => span(bundles, cuts[index], cuts[index + 1]))
+}
+
+fn span(bundles: [Run], from: Int, to: Int) -> Run {
+  Run { start: bundles[from].start, end: bundles[to - 1].end }
+}
+
+// The runs that can't be divided. Sheets are in figure order, so two figures that share one bring
+// along all that are between them.
+fn bundles_of(brief: Brief) -> List<Run> {
+  var is_tied_to_next = List.filled(brief.figures.size, false)
+  for link in brief.links.filter(it => it.bond is :sheet) {
+    positions = brief.positions(link)
+    last = positions.last() else continue
+    for position in positions[0]..last { is_tied_to_next[position] = true }
+  }
+
+  var bundles = List<Run>()
+  for position, is_tied in is_tied_to_next {
+    if not is_tied {
+      bundles.push(Run { start: bundles.last()?.end else 0, end: position + 1 })
+    }
+  }
+
+  bundles
+}
+
+// Blames single figures where it can, since that says more than that their bundle is crowded.
+fn misfits(bundle: Run, brief: Brief, scales: Scales, capacity: Capacity) -> List<Problem> {
+  var problems = List<Problem>()
+  figures = brief.figures
+  for position in bundle.start..bundle.end {
+    if capacity.furthest(position) > position { continue }
+    group = scales.group_of(position)
+    room = brief.office.format.field().extent()
+    problems.push(
+      :too_large(figures[position], group.range.least, figures[group.cause].number, room)
+    )
+  }
+
+  if problems.is_empty() and capacity.furthest(bundle.start) < bundle.end {
+    problems.push(:crowded(figures[bundle.start].number, figures[bundle.end - 1].number))
+  }
+
+  problems
+}
+
+// What a sheet can hold. `shares` is how much of one each figure covers, in thousandths.
+type Capacity { upright: Packing, sideways: Packing, stays_upright: List<Bool>, shares: List<Int> }
+
+fn Capacity.new(brief: Brief, scales: Scales) -> Capacity {
+  (figures, office) = (brief.figures, brief.office)
+  least = scales.least(0, figures.size)
+  field = office.format.field().extent()
+  Capacity {
+    upright: compose.pack(figures, least, office, false),
+    sideways: compose.pack(figures, least, office, true),
+    stays_upright: figures.map(figure => figure.stays_upright),
+    shares: compose.blocks(figures, least, office.format)
+      .map(block => min(block.area(), field.area()) * 1000 / field.area()),
+  }
+}
+
+// The furthest that a sheet can end, if it starts with this figure.
+fn Capacity.furthest(self, start: Int) -> Int {
+  turned = @sideways.longest_run(start)
+  allowed = @stays_upright[start..start + turned].find(true) else turned
+  start + max(@upright.longest_run(start), allowed)
+}
+
+const turning_penalty = 1_000_000
+
+// Squaring the share makes two half-full sheets better than a full one and a nearly empty one.
+fn Capacity.penalty(self, run: Run) -> Int {
+  must_turn = run.end - run.start > @upright.longest_run(run.start)
+  @shares[run.start..run.end].sum().pow(2) + (if must_turn { turning_penalty } else { 0 })
+}

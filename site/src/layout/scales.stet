@@ -1,0 +1,69 @@
+// The scales that are still open to each figure. Linked figures are one group with one range, so
+// there's no way to give them different scales.
+import ../rules/brief { Brief }
+import ../rules/figure { Scale }
+import ./compose { Range }
+
+// `members` are positions among the brief's figures, and `cause` is the one that sets `least`.
+pub data Group { members: List<Int>, range: Range, cause: Int }
+
+pub type Scales { pub readonly groups: List<Group>, group_indexes: List<Int> }
+
+pub fn Scales.new(brief: Brief) -> Scales {
+  var scales = Scales { groups: [], group_indexes: List.filled(brief.figures.size, 0) }
+  for members in linked_positions(brief) {
+    cause = members.min_by(position => brief.figures[position].lettering) else continue
+    least = brief.figures[cause].least_scale(brief.office.min_lettering)
+    for position in members { scales.group_indexes[position] = scales.groups.size }
+    scales.groups.push(Group {
+      members,
+      range: Range { least, most: max(least, brief.office.largest_scale) },
+      cause,
+    })
+  }
+
+  scales
+}
+
+// Two links that have a figure in common make one group.
+fn linked_positions(brief: Brief) -> List<List<Int>> {
+  var groups: List<List<Int>> = List.filled_by(brief.figures.size, position => [position])
+  for link in brief.links.filter(it => it.bond is :scale) {
+    linked = brief.positions(link)
+    merged = groups.filter(group => group.any(it => linked.has(it))).flat_map(group => group)
+    groups.retain(group => not group.any(it => linked.has(it)))
+    groups.push(merged.sorted())
+  }
+
+  groups.sorted()
+}
+
+pub fn Scales.group_of(self, position: Int) -> read Group { @groups[@group_indexes[position]] }
+
+pub fn Scales.ranges(self, start: Int, end: Int) -> List<Range> {
+  @group_indexes[start..end].map(index => @groups[index].range)
+}
+
+pub fn Scales.least(self, start: Int, end: Int) -> List<Scale> {
+  @group_indexes[start..end].map(index => @groups[index].range.least)
+}
+
+// Raises each least scale as far as it can go, a percent at a time. The group that has grown least
+// has the smallest lettering, so it always goes next. `has_room` is asked about each of its
+// members.
+pub fn Scales.grow(edit self, has_room: fn(Scales, Int) -> Bool) {
+  floors = @groups.map(group => group.range.least)
+  var growing = List.filled_by(@groups.size, index => Int(index))
+  loop {
+    next =
+      copy (growing.min_by(index => @groups[index].range.least * 1000 / floors[index]) else return)
+    range = copy @groups[next].range
+    if range.least < range.most {
+      @groups[next].range.least += 1
+      if @groups[next].members.all(position => has_room(self, position)) { continue }
+      @groups[next].range = range
+    }
+
+    growing.retain(index => index != next)
+  }
+}

@@ -1,0 +1,37 @@
+// Why a brief can't be arranged, in words that say what to do about it.
+import ./figure { Figure, Number, Scale }
+import ./geometry { Extent }
+
+pub type Problem =
+  | number_taken(Number)
+  | small_captions
+  // `cause` is the figure whose lettering sets the scale, which may be a linked one.
+  | too_large(figure: Figure, scale: Scale, cause: Number, room: Extent)
+  | crowded(first: Number, last: Number)
+
+pub data Refusal { problems: List<Problem> }
+
+pub fn refuse_if_any(problems: List<Problem>) {
+  if not problems.is_empty() { fail Refusal { problems } }
+}
+
+pub fn Problem.explain(self) -> Text {
+  match self {
+    :number_taken(number) => "There is already a {number.caption()}."
+    :small_captions => "Captions are lettering too, so they can't be smaller than the minimum."
+    :too_large(figure, scale, cause, room) => explain_size(figure, scale, cause, room)
+    :crowded(first, last) => "FIGS. {first.text()} to {last.text()} have to share a sheet, and don't fit on one with readable lettering."
+  }
+}
+
+fn explain_size(figure: Figure, scale: Scale, cause: Number, room: Extent) -> Text {
+  whose: Text = if cause == figure.number {
+    "Its lettering"
+  } else {
+    "It shares a scale with {cause.caption()}, which"
+  }
+
+  standing = if figure.stays_upright { "an upright sheet" } else { "a sheet" }
+  "{figure.number.caption()} doesn't fit {standing}. {whose} needs {scale}%, making it "
+    + "{figure.extent_at(scale).text()}, and there is {room.text()} for a figure and its caption."
+}
