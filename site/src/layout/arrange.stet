@@ -1,24 +1,33 @@
 // Proposes a set of sheets for a brief. It finds the fewest sheets with every figure as small as
 // its lettering allows, and then lets the figures grow into the room that's left.
 import ../rules/brief { Brief }
+import ../rules/check
 import ../rules/drawing_set { DrawingSet }
 import ../rules/problem { Problem, refuse_if_any }
+import ../rules/promises
 import ../rules/sheet { Sheet }
 import ./compose { Design }
+import ./locks { Kept, keep_locked }
 import ./runs { Run, choose_runs }
 import ./scales { Scales }
 
-// The brief's figures have to be sorted by number.
-pub fn arrange(brief: Brief) -> DrawingSet {
-  claim if succeeds { result.brief == brief }
+// The brief's figures have to be sorted by number. The sheets that are locked in `previous` stay.
+pub fn arrange(brief: Brief, previous: DrawingSet = DrawingSet.empty()) -> DrawingSet {
+  claim if succeeds {
+    result.brief == brief and promises.keeps_locks(previous, result)
+  }
 
-  DrawingSet.checked(brief, propose(brief)) else panic("the proposed sheets break a promise")
+  set = DrawingSet.checked(brief, propose(brief, previous))
+    else panic("the proposed sheets break a promise")
+  if not check.keeps_locks(previous, set) { panic("the proposal changes a locked sheet") }
+  set
 }
 
-fn propose(brief: Brief) -> List<Sheet> {
+fn propose(brief: Brief, previous: DrawingSet) -> List<Sheet> {
   refuse_if_any(contradictions(brief))
-  scales = Scales(brief)
-  fill(brief, choose_runs(brief, scales), scales)
+  var scales = Scales(brief)
+  kept = keep_locked(previous, brief, edit scales)
+  fill(brief, choose_runs(brief, scales, kept.map(it => it.run)), scales, kept)
 }
 
 fn contradictions(brief: Brief) -> List<Problem> {
@@ -35,13 +44,15 @@ fn contradictions(brief: Brief) -> List<Problem> {
   problems
 }
 
-// Makes a sheet of each run, with its figures as large as they can be.
-fn fill(brief: Brief, runs: [Run], least: Scales) -> List<Sheet> {
+// Makes a sheet of each run that isn't kept, with its figures as large as they can be.
+fn fill(brief: Brief, all_runs: [Run], least: Scales, kept: [Kept]) -> List<Sheet> {
   (figures, office) = (brief.figures, brief.office)
-  designs = runs.map(
-    run => Design.best(figures[run.start..run.end], least.ranges(run.start, run.end), office)
-  )
+  runs = all_runs.filter(run => not kept.any(it => it.run == run))
+  designs = runs.map(run => {
+    Design.best(figures[run.start..run.end], least.ranges(run.start, run.end), office)
+  })
 
+  // The scales on a kept sheet are fixed, so any figure that grows is in one of these runs.
   var scales = copy least
   scales.grow((trial, position) => {
     index = runs.partition_point(run => run.end <= position)
@@ -49,8 +60,10 @@ fn fill(brief: Brief, runs: [Run], least: Scales) -> List<Sheet> {
     designs[index].holds(figures[start..end], trial.least(start, end), office)
   })
 
-  List.filled_by(runs.size, index => {
+  fresh = List.filled_by(runs.size, index => {
     Run { start, end } = runs[index]
     designs[index].sheet(figures[start..end], scales.least(start, end), office)
   })
+
+  (fresh + kept.map(it => it.sheet)).sorted_by(sheet => sheet.placements[0].figure.number.rank())
 }

@@ -9,13 +9,23 @@ import ./split { split }
 // The figures from `start` up to `end`, which isn't included.
 pub data Run { start: Int, end: Int }
 
-pub fn choose_runs(brief: Brief, scales: Scales) -> List<Run> {
-  capacity = Capacity(brief, scales)
-  bundles = bundles_of(brief)
-  refuse_if_any(bundles.flat_map(bundle => misfits(bundle, brief, scales, capacity)))
+pub fn Run.has(self, position: Int) -> Bool { @start <= position < @end }
 
+// Each of the `locked` runs comes out as it is.
+pub fn choose_runs(brief: Brief, scales: Scales, locked: [Run]) -> List<Run> {
+  capacity = Capacity(brief, scales)
+  free = bundles_of(brief).filter(bundle => not locked.any(run => run.has(bundle.start)))
+  refuse_if_any(free.flat_map(bundle => misfits(bundle, brief, scales, capacity)))
+
+  bundles = (free + locked).sorted_by(bundle => bundle.start)
   reach = bundles.map(first => {
-    furthest = capacity.furthest(first.start)
+    barrier = locked.first_where(run => run.start > first.start)?.start else brief.figures.size
+    furthest = if locked.has(first) {
+      first.end
+    } else {
+      min(capacity.furthest(first.start), barrier)
+    }
+
     Int(bundles.partition_point(last => last.end <= furthest))
   })
 
@@ -29,7 +39,7 @@ fn span(bundles: [Run], from: Int, to: Int) -> Run {
 
 // The runs that can't be divided. Sheets are in figure order, so two figures that share one bring
 // along all that are between them.
-fn bundles_of(brief: Brief) -> List<Run> {
+pub fn bundles_of(brief: Brief) -> List<Run> {
   var is_tied_to_next = List.filled(brief.figures.size, false)
   for link in brief.links.filter(it => it.bond is :sheet) {
     positions = brief.positions(link)

@@ -5,7 +5,7 @@ import ../rules/figure { Scale }
 import ./compose { Range }
 
 // `members` are positions among the brief's figures, and `cause` is the one that sets `least`.
-pub data Group { members: List<Int>, range: Range, cause: Int }
+pub data Group { members: List<Int>, range: Range, cause: Int, is_fixed: Bool = false }
 
 pub type Scales { pub readonly groups: List<Group>, group_indexes: List<Int> }
 
@@ -46,6 +46,17 @@ pub fn Scales.ranges(self, start: Int, end: Int) -> List<Range> {
 
 pub fn Scales.least(self, start: Int, end: Int) -> List<Scale> {
   @group_indexes[start..end].map(index => @groups[index].range.least)
+}
+
+// Settles the scale of a figure's group. Returns false if that's too small for its lettering, or if
+// the group has been given another.
+pub fn Scales.fix(edit self, position: Int, scale: Scale) -> Bool {
+  edit group = @groups[@group_indexes[position]]
+  if group.is_fixed { return scale == group.range.least }
+  if scale < group.range.least { return false }
+  group.range = Range { least: scale, most: scale }
+  (group.cause, group.is_fixed) = (position, true)
+  true
 }
 
 // Raises each least scale as far as it can go, a percent at a time. The group that has grown least

@@ -1,5 +1,6 @@
 // The checks that a proposed set has to pass. Each is proved to imply its promise.
 import ./brief { Link }
+import ./drawing_set { DrawingSet }
 import ./figure { Figure }
 import ./geometry { Rect }
 import ./office { Margin, Office }
@@ -107,4 +108,11 @@ fn all_agree(sheets: [Sheet], link: Link, home: Int, scale: Int) -> Bool {
   }
 
   true
+}
+
+pub fn keeps_locks(before: DrawingSet, after: DrawingSet) -> Bool {
+  claim result == promises.keeps_locks(before, after)
+
+  is_same_format = before.brief.office.format == after.brief.office.format
+  before.sheets.all(sheet => not sheet.is_locked or is_same_format and after.sheets.has(sheet))
 }

@@ -24,3 +24,13 @@ pub fn DrawingSet.checked(brief: Brief, sheets: List<Sheet>) -> DrawingSet? {
 
   if passes { DrawingSet { brief, sheets } } else { none }
 }
+
+pub fn DrawingSet.set_locked(edit self, index: Size, is_locked: Bool) {
+  require index < @sheets.size
+  claim @brief == old @brief and @sheets.size == old @sheets.size
+  claim every at, sheet in old @sheets {
+    @sheets[at] == if at == index { Sheet { ..sheet, is_locked } } else { sheet }
+  }
+
+  @sheets[index].is_locked = is_locked
+}

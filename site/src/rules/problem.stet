@@ -8,6 +8,15 @@ pub type Problem =
   // `cause` is the figure whose lettering sets the scale, which may be a linked one.
   | too_large(figure: Figure, scale: Scale, cause: Number, room: Extent)
   | crowded(first: Number, last: Number)
+  | locked(sheet_index: Int, conflict: Conflict)
+
+// How a brief would disturb a locked sheet.
+pub type Conflict =
+  | limits
+  | edited(Number)
+  | intruder(Number)
+  | shared_sheet(first: Number, last: Number)
+  | shared_scale(locked: Number, scale: Scale, other: Number, needed: Scale)
 
 pub data Refusal { problems: List<Problem> }
 
@@ -21,6 +30,18 @@ pub fn Problem.explain(self) -> Text {
     :small_captions => "Captions are lettering too, so they can't be smaller than the minimum."
     :too_large(figure, scale, cause, room) => explain_size(figure, scale, cause, room)
     :crowded(first, last) => "FIGS. {first.text()} to {last.text()} have to share a sheet, and don't fit on one with readable lettering."
+    :locked(index, conflict) => "Sheet {index + 1} is locked, and {conflict.explain()}."
+  }
+}
+
+fn Conflict.explain(self) -> Text {
+  match self {
+    :limits => "these limits would change it"
+    :edited(number) => "this would change {number.caption()} on it"
+    :intruder(number) => "{number.caption()} would come between two of its figures"
+    :shared_sheet(first, last) =>
+      "FIGS. {first.text()} to {last.text()} would have to share a sheet"
+    :shared_scale(locked, scale, other, needed) => "has {locked.caption()} at {scale}%. That shares a scale with {other.caption()}, which needs {needed}%"
   }
 }
 

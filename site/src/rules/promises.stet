@@ -1,6 +1,7 @@
 // What the page promises of every set of sheets. This is only for the prover, and is kept apart
 // from the code in check.stet so that one slip can't change both.
 import ./brief { Link }
+import ./drawing_set { DrawingSet }
 import ./figure { Figure }
 import ./geometry { Mm, Rect }
 import ./office { Format, Office }
@@ -98,6 +99,15 @@ pub spec fn honours(sheets: [Sheet], link: Link) -> Bool {
           }
         }
       }
+    }
+  }
+}
+
+// Every locked sheet is still there, the same in every measure, on the same paper and margins.
+pub spec fn keeps_locks(before: DrawingSet, after: DrawingSet) -> Bool {
+  every sheet in before.sheets {
+    if sheet.is_locked {
+      after.sheets.has(sheet) and after.brief.office.format == before.brief.office.format
     }
   }
 }

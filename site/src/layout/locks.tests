@@ -1,0 +1,77 @@
+import ../rules/brief { Link }
+import ../rules/examples { drawn }
+import ../rules/figure { Figure }
+import ./arrange { arrange }
+import ./briefs { likely_brief, summary }
+
+// Two of these fill a sheet, at 100%. They could shrink to 80%.
+fn half(number: Str) -> Figure { drawn(number, 170.0, 115.0, lettering: 4.0) }
+
+// Locks the middle one of three sheets, changes the brief, and redoes the rest.
+fn redone(change: fn(edit Brief)) -> Text {
+  var brief = Brief { figures: ["1", "2", "3", "4", "5", "6"].map(half) }
+  {
+    var set = arrange(brief)
+    set.set_locked(1, true)
+    change(edit brief)
+    summary(arrange(brief, previous: set))
+  } catch refusal {
+    refusal.problems.map(problem => problem.explain()).join(" ")
+  }
+}
+
+test "a late figure flows round a locked sheet" {
+  expect redone(it => it.figures.insert(2, half("2A")))
+    == "1@100 2@100 | 2A@100 | 3@100 4@100 | 5@100 6@100"
+}
+
+test "nothing on a locked sheet can be changed, removed or come between" {
+  edited = "Sheet 2 is locked, and this would change FIG. 4 on it."
+  expect redone(it => it.figures[3].width = 100.0) == edited
+  expect redone(it => it.figures.retain(figure => figure.id != 4)) == edited
+  expect redone(it => it.figures.insert(3, half("3A")))
+    == "Sheet 2 is locked, and FIG. 3A would come between two of its figures."
+}
+
+test "limits can change as long as the locked sheets look the same and comply" {
+  refusal = "Sheet 2 is locked, and these limits would change it."
+  expect redone(it => it.office.format.left = 20.0) == refusal
+  expect redone(it => it.office.min_lettering = 4.1) == refusal
+  expect redone(it => it.office.gap = 8.1) == refusal
+  expect redone(it => it.office.largest_scale = 90) == "1@90 2@90 | 3@100 4@100 | 5@90 6@90"
+}
+
+test "a link can't pull a figure onto a locked sheet, or across one" {
+  expect redone(it => it.links.push(Link { bond: :sheet, ids: [4, 5] }))
+    == "Sheet 2 is locked, and FIGS. 4 to 5 would have to share a sheet."
+  expect redone(it => it.links.push(Link { bond: :sheet, ids: [2, 5] }))
+    == "Sheet 2 is locked, and FIGS. 2 to 5 would have to share a sheet."
+}
+
+test "a late figure takes the scale of a locked one that it's linked to" {
+  expect redone(it => {
+    it.office.largest_scale = 90
+    it.links.push(Link { bond: :scale, ids: [3, 6] })
+  }).ends_with("5@90 6@100")
+
+  expect redone(it => {
+    it.figures.push(drawn("7", 50.0, 50.0, lettering: 2.0))
+    it.links.push(Link { bond: :scale, ids: [3, 7] })
+  })
+    == "Sheet 2 is locked, and has FIG. 3 at 100%. That shares a scale with FIG. 7, which needs 160%."
+}
+
+test "a locked sheet survives any late figure" (seed: u32, choice: u8, after: u8) {
+  var brief = likely_brief(seed, 12)
+  var set = arrange(brief) catch _ { return }
+  index = Int(choice) % set.sheets.size
+  set.set_locked(index, true)
+  number = 1 + Int(after) % 12
+  brief.figures.insert(number, drawn("{number}A", 90.0, 120.0))
+  later = arrange(brief, previous: set) catch refusal {
+    expect refusal.problems.all(it => it is :crowded(..) | :locked(_, :intruder(_)))
+    return
+  }
+
+  expect later.sheets.filter(sheet => sheet.is_locked) == [set.sheets[index]]
+}
