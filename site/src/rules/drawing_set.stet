@@ -25,6 +25,9 @@ pub fn DrawingSet.checked(brief: Brief, sheets: List<Sheet>) -> DrawingSet? {
   if passes { DrawingSet { brief, sheets } } else { none }
 }
 
+// What's printed at the top of a sheet, such as "3/12".
+pub fn DrawingSet.heading(self, index: Int) -> Text { "{index + 1}/{@sheets.size}" }
+
 pub fn DrawingSet.set_locked(edit self, index: Size, is_locked: Bool) {
   require index < @sheets.size
   claim @brief == old @brief and @sheets.size == old @sheets.size

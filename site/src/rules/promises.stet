@@ -111,3 +111,26 @@ pub spec fn keeps_locks(before: DrawingSet, after: DrawingSet) -> Bool {
     }
   }
 }
+
+// The sheet at `index` would come out of the printer just as it did before, down to its "3/12".
+pub spec fn prints_the_same(before: DrawingSet, after: DrawingSet, index: Int) -> Bool {
+  before.brief.office.format == after.brief.office.format
+    and before.sheets.size == after.sheets.size
+    and has_the_same_ink(before.sheets[index], after.sheets[index])
+}
+
+spec fn has_the_same_ink(one: Sheet, other: Sheet) -> Bool {
+  one.is_sideways == other.is_sideways
+    and one.placements.size == other.placements.size
+    and every at, a in one.placements {
+      b = other.placements[at]
+      a.scale == b.scale
+        and a.outline == b.outline
+        and a.caption == b.caption
+        and as_printed(a.figure) == as_printed(b.figure)
+    }
+}
+
+spec fn as_printed(figure: Figure) -> Figure {
+  Figure { ..figure, id: 0, title: "", stays_upright: false }
+}

@@ -13,6 +13,19 @@ pub fn Sheet.figures(self) -> List<Figure> { @placements.map(placed => placed.fi
 
 pub fn Sheet.has(self, id: Int) -> Bool { @placements.any(placed => placed.figure.id == id) }
 
+// Whether the two would print alike, apart from their sheet numbers.
+pub fn Sheet.looks_like(self, other: Sheet) -> Bool {
+  if @is_sideways != other.is_sideways or @placements.size != other.placements.size { return false }
+  for index, a in @placements {
+    b = other.placements[index]
+    if not a.figure.looks_like(b.figure) or a != Placement { ..b, figure: a.figure } {
+      return false
+    }
+  }
+
+  true
+}
+
 pub fn all_placements(sheets: [Sheet]) -> List<Placement> {
   sheets.flat_map(sheet => sheet.placements)
 }

@@ -1,0 +1,52 @@
+import ../layout/arrange { arrange }
+import ./brief { Brief }
+import ./examples { drawn }
+import ./figure { Figure, Number }
+import ./wording
+
+fn whole(number: Str) -> Figure { drawn(number, 170.0, 240.0, lettering: 3.2) }
+
+// Changes a set that has one figure on each of three sheets. The last has room to spare.
+fn report(change: fn(edit Brief)) -> List<Text> {
+  var brief = Brief { figures: [whole("1"), whole("2"), drawn("3", 170.0, 200.0)] }
+  before = arrange(brief)
+  change(edit brief)
+  after = arrange(brief)
+  wording.report(changes_between(before, after), before, after)
+}
+
+test "a title isn't printed, so it changes no sheet" {
+  expect report(it => it.figures[0].title = "Front view").is_empty()
+}
+
+test "a figure that fits in spare room changes one sheet" {
+  expect report(it => it.figures.push(drawn("4", 170.0, 70.0, lettering: 3.2)))
+    == ["Sheet 3, redrawn: Gains FIG. 4. FIG. 3 goes from 100% to 80%."]
+}
+
+test "one more sheet changes the total on all the others" {
+  expect report(it => it.figures.insert(1, whole("1A"))) == [
+    "Sheet 1, renumbered: 1/3 is now 1/4.",
+    "Sheet 2, new: Has FIG. 1A.",
+    "Sheet 3, renumbered: 2/3 is now 3/4.",
+    "Sheet 4, renumbered: 3/3 is now 4/4.",
+  ]
+}
+
+test "a sheet that goes is listed too" {
+  expect report(it => it.figures.retain(figure => figure.id != 2)) == [
+    "Sheet 1, renumbered: 1/3 is now 1/2.",
+    "Sheet 2, renumbered: 3/3 is now 2/2.",
+    "Old sheet 2, withdrawn: Had FIG. 2.",
+  ]
+}
+
+test "a new caption or drawing counts, even where nothing moves" {
+  expect report(it => it.figures[2].number = Number { whole: 4 })
+    == ["Sheet 3, redrawn: FIG. 4 was FIG. 3."]
+  expect report(it => it.figures[2].lettering = 6.5) == ["Sheet 3, redrawn: FIG. 3 is revised."]
+}
+
+test "another margin changes every sheet" {
+  expect report(it => it.office.format.bottom = 9.9).size == 3
+}

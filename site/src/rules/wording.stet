@@ -1,0 +1,82 @@
+// Sentences about sheets and how they've changed.
+import ./changes { Change }
+import ./drawing_set { DrawingSet }
+import ./figure { Figure }
+import ./sheet { Placement, Sheet }
+
+// As in "FIG. 3" or "FIGS. 3, 4, 4A".
+pub fn captions(figures: [Figure]) -> Text {
+  numbers = figures.map(figure => figure.number.text()).join(", ")
+  if figures.size == 1 { "FIG. {numbers}" } else { "FIGS. {numbers}" }
+}
+
+pub fn subject(change: Change) -> Text {
+  match change {
+    :renumbered(index, _) | :redrawn(index, _) | :added(index) => "Sheet {index + 1}"
+    :withdrawn(was) => "Old sheet {was + 1}"
+  }
+}
+
+pub table verdict(change: Change) -> Literal {
+  :renumbered(..) => "renumbered"
+  :redrawn(..)    => "redrawn"
+  :added(_)       => "new"
+  :withdrawn(_)   => "withdrawn"
+}
+
+pub fn detail(change: Change, before: DrawingSet, after: DrawingSet) -> Text {
+  match change {
+    :renumbered(index, was) => "{before.heading(was)} is now {after.heading(index)}."
+    :added(index) => "Has {captions(after.sheets[index].figures())}."
+    :withdrawn(was) => "Had {captions(before.sheets[was].figures())}."
+    :redrawn(index, was) => {
+      var notes = List<Text>()
+      if index != was { notes.push("Was sheet {was + 1}.") }
+      if before.brief.office.format != after.brief.office.format {
+        notes.push("The paper, margins or captions are new.")
+      }
+
+      notes.append(differences(before.sheets[was], after.sheets[index]))
+      notes.join(" ")
+    }
+  }
+}
+
+fn differences(was: Sheet, now: Sheet) -> List<Text> {
+  var notes = List<Text>()
+  gained = now.figures().filter(figure => not was.has(figure.id))
+  lost = was.figures().filter(figure => not now.has(figure.id))
+  if not gained.is_empty() { notes.push("Gains {captions(gained)}.") }
+  if not lost.is_empty() { notes.push("Loses {captions(lost)}.") }
+  if was.is_sideways != now.is_sideways {
+    notes.push(if now.is_sideways { "Now sideways." } else { "Now upright." })
+  }
+
+  for placed in now.placements {
+    earlier = was.placements.first_where(it => it.figure.id == placed.figure.id) else continue
+    notes.append(figure_differences(earlier, placed))
+  }
+
+  if notes.is_empty() and not was.looks_like(now) { notes.push("Its figures have moved.") }
+  notes
+}
+
+fn figure_differences(was: Placement, now: Placement) -> List<Text> {
+  var notes = List<Text>()
+  name = now.figure.number.caption()
+  if was.figure.number != now.figure.number {
+    notes.push("{name} was {was.figure.number.caption()}.")
+  }
+
+  if not was.figure.looks_like(Figure { ..now.figure, number: was.figure.number }) {
+    notes.push("{name} is revised.")
+  }
+
+  if was.scale != now.scale { notes.push("{name} goes from {was.scale}% to {now.scale}%.") }
+  notes
+}
+
+// The whole list, to paste into a message to the attorney.
+pub fn report(changes: [Change], before: DrawingSet, after: DrawingSet) -> List<Text> {
+  changes.map(change => "{subject(change)}, {verdict(change)}: {detail(change, before, after)}")
+}
