@@ -8,26 +8,33 @@ import ../rules/promises
 import ../rules/sheet { Sheet }
 import ./compose { Design }
 import ./locks { Kept, keep_locked }
-import ./runs { Run, choose_runs }
+import ./runs { Run }
 import ./scales { Scales }
+import ./steady { choose_steadily }
 
-// The brief's figures have to be sorted by number. The sheets that are locked in `previous` stay.
-pub fn arrange(brief: Brief, previous: DrawingSet = DrawingSet.empty()) -> DrawingSet {
+// The brief's figures have to be sorted by number. The sheets that are locked in `previous` stay,
+// and those of `baseline` stay where that costs nothing.
+pub fn arrange(
+  brief: Brief,
+  previous: DrawingSet = DrawingSet.empty(),
+  baseline: DrawingSet = DrawingSet.empty(),
+) -> DrawingSet {
   claim if succeeds {
     result.brief == brief and promises.keeps_locks(previous, result)
   }
 
-  set = DrawingSet.checked(brief, propose(brief, previous))
+  set = DrawingSet.checked(brief, propose(brief, previous, baseline))
     else panic("the proposed sheets break a promise")
   if not check.keeps_locks(previous, set) { panic("the proposal changes a locked sheet") }
   set
 }
 
-fn propose(brief: Brief, previous: DrawingSet) -> List<Sheet> {
+fn propose(brief: Brief, previous: DrawingSet, baseline: DrawingSet) -> List<Sheet> {
   refuse_if_any(contradictions(brief))
   var scales = Scales(brief)
-  kept = keep_locked(previous, brief, edit scales)
-  fill(brief, choose_runs(brief, scales, kept.map(it => it.run)), scales, kept)
+  var kept = keep_locked(previous, brief, edit scales)
+  runs = choose_steadily(brief, baseline, edit scales, edit kept)
+  fill(brief, runs, scales, kept)
 }
 
 fn contradictions(brief: Brief) -> List<Problem> {

@@ -51,6 +51,12 @@ test "a scale is shared across sheets, and along a chain of links" {
   ]) == "1@55 | 2@55 3@55"
 }
 
+test "no chain runs through a figure that isn't there" {
+  links: List<Link> = [Link { bond: :scale, ids: [1, 7] }, Link { bond: :scale, ids: [2, 7] }]
+  expect outcome([drawn("1", 300.0, 440.0), drawn("2", 100.0, 100.0)], links: links)
+    == "1@55 | 2@100"
+}
+
 test "a shared scale that is too large says whose lettering needs it" {
   figures: List<Figure> = [drawn("1", 300.0, 440.0), drawn("2", 50.0, 50.0, lettering: 3.2)]
   expect outcome(figures, links: [Link { bond: :scale, ids: [1, 2] }])

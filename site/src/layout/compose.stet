@@ -30,6 +30,14 @@ pub fn pack(figures: [Figure], scales: [Scale], office: Office, is_sideways: Boo
   Packing(blocks(figures, scales, office.format), room(office.format, is_sideways), office.gap)
 }
 
+// Whether the figures can share a sheet, standing one way or the other.
+pub fn fits(figures: [Figure], scales: [Scale], office: Office) -> Bool {
+  pack(figures, scales, office, false).longest_run(0) == figures.size
+    or may_turn(figures) and pack(figures, scales, office, true).longest_run(0) == figures.size
+}
+
+fn may_turn(figures: [Figure]) -> Bool { not figures.any(it => it.stays_upright) }
+
 fn room(format: Format, is_sideways: Bool) -> Extent {
   format.field().extent().turned_if(is_sideways)
 }
@@ -38,11 +46,7 @@ fn room(format: Format, is_sideways: Bool) -> Extent {
 // the other at their least scales.
 pub fn Design.best(figures: [Figure], ranges: [Range], office: Office) -> Design {
   upright = most_growth(figures, ranges, office, false)
-  sideways = if figures.any(it => it.stays_upright) {
-    none
-  } else {
-    most_growth(figures, ranges, office, true)
-  }
+  sideways = if may_turn(figures) { most_growth(figures, ranges, office, true) } else { none }
 
   if sideways is some((growth, layout))
       and growth * 100 >= (upright?.0 else 0) * (100 + worth_turning) {

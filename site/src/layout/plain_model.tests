@@ -58,7 +58,8 @@ fn smallest_scale(brief: Brief, figure: Figure) -> Int {
   var ids: List<Int> = [figure.id], scale = 1
   for _ in brief.links {
     for link in brief.links {
-      if link.bond is :scale and link.ids.any(id => ids.has(id)) { ids.extend(link.ids) }
+      present = link.ids.filter(id => brief.figures.any(it => it.id == id))
+      if link.bond is :scale and present.any(id => ids.has(id)) { ids.extend(present) }
     }
   }
 

@@ -6,13 +6,18 @@ import ./packing { Packing }
 import ./scales { Scales }
 import ./split { split }
 
+// Among splits with the fewest sheets, it matters most to keep sheets as they were, then to keep
+// them upright, and last to fill them evenly.
+const keeping_bonus = 1_000_000_000
+const turning_penalty = 1_000_000
+
 // The figures from `start` up to `end`, which isn't included.
 pub data Run { start: Int, end: Int }
 
 pub fn Run.has(self, position: Int) -> Bool { @start <= position < @end }
 
-// Each of the `locked` runs comes out as it is.
-pub fn choose_runs(brief: Brief, scales: Scales, locked: [Run]) -> List<Run> {
+// Each of the `locked` runs comes out as it is, and so do as many of the `favoured` as can.
+pub fn choose_runs(brief: Brief, scales: Scales, locked: [Run], favoured: [Run]) -> List<Run> {
   capacity = Capacity(brief, scales)
   free = bundles_of(brief).filter(bundle => not locked.any(run => run.has(bundle.start)))
   refuse_if_any(free.flat_map(bundle => misfits(bundle, brief, scales, capacity)))
@@ -29,7 +34,11 @@ pub fn choose_runs(brief: Brief, scales: Scales, locked: [Run]) -> List<Run> {
     Int(bundles.partition_point(last => last.end <= furthest))
   })
 
-  cuts = split(reach, (from, to) => capacity.penalty(span(bundles, from, to)))
+  cuts = split(reach, (from, to) => {
+    run = span(bundles, from, to)
+    capacity.penalty(run) - (if favoured.has(run) { keeping_bonus } else { 0 })
+  })
+
   List.filled_by(cuts.size - 1, index => span(bundles, cuts[index], cuts[index + 1]))
 }
 
@@ -99,8 +108,6 @@ fn Capacity.furthest(self, start: Int) -> Int {
   allowed = @stays_upright[start..start + turned].find(true) else turned
   start + max(@upright.longest_run(start), allowed)
 }
-
-const turning_penalty = 1_000_000
 
 // Squaring the share makes two half-full sheets better than a full one and a nearly empty one.
 fn Capacity.penalty(self, run: Run) -> Int {

@@ -1,0 +1,97 @@
+// Every sheet that changes has to be looked at again. So of the ways to use the fewest sheets, this
+// picks one that leaves alone those that people have already seen.
+import ../rules/brief { Brief }
+import ../rules/drawing_set { DrawingSet }
+import ../rules/sheet { Sheet }
+import ./compose
+import ./locks { Kept }
+import ./runs { Run, choose_runs }
+import ./scales { Scales }
+
+// Chooses the runs, and adds to `kept` each sheet of the baseline that can stay as it was.
+pub fn choose_steadily(
+  brief: Brief,
+  baseline: DrawingSet,
+  edit scales: Scales,
+  edit kept: List<Kept>,
+) -> List<Run> {
+  locked = kept.map(it => it.run)
+  seen = seen_sheets(baseline, brief)
+    .filter(it => not locked.has(it.run) and with_scales_of(it, scales) is not none)
+  favoured = seen.map(it => it.run)
+  var runs = choose_runs(brief, scales, locked, favoured)
+
+  // To shrink a shared scale would change every sheet that has it, so that's only done if it has to
+  // be.
+  held = with_shared_scales_of(seen, scales)
+  steadier = choose_runs(brief, held, locked, favoured) catch _ { [] }
+  if steadier.size == runs.size { (runs, scales) = (steadier, held) }
+
+  for candidate in seen.filter(it => runs.has(it.run)) {
+    trial = with_scales_of(candidate, scales) else continue
+    affected =
+      runs.filter(run => trial.least(run.start, run.end) != scales.least(run.start, run.end))
+    if affected.all(
+      run => compose.fits(
+        brief.figures[run.start..run.end],
+        trial.least(run.start, run.end),
+        brief.office,
+      )
+    ) {
+      scales = trial
+      kept.push(candidate)
+    }
+  }
+
+  runs
+}
+
+// New limits are a reason to look at every unlocked sheet afresh.
+fn seen_sheets(baseline: DrawingSet, brief: Brief) -> List<Kept> {
+  if baseline.brief.office != brief.office { return [] }
+  baseline.sheets.filter_map(sheet => find_again(sheet, brief))
+}
+
+// The sheet, if its figures still follow one another and look as they did.
+fn find_again(seen: Sheet, brief: Brief) -> Kept? {
+  start = try brief.figures.find_where(figure => figure.id == seen.placements[0].figure.id)
+  var sheet = Sheet { ..seen, is_locked: false }
+  for offset, placed in seen.placements {
+    figure = try brief.figures.get(start + offset)
+    if not figure.looks_like(placed.figure) or figure.stays_upright and seen.is_sideways {
+      return none
+    }
+
+    sheet.placements[offset].figure = figure
+  }
+
+  Kept { run: Run { start, end: start + seen.placements.size }, sheet }
+}
+
+fn with_scales_of(kept: Kept, scales: Scales) -> Scales? {
+  var fixed = scales
+  for offset, placed in kept.sheet.placements {
+    position = kept.run.start + offset
+    if placed.scale > scales.group_of(position).range.most
+        or not fixed.fix(position, placed.scale) {
+      return none
+    }
+  }
+
+  fixed
+}
+
+// If two of the sheets disagree about a group's scale, the first one wins.
+fn with_shared_scales_of(seen: [Kept], scales: Scales) -> Scales {
+  var held = scales
+  for kept in seen {
+    for offset, placed in kept.sheet.placements {
+      position = kept.run.start + offset
+      if not scales.group_of(position).members.all(it => kept.run.has(it)) {
+        _ = held.fix(position, placed.scale)
+      }
+    }
+  }
+
+  held
+}

@@ -1,0 +1,46 @@
+import ../rules/brief { Link }
+import ../rules/examples { drawn }
+import ../rules/figure { Figure }
+import ./arrange { arrange }
+import ./briefs { likely_brief, summary }
+
+fn half(number: Str) -> Figure { drawn(number, 170.0, 115.0, lettering: 3.2) }
+
+test "a late figure gets a sheet of its own, and doesn't push the rest along" {
+  var brief = Brief { figures: ["1", "2", "3", "4", "5", "6"].map(half) }
+  baseline = arrange(brief)
+  brief.figures.insert(2, half("2A"))
+  expect summary(arrange(brief)) == "1@100 2@100 | 2A@100 3@100 | 4@100 5@100 | 6@100"
+  expect summary(arrange(brief, baseline: baseline))
+    == "1@100 2@100 | 2A@100 | 3@100 4@100 | 5@100 6@100"
+}
+
+test "a shared scale doesn't grow if that would change a sheet for no other reason" {
+  figures: List<Figure> = [drawn("1", 300.0, 440.0), drawn("2", 200.0, 300.0)]
+  var brief = Brief { figures, links: [Link { bond: :scale, ids: [1, 2] }] }
+  baseline = arrange(brief)
+  brief.figures[0] = drawn("1", 250.0, 400.0)
+  expect summary(arrange(brief)) == "1@61 | 2@61"
+  expect summary(arrange(brief, baseline: baseline)) == "1@55 | 2@55"
+}
+
+test "redoing a set changes nothing" (seed: u32) {
+  brief = likely_brief(seed, 12)
+  baseline = arrange(brief) catch _ { return }
+  expect arrange(brief, baseline: baseline) == baseline
+}
+
+test "keeping sheets steady never costs a sheet, or gets a brief refused" (
+  seed: u32,
+  other_seed: u32,
+  after: u8,
+) {
+  var brief = likely_brief(seed, 12)
+  baseline = arrange(brief) catch _ { return }
+  number = 1 + Int(after) % 12
+  brief.figures.insert(number, drawn("{number}A", 90.0, 120.0))
+  brief.links.append(likely_brief(other_seed, 12).links)
+  steady = some(arrange(brief, baseline: baseline).sheets.size) catch _ { none }
+  afresh = some(arrange(brief).sheets.size) catch _ { none }
+  expect steady == afresh
+}
