@@ -15,6 +15,14 @@ pub fn Number.text(self) -> Text {
 
 pub fn Number.caption(self) -> Text { "FIG. {@text()}" }
 
+pub fn Number.next_whole(self) -> Number? {
+  if @whole < max_number { Number { whole: @whole + 1 } } else { none }
+}
+
+pub fn Number.next_letter(self) -> Number? {
+  if @letter < 26 { Number { whole: @whole, letter: @letter + 1 } } else { none }
+}
+
 // Reads "7", "7b" or "Fig. 7B".
 pub fn Number.parse(typed: Str) -> Number? {
   upper = typed.trim().upper_ascii()
