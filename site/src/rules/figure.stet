@@ -41,11 +41,24 @@ pub type Lettering = Mm where 0.1 <= it <= 100.0, "Enter 0.1 to 100 mm."
 // needs in order to reach the largest minimum.
 pub type Scale = Int where 1 <= it <= 100_000
 
+// What a figure shows, which only decides the sketch that stands in for it.
+pub table Kind | label: Str {
+  blank        | "Outline only"
+  perspective  | "Perspective view"
+  mechanism    | "Mechanism"
+  section      | "Section"
+  exploded     | "Exploded view"
+  flowchart    | "Flowchart"
+  diagram      | "Block diagram"
+  graph        | "Graph"
+}
+
 // `width` and `height` are the outline, a box round the whole drawing with its numerals.
 pub data Figure {
   key id: Int,
   number: Number,
   title: Text = "",
+  kind: Kind = :blank,
   width: Length,
   height: Length,
   lettering: Lettering,

@@ -32,6 +32,13 @@ pub fn Rect.contains(self, inner: Rect) -> Bool {
     and inner.bottom() <= @bottom()
 }
 
+// Floats are only for drawing.
+pub fn float(length: Mm) -> F64 { F64(length.units) / 10.0 }
+
+pub fn Rect.centre(self) -> (F64, F64) {
+  (float(@left + @right()) / 2.0, float(@top + @bottom()) / 2.0)
+}
+
 // Writes a length without a needless ".0".
 pub fn mm(length: Mm) -> Text {
   if length.units % 10 == 0 { "{length.units / 10}" } else { "{length}" }

@@ -1,0 +1,39 @@
+// One application's drawings: the current set, and the one that its changes are measured from.
+import ./layout/arrange { arrange }
+import ./rules/brief { Brief }
+import ./rules/changes { Change, changes_between }
+import ./rules/drawing_set { DrawingSet }
+import ./rules/promises
+
+pub type Job {
+  pub title: Text = "",
+  pub readonly set: DrawingSet = DrawingSet.empty(),
+  pub readonly baseline: DrawingSet? = none,
+}
+
+pub fn Job.new(title: Str = "") -> Job { Job { title } }
+
+// Takes a new brief, and redoes the sheets that aren't locked.
+pub fn Job.redo(edit self, brief: Brief) {
+  claim if fails { identical(self, old self) }
+  claim if succeeds { @set.brief == brief and promises.keeps_locks(old @set, @set) }
+  claim @baseline == old @baseline
+
+  @set = arrange(brief, previous: @set, baseline: @baseline else DrawingSet.empty())
+}
+
+// A first lock means that the attorney has seen the set, so changes are tracked from then on.
+pub fn Job.set_locked(edit self, index: Size, is_locked: Bool) {
+  @set.set_locked(index, is_locked)
+  if is_locked and @baseline is none { @track_from_here() }
+}
+
+pub fn Job.track_from_here(edit self) { @baseline = @set }
+
+pub fn Job.changes(self) -> List<Change> { changes_between(@baseline else return [], @set) }
+
+// It's not one of the baseline's either, or a new figure would be taken for a revised one.
+pub fn Job.unused_id(self) -> Int {
+  figures = @set.brief.figures + (@baseline?.brief.figures else [])
+  (figures.map(figure => figure.id).max() else 0) + 1
+}

@@ -1,0 +1,64 @@
+// A sheet as it will print, in millimetres. The guides only show on a screen.
+import ../rules/geometry { Rect, float }
+import ../rules/office { Format }
+import ../rules/sheet { Placement, Sheet }
+
+// Lettering is measured by its capitals, which are this much of the font's size in Arial and its
+// kin.
+const capital_height = 0.716
+
+fn font_size(height: F64) -> F64 { height / capital_height }
+
+pub view SheetDrawing(sheet: Sheet, format: Format, heading: Str, children: view()) {
+  live sight = format.sight()
+
+  <svg
+    class="paper"
+    viewBox="0 0 {format.paper.width} {format.paper.height}"
+    role="group"
+    aria-label="Sheet {heading}"
+  >
+    <Frame class="guide sight" at={@sight}/>
+    <text
+      class="heading"
+      x={@sight.centre().0}
+      y={float(@sight.top + format.caption_height)}
+      font-size={font_size(float(format.caption_height))}
+    >
+      {heading}
+    </text>
+    for placed in sheet.placements key placed.figure.id {
+      <Frame class="outline" at={placed.outline}/>
+      <Caption placed={placed} is_sideways={sheet.is_sideways}/>
+    }
+    children()
+  </svg>
+}
+
+pub view Frame(at: Rect, ...rect) {
+  <rect x={float(at.left)} y={float(at.top)} width={float(at.width)} height={float(at.height)} .../>
+}
+
+view Caption(placed: Placement, is_sideways: Bool) {
+  live extent = placed.caption.extent().turned_if(is_sideways)
+
+  <Standing within={placed.caption} is_sideways={is_sideways}>
+    <text
+      class="caption"
+      y={float(@extent.height)}
+      font-size={font_size(float(@extent.height))}
+      textLength={float(@extent.width)}
+      lengthAdjust="spacingAndGlyphs"
+    >
+      {placed.figure.number.caption()}
+    </text>
+  </Standing>
+}
+
+// Draws its children from the corner of a rectangle that's at the top left as the sheet is read.
+view Standing(within: Rect, is_sideways: Bool, children: view()) {
+  live y = float(if is_sideways { within.bottom() } else { within.top })
+  live angle = if is_sideways { -90 } else { 0 }
+
+  <g transform="translate({float(within.left)} {@y}) rotate({@angle})">children()</g>
+}

@@ -1,0 +1,19 @@
+// The few numbers by which a set is judged.
+import ../desk
+import ../rules/geometry { mm }
+import ../rules/sheet { all_placements }
+
+pub view Summary() {
+  live sheets = desk.set.sheets
+  live smallest = all_placements(@sheets).map(it => it.figure.lettering_at(it.scale)).min()
+
+  <dl class="summary">
+    <div><dt>"Figures"</dt><dd>"{desk.brief.figures.size}"</dd></div>
+    <div><dt>"Sheets"</dt><dd>"{@sheets.size}"</dd></div>
+    <div><dt>"Sideways"</dt><dd>"{@sheets.count(it => it.is_sideways)}"</dd></div>
+    <div><dt>"Locked"</dt><dd>"{@sheets.count(it => it.is_locked)}"</dd></div>
+    if @smallest is some(smallest) {
+      <div><dt>"Smallest numerals"</dt><dd>"{mm(smallest)} mm"</dd></div>
+    }
+  </dl>
+}
