@@ -22,6 +22,8 @@
 }
 .top-bar h1 { display: flex; align-items: center; gap: 0.5rem; margin: 0; font-size: 1.25rem; white-space: nowrap }
 .top-bar h1 svg { color: var(--primary-text) }
+.job-title { flex: 1; min-width: 4rem; margin-inline: 0.6rem; border-color: transparent; background: none; box-shadow: none; text-overflow: ellipsis }
+.job-title:hover { border-color: var(--border) }
 
 .workspace { flex: 1; display: flex }
 .workspace > main { flex: 1; min-width: 0; padding: 1.25rem 1.5rem 4rem }
@@ -40,6 +42,10 @@
 .sheet .paper { box-shadow: 0 1px 2px #0003, 0 6px 16px -6px #0004 }
 .sheet header { display: flex; align-items: center; gap: 0.4rem; margin-top: 0.5rem; font-size: 0.8rem }
 .sheet h3 { margin: 0; font-size: 1rem; white-space: nowrap }
+.sheet.locked .paper { outline: 3px solid var(--approved) }
+.sheet .lock { margin-inline-start: auto }
+.lock.is-on { background: var(--approved); border-color: var(--approved); color: var(--background) }
+.lock.is-on svg { color: inherit }
 
 /* A sheet's drawing, whose lengths are millimetres of paper. */
 
@@ -49,3 +55,7 @@
 .paper .caption { font-weight: bold }
 .paper .sight { fill: none; stroke: #a9cdf0; stroke-width: 0.4 }
 .paper .outline { fill: none; stroke: #9aa7b5; stroke-width: 0.3; stroke-dasharray: 1.5 1.5 }
+.sketch polygon { fill: white; stroke: black; stroke-width: 0.55; stroke-linejoin: round }
+.sketch polyline { fill: none; stroke: black; stroke-width: 0.3 }
+.sketch .chain { stroke-dasharray: 6 1.2 1.2 1.2 }
+.sketch text { text-anchor: middle }

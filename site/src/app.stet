@@ -1,18 +1,41 @@
 // Arranges a patent application's figures on drawing sheets.
-import icons { Icon }
+import widgets/shortcuts { Command }
+import widgets/tooltips
+import ./desk
 import ./views/sheets { Sheets }
 import ./views/summary { Summary }
+import ./views/top_bar { TopBar }
+
+type Shortcut = undo | redo
+
+const commands: List<Command<Shortcut>> = [
+  Command { id: :undo, label: "Undo", keys: "mod+z" },
+  Command { id: :redo, label: "Redo", keys: "mod+shift+z" },
+]
 
 view Page() {
-  <div class="app">
-    <header class="top-bar">
-      <h1><Icon name={icons.drafting_compass}/>"Patent Drawing Sheets"</h1>
-    </header>
+  var listener = shortcuts.Listener()
+
+  fn press(event: KeyEvent) {
+    match @listener.press(event, commands) else return {
+      :undo => desk.undo()
+      :redo => desk.redo()
+    }
+  }
+
+  <div class="app" on.keydown={press(event)}>
+    <TopBar/>
     <div class="workspace">
       <main>
+        if desk.is_unreadable {
+          <p class="alert warning" role="alert">
+            "The job saved in this browser couldn't be read, so this is the sample."
+          </p>
+        }
         <Summary/>
         <Sheets/>
       </main>
     </div>
+    <tooltips.Tooltips/>
   </div>
 }

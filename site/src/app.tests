@@ -1,8 +1,48 @@
-import test_tabs { css, open_tab }
+import test_tabs { css, open_tab, role }
 
 with test_tabs
 
 test "the sample shows each of its thirty figures once, in order" {
   tab = open_tab("/")
   expect tab.texts(css(".sheet .caption")) == List.filled_by(30, index => "FIG. {index + 1}")
+}
+
+test "a lock is kept through a reload" {
+  tab = open_tab("/")
+  tab.click("Lock sheet 2")
+  tab.reload()
+  expect tab.texts(css(".sheet.locked h3")) == ["Sheet 2"]
+  tab.click("Unlock sheet 2")
+  expect tab.count(css(".sheet.locked")) == 0
+}
+
+test "steps are undone and redone, by button or by key" {
+  tab = open_tab("/")
+  expect tab.is_disabled("Undo") and tab.is_disabled("Redo")
+  tab.click("Lock sheet 2")
+  tab.click("Lock sheet 5")
+  tab.click("Undo")
+  expect tab.texts(css(".sheet.locked h3")) == ["Sheet 2"]
+  tab.press("ctrl+z")
+  expect tab.count(css(".sheet.locked")) == 0
+  tab.press("ctrl+shift+z")
+  tab.click("Redo")
+  expect tab.texts(css(".sheet.locked h3")) == ["Sheet 2", "Sheet 5"]
+}
+
+test "two tabs share the job, and neither can undo the other's work" {
+  (first, second) = (open_tab("/"), open_tab("/"))
+  first.click("Lock sheet 1")
+  second.click("Lock sheet 2")
+  expect first.texts(css(".sheet.locked h3")) == ["Sheet 1", "Sheet 2"]
+  expect first.is_disabled("Undo")
+}
+
+test "a saved job that breaks a promise isn't shown" {
+  tab = open_tab("/")
+  tab.click("Lock sheet 1")
+  saved = tab.stored(:local, "job") else panic("nothing was saved")
+  tab.store(:local, "job", saved.replace(`"min_lettering":3.2`, `"min_lettering":4.5`))
+  tab.reload()
+  expect tab.has_text(role(:alert), "couldn't be read") and tab.count(css(".sheet.locked")) == 0
 }

@@ -1,8 +1,48 @@
 // The job that's open. Views read it here, and change it only through these functions.
+import storage
+import extra/undo { History }
+import ./job { Job }
 import ./sample { sample_job }
 
-pub var job = sample_job()
+var history = History<Job>.new(max_steps: 100)
 
+// An Undo after another tab's change would erase that tab's work.
+live saved = storage.slot("job", sample_job(), on.outside_change: @history.clear())
+
+pub live job = @saved.value
 pub live set = @job.set
 pub live brief = @set.brief
 pub live office = @brief.office
+pub live changes = @job.changes()
+pub live is_unreadable = @saved.is_unreadable
+pub live can_undo = @history.can_undo()
+pub live can_redo = @history.can_redo()
+
+// Makes this the open job, as one step that can be undone.
+pub fn adopt(next: Job) {
+  if next == @job { return }
+  @history.record(@job)
+  @saved.set(next)
+}
+
+pub fn set_locked(index: Size, is_locked: Bool) {
+  var next = copy @job
+  next.set_locked(index, is_locked)
+  adopt(next)
+}
+
+pub fn rename(title: Str) {
+  var next = copy @job
+  next.title = title.trim()
+  adopt(next)
+}
+
+pub fn undo() {
+  var next = copy @job
+  if @history.undo(edit next) { @saved.set(next) }
+}
+
+pub fn redo() {
+  var next = copy @job
+  if @history.redo(edit next) { @saved.set(next) }
+}

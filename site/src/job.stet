@@ -1,4 +1,5 @@
 // One application's drawings: the current set, and the one that its changes are measured from.
+import json { Json }
 import ./layout/arrange { arrange }
 import ./rules/brief { Brief }
 import ./rules/changes { Change, changes_between }
@@ -10,6 +11,8 @@ pub type Job {
   pub readonly set: DrawingSet = DrawingSet.empty(),
   pub readonly baseline: DrawingSet? = none,
 }
+
+pub Job is Json
 
 pub fn Job.new(title: Str = "") -> Job { Job { title } }
 

@@ -14,9 +14,9 @@ const views: List<(Text, Kind, Length, Length, Lettering)> = [
   ("Mercury wheels", :mechanism, 100.0, 80.0, 4.5),
   ("Venus wheels", :mechanism, 100.0, 85.0, 4.5),
   ("Mars wheels", :mechanism, 100.0, 90.0, 4.5),
-  ("Base, with its lid on", :perspective, 180.0, 150.0, 4.0),
+  ("Orrery with one planet", :perspective, 180.0, 150.0, 4.0),
   ("Foot", :section, 80.0, 75.0, 4.0),
-  ("Level", :perspective, 80.0, 85.0, 4.0),
+  ("Levelling wheels", :mechanism, 80.0, 85.0, 4.0),
   ("Motor controller", :diagram, 300.0, 180.0, 4.0),
   ("Finding a date", :flowchart, 125.0, 290.0, 4.0),
   ("Moon carrier", :exploded, 70.0, 260.0, 4.0),
@@ -30,11 +30,11 @@ const views: List<(Text, Kind, Length, Length, Lettering)> = [
   ("Slip clutch, engaged", :section, 130.0, 80.0, 4.0),
   ("Clutch torque", :graph, 160.0, 80.0, 4.0),
   ("Position sensor", :diagram, 180.0, 110.0, 4.0),
-  ("Sensor housing", :perspective, 140.0, 130.0, 4.0),
+  ("Second embodiment", :perspective, 140.0, 130.0, 4.0),
   ("Calibration", :flowchart, 100.0, 270.0, 4.0),
   ("Crank pinion", :mechanism, 85.0, 80.0, 4.0),
   ("Crank hub", :section, 85.0, 70.0, 4.0),
-  ("Crank socket", :perspective, 85.0, 90.0, 4.0),
+  ("Pocket embodiment", :perspective, 85.0, 90.0, 4.0),
 ]
 
 pub fn sample_job() -> Job {

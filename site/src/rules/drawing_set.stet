@@ -37,3 +37,14 @@ pub fn DrawingSet.set_locked(edit self, index: Size, is_locked: Bool) {
 
   @sheets[index].is_locked = is_locked
 }
+
+pub data SavedSet { brief: Brief, sheets: List<Sheet> }
+
+// What was saved may have been edited by hand, so it's checked again as it's read.
+pub DrawingSet is StandIn {
+  fn stand_in(self) -> SavedSet { SavedSet { brief: @brief, sheets: @sheets } }
+
+  fn from_stand_in(take saved: SavedSet) -> DrawingSet? {
+    DrawingSet.checked(saved.brief, saved.sheets)
+  }
+}

@@ -1,7 +1,9 @@
 // A sheet as it will print, in millimetres. The guides only show on a screen.
+import ../rules/figure { Figure, Scale }
 import ../rules/geometry { Rect, float }
 import ../rules/office { Format }
 import ../rules/sheet { Placement, Sheet }
+import ../sketch/sketch { Sketch }
 
 // Lettering is measured by its capitals, which are this much of the font's size in Arial and its
 // kin.
@@ -29,6 +31,9 @@ pub view SheetDrawing(sheet: Sheet, format: Format, heading: Str, children: view
     </text>
     for placed in sheet.placements key placed.figure.id {
       <Frame class="outline" at={placed.outline}/>
+      <Standing within={placed.outline} is_sideways={sheet.is_sideways}>
+        <StandInSketch figure={placed.figure} scale={placed.scale}/>
+      </Standing>
       <Caption placed={placed} is_sideways={sheet.is_sideways}/>
     }
     children()
@@ -37,6 +42,25 @@ pub view SheetDrawing(sheet: Sheet, format: Format, heading: Str, children: view
 
 pub view Frame(at: Rect, ...rect) {
   <rect x={float(at.left)} y={float(at.top)} width={float(at.width)} height={float(at.height)} .../>
+}
+
+view StandInSketch(figure: Figure, scale: Scale) {
+  live sketch = Sketch(figure, scale)
+  live lettering = float(figure.lettering_at(scale))
+
+  <g class="sketch" aria-hidden="true" font-size={font_size(@lettering)}>
+    for index, stroke in @sketch.strokes key index {
+      points = stroke.points.map(((x, y)) => "{x.to_fixed(2)},{y.to_fixed(2)}").join(" ")
+      if stroke.ink is :solid {
+        <polygon points={points}/>
+      } else {
+        <polyline class.chain={stroke.ink is :chain} points={points}/>
+      }
+    }
+    for numeral in @sketch.numerals key numeral.value {
+      <text x={numeral.centre.0} y={numeral.centre.1 + @lettering / 2.0}>"{numeral.value}"</text>
+    }
+  </g>
 }
 
 view Caption(placed: Placement, is_sideways: Bool) {

@@ -1,0 +1,34 @@
+// The job's title, and the commands that apply to all of it.
+import icons { Icon }
+import ../desk
+
+pub view TopBar() {
+  <header class="top-bar">
+    <h1><Icon name={icons.drafting_compass}/><span>"Patent Drawing Sheets"</span></h1>
+    <input
+      class="job-title"
+      aria-label="Job title"
+      placeholder="Untitled job"
+      value={desk.job.title}
+      on.change={desk.rename(value)}
+    />
+    <button
+      class="ghost icon"
+      aria-label="Undo"
+      data-tip="Undo"
+      disabled={not desk.can_undo}
+      on.click={desk.undo()}
+    >
+      <Icon name={icons.undo_2}/>
+    </button>
+    <button
+      class="ghost icon"
+      aria-label="Redo"
+      data-tip="Redo"
+      disabled={not desk.can_redo}
+      on.click={desk.redo()}
+    >
+      <Icon name={icons.redo_2}/>
+    </button>
+  </header>
+}
