@@ -59,3 +59,36 @@
 .sketch polyline { fill: none; stroke: black; stroke-width: 0.3 }
 .sketch .chain { stroke-dasharray: 6 1.2 1.2 1.2 }
 .sketch text { text-anchor: middle }
+.figure-button { fill: transparent; cursor: pointer; outline: none }
+.figure-button:is(:hover, :focus-visible), .highlight { fill: var(--pencil); fill-opacity: 0.12; stroke: var(--pencil); stroke-width: 1 }
+
+/* Dialogs. */
+
+:root:has(:modal) { overflow: hidden }
+.wide-dialog { width: min(56rem, 100vw - 1.5rem); max-width: none }
+.wide-dialog h2 { font: 600 1.4rem var(--font-heading) }
+.wide-dialog footer { flex-wrap: wrap }
+.apart { margin-inline-end: auto }
+
+.two-sides { display: grid; grid-template-columns: minmax(0, 1fr) 20rem; gap: 1.5rem }
+.fields { display: grid; grid-template-columns: repeat(3, minmax(0, 1fr)); gap: 0.8rem; align-content: start; align-items: end }
+.fields > small { margin-top: -0.4rem }
+.span-2 { grid-column: span 2 }
+.span-3 { grid-column: 1 / -1 }
+.partners { display: grid; gap: 0.35rem }
+.partners > span { font-weight: 500 }
+
+.preview {
+  display: flex; flex-direction: column; justify-content: safe center; gap: 0.4rem;
+  height: 29rem; overflow: auto; padding: 1rem;
+  background: var(--table); border-radius: var(--radius); text-align: center; font-size: 0.85rem;
+}
+.preview p { margin: 0 }
+.preview .paper { flex: none; width: 14.5rem; margin: 0 auto 0.4rem; box-shadow: 0 1px 4px #0004 }
+.landing { font-weight: 600 }
+.forecast { display: grid; gap: 0.5rem }
+.problem {
+  display: grid; gap: 0.5rem; justify-items: start; padding: 0.7rem 0.8rem; text-align: start;
+  background: var(--background); border: 1px solid var(--destructive); border-radius: var(--radius);
+}
+input:invalid { border-color: var(--destructive) }

@@ -1,7 +1,9 @@
 // Arranges a patent application's figures on drawing sheets.
 import widgets/shortcuts { Command }
+import widgets/toasts
 import widgets/tooltips
 import ./desk
+import ./views/dialogs { Dialogs }
 import ./views/sheets { Sheets }
 import ./views/summary { Summary }
 import ./views/top_bar { TopBar }
@@ -36,6 +38,8 @@ view Page() {
         <Sheets/>
       </main>
     </div>
+    <Dialogs/>
+    <toasts.ToastList/>
     <tooltips.Tooltips/>
   </div>
 }

@@ -1,7 +1,10 @@
 // The job that's open. Views read it here, and change it only through these functions.
 import storage
 import extra/undo { History }
+import widgets/toasts
 import ./job { Job }
+import ./rules/brief { Brief }
+import ./rules/wording
 import ./sample { sample_job }
 
 var history = History<Job>.new(max_steps: 100)
@@ -23,6 +26,19 @@ pub fn adopt(next: Job) {
   if next == @job { return }
   @history.record(@job)
   @saved.set(next)
+}
+
+// Changes the brief and redoes the unlocked sheets, and says what came of it.
+pub fn revise(change: fn(edit Brief)) {
+  var next = copy @brief
+  change(edit next)
+  match @job.outcome_of(next) {
+    :refused(problems) => toasts.show(problems[0].explain(), kind: :error, duration: 10s)
+    :ready(redone) => {
+      toasts.show(wording.forecast(@set, redone.set))
+      adopt(redone)
+    }
+  }
 }
 
 pub fn set_locked(index: Size, is_locked: Bool) {

@@ -4,6 +4,7 @@ import ./layout/arrange { arrange }
 import ./rules/brief { Brief }
 import ./rules/changes { Change, changes_between }
 import ./rules/drawing_set { DrawingSet }
+import ./rules/problem { Problem }
 import ./rules/promises
 
 pub type Job {
@@ -23,6 +24,15 @@ pub fn Job.redo(edit self, brief: Brief) {
   claim @baseline == old @baseline
 
   @set = arrange(brief, previous: @set, baseline: @baseline else DrawingSet.empty())
+}
+
+pub type Outcome = ready(Job) | refused(List<Problem>)
+
+// What `redo` would make of this job.
+pub fn Job.outcome_of(self, brief: Brief) -> Outcome {
+  var next = self
+  next.redo(brief) catch refusal { return :refused(refusal.problems) }
+  :ready(next)
 }
 
 // A first lock means that the attorney has seen the set, so changes are tracked from then on.

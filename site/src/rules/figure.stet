@@ -65,6 +65,8 @@ pub data Figure {
   stays_upright: Bool = false,
 }
 
+pub fn Figure.name(self) -> Text { "{@number.caption()} {@title}".trim() }
+
 // The smallest scale at which the figure's lettering still reaches `minimum`.
 pub fn Figure.least_scale(self, minimum: Lettering) -> Scale {
   claim @lettering * result >= minimum * 100

@@ -1,5 +1,5 @@
 // Sentences about sheets and how they've changed.
-import ./changes { Change }
+import ./changes { Change, changes_between }
 import ./drawing_set { DrawingSet }
 import ./figure { Figure }
 import ./sheet { Placement, Sheet }
@@ -79,4 +79,32 @@ fn figure_differences(was: Placement, now: Placement) -> List<Text> {
 // The whole list, to paste into a message to the attorney.
 pub fn report(changes: [Change], before: DrawingSet, after: DrawingSet) -> List<Text> {
   changes.map(change => "{subject(change)}, {verdict(change)}: {detail(change, before, after)}")
+}
+
+// One step's effect in brief, as in "13 sheets, up from 12. Sheets 5, 6 change."
+pub fn forecast(before: DrawingSet, after: DrawingSet) -> Text {
+  (was, now) = (before.sheets.size, after.sheets.size)
+  total = now.with_noun("sheet", "sheets")
+  var notes: List<Text> = [
+    if now == was {
+      "Still {total}."
+    } else {
+      "{total}, {if now > was { "up" } else { "down" }} from {was}."
+    },
+  ]
+
+  changes = changes_between(before, after)
+  redone = changes
+    .filter(it => it is not :renumbered(..))
+    .filter_map(it => it.index())
+    .map(index => "{index + 1}")
+  renumbered = changes.count(it => it is :renumbered(..))
+  if changes.is_empty() { notes.push("No sheet changes.") }
+  if redone.size == 1 { notes.push("Sheet {redone[0]} changes.") }
+  if redone.size > 1 { notes.push("Sheets {redone.join(", ")} change.") }
+  if renumbered > 0 {
+    notes.push("{renumbered.with_noun("other is", "others are")} only renumbered.")
+  }
+
+  notes.join(" ")
 }

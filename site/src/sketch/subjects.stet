@@ -67,9 +67,8 @@ pub fn section(edit pen: Pen, edit dice: Rng) {
     }
   }
 
-  for side in [-1.0, 1.0] {
-    pen.draw(:solid, (outer + inner.reversed()).map(it => (it.0, it.1 * side)))
-  }
+  wall_edge = outer + inner.reversed()
+  for side in [-1.0, 1.0] { pen.draw(:solid, wall_edge.map(it => (it.0, it.1 * side))) }
 
   for at in 0..outer.size by 2 {
     pen.hatch(inner[at], outer[at + 1])

@@ -1,8 +1,10 @@
 // The whole set, laid out as on a table.
 import icons { Icon }
 import ../desk
-import ../rules/sheet { Sheet }
-import ./sheet_drawing { SheetDrawing }
+import ../rules/geometry { mm }
+import ../rules/sheet { Placement, Sheet }
+import ./dialogs
+import ./sheet_drawing { Frame, SheetDrawing }
 
 pub view Sheets() {
   <ol class="sheets">
@@ -12,13 +14,33 @@ pub view Sheets() {
 
 view SheetCard(index: Size, sheet: Sheet) {
   <li class="sheet" class.locked={sheet.is_locked}>
-    <SheetDrawing sheet={sheet} format={desk.office.format} heading={desk.set.heading(index)}/>
+    <SheetDrawing sheet={sheet} format={desk.office.format} heading={desk.set.heading(index)}>
+      for placed in sheet.placements key placed.figure.id { <FigureButton placed={placed}/> }
+    </SheetDrawing>
     <header>
       <h3>"Sheet {index + 1}"</h3>
       if sheet.is_sideways { <span class="muted">"sideways"</span> }
       <LockButton index={index} is_locked={sheet.is_locked}/>
     </header>
   </li>
+}
+
+view FigureButton(placed: Placement) {
+  live figure = placed.figure
+
+  fn edit_figure() { dialogs.open(:figure(@figure.id)) }
+
+  <Frame
+    class="figure-button"
+    at={placed.outline}
+    role="button"
+    tabindex="0"
+    aria-label="Edit {@figure.number.caption()}"
+    data-tip="{@figure.name()}: {placed.scale}%, {mm(@figure.lettering_at(placed.scale))} mm numerals"
+    on.click={edit_figure()}
+    on.keydown.enter.prevent={edit_figure()}
+    on.keydown.space.prevent={edit_figure()}
+  />
 }
 
 pub view LockButton(index: Size, is_locked: Bool) {

@@ -1,6 +1,7 @@
 // The job's title, and the commands that apply to all of it.
 import icons { Icon }
 import ../desk
+import ./dialogs
 
 pub view TopBar() {
   <header class="top-bar">
@@ -29,6 +30,9 @@ pub view TopBar() {
       on.click={desk.redo()}
     >
       <Icon name={icons.redo_2}/>
+    </button>
+    <button class="primary" on.click={dialogs.open(:new_figure)}>
+      <Icon name={icons.plus}/>"Add figure"
     </button>
   </header>
 }

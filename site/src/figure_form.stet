@@ -1,0 +1,76 @@
+// What has been typed about one figure, and the brief that it leads to.
+import ./job { Job }
+import ./rules/brief { Brief }
+import ./rules/editing
+import ./rules/figure { Figure, Kind, Lettering, Number }
+import ./rules/geometry { Length }
+import ./rules/links
+
+// `id` is none for a figure that's being added.
+pub data FigureForm {
+  id: Int? = none,
+  number: Text = "",
+  renumbers: Bool = false,
+  title: Text = "",
+  kind: Kind = :mechanism,
+  width: Length? = none,
+  height: Length? = none,
+  lettering: Lettering? = none,
+  stays_upright: Bool = false,
+  same_sheet: List<Int> = [],
+  same_scale: List<Int> = [],
+}
+
+// A new figure most likely follows the last, and has the same lettering.
+pub fn FigureForm.next_in(brief: Brief) -> FigureForm {
+  last = brief.figures.last() else return FigureForm { number: "1" }
+  FigureForm { number: last.number.next_whole()?.text() else "", lettering: last.lettering }
+}
+
+pub fn FigureForm.about(figure: Figure, brief: Brief) -> FigureForm {
+  FigureForm {
+    id: figure.id,
+    number: figure.number.text(),
+    title: figure.title,
+    kind: figure.kind,
+    width: figure.width,
+    height: figure.height,
+    lettering: figure.lettering,
+    stays_upright: figure.stays_upright,
+    same_sheet: links.partners(brief, :sheet, figure.id).map(it => it.id),
+    same_scale: links.partners(brief, :scale, figure.id).map(it => it.id),
+  }
+}
+
+// Returns none while something is missing.
+pub fn FigureForm.figure(self, job: Job) -> Figure? {
+  Figure {
+    id: @id else job.unused_id(),
+    number: try Number.parse(@number),
+    title: @title.trim(),
+    kind: @kind,
+    width: try @width,
+    height: try @height,
+    lettering: try @lettering,
+    stays_upright: @stays_upright,
+  }
+}
+
+pub fn FigureForm.taken_number(self, brief: Brief) -> Number? {
+  number = try Number.parse(@number)
+  if brief.figures.any(it => it.number == number and @id != it.id) { number } else { none }
+}
+
+pub fn FigureForm.brief(self, job: Job) -> Brief? {
+  figure = try @figure(job)
+  var brief = job.set.brief
+  if @renumbers {
+    editing.put_and_renumber(edit brief, figure)
+  } else {
+    editing.put(edit brief, figure)
+  }
+
+  links.set_partners(edit brief, :sheet, figure.id, @same_sheet)
+  links.set_partners(edit brief, :scale, figure.id, @same_scale)
+  brief
+}

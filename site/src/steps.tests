@@ -1,0 +1,43 @@
+// Steps that the page tests share.
+import json
+import test_tabs { BrowserTab, css, open_tab }
+import ./job { Job }
+import ./rules/brief { Brief }
+import ./rules/examples { drawn }
+import ./rules/figure { Figure }
+
+pub fn open_with(figures: List<Figure>) -> BrowserTab {
+  var job = Job(title: "Hinge")
+  job.redo(Brief { figures }) catch _ { panic("the figures can't be arranged") }
+  tab = open_tab("/")
+  tab.store(:local, "job", json.encode(job))
+  tab.reload()
+  tab
+}
+
+// Three sheets, each filled by two figures at 100%. They could shrink to 80%.
+pub fn open_six() -> BrowserTab {
+  open_with(List.filled_by(6, index => drawn("{index + 1}", 170.0, 115.0, lettering: 4.0)))
+}
+
+pub fn describe_figure(tab: BrowserTab, number: Str, width: Str, height: Str, lettering: Str) {
+  tab.type("Number", number)
+  tab.type("Width (mm)", width)
+  tab.type("Height (mm)", height)
+  tab.type("Lettering (mm)", lettering)
+}
+
+pub fn insert(tab: BrowserTab, number: Str, width: Str, height: Str, lettering: Str) {
+  tab.click("Add figure")
+  describe_figure(tab, number, width, height, lettering)
+  tab.click("Insert and redo the rest")
+}
+
+// The captions that are drawn on each sheet, as in "1 2 | 3".
+pub fn drawn_sheets(tab: BrowserTab) -> Text {
+  sheets = List.filled_by(tab.count(css(".sheet")), index => {
+    tab.texts(css(".sheet:nth-child({index + 1}) .caption")).join(" ")
+  })
+
+  sheets.join(" | ").replace("FIG. ", "")
+}

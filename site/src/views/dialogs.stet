@@ -1,0 +1,17 @@
+// The one dialog that's open, if any.
+import ./figure_dialog { FigureDialog }
+
+pub type Opened = new_figure | figure(id: Int)
+
+var opened: Opened? = none
+
+pub fn open(dialog: Opened) { @opened = dialog }
+pub fn close() { @opened = none }
+
+pub view Dialogs() {
+  match @opened {
+    none => {}
+    some(:new_figure) => <FigureDialog id={none}/>
+    some(:figure(id)) => <FigureDialog id={id}/>
+  }
+}

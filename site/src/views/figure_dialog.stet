@@ -1,0 +1,158 @@
+// Adds a figure or changes one, and shows the sheet that it would land on.
+import text_search
+import widgets/combobox { MultiSelect, Option }
+import widgets/dialog
+import ../desk
+import ../figure_form { FigureForm }
+import ../rules/drawing_set { DrawingSet }
+import ../rules/editing
+import ../rules/figure { Figure, Kind, Number }
+import ../rules/geometry { mm }
+import ./dialogs
+import ./forecast { Forecast }
+import ./sheet_drawing { Frame, SheetDrawing }
+
+fn form_for(id: Int?) -> FigureForm {
+  figure =
+    desk.brief.figures.first_where(it => id == it.id) else return FigureForm.next_in(desk.brief)
+  FigureForm.about(figure, desk.brief)
+}
+
+pub view FigureDialog(id: Int?) {
+  var entry = form_for(id)
+
+  live outcome = @entry.brief(desk.job).map(brief => desk.job.outcome_of(brief))
+  live is_ready = @outcome is some(:ready(_))
+  live original = desk.brief.figures.first_where(it => id == it.id)?.number
+  live title = @original?.caption() else "Add a figure"
+  live is_locked =
+    desk.set.sheets.any(sheet => sheet.is_locked and id is some(own) and sheet.has(own))
+
+  fn save(adds_another: Bool = false) {
+    some(:ready(job)) = copy @outcome else return
+    desk.adopt(job)
+    if not adds_another { return dialogs.close() }
+    @entry = FigureForm.next_in(desk.brief)
+    Window.focus("figure-number")
+  }
+
+  fn remove(own: Int) {
+    desk.revise(brief => editing.remove(edit brief, own))
+    dialogs.close()
+  }
+
+  <dialog.AlertDialog class="wide-dialog" aria-label={@title} on.close={dialogs.close()}>
+    <form on.submit={save()}>
+      <h2>{@title}</h2>
+      <div class="two-sides">
+        <Fields entry={edit @entry}/>
+        <div class="preview">
+          if @outcome is some(:ready(job)) and @entry.figure(desk.job) is some(figure) {
+            <Landing set={job.set} id={figure.id}/>
+          }
+          <Forecast outcome={@outcome}>
+            if Number.parse(@entry.number) is none {
+              "Give it a number from 1 to 999, with or without a letter, such as 7 or 7A."
+            } else {
+              "Enter its width, height and lettering, with one decimal place at most, to see where it will go."
+            }
+          </Forecast>
+          if @is_locked and @is_ready {
+            <p class="muted">"Its sheet is locked, so it can't be changed or removed."</p>
+          }
+        </div>
+      </div>
+      <footer>
+        if id is some(own) {
+          <button
+            type="button"
+            class="ghost danger apart"
+            disabled={@is_locked}
+            on.click={remove(own)}
+          >
+            "Remove"
+          </button>
+        }
+        <button type="button" class="ghost" on.click={dialogs.close()}>"Cancel"</button>
+        if id is none {
+          <button type="button" disabled={not @is_ready} on.click={save(adds_another: true)}>
+            "Insert and add another"
+          </button>
+        }
+        <button class="primary" disabled={not @is_ready}>
+          if id is none { "Insert and redo the rest" } else { "Save and redo the rest" }
+        </button>
+      </footer>
+    </form>
+  </dialog.AlertDialog>
+}
+
+view Fields(edit entry: FigureForm) {
+  <div class="fields">
+    <label>
+      "Number" <input id="figure-number" autocomplete="off" value={edit @entry.number}/>
+    </label>
+    <label class="span-2">
+      "Title"
+      <input autocomplete="off" placeholder="Optional, and not printed" value={edit @entry.title}/>
+    </label>
+    if @entry.taken_number(desk.brief) is some(number) {
+      <label class="span-3">
+        <input type="checkbox" checked={edit @entry.renumbers}/>
+        "Renumber from {number.caption()} on, to make room"
+      </label>
+    }
+    <label>"Width (mm)" <input inputmode="decimal" value={edit @entry.width}/></label>
+    <label>"Height (mm)" <input inputmode="decimal" value={edit @entry.height}/></label>
+    <label>"Lettering (mm)" <input inputmode="decimal" value={edit @entry.lettering}/></label>
+    <small class="span-3 muted">
+      "Measure it as drawn: a box round the whole figure, and the height of its smallest numeral."
+    </small>
+    <Partners label="Same sheet as" own_id={@entry.id} ids={edit @entry.same_sheet}/>
+    <Partners label="Same scale as" own_id={@entry.id} ids={edit @entry.same_scale}/>
+    <label class="span-3">
+      <input type="checkbox" checked={edit @entry.stays_upright}/>"Never turn it sideways"
+    </label>
+    <label class="span-2">
+      "Stand-in sketch"
+      <select value={edit @entry.kind}>
+        for kind in Kind.all { <option value={kind.name}>{kind.label}</option> }
+      </select>
+    </label>
+  </div>
+}
+
+fn option(figure: Figure) -> Option { Option { value: "{figure.id}", label: figure.name() } }
+
+view Partners(label: Str, own_id: Int?, edit ids: List<Int>) {
+  var search = ""
+
+  live others = desk.brief.figures.filter(figure => own_id != figure.id)
+
+  <div class="span-3 partners">
+    <span aria-hidden="true">{label}</span>
+    <MultiSelect
+      aria-label={label}
+      chosen={@others.filter(figure => @ids.has(figure.id)).map(option)}
+      options={@others.map(option).filter(it => text_search.contains(it.label, @search))}
+      on.search={@search = value}
+      on.change={@ids = value.filter_map(chosen => chosen.value.to_int())}
+    />
+  </div>
+}
+
+view Landing(set: DrawingSet, id: Int) {
+  index = set.sheets.find_where(sheet => sheet.has(id)) else return
+  placed = set.sheets[index].placements.first_where(it => it.figure.id == id) else return
+
+  <SheetDrawing
+    sheet={set.sheets[index]}
+    format={set.brief.office.format}
+    heading={set.heading(index)}
+  >
+    <Frame class="highlight" at={placed.outline}/>
+  </SheetDrawing>
+  <p class="landing">
+    "Sheet {index + 1} at {placed.scale}%, with {mm(placed.figure.lettering_at(placed.scale))} mm numerals"
+  </p>
+}

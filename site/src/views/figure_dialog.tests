@@ -1,0 +1,100 @@
+import test_tabs { css, open_tab, role }
+import ../steps { describe_figure, drawn_sheets, insert, open_six, open_with }
+
+with test_tabs
+
+test "a late figure lands where the preview said" {
+  tab = open_six()
+  tab.click("Lock sheet 1")
+  tab.click("Add figure")
+  expect tab.value("Number") == "7"
+  describe_figure(tab, "2a", "200", "300", "5")
+  expect tab.texts(css(".landing")) == ["Sheet 2 at 82%, with 4.1 mm numerals"]
+  expect tab.texts(css(".forecast"))
+    == ["4 sheets, up from 3. Sheet 2 changes. 3 others are only renumbered."]
+  tab.click("Insert and redo the rest")
+  expect drawn_sheets(tab) == "1 2 | 2A | 3 4 | 5 6"
+  expect tab.texts(css(".summary dd")) == ["7", "4", "0", "1", "4 mm"]
+}
+
+test "a half-filled form can't be sent, and is forgotten when it's cancelled" {
+  tab = open_six()
+  tab.click("Add figure")
+  describe_figure(tab, "7", "100", each("", "0", "-5", "tall"), "4")
+  expect tab.is_disabled("Insert and redo the rest")
+  tab.press_in("Number", "enter")
+  tab.click("Cancel")
+  expect tab.is_disabled("Undo")
+  tab.click("Add figure")
+  expect tab.value("Width (mm)") == ""
+}
+
+test "a figure can't split a locked sheet until that's unlocked" {
+  tab = open_six()
+  tab.click("Lock sheet 2")
+  tab.click("Add figure")
+  describe_figure(tab, "3A", "170", "20", "4")
+  expect tab.is_visible("Sheet 2 is locked, and FIG. 3A would come between two of its figures.")
+  expect tab.is_disabled("Insert and redo the rest")
+  tab.click("Unlock sheet 2 now")
+  tab.click("Insert and redo the rest")
+  expect drawn_sheets(tab) == "1 2 | 3 3A 4 | 5 6"
+}
+
+test "a number that's taken is refused, unless the rest are renumbered" {
+  tab = open_six()
+  tab.click("Add figure")
+  describe_figure(tab, "5", "170", "240", "3.2")
+  expect tab.is_visible("There is already a FIG. 5.")
+  tab.click("Renumber from FIG. 5 on, to make room")
+  tab.click("Insert and redo the rest")
+  expect drawn_sheets(tab) == "1 2 | 3 4 | 5 | 6 7"
+}
+
+test "a figure is linked to another's scale, and the other then shows the link" {
+  tab = open_six()
+  tab.click("Add figure")
+  describe_figure(tab, "7", "200", "300", "5")
+  tab.type(role(:field, "Same scale as"), "2")
+  tab.click(role(:option, "FIG. 2"))
+  tab.click("Insert and redo the rest")
+  tab.click("Edit FIG. 2")
+  expect tab.texts(css(".landing")) == ["Sheet 1 at 82%, with 3.2 mm numerals"]
+  expect tab.has_text(css(".chip"), "FIG. 7")
+}
+
+test "a figure is changed or removed, unless its sheet is locked" {
+  tab = open_six()
+  tab.click("Lock sheet 1")
+  tab.click("Edit FIG. 6")
+  tab.type("Height (mm)", "240")
+  tab.click("Save and redo the rest")
+  expect drawn_sheets(tab) == "1 2 | 3 4 | 5 | 6"
+  tab.click("Edit FIG. 4")
+  tab.click("Remove")
+  expect drawn_sheets(tab) == "1 2 | 3 5 | 6"
+  tab.click("Edit FIG. 1")
+  tab.type("Width (mm)", "100")
+  expect tab.is_disabled("Remove") and tab.is_disabled("Save and redo the rest")
+}
+
+test "figures are entered one after another" {
+  tab = open_with([])
+  tab.click("Add figure")
+  describe_figure(tab, "1", "50", "50", "4")
+  tab.click("Insert and add another")
+  expect tab.value("Number") == "2" and tab.value("Width (mm)") == "" and tab.is_focused("Number")
+  describe_figure(tab, "2", "50", "50", "4")
+  tab.double_click("Insert and add another")
+  tab.press("escape")
+  expect drawn_sheets(tab) == "1 2"
+}
+
+test "a figure that another tab adds meanwhile isn't lost" {
+  tab = open_six()
+  tab.click("Add figure")
+  describe_figure(tab, "8", "170", "115", "4")
+  insert(open_tab("/"), "7", "170", "115", "4")
+  tab.click("Insert and redo the rest")
+  expect drawn_sheets(tab) == "1 2 | 3 4 | 5 6 | 7 8"
+}
