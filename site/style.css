@@ -38,7 +38,7 @@
   display: grid; grid-template-columns: repeat(auto-fill, minmax(14rem, 1fr)); gap: 1.5rem;
   margin: 0; padding: 0; list-style: none;
 }
-.sheet { margin: 0 }
+.sheet { position: relative; margin: 0 }
 .sheet .paper { box-shadow: 0 1px 2px #0003, 0 6px 16px -6px #0004 }
 .sheet header { display: flex; align-items: center; gap: 0.4rem; margin-top: 0.5rem; font-size: 0.8rem }
 .sheet h3 { margin: 0; font-size: 1rem; white-space: nowrap }
@@ -61,6 +61,44 @@
 .sketch text { text-anchor: middle }
 .figure-button { fill: transparent; cursor: pointer; outline: none }
 .figure-button:is(:hover, :focus-visible), .highlight { fill: var(--pencil); fill-opacity: 0.12; stroke: var(--pencil); stroke-width: 1 }
+
+/* What has changed, and what could be better. */
+
+.changes-panel {
+  position: sticky; top: 3.5rem; flex: none; width: 19rem; height: calc(100dvh - 3.5rem); overflow: auto;
+  padding: 1.5rem 1.25rem; background: var(--background); border-inline-start: 1px solid var(--border);
+}
+.changes-panel h2 { margin: 0 0 1rem; font: 600 1.25rem var(--font-heading) }
+.changes-panel h3 { margin: 0 0 0.4rem; font-size: 0.85rem }
+.changes-panel :is(ul, ol) { margin: 0 0 1.25rem; padding: 0; list-style: none }
+
+.steps li { position: relative; margin: 0 0 1rem; padding-inline-start: 2.2rem; counter-increment: step; color: var(--muted-foreground) }
+.steps li::before {
+  content: counter(step); position: absolute; inset-inline-start: 0; display: grid; place-items: center;
+  width: 1.5rem; height: 1.5rem; border: 1px solid; border-radius: 50%; color: var(--primary-text);
+}
+.steps strong { display: block; color: var(--foreground) }
+
+.changes li { margin: 0; padding: 0.7rem 0; border-top: 1px solid var(--border) }
+.changes p { display: flex; justify-content: space-between; align-items: center; margin: 0 }
+.changes .detail { margin-top: 0.25rem; font-size: 0.85rem; color: var(--muted-foreground) }
+.renumbered { columns: 2; font-size: 0.8rem; color: var(--muted-foreground) }
+.renumbered li { margin: 0 }
+
+.verdict {
+  padding: 0.1rem 0.45rem; border-radius: 3px; background: #b4560b; color: white;
+  font-size: 0.68rem; font-weight: 700; letter-spacing: 0.05em; text-transform: uppercase;
+}
+.verdict[data-verdict="new"] { background: var(--pencil) }
+.verdict:is([data-verdict="renumbered"], [data-verdict="withdrawn"]) { background: #dcd7cc; color: #4b463c }
+.sheet .verdict { position: absolute; top: -0.5rem; left: 0.5rem }
+.sheet:not(.locked):has([data-verdict="redrawn"]) .paper { outline: 3px solid var(--changed) }
+.sheet:not(.locked):has([data-verdict="new"]) .paper { outline: 3px solid var(--pencil) }
+
+.hint {
+  display: flex; justify-content: space-between; align-items: center; gap: 1rem; margin: 0 0 1.25rem; padding: 0.5rem 0.9rem;
+  background: var(--background); border: 1px solid var(--changed); border-radius: var(--radius);
+}
 
 /* Dialogs. */
 

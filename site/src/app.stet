@@ -3,7 +3,9 @@ import widgets/shortcuts { Command }
 import widgets/toasts
 import widgets/tooltips
 import ./desk
+import ./views/changes_panel { ChangesPanel }
 import ./views/dialogs { Dialogs }
+import ./views/hints { Hints }
 import ./views/sheets { Sheets }
 import ./views/summary { Summary }
 import ./views/top_bar { TopBar }
@@ -35,8 +37,10 @@ view Page() {
           </p>
         }
         <Summary/>
+        <Hints/>
         <Sheets/>
       </main>
+      <ChangesPanel/>
     </div>
     <Dialogs/>
     <toasts.ToastList/>

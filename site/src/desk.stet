@@ -47,6 +47,12 @@ pub fn set_locked(index: Size, is_locked: Bool) {
   adopt(next)
 }
 
+pub fn track_from_here() {
+  var next = copy @job
+  next.track_from_here()
+  adopt(next)
+}
+
 pub fn rename(title: Str) {
   var next = copy @job
   next.title = title.trim()

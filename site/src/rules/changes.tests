@@ -50,3 +50,15 @@ test "a new caption or drawing counts, even where nothing moves" {
 test "another margin changes every sheet" {
   expect report(it => it.office.format.bottom = 9.9).size == 3
 }
+
+test "a figure whose number has gone to another is called the old one" {
+  lines = report(it => {
+    _ = it.figures.remove(1)
+    it.figures[1].number = Number { whole: 2 }
+  })
+
+  expect lines[1..] == [
+    "Sheet 2, redrawn: Was sheet 3. FIG. 2 was FIG. 3.",
+    "Old sheet 2, withdrawn: Had the old FIG. 2.",
+  ]
+}

@@ -28,7 +28,7 @@ pub fn detail(change: Change, before: DrawingSet, after: DrawingSet) -> Text {
   match change {
     :renumbered(index, was) => "{before.heading(was)} is now {after.heading(index)}."
     :added(index) => "Has {captions(after.sheets[index].figures())}."
-    :withdrawn(was) => "Had {captions(before.sheets[was].figures())}."
+    :withdrawn(was) => "Had {former_captions(before.sheets[was].figures(), after)}."
     :redrawn(index, was) => {
       var notes = List<Text>()
       if index != was { notes.push("Was sheet {was + 1}.") }
@@ -36,18 +36,26 @@ pub fn detail(change: Change, before: DrawingSet, after: DrawingSet) -> Text {
         notes.push("The paper, margins or captions are new.")
       }
 
-      notes.append(differences(before.sheets[was], after.sheets[index]))
+      notes.append(differences(before.sheets[was], after.sheets[index], after))
       notes.join(" ")
     }
   }
 }
 
-fn differences(was: Sheet, now: Sheet) -> List<Text> {
+// Names figures of the earlier set, whose numbers may have gone to others since.
+fn former_captions(figures: [Figure], after: DrawingSet) -> Text {
+  is_reused = figures.any(
+    was => after.brief.figures.any(now => now.number == was.number and now.id != was.id)
+  )
+  if is_reused { "the old {captions(figures)}" } else { captions(figures) }
+}
+
+fn differences(was: Sheet, now: Sheet, after: DrawingSet) -> List<Text> {
   var notes = List<Text>()
   gained = now.figures().filter(figure => not was.has(figure.id))
   lost = was.figures().filter(figure => not now.has(figure.id))
   if not gained.is_empty() { notes.push("Gains {captions(gained)}.") }
-  if not lost.is_empty() { notes.push("Loses {captions(lost)}.") }
+  if not lost.is_empty() { notes.push("Loses {former_captions(lost, after)}.") }
   if was.is_sideways != now.is_sideways {
     notes.push(if now.is_sideways { "Now sideways." } else { "Now upright." })
   }

@@ -3,6 +3,7 @@ import icons { Icon }
 import ../desk
 import ../rules/geometry { mm }
 import ../rules/sheet { Placement, Sheet }
+import ./changes_panel { Verdict }
 import ./dialogs
 import ./sheet_drawing { Frame, SheetDrawing }
 
@@ -17,6 +18,9 @@ view SheetCard(index: Size, sheet: Sheet) {
     <SheetDrawing sheet={sheet} format={desk.office.format} heading={desk.set.heading(index)}>
       for placed in sheet.placements key placed.figure.id { <FigureButton placed={placed}/> }
     </SheetDrawing>
+    if desk.changes.first_where(it => it.index() == index) is some(change) {
+      <Verdict change={change}/>
+    }
     <header>
       <h3>"Sheet {index + 1}"</h3>
       if sheet.is_sideways { <span class="muted">"sideways"</span> }

@@ -1,0 +1,88 @@
+// The list of changed sheets, or how to get one.
+import icons { Icon }
+import widgets/toasts
+import ../desk
+import ../rules/changes { Change }
+import ../rules/drawing_set { DrawingSet }
+import ../rules/wording
+
+pub view ChangesPanel() {
+  <aside class="changes-panel" aria-label="Changed sheets">
+    <h2>"Changed sheets"</h2>
+    if desk.job.baseline is some(baseline) {
+      <Changes baseline={baseline}/>
+    } else {
+      <Introduction/>
+    }
+  </aside>
+}
+
+view Introduction() {
+  <ol class="steps">
+    <li>
+      <strong>"Enter your figures."</strong>
+      " They go on the fewest sheets that keep their numerals readable. Click one to change it."
+    </li>
+    <li><strong>"Lock the approved sheets."</strong>" Nothing on them will move again."</li>
+    <li>
+      <strong>"Add a late figure."</strong>
+      " The rest are redone, and each sheet that changes is listed here."
+    </li>
+  </ol>
+  <button disabled={desk.set.sheets.is_empty()} on.click={desk.track_from_here()}>
+    "Track changes without locking"
+  </button>
+}
+
+action copy_list(text: Text) {
+  skip if running
+
+  if await Clipboard.write(text) {
+    toasts.show("Copied the list.")
+  } else {
+    toasts.show("This browser wouldn't copy it.", kind: :error)
+  }
+}
+
+view Changes(baseline: DrawingSet) {
+  live renumbered = desk.changes.filter(change => change is :renumbered(..))
+  live redone = desk.changes.filter(change => change is not :renumbered(..))
+
+  if desk.changes.is_empty() {
+    <p class="muted">
+      "None so far. Add or change a figure, and each sheet that then differs is listed here."
+    </p>
+    return
+  }
+  <ul class="changes">
+    for change in @redone key wording.subject(change) {
+      <li>
+        <p><strong>{wording.subject(change)}</strong>" "<Verdict change={change}/></p>
+        <p class="detail">{wording.detail(change, baseline, desk.set)}</p>
+      </li>
+    }
+  </ul>
+  if not @renumbered.is_empty() {
+    <h3>"Only the number at the top changes"</h3>
+    <ul class="renumbered">
+      for change in @renumbered key wording.subject(change) {
+        <li>{wording.detail(change, baseline, desk.set)}</li>
+      }
+    </ul>
+  }
+  <div class="row">
+    <button on.click={copy_list(wording.report(desk.changes, baseline, desk.set).join("\n"))}>
+      <Icon name={icons.clipboard_copy}/>"Copy list"
+    </button>
+    <button
+      data-tip="Empties the list, and tracks changes from here"
+      on.click={desk.track_from_here()}
+    >
+      <Icon name={icons.check}/>"Mark as sent"
+    </button>
+  </div>
+}
+
+pub view Verdict(change: Change) {
+  <span class="verdict" data-verdict={wording.verdict(change)}>{wording.verdict(change)}</span>
+}

@@ -1,0 +1,28 @@
+// Things about the set that the illustrator may want to put right, each with a button that does.
+import ../desk
+import ../rules/editing
+
+pub view Hints() {
+  // To unlock a sheet moves nothing, but it may leave room to do better.
+  live saving = match desk.job.outcome_of(desk.brief) {
+    :ready(redone) => desk.set.sheets.size - redone.set.sheets.size
+    :refused(_) => 0
+  }
+
+  if @saving > 0 {
+    <p class="hint">
+      <span>"Redoing the unlocked sheets would save {@saving.with_noun("sheet", "sheets")}."</span>
+      <button class="small" on.click={desk.revise(_ => {})}>
+        "Redo them"
+      </button>
+    </p>
+  }
+  if editing.gaps(desk.brief).first() is some(skipped) {
+    <p class="hint">
+      <span>"There is no FIG. {skipped}, and offices want consecutive numbers."</span>
+      <button class="small" on.click={desk.revise(brief => editing.close_gaps(edit brief))}>
+        "Renumber"
+      </button>
+    </p>
+  }
+}
