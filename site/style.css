@@ -110,9 +110,10 @@
 
 .two-sides { display: grid; grid-template-columns: minmax(0, 1fr) 20rem; gap: 1.5rem }
 .fields { display: grid; grid-template-columns: repeat(3, minmax(0, 1fr)); gap: 0.8rem; align-content: start; align-items: end }
+.fields.in-pairs { grid-template-columns: repeat(2, minmax(0, 1fr)) }
 .fields > small { margin-top: -0.4rem }
 .span-2 { grid-column: span 2 }
-.span-3 { grid-column: 1 / -1 }
+.span-all { grid-column: 1 / -1 }
 .partners { display: grid; gap: 0.35rem }
 .partners > span { font-weight: 500 }
 

@@ -1,7 +1,8 @@
 // The one dialog that's open, if any.
 import ./figure_dialog { FigureDialog }
+import ./limits_dialog { LimitsDialog }
 
-pub type Opened = new_figure | figure(id: Int)
+pub type Opened = new_figure | figure(id: Int) | limits
 
 var opened: Opened? = none
 
@@ -13,5 +14,6 @@ pub view Dialogs() {
     none => {}
     some(:new_figure) => <FigureDialog id={none}/>
     some(:figure(id)) => <FigureDialog id={id}/>
+    some(:limits) => <LimitsDialog/>
   }
 }

@@ -97,7 +97,7 @@ view Fields(edit entry: FigureForm) {
       <input autocomplete="off" placeholder="Optional, and not printed" value={edit @entry.title}/>
     </label>
     if @entry.taken_number(desk.brief) is some(number) {
-      <label class="span-3">
+      <label class="span-all">
         <input type="checkbox" checked={edit @entry.renumbers}/>
         "Renumber from {number.caption()} on, to make room"
       </label>
@@ -105,12 +105,12 @@ view Fields(edit entry: FigureForm) {
     <label>"Width (mm)" <input inputmode="decimal" value={edit @entry.width}/></label>
     <label>"Height (mm)" <input inputmode="decimal" value={edit @entry.height}/></label>
     <label>"Lettering (mm)" <input inputmode="decimal" value={edit @entry.lettering}/></label>
-    <small class="span-3 muted">
+    <small class="span-all muted">
       "Measure it as drawn: a box round the whole figure, and the height of its smallest numeral."
     </small>
     <Partners label="Same sheet as" own_id={@entry.id} ids={edit @entry.same_sheet}/>
     <Partners label="Same scale as" own_id={@entry.id} ids={edit @entry.same_scale}/>
-    <label class="span-3">
+    <label class="span-all">
       <input type="checkbox" checked={edit @entry.stays_upright}/>"Never turn it sideways"
     </label>
     <label class="span-2">
@@ -129,7 +129,7 @@ view Partners(label: Str, own_id: Int?, edit ids: List<Int>) {
 
   live others = desk.brief.figures.filter(figure => own_id != figure.id)
 
-  <div class="span-3 partners">
+  <div class="span-all partners">
     <span aria-hidden="true">{label}</span>
     <MultiSelect
       aria-label={label}

@@ -31,6 +31,9 @@ pub view TopBar() {
     >
       <Icon name={icons.redo_2}/>
     </button>
+    <button class="ghost" on.click={dialogs.open(:limits)}>
+      <Icon name={icons.ruler}/><span>"Limits"</span>
+    </button>
     <button class="primary" on.click={dialogs.open(:new_figure)}>
       <Icon name={icons.plus}/>"Add figure"
     </button>

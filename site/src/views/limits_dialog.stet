@@ -1,0 +1,127 @@
+// Takes the receiving office's limits, and shows the first sheet as they would make it.
+import widgets/dialog
+import ../desk
+import ../rules/brief { Brief }
+import ../rules/figure { Lettering }
+import ../rules/office { CaptionHeight, Format, LargestScale, Margin, Office, Paper }
+import ../rules/sheet { Sheet }
+import ./dialogs
+import ./forecast { Forecast }
+import ./sheet_drawing { SheetDrawing }
+
+// A field is none while it's blank or can't be read.
+data LimitsForm {
+  paper: Paper,
+  top: Margin?,
+  left: Margin?,
+  right: Margin?,
+  bottom: Margin?,
+  caption_height: CaptionHeight?,
+  min_lettering: Lettering?,
+  gap: Margin?,
+  largest_scale: LargestScale?,
+}
+
+fn LimitsForm.new(office: Office) -> LimitsForm {
+  Office { format, min_lettering, gap, largest_scale } = office
+  Format { paper, top, left, right, bottom, caption_height } = format
+  LimitsForm { paper, top, left, right, bottom, caption_height, min_lettering, gap, largest_scale }
+}
+
+fn LimitsForm.office(self) -> Office? {
+  Office {
+    format: Format {
+      paper: @paper,
+      top: try @top,
+      left: try @left,
+      right: try @right,
+      bottom: try @bottom,
+      caption_height: try @caption_height,
+    },
+    min_lettering: try @min_lettering,
+    gap: try @gap,
+    largest_scale: try @largest_scale,
+  }
+}
+
+pub view LimitsDialog() {
+  var entry = LimitsForm(desk.office)
+
+  live outcome = @entry.office().map(office => desk.job.outcome_of(Brief { ..desk.brief, office }))
+
+  fn save() {
+    some(:ready(job)) = copy @outcome else return
+    desk.adopt(job)
+    dialogs.close()
+  }
+
+  <dialog.AlertDialog
+    class="wide-dialog"
+    aria-label="The office's limits"
+    on.close={dialogs.close()}
+  >
+    <form on.submit={save()}>
+      <h2>"The office's limits"</h2>
+      <div class="two-sides">
+        <Fields entry={edit @entry}/>
+        <div class="preview">
+          if @outcome is some(:ready(job)) {
+            format = job.set.brief.office.format
+            first = job.set.sheets.first()
+            <SheetDrawing
+              sheet={first else Sheet { placements: [] }}
+              format={format}
+              heading={if first is none { "1/1" } else { job.set.heading(0) }}
+            />
+            <p class="landing">"{format.sight().extent().text()} inside the margins"</p>
+          }
+          <Forecast outcome={@outcome}>
+            "Fill in every limit, with one decimal place at most. A margin or a gap can be up to 90 mm, a caption 1 to 30 mm, and the largest scale 10 to 400%."
+          </Forecast>
+        </div>
+      </div>
+      <footer>
+        <button
+          type="button"
+          class="ghost apart"
+          on.click={@entry = LimitsForm(Office { format: Format { paper: @entry.paper } })}
+        >
+          "Use the usual limits"
+        </button>
+        <button type="button" class="ghost" on.click={dialogs.close()}>"Cancel"</button>
+        <button class="primary" disabled={@outcome is not some(:ready(_))}>"Apply and redo"</button>
+      </footer>
+    </form>
+  </dialog.AlertDialog>
+}
+
+view Fields(edit entry: LimitsForm) {
+  <div class="fields in-pairs">
+    <label>
+      "Paper"
+      <select value={edit @entry.paper}>
+        for paper in Paper.all { <option value={paper.name}>{paper.label}</option> }
+      </select>
+    </label>
+    <label>
+      "Minimum lettering (mm)" <input inputmode="decimal" value={edit @entry.min_lettering}/>
+    </label>
+    <label>"Top margin (mm)" <input inputmode="decimal" value={edit @entry.top}/></label>
+    <label>"Bottom margin (mm)" <input inputmode="decimal" value={edit @entry.bottom}/></label>
+    <label>"Left margin (mm)" <input inputmode="decimal" value={edit @entry.left}/></label>
+    <label>"Right margin (mm)" <input inputmode="decimal" value={edit @entry.right}/></label>
+    <small class="span-all muted">
+      "The usual limits follow PCT Rule 11 and 37 CFR 1.84. Check them against your office's current rules."
+    </small>
+    <label>"Gap between figures (mm)" <input inputmode="decimal" value={edit @entry.gap}/></label>
+    <label>
+      "Caption height (mm)" <input inputmode="decimal" value={edit @entry.caption_height}/>
+    </label>
+    <label>
+      "Largest scale (%)" <input inputmode="numeric" value={edit @entry.largest_scale}/>
+    </label>
+    <small class="muted">
+      "Figures grow this far into spare room, and past it only if their lettering needs to."
+    </small>
+  </div>
+}

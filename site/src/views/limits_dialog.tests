@@ -1,0 +1,43 @@
+import test_tabs { css }
+import ../steps { drawn_sheets, open_six }
+
+with test_tabs
+
+test "each margin goes to its own side of the paper" {
+  tab = open_six()
+  tab.click("Limits")
+  tab.type("Paper", "Letter")
+  for (side, margin) in [("Top", "30"), ("Left", "20"), ("Right", "12"), ("Bottom", "7")] {
+    tab.type("{side} margin (mm)", margin)
+  }
+
+  expect tab.is_visible("183.9 × 242.4 mm inside the margins")
+  tab.click("Apply and redo")
+  expect tab.attribute(css(".sheet:first-child .paper"), "viewBox") == "0 0 215.9 279.4"
+  sight = ["x", "y", "width", "height"].filter_map(
+    name => tab.attribute(css(".sheet:first-child .sight"), name)
+  )
+  expect sight == ["20", "30", "183.9", "242.4"]
+}
+
+test "a larger minimum takes more sheets, and turns them" {
+  tab = open_six()
+  tab.click("Limits")
+  tab.type("Minimum lettering (mm)", "5")
+  tab.click("Apply and redo")
+  expect drawn_sheets(tab) == "1 | 2 | 3 | 4 | 5 | 6"
+  expect tab.texts(css(".summary dd")) == ["6", "6", "6", "0", "5 mm"]
+}
+
+test "limits aren't applied while one is blank, or if they would change a locked sheet" {
+  tab = open_six()
+  tab.click("Lock sheet 3")
+  tab.click("Limits")
+  tab.type("Top margin (mm)", "")
+  expect tab.is_disabled("Apply and redo")
+  tab.type("Top margin (mm)", "20")
+  expect tab.is_visible("Sheet 3 is locked, and these limits would change it.")
+    and tab.is_disabled("Apply and redo")
+  tab.click("Use the usual limits")
+  expect not tab.is_disabled("Apply and redo")
+}
