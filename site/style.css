@@ -26,7 +26,9 @@
 .job-title:hover { border-color: var(--border) }
 
 .workspace { flex: 1; display: flex }
-.workspace > main { flex: 1; min-width: 0; padding: 1.25rem 1.5rem 4rem }
+.workspace > main { flex: 1; min-width: 0; padding: 1.25rem 1.5rem 1.5rem }
+
+.board-head { display: flex; flex-wrap: wrap; justify-content: space-between; align-items: end; gap: 1rem; margin-bottom: 1.5rem }
 
 .summary { display: flex; flex-wrap: wrap; gap: 0.5rem 2rem; margin: 0 }
 .summary dt { font-size: 0.75rem; color: var(--muted-foreground) }
@@ -61,6 +63,13 @@
 .sketch text { text-anchor: middle }
 .figure-button { fill: transparent; cursor: pointer; outline: none }
 .figure-button:is(:hover, :focus-visible), .highlight { fill: var(--pencil); fill-opacity: 0.12; stroke: var(--pencil); stroke-width: 1 }
+
+/* The table of figures. */
+
+.figure-table { display: grid; grid-template-columns: minmax(0, 1fr); gap: 0.75rem; padding: 1rem; background: var(--background); border-radius: var(--radius) }
+.figure-table > :last-child { max-height: max(20rem, 100dvh - 16rem) }
+.sheet-cell { display: inline-flex; align-items: center; gap: 0.35rem }
+.sheet-cell > span { display: flex; color: var(--muted-foreground) }
 
 /* What has changed, and what could be better. */
 

@@ -1,10 +1,12 @@
 // Arranges a patent application's figures on drawing sheets.
 import widgets/shortcuts { Command }
+import widgets/tabs
 import widgets/toasts
 import widgets/tooltips
 import ./desk
 import ./views/changes_panel { ChangesPanel }
 import ./views/dialogs { Dialogs }
+import ./views/figure_table { FigureTable }
 import ./views/hints { Hints }
 import ./views/sheets { Sheets }
 import ./views/summary { Summary }
@@ -36,9 +38,7 @@ view Page() {
             "The job saved in this browser couldn't be read, so this is the sample."
           </p>
         }
-        <Summary/>
-        <Hints/>
-        <Sheets/>
+        <Board/>
       </main>
       <ChangesPanel/>
     </div>
@@ -46,4 +46,33 @@ view Page() {
     <toasts.ToastList/>
     <tooltips.Tooltips/>
   </div>
+}
+
+table Tab | label: Str {
+  sheets  | "Sheets"
+  figures | "Figures"
+}
+
+view Board() {
+  var shown = Tab.sheets
+
+  <div class="board-head">
+    <Summary/>
+    <tabs.Tabs
+      id="board"
+      aria-label="Views"
+      items={Tab.all}
+      selected={@shown}
+      on.select={@shown = value}
+    >
+      view label(tab) { {tab.label} }
+    </tabs.Tabs>
+  </div>
+  <Hints/>
+  <tabs.Panel id="board">
+    match @shown {
+      :sheets => <Sheets/>
+      :figures => <FigureTable/>
+    }
+  </tabs.Panel>
 }

@@ -28,17 +28,18 @@ pub fn adopt(next: Job) {
   @saved.set(next)
 }
 
-// Changes the brief and redoes the unlocked sheets, and says what came of it.
-pub fn revise(change: fn(edit Brief)) {
-  var next = copy @brief
-  change(edit next)
-  match @job.outcome_of(next) {
-    :refused(problems) => toasts.show(problems[0].explain(), kind: :error, duration: 10s)
-    :ready(redone) => {
-      toasts.show(wording.forecast(@set, redone.set))
-      adopt(redone)
-    }
+// Changes the brief, redoes the unlocked sheets and says what came of it. Returns false if refused.
+pub fn revise(change: fn(edit Brief)) -> ignorable Bool {
+  var revised = copy @brief, next = copy @job
+  change(edit revised)
+  next.redo(revised) catch refusal {
+    toasts.show(refusal.problems[0].explain(), kind: :error, duration: 10s)
+    return false
   }
+
+  toasts.show(wording.forecast(@set, next.set))
+  adopt(next)
+  true
 }
 
 pub fn set_locked(index: Size, is_locked: Bool) {
