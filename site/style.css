@@ -42,16 +42,17 @@
 }
 .sheet { position: relative; margin: 0 }
 .sheet .paper { box-shadow: 0 1px 2px #0003, 0 6px 16px -6px #0004 }
-.sheet header { display: flex; align-items: center; gap: 0.4rem; margin-top: 0.5rem; font-size: 0.8rem }
+.sheet header { display: flex; align-items: center; gap: 0.25rem; margin-top: 0.5rem; font-size: 0.75rem }
+.sheet header span { overflow: hidden; text-overflow: ellipsis }
 .sheet h3 { margin: 0; font-size: 1rem; white-space: nowrap }
 .sheet.locked .paper { outline: 3px solid var(--approved) }
-.sheet .lock { margin-inline-start: auto }
+.sheet .enlarge { margin-inline-start: auto }
 .lock.is-on { background: var(--approved); border-color: var(--approved); color: var(--background) }
 .lock.is-on svg { color: inherit }
 
 /* A sheet's drawing, whose lengths are millimetres of paper. */
 
-.paper { display: block; width: 100%; height: auto; background: white; font-family: Arial, "Liberation Sans", Helvetica, sans-serif }
+.paper { display: block; width: 100%; height: auto; font-family: Arial, "Liberation Sans", Helvetica, sans-serif }
 .paper text { fill: black }
 .paper .heading { text-anchor: middle }
 .paper .caption { font-weight: bold }
@@ -68,7 +69,7 @@
 
 .figure-table { display: grid; grid-template-columns: minmax(0, 1fr); gap: 0.75rem; padding: 1rem; background: var(--background); border-radius: var(--radius) }
 .figure-table > :last-child { max-height: max(20rem, 100dvh - 16rem) }
-.sheet-cell { display: inline-flex; align-items: center; gap: 0.35rem }
+.sheet-cell { display: inline-flex; vertical-align: middle; align-items: center; gap: 0.35rem }
 .sheet-cell > span { display: flex; color: var(--muted-foreground) }
 
 /* What has changed, and what could be better. */
@@ -140,3 +141,13 @@
   background: var(--background); border: 1px solid var(--destructive); border-radius: var(--radius);
 }
 input:invalid { border-color: var(--destructive) }
+
+.close-up { width: min(62rem, 100vw - 1.5rem) }
+.close-up .two-sides { grid-template: 80dvh / minmax(0, 1fr) 22rem }
+.close-up .two-sides > :first-child { background: var(--table); border-radius: var(--radius) }
+.particulars { display: flex; flex-direction: column; gap: 0.5rem; min-height: 0 }
+.particulars header { display: flex; align-items: center }
+.particulars :is(h2, p) { margin-block: 0 }
+.particulars ul { flex: 1; overflow: auto; margin: 0; padding: 0; list-style: none }
+.particulars li { margin: 0; padding: 0.7rem 0; border-top: 1px solid var(--border) }
+.particulars .muted { font-size: 0.78rem }

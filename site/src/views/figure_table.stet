@@ -9,15 +9,15 @@ import ../schedule { Line }
 import ./dialogs
 
 const columns = [
-  column("caption", "Figure"),
-  column("title", "Title", cell_class: "wrap"),
-  column("drawn", "As drawn", sortable: false),
-  column("lettering", "Lettering"),
-  column("sheet", "Sheet"),
-  column("scale", "Scale"),
-  column("numerals", "On paper"),
-  column("same_sheet", "Same sheet", sortable: false, cell_class: "wrap"),
-  column("same_scale", "Same scale", sortable: false, cell_class: "wrap"),
+  column("caption", "Figure", width: 90),
+  column("title", "Title", width: 180),
+  column("drawn", "As drawn", sortable: false, width: 150),
+  column("lettering", "Lettering", width: 95),
+  column("sheet", "Sheet", width: 85),
+  column("scale", "Scale", width: 75),
+  column("numerals", "On paper", width: 105),
+  column("same_sheet", "Same sheet", sortable: false, width: 130, cell_class: "wrap"),
+  column("same_scale", "Same scale", sortable: false, width: 100, cell_class: "wrap"),
 ]
 
 pub view FigureTable() {

@@ -1,4 +1,4 @@
-// A sheet as it will print, in millimetres. The guides only show on a screen.
+// A sheet as it will print, in millimetres. The line round the sight only shows on a screen.
 import ../rules/figure { Figure, Scale }
 import ../rules/geometry { Rect, float }
 import ../rules/office { Format }
@@ -8,6 +8,9 @@ import ../sketch/sketch { Sketch }
 // Lettering is measured by its capitals, which are this much of the font's size in Arial and its
 // kin.
 const capital_height = 0.716
+
+// Round letters and slashes stick out by up to this much, so text is set that far from a margin.
+const overshoot = 0.03
 
 fn font_size(height: F64) -> F64 { height / capital_height }
 
@@ -20,11 +23,12 @@ pub view SheetDrawing(sheet: Sheet, format: Format, heading: Str, children: view
     role="group"
     aria-label="Sheet {heading}"
   >
-    <Frame class="guide sight" at={@sight}/>
+    <rect width={float(format.paper.width)} height={float(format.paper.height)} fill="white"/>
+    <Frame class="sight" at={@sight}/>
     <text
       class="heading"
       x={@sight.centre().0}
-      y={float(@sight.top + format.caption_height)}
+      y={float(@sight.top) + float(format.caption_height) * (1.0 + overshoot)}
       font-size={font_size(float(format.caption_height))}
     >
       {heading}
@@ -69,7 +73,7 @@ view Caption(placed: Placement, is_sideways: Bool) {
   <Standing within={placed.caption} is_sideways={is_sideways}>
     <text
       class="caption"
-      y={float(@extent.height)}
+      y={float(@extent.height) * (1.0 - overshoot)}
       font-size={font_size(float(@extent.height))}
       textLength={float(@extent.width)}
       lengthAdjust="spacingAndGlyphs"

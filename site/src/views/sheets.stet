@@ -24,6 +24,14 @@ view SheetCard(index: Size, sheet: Sheet) {
     <header>
       <h3>"Sheet {index + 1}"</h3>
       if sheet.is_sideways { <span class="muted">"sideways"</span> }
+      <button
+        class="ghost icon small enlarge"
+        aria-label="Enlarge sheet {index + 1}"
+        data-tip="Enlarge"
+        on.click={dialogs.open(:sheet(index))}
+      >
+        <Icon name={icons.zoom_in}/>
+      </button>
       <LockButton index={index} is_locked={sheet.is_locked}/>
     </header>
   </li>
