@@ -34,6 +34,12 @@
 .summary dt { font-size: 0.75rem; color: var(--muted-foreground) }
 .summary dd { margin: 0; font: 600 1.7rem/1.15 var(--font-heading) }
 
+.no-figures {
+  display: grid; align-content: center; gap: 0.6rem; width: min(22rem, 100%); aspect-ratio: 210 / 297;
+  margin: 3rem auto; padding: 2.5rem; background: var(--background); box-shadow: 0 6px 16px -6px #0004; text-align: center;
+}
+.no-figures h2 { margin: 0; font: 600 1.4rem var(--font-heading) }
+
 /* The sheets on the table. */
 
 .sheets {
@@ -132,7 +138,7 @@
   height: 29rem; overflow: auto; padding: 1rem;
   background: var(--table); border-radius: var(--radius); text-align: center; font-size: 0.85rem;
 }
-.preview p { margin: 0 }
+:is(.preview, .forecast) p { margin: 0 }
 .preview .paper { flex: none; width: 14.5rem; margin: 0 auto 0.4rem; box-shadow: 0 1px 4px #0004 }
 .landing { font-weight: 600 }
 .forecast { display: grid; gap: 0.5rem }
@@ -151,3 +157,6 @@ input:invalid { border-color: var(--destructive) }
 .particulars ul { flex: 1; overflow: auto; margin: 0; padding: 0; list-style: none }
 .particulars li { margin: 0; padding: 0.7rem 0; border-top: 1px solid var(--border) }
 .particulars .muted { font-size: 0.78rem }
+
+.paste { width: min(40rem, 100vw - 1.5rem) }
+.paste textarea { height: 14rem; font-family: ui-monospace, monospace }

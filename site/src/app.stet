@@ -38,13 +38,24 @@ view Page() {
             "The job saved in this browser couldn't be read, so this is the sample."
           </p>
         }
-        <Board/>
+        if desk.set.sheets.is_empty() { <Empty/> } else { <Board/> }
       </main>
       <ChangesPanel/>
     </div>
     <Dialogs/>
     <toasts.ToastList/>
     <tooltips.Tooltips/>
+  </div>
+}
+
+view Empty() {
+  <div class="no-figures">
+    <h2>"No figures yet"</h2>
+    <p class="muted">
+      "Give each figure's width, height and smallest lettering, and its sheets will appear here."
+    </p>
+    <button on.click={dialogs.open(:new_figure)}>"Add the first figure"</button>
+    <button on.click={dialogs.open(:paste)}>"Paste a list"</button>
   </div>
 }
 

@@ -1,20 +1,31 @@
 // The one dialog that's open, if any.
+import ../desk
+import ../job { Outcome }
 import ./figure_dialog { FigureDialog }
 import ./limits_dialog { LimitsDialog }
+import ./paste_dialog { PasteDialog }
 import ./sheet_dialog { SheetDialog }
 
-pub type Opened = new_figure | figure(id: Int) | limits | sheet(index: Size)
+pub type Opened = new_figure | figure(id: Int) | paste | limits | sheet(index: Size)
 
 var opened: Opened? = none
 
 pub fn open(dialog: Opened) { @opened = dialog }
 pub fn close() { @opened = none }
 
+// Makes the change that the dialog has been previewing, if it can be made, and closes it.
+pub fn accept(take outcome: Outcome?) {
+  some(:ready(job)) = outcome else return
+  desk.adopt(job)
+  close()
+}
+
 pub view Dialogs() {
   match @opened {
     none => {}
     some(:new_figure) => <FigureDialog id={none}/>
     some(:figure(id)) => <FigureDialog id={id}/>
+    some(:paste) => <PasteDialog/>
     some(:limits) => <LimitsDialog/>
     some(:sheet(index)) => <SheetDialog first={index}/>
   }

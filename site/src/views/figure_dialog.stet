@@ -28,10 +28,9 @@ pub view FigureDialog(id: Int?) {
   live is_locked =
     desk.set.sheets.any(sheet => sheet.is_locked and id is some(own) and sheet.has(own))
 
-  fn save(adds_another: Bool = false) {
+  fn save_and_go_on() {
     some(:ready(job)) = copy @outcome else return
     desk.adopt(job)
-    if not adds_another { return dialogs.close() }
     @entry = FigureForm.next_in(desk.brief)
     Window.focus("figure-number")
   }
@@ -42,7 +41,7 @@ pub view FigureDialog(id: Int?) {
   }
 
   <dialog.AlertDialog class="wide-dialog" aria-label={@title} on.close={dialogs.close()}>
-    <form on.submit={save()}>
+    <form on.submit={dialogs.accept(@outcome)}>
       <h2>{@title}</h2>
       <div class="two-sides">
         <Fields entry={edit @entry}/>
@@ -75,7 +74,7 @@ pub view FigureDialog(id: Int?) {
         }
         <button type="button" class="ghost" on.click={dialogs.close()}>"Cancel"</button>
         if id is none {
-          <button type="button" disabled={not @is_ready} on.click={save(adds_another: true)}>
+          <button type="button" disabled={not @is_ready} on.click={save_and_go_on()}>
             "Insert and add another"
           </button>
         }

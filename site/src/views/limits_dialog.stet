@@ -49,18 +49,12 @@ pub view LimitsDialog() {
 
   live outcome = @entry.office().map(office => desk.job.outcome_of(Brief { ..desk.brief, office }))
 
-  fn save() {
-    some(:ready(job)) = copy @outcome else return
-    desk.adopt(job)
-    dialogs.close()
-  }
-
   <dialog.AlertDialog
     class="wide-dialog"
     aria-label="The office's limits"
     on.close={dialogs.close()}
   >
-    <form on.submit={save()}>
+    <form on.submit={dialogs.accept(@outcome)}>
       <h2>"The office's limits"</h2>
       <div class="two-sides">
         <Fields entry={edit @entry}/>

@@ -1,0 +1,90 @@
+// Reads a list of figures that was typed, or copied from a spreadsheet.
+import extra/data_table/clipboard_text
+import ./job { Job }
+import ./rules/brief { Brief }
+import ./rules/editing
+import ./rules/figure { Figure, Lettering, Number }
+import ./rules/geometry { Length, Mm }
+
+pub data BadLine { line_number: Int, reason: Text }
+
+// A line whose number the job already has gives that figure new measurements.
+pub fn brief_with(job: Job, text: Str) -> Brief fails BadLine {
+  var brief = job.set.brief, listed = List<Number>(), next_id = job.unused_id()
+  for index, cells in rows_of(text) {
+    if cells.all(cell => cell.is_blank()) or listed.is_empty() and is_heading(cells) { continue }
+    pasted = read_figure(cells, next_id, index + 1)
+    if listed.has(pasted.number) {
+      fail BadLine { line_number: index + 1, reason: "{pasted.number.caption()} is listed twice" }
+    }
+
+    listed.push(pasted.number)
+    next_id += 1
+    figure = match brief.figures.first_where(it => it.number == pasted.number) {
+      some(existing) => remeasured(existing, pasted)
+      none => pasted
+    }
+
+    editing.put(edit brief, figure)
+  }
+
+  brief
+}
+
+// A spreadsheet puts tabs between cells. Without those, a title runs to the end of its line.
+fn rows_of(text: Str) -> List<List<Text>> {
+  if text.has('\t') { return clipboard_text.read(text) }
+  text.lines().map(line => {
+    cells: List<Text> = line.split(',').list().map(cell => "{cell}")
+    if cells.size <= 5 { cells } else { cells[..4] + [cells[4..].join(",")] }
+  })
+}
+
+fn is_heading(cells: [Text]) -> Bool {
+  cells.size >= 4 and not cells.any(cell => cell.bytes.any(byte => byte.is_digit()))
+}
+
+fn read_figure(cells: [Text], id: Int, line_number: Int) -> Figure {
+  [number, width, height, lettering, ..] = cells else fail BadLine {
+    line_number,
+    reason: "it needs a number, a width, a height and a lettering height",
+  }
+
+  Figure {
+    id,
+    number: Number.parse(number) else fail misread(line_number, number, "a number such as 7 or 7A"),
+    width: read_length(width) else fail misread(line_number, width, "a width such as 120 or 84.5"),
+    height: read_length(height)
+      else fail misread(line_number, height, "a height such as 120 or 84.5"),
+    lettering: read_lettering(lettering)
+      else fail misread(line_number, lettering, "a lettering height such as 3.5"),
+    title: cells.get(4)?.trim() else "",
+  }
+}
+
+fn misread(line_number: Int, cell: Str, wanted: Str) -> BadLine {
+  BadLine { line_number, reason: "“{cell.trim()}” isn't {wanted}" }
+}
+
+// A comma is only taken as a decimal mark before the last digit, since "1,200" may mean 1200.
+fn read_length(cell: Str) -> Length? {
+  (whole, tenths) = cell.trim().cut(',')
+  Length.of(
+    try Mm.read(
+      if tenths is some(digit) and digit.size == 1 { "{whole}.{digit}" } else { cell.trim() }
+    )
+  )
+}
+
+fn read_lettering(cell: Str) -> Lettering? { Lettering.of(try read_length(cell)) }
+
+fn remeasured(existing: Figure, pasted: Figure) -> Figure {
+  title = if pasted.title.is_empty() { existing.title } else { pasted.title }
+  Figure {
+    ..existing,
+    title,
+    width: pasted.width,
+    height: pasted.height,
+    lettering: pasted.lettering,
+  }
+}

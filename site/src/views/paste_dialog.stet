@@ -1,0 +1,56 @@
+// Takes many figures at once, as lines of text.
+import widgets/dialog
+import ../desk
+import ../job { Outcome }
+import ../pasting
+import ./dialogs
+import ./forecast { Forecast }
+
+// The outcome of the list, or else what's wrong with it.
+fn read_list(text: Str) -> (Outcome?, Text) {
+  if text.is_blank() {
+    return (none, "A figure that's already in the job gets the new measurements.")
+  }
+
+  brief = pasting.brief_with(desk.job, text) catch bad {
+    return (none, "Line {bad.line_number}: {bad.reason}.")
+  }
+
+  (desk.job.outcome_of(brief), "")
+}
+
+pub view PasteDialog() {
+  var text = ""
+
+  live reading = read_list(@text)
+
+  <dialog.AlertDialog
+    class="wide-dialog paste"
+    aria-label="Paste a list of figures"
+    on.close={dialogs.close()}
+  >
+    <form on.submit={dialogs.accept(@reading.0)}>
+      <h2>"Paste a list of figures"</h2>
+      <label>
+        "Number, width, height, lettering, title"
+        <textarea
+          spellcheck="false"
+          placeholder="1, 180, 220, 4, Front view\n2A, 90, 60.5, 3.5"
+          value={edit @text}
+        ></textarea>
+      </label>
+      <small class="muted">
+        "One figure to a line, in millimetres. Rows copied from a spreadsheet work too, and the title is optional."
+      </small>
+      <Forecast outcome={@reading.0}>
+        <span class.danger={not @text.is_blank()}>{@reading.1}</span>
+      </Forecast>
+      <footer>
+        <button type="button" class="ghost" on.click={dialogs.close()}>"Cancel"</button>
+        <button class="primary" disabled={@reading.0 is not some(:ready(_))}>
+          "Add and arrange"
+        </button>
+      </footer>
+    </form>
+  </dialog.AlertDialog>
+}
