@@ -88,6 +88,8 @@
 .changes-panel h3 { margin: 0 0 0.4rem; font-size: 0.85rem }
 .changes-panel :is(ul, ol) { margin: 0 0 1.25rem; padding: 0; list-style: none }
 
+.changes-panel .row > button { flex: 1 1 40% }
+
 .steps li { position: relative; margin: 0 0 1rem; padding-inline-start: 2.2rem; counter-increment: step; color: var(--muted-foreground) }
 .steps li::before {
   content: counter(step); position: absolute; inset-inline-start: 0; display: grid; place-items: center;
@@ -160,3 +162,22 @@ input:invalid { border-color: var(--destructive) }
 
 .paste { width: min(40rem, 100vw - 1.5rem) }
 .paste textarea { height: 14rem; font-family: ui-monospace, monospace }
+
+/* On paper, each sheet is a page of its true size. */
+
+@media screen { .print-only { display: none } }
+
+@page a4 { size: A4; margin: 0 }
+@page letter { size: letter; margin: 0 }
+
+@media print {
+  .top-bar, .board-head, .hint, .alert, .changes-panel, .figure-table, .sheet > :not(.paper), .sight, .figure-button,
+  .only-changed .sheet:not(:has(.verdict)) { display: none }
+  body, .app, .workspace, .workspace > main, .workspace [role="tabpanel"], .sheets { display: block; min-height: 0; margin: 0; padding: 0; background: none }
+  .sheet { break-inside: avoid }
+  .sheet .paper { box-shadow: none; outline: none !important }
+  body:has(.on-a4) { page: a4 }
+  body:has(.on-letter) { page: letter }
+  .on-a4 .paper { width: 210mm; max-width: none; height: 297mm }
+  .on-letter .paper { width: 215.9mm; max-width: none; height: 279.4mm }
+}

@@ -81,9 +81,7 @@ view Board() {
   </div>
   <Hints/>
   <tabs.Panel id="board">
-    match @shown {
-      :sheets => <Sheets/>
-      :figures => <FigureTable/>
-    }
+    if @shown is :figures { <FigureTable/> }
+    <div class.print-only={@shown is not :sheets}><Sheets/></div>
   </tabs.Panel>
 }

@@ -2,6 +2,7 @@
 import icons { Icon }
 import widgets/toasts
 import ../desk
+import ../printing
 import ../rules/changes { Change }
 import ../rules/drawing_set { DrawingSet }
 import ../rules/wording
@@ -71,6 +72,9 @@ view Changes(baseline: DrawingSet) {
     </ul>
   }
   <div class="row">
+    <button disabled={desk.set.sheets.is_empty()} on.click={printing.print(only_changed: true)}>
+      <Icon name={icons.printer}/>"Print these"
+    </button>
     <button on.click={copy_list(wording.report(desk.changes, baseline, desk.set).join("\n"))}>
       <Icon name={icons.clipboard_copy}/>"Copy list"
     </button>

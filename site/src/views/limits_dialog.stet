@@ -61,7 +61,7 @@ pub view LimitsDialog() {
         <div class="preview">
           if @outcome is some(:ready(job)) {
             format = job.set.brief.office.format
-            first = job.set.sheets.first()
+            first: read Sheet? = job.set.sheets.first()
             <SheetDrawing
               sheet={first else Sheet { placements: [] }}
               format={format}

@@ -1,6 +1,7 @@
 // The whole set, laid out as on a table.
 import icons { Icon }
 import ../desk
+import ../printing
 import ../rules/geometry { mm }
 import ../rules/sheet { Placement, Sheet }
 import ./changes_panel { Verdict }
@@ -8,7 +9,10 @@ import ./dialogs
 import ./sheet_drawing { Frame, SheetDrawing }
 
 pub view Sheets() {
-  <ol class="sheets">
+  <ol
+    class="sheets on-{desk.office.format.paper.name}"
+    class.only-changed={printing.is_only_changed}
+  >
     for index, sheet in desk.set.sheets key index { <SheetCard index={index} sheet={sheet}/> }
   </ol>
 }

@@ -1,6 +1,7 @@
 // The job's title, and the commands that apply to all of it.
 import icons { Icon }
 import ../desk
+import ../printing
 import ./dialogs
 
 pub view TopBar() {
@@ -33,6 +34,14 @@ pub view TopBar() {
     </button>
     <button class="ghost" on.click={dialogs.open(:limits)}>
       <Icon name={icons.ruler}/><span>"Limits"</span>
+    </button>
+    <button
+      class="ghost"
+      data-tip="Print at 100%, or save as a PDF"
+      disabled={desk.set.sheets.is_empty()}
+      on.click={printing.print()}
+    >
+      <Icon name={icons.printer}/><span>"Print"</span>
     </button>
     <button class="primary" on.click={dialogs.open(:new_figure)}>
       <Icon name={icons.plus}/>"Add figure"

@@ -1,0 +1,29 @@
+import test_tabs { css, role }
+import ./steps { insert, open_six }
+
+with test_tabs
+
+test "every sheet prints at its true size, with nothing else, even from the table" {
+  tab = open_six()
+  tab.click(role(:tab, "Figures"))
+  tab.set_printing(true)
+  expect tab.texts(css(".heading")) == ["1/3", "2/3", "3/3"]
+  expect not tab.is_visible("Sheet 1") and not tab.is_visible("Share a scale")
+
+  // There are 96 pixels to the inch.
+  paper = tab.bounding_box(css(".sheet:first-child .paper"))
+  expect [paper.width, paper.height].map(pixels => (pixels * 25.4 / 96.0).to_fixed(1))
+    == ["210.0", "297.0"]
+}
+
+test "the changed sheets can be printed by themselves, just the once" {
+  tab = open_six()
+  tab.click("Lock sheet 1")
+  insert(tab, "4A", "170", "20", "3.2")
+  tab.click("Print these")
+  tab.set_printing(true)
+  expect tab.texts(css(".heading")) == ["2/3"]
+  tab.set_printing(false)
+  tab.set_printing(true)
+  expect tab.texts(css(".heading")) == ["1/3", "2/3", "3/3"]
+}
