@@ -132,6 +132,7 @@
 .fields > small { margin-top: -0.4rem }
 .span-2 { grid-column: span 2 }
 .span-all { grid-column: 1 / -1 }
+.artwork { display: grid; grid-template-columns: repeat(auto-fit, minmax(12rem, 1fr)); gap: 0.8rem; align-items: end }
 .partners { display: grid; gap: 0.35rem }
 .partners > span { font-weight: 500 }
 

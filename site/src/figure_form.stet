@@ -2,7 +2,7 @@
 import ./job { Job }
 import ./rules/brief { Brief }
 import ./rules/editing
-import ./rules/figure { Figure, Kind, Lettering, Number }
+import ./rules/figure { Artwork, Figure, Kind, Lettering, Number }
 import ./rules/geometry { Length }
 import ./rules/links
 
@@ -13,6 +13,7 @@ pub data FigureForm {
   renumbers: Bool = false,
   title: Text = "",
   kind: Kind = :mechanism,
+  artwork: Artwork? = none,
   width: Length? = none,
   height: Length? = none,
   lettering: Lettering? = none,
@@ -33,6 +34,7 @@ pub fn FigureForm.about(figure: Figure, brief: Brief) -> FigureForm {
     number: figure.number.text(),
     title: figure.title,
     kind: figure.kind,
+    artwork: figure.artwork,
     width: figure.width,
     height: figure.height,
     lettering: figure.lettering,
@@ -49,11 +51,19 @@ pub fn FigureForm.figure(self, job: Job) -> Figure? {
     number: try Number.parse(@number),
     title: @title.trim(),
     kind: @kind,
+    artwork: @artwork,
     width: try @width,
     height: try @height,
     lettering: try @lettering,
     stays_upright: @stays_upright,
   }
+}
+
+// The height that suits the artwork at this width, if what's entered is over 1% away from it.
+pub fn FigureForm.unstretched_height(self) -> Length? {
+  artwork = try @artwork
+  wanted = try Length.of(try (try @width).mul_div(artwork.down, artwork.across, :half_up))
+  if @height is some(height) and (height - wanted).abs() * 100 <= wanted { none } else { wanted }
 }
 
 pub fn FigureForm.taken_number(self, brief: Brief) -> Number? {

@@ -41,3 +41,8 @@ pub fn drawn_sheets(tab: BrowserTab) -> Text {
 
   sheets.join(" | ").replace("FIG. ", "")
 }
+
+pub fn attach(tab: BrowserTab, bytes: [u8]) {
+  tab.add_file("drawing.png", "image/png", bytes)
+  tab.type(css("dialog input[type=file]"), "drawing.png")
+}

@@ -53,12 +53,16 @@ pub table Kind | label: Str {
   graph        | "Graph"
 }
 
+// A picture of the drawing, and its size in pixels.
+pub data Artwork { digest: Text, across: u32, down: u32 } where across > 0 and down > 0
+
 // `width` and `height` are the outline, a box round the whole drawing with its numerals.
 pub data Figure {
   key id: Int,
   number: Number,
   title: Text = "",
   kind: Kind = :blank,
+  artwork: Artwork? = none,
   width: Length,
   height: Length,
   lettering: Lettering,

@@ -6,8 +6,9 @@ import ../desk
 import ../figure_form { FigureForm }
 import ../rules/drawing_set { DrawingSet }
 import ../rules/editing
-import ../rules/figure { Figure, Kind, Number }
+import ../rules/figure { Figure, Number }
 import ../rules/geometry { mm }
+import ./artwork_field { ArtworkField }
 import ./dialogs
 import ./forecast { Forecast }
 import ./sheet_drawing { Frame, SheetDrawing }
@@ -20,9 +21,10 @@ fn form_for(id: Int?) -> FigureForm {
 
 pub view FigureDialog(id: Int?) {
   var entry = form_for(id)
+  var is_reading = false
 
   live outcome = @entry.brief(desk.job).map(brief => desk.job.outcome_of(brief))
-  live is_ready = @outcome is some(:ready(_))
+  live is_ready = @outcome is some(:ready(_)) and not @is_reading
   live original = desk.brief.figures.first_where(it => id == it.id)?.number
   live title = @original?.caption() else "Add a figure"
   live is_locked =
@@ -44,7 +46,9 @@ pub view FigureDialog(id: Int?) {
     <form on.submit={dialogs.accept(@outcome)}>
       <h2>{@title}</h2>
       <div class="two-sides">
-        <Fields entry={edit @entry}/>
+        <Fields entry={edit @entry}>
+          <ArtworkField entry={edit @entry} is_reading={edit @is_reading}/>
+        </Fields>
         <div class="preview">
           if @outcome is some(:ready(job)) and @entry.figure(desk.job) is some(figure) {
             <Landing set={job.set} id={figure.id}/>
@@ -86,7 +90,7 @@ pub view FigureDialog(id: Int?) {
   </dialog.AlertDialog>
 }
 
-view Fields(edit entry: FigureForm) {
+view Fields(edit entry: FigureForm, children: view()) {
   <div class="fields">
     <label>
       "Number" <input id="figure-number" autocomplete="off" value={edit @entry.number}/>
@@ -112,12 +116,7 @@ view Fields(edit entry: FigureForm) {
     <label class="span-all">
       <input type="checkbox" checked={edit @entry.stays_upright}/>"Never turn it sideways"
     </label>
-    <label class="span-2">
-      "Stand-in sketch"
-      <select value={edit @entry.kind}>
-        for kind in Kind.all { <option value={kind.name}>{kind.label}</option> }
-      </select>
-    </label>
+    children()
   </div>
 }
 

@@ -1,4 +1,5 @@
 // A sheet as it will print, in millimetres. The line round the sight only shows on a screen.
+import ../pictures
 import ../rules/figure { Figure, Scale }
 import ../rules/geometry { Rect, float }
 import ../rules/office { Format }
@@ -34,10 +35,7 @@ pub view SheetDrawing(sheet: Sheet, format: Format, heading: Str, children: view
       {heading}
     </text>
     for placed in sheet.placements key placed.figure.id {
-      <Frame class="outline" at={placed.outline}/>
-      <Standing within={placed.outline} is_sideways={sheet.is_sideways}>
-        <StandInSketch figure={placed.figure} scale={placed.scale}/>
-      </Standing>
+      <Drawing placed={placed} is_sideways={sheet.is_sideways}/>
       <Caption placed={placed} is_sideways={sheet.is_sideways}/>
     }
     children()
@@ -46,6 +44,33 @@ pub view SheetDrawing(sheet: Sheet, format: Format, heading: Str, children: view
 
 pub view Frame(at: Rect, ...rect) {
   <rect x={float(at.left)} y={float(at.top)} width={float(at.width)} height={float(at.height)} .../>
+}
+
+// Artwork fills its outline even if that stretches it, since to fit it inside would shrink its
+// lettering.
+view Drawing(placed: Placement, is_sideways: Bool) {
+  live extent = placed.outline.extent().turned_if(is_sideways)
+  live url = if placed.figure.artwork is some(artwork) {
+    pictures.url(artwork.digest)
+  } else {
+    none
+  }
+
+  if @url is none { <Frame class="outline" at={placed.outline}/> }
+  <Standing within={placed.outline} is_sideways={is_sideways}>
+    if @url is some(url) {
+      <image
+        href={url}
+        width={float(@extent.width)}
+        height={float(@extent.height)}
+        preserveAspectRatio="none"
+      />
+    } else if placed.figure.artwork is none {
+      <StandInSketch figure={placed.figure} scale={placed.scale}/>
+    } else {
+      <text x="2" y="7" font-size="5">"Artwork not loaded"</text>
+    }
+  </Standing>
 }
 
 view StandInSketch(figure: Figure, scale: Scale) {

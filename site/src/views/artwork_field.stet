@@ -1,0 +1,65 @@
+// Attaches a figure's real drawing, or else picks the sketch that stands in for it.
+import icons { Icon }
+import uploads
+import ../figure_form { FigureForm }
+import ../pictures
+import ../png_header { read_header }
+import ../rules/figure { Artwork, Kind }
+import ../rules/geometry { mm }
+
+pub view ArtworkField(edit entry: FigureForm, edit is_reading: Bool) {
+  var problem: Text? = none
+
+  action attach(file: File) {
+    restart if running
+
+    @is_reading = true
+    @problem = await take_in(file)
+    @is_reading = false
+  }
+
+  // Returns what went wrong, if anything.
+  fn take_in(file: File) -> Text? {
+    png = await Files.read_bytes(file) else return "That file couldn't be read."
+    header = read_header(png) else return "That isn't a whole PNG file."
+    digest = await pictures.keep(png) else return "This browser wouldn't store the picture."
+    @entry.artwork = Artwork { digest, across: header.across, down: header.down }
+    if @entry.width is none and @entry.height is none and header.outline is some((width, height)) {
+      (@entry.width, @entry.height) = (width, height)
+    }
+
+    none
+  }
+
+  <div class="span-all artwork">
+    if @entry.artwork is none {
+      <label>
+        "Stand-in sketch"
+        <select value={edit @entry.kind}>
+          for kind in Kind.all { <option value={kind.name}>{kind.label}</option> }
+        </select>
+      </label>
+    } else {
+      <button type="button" on.click={@entry.artwork = none}>"Detach the artwork"</button>
+    }
+    <uploads.FileButton
+      accept="image/png"
+      multiple={false}
+      on.files={for file in value { attach(file) }}
+    >
+      <Icon name={icons.image_plus}/>
+      if @entry.artwork is none { "Attach artwork (PNG)" } else { "Replace artwork (PNG)" }
+    </uploads.FileButton>
+  </div>
+  if @problem is some(problem) {
+    <small class="span-all danger" role="alert">{problem}</small>
+  }
+  if @entry.unstretched_height() is some(height) {
+    <small class="span-all warning">
+      "This outline stretches the artwork. "
+      <button type="button" class="link" on.click={@entry.height = height}>
+        "Make it {mm(height)} mm high"
+      </button>
+    </small>
+  }
+}
