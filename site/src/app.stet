@@ -1,4 +1,5 @@
 // Arranges a patent application's figures on drawing sheets.
+import widgets/dialog
 import widgets/shortcuts { Command }
 import widgets/tabs
 import widgets/toasts
@@ -43,6 +44,7 @@ view Page() {
       <ChangesPanel/>
     </div>
     <Dialogs/>
+    <dialog.ConfirmDialog/>
     <toasts.ToastList/>
     <tooltips.Tooltips/>
   </div>

@@ -1,9 +1,11 @@
 // A line for each figure, saying where it went and at what size.
+import csv
 import fields
 import ./rules/brief { Bond }
 import ./rules/drawing_set { DrawingSet }
-import ./rules/geometry { Mm }
+import ./rules/geometry { Mm, mm }
 import ./rules/links
+import ./rules/sheet { Placement }
 
 pub data Line {
   id: Int,
@@ -49,4 +51,38 @@ pub fn lines(set: DrawingSet) -> List<Line> {
 
 fn partner_numbers(set: DrawingSet, bond: Bond, id: Int) -> Text {
   links.partners(set.brief, bond, id).map(partner => partner.number.text()).join(", ")
+}
+
+// What's needed to set the sheets out in a drawing program. Millimetres are from the top left
+// corner of the upright paper.
+pub fn placements_csv(set: DrawingSet) -> Text {
+  var writer = csv.Writer.for_people(',')
+  writer.write_row([
+    "Figure", "Title", "Sheet", "Turned left", "Scale %", "Left", "Top", "Width", "Height",
+    "Caption left", "Caption top",
+  ])
+  for index, sheet in set.sheets {
+    for placed in sheet.placements {
+      Placement { figure, scale, outline, caption } = placed
+      turn = if sheet.is_sideways { 90 } else { 0 }
+      writer.write_cell(figure.number.caption())
+      writer.write_cell(figure.title)
+      for number in [Int(index) + 1, turn, scale] { writer.write_cell("{number}") }
+      for length in [
+        outline.left,
+        outline.top,
+        outline.width,
+        outline.height,
+        caption.left,
+        caption.top,
+      ] {
+        writer.write_cell(mm(length))
+      }
+
+      writer.end_row()
+    }
+  }
+
+  // Excel needs this mark in order to read the file as UTF-8.
+  "\u{feff}{writer.take_text()}"
 }

@@ -2,11 +2,12 @@
 import ../desk
 import ../job { Outcome }
 import ./figure_dialog { FigureDialog }
+import ./job_menu { OpenDialog }
 import ./limits_dialog { LimitsDialog }
 import ./paste_dialog { PasteDialog }
 import ./sheet_dialog { SheetDialog }
 
-pub type Opened = new_figure | figure(id: Int) | paste | limits | sheet(index: Size)
+pub type Opened = new_figure | figure(id: Int) | paste | file | limits | sheet(index: Size)
 
 var opened: Opened? = none
 
@@ -26,6 +27,7 @@ pub view Dialogs() {
     some(:new_figure) => <FigureDialog id={none}/>
     some(:figure(id)) => <FigureDialog id={id}/>
     some(:paste) => <PasteDialog/>
+    some(:file) => <OpenDialog/>
     some(:limits) => <LimitsDialog/>
     some(:sheet(index)) => <SheetDialog first={index}/>
   }

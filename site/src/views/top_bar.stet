@@ -3,6 +3,7 @@ import icons { Icon }
 import ../desk
 import ../printing
 import ./dialogs
+import ./job_menu { JobMenu }
 
 pub view TopBar() {
   <header class="top-bar">
@@ -32,6 +33,7 @@ pub view TopBar() {
     >
       <Icon name={icons.redo_2}/>
     </button>
+    <JobMenu/>
     <button class="ghost" on.click={dialogs.open(:limits)}>
       <Icon name={icons.ruler}/><span>"Limits"</span>
     </button>

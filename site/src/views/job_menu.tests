@@ -1,0 +1,62 @@
+import test_tabs { BrowserTab, css, open_tab }
+import ../png_header { small_png }
+import ../rules/examples { drawn }
+import ../steps { attach, drawn_sheets, open_six, open_with }
+
+with test_tabs
+
+fn choose(tab: BrowserTab, item: Str) {
+  tab.click("Job")
+  tab.click(item)
+}
+
+fn open_file(tab: BrowserTab, text: Str) {
+  choose(tab, "Open a file…")
+  tab.add_file("job.json", "application/json", text.bytes)
+  tab.drop_files(css(".drop-zone"), ["job.json"])
+}
+
+test "a saved job opens in another browser, with its locks, changes and artwork" {
+  tab = open_six()
+  tab.type("Job title", "Door hinge")
+  tab.click("Lock sheet 3")
+  tab.click("Edit FIG. 1")
+  attach(tab, small_png())
+  tab.click("Save and redo the rest")
+  choose(tab, "Save to a file")
+  file = tab.downloads()[0]
+  expect file.name == "Door hinge.json"
+
+  other = open_tab("/", browser: "phone")
+  open_file(other, file.text())
+  expect drawn_sheets(other) == "1 2 | 3 4 | 5 6" and other.value("Job title") == "Door hinge"
+  expect other.texts(css(".sheet.locked h3")) == ["Sheet 3"]
+  expect other.texts(css(".changes strong")) == ["Sheet 1"] and other.count(css("image")) == 1
+}
+
+test "some other file leaves the job as it was" {
+  tab = open_six()
+  open_file(tab, each(`{}`, "hello"))
+  expect tab.has_text(css("dialog .danger"), "That isn't a job")
+  tab.click("Cancel")
+  expect drawn_sheets(tab) == "1 2 | 3 4 | 5 6"
+}
+
+test "a job is only replaced after a yes, and Undo brings it back" {
+  tab = open_six()
+  choose(tab, "Start an empty job")
+  tab.click("Cancel")
+  expect tab.count(css(".sheet")) == 3
+  choose(tab, "Start an empty job")
+  tab.click("Replace")
+  expect tab.is_visible("No figures yet") and tab.is_disabled("Print")
+  tab.click("Undo")
+  expect tab.count(css(".sheet")) == 3
+}
+
+test "the placements download with their measurements" {
+  tab = open_with([drawn("1", 300.0, 440.0), drawn("2", 400.0, 100.0)])
+  choose(tab, "Download placements (CSV)")
+  expect tab.downloads()[0].text().lines()[1..]
+    == ["FIG. 1,,1,0,55,27.5,35,165,242,100.2,280", "FIG. 2,,2,90,63,74.5,34,63,252,140.5,150.3"]
+}
