@@ -43,7 +43,7 @@
 /* The sheets on the table. */
 
 .sheets {
-  display: grid; grid-template-columns: repeat(auto-fill, minmax(14rem, 1fr)); gap: 1.5rem;
+  display: grid; grid-template-columns: repeat(auto-fill, minmax(13.5rem, 1fr)); gap: 1.5rem 1.25rem;
   margin: 0; padding: 0; list-style: none;
 }
 .sheet { position: relative; margin: 0 }
@@ -153,7 +153,7 @@ input:invalid { border-color: var(--destructive) }
 
 .close-up { width: min(62rem, 100vw - 1.5rem) }
 .close-up .two-sides { grid-template: 80dvh / minmax(0, 1fr) 22rem }
-.close-up .two-sides > :first-child { background: var(--table); border-radius: var(--radius) }
+.close-up .two-sides > :first-child { background: var(--table); outline: 0.6rem solid var(--table); border-radius: var(--radius) }
 .particulars { display: flex; flex-direction: column; gap: 0.5rem; min-height: 0 }
 .particulars header { display: flex; align-items: center }
 .particulars :is(h2, p) { margin-block: 0 }
@@ -164,6 +164,32 @@ input:invalid { border-color: var(--destructive) }
 .paste { width: min(40rem, 100vw - 1.5rem) }
 .paste textarea { height: 14rem; font-family: ui-monospace, monospace }
 
+/* Tablets and phones. */
+
+@media screen and (width < 62rem) {
+  .top-bar h1 span { position: absolute; clip-path: inset(50%) }
+  .workspace { flex-direction: column }
+  .changes-panel { position: static; width: auto; height: auto; border: 0 }
+  .changes-panel:has(.changes) { order: -1 }
+}
+
+@media screen and (width < 44rem) {
+  .top-bar { gap: 0; padding-inline: 0.75rem }
+  .top-bar > button { padding-inline: 0.6rem }
+  .top-bar > button span { position: absolute; width: 1px; overflow: hidden; clip-path: inset(50%) }
+  .job-title { margin-inline: 0; min-width: 2rem }
+  .workspace > main { padding-inline: 0.9rem }
+  .summary { column-gap: 1rem }
+  .summary dd { font-size: 1.35rem }
+  .sheets { grid-template-columns: repeat(auto-fill, minmax(9.5rem, 1fr)); gap: 1.25rem 0.9rem }
+  .sheet header > span { display: none }
+  .sheet header { gap: 0 }
+  .sheet h3 { font-size: 0.85rem }
+  .two-sides { grid-template-columns: minmax(0, 1fr) }
+  .preview { height: auto }
+  .close-up .two-sides { grid-template: 55dvh auto / minmax(0, 1fr) }
+}
+
 /* On paper, each sheet is a page of its true size. */
 
 @media screen { .print-only { display: none } }
@@ -172,7 +198,7 @@ input:invalid { border-color: var(--destructive) }
 @page letter { size: letter; margin: 0 }
 
 @media print {
-  .top-bar, .board-head, .hint, .alert, .changes-panel, .figure-table, .sheet > :not(.paper), .sight, .figure-button,
+  [popover], .top-bar, .board-head, .hint, .alert, .changes-panel, .figure-table, .sheet > :not(.paper), .sight, .figure-button,
   .only-changed .sheet:not(:has(.verdict)) { display: none }
   body, .app, .workspace, .workspace > main, .workspace [role="tabpanel"], .sheets { display: block; min-height: 0; margin: 0; padding: 0; background: none }
   .sheet { break-inside: avoid }

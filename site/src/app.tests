@@ -1,4 +1,5 @@
 import test_tabs { css, open_tab, role }
+import ./steps { open_six }
 
 with test_tabs
 
@@ -45,4 +46,18 @@ test "a saved job that breaks a promise isn't shown" {
   tab.store(:local, "job", saved.replace(`"min_lettering":3.2`, `"min_lettering":4.5`))
   tab.reload()
   expect tab.has_text(role(:alert), "couldn't be read") and tab.count(css(".sheet.locked")) == 0
+}
+
+test "the page fits a phone" {
+  tab = open_six()
+  tab.resize(360, 740)
+  tab.click("Lock sheet 2")
+  expect not tab.overflows_horizontally(css("html"))
+  tab.click("Edit FIG. 1")
+  expect not tab.overflows_horizontally(css("dialog"))
+}
+
+test "nothing that's clicked or typed at random breaks the page" {
+  set_time_limit(120s)
+  open_six().run_random_steps(80)
 }

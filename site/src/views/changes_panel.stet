@@ -9,10 +9,11 @@ import ../rules/wording
 
 pub view ChangesPanel() {
   <aside class="changes-panel" aria-label="Changed sheets">
-    <h2>"Changed sheets"</h2>
     if desk.job.baseline is some(baseline) {
+      <h2>"Changed sheets"</h2>
       <Changes baseline={baseline}/>
     } else {
+      <h2>"How it works"</h2>
       <Introduction/>
     }
   </aside>

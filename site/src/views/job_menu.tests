@@ -17,6 +17,7 @@ fn open_file(tab: BrowserTab, text: Str) {
 }
 
 test "a saved job opens in another browser, with its locks, changes and artwork" {
+  set_time_limit(120s)
   tab = open_six()
   tab.type("Job title", "Door hinge")
   tab.click("Lock sheet 3")

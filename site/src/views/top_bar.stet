@@ -46,7 +46,7 @@ pub view TopBar() {
       <Icon name={icons.printer}/><span>"Print"</span>
     </button>
     <button class="primary" on.click={dialogs.open(:new_figure)}>
-      <Icon name={icons.plus}/>"Add figure"
+      <Icon name={icons.plus}/><span>"Add figure"</span>
     </button>
   </header>
 }
