@@ -8,7 +8,7 @@ import ../rules/promises
 import ../rules/sheet { Sheet }
 import ./compose { Design }
 import ./locks { Kept, keep_locked }
-import ./runs { Run }
+import ./runs { Run, choose_runs }
 import ./scales { Scales }
 import ./steady { choose_steadily }
 
@@ -27,6 +27,18 @@ pub fn arrange(
     else panic("the proposed sheets break a promise")
   if not check.keeps_locks(previous, set) { panic("the proposal changes a locked sheet") }
   set
+}
+
+// How many sheets the set would have if it were redone, which is quicker to find than the sheets.
+pub fn fewest_sheets(set: DrawingSet) -> Int {
+  var scales = Scales(set.brief)
+  {
+    locked = keep_locked(set, set.brief, edit scales).map(it => it.run)
+    choose_runs(set.brief, scales, locked, []).size
+  } catch _ {
+    // A file that was laid out by hand may be valid, and yet not be one that this could propose.
+    set.sheets.size
+  }
 }
 
 fn propose(brief: Brief, previous: DrawingSet, baseline: DrawingSet) -> List<Sheet> {

@@ -94,3 +94,9 @@ test "any figures under any limits are arranged or refused" (
   expect outcome(figures, office: office).is_empty()
     == (figures.is_empty() and office.format.caption_height >= office.min_lettering)
 }
+
+test "a job of 999 figures goes fifteen to a sheet" {
+  // With their captions and gaps, these go three across and five down.
+  figures = List.filled_by(999, index => drawn("{index + 1}", 50.0, 36.0, lettering: 3.2))
+  expect arrange(Brief { figures }).sheets.size == 67
+}

@@ -57,9 +57,12 @@ fn Packing.combine(self, start: Int, end: Int) -> Shapes {
 
 // Adds a shape in its place, unless it's of no use, and drops those that it beats.
 fn Packing.offer(self, edit shapes: Shapes, shape: Extent) {
-  if not shape.fits_in(@room) or shapes.any(other => other.fits_in(shape)) { return }
-  shapes.retain(other => not shape.fits_in(other))
-  shapes.insert(shapes.partition_point(other => other.width < shape.width), shape)
+  if not shape.fits_in(@room) { return }
+  place = shapes.partition_point(other => other.width < shape.width)
+  if place > 0 and shapes[place - 1].fits_in(shape) { return }
+  if place < shapes.size and shapes[place].fits_in(shape) { return }
+  while place < shapes.size and shape.fits_in(shapes[place]) { _ = shapes.remove(place) }
+  shapes.insert(place, shape)
 }
 
 // The layout of all the blocks that leaves them the most room to grow, or none if they don't fit.

@@ -24,8 +24,10 @@ pub fn choose_steadily(
   // To shrink a shared scale would change every sheet that has it, so that's only done if it has to
   // be.
   held = with_shared_scales_of(seen, scales)
-  steadier = choose_runs(brief, held, locked, favoured) catch _ { [] }
-  if steadier.size == runs.size { (runs, scales) = (steadier, held) }
+  if held != scales {
+    steadier = choose_runs(brief, held, locked, favoured) catch _ { [] }
+    if steadier.size == runs.size { (runs, scales) = (steadier, held) }
+  }
 
   for candidate in seen.filter(it => runs.has(it.run)) {
     trial = with_scales_of(candidate, scales) else continue

@@ -1,13 +1,11 @@
 // Things about the set that the illustrator may want to put right, each with a button that does.
 import ../desk
+import ../layout/arrange { fewest_sheets }
 import ../rules/editing
 
 pub view Hints() {
   // To unlock a sheet moves nothing, but it may leave room to do better.
-  live saving = match desk.job.outcome_of(desk.brief) {
-    :ready(redone) => desk.set.sheets.size - redone.set.sheets.size
-    :refused(_) => 0
-  }
+  live saving = desk.set.sheets.size - fewest_sheets(desk.set)
 
   if @saving > 0 {
     <p class="hint">
