@@ -2,6 +2,7 @@
 // picks one that leaves alone those that people have already seen.
 import ../rules/brief { Brief }
 import ../rules/drawing_set { DrawingSet }
+import ../rules/links
 import ../rules/sheet { Sheet }
 import ./compose
 import ./locks { Kept }
@@ -51,7 +52,18 @@ pub fn choose_steadily(
 // New limits are a reason to look at every unlocked sheet afresh.
 fn seen_sheets(baseline: DrawingSet, brief: Brief) -> List<Kept> {
   if baseline.brief.office != brief.office { return [] }
-  baseline.sheets.filter_map(sheet => find_again(sheet, brief))
+  settled = baseline.sheets.filter(
+    sheet => not sheet.placements.any(it => was_freed(it.figure.id, baseline.brief, brief))
+  )
+  settled.filter_map(sheet => find_again(sheet, brief))
+}
+
+// Whoever unlinks a figure's scale from another's expects it to find its own.
+fn was_freed(id: Int, before: Brief, after: Brief) -> Bool {
+  links.partners(before, :scale, id).any(partner => {
+    after.figures.any(it => it.id == partner.id)
+      and not links.partners(after, :scale, id).any(it => it.id == partner.id)
+  })
 }
 
 // The sheet, if its figures still follow one another and look as they did.

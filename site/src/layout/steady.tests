@@ -15,13 +15,15 @@ test "a late figure gets a sheet of its own, and doesn't push the rest along" {
     == "1@100 2@100 | 2A@100 | 3@100 4@100 | 5@100 6@100"
 }
 
-test "a shared scale doesn't grow if that would change a sheet for no other reason" {
+test "a sheet keeps its shared scale until that's unlinked" {
   figures: List<Figure> = [drawn("1", 300.0, 440.0), drawn("2", 200.0, 300.0)]
   var brief = Brief { figures, links: [Link { bond: :scale, ids: [1, 2] }] }
   baseline = arrange(brief)
   brief.figures[0] = drawn("1", 250.0, 400.0)
   expect summary(arrange(brief)) == "1@61 | 2@61"
   expect summary(arrange(brief, baseline: baseline)) == "1@55 | 2@55"
+  brief.links.clear()
+  expect summary(arrange(brief, baseline: baseline)) == "1@61 | 2@82"
 }
 
 test "redoing a set changes nothing" (seed: u32) {
