@@ -52,3 +52,16 @@ test "linked figures have to share their sheet or their scale" {
   expect passes([[one, larger]], links: by_sheet) and not passes([[one], [two]], links: by_sheet)
   expect passes([[one], [two]], links: by_scale) and not passes([[one, larger]], links: by_scale)
 }
+
+test "a sideways sheet may not have a figure that has to stay upright" {
+  var placed = Placement {
+    ..square(1, 25.0, 33.0),
+    caption: Rect { left: 78.0, top: 33.0, width: 5.0, height: 19.5 },
+  }
+
+  placed.figure.stays_upright = each(false, true)
+  set = DrawingSet.checked(Brief { figures: [placed.figure] }, [
+    Sheet { placements: [placed], is_sideways: true },
+  ])
+  expect (set is none) == placed.figure.stays_upright
+}

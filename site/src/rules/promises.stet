@@ -32,6 +32,7 @@ pub spec fn is_sound(sheet: Sheet, office: Office) -> Bool {
       and holds_its_figure(placed, sheet.is_sideways)
       and is_captioned(placed, sheet.is_sideways, office.format)
       and is_readable(placed, office)
+      and not (sheet.is_sideways and placed.figure.stays_upright)
   }
 }
 
