@@ -41,3 +41,13 @@ test "limits aren't applied while one is blank, or if they would change a locked
   tab.click("Use the usual limits")
   expect not tab.is_disabled("Apply and redo")
 }
+
+test "a double click unlocks only the sheet that it was aimed at" {
+  tab = open_six()
+  for number in 1..=3 { tab.click("Lock sheet {number}") }
+  tab.click("Limits")
+  tab.type("Top margin (mm)", "20")
+  tab.double_click("Unlock sheet 1 now")
+  tab.click("Cancel")
+  expect tab.texts(css(".sheet.locked h3")) == ["Sheet 2", "Sheet 3"]
+}
