@@ -100,3 +100,13 @@ test "a job of 999 figures goes fifteen to a sheet" {
   figures = List.filled_by(999, index => drawn("{index + 1}", 50.0, 36.0, lettering: 3.2))
   expect arrange(Brief { figures }).sheets.size == 67
 }
+
+test "no sheet is turned just to fill the sheets more evenly" {
+  figures: List<Figure> = [
+    drawn("1", 100.0, 150.0, lettering: 3.2),
+    drawn("2", 100.0, 100.0, lettering: 3.2),
+    drawn("3", 170.0, 130.0, lettering: 3.2),
+  ]
+  expect outcome(figures[..2]) == "turned 1@100 2@100"
+  expect outcome(figures) == "1@100 | 2@100 3@100"
+}

@@ -46,3 +46,14 @@ test "keeping sheets steady never costs a sheet, or gets a brief refused" (
   afresh = some(arrange(brief).sheets.size) catch _ { none }
   expect steady == afresh
 }
+
+test "late figures are split so that a scale they share with a seen sheet can stay" {
+  var brief = Brief { figures: [drawn("1", 170.0, 240.0, lettering: 4.0)] }
+  baseline = arrange(brief)
+  brief.figures.push(drawn("2", 170.0, 115.0, lettering: 4.0))
+  brief.figures.push(drawn("3", 170.0, 130.0, lettering: 3.2))
+  brief.figures.push(drawn("4", 170.0, 100.0, lettering: 3.2))
+  brief.links.push(Link { bond: :scale, ids: [1, 2] })
+  expect summary(arrange(brief)) == "1@86 | 2@86 3@100 | 4@100"
+  expect summary(arrange(brief, baseline: baseline)) == "1@100 | 2@100 | 3@100 4@100"
+}

@@ -45,3 +45,12 @@ test "taking a late figure out again leaves nothing changed" {
   tab.click("Remove")
   expect drawn_sheets(tab) == "1 2 | 3 4 | 5 6" and tab.count(css(".verdict")) == 0
 }
+
+test "a new figure isn't mistaken for one that was removed" {
+  tab = open_six()
+  tab.click("Lock sheet 1")
+  tab.click("Edit FIG. 6")
+  tab.click("Remove")
+  insert(tab, "6", "170", "100", "4")
+  expect tab.texts(css(".changes .detail")) == ["Gains FIG. 6. Loses the old FIG. 6."]
+}

@@ -98,3 +98,31 @@ test "a figure that another tab adds meanwhile isn't lost" {
   tab.click("Insert and redo the rest")
   expect drawn_sheets(tab) == "1 2 | 3 4 | 5 6 | 7 8"
 }
+
+test "a figure is kept upright, and its form remembers that" {
+  tab = open_with([])
+  insert(tab, "1", "250", "100", "5")
+  tab.click("Track changes without locking")
+  tab.click("Edit FIG. 1")
+  tab.click("Never turn it sideways")
+  tab.click("Save and redo the rest")
+  expect tab.texts(css(".changes .detail")) == ["Now upright. FIG. 1 goes from 100% to 68%."]
+  expect tab.attribute("Edit FIG. 1", "data-tip") == "FIG. 1: 68%, 3.4 mm numerals"
+  tab.press_in("Edit FIG. 1", "enter")
+  expect tab.is_checked("Never turn it sideways")
+}
+
+test "a late figure takes the one that it has to share a sheet with" {
+  tab = open_six()
+  tab.click("Lock sheet 1")
+  tab.click("Add figure")
+  describe_figure(tab, "7", "170", "115", "4")
+  tab.type(role(:field, "Same sheet as"), "6")
+  tab.click(role(:option, "FIG. 6"))
+  tab.click("Insert and redo the rest")
+  expect drawn_sheets(tab) == "1 2 | 3 4 | 5 | 6 7"
+  tab.click("Edit FIG. 7")
+  expect tab.has_text(css(".chip"), "FIG. 6")
+  tab.click("Remove")
+  expect tab.is_visible("3 sheets, down from 4. Sheet 3 changes. 2 others are only renumbered.")
+}

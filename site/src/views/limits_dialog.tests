@@ -51,3 +51,18 @@ test "a double click unlocks only the sheet that it was aimed at" {
   tab.click("Cancel")
   expect tab.texts(css(".sheet.locked h3")) == ["Sheet 2", "Sheet 3"]
 }
+
+test "each limit is kept as it was entered" {
+  tab = open_six()
+  entries = [
+    ("Gap between figures (mm)", "12.5"),
+    ("Caption height (mm)", "6.5"),
+    ("Largest scale (%)", "90"),
+  ]
+  tab.click("Limits")
+  for (label, text) in entries { tab.type(label, text) }
+  tab.click("Apply and redo")
+  tab.reload()
+  tab.click("Limits")
+  for (label, text) in entries { expect tab.value(label) == text }
+}
