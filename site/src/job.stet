@@ -6,6 +6,7 @@ import ./rules/changes { Change, changes_between }
 import ./rules/drawing_set { DrawingSet }
 import ./rules/problem { Problem }
 import ./rules/promises
+import ./rules/sheet { Sheet }
 
 pub type Job {
   pub title: Text = "",
@@ -37,6 +38,11 @@ pub fn Job.outcome_of(self, brief: Brief) -> Outcome {
 
 // A first lock means that the attorney has seen the set, so changes are tracked from then on.
 pub fn Job.set_locked(edit self, index: Size, is_locked: Bool) {
+  claim @set.brief == old @set.brief and @set.sheets.size == old @set.sheets.size
+  claim every at, sheet in old @set.sheets {
+    @set.sheets[at] == if at == index { Sheet { ..sheet, is_locked } } else { sheet }
+  }
+
   @set.set_locked(index, is_locked)
   if is_locked and @baseline is none { @track_from_here() }
 }
