@@ -1,9 +1,10 @@
+import random
 import ../rules/brief { Link }
 import ../rules/examples { drawn }
 import ../rules/figure { Figure, Lettering }
-import ../rules/geometry { Length }
+import ../rules/geometry { Extent, Length, Mm }
 import ../rules/office { Office }
-import ./briefs { likely_brief, summary }
+import ./briefs { between, likely_brief, summary, varied_brief, varied_office }
 import ./plain_model
 
 fn outcome(figures: List<Figure>, links: List<Link> = [], office: Office = Office {}) -> Text {
@@ -77,10 +78,51 @@ test "a brief that contradicts itself is refused" {
     .starts_with("Captions are lettering too")
 }
 
+fn sheet_count(brief: Brief) -> Int? {
+  some(Int(arrange(brief).sheets.size)) catch _ { none }
+}
+
 test "there are as few sheets as trying everything finds" (seed: u32) {
   brief = likely_brief(seed, 6)
-  count = some(Int(arrange(brief).sheets.size)) catch _ { none }
-  expect count == plain_model.fewest_sheets(brief)
+  expect sheet_count(brief) == plain_model.fewest_sheets(brief)
+}
+
+test "so there are under any limits" (seed: u32) {
+  var dice = random.new(seed)
+  for count in [2, 5, 9, 14] {
+    brief = varied_brief(edit dice, count)
+    expect sheet_count(brief) == plain_model.fewest_sheets(brief)
+  }
+}
+
+test "two figures that just fill a sheet share it, and a tenth more parts them" (seed: u32) {
+  var dice = random.new(seed)
+  office = varied_office(edit dice)
+  for is_sideways in [false, true] {
+    for is_stacked in [false, true] {
+      room = plain_model.room(office.format).turned_if(is_sideways)
+      shared = (if is_stacked { room.height } else { room.width }) - office.gap
+      if shared <= 0.0 { continue }
+      first = between(edit dice, shared.div(3, :down), shared.div(2, :down))
+      for excess in [Mm.units(0), Mm.units(1)] {
+        figures = [("1", first), ("2", shared - first + excess)].filter_map(((label, length)) => {
+          block = if is_stacked {
+            Extent { ..room, height: length }
+          } else {
+            Extent { ..room, width: length }
+          }
+
+          height = try Length.of(block.height - 3.0 - office.format.caption_height)
+          figure = drawn(label, try Length.of(block.width), height, lettering: office.min_lettering)
+          some(Figure { ..figure, stays_upright: not is_sideways })
+        })
+
+        // Under a few limits the captions don't fit, so the model has the last word.
+        brief = Brief { office, figures }
+        expect sheet_count(brief) == plain_model.fewest_sheets(brief)
+      }
+    }
+  }
 }
 
 test "any figures under any limits are arranged or refused" (

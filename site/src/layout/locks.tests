@@ -1,8 +1,10 @@
+import random
 import ../rules/brief { Link }
 import ../rules/examples { drawn }
 import ../rules/figure { Figure }
 import ./arrange { arrange }
-import ./briefs { likely_brief, summary }
+import ./briefs { likely_brief, summary, varied_brief, varied_figure }
+import ./plain_model
 
 // Two of these fill a sheet, at 100%. They could shrink to 80%.
 fn half(number: Str) -> Figure { drawn(number, 170.0, 115.0, lettering: 4.0) }
@@ -74,4 +76,15 @@ test "a locked sheet survives any late figure" (seed: u32, choice: u8, after: u8
   }
 
   expect later.sheets.filter(sheet => sheet.is_locked) == [set.sheets[index]]
+}
+
+test "the rest take as few sheets as the locks allow, under any limits" (seed: u32) {
+  var dice = random.new(seed), brief = varied_brief(edit dice, 12)
+  var set = arrange(brief) catch _ { return }
+  for index in 0..set.sheets.size { set.set_locked(index, dice.below(3) == 0) }
+  after = dice.below(12)
+  late = varied_figure(edit dice, "{brief.figures[after].number.whole}C", brief.office)
+  brief.figures.insert(after + 1, late)
+  count = some(Int(arrange(brief, previous: set).sheets.size)) catch _ { none }
+  expect count == plain_model.fewest_sheets(brief, previous: set)
 }

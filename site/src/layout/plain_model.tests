@@ -1,68 +1,149 @@
-// A slow and obvious packer, for tests to compare the real one with.
+// A slow and obvious packer, for tests to compare the real one with. It works out every size for
+// itself, so that a slip in the real code can't change both.
 import ../rules/brief { Brief }
+import ../rules/drawing_set { DrawingSet }
 import ../rules/figure { Figure }
-import ../rules/geometry { Extent, Mm }
+import ../rules/geometry { Extent, Mm, Rect }
+import ../rules/office { Format }
+import ../rules/sheet { Sheet }
 
 pub fn fits(blocks: [Extent], room: Extent, gap: Mm) -> Bool {
-  every_shape(blocks, gap).any(shape => shape.width <= room.width and shape.height <= room.height)
+  not every_shape(blocks, room, gap).is_empty()
 }
 
-fn every_shape(blocks: [Extent], gap: Mm) -> List<Extent> {
-  if blocks.size == 1 { return [blocks[0]] }
-  var shapes = List<Extent>()
+fn every_shape(blocks: [Extent], room: Extent, gap: Mm) -> List<Extent> {
+  var shapes = Set<Extent>()
+  if blocks.size == 1 { _ = shapes.add(blocks[0]) }
   for middle in 1..blocks.size {
-    seconds = every_shape(blocks[middle..], gap)
-    for a in every_shape(blocks[..middle], gap) {
+    seconds = every_shape(blocks[middle..], room, gap)
+    for a in every_shape(blocks[..middle], room, gap) {
       for b in seconds {
-        shapes.push(Extent { width: a.width + gap + b.width, height: max(a.height, b.height) })
-        shapes.push(Extent { width: max(a.width, b.width), height: a.height + gap + b.height })
+        _ = shapes.add(Extent { width: a.width + gap + b.width, height: max(a.height, b.height) })
+        _ = shapes.add(Extent { width: max(a.width, b.width), height: a.height + gap + b.height })
       }
     }
   }
 
-  shapes
+  shapes.keys().filter(shape => shape.width <= room.width and shape.height <= room.height)
 }
 
-// Tries every way to divide the figures from `start` on. It's none if no way works.
-pub fn fewest_sheets(brief: Brief, start: Int = 0) -> Int? {
-  if start == brief.figures.size { return 0 }
-  var counts = List<Int>()
-  for end in start + 1..=brief.figures.size {
-    if can_be_a_sheet(brief, brief.figures[start..end])
-        and fewest_sheets(brief, start: end) is some(rest) {
-      counts.push(rest + 1)
+// Tries every way to divide the figures that keeps the sheets which are locked in `previous`. It's
+// none if no way works.
+pub fn fewest_sheets(brief: Brief, previous: DrawingSet = DrawingSet.empty()) -> Int? {
+  (figures, office) = (brief.figures, brief.office)
+  locked = previous.sheets.filter(sheet => sheet.is_locked)
+  if office.format.caption_height < office.min_lettering
+      or Set.of(figures.map(it => it.number)).size < figures.size
+      or locked.any(
+        it => office.format != previous.brief.office.format or is_tight(it, office.gap)
+      ) {
+    return none
+  }
+
+  var blocks = List<Extent>()
+  for figure in figures {
+    blocks.push(block(figure, try smallest_scale(brief, figure, locked), office.format))
+  }
+
+  if not locked.all(sheet => sheet.placements.all(it => figures.has(it.figure))) { return none }
+
+  // `fewest[end]` is how many sheets the figures before `end` need.
+  var fewest: List<Int?> = [0]
+  for end in 1..=figures.size {
+    var counts = List<Int>(), has_room = true
+    for start in reverse 0..end {
+      run = figures[start..end]
+      has_room = has_room and fits_either_way(brief, run, blocks[start..end])
+      is_free = not locked.any(sheet => sheet.placements.any(it => run.has(it.figure)))
+      is_locked = locked.any(sheet => sheet.placements.map(it => it.figure) == run)
+      if (is_locked or is_free and has_room)
+          and not parts_a_link(brief, run)
+          and fewest[start] is some(before) {
+        counts.push(before + 1)
+      }
     }
+
+    fewest.push(counts.min())
   }
 
-  counts.min()
+  fewest[figures.size]
 }
 
-fn can_be_a_sheet(brief: Brief, run: [Figure]) -> Bool {
-  for link in brief.links.filter(it => it.bond is :sheet) {
+fn parts_a_link(brief: Brief, run: [Figure]) -> Bool {
+  brief.links.any(link => {
     here = run.count(figure => link.ids.has(figure.id))
-    if 0 < here < brief.figures.count(figure => link.ids.has(figure.id)) { return false }
-  }
-
-  // These are the usual limits, and the caption of a figure with one digit.
-  blocks = run.map(figure => {
-    outline = figure.extent_at(smallest_scale(brief, figure))
-    Extent { width: max(outline.width, 19.5), height: outline.height + 8.0 }
+    link.bond is :sheet and 0 < here < brief.figures.count(figure => link.ids.has(figure.id))
   })
-
-  fits(blocks, Extent { width: 170.0, height: 254.0 }, 8.0)
-    or run.all(figure => not figure.stays_upright)
-      and fits(blocks, Extent { width: 254.0, height: 170.0 }, 8.0)
 }
 
-fn smallest_scale(brief: Brief, figure: Figure) -> Int {
-  var ids: List<Int> = [figure.id], scale = 1
+fn fits_either_way(brief: Brief, run: [Figure], blocks: [Extent]) -> Bool {
+  Extent { width, height } = room(brief.office.format)
+  fits(blocks, Extent { width, height }, brief.office.gap)
+    or run.all(figure => not figure.stays_upright)
+      and fits(blocks, Extent { width: height, height: width }, brief.office.gap)
+}
+
+// What's inside the margins, less the sheet's number and 3 mm under it.
+pub fn room(format: Format) -> Extent {
+  paper = match format.paper {
+    :a4 => Extent { width: 210.0, height: 297.0 }
+    :letter => Extent { width: 215.9, height: 279.4 }
+  }
+
+  Extent {
+    width: paper.width - format.left - format.right,
+    height: paper.height - format.top - format.bottom - format.caption_height - 3.0,
+  }
+}
+
+// A figure with its caption 3 mm under it.
+fn block(figure: Figure, scale: Int, format: Format) -> Extent {
+  tenths = 31 + figure.number.text().bytes.sum(it => if it.is_digit() { 8 } else { 10 })
+  Extent {
+    width: max(
+      (figure.width * scale).div(100, :up),
+      (format.caption_height * tenths).div(10, :down),
+    ),
+    height: (figure.height * scale).div(100, :up) + 3.0 + format.caption_height,
+  }
+}
+
+// It's none if the locked sheets ask for two scales, or for one that's too small.
+fn smallest_scale(brief: Brief, figure: Figure, locked: [Sheet]) -> Int? {
+  var ids = Set.of([figure.id])
   for _ in brief.links {
     for link in brief.links {
       present = link.ids.filter(id => brief.figures.any(it => it.id == id))
-      if link.bond is :scale and present.any(id => ids.has(id)) { ids.extend(present) }
+      if link.bond is :scale and present.any(id => ids.has(id)) {
+        for id in present { _ = ids.add(id) }
+      }
     }
   }
 
-  while brief.figures.any(it => ids.has(it.id) and it.lettering * scale < 320.0) { scale += 1 }
-  scale
+  linked = brief.figures.filter(it => ids.has(it.id))
+  var scale = 1
+  while linked.any(it => it.lettering * scale < brief.office.min_lettering * 100) { scale += 1 }
+
+  fixed = locked.flat_map(sheet => sheet.placements).filter(it => ids.has(it.figure.id))
+  first = fixed.first() else return scale
+  if first.scale >= scale and fixed.all(it => it.scale == first.scale) { first.scale } else { none }
+}
+
+// Whether anything of one figure's is closer than the gap to anything of another's.
+fn is_tight(sheet: Sheet, gap: Mm) -> Bool {
+  for later, b in sheet.placements {
+    for a in sheet.placements[..later] {
+      for one in [a.outline, a.caption] {
+        if [b.outline, b.caption].any(other => space_between(one, other) < gap) { return true }
+      }
+    }
+  }
+
+  false
+}
+
+fn space_between(a: Rect, b: Rect) -> Mm {
+  across = max(a.left, b.left) - min(a.left + a.width, b.left + b.width)
+  down = max(a.top, b.top) - min(a.top + a.height, b.top + b.height)
+  max(across, down)
 }
