@@ -23,6 +23,19 @@ test "a run fits just when trying every layout says so" (sides: [(Side, Side); 6
   }
 }
 
+test "the model's shortcut finds the same runs, with any gap" (
+  sides: [(Side, Side); 6],
+  tenths: u8,
+) {
+  (blocks, gap) = (blocks_of(sides), Mm.units(tenths))
+  runs = plain_model.runs_that_fit(blocks, room, gap)
+  for start in 0..blocks.size {
+    for end in start + 1..=blocks.size {
+      expect runs.has((start, end)) == plain_model.fits(blocks[start..end], room, gap)
+    }
+  }
+}
+
 test "two short blocks stack beside a tall one" {
   blocks = blocks_of([(30, 70), (45, 30), (45, 35)])
   tight = Extent { width: 80.0, height: 70.0 }

@@ -8,23 +8,58 @@ import ../rules/office { Format }
 import ../rules/sheet { Sheet }
 
 pub fn fits(blocks: [Extent], room: Extent, gap: Mm) -> Bool {
-  not every_shape(blocks, room, gap).is_empty()
+  every_shape(blocks, gap).any(shape => shape.width <= room.width and shape.height <= room.height)
 }
 
-fn every_shape(blocks: [Extent], room: Extent, gap: Mm) -> List<Extent> {
-  var shapes = Set<Extent>()
-  if blocks.size == 1 { _ = shapes.add(blocks[0]) }
+fn every_shape(blocks: [Extent], gap: Mm) -> List<Extent> {
+  if blocks.size == 1 { return [blocks[0]] }
+  var shapes = List<Extent>()
   for middle in 1..blocks.size {
-    seconds = every_shape(blocks[middle..], room, gap)
-    for a in every_shape(blocks[..middle], room, gap) {
-      for b in seconds {
-        _ = shapes.add(Extent { width: a.width + gap + b.width, height: max(a.height, b.height) })
-        _ = shapes.add(Extent { width: max(a.width, b.width), height: a.height + gap + b.height })
+    shapes.append(
+      pairs(every_shape(blocks[..middle], gap), every_shape(blocks[middle..], gap), gap)
+    )
+  }
+
+  shapes
+}
+
+fn pairs(firsts: [Extent], seconds: [Extent], gap: Mm) -> List<Extent> {
+  var shapes = List<Extent>()
+  for a in firsts {
+    for b in seconds {
+      shapes.push(Extent { width: a.width + gap + b.width, height: max(a.height, b.height) })
+      shapes.push(Extent { width: max(a.width, b.width), height: a.height + gap + b.height })
+    }
+  }
+
+  shapes
+}
+
+// The start and end of each run that `fits`. A dozen blocks have too many shapes to list, so this
+// drops any that's too large, or that's no lower than a narrower one.
+pub fn runs_that_fit(blocks: [Extent], room: Extent, gap: Mm) -> Set<(Int, Int)> {
+  var useful = Map<(Int, Int), List<Extent>>()
+  for end in 1..=blocks.size {
+    for start in reverse 0..end {
+      var shapes: List<Extent> = if end == start + 1 { [blocks[start]] } else { [] }
+      for middle in start + 1..end {
+        if useful.get((start, middle)) is some(firsts)
+            and useful.get((middle, end)) is some(seconds) {
+          shapes.append(pairs(firsts, seconds, gap))
+        }
+      }
+
+      var tallest = room.height
+      for shape in shapes.sorted_by(it => (it.width, it.height)) {
+        if shape.width <= room.width and shape.height <= tallest {
+          useful.get_or_insert((start, end), []).push(shape)
+          tallest = shape.height - 0.1
+        }
       }
     }
   }
 
-  shapes.keys().filter(shape => shape.width <= room.width and shape.height <= room.height)
+  Set.of(useful.keys())
 }
 
 // Tries every way to divide the figures that keeps the sheets which are locked in `previous`. It's
@@ -46,14 +81,18 @@ pub fn fewest_sheets(brief: Brief, previous: DrawingSet = DrawingSet.empty()) ->
   }
 
   if not locked.all(sheet => sheet.placements.all(it => figures.has(it.figure))) { return none }
+  Extent { width, height } = room(office.format)
+  upright = runs_that_fit(blocks, Extent { width, height }, office.gap)
+  sideways = runs_that_fit(blocks, Extent { width: height, height: width }, office.gap)
 
   // `fewest[end]` is how many sheets the figures before `end` need.
   var fewest: List<Int?> = [0]
   for end in 1..=figures.size {
-    var counts = List<Int>(), has_room = true
+    var counts = List<Int>()
     for start in reverse 0..end {
       run = figures[start..end]
-      has_room = has_room and fits_either_way(brief, run, blocks[start..end])
+      has_room = upright.has((start, end))
+        or sideways.has((start, end)) and run.all(it => not it.stays_upright)
       is_free = not locked.any(sheet => sheet.placements.any(it => run.has(it.figure)))
       is_locked = locked.any(sheet => sheet.placements.map(it => it.figure) == run)
       if (is_locked or is_free and has_room)
@@ -74,13 +113,6 @@ fn parts_a_link(brief: Brief, run: [Figure]) -> Bool {
     here = run.count(figure => link.ids.has(figure.id))
     link.bond is :sheet and 0 < here < brief.figures.count(figure => link.ids.has(figure.id))
   })
-}
-
-fn fits_either_way(brief: Brief, run: [Figure], blocks: [Extent]) -> Bool {
-  Extent { width, height } = room(brief.office.format)
-  fits(blocks, Extent { width, height }, brief.office.gap)
-    or run.all(figure => not figure.stays_upright)
-      and fits(blocks, Extent { width: height, height: width }, brief.office.gap)
 }
 
 // What's inside the margins, less the sheet's number and 3 mm under it.

@@ -1,0 +1,99 @@
+// Whole sessions of work. The search panics if it breaks a promise, so these look for a way to make
+// it, with limits, links, locks and an earlier set all changing at once.
+import random { Rng }
+import ./figure_form { FigureForm }
+import ./layout/arrange { fewest_sheets }
+import ./layout/briefs { varied_brief, varied_figure, varied_link, varied_office }
+import ./layout/plain_model
+import ./rules/brief { Bond }
+import ./rules/editing
+import ./rules/links
+import ./rules/figure { Figure }
+
+type Edit =
+  | insert
+  | insert_and_renumber
+  | remeasure
+  | toggle_upright
+  | remove
+  | close_gaps
+  | link
+  | unlink
+  | set_gap
+  | set_min_lettering
+  | set_largest_scale
+  | set_format
+
+test "each step of a session is refused only if it has to be, or takes the fewest sheets" (
+  seed: u32,
+) {
+  var dice = random.new(seed), job = started(edit dice)
+  for _ in 0..30 {
+    if job.set.sheets.is_empty() { return }
+    if dice.chance(0.4) {
+      job.set_locked(dice.below(job.set.sheets.size), dice.chance(0.5))
+    }
+
+    if dice.chance(0.1) { job.track_from_here() }
+    expect fewest_sheets(job.set) == plain_model.fewest_sheets(job.set.brief, previous: job.set)
+
+    brief = edited(job, Edit.all[dice.below(Edit.all.size)], edit dice)
+    fewest = plain_model.fewest_sheets(brief, previous: job.set)
+    match job.outcome_of(brief) {
+      :refused(problems) => expect fewest is none and not problems.is_empty()
+      :ready(next) => {
+        expect next.set.sheets.size == fewest
+        expect locked_sheets(next) == locked_sheets(job)
+        job = next
+      }
+    }
+  }
+
+  expect json.try_decode<Job>(json.encode(job)) == job
+}
+
+fn locked_sheets(job: Job) -> List<Sheet> { job.set.sheets.filter(sheet => sheet.is_locked) }
+
+fn started(edit dice: Rng) -> Job {
+  loop {
+    brief = varied_brief(edit dice, 9)
+    if plain_model.fewest_sheets(brief) is none { continue }
+    var job = Job()
+    job.redo(brief)
+    return job
+  }
+}
+
+// The brief that the page would make of this edit.
+fn edited(job: Job, kind: Edit, edit dice: Rng) -> Brief {
+  var brief = job.set.brief
+  chosen = job.set.brief.figures[dice.below(brief.figures.size)]
+  late = varied_figure(edit dice, "{chosen.number.whole}C", brief.office)
+  link = varied_link(edit dice, brief.figures)
+  office = varied_office(edit dice)
+  match kind {
+    :insert | :insert_and_renumber => {
+      var form = FigureForm { ..FigureForm.about(late, Brief {}), id: none }
+      if kind is :insert_and_renumber {
+        (form.number, form.renumbers) = (chosen.number.text(), true)
+      }
+
+      if dice.chance(0.2) { form.same_sheet = [chosen.id] }
+      if dice.chance(0.4) { form.same_scale = [link.ids[0]] }
+      brief = form.brief(job) else panic("the form is filled in")
+    }
+    :remeasure => editing.put(edit brief, Figure { ..late, id: chosen.id, number: chosen.number })
+    :toggle_upright =>
+      editing.put(edit brief, Figure { ..chosen, stays_upright: not chosen.stays_upright })
+    :remove => editing.remove(edit brief, chosen.id)
+    :close_gaps => editing.close_gaps(edit brief)
+    :link => links.join(edit brief, link.bond, link.ids)
+    :unlink => for bond in Bond.all { links.release(edit brief, bond, [chosen.id]) }
+    :set_gap => brief.office.gap = office.gap
+    :set_min_lettering => brief.office.min_lettering = office.min_lettering
+    :set_largest_scale => brief.office.largest_scale = office.largest_scale
+    :set_format => brief.office.format = office.format
+  }
+
+  brief
+}
