@@ -1,4 +1,4 @@
-// The checks that a proposed set has to pass. Each is proved to imply its promise.
+// The checks that a proposed set has to pass. Each is proved to pass just when its promise is kept.
 import ./brief { Link }
 import ./drawing_set { DrawingSet }
 import ./figure { Figure }
@@ -28,13 +28,15 @@ pub fn is_in_figure_order(figures: [Figure]) -> Bool {
 }
 
 pub fn is_sound(sheet: Sheet, office: Office) -> Bool {
-  claim if result { promises.is_sound(sheet, office) }
+  claim result == promises.is_sound(sheet, office)
 
   sheet.placements.all(placed => is_well_placed(placed, sheet.is_sideways, office))
     and are_all_clear(sheet.placements, office.gap)
 }
 
 fn is_well_placed(placed: Placement, is_sideways: Bool, office: Office) -> Bool {
+  claim result == promises.is_well_placed(placed, is_sideways, office)
+
   Placement { figure, scale, outline, caption } = placed
   format = office.format
   is_caption_under = if is_sideways {
@@ -54,6 +56,8 @@ fn is_well_placed(placed: Placement, is_sideways: Bool, office: Office) -> Bool 
 }
 
 fn are_all_clear(placements: [Placement], gap: Margin) -> Bool {
+  claim result == promises.has_clearance(placements, gap)
+
   for later, b in placements {
     for earlier in 0..later {
       if not are_clear(placements[earlier], b, gap) { return false }

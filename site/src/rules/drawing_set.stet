@@ -15,6 +15,7 @@ pub fn DrawingSet.empty() -> DrawingSet { DrawingSet { brief: Brief {}, sheets: 
 
 // Returns none if the sheets break a promise.
 pub fn DrawingSet.checked(brief: Brief, sheets: List<Sheet>) -> DrawingSet? {
+  claim (result is not none) == promises.are_all_kept(sheets, brief)
   claim if result is some(set) { set.brief == brief and set.sheets == sheets }
 
   passes = check.shows_each_once(sheets, brief.figures)

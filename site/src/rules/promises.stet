@@ -1,11 +1,19 @@
 // What the page promises of every set of sheets. This is only for the prover, and is kept apart
-// from the code in check.stet so that one slip can't change both.
-import ./brief { Link }
+// from the code in check.stet so that one slip can't change both. For the same reason it calls
+// none of the page's functions, and has its own figures for the paper and the captions.
+import ./brief { Brief, Link }
 import ./drawing_set { DrawingSet }
-import ./figure { Figure }
+import ./figure { Figure, Number }
 import ./geometry { Mm, Rect }
 import ./office { Format, Office }
 import ./sheet { Placement, Sheet }
+
+pub spec fn are_all_kept(sheets: [Sheet], brief: Brief) -> Bool {
+  shows_each_once(sheets, brief.figures)
+    and is_in_figure_order(brief.figures)
+    and (every sheet in sheets { is_sound(sheet, brief.office) })
+    and every link in brief.links { honours(sheets, link) }
+}
 
 // Read from first to last, the sheets have just these figures, and none is blank.
 pub spec fn shows_each_once(sheets: [Sheet], figures: [Figure]) -> Bool {
@@ -26,44 +34,73 @@ spec fn comes_before(a: Figure, b: Figure) -> Bool {
 }
 
 pub spec fn is_sound(sheet: Sheet, office: Office) -> Bool {
-  has_clearance(sheet.placements, office.gap) and every placed in sheet.placements {
-    is_within_margins(placed.outline, office.format)
-      and is_within_margins(placed.caption, office.format)
-      and holds_its_figure(placed, sheet.is_sideways)
-      and is_captioned(placed, sheet.is_sideways, office.format)
-      and is_readable(placed, office)
-      and not (sheet.is_sideways and placed.figure.stays_upright)
-  }
+  has_clearance(sheet.placements, office.gap)
+    and every placed in sheet.placements { is_well_placed(placed, sheet.is_sideways, office) }
 }
 
-// It also stays below the sheet's number.
+pub spec fn is_well_placed(placed: Placement, is_sideways: Bool, office: Office) -> Bool {
+  is_within_margins(placed.outline, office.format)
+    and is_within_margins(placed.caption, office.format)
+    and holds_its_figure(placed, is_sideways)
+    and is_captioned(placed, is_sideways, office.format)
+    and is_readable(placed, office)
+    and not (is_sideways and placed.figure.stays_upright)
+}
+
+// It also stays 3 mm below the sheet's number, which is as high as a caption.
 spec fn is_within_margins(rect: Rect, format: Format) -> Bool {
+  paper_width: Mm = match format.paper {
+    :a4 => 210.0
+    :letter => 215.9
+  }
+
+  paper_height: Mm = match format.paper {
+    :a4 => 297.0
+    :letter => 279.4
+  }
+
   rect.left >= format.left
-    and rect.left + rect.width <= format.paper.width - format.right
-    and rect.top > format.top + format.caption_height
-    and rect.top + rect.height <= format.paper.height - format.bottom
+    and rect.left + rect.width <= paper_width - format.right
+    and rect.top >= format.top + format.caption_height + 3.0
+    and rect.top + rect.height <= paper_height - format.bottom
 }
 
+// Artwork is drawn to fill its outline, so one that was too large would change its scale too.
 spec fn holds_its_figure(placed: Placement, is_sideways: Bool) -> Bool {
   across = if is_sideways { placed.outline.height } else { placed.outline.width }
   down = if is_sideways { placed.outline.width } else { placed.outline.height }
-  across * 100 >= placed.figure.width * placed.scale
-    and down * 100 >= placed.figure.height * placed.scale
+  is_scaled(across, placed.figure.width, placed.scale)
+    and is_scaled(down, placed.figure.height, placed.scale)
+}
+
+// It's rounded up to a tenth of a millimetre.
+spec fn is_scaled(on_paper: Mm, drawn: Mm, percent: Int) -> Bool {
+  (on_paper - 0.1) * 100 < drawn * percent <= on_paper * 100
 }
 
 // The caption has its full size, and is under its figure as that is read.
 spec fn is_captioned(placed: Placement, is_sideways: Bool, format: Format) -> Bool {
   (outline, caption) = (placed.outline, placed.caption)
-  length = format.caption_extent(placed.figure.number).width
   if is_sideways {
     caption.left > outline.left + outline.width
       and caption.width == format.caption_height
-      and caption.height == length
+      and is_as_long_as_its_text(caption.height, placed.figure.number, format)
   } else {
     caption.top > outline.top + outline.height
       and caption.height == format.caption_height
-      and caption.width == length
+      and is_as_long_as_its_text(caption.width, placed.figure.number, format)
   }
+}
+
+// For each millimetre of their height, "FIG. " is 3.1 mm long, a digit 0.8 mm and a letter 1 mm.
+spec fn is_as_long_as_its_text(length: Mm, number: Number, format: Format) -> Bool {
+  tenths = match number.whole {
+    1..=9 => if number.letter == 0 { 39 } else { 49 }
+    10..=99 => if number.letter == 0 { 47 } else { 57 }
+    else => if number.letter == 0 { 55 } else { 65 }
+  }
+
+  length * 10 <= format.caption_height * tenths < (length + 0.1) * 10
 }
 
 spec fn is_readable(placed: Placement, office: Office) -> Bool {
@@ -71,7 +108,7 @@ spec fn is_readable(placed: Placement, office: Office) -> Bool {
     and office.format.caption_height >= office.min_lettering
 }
 
-spec fn has_clearance(placements: [Placement], gap: Mm) -> Bool {
+pub spec fn has_clearance(placements: [Placement], gap: Mm) -> Bool {
   every i, a in placements {
     every j, b in placements {
       i == j
