@@ -22,6 +22,12 @@ pub fn Job.new(title: Str = "") -> Job { Job { title } }
 pub fn Job.redo(edit self, brief: Brief) {
   claim if fails { identical(self, old self) }
   claim if succeeds { @set.brief == brief and promises.keeps_locks(old @set, @set) }
+  claim if succeeds {
+    every sheet in @set.sheets {
+      promises.reads_plainly(sheet) or sheet.is_locked and (old @set.sheets).has(sheet)
+    }
+  }
+
   claim @baseline == old @baseline
 
   @set = arrange(brief, previous: @set, baseline: @baseline else DrawingSet.empty())

@@ -23,9 +23,19 @@ pub fn arrange(
     result.brief == brief and promises.keeps_locks(previous, result)
   }
 
+  claim if succeeds {
+    every sheet in result.sheets {
+      promises.reads_plainly(sheet) or sheet.is_locked and previous.sheets.has(sheet)
+    }
+  }
+
   set = DrawingSet.checked(brief, propose(brief, previous, baseline))
     else panic("the proposed sheets break a promise")
   if not check.keeps_locks(previous, set) { panic("the proposal changes a locked sheet") }
+  if not set.sheets.all(it => check.reads_plainly(it) or it.is_locked and previous.sheets.has(it)) {
+    panic("a proposed sheet could be misread")
+  }
+
   set
 }
 

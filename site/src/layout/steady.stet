@@ -1,6 +1,7 @@
 // Every sheet that changes has to be looked at again. So of the ways to use the fewest sheets, this
 // picks one that leaves alone those that people have already seen.
 import ../rules/brief { Brief }
+import ../rules/check
 import ../rules/drawing_set { DrawingSet }
 import ../rules/links
 import ../rules/sheet { Sheet }
@@ -55,7 +56,7 @@ fn seen_sheets(baseline: DrawingSet, brief: Brief) -> List<Kept> {
   settled = baseline.sheets.filter(
     sheet => not sheet.placements.any(it => was_freed(it.figure.id, baseline.brief, brief))
   )
-  settled.filter_map(sheet => find_again(sheet, brief))
+  settled.filter(check.reads_plainly).filter_map(sheet => find_again(sheet, brief))
 }
 
 // Whoever unlinks a figure's scale from another's expects it to find its own.

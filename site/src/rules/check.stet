@@ -3,7 +3,7 @@ import ./brief { Link }
 import ./drawing_set { DrawingSet }
 import ./figure { Figure }
 import ./geometry { Rect }
-import ./office { Margin, Office }
+import ./office { Margin, Office, leading }
 import ./promises
 import ./sheet { Placement, Sheet, all_placements }
 
@@ -79,6 +79,48 @@ fn has_gap(a: Rect, b: Rect, gap: Margin) -> Bool {
     or b.right() + gap <= a.left
     or a.bottom() + gap <= b.top
     or b.bottom() + gap <= a.top
+}
+
+pub fn reads_plainly(sheet: Sheet) -> Bool {
+  claim result == promises.reads_plainly(sheet)
+
+  sheet.placements.all(it => is_just_under(it.caption, it.outline, sheet.is_sideways))
+    and reads_in_order(sheet.placements, sheet.is_sideways)
+}
+
+fn is_just_under(caption: Rect, outline: Rect, is_sideways: Bool) -> Bool {
+  (drop, one_inset, other_inset) = if is_sideways {
+    (caption.left - outline.right(), caption.top - outline.top, outline.bottom() - caption.bottom())
+  } else {
+    (caption.top - outline.bottom(), caption.left - outline.left, outline.right() - caption.right())
+  }
+
+  0.0 < drop <= leading
+    and (min(one_inset, other_inset) >= 0.0 or max(one_inset, other_inset) <= 0.0)
+}
+
+fn reads_in_order(placements: [Placement], is_sideways: Bool) -> Bool {
+  claim result == promises.reads_in_order(placements, is_sideways)
+
+  for later, b in placements {
+    for earlier in 0..later {
+      if not is_read_before(placements[earlier], b, is_sideways) { return false }
+    }
+  }
+
+  true
+}
+
+fn is_read_before(a: Placement, b: Placement, is_sideways: Bool) -> Bool {
+  claim result == promises.is_read_before(a, b, is_sideways)
+
+  // The left of the paper comes first either way, but a sideways sheet is read from the bottom up.
+  max(a.outline.right(), a.caption.right()) <= min(b.outline.left, b.caption.left)
+    or if is_sideways { is_above(b, a) } else { is_above(a, b) }
+}
+
+fn is_above(a: Placement, b: Placement) -> Bool {
+  max(a.outline.bottom(), a.caption.bottom()) <= min(b.outline.top, b.caption.top)
 }
 
 pub fn honours(sheets: [Sheet], link: Link) -> Bool {

@@ -65,3 +65,45 @@ test "a sideways sheet may not have a figure that has to stay upright" {
   ])
   expect (set is none) == placed.figure.stays_upright
 }
+
+// The answer mustn't depend on the way that the sheet stands.
+fn reads_plainly(placements: List<Placement>) -> Bool {
+  turned =
+    placements.map(it => Placement { ..it, outline: turn(it.outline), caption: turn(it.caption) })
+  answer = check.reads_plainly(Sheet { placements })
+  expect check.reads_plainly(Sheet { placements: turned, is_sideways: true }) == answer
+  answer
+}
+
+// The top left corner of the field goes to the bottom left.
+fn turn(rect: Rect) -> Rect {
+  Rect { left: rect.top - 8.0, top: 312.0 - rect.right(), width: rect.height, height: rect.width }
+}
+
+fn captioned_at(placed: Placement, left: Distance, top: Distance) -> Placement {
+  Placement { ..placed, caption: Rect { ..placed.caption, left, top } }
+}
+
+test "a caption has to be just under its own figure" {
+  one = square(1, 50.0, 40.0)
+  near: List<(Distance, Distance)> = [(50.0, 93.0), (80.5, 90.1)]
+  for (left, top) in near { expect reads_plainly([captioned_at(one, left, top)]) }
+
+  astray: List<(Distance, Distance)> = [
+    (49.9, 93.0), (80.6, 93.0), (60.0, 93.1), (60.0, 90.0), (60.0, 33.0),
+  ]
+  for (left, top) in astray { expect not reads_plainly([captioned_at(one, left, top)]) }
+}
+
+test "two figures may not swap captions" {
+  (one, two) = (square(1, 25.0, 33.0), square(2, 90.0, 33.0))
+  expect reads_plainly([one, two])
+  expect not reads_plainly([captioned_at(one, 90.0, 86.0), captioned_at(two, 25.0, 86.0)])
+}
+
+test "a sheet reads from left to right and from top to bottom" {
+  expect reads_plainly([square(1, 25.0, 33.0), square(2, 25.0, 99.0), square(3, 90.0, 33.0)])
+  expect reads_plainly([square(1, 25.0, 33.0), square(2, 90.0, 33.0), square(3, 25.0, 99.0)])
+  expect not reads_plainly([square(1, 90.0, 33.0), square(2, 25.0, 33.0)])
+  expect not reads_plainly([square(1, 25.0, 99.0), square(2, 25.0, 33.0)])
+}

@@ -126,6 +126,59 @@ spec fn are_apart(a: Rect, b: Rect, gap: Mm) -> Bool {
     or a.top - (b.top + b.height) >= gap
 }
 
+// A reader can tell which caption is whose, and which figure comes next. A sheet that was edited by
+// hand may be sound without this.
+pub spec fn reads_plainly(sheet: Sheet) -> Bool {
+  reads_in_order(sheet.placements, sheet.is_sideways)
+    and every placed in sheet.placements { has_caption_just_under(placed, sheet.is_sideways) }
+}
+
+// It's at most 3 mm lower, and the narrower of the two doesn't stick out past the wider.
+pub spec fn has_caption_just_under(placed: Placement, is_sideways: Bool) -> Bool {
+  (outline, caption) = (as_read(placed.outline, is_sideways), as_read(placed.caption, is_sideways))
+  outline.bottom < caption.top <= outline.bottom + 30
+    and (outline.left <= caption.left and caption.right <= outline.right
+      or caption.left <= outline.left and outline.right <= caption.right)
+}
+
+pub spec fn reads_in_order(placements: [Placement], is_sideways: Bool) -> Bool {
+  every later in 0..placements.size {
+    every earlier in 0..later {
+      is_read_before(placements[earlier], placements[later], is_sideways)
+    }
+  }
+}
+
+// With their captions, one figure is wholly above the other, or wholly to its left.
+pub spec fn is_read_before(a: Placement, b: Placement, is_sideways: Bool) -> Bool {
+  (first, second) = (box_round(a, is_sideways), box_round(b, is_sideways))
+  first.bottom <= second.top or first.right <= second.left
+}
+
+spec fn box_round(placed: Placement, is_sideways: Bool) -> Edges {
+  (outline, caption) = (as_read(placed.outline, is_sideways), as_read(placed.caption, is_sideways))
+  Edges {
+    left: min(outline.left, caption.left),
+    top: min(outline.top, caption.top),
+    right: max(outline.right, caption.right),
+    bottom: max(outline.bottom, caption.bottom),
+  }
+}
+
+// A rectangle as its sheet is read, in tenths of a millimetre. A sideways sheet is turned clockwise
+// for that, so the bottom of the paper is at the left.
+spec data Edges { left: Int, top: Int, right: Int, bottom: Int }
+
+spec fn as_read(rect: Rect, is_sideways: Bool) -> Edges {
+  (left, top) = (rect.left.units, rect.top.units)
+  (right, bottom) = (left + rect.width.units, top + rect.height.units)
+  if is_sideways {
+    Edges { left: -bottom, top: left, right: -top, bottom: right }
+  } else {
+    Edges { left, top, right, bottom }
+  }
+}
+
 // Any two of the link's figures have one scale, or are on one sheet.
 pub spec fn honours(sheets: [Sheet], link: Link) -> Bool {
   every i, one in sheets {

@@ -1,6 +1,7 @@
 // Things about the set that the illustrator may want to put right, each with a button that does.
 import ../desk
 import ../layout/arrange { fewest_sheets }
+import ../rules/check
 import ../rules/editing
 
 pub view Hints() {
@@ -13,6 +14,20 @@ pub view Hints() {
       <button class="small" on.click={desk.revise(_ => {})}>
         "Redo them"
       </button>
+    </p>
+  }
+
+  // Only a job that was edited by hand can have such a sheet.
+  if desk.set.sheets.find_where(sheet => not check.reads_plainly(sheet)) is some(index) {
+    <p class="hint">
+      <span>"Sheet {index + 1} has a caption away from its figure, or figures out of order."</span>
+      if desk.set.sheets[index].is_locked {
+        <span>"Unlock it to redo it."</span>
+      } else {
+        <button class="small" on.click={desk.revise(_ => {})}>
+          "Redo it"
+        </button>
+      }
     </p>
   }
   if editing.gaps(desk.brief).first() is some(skipped) {
