@@ -1,0 +1,52 @@
+// What would get drawings sent back by an office. It's proved that the promises rule these out, so
+// one that was worded too loosely would show up here.
+import ./drawing_set { DrawingSet }
+import ./geometry { Mm, Rect }
+import ./promises
+import ./sheet { Placement, Sheet }
+
+spec fn covers(rect: Rect, x: Mm, y: Mm) -> Bool {
+  rect.left <= x < rect.left + rect.width and rect.top <= y < rect.top + rect.height
+}
+
+spec fn has_ink_at(placed: Placement, x: Mm, y: Mm) -> Bool {
+  covers(placed.outline, x, y) or covers(placed.caption, x, y)
+}
+
+// This holds even with a gap of 0.
+pub proof fn nothing_is_printed_over(set: DrawingSet, x: Mm, y: Mm) {
+  claim every sheet in set.sheets {
+    every i, a in sheet.placements {
+      not (covers(a.outline, x, y) and covers(a.caption, x, y)) and every j, b in sheet.placements {
+        if has_ink_at(a, x, y) and has_ink_at(b, x, y) { i == j }
+      }
+    }
+  }
+}
+
+// Whoever looks up from a caption comes to its own figure before any other.
+pub proof fn nothing_parts_a_figure_from_its_caption(sheet: Sheet, x: Mm, y: Mm) {
+  claim if promises.reads_plainly(sheet) {
+    every a in sheet.placements {
+      if is_between(a.outline, a.caption, x, y) {
+        every b in sheet.placements { not has_ink_at(b, x, y) }
+      }
+    }
+  }
+}
+
+spec fn is_between(outline: Rect, caption: Rect, x: Mm, y: Mm) -> Bool {
+  covers(caption, x, caption.top) and outline.top + outline.height <= y < caption.top
+    or covers(caption, caption.left, y) and outline.left + outline.width <= x < caption.left
+}
+
+// Artwork is stretched to fill its outline. So this goes by the outline, and not by the scale.
+pub proof fn no_numeral_is_too_small(set: DrawingSet) {
+  claim every sheet in set.sheets {
+    every placed in sheet.placements {
+      printed = if sheet.is_sideways { placed.outline.width } else { placed.outline.height }
+      placed.figure.lettering.units * printed.units
+        >= set.brief.office.min_lettering.units * placed.figure.height.units
+    }
+  }
+}
