@@ -2,8 +2,9 @@
 import ../rules/figure { Figure, Scale }
 import ../rules/geometry { Extent, Mm, Rect }
 import ../rules/office { Format, Office, leading }
+import ../rules/promises
 import ../rules/sheet { Placement, Sheet }
-import ./layout { Layout }
+import ./layout { Layout, has_room, is_ahead, spans }
 import ./packing { Packing }
 
 // Offices prefer upright sheets, so one that fits either way is only turned if its lettering then
@@ -16,14 +17,15 @@ pub data Design { is_sideways: Bool, layout: Layout }
 
 // The room that each figure takes, with its caption under it.
 pub fn blocks(figures: [Figure], scales: [Scale], format: Format) -> List<Extent> {
-  List.filled_by(figures.size, index => {
-    outline = figures[index].extent_at(scales[index])
-    caption = format.caption_extent(figures[index].number)
-    Extent {
-      width: max(outline.width, caption.width),
-      height: outline.height + leading + caption.height,
-    }
-  })
+  List.filled_by(figures.size, index => block(figures[index], scales[index], format))
+}
+
+fn block(figure: Figure, scale: Scale, format: Format) -> Extent {
+  (outline, caption) = (figure.extent_at(scale), format.caption_extent(figure.number))
+  Extent {
+    width: max(outline.width, caption.width),
+    height: outline.height + leading + caption.height,
+  }
 }
 
 pub fn pack(figures: [Figure], scales: [Scale], office: Office, is_sideways: Bool) -> Packing {
@@ -45,6 +47,11 @@ fn room(format: Format, is_sideways: Bool) -> Extent {
 // The design under which the smallest lettering can be largest. The figures have to fit one way or
 // the other at their least scales.
 pub fn Design.best(figures: [Figure], ranges: [Range], office: Office) -> Design {
+  claim spans(result.layout, 0, figures.size)
+  claim if result.is_sideways {
+    every figure in figures { not figure.stays_upright }
+  }
+
   upright = most_growth(figures, ranges, office, false)
   sideways = if may_turn(figures) { most_growth(figures, ranges, office, true) } else { none }
 
@@ -64,6 +71,8 @@ fn most_growth(
   office: Office,
   is_sideways: Bool,
 ) -> (Int, Layout)? {
+  claim if result is some((_, found)) { spans(found, 0, figures.size) }
+
   var layout = try pack(figures, grown(ranges, 100), office, is_sideways).roomiest_layout()
   var low = 100, high = ranges.map(range => (range.most * 100).ceil_div(range.least)).max() else 100
   while low < high {
@@ -87,7 +96,25 @@ pub fn Design.holds(self, figures: [Figure], scales: [Scale], office: Office) ->
     .fits_in(room(office.format, @is_sideways))
 }
 
+spec fn is_allowed(figure: Figure, scale: Scale, is_sideways: Bool, office: Office) -> Bool {
+  figure.lettering * scale >= office.min_lettering * 100
+    and office.format.caption_height >= office.min_lettering
+    and not (is_sideways and figure.stays_upright)
+}
+
 pub fn Design.sheet(self, figures: [Figure], scales: [Scale], office: Office) -> Sheet {
+  claim result.is_sideways == @is_sideways and result.placements.size == figures.size
+  claim every at, placed in result.placements {
+    placed.figure == figures[at] and scales.get(at) == placed.scale
+  }
+
+  claim if spans(@layout, 0, figures.size)
+      and scales.size == figures.size
+      and (every at, figure in figures { is_allowed(figure, scales[at], @is_sideways, office) })
+      and @holds(figures, scales, office) returns true {
+    promises.is_sound(result, office) and promises.reads_plainly(result)
+  }
+
   format = office.format
   Extent { width, height } = room(format, @is_sideways)
   whole = Rect { left: 0.0, top: 0.0, width, height }
@@ -101,6 +128,15 @@ pub fn Design.sheet(self, figures: [Figure], scales: [Scale], office: Office) ->
 
 // Centres a figure and its caption in their cell.
 fn place(figure: Figure, scale: Scale, cell: Rect, format: Format, is_sideways: Bool) -> Placement {
+  claim result.figure == figure and result.scale == scale
+  claim result.outline.extent() == figure.extent_at(scale).turned_if(is_sideways)
+  claim result.caption.extent() == format.caption_extent(figure.number).turned_if(is_sideways)
+  claim promises.has_caption_just_under(result, is_sideways)
+  claim if block(figure, scale, format).fits_in(cell.extent()) {
+    is_in_cell(result.outline, cell, format, is_sideways)
+      and is_in_cell(result.caption, cell, format, is_sideways)
+  }
+
   (drawing, label) = (figure.extent_at(scale), format.caption_extent(figure.number))
   top = cell.top + (cell.height - drawing.height - leading - label.height).div(2, :down)
   outline = centred(drawing, cell, top)
@@ -110,6 +146,22 @@ fn place(figure: Figure, scale: Scale, cell: Rect, format: Format, is_sideways: 
     scale,
     outline: on_paper(outline, format.field(), is_sideways),
     caption: on_paper(caption, format.field(), is_sideways),
+  }
+}
+
+// The rectangle is measured on the paper, and the cell in the field as it's read.
+spec fn is_in_cell(rect: Rect, cell: Rect, format: Format, is_sideways: Bool) -> Bool {
+  field = format.field()
+  if is_sideways {
+    cell.left <= field.bottom() - rect.bottom()
+      and field.bottom() - rect.top <= cell.right()
+      and cell.top <= rect.left - field.left
+      and rect.right() - field.left <= cell.bottom()
+  } else {
+    cell.left <= rect.left - field.left
+      and rect.right() - field.left <= cell.right()
+      and cell.top <= rect.top - field.top
+      and rect.bottom() - field.top <= cell.bottom()
   }
 }
 

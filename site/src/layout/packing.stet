@@ -1,6 +1,6 @@
 // Finds which runs of blocks fit a sheet, by trying every `Layout` of them at once.
 import ../rules/geometry { Extent, Mm }
-import ./layout { Direction, Layout, join }
+import ./layout { Direction, Layout, join, spans }
 
 // The sizes that a run can be packed into, from narrow and tall to wide and short. It leaves out
 // any that's too large for the room, or that another beats both ways.
@@ -9,7 +9,11 @@ type Shapes = List<Extent>
 // `runs[start][count - 1]` has the shapes of `count` blocks from `start`, for each count that fits.
 pub type Packing { room: Extent, gap: Mm, runs: List<List<Shapes>> }
 
+pub spec fn Packing.block_count(self) -> Int { @runs.size }
+
 pub fn Packing.new(blocks: [Extent], room: Extent, gap: Mm) -> Packing {
+  claim result.block_count() == blocks.size
+
   var packing = Packing { room, gap, runs: List.filled(blocks.size, List<Shapes>()) }
   for start in reverse 0..blocks.size {
     if not blocks[start].fits_in(room) { continue }
@@ -67,6 +71,8 @@ fn Packing.offer(self, edit shapes: Shapes, shape: Extent) {
 
 // The layout of all the blocks that leaves them the most room to grow, or none if they don't fit.
 pub fn Packing.roomiest_layout(self) -> Layout? {
+  claim if result is some(layout) { spans(layout, 0, @block_count()) }
+
   if @runs.is_empty() or @longest_run(0) < @runs.size { return none }
   shape = try @shapes(0, @runs.size).min_by(it => {
     max(it.width.units * @room.height.units, it.height.units * @room.width.units)
@@ -77,6 +83,8 @@ pub fn Packing.roomiest_layout(self) -> Layout? {
 
 // Rows are tried before columns, since that's how people expect to read a sheet.
 fn Packing.layout_in(self, start: Int, end: Int, room: Extent) -> Layout {
+  claim spans(result, start, end)
+
   if end == start + 1 { return :block(start) }
   for direction in Direction.all {
     for middle in start + 1..end {
