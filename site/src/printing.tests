@@ -1,7 +1,13 @@
-import test_tabs { css, role }
+import test_tabs { BrowserTab, css, role }
 import ./steps { insert, open_six }
 
 with test_tabs
+
+// In millimetres. There are 96 pixels to the inch.
+fn paper_size(tab: BrowserTab) -> List<Text> {
+  paper = tab.bounding_box(css(".sheet:first-child .paper"))
+  [paper.width, paper.height].map(pixels => (pixels * 25.4 / 96.0).to_fixed(1))
+}
 
 test "every sheet prints at its true size, with nothing else, even from the table" {
   tab = open_six()
@@ -9,11 +15,16 @@ test "every sheet prints at its true size, with nothing else, even from the tabl
   tab.set_printing(true)
   expect tab.texts(css(".heading")) == ["1/3", "2/3", "3/3"]
   expect not tab.is_visible("Sheet 1") and not tab.is_visible("Share a scale")
+  expect paper_size(tab) == ["210.0", "297.0"]
+}
 
-  // There are 96 pixels to the inch.
-  paper = tab.bounding_box(css(".sheet:first-child .paper"))
-  expect [paper.width, paper.height].map(pixels => (pixels * 25.4 / 96.0).to_fixed(1))
-    == ["210.0", "297.0"]
+test "so does a Letter sheet" {
+  tab = open_six()
+  tab.click("Limits")
+  tab.type("Paper", "Letter")
+  tab.click("Apply and redo")
+  tab.set_printing(true)
+  expect paper_size(tab) == ["215.9", "279.4"]
 }
 
 test "the changed sheets can be printed by themselves, just the once" {

@@ -1,0 +1,62 @@
+// No claim says what a view draws, so these measure it, against sizes that were worked out by hand.
+import test_tabs { BrowserTab, css }
+import ../png_header { small_png }
+import ../rules/examples { drawn }
+import ../steps { attach, open_with }
+
+with test_tabs
+
+// FIG. 1 is upright at 55%, and FIG. 2 is sideways at 63%.
+fn open_two() -> BrowserTab {
+  open_with([drawn("1", 300.0, 440.0), drawn("2", 400.0, 100.0)])
+}
+
+// The left, top, width and height of part of a sheet, in millimetres. There are 96 pixels to the
+// inch.
+fn measure(tab: BrowserTab, sheet: Int, part: Str) -> List<F64> {
+  paper = tab.bounding_box(css(".sheet:nth-child({sheet}) .paper"))
+  box = tab.bounding_box(css(".sheet:nth-child({sheet}) {part}"))
+  [box.x - paper.x, box.y - paper.y, box.width, box.height].map(pixels => pixels * 25.4 / 96.0)
+}
+
+fn in_tenths(lengths: [F64]) -> Text { lengths.map(it => it.to_fixed(1)).join(" ") }
+
+test "artwork is drawn at its scale, upright or sideways" {
+  tab = open_two()
+  for number in 1..=2 {
+    tab.click("Edit FIG. {number}")
+    attach(tab, small_png())
+    tab.click("Save and redo the rest")
+  }
+
+  tab.set_printing(true)
+  expect in_tenths(measure(tab, 1, "image")) == "27.5 35.0 165.0 242.0"
+  expect in_tenths(measure(tab, 2, "image")) == "74.5 34.0 63.0 252.0"
+}
+
+test "a caption is as long as the room that was kept for it, and the sheet's number is centred" {
+  tab = open_two()
+  tab.set_printing(true)
+  (upright, sideways) = (measure(tab, 1, ".caption"), measure(tab, 2, ".caption"))
+  expect in_tenths([upright[0], upright[2]]) == "100.2 19.5"
+  expect in_tenths([sideways[1], sideways[3]]) == "150.3 19.5"
+  heading = measure(tab, 1, ".heading")
+  expect in_tenths([heading[0] + heading[2] / 2.0]) == "110.0"
+}
+
+test "captions and the sheet's number have the height that was entered" {
+  tab = open_two()
+  tab.click("Limits")
+  tab.type("Caption height (mm)", "10")
+  tab.click("Apply and redo")
+
+  // Capitals 10 mm high take a font of 14 mm, and are kept 0.3 mm from a margin.
+  for sheet in 1..=2 {
+    for (part, expected) in [("caption", "14.0 9.7"), ("heading", "14.0 35.3")] {
+      target = css(".sheet:nth-child({sheet}) .{part}")
+      expect in_tenths(
+        ["font-size", "y"].filter_map(name => tab.attribute(target, name)?.to_float())
+      ) == expected
+    }
+  }
+}
