@@ -1,0 +1,91 @@
+#!/usr/bin/env node
+// Prints the built page to PDF on each paper, and measures that against the set that was checked.
+// A page test can't, since it doesn't see the size of a printed page or its margins.
+import assert from "node:assert/strict";
+import { createHash } from "node:crypto";
+import { readFileSync } from "node:fs";
+import { withPage } from "./tools/browser.mjs";
+import { readPages } from "./tools/pdf.mjs";
+
+const papers = { a4: { width: 210, height: 297 }, letter: { width: 215.9, height: 279.4 } };
+
+const png = "iVBORw0KGgoAAAANSUhEUgAAAAMAAAACCAAAAAC4HznGAAAACXBIWXMAAAAUAAAA"
+  + "FAFcjIF8AAAAEElEQVR42mNg0AhgSOnZAgAFgAIdxR9S/wAAAABJRU5ErkJggg==";
+
+// Every figure gets artwork but FIG. 5, which keeps its sketch. Nothing is locked.
+function jobFile() {
+  const file = JSON.parse(readFileSync(new URL("../src/golden/hinge.json", import.meta.url)));
+  const artwork = { digest: createHash("sha256").update(png, "base64").digest("hex"), across: 3, down: 2 };
+  return JSON.stringify({ ...file, artwork: [png] }, (key, value) => {
+    if (key === "is_locked") return false;
+    return value.lettering && value.id !== 5 ? { ...value, artwork } : value;
+  });
+}
+
+async function openJob(page) {
+  await page.click("Job");
+  await page.click("Open a file…");
+  await page.waitFor(text => {
+    const [field, chosen] = [document.querySelector("dialog input[type=file]"), new DataTransfer()];
+    chosen.items.add(new File([text], "job.json"));
+    field.files = chosen.files;
+    return field.dispatchEvent(new Event("change", { bubbles: true }));
+  }, jobFile());
+  await page.waitFor(() => document.querySelectorAll(".sheet image").length === 5);
+}
+
+async function chooseLetter(page) {
+  await page.click("Limits");
+  await page.fill("Paper", "letter");
+  await page.fill("Top margin (mm)", "12.7"); // FIG. 1 is too tall otherwise.
+  await page.click("Apply and redo");
+  await page.waitFor(() => document.querySelector(".on-letter") !== null);
+}
+
+async function expectTruePrint(page, paper) {
+  const { brief, sheets } = await page.run(() => JSON.parse(localStorage.getItem("job")).set);
+  const printed = readPages(await page.printToPdf());
+  assert.equal(printed.length, sheets.length, "each sheet is one page");
+
+  for (const [index, { placements, is_sideways }] of sheets.entries()) {
+    const { pictures, texts } = printed[index];
+    const [name, turn] = [`${paper} sheet ${index + 1}`, is_sideways ? 90 : 0];
+
+    // Chromium rounds the size of a page to whole points.
+    expectNear(name, printed[index], papers[paper], 0.2);
+
+    const outlines = placements.filter(it => it.figure.artwork).map(it => it.outline);
+    assert.equal(pictures.length, outlines.length, `the count of pictures on ${name}`);
+    outlines.forEach((outline, at) => expectNear(`artwork on ${name}`, pictures[at], { ...outline, turn }));
+
+    const words = texts.filter(it => !isNumeral(it));
+    assert.deepEqual(words.map(it => it.text), [`${index + 1}/${sheets.length}`, ...placements.map(captionOf)]);
+    placements.forEach((placed, at) => {
+      expectNear(`${captionOf(placed)} on ${name}`, words[at + 1], { ...baseline(placed.caption, is_sideways), turn });
+    });
+  }
+}
+
+const isNumeral = ({ text }) => /^\d+$/.test(text);
+
+function captionOf({ figure: { number } }) {
+  return `FIG. ${number.whole}${number.letter ? String.fromCharCode(64 + number.letter) : ""}`;
+}
+
+// Where a caption starts. Its round letters dip 3% below the line.
+function baseline({ left, top, width, height }, isSideways) {
+  return isSideways ? { x: left + width * 0.97, y: top + height } : { x: left, y: top + height * 0.97 };
+}
+
+function expectNear(what, found, expected, tolerance = 0.05) {
+  for (const [measure, value] of Object.entries(expected)) {
+    assert(Math.abs(found[measure] - value) <= tolerance, `${what}: ${measure} is ${found[measure]}, not ${value}`);
+  }
+}
+
+await withPage(process.env.SITE, async page => {
+  await openJob(page);
+  await expectTruePrint(page, "a4");
+  await chooseLetter(page);
+  await expectTruePrint(page, "letter");
+});

@@ -1,0 +1,108 @@
+// Serves the built page on the loopback address, and drives it in Chromium.
+import { spawn } from "node:child_process";
+import { once } from "node:events";
+import { mkdtemp, readFile, rm } from "node:fs/promises";
+import { createServer } from "node:http";
+import { tmpdir } from "node:os";
+import { extname, join } from "node:path";
+import { setTimeout as sleep } from "node:timers/promises";
+
+const types = { ".html": "text/html", ".js": "text/javascript", ".css": "text/css" };
+
+export async function withPage(site, use) {
+  const server = createServer(async (request, response) => {
+    const path = join(site, request.url === "/" ? "index.html" : join("/", request.url));
+    const body = await readFile(path).catch(() => null);
+    response.writeHead(body ? 200 : 404, { "content-type": types[extname(path)] ?? "text/plain" });
+    response.end(body);
+  }).listen(0, "127.0.0.1");
+  await once(server, "listening");
+
+  const profile = await mkdtemp(join(tmpdir(), "sheets-"));
+  const flags = ["--headless", "--remote-debugging-pipe", "--disable-background-networking"];
+  if (process.env.STET_NO_BROWSER_SANDBOX === "1") flags.push("--no-sandbox");
+  const chromium = spawn(process.env.CHROME_PATH ?? "chromium", [...flags, `--user-data-dir=${profile}`], {
+    stdio: ["ignore", "ignore", "ignore", "pipe", "pipe"],
+    timeout: 300_000,
+  });
+  const ended = once(chromium, "exit");
+  const send = connect(chromium);
+
+  try {
+    const url = `http://127.0.0.1:${server.address().port}/`;
+    const { targetId } = await send("Target.createTarget", { url });
+    const { sessionId } = await send("Target.attachToTarget", { targetId, flatten: true });
+    await use(new Page((method, params) => send(method, params, sessionId)));
+  } finally {
+    chromium.kill();
+    await ended;
+    server.close();
+    await rm(profile, { recursive: true, force: true, maxRetries: 10 });
+  }
+}
+
+// Each message on the pipe is JSON, with a zero byte after it.
+function connect(chromium) {
+  const waiting = [];
+  let unread = "";
+  chromium.stdio[4].setEncoding("utf8").on("data", text => {
+    const messages = (unread + text).split("\0");
+    unread = messages.pop();
+    for (const { id, result, error } of messages.map(it => JSON.parse(it))) {
+      if (error) waiting[id].reject(new Error(error.message));
+      else waiting[id]?.resolve(result);
+    }
+  });
+  chromium.on("exit", () => waiting.forEach(it => it.reject(new Error("Chromium has ended"))));
+
+  return (method, params, sessionId) => new Promise((resolve, reject) => {
+    const id = waiting.push({ resolve, reject }) - 1;
+    chromium.stdio[3].write(JSON.stringify({ id, method, params, sessionId }) + "\0");
+  });
+}
+
+class Page {
+  constructor(send) {
+    this.send = send;
+  }
+
+  // Calls a function inside the page.
+  async run(action, ...values) {
+    const expression = `(${action})(...${JSON.stringify(values)})`;
+    const reply = await this.send("Runtime.evaluate", { expression, awaitPromise: true, returnByValue: true });
+    if (reply.exceptionDetails) throw new Error(reply.exceptionDetails.exception.description);
+    return reply.result.value;
+  }
+
+  async waitFor(condition, ...values) {
+    for (let tries = 0; tries < 1200; tries++) {
+      // A call fails if the page is still being opened.
+      if (await this.run(condition, ...values).catch(() => false)) return;
+      await sleep(50);
+    }
+    throw new Error(`Gave up waiting for ${condition}`);
+  }
+
+  click(label) {
+    return this.waitFor(label => {
+      const button = [...document.querySelectorAll("button:enabled, [role=menuitem]")]
+        .find(it => (it.ariaLabel ?? it.textContent.trim()) === label);
+      button?.click();
+      return button !== undefined;
+    }, label);
+  }
+
+  fill(label, value) {
+    return this.waitFor((label, value) => {
+      const field = [...document.querySelectorAll("label")].find(it => it.textContent.startsWith(label)).control;
+      field.value = value;
+      for (const name of ["input", "change"]) field.dispatchEvent(new Event(name, { bubbles: true }));
+      return true;
+    }, label, value);
+  }
+
+  async printToPdf() {
+    const { data } = await this.send("Page.printToPDF", { preferCSSPageSize: true });
+    return Buffer.from(data, "base64");
+  }
+}
