@@ -59,7 +59,8 @@
 /* A sheet's drawing, whose lengths are millimetres of paper. */
 
 .paper { display: block; width: 100%; height: auto; font-family: Arial, "Liberation Sans", Helvetica, sans-serif }
-.paper text { fill: black }
+/* Whatever font the device has, its capitals are made as high as sheet_drawing.stet expects. */
+.paper text { fill: black; font-size-adjust: cap-height 0.716 }
 .paper .heading { text-anchor: middle }
 .paper .caption { font-weight: bold }
 .paper .sight { fill: none; stroke: #a9cdf0; stroke-width: 0.4 }

@@ -63,7 +63,20 @@ async function expectTruePrint(page, paper) {
     placements.forEach((placed, at) => {
       expectNear(`${captionOf(placed)} on ${name}`, words[at + 1], { ...baseline(placed.caption, is_sideways), turn });
     });
+
+    for (const word of words) expectHeight(word, brief.office.format.caption_height);
+
+    const sketched = placements.find(it => !it.figure.artwork);
+    assert.equal(texts.some(isNumeral), sketched !== undefined, `numerals on ${name}`);
+    for (const numeral of texts.filter(isNumeral)) {
+      expectHeight(numeral, Math.floor((sketched.figure.lettering * sketched.scale) / 10) / 10);
+    }
   }
+}
+
+// This goes by the font that the browser really used.
+function expectHeight(text, capitals) {
+  expectNear(`"${text.text}"`, text, { capitals }, 0.01);
 }
 
 const isNumeral = ({ text }) => /^\d+$/.test(text);

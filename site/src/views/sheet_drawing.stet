@@ -6,8 +6,8 @@ import ../rules/office { Format }
 import ../rules/sheet { Placement, Sheet }
 import ../sketch/sketch { Sketch }
 
-// Lettering is measured by its capitals, which are this much of the font's size in Arial and its
-// kin.
+// Lettering is measured by its capitals, which are this much of the font's size in Arial. The style
+// sheet makes any other font match.
 const capital_height = 0.716
 
 // Round letters and slashes stick out by up to this much, so text is set that far from a margin.
