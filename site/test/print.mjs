@@ -101,4 +101,9 @@ await withPage(process.env.SITE, async page => {
   await expectTruePrint(page, "a4");
   await chooseLetter(page);
   await expectTruePrint(page, "letter");
+
+  // The browser's own Print command works while a dialog is open.
+  await page.click("Enlarge sheet 2");
+  await page.waitFor(() => document.querySelector("dialog[open] .paper") !== null);
+  await expectTruePrint(page, "letter");
 });
