@@ -15,6 +15,13 @@ const overshoot = 0.03
 
 fn font_size(height: F64) -> F64 { height / capital_height }
 
+// A sheet's number is squeezed if it would run into the margins. A digit is about 0.82 times as
+// wide as it's high, and the slash is half of that.
+fn squeezed_width(heading: Str, format: Format) -> F64? {
+  room = float(format.sight().width)
+  if (F64(heading.size) - 0.5) * 0.82 * float(format.caption_height) > room { room } else { none }
+}
+
 pub view SheetDrawing(sheet: Sheet, format: Format, heading: Str, children: view()) {
   live sight = format.sight()
 
@@ -31,6 +38,8 @@ pub view SheetDrawing(sheet: Sheet, format: Format, heading: Str, children: view
       x={@sight.centre().0}
       y={float(@sight.top) + float(format.caption_height) * (1.0 + overshoot)}
       font-size={font_size(float(format.caption_height))}
+      textLength={squeezed_width(heading, format)}
+      lengthAdjust="spacingAndGlyphs"
     >
       {heading}
     </text>

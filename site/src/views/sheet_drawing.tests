@@ -60,3 +60,14 @@ test "captions and the sheet's number have the height that was entered" {
     }
   }
 }
+
+test "a large sheet number stays between narrow margins" {
+  tab = open_with([drawn("1", 10.0, 5.0)])
+  tab.click("Limits")
+  for side in ["Left", "Right"] { tab.type("{side} margin (mm)", "85") }
+  tab.type("Caption height (mm)", "30")
+  tab.click("Apply and redo")
+  tab.set_printing(true)
+  heading = measure(tab, 1, ".heading")
+  expect in_tenths([heading[0], heading[2]]) == "85.0 40.0"
+}
