@@ -37,6 +37,10 @@ pub type Outcome = ready(Job) | refused(List<Problem>)
 
 // What `redo` would make of this job.
 pub fn Job.outcome_of(self, brief: Brief) -> Outcome {
+  claim if result is :ready(job) {
+    job.set.brief == brief and promises.keeps_locks(@set, job.set) and job.baseline == @baseline
+  }
+
   var next = self
   next.redo(brief) catch refusal { return :refused(refusal.problems) }
   :ready(next)
@@ -49,16 +53,32 @@ pub fn Job.set_locked(edit self, index: Size, is_locked: Bool) {
     @set.sheets[at] == if at == index { Sheet { ..sheet, is_locked } } else { sheet }
   }
 
+  claim @baseline == if is_locked and old @baseline is none { some(@set) } else { old @baseline }
+
   @set.set_locked(index, is_locked)
   if is_locked and @baseline is none { @track_from_here() }
 }
 
 pub fn Job.track_from_here(edit self) { @baseline = @set }
 
-pub fn Job.changes(self) -> List<Change> { changes_between(@baseline else return [], @set) }
+pub fn Job.changes(self) -> List<Change> {
+  claim if @baseline is some(before) {
+    every index in 0..@set.sheets.size {
+      result.any(change => change.index() == index)
+        == not promises.prints_the_same(before, @set, index)
+    }
+  }
+
+  changes_between(@baseline else return [], @set)
+}
 
 // It's not one of the baseline's either, or a new figure would be taken for a revised one.
 pub fn Job.unused_id(self) -> Int {
+  claim every figure in @set.brief.figures { figure.id < result }
+  claim if @baseline is some(before) {
+    every figure in before.brief.figures { figure.id < result }
+  }
+
   figures = @set.brief.figures + (@baseline?.brief.figures else [])
   (figures.map(figure => figure.id).max() else 0) + 1
 }

@@ -25,6 +25,12 @@ pub fn remove(edit brief: Brief, id: Int) {
 // Like `put`, but the figures that are in the way move up by one, as far as the first free number.
 // A new 8 moves 8, 8A and 9 to 9, 9A and 10, and a new 8A moves 8A to 8B.
 pub fn put_and_renumber(edit brief: Brief, figure: Figure) {
+  claim brief.figures.has(figure)
+  claim every before in old brief.figures {
+    before.id == figure.id
+      or any now in brief.figures { now == Figure { ..before, number: now.number } }
+  }
+
   brief.figures.retain(it => it.id != figure.id)
   wanted = figure.number
   if brief.figures.any(it => it.number == wanted) and first_free(brief, wanted) is some(free) {
@@ -61,6 +67,11 @@ pub fn gaps(brief: Brief) -> List<Int> {
 }
 
 pub fn close_gaps(edit brief: Brief) {
+  claim brief.figures.size == old brief.figures.size
+  claim every at, now in brief.figures {
+    now == Figure { ..old brief.figures[at], number: now.number }
+  }
+
   skipped = gaps(brief)
   for edit figure in brief.figures {
     figure.number.whole -= skipped.count(whole => whole < figure.number.whole)

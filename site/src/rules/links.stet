@@ -2,6 +2,11 @@
 import ./brief { Bond, Brief, Link }
 import ./figure { Figure }
 
+// The check only keeps the links that a brief has, so it would miss one that an edit lost.
+pub spec fn are_linked(links: [Link], bond: Bond, a: Int, b: Int) -> Bool {
+  a != b and any link in links { link.bond == bond and link.ids.has(a) and link.ids.has(b) }
+}
+
 // The other figures that have to share a sheet or a scale with this one, in figure order.
 pub fn partners(brief: Brief, bond: Bond, id: Int) -> List<Figure> {
   links = brief.links.filter(link => link.bond == bond and link.ids.has(id))
@@ -10,8 +15,25 @@ pub fn partners(brief: Brief, bond: Bond, id: Int) -> List<Figure> {
 
 // Links the figures, along with any that they were already linked to.
 pub fn join(edit brief: Brief, bond: Bond, ids: [Int]) {
+  claim every a in ids {
+    every b in ids { a == b or are_linked(brief.links, bond, a, b) }
+  }
+
+  claim every kind: Bond {
+    every a: Int {
+      every b: Int {
+        if are_linked(old brief.links, kind, a, b) { are_linked(brief.links, kind, a, b) }
+      }
+    }
+  }
+
   var joined = Set.of(ids), others = List<Link>()
-  for link in brief.links {
+  for at, link in brief.links {
+    invariant every id in ids { joined.has(id) }
+    invariant every done in brief.links[..at] {
+      others.has(done) or done.bond == bond and every id in done.ids { joined.has(id) }
+    }
+
     if link.bond == bond and link.ids.any(id => ids.has(id)) {
       for id in link.ids { _ = joined.add(id) }
     } else {
@@ -19,12 +41,24 @@ pub fn join(edit brief: Brief, bond: Bond, ids: [Int]) {
     }
   }
 
-  if joined.size > 1 { others.push(Link { bond, ids: joined.keys().sorted() }) }
+  members = joined.keys().sorted()
+  prove every id in joined { members.has(id) }
+  if members.size > 1 { others.push(Link { bond, ids: members }) }
   brief.links = others
 }
 
 // Frees the figures, and leaves their partners linked to each other.
 pub fn release(edit brief: Brief, bond: Bond, ids: [Int]) {
+  claim every kind: Bond {
+    every a: Int {
+      every b: Int {
+        is_freed = kind == bond and (ids.has(a) or ids.has(b))
+        are_linked(brief.links, kind, a, b)
+          == (are_linked(old brief.links, kind, a, b) and not is_freed)
+      }
+    }
+  }
+
   for edit link in brief.links {
     if link.bond == bond { link.ids.retain(id => not ids.has(id)) }
   }
@@ -34,6 +68,8 @@ pub fn release(edit brief: Brief, bond: Bond, ids: [Int]) {
 
 // Any partners that are dropped stay linked to each other.
 pub fn set_partners(edit brief: Brief, bond: Bond, id: Int, wanted: [Int]) {
+  claim every other in wanted { other == id or are_linked(brief.links, bond, id, other) }
+
   current = partners(brief, bond, id).map(figure => figure.id)
   if current.sorted() == wanted.sorted() { return }
   dropped = current.filter(other => not wanted.has(other))
