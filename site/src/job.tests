@@ -44,6 +44,8 @@ test "each step of a session is refused only if it has to be, or takes the fewes
       :ready(next) => {
         expect next.set.sheets.size == fewest
         expect locked_sheets(next) == locked_sheets(job)
+        expect_old_sheets_accounted_for(next)
+        expect_no_needless_enlargement(next)
         job = next
       }
     }
@@ -53,6 +55,31 @@ test "each step of a session is refused only if it has to be, or takes the fewes
 }
 
 fn locked_sheets(job: Job) -> List<Sheet> { job.set.sheets.filter(sheet => sheet.is_locked) }
+
+// Each sheet that was sent is either still good, or is named by just one change.
+fn expect_old_sheets_accounted_for(job: Job) {
+  baseline = job.baseline else return
+  changes = job.changes()
+  var accounted = List<Size>()
+  for index, _ in job.set.sheets {
+    if not changes.any(it => it.index() == index) { accounted.push(index) }
+  }
+
+  for change in changes {
+    if change is :renumbered(_, was) | :redrawn(_, was) | :withdrawn(was) { accounted.push(was) }
+  }
+
+  expect accounted.sorted() == List.filled_by(baseline.sheets.size, index => index)
+}
+
+fn expect_no_needless_enlargement(job: Job) {
+  brief = job.set.brief
+  for placed in job.set.sheets.flat_map(sheet => sheet.placements) {
+    if placed.scale > brief.office.largest_scale {
+      expect placed.scale == plain_model.smallest_scale(brief, placed.figure, locked_sheets(job))
+    }
+  }
+}
 
 fn started(edit dice: Rng) -> Job {
   loop {

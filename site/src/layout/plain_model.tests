@@ -141,7 +141,7 @@ fn block(figure: Figure, scale: Int, format: Format) -> Extent {
 }
 
 // It's none if the locked sheets ask for two scales, or for one that's too small.
-fn smallest_scale(brief: Brief, figure: Figure, locked: [Sheet]) -> Int? {
+pub fn smallest_scale(brief: Brief, figure: Figure, locked: [Sheet]) -> Int? {
   var ids = Set.of([figure.id])
   for _ in brief.links {
     for link in brief.links {
