@@ -3,7 +3,7 @@
 import random { Rng }
 import ./figure_form { FigureForm }
 import ./layout/arrange { fewest_sheets }
-import ./layout/briefs { varied_brief, varied_figure, varied_link, varied_office }
+import ./layout/briefs { between, varied_brief, varied_figure, varied_link, varied_office }
 import ./layout/plain_model
 import ./rules/brief { Bond }
 import ./rules/editing
@@ -20,6 +20,7 @@ type Edit =
   | link
   | unlink
   | set_gap
+  | widen_gap_a_little
   | set_min_lettering
   | set_largest_scale
   | set_format
@@ -117,6 +118,8 @@ fn edited(job: Job, kind: Edit, edit dice: Rng) -> Brief {
     :link => links.join(edit brief, link.bond, link.ids)
     :unlink => for bond in Bond.all { links.release(edit brief, bond, [chosen.id]) }
     :set_gap => brief.office.gap = office.gap
+    :widen_gap_a_little =>
+      brief.office.gap = min(brief.office.gap + between(edit dice, 0.1, 3.0), 90.0)
     :set_min_lettering => brief.office.min_lettering = office.min_lettering
     :set_largest_scale => brief.office.largest_scale = office.largest_scale
     :set_format => brief.office.format = office.format

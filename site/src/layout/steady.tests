@@ -57,3 +57,12 @@ test "late figures are split so that a scale they share with a seen sheet can st
   expect summary(arrange(brief)) == "1@86 | 2@86 3@100 | 4@100"
   expect summary(arrange(brief, baseline: baseline)) == "1@100 | 2@100 | 3@100 4@100"
 }
+
+test "a seen sheet is spread out for a wider gap, even though its figures still fit" {
+  var brief = Brief { figures: [half("1"), drawn("2", 170.0, 105.0, lettering: 3.2)] }
+  baseline = arrange(brief)
+  expect baseline.sheets[0].placements.map(it => it.outline.top) == [35.5, 171.5]
+  brief.office.gap = 18.0
+  expect arrange(brief, baseline: baseline).sheets[0].placements.map(it => it.outline.top)
+    == [33.0, 174.0]
+}
