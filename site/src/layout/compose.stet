@@ -108,6 +108,7 @@ pub fn Design.sheet(self, figures: [Figure], scales: [Scale], office: Office) ->
     placed.figure == figures[at] and scales.get(at) == placed.scale
   }
 
+  // That the search only asks for such sheets isn't proved, so `arrange` checks what comes out.
   claim if spans(@layout, 0, figures.size)
       and scales.size == figures.size
       and (every at, figure in figures { is_allowed(figure, scales[at], @is_sideways, office) })

@@ -51,6 +51,7 @@ pub spec fn has_room(layout: Layout, blocks: [Extent], gap: Mm, room: Extent) ->
     and length(layout, :down, blocks, gap) <= room.height.units
 }
 
+// One cell is to the left of the other or above it, with the gap between them.
 pub spec fn is_ahead(a: Rect, b: Rect, gap: Mm) -> Bool {
   a.left + a.width + gap <= b.left or a.top + a.height + gap <= b.top
 }
@@ -80,6 +81,7 @@ pub fn Layout.extent(self, blocks: [Extent], gap: Mm) -> Extent {
   }
 }
 
+// The prover can't look inside recursive code, so this tells it what `depth` returns.
 spec fn depth_of(layout: Layout, along: Direction) -> Int {
   claim result >= 1
 

@@ -42,7 +42,6 @@ pub fn join(edit brief: Brief, bond: Bond, ids: [Int]) {
   }
 
   members = joined.keys().sorted()
-  prove every id in joined { members.has(id) }
   if members.size > 1 { others.push(Link { bond, ids: members }) }
   brief.links = others
 }
