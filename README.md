@@ -3,7 +3,7 @@
 A web page that arranges a patent application's figures on as few sheets as it can, in figure order, with their smallest numerals still readable. It has no server, so the drawings never leave the browser. It's written in Stet, whose pages are experimental, and has only been tried in Chromium.
 
     stet run --watch    # serves it at http://127.0.0.1:8080
-    stet test
+    stet test --scripts # the script needs node and chromium
     stet prove
 
 ## Using it
@@ -20,32 +20,52 @@ A figure is drawn from the PNG that you attach. Until then it has a made-up sket
 
 ## The rules
 
-**These are checked on every arrangement, and on every job that's loaded.** It's proved that a set which passes the check keeps them, and that no other set can be made. They're stated in [promises.stet](site/src/rules/promises.stet).
+They're stated in [promises.stet](site/src/rules/promises.stet), which shares no function or size with the code that it judges.
+
+### Checked as the page runs
+
+These are checked on every arrangement, and on every job that's loaded. It's proved that a set passes the check just when it keeps them, and that no other set can be made.
 
 - Each figure appears exactly once, and the sheets are in figure order.
-- Each figure and its caption are inside the margins, below the sheet's number, and at least the entered gap from every other figure and caption.
+- Each figure and its caption are inside the margins, below the sheet's number, and at least the entered gap from every other figure and caption. None overlaps another, even with no gap.
+- An outline is its figure's size at its scale, rounded up to 0.1 mm, and a caption has its full size.
 - No lettering falls below the entered minimum, and that includes captions.
 - Views linked by scale have one scale, and views linked by sheet are on one sheet.
 - A figure that has to stay upright is never turned.
 
-Each redo is also checked, in the same way, to keep every locked sheet's figures, scales, positions, paper and margins. That the search always proposes a set which passes, and only refuses when it has to, is tested and not proved.
+These are checked on every redo, also by proved checks.
 
-**These are proved outright.**
+- Every locked sheet keeps its figures, scales, positions, paper and margins.
+- On every other sheet, each caption is straight under its own figure and at most 3 mm from it, with nothing between them. Each figure and its caption are wholly above or wholly to the left of every later one, as the sheet is read. A job that was edited by hand can break these two and still open, with a warning.
+
+If the search ever failed a check, that redo would panic and its sheets wouldn't be used. That this never happens is only partly proved, as below, and otherwise tested.
+
+### Proved outright
 
 - A figure's least scale is the smallest whole percentage at which its lettering reaches the minimum.
-- Given which runs of figures fit on a sheet, no way of splitting them uses fewer sheets. Finding those runs is only tested, against a slow model that tries every layout.
-- A sheet of the current set is in the list of changes exactly when its figures, their places, its paper, its margins or its "3/12" differ. What the list says about it, and the listing of withdrawn sheets, are only tested.
+- The layout that's chosen for a run of figures has each of them once and in order, and turns none that has to stay upright. If it has room for them, and all the lettering reaches the minimum, then its sheet keeps the rules on margins, gaps, sizes, captions and order, under any limits. That the search picks scales which are readable and leave room is only tested.
+- Given which runs of figures fit on a sheet, no way of splitting them uses fewer sheets. Finding those runs is only tested.
+- Once changes are tracked, a sheet of the current set is in their list exactly when its figures, their places, its paper, its margins or its "3/12" differ. What the list says about it, and the listing of withdrawn sheets, are only tested.
 - A refused change leaves the job as it was, and locking or unlocking a sheet moves nothing.
+- Linking views links them all and breaks no other link, and unlinking frees just those that were chosen. A figure is linked to each partner that's chosen for it. That linking joins nothing more, and what becomes of a partner that's dropped, are only tested.
+- Renumbering loses no figure, and changes nothing about one but its number.
 
-**These are only tested:** how far figures grow, when a sheet is turned, the order of figures within a sheet, leaving unlocked sheets alone, turning what's entered into figures and links, and all that's drawn, printed and saved. The page takes your word for a figure's lettering, and doesn't measure the artwork.
+### Only tested
+
+- **The count of sheets, and refusing only when it has to.** These are compared with a slow model that works out its own sizes, on up to 14 figures and on sessions of 30 edits, with random limits, links, locks and earlier sets.
+- **What's drawn and printed.** Artwork, captions and sheet numbers are measured in Chromium. [print.mjs](site/test/print.mjs) prints one job to PDF on each paper, and measures the pages, the places of artwork and captions, and the height of the lettering. A real printer hasn't been tried.
+- How far figures grow, when a sheet is turned, leaving unlocked sheets alone, reading the forms and pasted lists, and saving.
+
+Nothing checks a figure's entered lettering against its artwork. The page takes your word for it.
 
 ## Where the spec was silent
 
-The first three are questions for the owner.
+The first four are questions for the owner.
 
 - **Is an outline a rectangle?** Here it is, so a small figure never tucks into the empty corner of a large one.
 - **May a late figure break figure order to spare a locked sheet?** Here it may not. One that falls between two figures on a locked sheet is refused, with a button to unlock that. Likewise, two views that share a sheet bring along those between them.
 - **May a locked sheet's "3/12" change?** Here it does, and the sheet is listed as renumbered.
+- **Should a hand-edited job be refused if a caption has strayed, or a sheet reads out of order?** Here it opens with a warning and an offer to redo the sheet, since the first version opened such jobs.
 - "As few as it can" means among layouts made by cutting a sheet in two again and again, with earlier figures above or to the left. That covers rows, columns and mixtures of them, but not a pinwheel.
 - Among sets with the fewest sheets, it prefers to change few sheets, then to turn few, and then to fill them evenly. Figures then grow into the spare room, smallest lettering first, up to the largest scale. One whose lettering is too small is enlarged past that.
 - All the figures on a sheet stand the same way. A sheet is turned if its figures only fit that way, or if that makes its lettering about a fifth larger.
@@ -56,7 +76,7 @@ The first three are questions for the owner.
 
 | In site/src | |
 |-|-|
-| rules/ | Figures, limits and sheets, the promises and their checks, and the list of changes |
+| rules/ | Figures, limits and sheets, the promises, their checks and the harms that they rule out, and the list of changes |
 | layout/ | The search, which starts in arrange.stet |
 | sketch/ | The stand-in drawings |
 | job.stet, desk.stet | A job, and the page's saved state with its undo |
