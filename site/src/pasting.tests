@@ -21,3 +21,24 @@ test "a figure that's already there keeps its id and its title" {
   expect figures.map(it => "{it.id} {it.name()} {it.width}")
     == ["1 FIG. 1 Pin 90.0", "2 FIG. 2 10.0"]
 }
+
+test "a comma inside a number isn't taken for the next cell" {
+  expect pasted("1, 80,5, 60, 4")
+    == "1: it has a number too many. Write 84.5 or 1200, with no comma inside"
+}
+
+test "a point that may mark thousands isn't taken for a decimal one" {
+  expect pasted("1\t1.200\t60\t4") == "1: “1.200” isn't a width such as 120 or 84.5"
+  expect pasted("1\t120.000\t60.50\t3.500") == "FIG. 1/120.0/60.5/3.5"
+}
+
+test "a heading with other columns or units isn't passed over" {
+  heading = each("Fig\tHeight\tWidth\tLettering", "Fig\tWidth (cm)\tHeight (cm)\tLettering")
+  expect pasted("{heading}\n1\t8\t6\t4")
+    == "1: the columns have to be number, width, height and lettering, in millimetres"
+}
+
+test "the rows between two ditto marks aren't taken for a title" {
+  expect pasted("1\t80\t60\t4\t\"\n2\t80\t60\t4\t\"")
+    == "1: its quotation mark runs on into other cells, so take that out"
+}
