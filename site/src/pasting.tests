@@ -1,3 +1,5 @@
+import random
+
 fn pasted(text: Str) -> Text {
   brief = brief_with(Job(), text) catch bad { return "{bad.line_number}: {bad.reason}" }
   brief.figures.map(it => "{it.name()}/{it.width}/{it.height}/{it.lettering}").join("; ")
@@ -41,4 +43,61 @@ test "a heading with other columns or units isn't passed over" {
 test "the rows between two ditto marks aren't taken for a title" {
   expect pasted("1\t80\t60\t4\t\"\n2\t80\t60\t4\t\"")
     == "1: its quotation mark runs on into other cells, so take that out"
+}
+
+// One way in which people's lists differ from the example.
+type Habit =
+  | plain
+  | decimal_commas
+  | thousands_commas
+  | thousands_points
+  | height_first
+  | centimetres
+  | ditto_marks
+
+fn written(length: Mm, habit: Habit) -> Text {
+  (whole, tenths) = (length.units / 10, length.units % 10)
+  match habit {
+    :decimal_commas => "{whole},{tenths}"
+    :thousands_commas => "{whole.with_commas()}.{tenths}"
+    :thousands_points => whole.with_commas().replace(",", ".") + ",{tenths}".replace(",0", "")
+    :centimetres => "{whole / 10}.{whole % 10}{tenths}"
+    else => "{length}"
+  }
+}
+
+// Each of `sizes` is a width, a height and a lettering height.
+fn list_of(sizes: [List<Mm>], separator: Str, habit: Habit) -> Text {
+  unit = if habit is :centimetres { "cm" } else { "mm" }
+  title = if habit is :ditto_marks { "\"" } else { "Hinge, 90° open" }
+  var rows: List<List<Text>> = [["Figure", "Width in {unit}", "Height", "Lettering height"]]
+  for index, lengths in sizes {
+    rows.push(["{index + 1}"] + lengths.map(length => written(length, habit)) + [title])
+  }
+
+  if habit is :height_first {
+    for edit row in rows { row.swap(1, 2) }
+  }
+
+  rows.map(row => row.join(separator)).join("\n")
+}
+
+test "a list is read as it was meant or else refused, and a plain one is read" (seed: u32) {
+  var dice = random.new(seed)
+  step = [1, 10][dice.below(2)]
+  sizes = List.filled_by(3, _ => {
+    [2000, 2000, 99].map(most => Mm.units((1 + dice.below(most)) * step))
+  })
+
+  for habit in Habit.all {
+    for separator in ["\t", ",", ", "] {
+      brief = brief_with(Job(), list_of(sizes, separator, habit)) catch _ {
+        expect habit is not :plain
+        continue
+      }
+
+      expect brief.figures.flat_map(it => [it.width, it.height, it.lettering])
+        == sizes.flat_map(it => it)
+    }
+  }
 }
