@@ -12,7 +12,12 @@ pub data BadLine { line_number: Int, reason: Text }
 pub fn brief_with(job: Job, text: Str) -> Brief fails BadLine {
   var brief = job.set.brief, listed = List<Number>(), next_id = job.unused_id()
   for index, cells in rows_of(text) {
-    if cells.all(cell => cell.is_blank()) or listed.is_empty() and is_heading(cells) { continue }
+    if cells.all(cell => cell.is_blank()) { continue }
+    if listed.is_empty() and is_heading(cells) {
+      check_heading(cells, index + 1)
+      continue
+    }
+
     pasted = read_figure(cells, next_id, index + 1)
     if listed.has(pasted.number) {
       fail BadLine { line_number: index + 1, reason: "{pasted.number.caption()} is listed twice" }
@@ -31,17 +36,58 @@ pub fn brief_with(job: Job, text: Str) -> Brief fails BadLine {
   brief
 }
 
-// A spreadsheet puts tabs between cells. Without those, a title runs to the end of its line.
 fn rows_of(text: Str) -> List<List<Text>> {
-  if text.has('\t') { return clipboard_text.read(text) }
-  text.lines().map(line => {
+  if text.has('\t') { spreadsheet_rows(text) } else { typed_rows(text) }
+}
+
+fn spreadsheet_rows(text: Str) -> List<List<Text>> {
+  rows = clipboard_text.read(text)
+  if rows.find_where(cells => cells.any(cell => cell.has('\t'))) is some(index) {
+    fail BadLine {
+      line_number: index + 1,
+      reason: "its quotation mark runs on into other cells, so take that out",
+    }
+  }
+
+  rows
+}
+
+// A title runs to the end of its line. So a comma inside a number would push a measurement into it.
+fn typed_rows(text: Str) -> List<List<Text>> {
+  var rows = List<List<Text>>()
+  for index, line in text.lines() {
     cells: List<Text> = line.split(',').list().map(cell => "{cell}")
-    if cells.size <= 5 { cells } else { cells[..4] + [cells[4..].join(",")] }
-  })
+    if cells.size > 4 and cells[4].trim().to_float() is not none {
+      fail BadLine {
+        line_number: index + 1,
+        reason: "it has a number too many. Write 84.5 or 1200, with no comma inside",
+      }
+    }
+
+    rows.push(if cells.size <= 5 { cells } else { cells[..4] + [cells[4..].join(",")] })
+  }
+
+  rows
 }
 
 fn is_heading(cells: [Text]) -> Bool {
   cells.size >= 4 and not cells.any(cell => cell.bytes.any(byte => byte.is_digit()))
+}
+
+const other_units: List<Text> = ["cm", "centimet", "inch", "(in)", "(pt)"]
+
+// A heading can be in any words, as long as those that are known don't contradict the reading.
+fn check_heading(cells: [Text], line_number: Int) {
+  names = cells[1..4].map(cell => cell.lower_ascii())
+  if names[0].contains("height")
+      or names[1].contains("width")
+      or names[..2].any(name => name.contains("letter"))
+      or names.any(name => other_units.any(unit => name.contains(unit))) {
+    fail BadLine {
+      line_number,
+      reason: "the columns have to be number, width, height and lettering, in millimetres",
+    }
+  }
 }
 
 fn read_figure(cells: [Text], id: Int, line_number: Int) -> Figure {
@@ -67,16 +113,24 @@ fn misread(line_number: Int, cell: Str, wanted: Str) -> BadLine {
 }
 
 // A comma is only taken as a decimal mark before the last digit, since "1,200" may mean 1200.
-fn read_length(cell: Str) -> Length? {
+fn read_mm(cell: Str) -> Mm? {
   (whole, tenths) = cell.trim().cut(',')
-  Length.of(
-    try Mm.read(
-      if tenths is some(digit) and digit.size == 1 { "{whole}.{digit}" } else { cell.trim() }
-    )
-  )
+  Mm.read(if tenths is some(digit) and digit.size == 1 { "{whole}.{digit}" } else { cell.trim() })
 }
 
-fn read_lettering(cell: Str) -> Lettering? { Lettering.of(try read_length(cell)) }
+// "1.200" may mean 1200 too, but "120.000" can only be 120.
+fn read_length(cell: Str) -> Length? {
+  if cell.trim().cut('.') is (whole, some(rest))
+      and rest.size == 3
+      and Mm.read(whole + rest) is some(larger)
+      and Length.of(larger) is not none {
+    return none
+  }
+
+  Length.of(try read_mm(cell))
+}
+
+fn read_lettering(cell: Str) -> Lettering? { Lettering.of(try read_mm(cell)) }
 
 fn remeasured(existing: Figure, pasted: Figure) -> Figure {
   title = if pasted.title.is_empty() { existing.title } else { pasted.title }
