@@ -126,3 +126,17 @@ test "a late figure takes the one that it has to share a sheet with" {
   tab.click("Remove")
   expect tab.is_visible("3 sheets, down from 4. Sheet 3 changes. 2 others are only renumbered.")
 }
+
+test "a late figure that's too large at a locked sheet's scale blames the lock" {
+  tab = open_six()
+  tab.click("Lock sheet 1")
+  tab.click("Add figure")
+  describe_figure(tab, "7", "200", "280", "4")
+  tab.type(role(:field, "Same scale as"), "2")
+  tab.click(role(:option, "FIG. 2"))
+  expect tab.texts(css(".problem p")) == [
+    "Sheet 1 is locked, and has FIG. 2 at 100%. FIG. 7 shares that scale, which is too large for its own sheet.",
+  ]
+  tab.click("Unlock sheet 1 now")
+  expect tab.texts(css(".landing")) == ["Sheet 4 at 85%, with 3.4 mm numerals"]
+}
