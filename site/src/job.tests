@@ -41,7 +41,10 @@ test "each step of a session is refused only if it has to be, or takes the fewes
     brief = edited(job, Edit.all[dice.below(Edit.all.size)], edit dice)
     fewest = plain_model.fewest_sheets(brief, previous: job.set)
     match job.outcome_of(brief) {
-      :refused(problems) => expect fewest is none and not problems.is_empty()
+      :refused(problems) => {
+        expect fewest is none and not problems.is_empty()
+        for problem in problems { expect_true_reason(problem, job, brief) }
+      }
       :ready(next) => {
         expect next.set.sheets.size == fewest
         expect locked_sheets(next) == locked_sheets(job)
@@ -56,6 +59,21 @@ test "each step of a session is refused only if it has to be, or takes the fewes
 }
 
 fn locked_sheets(job: Job) -> List<Sheet> { job.set.sheets.filter(sheet => sheet.is_locked) }
+
+// A reason names a locked sheet, or else it would be given with no locks at all.
+fn expect_true_reason(problem: Problem, job: Job, brief: Brief) {
+  :locked(index, conflict) = problem else {
+    expect Job().outcome_of(brief) is :refused(problems) and problems.has(problem)
+    return
+  }
+
+  expect job.set.sheets[index].is_locked
+  if conflict is :shared_scale(_, _, other, needed) {
+    expect brief.figures.any(
+      it => it.number == other and plain_model.smallest_scale(brief, it, []) == needed
+    )
+  }
+}
 
 // Each sheet that was sent is either still good, or is named by just one change.
 fn expect_old_sheets_accounted_for(job: Job) {
