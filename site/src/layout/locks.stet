@@ -4,7 +4,7 @@ import ../rules/check
 import ../rules/drawing_set { DrawingSet }
 import ../rules/problem { Conflict, Problem, refuse_if_any }
 import ../rules/sheet { Sheet }
-import ./runs { Run, bundles_of }
+import ./runs { Run, bundles_of, fits, free_bundles, misfits }
 import ./scales { Scales }
 
 // A sheet that's used just as it is, for this run of the brief's figures.
@@ -12,6 +12,7 @@ pub data Kept { run: Run, sheet: Sheet }
 
 // A locked sheet also fixes the scale of every figure that's linked to one of its own.
 pub fn keep_locked(previous: DrawingSet, brief: Brief, edit scales: Scales) -> List<Kept> {
+  unfixed = copy scales
   var kept = List<Kept>(), problems = List<Problem>()
   for index, sheet in previous.sheets {
     if not sheet.is_locked { continue }
@@ -30,7 +31,33 @@ pub fn keep_locked(previous: DrawingSet, brief: Brief, edit scales: Scales) -> L
   }
 
   refuse_if_any(problems)
+
+  // A lock is only blamed for figures that would fit without it.
+  stuck = free_bundles(brief, kept.map(it => it.run)).filter(it => not fits(it, brief, scales))
+  refuse_if_any(stuck.flat_map(bundle => misfits(bundle, brief, unfixed)))
+  refuse_if_any(stuck.map(bundle => blame_lock(bundle, previous, brief, unfixed, scales)))
   kept
+}
+
+fn blame_lock(
+  bundle: Run,
+  previous: DrawingSet,
+  brief: Brief,
+  unfixed: Scales,
+  fixed: Scales,
+) -> Problem {
+  for position in bundle.start..bundle.end {
+    group = fixed.group_of(position)
+    if group.range.least == unfixed.group_of(position).range.least { continue }
+    holder = brief.figures[group.cause]
+    index = previous.sheets.find_where(it => it.has(holder.id)) else panic("it's on a locked sheet")
+    return :locked(
+      index,
+      :no_room(holder.number, group.range.least, brief.figures[position].number),
+    )
+  }
+
+  panic("a lock has raised one of the bundle's scales")
 }
 
 fn locate(sheet: Sheet, brief: Brief) -> Run {
@@ -56,12 +83,12 @@ fn fix_scales(kept: Kept, brief: Brief, edit scales: Scales) {
     position = kept.run.start + offset
     if not scales.fix(position, placed.scale) {
       group = scales.group_of(position)
-      fail Conflict.shared_scale(
-        placed.figure.number,
-        placed.scale,
-        brief.figures[group.cause].number,
-        group.range.least,
-      )
+      (own, other) = (placed.figure.number, brief.figures[group.cause].number)
+      if group.is_fixed {
+        fail Conflict.two_scales(own, placed.scale, other, group.range.least)
+      }
+
+      fail Conflict.shared_scale(own, placed.scale, other, group.range.least)
     }
   }
 }

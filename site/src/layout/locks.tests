@@ -63,6 +63,14 @@ test "a late figure takes the scale of a locked one that it's linked to" {
     == "Sheet 2 is locked, and has FIG. 3 at 100%. That shares a scale with FIG. 7, which needs 160%."
 }
 
+test "a lock is blamed for views that would share a sheet at a smaller scale" {
+  expect redone(it => {
+    it.figures[5].height = 150.0
+    it.links = [Link { bond: :sheet, ids: [5, 6] }, Link { bond: :scale, ids: [3, 6] }]
+  })
+    == "Sheet 2 is locked, and has FIG. 3 at 100%. FIG. 6 shares that scale, which is too large for its own sheet."
+}
+
 test "a locked sheet survives any late figure" (seed: u32, choice: u8, after: u8) {
   var brief = likely_brief(seed, 12)
   var set = arrange(brief) catch _ { return }

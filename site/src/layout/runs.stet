@@ -19,8 +19,8 @@ pub fn Run.has(self, position: Int) -> Bool { @start <= position < @end }
 // Each of the `locked` runs comes out as it is, and so do as many of the `favoured` as can.
 pub fn choose_runs(brief: Brief, scales: Scales, locked: [Run], favoured: [Run]) -> List<Run> {
   capacity = Capacity(brief, scales)
-  free = bundles_of(brief).filter(bundle => not locked.any(run => run.has(bundle.start)))
-  refuse_if_any(free.flat_map(bundle => misfits(bundle, brief, scales, capacity)))
+  free = free_bundles(brief, locked)
+  refuse_if_any(free.flat_map(bundle => misfits(bundle, brief, scales)))
 
   bundles = (free + locked).sorted_by(bundle => bundle.start)
   reach = bundles.map(first => {
@@ -66,12 +66,20 @@ pub fn bundles_of(brief: Brief) -> List<Run> {
   bundles
 }
 
+pub fn free_bundles(brief: Brief, locked: [Run]) -> List<Run> {
+  bundles_of(brief).filter(bundle => not locked.any(run => run.has(bundle.start)))
+}
+
+pub fn fits(run: Run, brief: Brief, scales: Scales) -> Bool {
+  compose.fits(brief.figures[run.start..run.end], scales.least(run.start, run.end), brief.office)
+}
+
 // Blames single figures where it can, since that says more than that their bundle is crowded.
-fn misfits(bundle: Run, brief: Brief, scales: Scales, capacity: Capacity) -> List<Problem> {
+pub fn misfits(bundle: Run, brief: Brief, scales: Scales) -> List<Problem> {
   var problems = List<Problem>()
   figures = brief.figures
   for position in bundle.start..bundle.end {
-    if capacity.furthest(position) > position { continue }
+    if fits(Run { start: position, end: position + 1 }, brief, scales) { continue }
     group = scales.group_of(position)
     room = brief.office.format.field().extent()
     problems.push(
@@ -79,7 +87,7 @@ fn misfits(bundle: Run, brief: Brief, scales: Scales, capacity: Capacity) -> Lis
     )
   }
 
-  if problems.is_empty() and capacity.furthest(bundle.start) < bundle.end {
+  if problems.is_empty() and not fits(bundle, brief, scales) {
     problems.push(:crowded(figures[bundle.start].number, figures[bundle.end - 1].number))
   }
 

@@ -5,9 +5,8 @@ import ../rules/check
 import ../rules/drawing_set { DrawingSet }
 import ../rules/links
 import ../rules/sheet { Sheet }
-import ./compose
 import ./locks { Kept }
-import ./runs { Run, choose_runs }
+import ./runs { Run, choose_runs, fits }
 import ./scales { Scales }
 
 // Chooses the runs, and adds to `kept` each sheet of the baseline that can stay as it was.
@@ -35,13 +34,7 @@ pub fn choose_steadily(
     trial = with_scales_of(candidate, scales) else continue
     affected =
       runs.filter(run => trial.least(run.start, run.end) != scales.least(run.start, run.end))
-    if affected.all(
-      run => compose.fits(
-        brief.figures[run.start..run.end],
-        trial.least(run.start, run.end),
-        brief.office,
-      )
-    ) {
+    if affected.all(run => fits(run, brief, trial)) {
       scales = trial
       kept.push(candidate)
     }

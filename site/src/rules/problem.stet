@@ -17,6 +17,8 @@ pub type Conflict =
   | intruder(Number)
   | shared_sheet(first: Number, last: Number)
   | shared_scale(locked: Number, scale: Scale, other: Number, needed: Scale)
+  | two_scales(locked: Number, scale: Scale, other: Number, other_scale: Scale)
+  | no_room(locked: Number, scale: Scale, other: Number)
 
 pub data Refusal { problems: List<Problem> }
 
@@ -42,6 +44,8 @@ fn Conflict.explain(self) -> Text {
     :shared_sheet(first, last) =>
       "FIGS. {first.text()} to {last.text()} would have to share a sheet"
     :shared_scale(locked, scale, other, needed) => "has {locked.caption()} at {scale}%. That shares a scale with {other.caption()}, which needs {needed}%"
+    :two_scales(locked, scale, other, other_scale) => "has {locked.caption()} at {scale}%. That shares a scale with {other.caption()}, which is locked at {other_scale}%"
+    :no_room(locked, scale, other) => "has {locked.caption()} at {scale}%. {other.caption()} shares that scale, which is too large for its own sheet"
   }
 }
 
