@@ -140,3 +140,17 @@ test "a late figure that's too large at a locked sheet's scale blames the lock" 
   tab.click("Unlock sheet 1 now")
   expect tab.texts(css(".landing")) == ["Sheet 4 at 85%, with 3.4 mm numerals"]
 }
+
+test "a form that was left open doesn't put back lettering that another tab has corrected" {
+  tab = open_six()
+  tab.click("Edit FIG. 1")
+  other = open_tab("/")
+  other.click("Edit FIG. 1")
+  other.type("Lettering (mm)", "3.2")
+  other.click("Save and redo the rest")
+  tab.type("Title", "Pin")
+  tab.press_in("Title", "enter")
+  other.click("Edit FIG. 1")
+  expect other.value("Lettering (mm)") == "3.2"
+  expect tab.has_text(css(".forecast"), "another tab") and tab.is_disabled("Remove")
+}
