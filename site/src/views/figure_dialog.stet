@@ -21,9 +21,17 @@ fn form_for(id: Int?) -> FigureForm {
 
 pub view FigureDialog(id: Int?) {
   var entry = form_for(id)
+  var as_opened = form_for(id)
   var is_reading = false
 
-  live outcome = @entry.brief(desk.job).map(brief => desk.job.outcome_of(brief))
+  // Every field is saved, so an outdated form would take back another tab's change.
+  live is_outdated = id is not none and form_for(id) != @as_opened
+  live outcome = if @is_outdated {
+    none
+  } else {
+    @entry.brief(desk.job).map(brief => desk.job.outcome_of(brief))
+  }
+
   live is_ready = @outcome is some(:ready(_)) and not @is_reading
   live original = desk.brief.figures.first_where(it => id == it.id)?.number
   live title = @original?.caption() else "Add a figure"
@@ -54,7 +62,9 @@ pub view FigureDialog(id: Int?) {
             <Landing set={job.set} id={figure.id}/>
           }
           <Forecast outcome={@outcome}>
-            if Number.parse(@entry.number) is none {
+            if @is_outdated {
+              "This figure has been changed or removed in another tab. Cancel, and start from how it is now."
+            } else if Number.parse(@entry.number) is none {
               "Give it a number from 1 to 999, with or without a letter, such as 7 or 7A."
             } else {
               "Enter its width, height and lettering, with one decimal place at most, to see where it will go."
@@ -70,7 +80,7 @@ pub view FigureDialog(id: Int?) {
           <button
             type="button"
             class="ghost danger apart"
-            disabled={@is_locked}
+            disabled={@is_locked or @is_outdated}
             on.click={remove(own)}
           >
             "Remove"

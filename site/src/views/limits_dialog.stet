@@ -46,8 +46,15 @@ fn LimitsForm.office(self) -> Office? {
 
 pub view LimitsDialog() {
   var entry = LimitsForm(desk.office)
+  var as_opened = desk.office
 
-  live outcome = @entry.office().map(office => desk.job.outcome_of(Brief { ..desk.brief, office }))
+  // Every field is saved, so an outdated form would take back another tab's change.
+  live is_outdated = desk.office != @as_opened
+  live outcome = if @is_outdated {
+    none
+  } else {
+    @entry.office().map(office => desk.job.outcome_of(Brief { ..desk.brief, office }))
+  }
 
   <dialog.AlertDialog
     class="wide-dialog"
@@ -70,7 +77,11 @@ pub view LimitsDialog() {
             <p class="landing">"{format.sight().extent().text()} inside the margins"</p>
           }
           <Forecast outcome={@outcome}>
-            "Fill in every limit, with one decimal place at most. A margin or a gap can be up to 90 mm, a caption 1 to 30 mm, and the largest scale 10 to 400%."
+            if @is_outdated {
+              "The limits have been changed in another tab. Cancel, and start from how they are now."
+            } else {
+              "Fill in every limit, with one decimal place at most. A margin or a gap can be up to 90 mm, a caption 1 to 30 mm, and the largest scale 10 to 400%."
+            }
           </Forecast>
         </div>
       </div>
