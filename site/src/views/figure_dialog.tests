@@ -154,3 +154,19 @@ test "a form that was left open doesn't put back lettering that another tab has 
   expect other.value("Lettering (mm)") == "3.2"
   expect tab.has_text(css(".forecast"), "another tab") and tab.is_disabled("Remove")
 }
+
+test "a pasted figure doesn't inherit a link to one that another tab removed" {
+  tab = open_six()
+  tab.click("Edit FIG. 1")
+  tab.type(role(:field, "Same scale as"), "6")
+  tab.click(role(:option, "FIG. 6"))
+  other = open_tab("/")
+  other.click("Edit FIG. 6")
+  other.click("Remove")
+  tab.click("Save and redo the rest")
+  tab.click("Job")
+  tab.click("Paste a list of figures…")
+  tab.type(css("textarea"), "9, 200, 300, 5")
+  tab.click("Add and arrange")
+  expect tab.attribute("Edit FIG. 1", "data-tip") == "FIG. 1: 100%, 4 mm numerals"
+}
