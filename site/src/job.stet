@@ -75,6 +75,7 @@ pub fn Job.changes(self) -> List<Change> {
 // It's not one of the baseline's either, or a new figure would be taken for a revised one.
 pub fn Job.unused_id(self) -> Int {
   claim every figure in @set.brief.figures { figure.id < result }
+  claim every link in @set.brief.links { not link.ids.has(result) }
   claim if @baseline is some(before) {
     every figure in before.brief.figures { figure.id < result }
   }
