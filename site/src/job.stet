@@ -72,7 +72,7 @@ pub fn Job.changes(self) -> List<Change> {
   changes_between(@baseline else return [], @set)
 }
 
-// It's not one of the baseline's either, or a new figure would be taken for a revised one.
+// The baseline or a link may still name a figure that has gone, and a new one mustn't be taken for that.
 pub fn Job.unused_id(self) -> Int {
   claim every figure in @set.brief.figures { figure.id < result }
   claim every link in @set.brief.links { not link.ids.has(result) }
@@ -81,5 +81,6 @@ pub fn Job.unused_id(self) -> Int {
   }
 
   figures = @set.brief.figures + (@baseline?.brief.figures else [])
-  (figures.map(figure => figure.id).max() else 0) + 1
+  ids = figures.map(figure => figure.id) + @set.brief.links.flat_map(link => link.ids)
+  (ids.max() else 0) + 1
 }
