@@ -9,7 +9,12 @@ import { setTimeout as sleep } from "node:timers/promises";
 
 const types = { ".html": "text/html", ".js": "text/javascript", ".css": "text/css" };
 
-export async function withPage(site, use) {
+export function withPage(site, steps) {
+  return withDevice(site, visit => visit(steps));
+}
+
+// Each visit starts the same browser again, and ends by killing it with no warning.
+export async function withDevice(site, use) {
   const server = createServer(async (request, response) => {
     const path = join(site, request.url === "/" ? "index.html" : join("/", request.url));
     const body = await readFile(path).catch(() => null);
@@ -19,25 +24,32 @@ export async function withPage(site, use) {
   await once(server, "listening");
 
   const profile = await mkdtemp(join(tmpdir(), "sheets-"));
+  try {
+    await use(steps => visit(`http://127.0.0.1:${server.address().port}/`, profile, steps));
+  } finally {
+    server.close();
+    await rm(profile, { recursive: true, force: true, maxRetries: 10 });
+  }
+}
+
+async function visit(url, profile, steps) {
   const flags = ["--headless", "--remote-debugging-pipe", "--disable-background-networking"];
   if (process.env.STET_NO_BROWSER_SANDBOX === "1") flags.push("--no-sandbox");
   const chromium = spawn(process.env.CHROME_PATH ?? "chromium", [...flags, `--user-data-dir=${profile}`], {
     stdio: ["ignore", "ignore", "ignore", "pipe", "pipe"],
     timeout: 300_000,
+    detached: true, // Its helpers then share its process group, and are killed with it.
   });
   const ended = once(chromium, "exit");
   const send = connect(chromium);
 
   try {
-    const url = `http://127.0.0.1:${server.address().port}/`;
     const { targetId } = await send("Target.createTarget", { url });
     const { sessionId } = await send("Target.attachToTarget", { targetId, flatten: true });
-    await use(new Page((method, params) => send(method, params, sessionId)));
+    await steps(new Page((method, params) => send(method, params, sessionId)));
   } finally {
-    chromium.kill();
+    if (chromium.kill(0)) process.kill(-chromium.pid, "SIGKILL");
     await ended;
-    server.close();
-    await rm(profile, { recursive: true, force: true, maxRetries: 10 });
   }
 }
 
