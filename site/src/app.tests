@@ -1,4 +1,4 @@
-import test_tabs { css, open_tab, role }
+import test_tabs { TabStorageArea, css, open_tab, role }
 import ./steps { open_six }
 
 with test_tabs
@@ -42,10 +42,24 @@ test "two tabs share the job, and neither can undo the other's work" {
 test "a saved job that breaks a promise isn't shown" {
   tab = open_tab("/")
   tab.click("Lock sheet 1")
-  saved = tab.stored(:local, "job") else panic("nothing was saved")
-  tab.store(:local, "job", saved.replace(`"min_lettering":3.2`, `"min_lettering":4.5`))
+  saved = tab.stored(:unsent, "job") else panic("nothing was saved")
+  tab.store(:unsent, "job", none)
+  area: TabStorageArea = each(:unsent, :local)
+  tab.store(area, "job", saved.replace(`"min_lettering":3.2`, `"min_lettering":4.5`))
   tab.reload()
   expect tab.has_text(role(:alert), "couldn't be read") and tab.count(css(".sheet.locked")) == 0
+}
+
+test "a job is taken up from where earlier versions kept it" {
+  tab = open_six()
+  tab.click("Lock sheet 1")
+  tab.store(:local, "job", tab.stored(:unsent, "job"))
+  tab.store(:unsent, "job", none)
+  tab.reload()
+  tab.click("Lock sheet 3")
+  tab.reload()
+  expect tab.texts(css(".sheet.locked h3")) == ["Sheet 1", "Sheet 3"]
+  expect tab.value("Job title") == "Hinge"
 }
 
 test "the page fits a phone" {

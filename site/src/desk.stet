@@ -9,15 +9,19 @@ import ./sample { sample_job }
 
 var history = History<Job>.new(max_steps: 100)
 
-// An Undo after another tab's change would erase that tab's work.
-live saved = storage.slot("job", sample_job(), on.outside_change: @history.clear())
+// This area outlasts a crash. An Undo after another tab's change would erase that tab's work.
+live saved = storage.slot("job", sample_job(), area: :unsent, on.outside_change: @history.clear())
 
-pub live job = @saved.value
+// Earlier versions of the page kept the job here. It's only read, until the first save above.
+live inherited = storage.slot("job", sample_job())
+live is_inherited = @saved.found is none and not @saved.is_unreadable
+
+pub live job = if @is_inherited { @inherited.value } else { @saved.value }
 pub live set = @job.set
 pub live brief = @set.brief
 pub live office = @brief.office
 pub live changes = @job.changes()
-pub live is_unreadable = @saved.is_unreadable
+pub live is_unreadable = if @is_inherited { @inherited.is_unreadable } else { @saved.is_unreadable }
 pub live can_undo = @history.can_undo()
 pub live can_redo = @history.can_redo()
 

@@ -10,7 +10,7 @@ pub fn open_with(figures: List<Figure>) -> BrowserTab {
   var job = Job(title: "Hinge")
   job.redo(Brief { figures }) catch _ { panic("the figures can't be arranged") }
   tab = open_tab("/")
-  tab.store(:local, "job", json.encode(job))
+  tab.store(:unsent, "job", json.encode(job))
   tab.reload()
   tab
 }

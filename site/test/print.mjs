@@ -43,7 +43,7 @@ async function chooseLetter(page) {
 }
 
 async function expectTruePrint(page, paper) {
-  const { brief, sheets } = await page.run(() => JSON.parse(localStorage.getItem("job")).set);
+  const { brief, sheets } = (await page.savedJob()).set;
   const printed = readPages(await page.printToPdf());
   assert.equal(printed.length, sheets.length, "each sheet is one page");
 

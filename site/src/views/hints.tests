@@ -32,11 +32,11 @@ test "a gap in the numbers is closed, unless that would change a locked sheet" {
 test "a caption that was moved by hand is pointed out, and put back unless its sheet is locked" {
   tab = open_six()
   tab.click("Lock sheet 1")
-  saved = tab.stored(:local, "job") else panic("nothing was saved")
+  saved = tab.stored(:unsent, "job") else panic("nothing was saved")
 
   // The first caption of each sheet goes to the foot, beside that of the second figure.
   tab.store(
-    :local,
+    :unsent,
     "job",
     saved
       .replace(`"left":100.2,"top":151.0`, `"left":25.0,"top":282.0`)

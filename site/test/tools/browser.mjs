@@ -113,6 +113,11 @@ class Page {
     }, label, value);
   }
 
+  // Stet puts the name of the storage area before the key.
+  savedJob() {
+    return this.run(() => JSON.parse(Object.entries(localStorage).find(([key]) => key.endsWith("/job"))[1]));
+  }
+
   async printToPdf() {
     const { data } = await this.send("Page.printToPDF", { preferCSSPageSize: true });
     return Buffer.from(data, "base64");
