@@ -17,3 +17,16 @@ test "an empty job is filled from a list, once its mistakes are mended" {
   tab.click("Add and arrange")
   expect drawn_sheets(tab) == "1 | 2 3"
 }
+
+test "a list that was typed is still there after Escape, until it has been used" {
+  tab = open_with([])
+  tab.click("Paste a list")
+  tab.type(list, "1, 80, 60, 4")
+  tab.press("escape")
+  tab.click("Paste a list")
+  expect tab.value(list) == "1, 80, 60, 4"
+  tab.click("Add and arrange")
+  tab.click("Job")
+  tab.click("Paste a list of figures…")
+  expect tab.value(list) == ""
+}
