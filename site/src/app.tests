@@ -75,3 +75,22 @@ test "nothing that's clicked or typed at random breaks the page" {
   set_time_limit(120s)
   open_six().run_random_steps(80)
 }
+
+test "the browser asks before it drops what has been typed, wherever that is" {
+  set_time_limit(120s)
+  (clicks, field) = each(
+    ("Job title", "Job title"),
+    ("Add figure", "Width (mm)"),
+    ("Edit FIG. 1", "Title"),
+    ("Limits", "Top margin (mm)"),
+    ("Job/Paste a list of figures…", "Number, width, height, lettering, title"),
+  )
+
+  tab = open_six()
+  for has_typed in [false, true] {
+    for target in clicks.split('/') { tab.click(target) }
+    if has_typed { tab.type(field, "20") }
+    tab.reload()
+    expect tab.browser_messages().has("Leave site?") == has_typed
+  }
+}
