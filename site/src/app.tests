@@ -94,3 +94,15 @@ test "the browser asks before it drops what has been typed, wherever that is" {
     expect tab.browser_messages().has("Leave site?") == has_typed
   }
 }
+
+test "a finished title is one step to undo, and leaves nothing to ask about" {
+  tab = open_six()
+  tab.type("Job title", "Door")
+  tab.type("Job title", "Door hinge ")
+  tab.press("enter")
+  tab.click("Undo")
+  expect tab.value("Job title") == "Hinge"
+  tab.click("Redo")
+  tab.reload()
+  expect tab.value("Job title") == "Door hinge" and tab.browser_messages().is_empty()
+}

@@ -12,6 +12,7 @@ import ./artwork_field { ArtworkField }
 import ./dialogs
 import ./forecast { Forecast }
 import ./sheet_drawing { Frame, SheetDrawing }
+import ./unsaved { Unsaved }
 
 fn form_for(id: Int?) -> FigureForm {
   figure =
@@ -50,6 +51,7 @@ pub view FigureDialog(id: Int?) {
     dialogs.close()
   }
 
+  if @entry != form_for(id) { <Unsaved/> }
   <dialog.AlertDialog class="wide-dialog" aria-label={@title} on.close={dialogs.close()}>
     <form on.submit={dialogs.accept(@outcome)}>
       <h2>{@title}</h2>

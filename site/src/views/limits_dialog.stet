@@ -8,6 +8,7 @@ import ../rules/sheet { Sheet }
 import ./dialogs
 import ./forecast { Forecast }
 import ./sheet_drawing { SheetDrawing }
+import ./unsaved { Unsaved }
 
 // A field is none while it's blank or can't be read.
 data LimitsForm {
@@ -56,6 +57,7 @@ pub view LimitsDialog() {
     @entry.office().map(office => desk.job.outcome_of(Brief { ..desk.brief, office }))
   }
 
+  if @entry.office() != desk.office { <Unsaved/> }
   <dialog.AlertDialog
     class="wide-dialog"
     aria-label="The office's limits"

@@ -5,6 +5,10 @@ import ../job { Outcome }
 import ../pasting
 import ./dialogs
 import ./forecast { Forecast }
+import ./unsaved { Unsaved }
+
+// This outlasts the dialog, which may be closed by mistake, or to change a limit.
+var typed = ""
 
 // The outcome of the list, or else what's wrong with it.
 fn read_list(text: Str) -> (Outcome?, Text) {
@@ -20,30 +24,35 @@ fn read_list(text: Str) -> (Outcome?, Text) {
 }
 
 pub view PasteDialog() {
-  var text = ""
+  live reading = read_list(@typed)
 
-  live reading = read_list(@text)
+  fn add() {
+    outcome = copy @reading.0
+    if outcome is some(:ready(_)) { @typed = "" }
+    dialogs.accept(outcome)
+  }
 
+  if not @typed.is_blank() { <Unsaved/> }
   <dialog.AlertDialog
     class="wide-dialog paste"
     aria-label="Paste a list of figures"
     on.close={dialogs.close()}
   >
-    <form on.submit={dialogs.accept(@reading.0)}>
+    <form on.submit={add()}>
       <h2>"Paste a list of figures"</h2>
       <label>
         "Number, width, height, lettering, title"
         <textarea
           spellcheck="false"
           placeholder="1, 180, 220, 4, Front view\n2A, 90, 60.5, 3.5"
-          value={edit @text}
+          value={edit @typed}
         ></textarea>
       </label>
       <small class="muted">
         "One figure to a line, in millimetres. Rows copied from a spreadsheet work too, and the title is optional."
       </small>
       <Forecast outcome={@reading.0}>
-        <span class.danger={not @text.is_blank()}>{@reading.1}</span>
+        <span class.danger={not @typed.is_blank()}>{@reading.1}</span>
       </Forecast>
       <footer>
         <button type="button" class="ghost" on.click={dialogs.close()}>"Cancel"</button>

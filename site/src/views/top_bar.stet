@@ -4,17 +4,12 @@ import ../desk
 import ../printing
 import ./dialogs
 import ./job_menu { JobMenu }
+import ./unsaved { Unsaved }
 
 pub view TopBar() {
   <header class="top-bar">
     <h1><Icon name={icons.drafting_compass}/><span>"Patent Drawing Sheets"</span></h1>
-    <input
-      class="job-title"
-      aria-label="Job title"
-      placeholder="Untitled job"
-      value={desk.job.title}
-      on.change={desk.rename(value)}
-    />
+    <JobTitle/>
     <button
       class="ghost icon"
       aria-label="Undo"
@@ -49,4 +44,24 @@ pub view TopBar() {
       <Icon name={icons.plus}/><span>"Add figure"</span>
     </button>
   </header>
+}
+
+// A title is saved once it's finished, so that it's one step to undo.
+view JobTitle() {
+  var typed: Text? = none
+
+  fn finish(title: Str) {
+    desk.rename(title)
+    @typed = none
+  }
+
+  if @typed is not none { <Unsaved/> }
+  <input
+    class="job-title"
+    aria-label="Job title"
+    placeholder="Untitled job"
+    value={@typed else desk.job.title}
+    on.input={@typed = if value == desk.job.title { none } else { value }}
+    on.change={finish(value)}
+  />
 }
