@@ -1,5 +1,7 @@
 import test_tabs { BrowserTab, css, role }
-import ./steps { insert, open_six }
+import ./rules/examples { drawn }
+import ./rules/figure { Artwork, Figure }
+import ./steps { insert, open_six, open_with }
 
 with test_tabs
 
@@ -37,4 +39,18 @@ test "the changed sheets can be printed by themselves, just the once" {
   tab.set_printing(false)
   tab.set_printing(true)
   expect tab.texts(css(".heading")) == ["1/3", "2/3", "3/3"]
+}
+
+// It fills a sheet, and names artwork that this browser doesn't have.
+fn without_picture(number: Str) -> Figure {
+  Figure {
+    ..drawn(number, 170.0, 240.0, lettering: 3.2),
+    artwork: Artwork { digest: number, across: 17, down: 24 },
+  }
+}
+
+test "Print says so before it leaves out a figure's artwork" {
+  tab = open_with([without_picture("1")])
+  tab.click("Print")
+  expect tab.is_visible("Print without the artwork of FIG. 1?")
 }
