@@ -5,6 +5,7 @@ import widgets/tabs
 import widgets/toasts
 import widgets/tooltips
 import ./desk
+import ./printing
 import ./views/changes_panel { ChangesPanel }
 import ./views/dialogs { Dialogs }
 import ./views/figure_table { FigureTable }
@@ -12,6 +13,11 @@ import ./views/hints { Hints }
 import ./views/sheets { Sheets }
 import ./views/summary { Summary }
 import ./views/top_bar { TopBar }
+
+// No button prints a figure without its artwork, unless the illustrator has agreed to that.
+claim before Window.print() {
+  printing.unloaded_figures returned [] or dialog.confirm returned true
+}
 
 type Shortcut = undo | redo
 

@@ -1,4 +1,7 @@
 // The sheets on the screen are the ones that print. The style sheet gives each a page of its own.
+import ./desk
+import ./pictures
+import ./rules/figure { Figure }
 
 pub var is_only_changed = false
 
@@ -8,6 +11,19 @@ pub action print(only_changed: Bool = false) {
   @is_only_changed = only_changed
   await next_draw()
   Window.print()
+}
+
+// The figures that would be printed without their artwork.
+pub fn unloaded_figures(only_changed: Bool) -> List<Figure> {
+  sheets = if only_changed {
+    desk.changes.filter_map(change => change.index()).map(index => desk.set.sheets[index])
+  } else {
+    desk.set.sheets
+  }
+
+  sheets
+    .flat_map(sheet => sheet.figures())
+    .filter(figure => figure.artwork is some(artwork) and pictures.url(artwork.digest) is none)
 }
 
 // The browser's own Print command should get the whole set again.
