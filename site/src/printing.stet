@@ -1,12 +1,21 @@
 // The sheets on the screen are the ones that print. The style sheet gives each a page of its own.
+import widgets/dialog
 import ./desk
 import ./pictures
 import ./rules/figure { Figure }
+import ./rules/wording
 
 pub var is_only_changed = false
 
 pub action print(only_changed: Bool = false) {
   skip if running
+
+  unloaded = unloaded_figures(only_changed)
+  if not unloaded.is_empty() {
+    question = "Print without the artwork of {wording.captions(unloaded)}?"
+    detail = "It's still loading, or it's missing from this browser and has to be attached again."
+    if not await dialog.confirm(question, detail: detail, accept: "Print anyway") { return }
+  }
 
   @is_only_changed = only_changed
   await next_draw()

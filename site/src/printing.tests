@@ -54,3 +54,16 @@ test "Print says so before it leaves out a figure's artwork" {
   tab.click("Print")
   expect tab.is_visible("Print without the artwork of FIG. 1?")
 }
+
+test "it only asks about the sheets that are being printed" {
+  tab = open_with(["1", "2"].map(without_picture))
+  tab.click("Lock sheet 1")
+  tab.click("Edit FIG. 2")
+  tab.type("Height (mm)", "239")
+  tab.click("Save and redo the rest")
+  tab.click("Print these")
+  expect tab.is_visible("Print without the artwork of FIG. 2?")
+  tab.click("Print anyway")
+  tab.set_printing(true)
+  expect tab.texts(css(".heading")) == ["2/2"]
+}
