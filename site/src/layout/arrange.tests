@@ -152,3 +152,8 @@ test "no sheet is turned just to fill the sheets more evenly" {
   expect outcome(figures[..2]) == "turned 1@100 2@100"
   expect outcome(figures) == "1@100 | 2@100 3@100"
 }
+
+test "a caption leaves 1.5 mm above the margin for the tail of a Q" {
+  set = arrange(Brief { figures: [drawn("1Q", 170.0, 246.0)] })
+  expect set.sheets[0].placements[0].caption.bottom() <= 285.5
+}

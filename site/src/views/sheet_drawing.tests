@@ -2,6 +2,7 @@
 import test_tabs { BrowserTab, css }
 import ../png_header { small_png }
 import ../rules/examples { drawn }
+import ../rules/figure { Artwork, Figure }
 import ../steps { attach, open_with }
 
 with test_tabs
@@ -70,4 +71,15 @@ test "a large sheet number stays between narrow margins" {
   tab.set_printing(true)
   heading = measure(tab, 1, ".heading")
   expect in_tenths([heading[0], heading[2]]) == "85.0 40.0"
+}
+
+test "the notice for missing artwork stays inside a small outline" {
+  artwork = Artwork { digest: "lost", across: 4, down: 1 }
+  tab = open_with([Figure { ..drawn("1", 20.0, 5.0), artwork }])
+  tab.set_printing(true)
+  (outline, notice) = (measure(tab, 1, ".outline"), measure(tab, 1, "text:not([class])"))
+  for axis in 0..2 {
+    expect notice[axis] >= outline[axis]
+    expect notice[axis] + notice[axis + 2] <= outline[axis] + outline[axis + 2]
+  }
 }
