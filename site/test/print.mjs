@@ -23,14 +23,7 @@ function jobFile() {
 }
 
 async function openJob(page) {
-  await page.click("Job");
-  await page.click("Open a file…");
-  await page.waitFor(text => {
-    const [field, chosen] = [document.querySelector("dialog input[type=file]"), new DataTransfer()];
-    chosen.items.add(new File([text], "job.json"));
-    field.files = chosen.files;
-    return field.dispatchEvent(new Event("change", { bubbles: true }));
-  }, jobFile());
+  await page.openFile(jobFile());
   await page.waitFor(() => document.querySelectorAll(".sheet image").length === 5);
 }
 

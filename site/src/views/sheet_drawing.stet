@@ -44,8 +44,10 @@ pub view SheetDrawing(sheet: Sheet, format: Format, heading: Str, children: view
       {heading}
     </text>
     for placed in sheet.placements key placed.figure.id {
-      <Drawing placed={placed} is_sideways={sheet.is_sideways}/>
-      <Caption placed={placed} is_sideways={sheet.is_sideways}/>
+      <g class="figure">
+        <Drawing placed={placed} is_sideways={sheet.is_sideways}/>
+        <Caption placed={placed} is_sideways={sheet.is_sideways}/>
+      </g>
     }
     children()
   </svg>

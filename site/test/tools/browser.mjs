@@ -113,6 +113,18 @@ class Page {
     }, label, value);
   }
 
+  async openFile(text) {
+    await this.click("Job");
+    await this.click("Open a file…");
+    await this.waitFor(text => {
+      const [field, chosen] = [document.querySelector("dialog input[type=file]"), new DataTransfer()];
+      chosen.items.add(new File([text], "job.json"));
+      field.files = chosen.files;
+      return field.dispatchEvent(new Event("change", { bubbles: true }));
+    }, text);
+    await this.waitFor(() => document.querySelector("dialog[open]") === null);
+  }
+
   // Stet puts the name of the storage area before the key.
   savedJob() {
     return this.run(() => JSON.parse(Object.entries(localStorage).find(([key]) => key.endsWith("/job"))[1]));
