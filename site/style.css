@@ -64,7 +64,8 @@
 .paper .heading { text-anchor: middle }
 .paper .caption { font-weight: bold }
 .paper .sight { fill: none; stroke: #a9cdf0; stroke-width: 0.4 }
-.paper .outline { fill: none; stroke: #9aa7b5; stroke-width: 0.3; stroke-dasharray: 1.5 1.5 }
+/* Only the inner half of this line is drawn, since the outer half may be in a margin. */
+.paper .outline { fill: none; stroke: #9aa7b5; stroke-width: 0.6; stroke-dasharray: 1.5 1.5; clip-path: inset(0) fill-box }
 .sketch polygon { fill: white; stroke: black; stroke-width: 0.55; stroke-linejoin: round }
 .sketch polyline { fill: none; stroke: black; stroke-width: 0.3 }
 .sketch .chain { stroke-dasharray: 6 1.2 1.2 1.2 }

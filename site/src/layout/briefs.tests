@@ -35,7 +35,7 @@ pub fn varied_brief(edit dice: Rng, count: Int) -> Brief {
   var brief = Brief { office: varied_office(edit dice) }
   first = [1, 95][dice.below(2)]
   for whole in first..first + count {
-    letter = if dice.below(4) == 0 { "B" } else { "" }
+    letter = if dice.below(4) == 0 { ["B", "J", "Q"][dice.below(3)] } else { "" }
     brief.figures.push(varied_figure(edit dice, "{whole}{letter}", brief.office))
   }
 

@@ -24,7 +24,7 @@ fn block(figure: Figure, scale: Scale, format: Format) -> Extent {
   (outline, caption) = (figure.extent_at(scale), format.caption_extent(figure.number))
   Extent {
     width: max(outline.width, caption.width),
-    height: outline.height + leading + caption.height,
+    height: outline.height + leading + caption.height + format.caption_tail(figure.number),
   }
 }
 
@@ -139,7 +139,7 @@ fn place(figure: Figure, scale: Scale, cell: Rect, format: Format, is_sideways: 
   }
 
   (drawing, label) = (figure.extent_at(scale), format.caption_extent(figure.number))
-  top = cell.top + (cell.height - drawing.height - leading - label.height).div(2, :down)
+  top = cell.top + (cell.height - block(figure, scale, format).height).div(2, :down)
   outline = centred(drawing, cell, top)
   caption = centred(label, cell, outline.bottom() + leading)
   Placement {

@@ -91,7 +91,7 @@ test "the rest take as few sheets as the locks allow, under any limits" (seed: u
   var set = arrange(brief) catch _ { return }
   for index in 0..set.sheets.size { set.set_locked(index, dice.below(3) == 0) }
   after = dice.below(12)
-  late = varied_figure(edit dice, "{brief.figures[after].number.whole}C", brief.office)
+  late = varied_figure(edit dice, "{brief.figures[after].number.whole}Z", brief.office)
   brief.figures.insert(after + 1, late)
   count = some(Int(arrange(brief, previous: set).sheets.size)) catch _ { none }
   expect count == plain_model.fewest_sheets(brief, previous: set)

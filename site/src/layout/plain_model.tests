@@ -128,15 +128,18 @@ pub fn room(format: Format) -> Extent {
   }
 }
 
-// A figure with its caption 3 mm under it.
+// A figure with its caption 3 mm under it, and the tail of a J or a Q under that.
 fn block(figure: Figure, scale: Int, format: Format) -> Extent {
   tenths = 31 + figure.number.text().bytes.sum(it => if it.is_digit() { 8 } else { 10 })
+  tail_tenths = if figure.number.letter is 10 | 17 { 3 } else { 0 }
   Extent {
     width: max(
       (figure.width * scale).div(100, :up),
       (format.caption_height * tenths).div(10, :down),
     ),
-    height: (figure.height * scale).div(100, :up) + 3.0 + format.caption_height,
+    height: (figure.height * scale).div(100, :up)
+      + 3.0
+      + (format.caption_height * (10 + tail_tenths)).div(10, :up),
   }
 }
 

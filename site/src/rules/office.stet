@@ -58,6 +58,11 @@ pub fn Format.caption_extent(self, number: Number) -> Extent {
   Extent { width: Mm.units(@caption_height.units * tenths / 10), height: @caption_height }
 }
 
+// The room that's kept under a caption. A Q hangs below the line, and in some fonts so does a J.
+pub fn Format.caption_tail(self, number: Number) -> Mm {
+  if u8(64 + number.letter) is 'J' | 'Q' { (@caption_height * 3).div(10, :up) } else { 0.0 }
+}
+
 expect Format {}.sight() == Rect { left: 25.0, top: 25.0, width: 170.0, height: 262.0 }
 expect Format {}.field() == Rect { left: 25.0, top: 33.0, width: 170.0, height: 254.0 }
 expect Format {}.caption_extent(Number { whole: 12, letter: 1 }).text() == "28.5 × 5 mm"

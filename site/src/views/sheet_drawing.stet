@@ -23,8 +23,6 @@ fn squeezed_width(heading: Str, format: Format) -> F64? {
 }
 
 pub view SheetDrawing(sheet: Sheet, format: Format, heading: Str, children: view()) {
-  live sight = format.sight()
-
   <svg
     class="paper"
     viewBox="0 0 {format.paper.width} {format.paper.height}"
@@ -32,7 +30,29 @@ pub view SheetDrawing(sheet: Sheet, format: Format, heading: Str, children: view
     aria-label="Sheet {heading}"
   >
     <rect width={float(format.paper.width)} height={float(format.paper.height)} fill="white"/>
-    <Frame class="sight" at={@sight}/>
+    <Frame class="sight" at={format.sight()}/>
+    <Heading heading={heading} format={format}/>
+    for placed in sheet.placements key placed.figure.id {
+      <g class="figure">
+        <Drawing placed={placed} is_sideways={sheet.is_sideways}/>
+        <Caption placed={placed} is_sideways={sheet.is_sideways}/>
+      </g>
+    }
+    children()
+  </svg>
+}
+
+// A slash is taller than the digits, so the inner svg trims it.
+view Heading(heading: Str, format: Format) {
+  live sight = format.sight()
+  live height = float(format.caption_height) * (1.0 + 2.0 * overshoot)
+
+  <svg
+    y={float(@sight.top)}
+    width={float(format.paper.width)}
+    height={@height}
+    viewBox="0 {@sight.top} {format.paper.width} {@height}"
+  >
     <text
       class="heading"
       x={@sight.centre().0}
@@ -43,13 +63,6 @@ pub view SheetDrawing(sheet: Sheet, format: Format, heading: Str, children: view
     >
       {heading}
     </text>
-    for placed in sheet.placements key placed.figure.id {
-      <g class="figure">
-        <Drawing placed={placed} is_sideways={sheet.is_sideways}/>
-        <Caption placed={placed} is_sideways={sheet.is_sideways}/>
-      </g>
-    }
-    children()
   </svg>
 }
 
@@ -79,7 +92,8 @@ view Drawing(placed: Placement, is_sideways: Bool) {
     } else if placed.figure.artwork is none {
       <StandInSketch figure={placed.figure} scale={placed.scale}/>
     } else {
-      <text x="2" y="7" font-size="5">"Artwork not loaded"</text>
+      size = min(min(float(@extent.width) / 12.0, float(@extent.height) / 2.0), 5.0)
+      <text x={size * 0.4} y={size * 1.4} font-size={size}>"Artwork not loaded"</text>
     }
   </Standing>
 }
