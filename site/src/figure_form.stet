@@ -72,6 +72,8 @@ pub fn FigureForm.taken_number(self, brief: Brief) -> Number? {
 }
 
 pub fn FigureForm.brief(self, job: Job) -> Brief? {
+  claim if result is some(after) { after.office == job.set.brief.office }
+
   figure = try @figure(job)
   var brief = job.set.brief
   if @renumbers {

@@ -59,7 +59,11 @@ pub fn Job.set_locked(edit self, index: Size, is_locked: Bool) {
   if is_locked and @baseline is none { @track_from_here() }
 }
 
-pub fn Job.track_from_here(edit self) { @baseline = @set }
+pub fn Job.track_from_here(edit self) {
+  claim @set == old @set and @baseline == @set
+
+  @baseline = @set
+}
 
 pub fn Job.changes(self) -> List<Change> {
   claim if @baseline is some(before) {

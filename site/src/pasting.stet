@@ -10,6 +10,10 @@ pub data BadLine { line_number: Int, reason: Text }
 
 // A line whose number the job already has gives that figure new measurements.
 pub fn brief_with(job: Job, text: Str) -> Brief fails BadLine {
+  claim if succeeds {
+    result.links == job.set.brief.links and result.office == job.set.brief.office
+  }
+
   var brief = job.set.brief, listed = List<Number>(), next_id = job.unused_id()
   for index, cells in rows_of(text) {
     if cells.all(cell => cell.is_blank()) { continue }

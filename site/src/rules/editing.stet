@@ -1,7 +1,7 @@
 // Adding, removing and renumbering a brief's figures.
 import ./brief { Bond, Brief }
 import ./figure { Figure, Number }
-import ./links
+import ./links { are_linked }
 
 // Adds the figure in its place, or replaces the one that has its id.
 pub fn put(edit brief: Brief, figure: Figure) {
@@ -9,6 +9,7 @@ pub fn put(edit brief: Brief, figure: Figure) {
     brief.figures,
     (old brief.figures).filter(it => it.id != figure.id) + [figure],
   )
+  claim brief.links == old brief.links and brief.office == old brief.office
 
   brief.figures.retain(it => it.id != figure.id)
   brief.figures.push(figure)
@@ -17,6 +18,15 @@ pub fn put(edit brief: Brief, figure: Figure) {
 
 pub fn remove(edit brief: Brief, id: Int) {
   claim brief.figures == (old brief.figures).filter(it => it.id != id)
+  claim brief.office == old brief.office
+  claim every bond: Bond {
+    every a: Int {
+      every b: Int {
+        are_linked(brief.links, bond, a, b)
+          == (are_linked(old brief.links, bond, a, b) and a != id and b != id)
+      }
+    }
+  }
 
   for bond in Bond.all { links.release(edit brief, bond, [id]) }
   brief.figures.retain(it => it.id != id)
@@ -25,6 +35,7 @@ pub fn remove(edit brief: Brief, id: Int) {
 // Like `put`, but the figures that are in the way move up by one, as far as the first free number.
 // A new 8 moves 8, 8A and 9 to 9, 9A and 10, and a new 8A moves 8A to 8B.
 pub fn put_and_renumber(edit brief: Brief, figure: Figure) {
+  claim brief.links == old brief.links and brief.office == old brief.office
   claim brief.figures.has(figure)
   claim every before in old brief.figures {
     before.id == figure.id
@@ -67,6 +78,7 @@ pub fn gaps(brief: Brief) -> List<Int> {
 }
 
 pub fn close_gaps(edit brief: Brief) {
+  claim brief.links == old brief.links and brief.office == old brief.office
   claim brief.figures.size == old brief.figures.size
   claim every at, now in brief.figures {
     now == Figure { ..old brief.figures[at], number: now.number }

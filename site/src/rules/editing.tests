@@ -21,6 +21,24 @@ expect inserted("2", "1 2A 3") == "1 2 2A 3"
 expect inserted("999", "999") == "999 999"
 expect inserted("2Z", "2Z") == "2Z 2Z"
 
+test "renumbering keeps the figures in their order, and closes every gap" (present: [Bool; 12]) {
+  labels = "1 1A 1B 2 2A 2B 3 3A 3B 4 4A 5".words().list()
+  var before = Brief {}
+  for at, label in labels {
+    if present[at] { before.figures.push(drawn(label, 50.0, 50.0)) }
+  }
+
+  for label in labels {
+    var brief = copy before
+    put_and_renumber(edit brief, Figure { ..drawn(label, 50.0, 50.0), id: 0 })
+    close_gaps(edit brief)
+    by_number = brief.figures.sorted_by(it => (it.number.whole, it.number.letter))
+    expect by_number.map(it => it.id).filter(id => id != 0) == before.figures.map(it => it.id)
+    expect Set.of(by_number.map(it => it.number)).size == by_number.size
+    expect Set.of(by_number.map(it => it.number.whole)).size == by_number.last()?.number.whole
+  }
+}
+
 test "gaps in the numbers are found and closed" {
   var brief = brief_of("2 5A 5B 6")
   expect gaps(brief) == [1, 3, 4]
