@@ -3,7 +3,7 @@
 A web page that arranges a patent application's figures on as few sheets as it can, in figure order, with their smallest numerals still readable. It has no server, so the drawings never leave the browser. It's written in Stet, whose pages are experimental, and has only been tried in Chromium.
 
     stet run --watch    # serves it at http://127.0.0.1:8080
-    stet test --scripts # the script needs node and chromium
+    stet test --scripts # the scripts need node and chromium
     stet prove
 
 ## Using it
@@ -16,11 +16,11 @@ It opens on a sample of thirty figures. **Job** starts your own, and saves or op
 4. Add a late figure, either as 7A, or as a new 8 that renumbers the rest. The unlocked sheets are redone, and each changed sheet is listed until you **Mark as sent**.
 5. **Print** all the sheets or the changed ones, at 100%, or download the placements for a drawing program.
 
-A figure is drawn from the PNG that you attach. Until then it has a made-up sketch in a dashed outline, whose numerals are their true size. A change that can't be arranged is refused with the reason, so the sheets on show are always a complete set.
+A figure is drawn from the PNG that you attach. Until then it has a made-up sketch in a dashed outline, whose numerals are their true size. A change that can't be arranged is refused with the reason, so the sheets on show are always a complete set. A pasted line that could mean two things, such as "1, 80,5, 60, 4", is refused too. A form can't be saved once another tab has changed the figure or the limits that it shows.
 
 ## The rules
 
-They're stated in [promises.stet](site/src/rules/promises.stet), which shares no function or size with the code that it judges.
+They're stated in [promises.stet](site/src/rules/promises.stet), which shares no function or size with the code that it judges. They're about each figure's and caption's rectangle. That the ink keeps to the margins and the gap too is only tested.
 
 ### Checked as the page runs
 
@@ -47,30 +47,35 @@ If the search ever failed a check, that redo would panic and its sheets wouldn't
 - Given which runs of figures fit on a sheet, no way of splitting them uses fewer sheets. Finding those runs is only tested.
 - Once changes are tracked, a sheet of the current set is in their list exactly when its figures, their places, its paper, its margins or its "3/12" differ. What the list says about it, and the listing of withdrawn sheets, are only tested.
 - A refused change leaves the job as it was, and locking or unlocking a sheet moves nothing.
-- Linking views links them all and breaks no other link, and unlinking frees just those that were chosen. A figure is linked to each partner that's chosen for it. That linking joins nothing more, and what becomes of a partner that's dropped, are only tested.
-- Renumbering loses no figure, and changes nothing about one but its number.
+- Linking views links them all and breaks no other link, and unlinking frees just those that were chosen. A figure is linked to each partner that's chosen for it, and that can only break links to its old partners. That linking joins nothing more, and what becomes of a partner that's dropped, are only tested.
+- Renumbering loses no figure, and changes nothing about one but its number. That it keeps their order and closes the gaps is only tested.
+- Renumbering and pasting change no link, and removing a figure breaks just its own. None of those changes the limits, and nor does linking or a figure's form.
+- The page only starts a print if it has found no artwork missing, or a question has been answered with yes. Finding the missing artwork, and what's asked, are only tested. The browser's own Print command doesn't ask.
 
 ### Only tested
 
-- **The count of sheets, and refusing only when it has to.** These are compared with a slow model that works out its own sizes, on up to 14 figures and on sessions of 30 edits, with random limits, links, locks and earlier sets.
-- **What's drawn and printed.** Artwork, captions and sheet numbers are measured in Chromium. [print.mjs](site/test/print.mjs) prints one job to PDF on each paper, and measures the pages, the places of artwork and captions, and the height of the lettering. A real printer hasn't been tried.
-- How far figures grow, when a sheet is turned, leaving unlocked sheets alone, reading the forms and pasted lists, and saving.
+- **The count of sheets, and refusing only when it has to.** These are compared with a slow model that works out its own sizes, on up to 14 figures and on sessions of 30 edits, with random limits, links, locks and earlier sets. A refusal that's only due to a lock has to name a locked sheet.
+- **What's drawn and printed.** Artwork, captions and sheet numbers are measured in Chromium. [print.mjs](site/test/print.mjs) prints one job to PDF on each paper, and measures the pages, the places of artwork and captions, and the height of the lettering. [ink.mjs](site/test/ink.mjs) finds each figure's pixels on full sheets, in two fonts. A real printer hasn't been tried.
+- How far figures grow, when a sheet is turned, leaving unlocked sheets alone, reading the forms and pasted lists, and saving. [crash.mjs](site/test/crash.mjs) kills the browser to see that the job outlasts that.
 
 Nothing checks a figure's entered lettering against its artwork. The page takes your word for it.
 
 ## Where the spec was silent
 
-The first four are questions for the owner.
+The first eight are questions for the owner.
 
 - **Is an outline a rectangle?** Here it is, so a small figure never tucks into the empty corner of a large one.
 - **May a late figure break figure order to spare a locked sheet?** Here it may not. One that falls between two figures on a locked sheet is refused, with a button to unlock that. Likewise, two views that share a sheet bring along those between them.
 - **May a locked sheet's "3/12" change?** Here it does, and the sheet is listed as renumbered.
 - **Should a hand-edited job be refused if a caption has strayed, or a sheet reads out of order?** Here it opens with a warning and an offer to redo the sheet, since the first version opened such jobs.
-- "As few as it can" means among layouts made by cutting a sheet in two again and again, with earlier figures above or to the left. That covers rows, columns and mixtures of them, but not a pinwheel.
+- **Should a made-up sketch be printed?** Here it is, under the real caption, and only its dashed outline tells it from a drawing. It could be left out or stamped instead.
+- **Should artwork have to match its outline?** Here it's scaled to fill that. So a larger drawing that replaces a smaller one is shrunk, numerals and all, unless the measurements are entered again. The form warns of a different shape, but not of a different size, and a pasted list warns of neither.
+- **May the gap be 3 mm or less?** Here it may, though a caption can then be as near to the next figure as to its own, and touches that at 0.
+- **Is a sheet worth saving by a harder layout?** Here "as few as it can" means among layouts made by cutting a sheet in two again and again, with earlier figures above or to the left. That covers rows, columns and mixtures of them, but not a pinwheel.
 - Among sets with the fewest sheets, it prefers to change few sheets, then to turn few, and then to fill them evenly. Figures then grow into the spare room, smallest lettering first, up to the largest scale. One whose lettering is too small is enlarged past that.
 - All the figures on a sheet stand the same way. A sheet is turned if its figures only fit that way, or if that makes its lettering about a fifth larger.
 - Lengths are to a tenth of a millimetre, scales are whole percentages, and figures are numbered 1 to 999 with an optional letter.
-- The browser keeps one job. Attached artwork stays in its storage until the site's data is cleared.
+- The browser keeps one job. Attached artwork stays in its storage until the site's data is cleared. So does a saved job that can't be read, but the page has no way to get that out.
 
 ## The code
 
