@@ -2,6 +2,7 @@ import random
 import ../rules/brief { Link }
 import ../rules/examples { drawn }
 import ../rules/figure { Figure }
+import ../rules/problem { Refusal }
 import ./arrange { arrange }
 import ./briefs { likely_brief, summary, varied_brief, varied_figure }
 import ./plain_model
@@ -71,6 +72,15 @@ test "a lock is blamed for views that would share a sheet at a smaller scale" {
     == "Sheet 2 is locked, and has FIG. 3 at 100%. FIG. 6 shares that scale, which is too large for its own sheet."
 }
 
+test "so it is when a late figure comes between those views" {
+  var brief = likely_brief(583983370, 12)
+  var set = arrange(brief)
+  set.set_locked(0, true)
+  brief.figures.insert(4, drawn("4A", 90.0, 120.0))
+  expect arrange(brief).sheets.size == 3
+  expect arrange(brief, previous: set) fails Refusal { problems: [:locked(0, :no_room(..))] }
+}
+
 test "a locked sheet survives any late figure" (seed: u32, choice: u8, after: u8) {
   var brief = likely_brief(seed, 12)
   var set = arrange(brief) catch _ { return }
@@ -79,7 +89,8 @@ test "a locked sheet survives any late figure" (seed: u32, choice: u8, after: u8
   number = 1 + Int(after) % 12
   brief.figures.insert(number, drawn("{number}A", 90.0, 120.0))
   later = arrange(brief, previous: set) catch refusal {
-    expect refusal.problems.all(it => it is :crowded(..) | :locked(_, :intruder(_)))
+    expect refusal.problems.all(it => it is :crowded(..) | :locked(_, :intruder(_) | :no_room(..)))
+    expect plain_model.fewest_sheets(brief, previous: set) is none
     return
   }
 
