@@ -18,6 +18,8 @@ It opens on a sample of thirty figures. **Job** starts your own, and saves or op
 
 A figure is drawn from the PNG that you attach. Until then it has a made-up sketch in a dashed outline, whose numerals are their true size. A change that can't be arranged is refused with the reason, so the sheets on show are always a complete set. A pasted line that could mean two things, such as "1, 80,5, 60, 4", is refused too. A form can't be saved once another tab has changed the figure or the limits that it shows.
 
+Typing is slow with hundreds of small figures, since each keystroke redoes the sheets. That takes about 0.1 s for thirty figures, and about 1 s for 300 small ones.
+
 ## The rules
 
 They're stated in [promises.stet](site/src/rules/promises.stet), which shares no function or size with the code that it judges. They're about each figure's and caption's rectangle. That the ink keeps to the margins and the gap too is only tested.
@@ -62,16 +64,14 @@ Nothing checks a figure's entered lettering against its artwork. The page takes 
 
 ## Where the spec was silent
 
-The first eight are questions for the owner.
-
-- **Is an outline a rectangle?** Here it is, so a small figure never tucks into the empty corner of a large one.
-- **May a late figure break figure order to spare a locked sheet?** Here it may not. One that falls between two figures on a locked sheet is refused, with a button to unlock that. Likewise, two views that share a sheet bring along those between them.
-- **May a locked sheet's "3/12" change?** Here it does, and the sheet is listed as renumbered.
-- **Should a hand-edited job be refused if a caption has strayed, or a sheet reads out of order?** Here it opens with a warning and an offer to redo the sheet, since the first version opened such jobs.
+- Outlines are rectangles, so a small figure never tucks into the empty corner of a large one.
+- "As few as it can" means among layouts made by cutting a sheet in two again and again, with earlier figures above or to the left. That covers rows, columns and mixtures of them. Pinwheel layouts aren't sought.
+- Figure order is never broken to spare a locked sheet. A late figure that falls between two figures on one is refused, with a button to unlock that. Likewise, two views that share a sheet bring along those between them.
+- A locked sheet's "3/12" may change, and the sheet is then listed as renumbered.
+- A hand-edited job with a stray caption, or a sheet out of order, opens with a warning and an offer to redo the sheet.
 - **Should a made-up sketch be printed?** Here it is, under the real caption, and only its dashed outline tells it from a drawing. It could be left out or stamped instead.
 - **Should artwork have to match its outline?** Here it's scaled to fill that. So a larger drawing that replaces a smaller one is shrunk, numerals and all, unless the measurements are entered again. The form warns of a different shape, but not of a different size, and a pasted list warns of neither.
 - **May the gap be 3 mm or less?** Here it may, though a caption can then be as near to the next figure as to its own, and touches that at 0.
-- **Is a sheet worth saving by a harder layout?** Here "as few as it can" means among layouts made by cutting a sheet in two again and again, with earlier figures above or to the left. That covers rows, columns and mixtures of them, but not a pinwheel.
 - Among sets with the fewest sheets, it prefers to change few sheets, then to turn few, and then to fill them evenly. Figures then grow into the spare room, smallest lettering first, up to the largest scale. One whose lettering is too small is enlarged past that.
 - All the figures on a sheet stand the same way. A sheet is turned if its figures only fit that way, or if that makes its lettering about a fifth larger.
 - Lengths are to a tenth of a millimetre, scales are whole percentages, and figures are numbered 1 to 999 with an optional letter.
