@@ -2,6 +2,7 @@
 import json
 import test_tabs { BrowserTab, css, open_tab }
 import ./job { Job }
+import ./png_header { png_of }
 import ./rules/brief { Brief }
 import ./rules/examples { drawn }
 import ./rules/figure { Figure }
@@ -45,4 +46,14 @@ pub fn drawn_sheets(tab: BrowserTab) -> Text {
 pub fn attach(tab: BrowserTab, bytes: [u8]) {
   tab.add_file("drawing.png", "image/png", bytes)
   tab.type(css("dialog input[type=file]"), "drawing.png")
+}
+
+// Just FIG. 1, which is 120 × 80 mm with 3.2 mm lettering, and has artwork of that size.
+pub fn open_with_artwork() -> BrowserTab {
+  tab = open_with([])
+  tab.click("Add figure")
+  attach(tab, png_of(1200, 800))
+  tab.type("Lettering (mm)", "3.2")
+  tab.click("Insert and redo the rest")
+  tab
 }

@@ -1,6 +1,6 @@
-import test_tabs { becomes_true, css }
-import ../png_header { small_png }
-import ../steps { attach, open_six }
+import test_tabs { BrowserTab, becomes_true, css }
+import ../png_header { png_of, small_png }
+import ../steps { attach, describe_figure, open_six, open_with_artwork }
 
 with test_tabs
 
@@ -34,4 +34,73 @@ test "another kind of file is turned down" {
   tab.click("Edit FIG. 1")
   attach(tab, "GIF89a".bytes)
   expect tab.is_visible("That isn't a whole PNG file.") and tab.count(css("image")) == 0
+}
+
+// As in "120.0/80.0/3.2".
+fn measurements(tab: BrowserTab) -> Text {
+  ["Width", "Height", "Lettering"].map(name => tab.value("{name} (mm)")).join("/")
+}
+
+fn replace_artwork(png: [u8]) -> BrowserTab {
+  tab = open_with_artwork()
+  tab.click("Edit FIG. 1")
+  attach(tab, png)
+  tab
+}
+
+test "larger artwork brings its own size, and its lettering has to be entered again" {
+  tab = replace_artwork(png_of(1800, 1200))
+  expect measurements(tab) == "180.0/120.0/" and tab.is_disabled("Save and redo the rest")
+  expect tab.texts(css(".remeasure")) == [
+    "Enter the lettering again, as measured on this artwork. Its file states a size of 180 × 120 mm, and the old outline was 120 × 80 mm.",
+  ]
+  tab.type("Lettering (mm)", "3.2")
+  tab.click("Save and redo the rest")
+  expect tab.texts(css(".sheet header .muted")) == ["sideways"] and tab.count(css(".sheet")) == 1
+  expect tab.attribute("Edit FIG. 1", "data-tip") == "FIG. 1: 100%, 3.2 mm numerals"
+  expect ["width", "height"].filter_map(name => tab.attribute(css(".sheet image"), name))
+    == ["180", "120"]
+}
+
+test "artwork within 1% of the old size keeps the lettering" {
+  tab = replace_artwork(png_of(1212, 808))
+  expect measurements(tab) == "121.2/80.8/3.2" and not tab.is_disabled("Save and redo the rest")
+  expect tab.count(css(".remeasure")) == 0
+  tab.click("Cancel")
+  tab.click("Edit FIG. 1")
+  attach(tab, png_of(1213, 808))
+  expect measurements(tab) == "121.3/80.8/"
+}
+
+test "artwork that states no size empties the lettering, and Cancel takes all that back" {
+  tab = replace_artwork(png_of(1800, 1200, per_metre: none))
+  before = tab.attribute(css(".sheet image"), "href")
+  expect measurements(tab) == "120.0/80.0/"
+  expect tab.texts(css(".remeasure")) == [
+    "Enter the lettering again, as measured on this artwork. Its file states no size, and the old outline was 120 × 80 mm.",
+  ]
+  tab.click("Cancel")
+  expect tab.attribute(css(".sheet image"), "href") == before
+  tab.click("Edit FIG. 1")
+  expect measurements(tab) == "120.0/80.0/3.2" and tab.count(css(".remeasure")) == 0
+}
+
+test "artwork that states too large a size isn't given the old one" {
+  tab = replace_artwork(png_of(1800, 1200, per_metre: (100, 100)))
+  expect measurements(tab) == "//"
+  expect tab.has_text(css(".remeasure"), "states a size of 18000 × 12000 mm")
+}
+
+test "a second try at the file still gives the outline that the figure had" {
+  tab = replace_artwork(png_of(1800, 1200))
+  attach(tab, png_of(each(1801, 2400), 1200))
+  expect tab.has_text(css(".remeasure"), "the old outline was 120 × 80 mm")
+}
+
+test "a size that's typed afterwards is taken" {
+  tab = replace_artwork(png_of(1800, 1200))
+  describe_figure(tab, "1", "90", "60", "4")
+  tab.click("Save and redo the rest")
+  tab.click("Edit FIG. 1")
+  expect measurements(tab) == "90.0/60.0/4.0"
 }
