@@ -1,9 +1,10 @@
 // What has been typed about one figure, and the brief that it leads to.
 import ./job { Job }
+import ./png_header { Header }
 import ./rules/brief { Brief }
 import ./rules/editing
 import ./rules/figure { Artwork, Figure, Kind, Lettering, Number }
-import ./rules/geometry { Length }
+import ./rules/geometry { Length, Mm }
 import ./rules/links
 
 // `id` is none for a figure that's being added.
@@ -42,6 +43,40 @@ pub fn FigureForm.about(figure: Figure, brief: Brief) -> FigureForm {
     same_sheet: links.partners(brief, :sheet, figure.id).map(it => it.id),
     same_scale: links.partners(brief, :scale, figure.id).map(it => it.id),
   }
+}
+
+pub fn FigureForm.attach(edit self, digest: Text, header: Header) {
+  claim @artwork?.digest == digest
+  claim if header.outline is some(stated) {
+    is_taken_from(@width, stated.width) and is_taken_from(@height, stated.height)
+  } else {
+    @width == old @width and @height == old @height
+  }
+
+  // Lettering that was measured at one size is never taken for the lettering at another.
+  spec is_unmeasured = old @width is none and old @height is none
+  spec is_same_size = header.outline is some(stated)
+    and is_within_a_hundredth(stated.width, old @width)
+    and is_within_a_hundredth(stated.height, old @height)
+  claim if is_unmeasured or is_same_size {
+    @lettering == old @lettering
+  } else {
+    @lettering is none
+  }
+
+  @artwork = Artwork { digest, across: header.across, down: header.down }
+  if @width is none and @height is none and header.outline is some(stated) {
+    (@width, @height) = (Length.of(stated.width), Length.of(stated.height))
+  }
+}
+
+// A field is only left blank for a length that it can't hold.
+spec fn is_taken_from(field: Length?, stated: Mm) -> Bool {
+  if field is some(length) { length == stated } else { stated < 0.1 or stated > 10_000.0 }
+}
+
+spec fn is_within_a_hundredth(length: Mm, of: Length?) -> Bool {
+  of is some(other) and other.units * 99 <= length.units * 100 <= other.units * 101
 }
 
 // Returns none while something is missing.

@@ -26,7 +26,8 @@ fn add_chunk(edit png: List<u8>, name: Str, numbers: [u32], rest: [u8]) {
   png.put_be32(crc.crc32(0, chunk))
 }
 
-expect read_header(small_png()) == Header { across: 3, down: 2, outline: (150.0, 100.0) }
+expect read_header(small_png())
+  == Header { across: 3, down: 2, outline: Extent { width: 150.0, height: 100.0 } }
 
 test "a file that was cut short isn't taken" {
   expect read_header(small_png()[..each(0..small_png().size - 4)]) is none

@@ -4,7 +4,7 @@ import uploads
 import ../figure_form { FigureForm }
 import ../pictures
 import ../png_header { read_header }
-import ../rules/figure { Artwork, Kind }
+import ../rules/figure { Kind }
 import ../rules/geometry { mm }
 
 pub view ArtworkField(edit entry: FigureForm, edit is_reading: Bool) {
@@ -23,11 +23,7 @@ pub view ArtworkField(edit entry: FigureForm, edit is_reading: Bool) {
     png = await Files.read_bytes(file) else return "That file couldn't be read."
     header = read_header(png) else return "That isn't a whole PNG file."
     digest = await pictures.keep(png) else return "This browser wouldn't store the picture."
-    @entry.artwork = Artwork { digest, across: header.across, down: header.down }
-    if @entry.width is none and @entry.height is none and header.outline is some((width, height)) {
-      (@entry.width, @entry.height) = (width, height)
-    }
-
+    @entry.attach(digest, header)
     none
   }
 
