@@ -16,7 +16,11 @@ It opens on a sample of thirty figures. **Job** starts your own, and saves or op
 4. Add a late figure, either as 7A, or as a new 8 that renumbers the rest. The unlocked sheets are redone, and each changed sheet is listed until you **Mark as sent**.
 5. **Print** all the sheets or the changed ones, at 100%, or download the placements for a drawing program.
 
-A figure is drawn from the PNG that you attach. Until then it has a made-up sketch in a dashed outline, whose numerals are their true size. A change that can't be arranged is refused with the reason, so the sheets on show are always a complete set. A pasted line that could mean two things, such as "1, 80,5, 60, 4", is refused too. A form can't be saved once another tab has changed the figure or the limits that it shows.
+A figure is drawn from the PNG that you attach. Until then it has a made-up sketch in a dashed outline, whose numerals are their true size.
+
+Attaching or replacing artwork sets the width and height to the size that the PNG states, if it states one. A side that's outside 0.1 to 10,000 mm is left blank. The lettering is emptied too, unless the PNG states a size within 1% of both the old width and the old height, or the form had neither. Files can state the wrong size, so you may type another afterwards, and your word is then taken.
+
+A change that can't be arranged is refused with the reason, so the sheets on show are always a complete set. A pasted line that could mean two things, such as "1, 80,5, 60, 4", is refused too. A form can't be saved once another tab has changed the figure or the limits that it shows.
 
 Typing is slow with hundreds of small figures, since each keystroke redoes the sheets. That takes about 0.1 s for thirty figures, and about 1 s for 300 small ones.
 
@@ -52,6 +56,7 @@ If the search ever failed a check, that redo would panic and its sheets wouldn't
 - Linking views links them all and breaks no other link, and unlinking frees just those that were chosen. A figure is linked to each partner that's chosen for it, and that can only break links to its old partners. That linking joins nothing more, and what becomes of a partner that's dropped, are only tested.
 - Renumbering loses no figure, and changes nothing about one but its number. That it keeps their order and closes the gaps is only tested.
 - Renumbering and pasting change no link, and removing a figure breaks just its own. None of those changes the limits, and nor does linking or a figure's form.
+- Attaching artwork gives the form the size that the file was found to state, and keeps the lettering just when the rule above says so. Reading that size from the PNG, what the form says, and saving the form are only tested.
 - The page only starts a print if it has found no artwork missing, or a question has been answered with yes. Finding the missing artwork, and what's asked, are only tested. The browser's own Print command doesn't ask.
 
 ### Only tested
@@ -70,7 +75,6 @@ Nothing checks a figure's entered lettering against its artwork. The page takes 
 - A locked sheet's "3/12" may change, and the sheet is then listed as renumbered.
 - A hand-edited job with a stray caption, or a sheet out of order, opens with a warning and an offer to redo the sheet.
 - **Should a made-up sketch be printed?** Here it is, under the real caption, and only its dashed outline tells it from a drawing. It could be left out or stamped instead.
-- **Should artwork have to match its outline?** Here it's scaled to fill that. So a larger drawing that replaces a smaller one is shrunk, numerals and all, unless the measurements are entered again. The form warns of a different shape, but not of a different size, and a pasted list warns of neither.
 - **May the gap be 3 mm or less?** Here it may, though a caption can then be as near to the next figure as to its own, and touches that at 0.
 - Among sets with the fewest sheets, it prefers to change few sheets, then to turn few, and then to fill them evenly. Figures then grow into the spare room, smallest lettering first, up to the largest scale. One whose lettering is too small is enlarged past that.
 - All the figures on a sheet stand the same way. A sheet is turned if its figures only fit that way, or if that makes its lettering about a fifth larger.

@@ -4,8 +4,11 @@ import ./png_header { Header }
 import ./rules/brief { Brief }
 import ./rules/editing
 import ./rules/figure { Artwork, Figure, Kind, Lettering, Number }
-import ./rules/geometry { Length, Mm }
+import ./rules/geometry { Extent, Length, Mm, is_near, mm }
 import ./rules/links
+
+// Why new artwork has emptied a form's lettering.
+pub data Remeasure { old_outline: Text, stated: Extent? }
 
 // `id` is none for a figure that's being added.
 pub data FigureForm {
@@ -21,6 +24,7 @@ pub data FigureForm {
   stays_upright: Bool = false,
   same_sheet: List<Int> = [],
   same_scale: List<Int> = [],
+  remeasure: Remeasure? = none,
 }
 
 // A new figure most likely follows the last, and has the same lettering.
@@ -65,9 +69,31 @@ pub fn FigureForm.attach(edit self, digest: Text, header: Header) {
   }
 
   @artwork = Artwork { digest, across: header.across, down: header.down }
-  if @width is none and @height is none and header.outline is some(stated) {
+  if @lettering is none and edit @remeasure is some(pending) {
+    pending.stated = header.outline
+  } else if @outline_text() is some(old_outline) and not @is_about(header.outline) {
+    (@lettering, @remeasure) = (none, Remeasure { old_outline, stated: header.outline })
+  } else {
+    @remeasure = none
+  }
+
+  if header.outline is some(stated) {
     (@width, @height) = (Length.of(stated.width), Length.of(stated.height))
   }
+}
+
+fn FigureForm.outline_text(self) -> Text? {
+  match (@width, @height) {
+    (some(width), some(height)) => Extent { width, height }.text()
+    (some(width), none) => "{mm(width)} mm wide"
+    (none, some(height)) => "{mm(height)} mm high"
+    (none, none) => none
+  }
+}
+
+fn FigureForm.is_about(self, size: Extent?) -> Bool {
+  (some(stated), some(width), some(height)) = (size, @width, @height) else return false
+  is_near(stated.width, width) and is_near(stated.height, height)
 }
 
 // A field is only left blank for a length that it can't hold.
@@ -98,7 +124,7 @@ pub fn FigureForm.figure(self, job: Job) -> Figure? {
 pub fn FigureForm.unstretched_height(self) -> Length? {
   artwork = try @artwork
   wanted = try Length.of(try (try @width).mul_div(artwork.down, artwork.across, :half_up))
-  if @height is some(height) and (height - wanted).abs() * 100 <= wanted { none } else { wanted }
+  if @height is some(height) and is_near(height, wanted) { none } else { wanted }
 }
 
 pub fn FigureForm.taken_number(self, brief: Brief) -> Number? {

@@ -6,6 +6,9 @@ pub type Mm = Decimal(1)
 pub type Distance = Mm where 0.0 <= it <= 10_000.0, "Enter 0 to 10,000 mm."
 pub type Length = Mm where 0.1 <= it <= 10_000.0, "Enter 0.1 to 10,000 mm."
 
+// Whether a length is within 1% of the one that's wanted.
+pub fn is_near(length: Mm, wanted: Mm) -> Bool { (length - wanted).abs() * 100 <= wanted }
+
 pub data Extent { width: Mm, height: Mm }
 
 // In hundredths of a square millimetre.

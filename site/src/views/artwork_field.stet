@@ -50,6 +50,12 @@ pub view ArtworkField(edit entry: FigureForm, edit is_reading: Bool) {
   if @problem is some(problem) {
     <small class="span-all danger" role="alert">{problem}</small>
   }
+  if @entry.artwork is not none and @entry.remeasure is some(why) {
+    size = why.stated.map(stated => "a size of {stated.text()}") else "no size"
+    <small class="span-all warning remeasure" role="status">
+      "Enter the lettering again, as measured on this artwork. Its file states {size}, and the old outline was {why.old_outline}."
+    </small>
+  }
   if @entry.unstretched_height() is some(height) {
     <small class="span-all warning">
       "This outline stretches the artwork. "

@@ -22,7 +22,7 @@ test "new artwork changes a sheet, so a locked one refuses it" {
   tab = open_six()
   tab.click("Lock sheet 1")
   tab.click("Edit FIG. 1")
-  attach(tab, small_png())
+  attach(tab, png_of(1700, 1150))
   expect tab.is_disabled("Save and redo the rest")
   tab.click("Unlock sheet 1 now")
   tab.click("Save and redo the rest")

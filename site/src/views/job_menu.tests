@@ -1,5 +1,5 @@
 import test_tabs { BrowserTab, css, open_tab }
-import ../png_header { small_png }
+import ../png_header { png_of }
 import ../rules/examples { drawn }
 import ../steps { attach, drawn_sheets, open_six, open_with }
 
@@ -22,7 +22,7 @@ test "a saved job opens in another browser, with its locks, changes and artwork"
   tab.type("Job title", "Door hinge")
   tab.click("Lock sheet 3")
   tab.click("Edit FIG. 1")
-  attach(tab, small_png())
+  attach(tab, png_of(1700, 1150))
   tab.click("Save and redo the rest")
   choose(tab, "Save to a file")
   file = tab.downloads()[0]

@@ -1,6 +1,6 @@
 // No claim says what a view draws, so these measure it, against sizes that were worked out by hand.
 import test_tabs { BrowserTab, css }
-import ../png_header { small_png }
+import ../png_header { png_of }
 import ../rules/examples { drawn }
 import ../rules/figure { Artwork, Figure }
 import ../steps { attach, open_with }
@@ -24,9 +24,9 @@ fn in_tenths(lengths: [F64]) -> Text { lengths.map(it => it.to_fixed(1)).join(" 
 
 test "artwork is drawn at its scale, upright or sideways" {
   tab = open_two()
-  for number in 1..=2 {
-    tab.click("Edit FIG. {number}")
-    attach(tab, small_png())
+  for index, png in [png_of(3000, 4400), png_of(4000, 1000)] {
+    tab.click("Edit FIG. {index + 1}")
+    attach(tab, png)
     tab.click("Save and redo the rest")
   }
 
