@@ -34,6 +34,12 @@ pub fn insert(tab: BrowserTab, number: Str, width: Str, height: Str, lettering: 
   tab.click("Insert and redo the rest")
 }
 
+pub fn paste_list(tab: BrowserTab, list: Str) {
+  tab.click("Job")
+  tab.click("Paste a list of figures…")
+  tab.type(css("textarea"), list)
+}
+
 // The captions that are drawn on each sheet, as in "1 2 | 3".
 pub fn drawn_sheets(tab: BrowserTab) -> Text {
   sheets = List.filled_by(tab.count(css(".sheet")), index => {

@@ -1,6 +1,8 @@
-import test_tabs { BrowserTab, becomes_true, css }
+import test_tabs { BrowserTab, becomes_true, css, role }
 import ../png_header { png_of, small_png }
-import ../steps { attach, describe_figure, open_six, open_with_artwork }
+import ../rules/examples { drawn }
+import ../rules/figure { Artwork, Figure }
+import ../steps { attach, describe_figure, open_six, open_with, open_with_artwork, paste_list }
 
 with test_tabs
 
@@ -103,4 +105,49 @@ test "a size that's typed afterwards is taken" {
   tab.click("Save and redo the rest")
   tab.click("Edit FIG. 1")
   expect measurements(tab) == "90.0/60.0/4.0"
+}
+
+test "the form refuses a height that's over 1% from the artwork's, and gives that" {
+  tab = open_with_artwork()
+  tab.click("Edit FIG. 1")
+  for height in ["79.2", "80.8"] {
+    tab.type("Height (mm)", height)
+    expect not tab.is_disabled("Save and redo the rest")
+  }
+
+  for height in ["79.1", "80.9"] {
+    tab.type("Height (mm)", height)
+    expect tab.is_disabled("Save and redo the rest")
+    expect tab.texts(css(".forecast"))
+      == ["At that width, the artwork needs a height of 80 mm, to within 1%."]
+  }
+}
+
+test "it does so even if no figure could be that high" {
+  tab = replace_artwork(png_of(10, 1000, per_metre: none))
+  tab.type("Lettering (mm)", "3.2")
+  expect tab.is_disabled("Save and redo the rest") and tab.has_text(css(".forecast"), "12000 mm")
+}
+
+test "artwork whose pixels aren't square has the shape that it states" {
+  png = each(
+    png_of(1200, 400, per_metre: (10_000, 5000)),
+    png_of(600, 800, per_metre: (5000, 10_000)),
+  )
+  tab = replace_artwork(png)
+  expect measurements(tab) == "120.0/80.0/3.2" and not tab.is_disabled("Save and redo the rest")
+  tab.type("Width (mm)", "150")
+  expect tab.is_visible("Make it 100 mm high")
+}
+
+test "a job with a squashed figure still opens, and its other figures can be edited" {
+  artwork = Artwork { digest: "old", across: 1200, down: 800 }
+  tab = open_with([Figure { ..drawn("1", 120.0, 40.0), artwork }, drawn("2", 50.0, 50.0)])
+  tab.click("Edit FIG. 2")
+  tab.type("Width (mm)", "60")
+  tab.click("Save and redo the rest")
+  paste_list(tab, "3, 30, 30, 4")
+  tab.click("Add and arrange")
+  tab.click(role(:tab, "Figures"))
+  for size in ["120 × 40 mm", "60 × 50 mm", "30 × 30 mm"] { expect tab.is_visible(size) }
 }

@@ -1,5 +1,5 @@
 import test_tabs
-import ../steps { drawn_sheets, open_with }
+import ../steps { drawn_sheets, open_with, open_with_artwork, paste_list }
 
 with test_tabs
 
@@ -29,4 +29,16 @@ test "a list that was typed is still there after Escape, until it has been used"
   tab.click("Job")
   tab.click("Paste a list of figures…")
   expect tab.value(list) == ""
+}
+
+test "a line that would squash a figure's artwork is refused, with the height that suits it" {
+  tab = open_with_artwork()
+  paste_list(tab, "1, 120, 40, 3.2")
+  expect tab.is_disabled("Add and arrange")
+  expect tab.is_visible(
+    "Line 1: at that width, the artwork of FIG. 1 needs a height of 80 mm, to within 1%."
+  )
+  tab.type(list, "1, 150, 100, 4")
+  tab.click("Add and arrange")
+  expect tab.attribute("Edit FIG. 1", "data-tip") == "FIG. 1: 100%, 4 mm numerals"
 }
