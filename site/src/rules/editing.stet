@@ -2,9 +2,11 @@
 import ./brief { Bond, Brief }
 import ./figure { Figure, Number }
 import ./links { are_linked }
+import ./promises
 
 // Adds the figure in its place, or replaces the one that has its id.
 pub fn put(edit brief: Brief, figure: Figure) {
+  proved require promises.suits_its_artwork(figure)
   claim is_permutation(
     brief.figures,
     (old brief.figures).filter(it => it.id != figure.id) + [figure],
@@ -35,6 +37,7 @@ pub fn remove(edit brief: Brief, id: Int) {
 // Like `put`, but the figures that are in the way move up by one, as far as the first free number.
 // A new 8 moves 8, 8A and 9 to 9, 9A and 10, and a new 8A moves 8A to 8B.
 pub fn put_and_renumber(edit brief: Brief, figure: Figure) {
+  proved require promises.suits_its_artwork(figure)
   claim brief.links == old brief.links and brief.office == old brief.office
   claim brief.figures.has(figure)
   claim every before in old brief.figures {

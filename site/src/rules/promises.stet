@@ -194,6 +194,14 @@ pub spec fn honours(sheets: [Sheet], link: Link) -> Bool {
   }
 }
 
+// Its height is within 1% of the one that suits its artwork at its width, taken to the nearest
+// tenth of a millimetre. A job that was saved earlier may have a figure that breaks this.
+pub spec fn suits_its_artwork(figure: Figure) -> Bool {
+  artwork = figure.artwork else return true
+  suited = (2 * figure.width.units * artwork.down + artwork.across) / (2 * Int(artwork.across))
+  suited * 99 <= figure.height.units * 100 <= suited * 101
+}
+
 // Every locked sheet is still there, the same in every measure, on the same paper and margins.
 pub spec fn keeps_locks(before: DrawingSet, after: DrawingSet) -> Bool {
   every sheet in before.sheets {
