@@ -6,6 +6,7 @@ import ./rules/editing
 import ./rules/figure { Artwork, Figure, Kind, Lettering, Number }
 import ./rules/geometry { Extent, Length, Mm, is_near, mm }
 import ./rules/links
+import ./rules/promises
 
 // Why new artwork has emptied a form's lettering.
 pub data Remeasure { old_outline: Text, stated: Extent? }
@@ -121,9 +122,8 @@ pub fn FigureForm.figure(self, job: Job) -> Figure? {
 }
 
 // The height that suits the artwork at this width, if what's entered is over 1% away from it.
-pub fn FigureForm.unstretched_height(self) -> Length? {
-  artwork = try @artwork
-  wanted = try Length.of(try (try @width).mul_div(artwork.down, artwork.across, :half_up))
+pub fn FigureForm.unstretched_height(self) -> Mm? {
+  wanted = (try @artwork).height_at(try @width)
   if @height is some(height) and is_near(height, wanted) { none } else { wanted }
 }
 
@@ -133,9 +133,11 @@ pub fn FigureForm.taken_number(self, brief: Brief) -> Number? {
 }
 
 pub fn FigureForm.brief(self, job: Job) -> Brief? {
+  claim (result is not none) == (@figure(job) is some(figure) and promises.suits_its_artwork(figure))
   claim if result is some(after) { after.office == job.set.brief.office }
 
   figure = try @figure(job)
+  if figure.unstretched_height() is not none { return none }
   var brief = job.set.brief
   if @renumbers {
     editing.put_and_renumber(edit brief, figure)

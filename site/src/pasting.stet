@@ -4,7 +4,7 @@ import ./job { Job }
 import ./rules/brief { Brief }
 import ./rules/editing
 import ./rules/figure { Figure, Lettering, Number }
-import ./rules/geometry { Length, Mm }
+import ./rules/geometry { Length, Mm, mm }
 
 pub data BadLine { line_number: Int, reason: Text }
 
@@ -32,6 +32,13 @@ pub fn brief_with(job: Job, text: Str) -> Brief fails BadLine {
     figure = match brief.figures.first_where(it => it.number == pasted.number) {
       some(existing) => remeasured(existing, pasted)
       none => pasted
+    }
+
+    if figure.unstretched_height() is some(height) {
+      fail BadLine {
+        line_number: index + 1,
+        reason: "at that width, the artwork of {figure.number.caption()} needs a height of {mm(height)} mm, to within 1%",
+      }
     }
 
     editing.put(edit brief, figure)

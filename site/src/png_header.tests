@@ -29,6 +29,16 @@ fn add_chunk(edit png: List<u8>, name: Str, numbers: [u32], rest: [u8]) {
 expect read_header(small_png())
   == Header { across: 3, down: 2, outline: Extent { width: 150.0, height: 100.0 } }
 
+expect read_header(png_of(3, 2, per_metre: (0, 20))) == Header { across: 3, down: 2, outline: none }
+
+// A fax, at 204 by 98 to the inch.
+expect read_header(png_of(1728, 1078, per_metre: (8031, 3858)))
+  == Header { across: 1728, down: 2244, outline: Extent { width: 215.2, height: 279.4 } }
+
+test "no size or resolution makes it panic" (across: u32, down: u32, per_metre: (u32, u32)?) {
+  _ = read_header(png_of(across, down, per_metre: per_metre))
+}
+
 test "a file that was cut short isn't taken" {
   expect read_header(small_png()[..each(0..small_png().size - 4)]) is none
 }

@@ -1,5 +1,6 @@
 // A figure as the illustrator drew it, and what a scale does to it.
-import ./geometry { Extent, Length, Mm }
+import ./geometry { Extent, Length, Mm, is_near }
+import ./promises
 
 pub const max_number = 999
 
@@ -53,8 +54,12 @@ pub table Kind | label: Str {
   graph        | "Graph"
 }
 
-// A picture of the drawing, and its size in pixels.
+// A picture of the drawing, and its size in square pixels, which gives its shape.
 pub data Artwork { digest: Text, across: u32, down: u32 } where across > 0 and down > 0
+
+pub fn Artwork.height_at(self, width: Length) -> Mm {
+  Mm.units((2 * width.units * @down + @across) / (2 * Int(@across)))
+}
 
 // `width` and `height` are the outline, a box round the whole drawing with its numerals.
 pub data Figure {
@@ -70,6 +75,14 @@ pub data Figure {
 }
 
 pub fn Figure.name(self) -> Text { "{@number.caption()} {@title}".trim() }
+
+// The height that would suit the figure's artwork, if its own is over 1% away from that.
+pub fn Figure.unstretched_height(self) -> Mm? {
+  claim (result is none) == promises.suits_its_artwork(self)
+
+  wanted = (try @artwork).height_at(@width)
+  if is_near(@height, wanted) { none } else { wanted }
+}
 
 // The smallest scale at which the figure's lettering still reaches `minimum`.
 pub fn Figure.least_scale(self, minimum: Lettering) -> Scale {

@@ -5,7 +5,7 @@ import ../figure_form { FigureForm }
 import ../pictures
 import ../png_header { read_header }
 import ../rules/figure { Kind }
-import ../rules/geometry { mm }
+import ../rules/geometry { Length, mm }
 
 pub view ArtworkField(edit entry: FigureForm, edit is_reading: Bool) {
   var problem: Text? = none
@@ -56,8 +56,8 @@ pub view ArtworkField(edit entry: FigureForm, edit is_reading: Bool) {
       "Enter the lettering again, as measured on this artwork. Its file states {size}, and the old outline was {why.old_outline}."
     </small>
   }
-  if @entry.unstretched_height() is some(height) {
-    <small class="span-all warning">
+  if @entry.unstretched_height() is some(wanted) and Length.of(wanted) is some(height) {
+    <small class="span-all danger">
       "This outline stretches the artwork. "
       <button type="button" class="link" on.click={@entry.height = height}>
         "Make it {mm(height)} mm high"

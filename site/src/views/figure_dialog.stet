@@ -68,6 +68,8 @@ pub view FigureDialog(id: Int?) {
               "This figure has been changed or removed in another tab. Cancel, and start from how it is now."
             } else if Number.parse(@entry.number) is none {
               "Give it a number from 1 to 999, with or without a letter, such as 7 or 7A."
+            } else if @entry.height is not none and @entry.unstretched_height() is some(height) {
+              "At that width, the artwork needs a height of {mm(height)} mm, to within 1%."
             } else {
               "Enter its width, height and lettering, with one decimal place at most, to see where it will go."
             }
