@@ -1,7 +1,8 @@
 import test_tabs { BrowserTab, css, role }
+import ./png_header { png_of }
 import ./rules/examples { drawn }
 import ./rules/figure { Artwork, Figure }
-import ./steps { insert, open_six, open_with }
+import ./steps { attach, insert, open_six, open_with }
 
 with test_tabs
 
@@ -66,4 +67,49 @@ test "it only asks about the sheets that are being printed" {
   tab.click("Print anyway")
   tab.set_printing(true)
   expect tab.texts(css(".heading")) == ["2/2"]
+}
+
+// Each has a sheet. FIG. 1 has artwork, and FIG. 2 has a sketch.
+fn open_drawn_and_sketched() -> BrowserTab {
+  figures = ["1", "2"].map(number => drawn(number, 170.0, 240.0, lettering: 3.2))
+  tab = open_with(figures.map(figure => Figure { ..figure, kind: :mechanism }))
+  tab.click("Edit FIG. 1")
+  attach(tab, png_of(1700, 2400))
+  tab.click("Save and redo the rest")
+  tab
+}
+
+test "a sketch stays on the screen, and paper says that there's no artwork" {
+  tab = open_drawn_and_sketched()
+  if each(true, false) {
+    tab.click("Print")
+    expect tab.is_visible("Print without the artwork of FIG. 2?")
+    tab.click("Print anyway")
+  }
+
+  tab.set_printing(true)
+  expect tab.texts(css(".sheet:nth-child(2) text")) == ["2/2", "No artwork", "FIG. 2"]
+  expect tab.count(css(".outline")) == 1 and tab.count(css(".sketch *")) == 0
+  tab.set_printing(false)
+  expect tab.count(css(".sketch polygon")) > 0 and not tab.is_visible("No artwork")
+}
+
+test "a sketch on a sheet that isn't being printed isn't asked about" {
+  tab = open_drawn_and_sketched()
+  tab.click("Track changes without locking")
+  tab.click("Edit FIG. 1")
+  tab.type("Height (mm)", "239")
+  tab.click("Save and redo the rest")
+  tab.click("Print these")
+  expect tab.count(css("dialog")) == 0
+  tab.set_printing(true)
+  expect tab.texts(css(".heading")) == ["1/2"]
+}
+
+test "one question names the figures with no artwork, and those whose artwork isn't loaded" {
+  tab = open_with([drawn("1", 50.0, 50.0), without_picture("2"), drawn("3", 50.0, 50.0)])
+  tab.click("Print")
+  expect tab.is_visible("Print without the artwork of FIGS. 1, 2, 3?")
+  tab.click("Print anyway")
+  expect tab.count(css("dialog")) == 0
 }
