@@ -133,7 +133,8 @@ pub fn FigureForm.taken_number(self, brief: Brief) -> Number? {
 }
 
 pub fn FigureForm.brief(self, job: Job) -> Brief? {
-  claim (result is not none) == (@figure(job) is some(figure) and promises.suits_its_artwork(figure))
+  claim (result is not none)
+    == (@figure(job) is some(figure) and promises.suits_its_artwork(figure))
   claim if result is some(after) { after.office == job.set.brief.office }
 
   figure = try @figure(job)

@@ -8,11 +8,12 @@ import { withPage } from "./tools/browser.mjs";
 import { readPages } from "./tools/pdf.mjs";
 
 const papers = { a4: { width: 210, height: 297 }, letter: { width: 215.9, height: 279.4 } };
+const notice = "No artwork";
 
 const png = "iVBORw0KGgoAAAANSUhEUgAAAAMAAAACCAAAAAC4HznGAAAACXBIWXMAAAAUAAAA"
   + "FAFcjIF8AAAAEElEQVR42mNg0AhgSOnZAgAFgAIdxR9S/wAAAABJRU5ErkJggg==";
 
-// Every figure gets artwork but FIG. 5, which keeps its sketch. Nothing is locked.
+// Every figure gets artwork but FIG. 5, which only has a sketch. Nothing is locked.
 function jobFile() {
   const file = JSON.parse(readFileSync(new URL("../src/golden/hinge.json", import.meta.url)));
   const artwork = { digest: createHash("sha256").update(png, "base64").digest("hex"), across: 3, down: 2 };
@@ -41,7 +42,7 @@ async function expectTruePrint(page, paper) {
   assert.equal(printed.length, sheets.length, "each sheet is one page");
 
   for (const [index, { placements, is_sideways }] of sheets.entries()) {
-    const { pictures, texts } = printed[index];
+    const { pictures, texts, strokes } = printed[index];
     const [name, turn] = [`${paper} sheet ${index + 1}`, is_sideways ? 90 : 0];
 
     // Chromium rounds the size of a page to whole points.
@@ -51,19 +52,17 @@ async function expectTruePrint(page, paper) {
     assert.equal(pictures.length, outlines.length, `the count of pictures on ${name}`);
     outlines.forEach((outline, at) => expectNear(`artwork on ${name}`, pictures[at], { ...outline, turn }));
 
-    const words = texts.filter(it => !isNumeral(it));
-    assert.deepEqual(words.map(it => it.text), [`${index + 1}/${sheets.length}`, ...placements.map(captionOf)]);
+    // Nothing else is written, and the only lines are the outlines of figures that have no artwork.
+    const labels = placements.flatMap(it => (it.figure.artwork ? [captionOf(it)] : [notice, captionOf(it)]));
+    assert.deepEqual(texts.map(it => it.text), [`${index + 1}/${sheets.length}`, ...labels]);
+    assert.equal(strokes, placements.length - outlines.length, `the count of lines on ${name}`);
+
+    const words = texts.filter(it => it.text !== notice);
     placements.forEach((placed, at) => {
       expectNear(`${captionOf(placed)} on ${name}`, words[at + 1], { ...baseline(placed.caption, is_sideways), turn });
     });
 
     for (const word of words) expectHeight(word, brief.office.format.caption_height);
-
-    const sketched = placements.find(it => !it.figure.artwork);
-    assert.equal(texts.some(isNumeral), sketched !== undefined, `numerals on ${name}`);
-    for (const numeral of texts.filter(isNumeral)) {
-      expectHeight(numeral, Math.floor((sketched.figure.lettering * sketched.scale) / 10) / 10);
-    }
   }
 }
 
@@ -71,8 +70,6 @@ async function expectTruePrint(page, paper) {
 function expectHeight(text, capitals) {
   expectNear(`"${text.text}"`, text, { capitals }, 0.01);
 }
-
-const isNumeral = ({ text }) => /^\d+$/.test(text);
 
 function captionOf({ figure: { number } }) {
   return `FIG. ${number.whole}${number.letter ? String.fromCharCode(64 + number.letter) : ""}`;
@@ -99,4 +96,19 @@ await withPage(process.env.SITE, async page => {
   await page.click("Enlarge sheet 2");
   await page.waitFor(() => document.querySelector("dialog[open] .paper") !== null);
   await expectTruePrint(page, "letter");
+});
+
+// The sample has every kind of sketch but the plain one, on upright and sideways sheets.
+await withPage(process.env.SITE, async page => {
+  await page.click("Add figure");
+  await page.fill("Stand-in sketch", "blank");
+  for (const side of ["Width", "Height"]) await page.fill(side, "80");
+  await page.click("Insert and redo the rest");
+  await page.waitFor(() => document.querySelectorAll(".sheet .sketch").length === 31);
+  await expectTruePrint(page, "a4");
+
+  // Nor does a dialog's copy of a sketch get out.
+  await page.click("Enlarge sheet 1");
+  await page.waitFor(() => document.querySelector("dialog[open] .sketch") !== null);
+  await expectTruePrint(page, "a4");
 });

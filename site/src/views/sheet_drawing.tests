@@ -83,3 +83,10 @@ test "the notice for missing artwork stays inside a small outline" {
     expect notice[axis] + notice[axis + 2] <= outline[axis] + outline[axis + 2]
   }
 }
+
+test "a sketch's numerals have their true size" {
+  tab = open_with([drawn("1", 300.0, 440.0)])
+
+  // At 55%, 6.4 mm capitals are 3.5 mm high, which takes a font of 4.89 mm.
+  expect tab.attribute(css(".sketch"), "font-size")?.to_float()?.to_fixed(2) == "4.89"
+}
