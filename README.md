@@ -16,7 +16,7 @@ It opens on a sample of thirty figures. **Job** starts your own, and saves or op
 4. Add a late figure, either as 7A, or as a new 8 that renumbers the rest. The unlocked sheets are redone, and each changed sheet is listed until you **Mark as sent**.
 5. **Print** all the sheets or the changed ones, at 100%, or download the placements for a drawing program.
 
-A figure is drawn from the PNG that you attach. Until then it has a made-up sketch in a dashed outline, whose numerals are their true size.
+A figure is drawn from the PNG that you attach. Until then it has a made-up sketch in a dashed outline, whose numerals are their true size. A sketch is only for the screen. On paper, even by the browser's own Print command, such a figure has just its dashed outline, the words "No artwork" and its caption. The page's print buttons ask first, and name each figure on the sheets being printed whose artwork is absent or not loaded.
 
 Attaching or replacing artwork sets the width and height to the size that the PNG states, if it states one. A side that's outside 0.1 to 10,000 mm is left blank. The lettering is emptied too, unless the PNG states a size within 1% of both the old width and the old height, or the form had neither. Files can state the wrong size, so you may type another afterwards, and your word is then taken.
 
@@ -65,7 +65,7 @@ If the search ever failed a check, that redo would panic and its sheets wouldn't
 ### Only tested
 
 - **The count of sheets, and refusing only when it has to.** These are compared with a slow model that works out its own sizes, on up to 14 figures and on sessions of 30 edits, with random limits, links, locks and earlier sets. A refusal that's only due to a lock has to name a locked sheet.
-- **What's drawn and printed.** Artwork, captions and sheet numbers are measured in Chromium. [print.mjs](site/test/print.mjs) prints one job to PDF on each paper, and measures the pages, the places of artwork and captions, and the height of the lettering. [ink.mjs](site/test/ink.mjs) finds each figure's pixels on full sheets, in two fonts. A real printer hasn't been tried.
+- **What's drawn and printed.** Artwork, captions and sheet numbers are measured in Chromium. [print.mjs](site/test/print.mjs) prints one job to PDF on each paper, and another that has every kind of sketch. It measures the pages, the places of artwork and captions, and the height of the lettering, and accounts for every line and word, so that no sketch is among them. [ink.mjs](site/test/ink.mjs) finds each figure's pixels on full sheets, in two fonts. A real printer hasn't been tried.
 - How far figures grow, when a sheet is turned, leaving unlocked sheets alone, reading the forms and pasted lists, and saving. [crash.mjs](site/test/crash.mjs) kills the browser to see that the job outlasts that.
 
 Nothing checks a figure's entered lettering against its artwork. The page takes your word for it.
@@ -77,7 +77,6 @@ Nothing checks a figure's entered lettering against its artwork. The page takes 
 - Figure order is never broken to spare a locked sheet. A late figure that falls between two figures on one is refused, with a button to unlock that. Likewise, two views that share a sheet bring along those between them.
 - A locked sheet's "3/12" may change, and the sheet is then listed as renumbered.
 - A hand-edited job with a stray caption, or a sheet out of order, opens with a warning and an offer to redo the sheet.
-- **Should a made-up sketch be printed?** Here it is, under the real caption, and only its dashed outline tells it from a drawing. It could be left out or stamped instead.
 - **May the gap be 3 mm or less?** Here it may, though a caption can then be as near to the next figure as to its own, and touches that at 0.
 - Among sets with the fewest sheets, it prefers to change few sheets, then to turn few, and then to fill them evenly. Figures then grow into the spare room, smallest lettering first, up to the largest scale. One whose lettering is too small is enlarged past that.
 - All the figures on a sheet stand the same way. A sheet is turned if its figures only fit that way, or if that makes its lettering about a fifth larger.

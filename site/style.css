@@ -201,7 +201,7 @@ input:invalid { border-color: var(--destructive) }
 
 @media print {
   :root { background: white }
-  dialog, [popover], .top-bar, .board-head, .hint, .alert, .changes-panel, .figure-table, .sheet > :not(.paper), .sight, .figure-button,
+  dialog, [popover], .top-bar, .board-head, .hint, .alert, .changes-panel, .figure-table, .sheet > :not(.paper), .sight, .sketch > *, .figure-button,
   .only-changed .sheet:not(:has(.verdict)) { display: none }
   body, .app, .workspace, .workspace > main, .workspace [role="tabpanel"], .sheets { display: block; min-height: 0; margin: 0; padding: 0; background: none }
   .sheet { break-inside: avoid }

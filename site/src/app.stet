@@ -16,7 +16,7 @@ import ./views/top_bar { TopBar }
 
 // No button prints a figure without its artwork, unless the illustrator has agreed to that.
 claim before Window.print() {
-  printing.unloaded_figures returned [] or dialog.confirm returned true
+  printing.figures_without_artwork returned [] or dialog.confirm returned true
 }
 
 type Shortcut = undo | redo

@@ -10,11 +10,12 @@ pub var is_only_changed = false
 pub action print(only_changed: Bool = false) {
   skip if running
 
-  unloaded = unloaded_figures(only_changed)
-  if not unloaded.is_empty() {
-    question = "Print without the artwork of {wording.captions(unloaded)}?"
-    detail = "It's still loading, or it's missing from this browser and has to be attached again."
-    if not await dialog.confirm(question, detail: detail, accept: "Print anyway") { return }
+  lacking = figures_without_artwork(only_changed)
+  if not lacking.is_empty() {
+    question = "Print without the artwork of {wording.captions(lacking)}?"
+    if not await dialog.confirm(question, detail: explain(lacking), accept: "Print anyway") {
+      return
+    }
   }
 
   @is_only_changed = only_changed
@@ -22,8 +23,24 @@ pub action print(only_changed: Bool = false) {
   Window.print()
 }
 
-// The figures that would be printed without their artwork.
-pub fn unloaded_figures(only_changed: Bool) -> List<Figure> {
+fn explain(lacking: [Figure]) -> Text {
+  var notes = List<Text>()
+  if lacking.any(figure => figure.artwork is none) {
+    notes.push("Sketches aren't printed, so a figure with no artwork is only a dashed outline.")
+  }
+
+  unloaded = lacking.filter(figure => figure.artwork is not none)
+  if not unloaded.is_empty() {
+    notes.push(
+      "The artwork of {wording.captions(unloaded)} is still loading, or it's missing from this browser and has to be attached again."
+    )
+  }
+
+  notes.join(" ")
+}
+
+// The figures on the sheets being printed whose artwork is absent, or isn't loaded.
+pub fn figures_without_artwork(only_changed: Bool) -> List<Figure> {
   sheets = if only_changed {
     desk.changes.filter_map(change => change.index()).map(index => desk.set.sheets[index])
   } else {
@@ -32,7 +49,7 @@ pub fn unloaded_figures(only_changed: Bool) -> List<Figure> {
 
   sheets
     .flat_map(sheet => sheet.figures())
-    .filter(figure => figure.artwork is some(artwork) and pictures.url(artwork.digest) is none)
+    .filter(figure => figure.artwork is not some(artwork) or pictures.url(artwork.digest) is none)
 }
 
 // The browser's own Print command should get the whole set again.

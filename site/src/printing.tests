@@ -35,6 +35,8 @@ test "the changed sheets can be printed by themselves, just the once" {
   tab.click("Lock sheet 1")
   insert(tab, "4A", "170", "20", "3.2")
   tab.click("Print these")
+  expect tab.is_visible("Print without the artwork of FIGS. 3, 4, 4A?")
+  tab.click("Print anyway")
   tab.set_printing(true)
   expect tab.texts(css(".heading")) == ["2/3"]
   tab.set_printing(false)
@@ -89,9 +91,9 @@ test "a sketch stays on the screen, and paper says that there's no artwork" {
 
   tab.set_printing(true)
   expect tab.texts(css(".sheet:nth-child(2) text")) == ["2/2", "No artwork", "FIG. 2"]
-  expect tab.count(css(".outline")) == 1 and tab.count(css(".sketch *")) == 0
+  expect tab.is_visible(css(".outline")) and not tab.is_visible(css(".sketch *"))
   tab.set_printing(false)
-  expect tab.count(css(".sketch polygon")) > 0 and not tab.is_visible("No artwork")
+  expect tab.is_visible(css(".sketch *")) and not tab.is_visible("No artwork")
 }
 
 test "a sketch on a sheet that isn't being printed isn't asked about" {
@@ -110,6 +112,7 @@ test "one question names the figures with no artwork, and those whose artwork is
   tab = open_with([drawn("1", 50.0, 50.0), without_picture("2"), drawn("3", 50.0, 50.0)])
   tab.click("Print")
   expect tab.is_visible("Print without the artwork of FIGS. 1, 2, 3?")
+  expect tab.has_text(css("dialog"), "The artwork of FIG. 2 is still loading")
   tab.click("Print anyway")
   expect tab.count(css("dialog")) == 0
 }

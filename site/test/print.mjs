@@ -42,7 +42,7 @@ async function expectTruePrint(page, paper) {
   assert.equal(printed.length, sheets.length, "each sheet is one page");
 
   for (const [index, { placements, is_sideways }] of sheets.entries()) {
-    const { pictures, texts, strokes } = printed[index];
+    const { pictures, texts, shapes } = printed[index];
     const [name, turn] = [`${paper} sheet ${index + 1}`, is_sideways ? 90 : 0];
 
     // Chromium rounds the size of a page to whole points.
@@ -52,10 +52,10 @@ async function expectTruePrint(page, paper) {
     assert.equal(pictures.length, outlines.length, `the count of pictures on ${name}`);
     outlines.forEach((outline, at) => expectNear(`artwork on ${name}`, pictures[at], { ...outline, turn }));
 
-    // Nothing else is written, and the only lines are the outlines of figures that have no artwork.
+    // Nothing else is written, and the only shapes are the paper and the dashed outlines.
     const labels = placements.flatMap(it => (it.figure.artwork ? [captionOf(it)] : [notice, captionOf(it)]));
     assert.deepEqual(texts.map(it => it.text), [`${index + 1}/${sheets.length}`, ...labels]);
-    assert.equal(strokes, placements.length - outlines.length, `the count of lines on ${name}`);
+    assert.equal(shapes, 1 + placements.length - outlines.length, `the count of shapes on ${name}`);
 
     const words = texts.filter(it => it.text !== notice);
     placements.forEach((placed, at) => {
@@ -107,7 +107,17 @@ await withPage(process.env.SITE, async page => {
   await page.waitFor(() => document.querySelectorAll(".sheet .sketch").length === 31);
   await expectTruePrint(page, "a4");
 
-  // Nor does a dialog's copy of a sketch get out.
+  await page.run(() => Object.assign(window, { prints: 0, print: () => window.prints++ }) && null);
+  for (const answer of ["Cancel", "Print anyway"]) {
+    await page.click("Print");
+    await page.waitFor(() => document.querySelector("dialog[open]") !== null);
+    assert.equal(await page.run(() => window.prints), 0, "nothing is printed before a yes");
+    await page.click(answer);
+    await page.waitFor(() => document.querySelector("dialog[open]") === null);
+  }
+  await page.waitFor(() => window.prints === 1);
+
+  // A dialog has its own copy of a sketch.
   await page.click("Enlarge sheet 1");
   await page.waitFor(() => document.querySelector("dialog[open] .sketch") !== null);
   await expectTruePrint(page, "a4");

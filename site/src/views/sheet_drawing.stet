@@ -1,7 +1,8 @@
-// A sheet as it will print, in millimetres. The line round the sight only shows on a screen.
+// A sheet as it will print, in millimetres. The line round the sight and the sketches only show on
+// a screen.
 import ../pictures
 import ../rules/figure { Figure, Scale }
-import ../rules/geometry { Rect, float }
+import ../rules/geometry { Extent, Rect, float }
 import ../rules/office { Format }
 import ../rules/sheet { Placement, Sheet }
 import ../sketch/sketch { Sketch }
@@ -91,11 +92,17 @@ view Drawing(placed: Placement, is_sideways: Bool) {
       />
     } else if placed.figure.artwork is none {
       <StandInSketch figure={placed.figure} scale={placed.scale}/>
+      <Notice class="print-only" words="No artwork" room={@extent}/>
     } else {
-      size = min(min(float(@extent.width) / 12.0, float(@extent.height) / 2.0), 5.0)
-      <text x={size * 0.4} y={size * 1.4} font-size={size}>"Artwork not loaded"</text>
+      <Notice words="Artwork not loaded" room={@extent}/>
     }
   </Standing>
+}
+
+view Notice(words: Str, room: Extent, ...text) {
+  live size = min(min(float(room.width) / 12.0, float(room.height) / 2.0), 5.0)
+
+  <text x={@size * 0.4} y={@size * 1.4} font-size={@size} ...>{words}</text>
 }
 
 view StandInSketch(figure: Figure, scale: Scale) {

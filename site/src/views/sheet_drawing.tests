@@ -74,10 +74,10 @@ test "a large sheet number stays between narrow margins" {
 }
 
 test "the notice for missing artwork stays inside a small outline" {
-  artwork = Artwork { digest: "lost", across: 4, down: 1 }
+  artwork = each(some(Artwork { digest: "lost", across: 4, down: 1 }), none)
   tab = open_with([Figure { ..drawn("1", 20.0, 5.0), artwork }])
   tab.set_printing(true)
-  (outline, notice) = (measure(tab, 1, ".outline"), measure(tab, 1, "text:not([class])"))
+  (outline, notice) = (measure(tab, 1, ".outline"), measure(tab, 1, "text:not(.heading, .caption)"))
   for axis in 0..2 {
     expect notice[axis] >= outline[axis]
     expect notice[axis] + notice[axis + 2] <= outline[axis] + outline[axis + 2]

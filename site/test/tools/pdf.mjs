@@ -16,7 +16,7 @@ export function readPages(bytes) {
 
 function readPage(source, follow) {
   const [width, height] = source.match(/MediaBox \[0 0 (\S+) (\S+)\]/).slice(1).map(it => it * mmPerPoint);
-  const page = { width, height, pictures: [], texts: [], strokes: 0 };
+  const page = { width, height, pictures: [], texts: [], shapes: 0 };
   const saved = [];
   let matrix = [mmPerPoint, 0, 0, -mmPerPoint, 0, height], operands = [], font, size;
 
@@ -25,7 +25,7 @@ function readPage(source, follow) {
     if (word === "Q") matrix = saved.pop();
     if (word === "cm") matrix = multiply(operands.map(Number), matrix);
     if (word === "Do") page.pictures.push(picture(matrix));
-    if (/^(S|s|B\*?|b\*?)$/.test(word)) page.strokes++;
+    if (/^[SsFfBb]\*?$/.test(word)) page.shapes++;
     if (word === "Tf") [font, size] = [readFont(follow(source, operands[0].slice(1)), follow), operands[1]];
     if (word === "Tm") {
       const [a, b, c, d, x, y] = multiply(operands.map(Number), matrix);
