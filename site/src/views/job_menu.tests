@@ -61,3 +61,19 @@ test "the placements download with their measurements" {
   expect tab.downloads()[0].text().lines()[1..]
     == ["FIG. 1,,1,0,55,27.5,35,165,242,100.2,280", "FIG. 2,,2,90,63,74.5,34,63,252,140.5,150.3"]
 }
+
+const cut_off = `{"title":"Hinge"`
+const offer = "Download the unreadable job"
+
+test "a job that can't be read is offered in the warning, and later still in the menu" {
+  tab = open_six()
+  tab.click("Job")
+  expect tab.is_visible("Save to a file") and not tab.is_visible(offer)
+  tab.store(:unsent, "job", cut_off)
+  tab.reload()
+  tab.click("Download it")
+  tab.click("Lock sheet 1")
+  tab.reload()
+  choose(tab, offer)
+  expect tab.downloads().map(file => file.text()) == [cut_off, cut_off]
+}
