@@ -1,4 +1,4 @@
-import test_tabs { BrowserTab, css, open_tab }
+import test_tabs { BrowserTab, TabStorageArea, css, open_tab, role }
 import ../png_header { png_of }
 import ../rules/examples { drawn }
 import ../steps { attach, drawn_sheets, open_six, open_with }
@@ -76,4 +76,60 @@ test "a job that can't be read is offered in the warning, and later still in the
   tab.reload()
   choose(tab, offer)
   expect tab.downloads().map(file => file.text()) == [cut_off, cut_off]
+}
+
+// Takes every unreadable job that the menu offers.
+fn rescued(tab: BrowserTab) -> List<Text> {
+  before = tab.downloads().size
+  tab.click("Job")
+  offers = tab.texts(role(:menuitem)).filter(item => item.contains("unreadable"))
+  tab.press("escape")
+  for item in offers { choose(tab, item) }
+  tab.downloads()[before..].map(file => file.text()).sorted()
+}
+
+test "it's offered just as it was, wherever any version kept it and whatever is done next" {
+  set_time_limit(120s)
+  (area, key, text): (TabStorageArea, Str, Str) = each(
+    (:unsent, "job", " \{ \"title\": \"Türangel 蝶番\",\r\n"),
+    (:unsent, "job", ""),
+    (:local, "job", `{"set":7}`),
+    (:local, "job.unread", cut_off),
+  )
+
+  tab = open_tab("/")
+  tab.store(area, key, text)
+  expect rescued(tab) == [text]
+  for clicks in ["Lock sheet 1", "Undo", "Job/Start an empty job", "Job/Open the sample"] {
+    for target in clicks.split('/') { tab.click(target) }
+    expect rescued(tab) == [text]
+  }
+
+  tab.reload()
+  expect rescued(tab) == [text]
+}
+
+test "each of several is offered, and the warning has the one that it's about" {
+  set_time_limit(120s)
+  tab = open_tab("/")
+  var lost = List<Text>()
+  areas: List<TabStorageArea> = [:local, :unsent, :unsent, :unsent]
+  for index, area in areas {
+    lost.push("job {index}")
+    tab.store(area, "job", lost[index])
+    tab.reload()
+    tab.click("Download it")
+    expect tab.downloads().last()?.text() == lost[index]
+    tab.click("Lock sheet 1")
+  }
+
+  expect rescued(tab) == lost and rescued(open_tab("/")) == lost
+}
+
+test "a job that can be read is never offered as one that can't" {
+  tab = open_six()
+  tab.store(:local, "job", tab.stored(:unsent, "job"))
+  tab.click("Lock sheet 1")
+  tab.reload()
+  expect rescued(tab).is_empty()
 }
