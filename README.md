@@ -66,7 +66,7 @@ If the search ever failed a check, that redo would panic and its sheets wouldn't
 
 - **The count of sheets, and refusing only when it has to.** These are compared with a slow model that works out its own sizes, on up to 14 figures and on sessions of 30 edits, with random limits, links, locks and earlier sets. A refusal that's only due to a lock has to name a locked sheet.
 - **What's drawn and printed.** Artwork, captions and sheet numbers are measured in Chromium. [print.mjs](site/test/print.mjs) prints one job to PDF on each paper, and another that has every kind of sketch. It measures the pages, the places of artwork and captions, and the height of the lettering, and accounts for every line and word, so that no sketch is among them. [ink.mjs](site/test/ink.mjs) finds each figure's pixels on full sheets, in two fonts. A real printer hasn't been tried.
-- How far figures grow, when a sheet is turned, leaving unlocked sheets alone, reading the forms and pasted lists, and saving. [crash.mjs](site/test/crash.mjs) kills the browser to see that the job outlasts that.
+- How far figures grow, when a sheet is turned, leaving unlocked sheets alone, reading the forms and pasted lists, saving, and finding the jobs that can't be read. [crash.mjs](site/test/crash.mjs) kills the browser to see that the job outlasts that.
 
 Nothing checks a figure's entered lettering against its artwork. The page takes your word for it.
 
@@ -81,7 +81,7 @@ Nothing checks a figure's entered lettering against its artwork. The page takes 
 - Among sets with the fewest sheets, it prefers to change few sheets, then to turn few, and then to fill them evenly. Figures then grow into the spare room, smallest lettering first, up to the largest scale. One whose lettering is too small is enlarged past that.
 - All the figures on a sheet stand the same way. A sheet is turned if its figures only fit that way, or if that makes its lettering about a fifth larger.
 - Lengths are to a tenth of a millimetre, scales are whole percentages, and figures are numbered 1 to 999 with an optional letter.
-- The browser keeps one job. Attached artwork stays in its storage until the site's data is cleared. So does a saved job that can't be read, but the page has no way to get that out.
+- The browser keeps one job. Attached artwork stays in its storage until the site's data is cleared. So does a saved job that can't be read. The warning offers that as a download, exactly as it was stored, and so does the **Job** menu for as long as the browser has it. If there are several, the menu has each. Such a text is the `job` field of a saved file, so a mended one opens as `{"version":1,"artwork":[],"job":…}`.
 
 ## The code
 
@@ -90,7 +90,7 @@ Nothing checks a figure's entered lettering against its artwork. The page takes 
 | rules/ | Figures, limits and sheets, the promises, their checks and the harms that they rule out, and the list of changes |
 | layout/ | The search, which starts in arrange.stet |
 | sketch/ | The stand-in drawings |
-| job.stet, desk.stet | A job, and the page's saved state with its undo |
+| job.stet, desk.stet, unreadable.stet | A job, the page's saved state with its undo, and the saved jobs that can't be read |
 | app.stet, views/ | What's on the screen |
 
 It uses Stet's look, data_table, zoomable, undo, uploads, icons, dialog, toasts, tabs, menus, tooltips, shortcuts and MultiSelect. It leaves out sortable, since a figure's place is its number, which the application's text cites and a stray drag shouldn't change. It leaves out panes, since the sheets scroll and print with the page, beside a list that needs no resizing. And it leaves out diff_view, which compares text and not sheets.

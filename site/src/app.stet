@@ -6,6 +6,7 @@ import widgets/toasts
 import widgets/tooltips
 import ./desk
 import ./printing
+import ./unreadable
 import ./views/changes_panel { ChangesPanel }
 import ./views/dialogs { Dialogs }
 import ./views/figure_table { FigureTable }
@@ -42,7 +43,10 @@ view Page() {
       <main>
         if desk.is_unreadable {
           <p class="alert warning" role="alert">
-            "The job saved in this browser couldn't be read, so this is the sample."
+            "The job saved in this browser couldn't be read, so this is the sample. "
+            if unreadable.jobs.first() is some(text) {
+              <button class="link" on.click={unreadable.download(text)}>"Download it"</button>
+            }
           </p>
         }
         if desk.set.sheets.is_empty() { <Empty/> } else { <Board/> }

@@ -7,6 +7,7 @@ import ../desk
 import ../job { Job }
 import ../job_files
 import ../sample { sample_job }
+import ../unreadable
 import ./dialogs
 
 action replace_job(next: Job) {
@@ -36,6 +37,15 @@ pub view JobMenu() {
     <hr/>
     <MenuItem on.click={dialogs.open(:paste)}>"Paste a list of figures…"</MenuItem>
     <MenuItem on.click={job_files.save_placements()}>"Download placements (CSV)"</MenuItem>
+    for index, text in unreadable.jobs key index {
+      <MenuItem on.click={unreadable.download(text)}>
+        if unreadable.jobs.size == 1 {
+          "Download the unreadable job"
+        } else {
+          "Download unreadable job {index + 1}"
+        }
+      </MenuItem>
+    }
   </Menu>
 }
 
