@@ -6,10 +6,11 @@ import ./png_header { png_of }
 import ./rules/brief { Brief }
 import ./rules/examples { drawn }
 import ./rules/figure { Figure }
+import ./rules/office { Office }
 
-pub fn open_with(figures: List<Figure>) -> BrowserTab {
+pub fn open_with(figures: List<Figure>, office: Office = Office {}) -> BrowserTab {
   var job = Job(title: "Hinge")
-  job.redo(Brief { figures }) catch _ { panic("the figures can't be arranged") }
+  job.redo(Brief { figures, office }) catch _ { panic("the figures can't be arranged") }
   tab = open_tab("/")
   tab.store(:unsent, "job", json.encode(job))
   tab.reload()

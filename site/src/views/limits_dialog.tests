@@ -1,5 +1,6 @@
 import test_tabs { css }
-import ../steps { drawn_sheets, open_six }
+import ../rules/examples { drawn }
+import ../steps { drawn_sheets, insert, open_six, open_with }
 
 with test_tabs
 
@@ -65,4 +66,40 @@ test "each limit is kept as it was entered" {
   tab.reload()
   tab.click("Limits")
   for (label, text) in entries { expect tab.value(label) == text }
+}
+
+const narrow_gap = "The gap has to be over 3 mm. A caption is 3 mm from its own figure, and has to be farther than that from any other."
+
+test "a gap of 3 mm or less is refused, with the reason" {
+  tab = open_six()
+  tab.click("Limits")
+  for gap in ["0", "3"] {
+    tab.type("Gap between figures (mm)", gap)
+    expect tab.is_disabled("Apply and redo") and tab.texts(css(".forecast")) == [narrow_gap]
+  }
+
+  tab.type("Gap between figures (mm)", "3.1")
+  tab.click("Apply and redo")
+  tab.click("Limits")
+  expect tab.value("Gap between figures (mm)") == "3.1"
+}
+
+test "a job that was saved with no gap opens unchanged, and its figures can be edited" {
+  // Two of these only share a sheet if there's no gap.
+  figures = ["1", "2", "3"].map(number => drawn(number, 170.0, 119.0, lettering: 3.2))
+  tab = open_with(figures, office: Office { gap: 0.0 })
+  tab.click("Lock sheet 1")
+  saved = tab.stored(:unsent, "job")
+
+  // To look at its limits isn't to have typed something.
+  tab.click("Limits")
+  expect tab.is_visible(narrow_gap) and tab.is_disabled("Apply and redo")
+  tab.reload()
+  expect tab.stored(:unsent, "job") == saved and tab.browser_messages().is_empty()
+
+  insert(tab, "4", "170", "119", "3.2")
+  tab.click("Edit FIG. 3")
+  tab.type("Width (mm)", "160")
+  tab.click("Save and redo the rest")
+  expect drawn_sheets(tab) == "1 2 | 3 4" and tab.texts(css(".sheet.locked h3")) == ["Sheet 1"]
 }
