@@ -40,6 +40,27 @@ spec fn is_between(outline: Rect, caption: Rect, x: Mm, y: Mm) -> Bool {
     or covers(caption, caption.left, y) and outline.left + outline.width <= x < caption.left
 }
 
+// A reader gives a caption to the nearest figure. Limits only takes a gap that meets this
+// condition, but a job that was saved earlier may have any.
+pub proof fn a_caption_is_nearest_to_its_own_figure(set: DrawingSet) {
+  claim every sheet in set.sheets {
+    if promises.sets_captions_apart(set.brief.office) and promises.reads_plainly(sheet) {
+      every i, own in sheet.placements {
+        every j, other in sheet.placements {
+          i == j or distance(own.caption, own.outline) < distance(own.caption, other.outline)
+        }
+      }
+    }
+  }
+}
+
+// The wider of the spaces between them, across and down, in tenths of a millimetre.
+spec fn distance(a: Rect, b: Rect) -> Int {
+  across = max(b.left - a.left - a.width, a.left - b.left - b.width)
+  down = max(b.top - a.top - a.height, a.top - b.top - b.height)
+  max(across, down).units
+}
+
 // Artwork is stretched to fill its outline. So this goes by the outline, and not by the scale.
 pub proof fn no_numeral_is_too_small(set: DrawingSet) {
   claim every sheet in set.sheets {

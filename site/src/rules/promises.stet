@@ -126,6 +126,8 @@ spec fn are_apart(a: Rect, b: Rect, gap: Mm) -> Bool {
     or a.top - (b.top + b.height) >= gap
 }
 
+pub spec fn sets_captions_apart(office: Office) -> Bool { office.gap > 3.0 }
+
 // A reader can tell which caption is whose, and which figure comes next. A sheet that was edited by
 // hand may be sound without this.
 pub spec fn reads_plainly(sheet: Sheet) -> Bool {

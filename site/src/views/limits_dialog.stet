@@ -4,6 +4,7 @@ import ../desk
 import ../rules/brief { Brief }
 import ../rules/figure { Lettering }
 import ../rules/office { CaptionHeight, Format, LargestScale, Margin, Office, Paper }
+import ../rules/promises
 import ../rules/sheet { Sheet }
 import ./dialogs
 import ./forecast { Forecast }
@@ -30,6 +31,8 @@ fn LimitsForm.new(office: Office) -> LimitsForm {
 }
 
 fn LimitsForm.office(self) -> Office? {
+  claim if result is some(office) { promises.sets_captions_apart(office) }
+
   Office {
     format: Format {
       paper: @paper,
