@@ -60,6 +60,7 @@ If the search ever failed a check, that redo would panic and its sheets wouldn't
 - Renumbering and pasting change no link, and removing a figure breaks just its own. None of those changes the limits, and nor does linking or a figure's form.
 - Attaching artwork gives the form the size that the file was found to state, and keeps the lettering just when the rule above says so. Reading that size from the PNG, what the form says, and saving the form are only tested.
 - Neither the form nor a pasted list can give a figure a height that's over 1% from the one that suits its artwork. Finding the artwork's shape, and the height that a refusal gives, are only tested.
+- Limits only takes a gap over 3 mm. With such a gap, each caption is nearer to its own figure than to any other, unless its sheet was edited by hand.
 - The page only starts a print if it has found no artwork missing, or a question has been answered with yes. Finding the missing artwork, and what's asked, are only tested. The browser's own Print command doesn't ask.
 
 ### Only tested
@@ -77,7 +78,7 @@ Nothing checks a figure's entered lettering against its artwork. The page takes 
 - Figure order is never broken to spare a locked sheet. A late figure that falls between two figures on one is refused, with a button to unlock that. Likewise, two views that share a sheet bring along those between them.
 - A locked sheet's "3/12" may change, and the sheet is then listed as renumbered.
 - A hand-edited job with a stray caption, or a sheet out of order, opens with a warning and an offer to redo the sheet.
-- **May the gap be 3 mm or less?** Here it may, though a caption can then be as near to the next figure as to its own, and touches that at 0.
+- Limits refuses a gap of 3 mm or less, since a caption is 3 mm from its own figure. A job that was saved with such a gap still opens, and its figures can be edited, but its other limits can only be changed along with the gap.
 - Among sets with the fewest sheets, it prefers to change few sheets, then to turn few, and then to fill them evenly. Figures then grow into the spare room, smallest lettering first, up to the largest scale. One whose lettering is too small is enlarged past that.
 - All the figures on a sheet stand the same way. A sheet is turned if its figures only fit that way, or if that makes its lettering about a fifth larger.
 - Lengths are to a tenth of a millimetre, scales are whole percentages, and figures are numbered 1 to 999 with an optional letter.

@@ -3,7 +3,8 @@ import widgets/dialog
 import ../desk
 import ../rules/brief { Brief }
 import ../rules/figure { Lettering }
-import ../rules/office { CaptionHeight, Format, LargestScale, Margin, Office, Paper }
+import ../rules/geometry { mm }
+import ../rules/office { CaptionHeight, Format, LargestScale, Margin, Office, Paper, leading }
 import ../rules/promises
 import ../rules/sheet { Sheet }
 import ./dialogs
@@ -30,9 +31,13 @@ fn LimitsForm.new(office: Office) -> LimitsForm {
   LimitsForm { paper, top, left, right, bottom, caption_height, min_lettering, gap, largest_scale }
 }
 
+// An Office may still have such a gap, so that a job that was saved with one opens.
+fn LimitsForm.has_narrow_gap(self) -> Bool { @gap is some(gap) and gap <= leading }
+
 fn LimitsForm.office(self) -> Office? {
   claim if result is some(office) { promises.sets_captions_apart(office) }
 
+  if @has_narrow_gap() { return none }
   Office {
     format: Format {
       paper: @paper,
@@ -60,7 +65,7 @@ pub view LimitsDialog() {
     @entry.office().map(office => desk.job.outcome_of(Brief { ..desk.brief, office }))
   }
 
-  if @entry.office() != desk.office { <Unsaved/> }
+  if @entry != LimitsForm(desk.office) { <Unsaved/> }
   <dialog.AlertDialog
     class="wide-dialog"
     aria-label="The office's limits"
@@ -84,8 +89,10 @@ pub view LimitsDialog() {
           <Forecast outcome={@outcome}>
             if @is_outdated {
               "The limits have been changed in another tab. Cancel, and start from how they are now."
+            } else if @entry.has_narrow_gap() {
+              "The gap has to be over {mm(leading)} mm. A caption is {mm(leading)} mm from its own figure, and has to be farther than that from any other."
             } else {
-              "Fill in every limit, with one decimal place at most. A margin or a gap can be up to 90 mm, a caption 1 to 30 mm, and the largest scale 10 to 400%."
+              "Fill in every limit, with one decimal place at most. A margin can be up to 90 mm, a gap 3.1 to 90 mm, a caption 1 to 30 mm, and the largest scale 10 to 400%."
             }
           </Forecast>
         </div>
