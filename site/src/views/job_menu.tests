@@ -1,7 +1,7 @@
 import test_tabs { BrowserTab, TabStorageArea, css, open_tab, role }
 import ../png_header { png_of }
 import ../rules/examples { drawn }
-import ../steps { attach, drawn_sheets, open_six, open_with }
+import ../steps { attach, drawn_sheets, insert, open_six, open_with, paste_list }
 
 with test_tabs
 
@@ -132,4 +132,25 @@ test "a job that can be read is never offered as one that can't" {
   tab.click("Lock sheet 1")
   tab.reload()
   expect rescued(tab).is_empty()
+}
+
+test "figures can be added to a job that has the largest id, from a file or from the browser" {
+  set_time_limit(120s)
+  tab = open_six()
+  tab.click("Lock sheet 3")
+  saved = tab.stored(:unsent, "job") else panic("nothing was saved")
+  edited = saved.replace(`"id":6,`, `"id":9223372036854775807,`)
+  if each(true, false) {
+    open_file(tab, `{"version":1,"artwork":[],"job":` + edited + "}")
+  } else {
+    tab.store(:unsent, "job", edited)
+    tab.reload()
+  }
+
+  insert(tab, "7", "170", "115", "4")
+  paste_list(tab, "8, 170, 115, 4\n9, 170, 115, 4")
+  tab.click("Add and arrange")
+  tab.reload()
+  expect drawn_sheets(tab) == "1 2 | 3 4 | 5 6 | 7 8 | 9"
+  expect tab.stored(:unsent, "job")?.contains("9223372036854775807") == true
 }
