@@ -79,6 +79,7 @@ pub fn Job.changes(self) -> List<Change> {
 // The baseline or a link may still name a figure that has gone, and a new one mustn't be taken for
 // that.
 pub fn Job.unused_id(self) -> Int {
+  claim never panics
   claim every figure in @set.brief.figures { figure.id < result }
   claim every link in @set.brief.links { not link.ids.has(result) }
   claim if @baseline is some(before) {

@@ -5,8 +5,10 @@ import ./figure_form { FigureForm }
 import ./layout/arrange { fewest_sheets }
 import ./layout/briefs { between, varied_brief, varied_figure, varied_link, varied_office }
 import ./layout/plain_model
-import ./rules/brief { Bond }
+import ./pasting
+import ./rules/brief { Bond, Link }
 import ./rules/editing
+import ./rules/examples { drawn }
 import ./rules/links
 import ./rules/figure { Figure }
 
@@ -56,6 +58,34 @@ test "each step of a session is refused only if it has to be, or takes the fewes
   }
 
   expect json.try_decode<Job>(json.encode(job)) == job
+}
+
+// Ids can be edited by hand, in the figures, the links or the set that changes are measured from.
+test "whatever ids a job has, each new figure gets one of its own" (chosen: [u8; 3]) {
+  odd_ids = [
+    Int.min_value(),
+    -1,
+    0,
+    1,
+    2,
+    Int.max_value() - 2,
+    Int.max_value() - 1,
+    Int.max_value(),
+  ]
+  ids = chosen.map(at => odd_ids[Int(at) % odd_ids.size])
+  var job = Job()
+  job.redo(Brief { figures: [Figure { ..drawn("1", 20.0, 20.0), id: ids[0] }] })
+  job.track_from_here()
+  job.redo(Brief {
+    figures: [Figure { ..drawn("1", 20.0, 20.0), id: ids[1] }],
+    links: [Link { bond: :scale, ids: ids[1..] }],
+  })
+
+  job.redo(pasting.brief_with(job, "2, 9, 9, 4\n1, 9, 9, 4\n3, 9, 9, 4\n4, 9, 9, 4"))
+  form = FigureForm { number: "5", width: 9.0, height: 9.0, lettering: 4.0 }
+  job.redo(form.brief(job) else panic("the form is filled in"))
+  figures = job.set.brief.figures
+  expect figures.size == 5 and not figures[1..].any(figure => ids.has(figure.id))
 }
 
 fn locked_sheets(job: Job) -> List<Sheet> { job.set.sheets.filter(sheet => sheet.is_locked) }
