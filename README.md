@@ -61,6 +61,7 @@ If the search ever failed a check, that redo would panic and its sheets wouldn't
 - Attaching artwork gives the form the size that the file was found to state, and keeps the lettering just when the rule above says so. Reading that size from the PNG, what the form says, and saving the form are only tested.
 - Neither the form nor a pasted list can give a figure a height that's over 1% from the one that suits its artwork. Finding the artwork's shape, and the height that a refusal gives, are only tested.
 - Limits only takes a gap over 3 mm. With such a gap, each caption is nearer to its own figure than to any other, unless its sheet was edited by hand.
+- An id can always be found for a new figure that no other figure or link has, whatever ids were put in by hand.
 - The page only starts a print if it has found no artwork missing, or a question has been answered with yes. Finding the missing artwork, and what's asked, are only tested. The browser's own Print command doesn't ask.
 
 ### Only tested

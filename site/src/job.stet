@@ -4,6 +4,7 @@ import ./layout/arrange { arrange }
 import ./rules/brief { Brief }
 import ./rules/changes { Change, changes_between }
 import ./rules/drawing_set { DrawingSet }
+import ./rules/figure { Figure }
 import ./rules/problem { Problem }
 import ./rules/promises
 import ./rules/sheet { Sheet }
@@ -77,16 +78,35 @@ pub fn Job.changes(self) -> List<Change> {
 }
 
 // The baseline or a link may still name a figure that has gone, and a new one mustn't be taken for
-// that.
-pub fn Job.unused_id(self) -> Int {
+// that. `pending` has any figures that are about to be added.
+pub fn Job.unused_id(self, pending: [Figure] = []) -> Int {
   claim never panics
-  claim every figure in @set.brief.figures { figure.id < result }
+  claim every figure in @set.brief.figures { figure.id != result }
+  claim every figure in pending { figure.id != result }
   claim every link in @set.brief.links { not link.ids.has(result) }
   claim if @baseline is some(before) {
-    every figure in before.brief.figures { figure.id < result }
+    every figure in before.brief.figures { figure.id != result }
   }
 
-  figures = @set.brief.figures + (@baseline?.brief.figures else [])
-  ids = figures.map(figure => figure.id) + @set.brief.links.flat_map(link => link.ids)
-  (ids.max() else 0) + 1
+  var ids = @set.brief.links.flat_map(link => link.ids)
+  ids.append(@set.brief.figures.map(figure => figure.id))
+  ids.append(pending.map(figure => figure.id))
+  if @baseline is some(before) { ids.append(before.brief.figures.map(figure => figure.id)) }
+
+  // A job that was edited by hand may have no room above its highest id.
+  (ids.max() else 0).checked_add(1) else lowest_missing(ids)
+}
+
+fn lowest_missing(ids: [Int]) -> Int {
+  claim not ids.has(result)
+
+  sorted = ids.sorted()
+  var missing = 1
+  for at, id in sorted {
+    invariant every passed in sorted[..at] { passed != missing }
+
+    if id == missing { missing += 1 }
+  }
+
+  missing
 }

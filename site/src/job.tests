@@ -10,7 +10,6 @@ import ./rules/brief { Bond, Link }
 import ./rules/editing
 import ./rules/examples { drawn }
 import ./rules/links
-import ./rules/figure { Figure }
 
 type Edit =
   | insert

@@ -14,7 +14,7 @@ pub fn brief_with(job: Job, text: Str) -> Brief fails BadLine {
     result.links == job.set.brief.links and result.office == job.set.brief.office
   }
 
-  var brief = job.set.brief, listed = List<Number>(), next_id = job.unused_id()
+  var brief = job.set.brief, listed = List<Number>()
   for index, cells in rows_of(text) {
     if cells.all(cell => cell.is_blank()) { continue }
     if listed.is_empty() and is_heading(cells) {
@@ -22,13 +22,12 @@ pub fn brief_with(job: Job, text: Str) -> Brief fails BadLine {
       continue
     }
 
-    pasted = read_figure(cells, next_id, index + 1)
+    pasted = read_figure(cells, job.unused_id(pending: brief.figures), index + 1)
     if listed.has(pasted.number) {
       fail BadLine { line_number: index + 1, reason: "{pasted.number.caption()} is listed twice" }
     }
 
     listed.push(pasted.number)
-    next_id += 1
     figure = match brief.figures.first_where(it => it.number == pasted.number) {
       some(existing) => remeasured(existing, pasted)
       none => pasted
