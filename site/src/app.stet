@@ -45,7 +45,9 @@ view Page() {
           <p class="alert warning" role="alert">
             "The job saved in this browser couldn't be read, so this is the sample. "
             if unreadable.jobs.first() is some(text) {
-              <button class="link" on.click={unreadable.download(text)}>"Download it"</button>
+              <button class="link" on.click={unreadable.download(text)}>
+                "Download the saved job"
+              </button>
             }
           </p>
         }

@@ -71,7 +71,7 @@ test "a job that can't be read is offered in the warning, and later still in the
   expect tab.is_visible("Save to a file") and not tab.is_visible(offer)
   tab.store(:unsent, "job", cut_off)
   tab.reload()
-  tab.click("Download it")
+  tab.click("Download the saved job")
   tab.click("Lock sheet 1")
   tab.reload()
   choose(tab, offer)
@@ -118,7 +118,7 @@ test "each of several is offered, and the warning has the one that it's about" {
     lost.push("job {index}")
     tab.store(area, "job", lost[index])
     tab.reload()
-    tab.click("Download it")
+    tab.click("Download the saved job")
     expect tab.downloads().last()?.text() == lost[index]
     tab.click("Lock sheet 1")
   }
