@@ -5,6 +5,7 @@ import ./rules/brief { Brief }
 import ./rules/editing
 import ./rules/figure { Figure, Lettering, Number }
 import ./rules/geometry { Length, Mm, mm }
+import ./rules/promises
 
 pub data BadLine { line_number: Int, reason: Text }
 
@@ -12,6 +13,12 @@ pub data BadLine { line_number: Int, reason: Text }
 pub fn brief_with(job: Job, text: Str) -> Brief fails BadLine {
   claim if succeeds {
     result.links == job.set.brief.links and result.office == job.set.brief.office
+  }
+
+  claim if succeeds {
+    every figure in result.figures {
+      job.set.brief.figures.has(figure) or promises.suits_its_artwork(figure)
+    }
   }
 
   var brief = job.set.brief, listed = List<Number>()
