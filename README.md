@@ -20,7 +20,7 @@ A figure is drawn from the PNG that you attach. Until then it has a made-up sket
 
 Attaching or replacing artwork sets the width and height to the size that the PNG states, if it states one. A side that's outside 0.1 to 10,000 mm is left blank. The lettering is emptied too, unless the PNG states a size within 1% of both the old width and the old height, or the form had neither. Files can state the wrong size, so you may type another afterwards, and your word is then taken.
 
-The form and a pasted list both refuse a height that's over 1% from the one that suits the artwork at that width, and give that height, to the nearest 0.1 mm. A job that was saved with such a figure still opens and prints, and its other figures can be edited.
+The form and a pasted list both refuse a height that's over 1% from the one that suits the artwork at that width, and give that height, to the nearest 0.1 mm. A job that was saved with such a figure still opens and prints, and its other figures can be edited. For artwork that's under about 5 mm wide or 10 mm high, rounding can put even its stated size over that 1%.
 
 A change that can't be arranged is refused with the reason, so the sheets on show are always a complete set. A pasted line that could mean two things, such as "1, 80,5, 60, 4", is refused too. A form can't be saved once another tab has changed the figure or the limits that it shows.
 
@@ -60,8 +60,8 @@ If the search ever failed a check, that redo would panic and its sheets wouldn't
 - Renumbering and pasting change no link, and removing a figure breaks just its own. None of those changes the limits, and nor does linking or a figure's form.
 - Attaching artwork gives the form the size that the file was found to state, and keeps the lettering just when the rule above says so. Reading that size from the PNG, what the form says, and saving the form are only tested.
 - Neither the form nor a pasted list can give a figure a height that's over 1% from the one that suits its artwork. Finding the artwork's shape, and the height that a refusal gives, are only tested.
-- Limits only takes a gap over 3 mm. With such a gap, each caption is nearer to its own figure than to any other, unless its sheet was edited by hand.
-- An id can always be found for a new figure that no other figure or link has, whatever ids were put in by hand.
+- The Limits form only gives a gap over 3 mm. With such a gap, each caption is nearer to its own figure than to any other, unless its sheet was edited by hand. That the form accepts the wider gaps is only tested.
+- Whatever ids were put in by hand, one that no figure or link has can always be found. That each new figure is given such an id is only tested.
 - The page only starts a print if it has found no artwork missing, or a question has been answered with yes. Finding the missing artwork, and what's asked, are only tested. The browser's own Print command doesn't ask.
 
 ### Only tested

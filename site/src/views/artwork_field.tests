@@ -99,6 +99,16 @@ test "a second try at the file still gives the outline that the figure had" {
   expect tab.has_text(css(".remeasure"), "the old outline was 120 × 80 mm")
 }
 
+test "half an outline is enough to empty the lettering" {
+  (field, outline) = each(("Width (mm)", "150 mm wide"), ("Height (mm)", "150 mm high"))
+  tab = open_six()
+  tab.click("Add figure")
+  tab.type(field, "150")
+  attach(tab, png_of(1500, 1500))
+  expect tab.value("Lettering (mm)") == ""
+  expect tab.has_text(css(".remeasure"), "the old outline was {outline}.")
+}
+
 test "a size that's typed afterwards is taken" {
   tab = replace_artwork(png_of(1800, 1200))
   describe_figure(tab, "1", "90", "60", "4")
