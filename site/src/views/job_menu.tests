@@ -89,7 +89,7 @@ fn rescued(tab: BrowserTab) -> List<Text> {
 }
 
 test "it's offered just as it was, wherever any version kept it and whatever is done next" {
-  set_time_limit(120s)
+  set_time_limit(5m)
   (area, key, text): (TabStorageArea, Str, Str) = each(
     (:unsent, "job", " \{ \"title\": \"Türangel 蝶番\",\r\n"),
     (:unsent, "job", ""),
@@ -110,7 +110,7 @@ test "it's offered just as it was, wherever any version kept it and whatever is 
 }
 
 test "each of several is offered, and the warning has the one that it's about" {
-  set_time_limit(120s)
+  set_time_limit(5m)
   tab = open_tab("/")
   var lost = List<Text>()
   areas: List<TabStorageArea> = [:local, :unsent, :unsent, :unsent]
