@@ -6,6 +6,8 @@ A web page that arranges a patent application's figures on as few sheets as it c
     stet test --scripts # the scripts need node and chromium
     stet prove
 
+**An open question.** Should a locked sheet be able to stay under new margins that its figures still fit? For now, any change to the paper, the margins or the caption height reopens every locked sheet. A locked sheet has always kept those, and they place its "3/12", so it could otherwise print differently with no mark to say so.
+
 ## Using it
 
 It opens on a sample of thirty figures. **Job** starts your own, and saves or opens it as a file.
@@ -14,7 +16,8 @@ It opens on a sample of thirty figures. **Job** starts your own, and saves or op
 2. **Add figure** takes a width, a height, the smallest lettering, and the views that it shares a sheet or a scale with. It shows where the figure will land as you type. You can also paste a list from a spreadsheet, and link several views at once under **Figures**.
 3. **Lock** the sheets that the attorney has approved.
 4. Add a late figure, either as 7A, or as a new 8 that renumbers the rest. The unlocked sheets are redone, and each changed sheet is listed until you **Mark as sent**.
-5. **Print** all the sheets or the changed ones, at 100%, or download the placements for a drawing program.
+5. If locks are in the way, **Amend the approved sheets**, as [below](#amending-approved-sheets).
+6. **Print** all the sheets or the changed ones, at 100%, or download the placements for a drawing program.
 
 A figure is drawn from the PNG that you attach. Until then it has a made-up sketch in a dashed outline, whose numerals are their true size. A sketch is only for the screen. On paper, even by the browser's own Print command, such a figure has just its dashed outline, the words "No artwork" and its caption. The page's print buttons ask first, and name each figure on the sheets being printed whose artwork is absent or not loaded.
 
@@ -25,6 +28,16 @@ The form and a pasted list both refuse a height that's over 1% from the one that
 A change that can't be arranged is refused with the reason, so the sheets on show are always a complete set. A pasted line that could mean two things, such as "1, 80,5, 60, 4", is refused too. A form can't be saved once another tab has changed the figure or the limits that it shows.
 
 Typing is slow with hundreds of small figures, since each keystroke redoes the sheets. That takes about 0.1 s for thirty figures, and about 1 s for 300 small ones.
+
+## Amending approved sheets
+
+A change that's refused only because of locks comes with an offer, **Amend the approved sheets**. It names the sheets that would be amended in place and those that would be reopened, by their present numbers, says why each is reopened, and gives the new count of sheets. Accepting makes the whole change, as one step of Undo. A change that couldn't be arranged even with nothing locked gets no offer, and its refusal gives that cause.
+
+- **Amended in place.** The sheet stays locked, and each figure keeps its place, scale and direction. Figures may get new numbers, artwork or lettering. A renumbered figure's caption has its new full size, centred 3 mm under it.
+- **Reopened.** A sheet is unlocked and redone only if it gains or loses a figure, a figure's width or height changes, or staying would break one of the rules below. As few are reopened as can be. Among choices of equally few, the earliest sheet on which they differ stays locked.
+- **Approval.** Locking a sheet approves it. It shows **Approve again** just while its figures' numbers, artwork or lettering differ from when it was last locked or approved, and the summary counts such sheets. The mark is saved with the job, and is never printed. Unlocking drops it, and Mark as sent doesn't. In a job from an earlier version, each locked sheet is approved.
+- **The list of changes** calls a sheet "recaptioned" if only its figures' numbers differ, and perhaps its "3/12". It ends with "Renumbered figures", if there are any, for correcting the application's text.
+- **What never prints** needs no amendment, and neither marks a sheet nor lists it. That's a figure's title, its kind of sketch, and "Never turn it sideways" on an upright sheet.
 
 ## The rules
 
