@@ -25,7 +25,8 @@ pub fn Job.redo(edit self, brief: Brief) {
   claim if succeeds { @set.brief == brief and promises.keeps_locks(old @set, @set) }
   claim if succeeds {
     every sheet in @set.sheets {
-      promises.reads_plainly(sheet) or sheet.is_locked and (old @set.sheets).has(sheet)
+      promises.reads_plainly(sheet)
+        or any was in old @set.sheets { promises.is_untouched(was, sheet) }
     }
   }
 

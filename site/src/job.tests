@@ -87,7 +87,15 @@ test "whatever ids a job has, each new figure gets one of its own" (chosen: [u8;
   expect figures.size == 5 and not figures[1..].any(figure => ids.has(figure.id))
 }
 
-fn locked_sheets(job: Job) -> List<Sheet> { job.set.sheets.filter(sheet => sheet.is_locked) }
+// This leaves out what never prints.
+fn locked_sheets(job: Job) -> List<Sheet> {
+  var sheets = job.set.sheets.filter(sheet => sheet.is_locked)
+  for edit sheet in sheets {
+    for edit placed in sheet.placements { placed.figure = plain_model.printed(placed.figure) }
+  }
+
+  sheets
+}
 
 // A reason names a locked sheet, or else it would be given with no locks at all.
 fn expect_true_reason(problem: Problem, job: Job, brief: Brief) {

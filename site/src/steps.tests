@@ -22,6 +22,12 @@ pub fn open_six() -> BrowserTab {
   open_with(List.filled_by(6, index => drawn("{index + 1}", 170.0, 115.0, lettering: 4.0)))
 }
 
+pub fn lock_all(tab: BrowserTab) {
+  for number in 1..=tab.count(css(".sheet")) { tab.click("Lock sheet {number}") }
+}
+
+pub fn locked_sheets(tab: BrowserTab) -> List<Text> { tab.texts(css(".sheet.locked h3")) }
+
 pub fn describe_figure(tab: BrowserTab, number: Str, width: Str, height: Str, lettering: Str) {
   tab.type("Number", number)
   tab.type("Width (mm)", width)

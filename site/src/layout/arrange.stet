@@ -25,15 +25,19 @@ pub fn arrange(
 
   claim if succeeds {
     every sheet in result.sheets {
-      promises.reads_plainly(sheet) or sheet.is_locked and previous.sheets.has(sheet)
+      promises.reads_plainly(sheet)
+        or any was in previous.sheets { promises.is_untouched(was, sheet) }
     }
   }
 
   set = DrawingSet.checked(brief, propose(brief, previous, baseline))
     else panic("the proposed sheets break a promise")
   if not check.keeps_locks(previous, set) { panic("the proposal changes a locked sheet") }
-  if not set.sheets.all(it => check.reads_plainly(it) or it.is_locked and previous.sheets.has(it)) {
-    panic("a proposed sheet could be misread")
+  for sheet in set.sheets {
+    if not check.reads_plainly(sheet)
+        and not previous.sheets.any(was => check.is_untouched(was, sheet)) {
+      panic("a proposed sheet could be misread")
+    }
   }
 
   set

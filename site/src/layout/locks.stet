@@ -22,9 +22,9 @@ pub fn keep_locked(previous: DrawingSet, brief: Brief, edit scales: Scales) -> L
         fail Conflict.limits
       }
 
-      run = locate(sheet, brief)
-      fix_scales(Kept { run, sheet }, brief, edit scales)
-      kept.push(Kept { run, sheet })
+      found = locate(sheet, brief)
+      fix_scales(found, brief, edit scales)
+      kept.push(found)
     } catch conflict {
       problems.push(:locked(index, conflict))
     }
@@ -60,10 +60,18 @@ fn blame_lock(
   panic("a lock has raised one of the bundle's scales")
 }
 
-fn locate(sheet: Sheet, brief: Brief) -> Run {
+// The sheet takes the brief's figures, which may only differ from its own in what never prints.
+fn locate(locked: Sheet, brief: Brief) -> Kept {
   figures = brief.figures
-  positions =
-    sheet.figures().map(figure => figures.find(figure) else fail Conflict.edited(figure.number))
+  var sheet = locked, positions = List<Int>()
+  for offset, own in locked.figures() {
+    position = figures.find_where(
+      it => it.id == own.id and it.looks_like(own) and not (it.stays_upright and locked.is_sideways)
+    ) else fail Conflict.edited(own.number)
+    sheet.placements[offset].figure = figures[position]
+    positions.push(position)
+  }
+
   run = Run { start: positions[0], end: positions[positions.size - 1] + 1 }
   for figure in figures[run.start..run.end] {
     if not sheet.has(figure.id) { fail Conflict.intruder(figure.number) }
@@ -75,7 +83,7 @@ fn locate(sheet: Sheet, brief: Brief) -> Run {
     }
   }
 
-  run
+  Kept { run, sheet }
 }
 
 fn fix_scales(kept: Kept, brief: Brief, edit scales: Scales) {

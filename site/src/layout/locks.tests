@@ -36,6 +36,20 @@ test "nothing on a locked sheet can be changed, removed or come between" {
     == "Sheet 2 is locked, and FIG. 3A would come between two of its figures."
 }
 
+test "what never prints can be changed on a locked sheet" {
+  expect redone(it => {
+    it.figures[3] = Figure { ..it.figures[3], title: "Latch", kind: :graph, stays_upright: true }
+  }) == "1@100 2@100 | 3@100 4@100 | 5@100 6@100"
+}
+
+test "but a figure on a sideways one can't be told to stay upright" {
+  var brief = Brief { figures: [drawn("1", 250.0, 100.0)] }
+  var set = arrange(brief)
+  set.set_locked(0, true)
+  brief.figures[0].stays_upright = true
+  expect arrange(brief, previous: set) fails Refusal { problems: [:locked(0, :edited(_))] }
+}
+
 test "limits can change as long as the locked sheets look the same and comply" {
   refusal = "Sheet 2 is locked, and these limits would change it."
   expect redone(it => it.office.format.left = 20.0) == refusal

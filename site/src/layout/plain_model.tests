@@ -80,7 +80,15 @@ pub fn fewest_sheets(brief: Brief, previous: DrawingSet = DrawingSet.empty()) ->
     blocks.push(block(figure, try smallest_scale(brief, figure, locked), office.format))
   }
 
-  if not locked.all(sheet => sheet.placements.all(it => figures.has(it.figure))) { return none }
+  for sheet in locked {
+    for placed in sheet.placements {
+      now = try figures.first_where(it => it.id == placed.figure.id)
+      if printed(now) != printed(placed.figure) or now.stays_upright and sheet.is_sideways {
+        return none
+      }
+    }
+  }
+
   Extent { width, height } = room(office.format)
   upright = runs_that_fit(blocks, Extent { width, height }, office.gap)
   sideways = runs_that_fit(blocks, Extent { width: height, height: width }, office.gap)
@@ -93,8 +101,9 @@ pub fn fewest_sheets(brief: Brief, previous: DrawingSet = DrawingSet.empty()) ->
       run = figures[start..end]
       has_room = upright.has((start, end))
         or sideways.has((start, end)) and run.all(it => not it.stays_upright)
-      is_free = not locked.any(sheet => sheet.placements.any(it => run.has(it.figure)))
-      is_locked = locked.any(sheet => sheet.placements.map(it => it.figure) == run)
+      ids = run.map(it => it.id)
+      is_free = not locked.any(sheet => sheet.placements.any(it => ids.has(it.figure.id)))
+      is_locked = locked.any(sheet => sheet.placements.map(it => it.figure.id) == ids)
       if (is_locked or is_free and has_room)
           and not parts_a_link(brief, run)
           and fewest[start] is some(before) {
@@ -106,6 +115,10 @@ pub fn fewest_sheets(brief: Brief, previous: DrawingSet = DrawingSet.empty()) ->
   }
 
   fewest[figures.size]
+}
+
+pub fn printed(figure: Figure) -> Figure {
+  Figure { ..figure, title: "", kind: :blank, stays_upright: false }
 }
 
 fn parts_a_link(brief: Brief, run: [Figure]) -> Bool {

@@ -15,8 +15,9 @@ fn report(change: fn(edit Brief)) -> List<Text> {
   wording.report(changes_between(before, after), before, after)
 }
 
-test "a title isn't printed, so it changes no sheet" {
+test "a title or a sketch isn't printed, so it changes no sheet" {
   expect report(it => it.figures[0].title = "Front view").is_empty()
+  expect report(it => it.figures[0].kind = :graph).is_empty()
 }
 
 test "a figure that fits in spare room changes one sheet" {

@@ -161,5 +161,19 @@ pub fn keeps_locks(before: DrawingSet, after: DrawingSet) -> Bool {
   claim result == promises.keeps_locks(before, after)
 
   is_same_format = before.brief.office.format == after.brief.office.format
-  before.sheets.all(sheet => not sheet.is_locked or is_same_format and after.sheets.has(sheet))
+  before.sheets.all(
+    sheet => not sheet.is_locked
+      or is_same_format and after.sheets.any(now => is_untouched(sheet, now))
+  )
+}
+
+pub fn is_untouched(was: Sheet, now: Sheet) -> Bool {
+  claim result == promises.is_untouched(was, now)
+
+  if not was.is_locked or not now.is_locked or not was.looks_like(now) { return false }
+  for at, placed in was.placements {
+    if placed.figure.id != now.placements[at].figure.id { return false }
+  }
+
+  true
 }

@@ -110,7 +110,7 @@ pub fn Figure.lettering_at(self, scale: Scale) -> Mm {
   Mm.units(@lettering.units * scale / 100)
 }
 
-// Whether the two would print alike. A title is only for the illustrator.
+// Whether the two would print alike. A title and a sketch are only for the illustrator.
 pub fn Figure.looks_like(self, other: Figure) -> Bool {
-  self == Figure { ..other, id: @id, title: @title, stays_upright: @stays_upright }
+  self == Figure { ..other, id: @id, title: @title, kind: @kind, stays_upright: @stays_upright }
 }

@@ -204,13 +204,21 @@ pub spec fn suits_its_artwork(figure: Figure) -> Bool {
   suited * 99 <= figure.height.units * 100 <= suited * 101
 }
 
-// Every locked sheet is still there, the same in every measure, on the same paper and margins.
+// Every locked sheet is still there, the same in all that prints, on the same paper and margins.
 pub spec fn keeps_locks(before: DrawingSet, after: DrawingSet) -> Bool {
   every sheet in before.sheets {
     if sheet.is_locked {
-      after.sheets.has(sheet) and after.brief.office.format == before.brief.office.format
+      after.brief.office.format == before.brief.office.format
+        and any now in after.sheets { is_untouched(sheet, now) }
     }
   }
+}
+
+pub spec fn is_untouched(was: Sheet, now: Sheet) -> Bool {
+  was.is_locked
+    and now.is_locked
+    and has_the_same_ink(was, now)
+    and every at, placed in was.placements { placed.figure.id == now.placements[at].figure.id }
 }
 
 // The sheet at `index` would come out of the printer just as it did before, down to its "3/12".
@@ -233,5 +241,5 @@ spec fn has_the_same_ink(one: Sheet, other: Sheet) -> Bool {
 }
 
 spec fn as_printed(figure: Figure) -> Figure {
-  Figure { ..figure, id: 0, title: "", stays_upright: false }
+  Figure { ..figure, id: 0, title: "", kind: :blank, stays_upright: false }
 }

@@ -75,7 +75,9 @@ pub view FigureDialog(id: Int?) {
             }
           </Forecast>
           if @is_locked and @is_ready {
-            <p class="muted">"Its sheet is locked, so it can't be changed or removed."</p>
+            <p class="muted">
+              "Its sheet is locked, so nothing that prints can be changed or removed."
+            </p>
           }
         </div>
       </div>

@@ -1,5 +1,7 @@
 import test_tabs { css, open_tab, role }
-import ../steps { describe_figure, drawn_sheets, insert, open_six, open_with }
+import ../steps {
+  describe_figure, drawn_sheets, insert, lock_all, locked_sheets, open_six, open_with,
+}
 
 with test_tabs
 
@@ -76,6 +78,20 @@ test "a figure is changed or removed, unless its sheet is locked" {
   tab.click("Edit FIG. 1")
   tab.type("Width (mm)", "100")
   expect tab.is_disabled("Remove") and tab.is_disabled("Save and redo the rest")
+}
+
+test "a locked figure's title, sketch and direction are saved, and change no sheet" {
+  tab = open_six()
+  lock_all(tab)
+  tab.click("Edit FIG. 5")
+  tab.type("Title", "Latch")
+  tab.type("Stand-in sketch", "Graph")
+  tab.click("Never turn it sideways")
+  tab.click("Save and redo the rest")
+  expect locked_sheets(tab).size == 3 and tab.count(css(".verdict")) == 0
+  tab.click("Edit FIG. 5")
+  expect tab.value("Title") == "Latch" and tab.value("Stand-in sketch") == "graph"
+  expect tab.is_checked("Never turn it sideways")
 }
 
 test "figures are entered one after another" {
