@@ -103,7 +103,8 @@
 .changes p { display: flex; justify-content: space-between; align-items: center; margin: 0 }
 .changes .detail { margin-top: 0.25rem; font-size: 0.85rem; color: var(--muted-foreground) }
 .renumbered { columns: 2; font-size: 0.8rem; color: var(--muted-foreground) }
-.renumbered li { margin: 0 }
+.renumbered-figures { columns: 10rem; font-size: 0.85rem }
+:is(.renumbered, .renumbered-figures) li { margin: 0 }
 
 .verdict {
   padding: 0.1rem 0.45rem; border-radius: 3px; background: #b4560b; color: white;
@@ -112,7 +113,7 @@
 .verdict[data-verdict="new"] { background: var(--pencil) }
 .verdict:is([data-verdict="renumbered"], [data-verdict="withdrawn"]) { background: #dcd7cc; color: #4b463c }
 .sheet .verdict { position: absolute; top: -0.5rem; left: 0.5rem }
-.sheet:not(.locked):has([data-verdict="redrawn"]) .paper { outline: 3px solid var(--changed) }
+.sheet:not(.locked):has([data-verdict="redrawn"], [data-verdict="recaptioned"]) .paper { outline: 3px solid var(--changed) }
 .sheet:not(.locked):has([data-verdict="new"]) .paper { outline: 3px solid var(--pencil) }
 
 .hint {

@@ -71,7 +71,7 @@ pub fn Job.changes(self) -> List<Change> {
   claim if @baseline is some(before) {
     every index in 0..@set.sheets.size {
       result.any(change => change.index() == index)
-        == not promises.prints_the_same(before, @set, index)
+        == not promises.is_unchanged(before, @set, index)
     }
   }
 

@@ -122,7 +122,9 @@ fn expect_old_sheets_accounted_for(job: Job) {
   }
 
   for change in changes {
-    if change is :renumbered(_, was) | :redrawn(_, was) | :withdrawn(was) { accounted.push(was) }
+    if change is :renumbered(_, was) | :recaptioned(_, was) | :redrawn(_, was) | :withdrawn(was) {
+      accounted.push(was)
+    }
   }
 
   expect accounted.sorted() == List.filled_by(baseline.sheets.size, index => index)

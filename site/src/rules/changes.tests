@@ -1,5 +1,6 @@
 import ../layout/arrange { arrange }
 import ./brief { Brief }
+import ./editing
 import ./examples { drawn }
 import ./figure { Figure, Number }
 import ./wording
@@ -44,7 +45,7 @@ test "a sheet that goes is listed too" {
 
 test "a new caption or drawing counts, even where nothing moves" {
   expect report(it => it.figures[2].number = Number { whole: 4 })
-    == ["Sheet 3, redrawn: FIG. 4 was FIG. 3."]
+    == ["Sheet 3, recaptioned: FIG. 4 was FIG. 3.", "Renumbered figures", "FIG. 3 is now FIG. 4"]
   expect report(it => it.figures[2].lettering = 6.5) == ["Sheet 3, redrawn: FIG. 3 is revised."]
 }
 
@@ -59,7 +60,47 @@ test "a figure whose number has gone to another is called the old one" {
   })
 
   expect lines[1..] == [
-    "Sheet 2, redrawn: Was sheet 3. FIG. 2 was FIG. 3.",
+    "Sheet 2, recaptioned: Was sheet 3. FIG. 2 was FIG. 3.",
     "Old sheet 2, withdrawn: Had the old FIG. 2.",
+    "Renumbered figures",
+    "FIG. 3 is now FIG. 2",
   ]
+}
+
+test "a sheet is redrawn if more than its figures' numbers differ" {
+  expect report(it => {
+    it.figures[2] = Figure { ..it.figures[2], number: Number { whole: 4 }, lettering: 6.5 }
+  })
+    == [
+      "Sheet 3, redrawn: FIG. 4 was FIG. 3. FIG. 4 is revised.",
+      "Renumbered figures",
+      "FIG. 3 is now FIG. 4",
+    ]
+}
+
+test "a new figure doesn't pass for the one whose number it took" {
+  expect report(it => editing.put_and_renumber(edit it, Figure { ..whole("1"), id: 9 })) == [
+    "Sheet 1, new: Has FIG. 1.",
+    "Sheet 2, recaptioned: Was sheet 1. FIG. 2 was FIG. 1.",
+    "Sheet 3, recaptioned: Was sheet 2. FIG. 3 was FIG. 2.",
+    "Sheet 4, recaptioned: Was sheet 3. FIG. 4 was FIG. 3.",
+    "Renumbered figures",
+    "FIG. 1 is now FIG. 2",
+    "FIG. 2 is now FIG. 3",
+    "FIG. 3 is now FIG. 4",
+  ]
+}
+
+test "nor do two that look alike, when they trade numbers" {
+  expect report(it => (it.figures[0].id, it.figures[1].id) = (2, 1)) == [
+    "Sheet 1, recaptioned: Was sheet 2. FIG. 1 was FIG. 2.",
+    "Sheet 2, recaptioned: Was sheet 1. FIG. 2 was FIG. 1.",
+    "Renumbered figures",
+    "FIG. 2 is now FIG. 1",
+    "FIG. 1 is now FIG. 2",
+  ]
+}
+
+test "a figure that's removed and entered again as it was changes no sheet" {
+  expect report(it => it.figures[0].id = 9).is_empty()
 }

@@ -221,8 +221,23 @@ pub spec fn is_untouched(was: Sheet, now: Sheet) -> Bool {
     and every at, placed in was.placements { placed.figure.id == now.placements[at].figure.id }
 }
 
+// Two figures that have no artwork may print alike, and yet one mustn't pass for the other.
+pub spec fn is_unchanged(before: DrawingSet, after: DrawingSet, index: Int) -> Bool {
+  prints_the_same(before, after, index)
+    and keeps_its_numbers(before.sheets[index], after)
+    and keeps_its_numbers(after.sheets[index], before)
+}
+
+spec fn keeps_its_numbers(sheet: Sheet, other: DrawingSet) -> Bool {
+  every placed in sheet.placements {
+    every figure in other.brief.figures {
+      if figure.id == placed.figure.id { figure.number == placed.figure.number }
+    }
+  }
+}
+
 // The sheet at `index` would come out of the printer just as it did before, down to its "3/12".
-pub spec fn prints_the_same(before: DrawingSet, after: DrawingSet, index: Int) -> Bool {
+spec fn prints_the_same(before: DrawingSet, after: DrawingSet, index: Int) -> Bool {
   before.brief.office.format == after.brief.office.format
     and before.sheets.size == after.sheets.size
     and has_the_same_ink(before.sheets[index], after.sheets[index])

@@ -13,6 +13,10 @@ pub fn Sheet.figures(self) -> List<Figure> { @placements.map(placed => placed.fi
 
 pub fn Sheet.has(self, id: Int) -> Bool { @placements.any(placed => placed.figure.id == id) }
 
+pub fn Sheet.placement_of(self, id: Int) -> read Placement? {
+  @placements.first_where(placed => placed.figure.id == id)
+}
+
 // Whether the two would print alike, apart from their sheet numbers.
 pub fn Sheet.looks_like(self, other: Sheet) -> Bool {
   if @is_sideways != other.is_sideways or @placements.size != other.placements.size { return false }

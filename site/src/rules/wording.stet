@@ -1,5 +1,5 @@
 // Sentences about sheets and how they've changed.
-import ./changes { Change, changes_between }
+import ./changes { Change, changes_between, renumberings }
 import ./drawing_set { DrawingSet }
 import ./figure { Figure }
 import ./sheet { Placement, Sheet }
@@ -12,16 +12,18 @@ pub fn captions(figures: [Figure]) -> Text {
 
 pub fn subject(change: Change) -> Text {
   match change {
-    :renumbered(index, _) | :redrawn(index, _) | :added(index) => "Sheet {index + 1}"
+    :renumbered(index, _) | :recaptioned(index, _) | :redrawn(index, _) | :added(index) =>
+      "Sheet {index + 1}"
     :withdrawn(was) => "Old sheet {was + 1}"
   }
 }
 
 pub table verdict(change: Change) -> Literal {
-  :renumbered(..) => "renumbered"
-  :redrawn(..)    => "redrawn"
-  :added(_)       => "new"
-  :withdrawn(_)   => "withdrawn"
+  :renumbered(..)  => "renumbered"
+  :recaptioned(..) => "recaptioned"
+  :redrawn(..)     => "redrawn"
+  :added(_)        => "new"
+  :withdrawn(_)    => "withdrawn"
 }
 
 pub fn detail(change: Change, before: DrawingSet, after: DrawingSet) -> Text {
@@ -29,7 +31,7 @@ pub fn detail(change: Change, before: DrawingSet, after: DrawingSet) -> Text {
     :renumbered(index, was) => "{before.heading(was)} is now {after.heading(index)}."
     :added(index) => "Has {captions(after.sheets[index].figures())}."
     :withdrawn(was) => "Had {former_captions(before.sheets[was].figures(), after)}."
-    :redrawn(index, was) => {
+    :recaptioned(index, was) | :redrawn(index, was) => {
       var notes = List<Text>()
       if index != was { notes.push("Was sheet {was + 1}.") }
       if before.brief.office.format != after.brief.office.format {
@@ -61,7 +63,7 @@ fn differences(was: Sheet, now: Sheet, after: DrawingSet) -> List<Text> {
   }
 
   for placed in now.placements {
-    earlier = was.placements.first_where(it => it.figure.id == placed.figure.id) else continue
+    earlier = was.placement_of(placed.figure.id) else continue
     notes.append(figure_differences(earlier, placed))
   }
 
@@ -84,9 +86,19 @@ fn figure_differences(was: Placement, now: Placement) -> List<Text> {
   notes
 }
 
+pub const renumbered_heading = "Renumbered figures"
+
+// What has to be corrected in the application's text.
+pub fn renumbered_figures(before: DrawingSet, after: DrawingSet) -> List<Text> {
+  renumberings(before, after).map(it => "{it.was.caption()} is now {it.now.caption()}")
+}
+
 // The whole list, to paste into a message to the attorney.
 pub fn report(changes: [Change], before: DrawingSet, after: DrawingSet) -> List<Text> {
-  changes.map(change => "{subject(change)}, {verdict(change)}: {detail(change, before, after)}")
+  sheets =
+    changes.map(change => "{subject(change)}, {verdict(change)}: {detail(change, before, after)}")
+  figures = renumbered_figures(before, after)
+  if figures.is_empty() { sheets } else { sheets + [renumbered_heading] + figures }
 }
 
 // One step's effect in brief, as in "13 sheets, up from 12. Sheets 5, 6 change."

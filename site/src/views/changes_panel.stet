@@ -49,6 +49,7 @@ action copy_list(text: Text) {
 view Changes(baseline: DrawingSet) {
   live renumbered = desk.changes.filter(change => change is :renumbered(..))
   live redone = desk.changes.filter(change => change is not :renumbered(..))
+  live figures = wording.renumbered_figures(baseline, desk.set)
 
   if desk.changes.is_empty() {
     <p class="muted">
@@ -70,6 +71,12 @@ view Changes(baseline: DrawingSet) {
       for change in @renumbered key wording.subject(change) {
         <li>{wording.detail(change, baseline, desk.set)}</li>
       }
+    </ul>
+  }
+  if not @figures.is_empty() {
+    <h3>{wording.renumbered_heading}</h3>
+    <ul class="renumbered-figures">
+      for line in @figures { <li>{line}</li> }
     </ul>
   }
   <div class="row">

@@ -1,5 +1,5 @@
 import test_tabs { css }
-import ../steps { drawn_sheets, insert, open_six }
+import ../steps { describe_figure, drawn_sheets, insert, open_six }
 
 with test_tabs
 
@@ -53,4 +53,20 @@ test "a new figure isn't mistaken for one that was removed" {
   tab.click("Remove")
   insert(tab, "6", "170", "100", "4")
   expect tab.texts(css(".changes .detail")) == ["Gains FIG. 6. Loses the old FIG. 6."]
+}
+
+test "renumbered figures end the list, even one that has moved to another sheet" {
+  tab = open_six()
+  tab.click("Track changes without locking")
+  insert(tab, "7", "170", "115", "4")
+  expect not tab.is_visible("Renumbered figures")
+  tab.click("Add figure")
+  describe_figure(tab, "6", "170", "115", "4")
+  tab.click("Renumber from FIG. 6 on, to make room")
+  tab.click("Insert and redo the rest")
+  expect drawn_sheets(tab) == "1 2 | 3 4 | 5 6 | 7 8"
+  expect tab.texts(css(".changes-panel h3")).last() == "Renumbered figures"
+  expect tab.texts(css(".renumbered-figures li")) == ["FIG. 6 is now FIG. 7"]
+  tab.click("Copy list")
+  expect tab.copied()?.ends_with("\nRenumbered figures\nFIG. 6 is now FIG. 7") == true
 }
