@@ -52,7 +52,7 @@ pub fn Job.outcome_of(self, brief: Brief) -> Outcome {
 pub fn Job.set_locked(edit self, index: Size, is_locked: Bool) {
   claim @set.brief == old @set.brief and @set.sheets.size == old @set.sheets.size
   claim every at, sheet in old @set.sheets {
-    @set.sheets[at] == if at == index { Sheet { ..sheet, is_locked } } else { sheet }
+    @set.sheets[at] == if at == index { Sheet { ..sheet, is_locked, approved: none } } else { sheet }
   }
 
   claim @baseline == if is_locked and old @baseline is none { some(@set) } else { old @baseline }

@@ -1,5 +1,5 @@
 // Fits the locked sheets into a new brief, or says how the brief would disturb them.
-import ../rules/brief { Brief }
+import ../rules/brief { Brief, Link }
 import ../rules/check
 import ../rules/drawing_set { DrawingSet }
 import ../rules/problem { Conflict, Problem, refuse_if_any }
@@ -62,16 +62,21 @@ fn blame_lock(
 
 // The sheet takes the brief's figures, which may only differ from its own in what never prints.
 fn locate(locked: Sheet, brief: Brief) -> Kept {
-  figures = brief.figures
-  var sheet = locked, positions = List<Int>()
-  for offset, own in locked.figures() {
-    position = figures.find_where(
+  var sheet = locked
+  for edit placed in sheet.placements {
+    own = copy placed.figure
+    placed.figure = brief.figures.first_where(
       it => it.id == own.id and it.looks_like(own) and not (it.stays_upright and locked.is_sideways)
     ) else fail Conflict.edited(own.number)
-    sheet.placements[offset].figure = figures[position]
-    positions.push(position)
   }
 
+  Kept { run: run_of(sheet, brief), sheet }
+}
+
+// Where the sheet's figures are in the brief, which has to have them all. No other may join them.
+pub fn run_of(sheet: Sheet, brief: Brief) -> Run {
+  figures = brief.figures
+  positions = brief.positions(Link { bond: :sheet, ids: sheet.figures().map(it => it.id) })
   run = Run { start: positions[0], end: positions[positions.size - 1] + 1 }
   for figure in figures[run.start..run.end] {
     if not sheet.has(figure.id) { fail Conflict.intruder(figure.number) }
@@ -83,7 +88,7 @@ fn locate(locked: Sheet, brief: Brief) -> Kept {
     }
   }
 
-  Kept { run, sheet }
+  run
 }
 
 fn fix_scales(kept: Kept, brief: Brief, edit scales: Scales) {

@@ -63,7 +63,7 @@ fn was_freed(id: Int, before: Brief, after: Brief) -> Bool {
 // The sheet, if its figures still follow one another and look as they did.
 fn find_again(seen: Sheet, brief: Brief) -> Kept? {
   start = try brief.figures.find_where(figure => figure.id == seen.placements[0].figure.id)
-  var sheet = Sheet { ..seen, is_locked: false }
+  var sheet = Sheet { ..seen, is_locked: false, approved: none }
   for offset, placed in seen.placements {
     figure = try brief.figures.get(start + offset)
     if not figure.looks_like(placed.figure) or figure.stays_upright and seen.is_sideways {

@@ -67,7 +67,7 @@ fn are_all_clear(placements: [Placement], gap: Margin) -> Bool {
   true
 }
 
-fn are_clear(a: Placement, b: Placement, gap: Margin) -> Bool {
+pub fn are_clear(a: Placement, b: Placement, gap: Margin) -> Bool {
   has_gap(a.outline, b.outline, gap)
     and has_gap(a.outline, b.caption, gap)
     and has_gap(a.caption, b.outline, gap)
@@ -170,7 +170,7 @@ pub fn keeps_locks(before: DrawingSet, after: DrawingSet) -> Bool {
 pub fn is_untouched(was: Sheet, now: Sheet) -> Bool {
   claim result == promises.is_untouched(was, now)
 
-  if not was.is_locked or not now.is_locked or not was.looks_like(now) { return false }
+  if not was.is_locked or not now.is_locked or was.approved != now.approved or not was.looks_like(now) { return false }
   for at, placed in was.placements {
     if placed.figure.id != now.placements[at].figure.id { return false }
   }

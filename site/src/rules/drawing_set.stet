@@ -29,14 +29,16 @@ pub fn DrawingSet.checked(brief: Brief, sheets: List<Sheet>) -> DrawingSet? {
 // What's printed at the top of a sheet, such as "3/12".
 pub fn DrawingSet.heading(self, index: Int) -> Text { "{index + 1}/{@sheets.size}" }
 
+// To lock a sheet approves it as it is, even if it was locked already.
 pub fn DrawingSet.set_locked(edit self, index: Size, is_locked: Bool) {
   require index < @sheets.size
   claim @brief == old @brief and @sheets.size == old @sheets.size
   claim every at, sheet in old @sheets {
-    @sheets[at] == if at == index { Sheet { ..sheet, is_locked } } else { sheet }
+    @sheets[at] == if at == index { Sheet { ..sheet, is_locked, approved: none } } else { sheet }
   }
 
   @sheets[index].is_locked = is_locked
+  @sheets[index].approved = none
 }
 
 pub data SavedSet { brief: Brief, sheets: List<Sheet> }

@@ -19,6 +19,16 @@ pub type Conflict =
   | shared_scale(locked: Number, scale: Scale, other: Number, needed: Scale)
   | two_scales(locked: Number, scale: Scale, other: Number, other_scale: Scale)
   | no_room(locked: Number, scale: Scale, other: Number)
+  // A lock refuses any change to its sheet, so only an amendment has to tell these apart.
+  | format
+  | gap
+  | removed(Number)
+  | resized(Number)
+  | turned(Number)
+  | small_lettering(Number)
+  | caption_in_margin(Number)
+  | caption_too_near(Number)
+  | out_of_order
 
 pub data Refusal { problems: List<Problem> }
 
@@ -36,7 +46,7 @@ pub fn Problem.explain(self) -> Text {
   }
 }
 
-fn Conflict.explain(self) -> Text {
+pub fn Conflict.explain(self) -> Text {
   match self {
     :limits => "these limits would change it"
     :edited(number) => "this would change {number.caption()} on it"
@@ -46,6 +56,15 @@ fn Conflict.explain(self) -> Text {
     :shared_scale(locked, scale, other, needed) => "has {locked.caption()} at {scale}%. That shares a scale with {other.caption()}, which needs {needed}%"
     :two_scales(locked, scale, other, other_scale) => "has {locked.caption()} at {scale}%. That shares a scale with {other.caption()}, which is locked at {other_scale}%"
     :no_room(locked, scale, other) => "has {locked.caption()} at {scale}%. {other.caption()} shares that scale, which is too large for its own sheet"
+    :format => "the paper, margins or caption height would change"
+    :gap => "its figures would be closer than the gap"
+    :removed(number) => "{number.caption()} would be removed"
+    :resized(number) => "the width or height of {number.caption()} would change"
+    :turned(number) => "{number.caption()} would have to stand upright"
+    :small_lettering(number) => "the lettering of {number.caption()} would be below the minimum"
+    :caption_in_margin(number) => "the new caption “{number.caption()}” would cross a margin"
+    :caption_too_near(number) => "the new caption “{number.caption()}” would be too near another figure"
+    :out_of_order => "its figures and their captions wouldn't read in order"
   }
 }
 

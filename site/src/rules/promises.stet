@@ -217,8 +217,21 @@ pub spec fn keeps_locks(before: DrawingSet, after: DrawingSet) -> Bool {
 pub spec fn is_untouched(was: Sheet, now: Sheet) -> Bool {
   was.is_locked
     and now.is_locked
+    and now.approved == was.approved
     and has_the_same_ink(was, now)
     and every at, placed in was.placements { placed.figure.id == now.placements[at].figure.id }
+}
+
+pub spec fn differs_from_approved(sheet: Sheet) -> Bool {
+  approved = sheet.approved else return false
+  sheet.is_locked and any now in sheet.placements {
+    every was in approved {
+      was.figure.id != now.figure.id
+        or was.figure.number != now.figure.number
+        or was.figure.artwork != now.figure.artwork
+        or was.figure.lettering != now.figure.lettering
+    }
+  }
 }
 
 // Two figures that have no artwork may print alike, and yet one mustn't pass for the other.
