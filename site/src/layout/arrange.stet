@@ -1,5 +1,6 @@
 // Proposes a set of sheets for a brief. It finds the fewest sheets with every figure as small as
 // its lettering allows, and then lets the figures grow into the room that's left.
+import ../rules/amendment { Amendment }
 import ../rules/brief { Brief }
 import ../rules/check
 import ../rules/drawing_set { DrawingSet }
@@ -8,8 +9,9 @@ import ../rules/promises
 import ../rules/sheet { Sheet }
 import ./compose { Design }
 import ./locks { Kept, keep_locked }
-import ./runs { Run, choose_runs }
+import ./runs { Run, bundles_of, choose_runs, misfits }
 import ./scales { Scales }
+import ./staying { keep_most }
 import ./steady { choose_steadily }
 
 // The brief's figures have to be sorted by number. The sheets that are locked in `previous` stay,
@@ -41,6 +43,24 @@ pub fn arrange(
   }
 
   set
+}
+
+// Like `arrange`, but it amends the locked sheets that are in the way, and reopens as few as it
+// can. It only refuses a brief that couldn't be arranged with nothing locked.
+pub fn amend(
+  brief: Brief,
+  previous: DrawingSet,
+  baseline: DrawingSet = DrawingSet.empty(),
+) -> (DrawingSet, Amendment) {
+  refuse_if_any(contradictions(brief))
+  var scales = Scales(brief)
+  refuse_if_any(bundles_of(brief).flat_map(bundle => misfits(bundle, brief, scales)))
+  (staying, amendment) = keep_most(previous, brief, edit scales)
+  var kept = staying
+  runs = choose_steadily(brief, baseline, edit scales, edit kept)
+  set = DrawingSet.checked(brief, fill(brief, runs, scales, kept))
+    else panic("the amended sheets break a promise")
+  (set, amendment)
 }
 
 // How many sheets the set would have if it were redone, which is quicker to find than the sheets.

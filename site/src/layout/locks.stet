@@ -39,7 +39,7 @@ pub fn keep_locked(previous: DrawingSet, brief: Brief, edit scales: Scales) -> L
   kept
 }
 
-fn blame_lock(
+pub fn blame_lock(
   bundle: Run,
   previous: DrawingSet,
   brief: Brief,
@@ -91,7 +91,7 @@ pub fn run_of(sheet: Sheet, brief: Brief) -> Run {
   run
 }
 
-fn fix_scales(kept: Kept, brief: Brief, edit scales: Scales) {
+pub fn fix_scales(kept: Kept, brief: Brief, edit scales: Scales) {
   for offset, placed in kept.sheet.placements {
     position = kept.run.start + offset
     if not scales.fix(position, placed.scale) {

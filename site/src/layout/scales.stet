@@ -38,6 +38,8 @@ fn linked_positions(brief: Brief) -> List<List<Int>> {
   groups.sorted()
 }
 
+pub fn Scales.group_index(self, position: Int) -> Int { @group_indexes[position] }
+
 pub fn Scales.group_of(self, position: Int) -> read Group { @groups[@group_indexes[position]] }
 
 pub fn Scales.ranges(self, start: Int, end: Int) -> List<Range> {

@@ -1,0 +1,167 @@
+// Chooses the locked sheets that stay through an amendment. Each is first tried by itself. Those
+// that pass can then only get in each other's way through the scales that they fix.
+import ../rules/amendment { Amendment, Reopening }
+import ../rules/brief { Brief }
+import ../rules/drawing_set { DrawingSet }
+import ../rules/figure { Scale }
+import ../rules/problem { Conflict }
+import ./in_place { amend_in_place }
+import ./locks { Kept, blame_lock, fix_scales }
+import ./runs { Run, bundles_of, fits }
+import ./scales { Scales }
+
+// Some of the locked sheets, by their places in the previous set, in order.
+type Choice = List<Size>
+
+// Every bundle of the brief has to fit at its least scales, so that to reopen everything would
+// work.
+pub fn keep_most(
+  previous: DrawingSet,
+  brief: Brief,
+  edit scales: Scales,
+) -> (List<Kept>, Amendment) {
+  var able = Map<Size, Kept>(), reopened = List<Reopening>()
+  for index, sheet in previous.sheets {
+    if not sheet.is_locked { continue }
+    {
+      kept = amend_in_place(sheet, previous.brief.office.format, brief)
+      var alone = copy scales
+      fix_scales(kept, brief, edit alone)
+      able[index] = kept
+    } catch cause {
+      reopened.push(Reopening { index, cause })
+    }
+  }
+
+  var search = Search(brief, scales, able)
+  staying = search.best_of(able.keys())
+  for index in staying {
+    fix_scales(able[index], brief, edit scales) catch _ { panic("their scales agree") }
+  }
+
+  for index in able.keys().filter(it => not staying.has(it)) {
+    reopened.push(Reopening { index, cause: search.why_not(index, staying, scales, previous) })
+  }
+
+  in_place = staying.filter(index => not able[index].sheet.looks_like(previous.sheets[index]))
+
+  // A new number can take a sheet past others.
+  kept = staying.map(index => able[index]).sorted_by(it => it.run.start)
+  (kept, Amendment { in_place, reopened: reopened.sorted_by(it => it.index) })
+}
+
+type Search {
+  brief: Brief,
+  unfixed: Scales,
+  bundles: List<Run>,
+  able: Map<Size, Kept>,
+  // For each sheet, the scale that it gives each of its groups.
+  fixes: Map<Size, Map<Int, Scale>>,
+  // Each has the sheets that fix some scale in one bundle.
+  ties: List<Choice> = [],
+  known: Map<Choice, Choice> = Map(),
+}
+
+fn Search.new(brief: Brief, unfixed: Scales, able: Map<Size, Kept>) -> Search {
+  var fixes = Map<Size, Map<Int, Scale>>()
+  for index, kept in able {
+    for offset, placed in kept.sheet.placements {
+      fixes.get_or_insert(index, Map())[unfixed.group_index(kept.run.start + offset)] = placed.scale
+    }
+  }
+
+  bundles = bundles_of(brief)
+  ties = bundles.map(bundle => {
+    groups = List.filled_by(bundle.end - bundle.start, at => unfixed.group_index(bundle.start + at))
+    able.keys().filter(index => groups.any(group => fixes[index].has(group)))
+  })
+
+  Search {
+    brief,
+    unfixed,
+    bundles,
+    able,
+    fixes,
+    ties: Set.of(ties.filter(it => it.size > 1)).keys(),
+  }
+}
+
+// The most of these sheets that can stay together, and of equally many, those with the earliest.
+fn Search.best_of(edit self, sheets: Choice) -> Choice {
+  if @known.get(sheets) is some(best) { return best }
+  ways = @ways_out(sheets) else return sheets
+
+  // To settle unrelated clashes together would take a try for each combination of them.
+  parts = @unrelated_parts(sheets)
+  best = if parts.size > 1 {
+    parts.flat_map(part => @best_of(part)).sorted()
+  } else {
+    ways.map(way => @best_of(way)).min_by(it => (-it.size, it)) else panic("a clash has a way out")
+  }
+
+  @known[sheets] = best
+  best
+}
+
+// Returns none if the sheets can all stay. Otherwise it finds one clash among them, and each way to
+// end that. Any of the sheets that could stay together are all within one of those ways.
+fn Search.ways_out(self, sheets: Choice) -> List<Choice>? {
+  var scales = copy @unfixed
+  for index in sheets {
+    kept = @able[index]
+    for offset, placed in kept.sheet.placements {
+      position = kept.run.start + offset
+      if scales.fix(position, placed.scale) { continue }
+      group = scales.group_index(position)
+      wanted = Set.of(sheets.filter_map(it => @fixes[it].get(group))).keys()
+      return wanted.map(scale => sheets.filter(it => (@fixes[it].get(group) else scale) == scale))
+    }
+  }
+
+  bundle = try @first_stuck(sheets, scales)
+  var ways = List<Choice>()
+  for position in bundle.start..bundle.end {
+    if scales.group_of(position).range.least > @unfixed.group_of(position).range.least {
+      ways.push(sheets.filter(it => not @fixes[it].has(scales.group_index(position))))
+    }
+  }
+
+  ways
+}
+
+// A bundle that's on none of these sheets, and doesn't fit at the scales that they fix.
+fn Search.first_stuck(self, sheets: [Size], scales: Scales) -> Run? {
+  @bundles.first_where(bundle => {
+    scales.least(bundle.start, bundle.end) != @unfixed.least(bundle.start, bundle.end)
+      and not sheets.any(index => @able[index].run.has(bundle.start))
+      and not fits(bundle, @brief, scales)
+  })
+}
+
+fn Search.unrelated_parts(self, sheets: Choice) -> List<Choice> {
+  var parts: List<Choice> = sheets.map(index => [index])
+  for tie in @ties {
+    merged = parts.filter(part => part.any(it => tie.has(it))).flat_map(part => part)
+    if merged.is_empty() { continue }
+    parts.retain(part => not part.any(it => tie.has(it)))
+    parts.push(merged.sorted())
+  }
+
+  parts
+}
+
+// What would go wrong if this sheet stayed too. `fixed` has the scales of those that do stay.
+fn Search.why_not(
+  self,
+  index: Size,
+  staying: Choice,
+  fixed: Scales,
+  previous: DrawingSet,
+) -> Conflict {
+  var scales = copy fixed
+  fix_scales(@able[index], @brief, edit scales) catch cause { return cause }
+  bundle = @first_stuck(staying + [index], scales) else panic("the sheet could have stayed")
+  :locked(_, cause) =
+    blame_lock(bundle, previous, @brief, fixed, scales) else panic("it blames a lock")
+  cause
+}
