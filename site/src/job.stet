@@ -1,6 +1,7 @@
 // One application's drawings: the current set, and the one that its changes are measured from.
 import json { Json }
-import ./layout/arrange { arrange }
+import ./layout/arrange { amend, arrange }
+import ./rules/amendment { Amendment }
 import ./rules/brief { Brief }
 import ./rules/changes { Change, changes_between }
 import ./rules/drawing_set { DrawingSet }
@@ -35,16 +36,38 @@ pub fn Job.redo(edit self, brief: Brief) {
   @set = arrange(brief, previous: @set, baseline: @baseline else DrawingSet.empty())
 }
 
-pub type Outcome = ready(Job) | refused(List<Problem>)
+// `job` is what the amendment would make, and `obstacles` are the locks that call for it.
+pub data Offer { job: Job, amendment: Amendment, obstacles: List<Problem> }
 
-// What `redo` would make of this job.
+pub type Outcome = ready(Job) | offered(Offer) | refused(List<Problem>)
+
+// What `redo` would make of this job, or an amendment if only locks are in the way.
 pub fn Job.outcome_of(self, brief: Brief) -> Outcome {
   claim if result is :ready(job) {
     job.set.brief == brief and promises.keeps_locks(@set, job.set) and job.baseline == @baseline
   }
 
+  claim if result is :offered(offer) {
+    offer.job.set.brief == brief
+      and promises.amends_as_told(@set, offer.job.set, offer.amendment)
+      and offer.job.baseline == @baseline
+  }
+
   var next = self
-  next.redo(brief) catch refusal { return :refused(refusal.problems) }
+  next.redo(brief) catch refusal {
+    obstacles = refusal.problems
+    if not obstacles.any(it => it is :locked(..)) { return :refused(obstacles) }
+    (set, amendment) = amend(
+      brief,
+      @set,
+      baseline: @baseline else DrawingSet.empty(),
+    ) catch deeper {
+      return :refused(deeper.problems)
+    }
+
+    return :offered(Offer { job: Job { ..self, set }, amendment, obstacles })
+  }
+
   :ready(next)
 }
 
@@ -52,7 +75,8 @@ pub fn Job.outcome_of(self, brief: Brief) -> Outcome {
 pub fn Job.set_locked(edit self, index: Size, is_locked: Bool) {
   claim @set.brief == old @set.brief and @set.sheets.size == old @set.sheets.size
   claim every at, sheet in old @set.sheets {
-    @set.sheets[at] == if at == index { Sheet { ..sheet, is_locked, approved: none } } else { sheet }
+    @set.sheets[at]
+      == if at == index { Sheet { ..sheet, is_locked, approved: none } } else { sheet }
   }
 
   claim @baseline == if is_locked and old @baseline is none { some(@set) } else { old @baseline }

@@ -44,7 +44,11 @@ test "each step of a session is refused only if it has to be, or takes the fewes
     match job.outcome_of(brief) {
       :refused(problems) => {
         expect fewest is none and not problems.is_empty()
-        for problem in problems { expect_true_reason(problem, job, brief) }
+        expect Job().outcome_of(brief) is :refused(causes) and problems.all(it => causes.has(it))
+      }
+      :offered(offer) => {
+        expect fewest is none and not offer.obstacles.is_empty()
+        for problem in offer.obstacles { expect_true_reason(problem, job, brief) }
       }
       :ready(next) => {
         expect next.set.sheets.size == fewest
@@ -97,13 +101,8 @@ fn locked_sheets(job: Job) -> List<Sheet> {
   sheets
 }
 
-// A reason names a locked sheet, or else it would be given with no locks at all.
 fn expect_true_reason(problem: Problem, job: Job, brief: Brief) {
-  :locked(index, conflict) = problem else {
-    expect Job().outcome_of(brief) is :refused(problems) and problems.has(problem)
-    return
-  }
-
+  :locked(index, conflict) = problem else panic("an offer's obstacles are all locks")
   expect job.set.sheets[index].is_locked
   if conflict is :shared_scale(_, _, other, needed) {
     expect brief.figures.any(

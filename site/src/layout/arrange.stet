@@ -52,6 +52,10 @@ pub fn amend(
   previous: DrawingSet,
   baseline: DrawingSet = DrawingSet.empty(),
 ) -> (DrawingSet, Amendment) {
+  claim if succeeds {
+    result.0.brief == brief and promises.amends_as_told(previous, result.0, result.1)
+  }
+
   refuse_if_any(contradictions(brief))
   var scales = Scales(brief)
   refuse_if_any(bundles_of(brief).flat_map(bundle => misfits(bundle, brief, scales)))
@@ -60,6 +64,10 @@ pub fn amend(
   runs = choose_steadily(brief, baseline, edit scales, edit kept)
   set = DrawingSet.checked(brief, fill(brief, runs, scales, kept))
     else panic("the amended sheets break a promise")
+  if not check.amends_as_told(previous, set, amendment) {
+    panic("the amendment isn't as it's told")
+  }
+
   (set, amendment)
 }
 

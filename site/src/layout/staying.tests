@@ -1,4 +1,5 @@
 import ../rules/brief { Link }
+import ../rules/check
 import ../rules/editing
 import ../rules/examples { drawn }
 import ../rules/figure { Figure, Number }
@@ -37,6 +38,18 @@ test "a sheet is reopened for a longer caption, only if there's no room for that
     all_locked(Brief { figures: [tall("8"), tall("9", width: 23.5), tall("10", width: 138.5)] })
   expect amended(roomy, it => editing.put_and_renumber(edit it, late))
     == ["8@100 | 9@100 | 10@100 11@100", "1 2"]
+}
+
+test "the check turns down an amendment that isn't as it's told" {
+  set = all_locked(Brief { figures: [tall("1"), tall("2"), tall("3")] })
+  figures: List<Figure> = [tall("1"), tall("2", width: 100.0), Figure { ..tall("4"), id: 3 }]
+  (after, told) = amend(Brief { figures }, set)
+  expect check.amends_as_told(set, after, told)
+  expect not check.amends_as_told(set, after, Amendment { ..told, reopened: [] })
+  expect not check.amends_as_told(set, after, Amendment { ..told, in_place: [] })
+  var approved = copy after
+  approved.set_locked(each(1, 2), true)
+  expect not check.amends_as_told(set, approved, told)
 }
 
 test "a sheet stays locked when its new number takes it past others" {

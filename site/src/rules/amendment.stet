@@ -5,3 +5,5 @@ pub data Reopening { index: Size, cause: Conflict }
 
 // A locked sheet that's in neither list is untouched.
 pub data Amendment { in_place: List<Size>, reopened: List<Reopening> }
+
+pub fn Amendment.reopens(self, index: Size) -> Bool { @reopened.any(it => it.index == index) }

@@ -1,4 +1,5 @@
 // The checks that a proposed set has to pass. Each is proved to pass just when its promise is kept.
+import ./amendment { Amendment }
 import ./brief { Link }
 import ./drawing_set { DrawingSet }
 import ./figure { Figure }
@@ -170,10 +171,77 @@ pub fn keeps_locks(before: DrawingSet, after: DrawingSet) -> Bool {
 pub fn is_untouched(was: Sheet, now: Sheet) -> Bool {
   claim result == promises.is_untouched(was, now)
 
-  if not was.is_locked or not now.is_locked or was.approved != now.approved or not was.looks_like(now) { return false }
+  if not was.is_locked
+      or not now.is_locked
+      or was.approved != now.approved
+      or not was.looks_like(now) {
+    return false
+  }
+
   for at, placed in was.placements {
     if placed.figure.id != now.placements[at].figure.id { return false }
   }
 
   true
+}
+
+pub fn amends_as_told(before: DrawingSet, after: DrawingSet, told: Amendment) -> Bool {
+  claim result == promises.amends_as_told(before, after, told)
+
+  is_same_format = before.brief.office.format == after.brief.office.format
+  for index, was in before.sheets {
+    if not was.is_locked or told.reopens(index) { continue }
+    if not is_same_format or not after.sheets.any(now => stays_as_told(was, now, index, told)) {
+      return false
+    }
+  }
+
+  after.sheets.all(now => if now.is_locked {
+    was_locked(now, before, told)
+  } else {
+    reads_plainly(now)
+  })
+}
+
+fn was_locked(now: Sheet, before: DrawingSet, told: Amendment) -> Bool {
+  claim result == any index, was in before.sheets { promises.stays_as_told(was, now, index, told) }
+
+  for index, was in before.sheets {
+    if stays_as_told(was, now, index, told) { return true }
+  }
+
+  false
+}
+
+fn stays_as_told(was: Sheet, now: Sheet, index: Size, told: Amendment) -> Bool {
+  claim result == promises.stays_as_told(was, now, index, told)
+
+  // Most pairs of sheets have nothing in common, so the lists are only searched for those that do.
+  (is_amended_in_place(was, now) and told.in_place.has(index)
+      or is_untouched(was, now) and not told.in_place.has(index))
+    and not told.reopens(index)
+}
+
+fn is_amended_in_place(was: Sheet, now: Sheet) -> Bool {
+  claim result == promises.is_amended_in_place(was, now)
+
+  was.is_locked
+    and now.is_locked
+    and now.is_sideways == was.is_sideways
+    and now.placements.size == was.placements.size
+    and was.placements.all(a => now.placements.any(b => {
+      is_in_place(a, b)
+        and if a.figure.number == b.figure.number {
+          a.caption == b.caption
+        } else {
+          reads_plainly(now)
+        }
+    }))
+    and now.approved == some(was.approved else was.placements)
+}
+
+fn is_in_place(was: Placement, now: Placement) -> Bool {
+  now.figure.id == was.figure.id
+    and (now.figure.width, now.figure.height) == (was.figure.width, was.figure.height)
+    and (now.scale, now.outline) == (was.scale, was.outline)
 }

@@ -1,5 +1,6 @@
 // What would get drawings sent back by an office. It's proved that the promises rule these out, so
 // one that was worded too loosely would show up here.
+import ./amendment { Amendment }
 import ./drawing_set { DrawingSet }
 import ./geometry { Mm, Rect }
 import ./promises
@@ -68,6 +69,41 @@ pub proof fn no_numeral_is_too_small(set: DrawingSet) {
       printed = if sheet.is_sideways { placed.outline.width } else { placed.outline.height }
       placed.figure.lettering.units * printed.units
         >= set.brief.office.min_lettering.units * placed.figure.height.units
+    }
+  }
+}
+
+// Unless the illustrator was told that its sheet would be reopened, a locked figure is still locked
+// at the same spot on the same paper.
+pub proof fn no_locked_figure_moves_unannounced(
+  before: DrawingSet,
+  after: DrawingSet,
+  told: Amendment,
+) {
+  claim if promises.keeps_locks(before, after) or promises.amends_as_told(before, after, told) {
+    every index, was in before.sheets {
+      if was.is_locked and every reopening in told.reopened { reopening.index != index } {
+        after.brief.office.format == before.brief.office.format and every a in was.placements {
+          any now in after.sheets {
+            now.is_locked and now.is_sideways == was.is_sideways and any b in now.placements {
+              b.figure.id == a.figure.id and b.outline == a.outline and b.scale == a.scale
+            }
+          }
+        }
+      }
+    }
+  }
+}
+
+// Whichever way a sheet stays locked, it has no mark only if it shows what was last approved.
+pub proof fn no_change_passes_for_approved(was: Sheet, now: Sheet) {
+  claim if (promises.is_untouched(was, now) or promises.is_amended_in_place(was, now))
+      and not promises.differs_from_approved(now) {
+    every shown in now.figures() {
+      any seen in was.approved else was.placements {
+        (shown.id, shown.number, shown.artwork, shown.lettering)
+          == (seen.figure.id, seen.figure.number, seen.figure.artwork, seen.figure.lettering)
+      }
     }
   }
 }

@@ -63,7 +63,8 @@ pub fn Conflict.explain(self) -> Text {
     :turned(number) => "{number.caption()} would have to stand upright"
     :small_lettering(number) => "the lettering of {number.caption()} would be below the minimum"
     :caption_in_margin(number) => "the new caption “{number.caption()}” would cross a margin"
-    :caption_too_near(number) => "the new caption “{number.caption()}” would be too near another figure"
+    :caption_too_near(number) =>
+      "the new caption “{number.caption()}” would be too near another figure"
     :out_of_order => "its figures and their captions wouldn't read in order"
   }
 }

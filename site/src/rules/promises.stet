@@ -1,6 +1,7 @@
 // What the page promises of every set of sheets. This is only for the prover, and is kept apart
 // from the code in check.stet so that one slip can't change both. For the same reason it calls
 // none of the page's functions, and has its own figures for the paper and the captions.
+import ./amendment { Amendment }
 import ./brief { Brief, Link }
 import ./drawing_set { DrawingSet }
 import ./figure { Figure, Number }
@@ -220,6 +221,64 @@ pub spec fn is_untouched(was: Sheet, now: Sheet) -> Bool {
     and now.approved == was.approved
     and has_the_same_ink(was, now)
     and every at, placed in was.placements { placed.figure.id == now.placements[at].figure.id }
+}
+
+// Each locked sheet is reopened, amended in place or untouched, as was told, and no other is
+// locked.
+pub spec fn amends_as_told(before: DrawingSet, after: DrawingSet, told: Amendment) -> Bool {
+  (every index, was in before.sheets {
+    if was.is_locked and not is_reopened(index, told) {
+      after.brief.office.format == before.brief.office.format
+        and any now in after.sheets { stays_as_told(was, now, index, told) }
+    }
+  })
+    and every now in after.sheets {
+      if now.is_locked {
+        any index, was in before.sheets { stays_as_told(was, now, index, told) }
+      } else {
+        reads_plainly(now)
+      }
+    }
+}
+
+pub spec fn is_reopened(index: Int, told: Amendment) -> Bool {
+  any reopening in told.reopened { reopening.index == index }
+}
+
+pub spec fn stays_as_told(was: Sheet, now: Sheet, index: Size, told: Amendment) -> Bool {
+  not is_reopened(index, told)
+    and if told.in_place.has(index) {
+      is_amended_in_place(was, now)
+    } else {
+      is_untouched(was, now)
+    }
+}
+
+// A sheet that was edited by hand needn't read plainly, for as long as it keeps its numbers.
+pub spec fn is_amended_in_place(was: Sheet, now: Sheet) -> Bool {
+  was.is_locked
+    and now.is_locked
+    and now.approved == some(was.approved else was.placements)
+    and now.is_sideways == was.is_sideways
+    and now.placements.size == was.placements.size
+    and every a in was.placements {
+      any b in now.placements {
+        is_in_place(a, b)
+          and if a.figure.number == b.figure.number {
+            a.caption == b.caption
+          } else {
+            reads_plainly(now)
+          }
+      }
+    }
+}
+
+spec fn is_in_place(was: Placement, now: Placement) -> Bool {
+  now.figure.id == was.figure.id
+    and now.figure.width == was.figure.width
+    and now.figure.height == was.figure.height
+    and now.scale == was.scale
+    and now.outline == was.outline
 }
 
 pub spec fn differs_from_approved(sheet: Sheet) -> Bool {

@@ -28,11 +28,15 @@ pub fn Sheet.needs_approval(self) -> Bool {
   claim result == promises.differs_from_approved(self)
 
   approved = @approved else return false
-  @is_locked and not @placements.all(now => approved.any(was => is_as_approved(now.figure, was.figure)))
+  @is_locked
+    and not @placements.all(now => approved.any(was => is_as_approved(now.figure, was.figure)))
 }
 
 fn is_as_approved(now: Figure, was: Figure) -> Bool {
-  now.id == was.id and now.number == was.number and now.artwork == was.artwork and now.lettering == was.lettering
+  now.id == was.id
+    and now.number == was.number
+    and now.artwork == was.artwork
+    and now.lettering == was.lettering
 }
 
 // Whether the two would print alike, apart from their sheet numbers.

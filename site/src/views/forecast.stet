@@ -1,7 +1,7 @@
 // Says what a change would do to the sheets before it's made, or why it can't be.
 import icons { Icon }
 import ../desk
-import ../job { Outcome }
+import ../job { Offer, Outcome }
 import ../rules/problem { Problem }
 import ../rules/wording
 
@@ -11,7 +11,9 @@ pub view Forecast(outcome: Outcome?, children: view()) {
     match outcome {
       none => <p class="muted">children()</p>
       some(:ready(job)) => <p>{wording.forecast(desk.set, job.set)}</p>
-      some(:refused(problems)) => for index, problem in problems key index {
+      some(
+        :refused(problems) | :offered(Offer { obstacles: problems, .. })
+      ) => for index, problem in problems key index {
         <Obstacle problem={problem}/>
       }
     }
