@@ -4,21 +4,29 @@ import random { Rng }
 import ./figure_form { FigureForm }
 import ./layout/arrange { fewest_sheets }
 import ./layout/briefs { between, varied_brief, varied_figure, varied_link, varied_office }
+import ./layout/plain_amendment
 import ./layout/plain_model
 import ./pasting
 import ./rules/brief { Bond, Link }
 import ./rules/editing
 import ./rules/examples { drawn }
+import ./rules/figure { Artwork, Number }
+import ./rules/geometry { Mm }
 import ./rules/links
 
 type Edit =
   | insert
   | insert_and_renumber
   | remeasure
+  | reletter
+  | swap_artwork
+  | renumber
+  | retitle
   | toggle_upright
   | remove
   | close_gaps
   | link
+  | link_several
   | unlink
   | set_gap
   | widen_gap_a_little
@@ -61,6 +69,74 @@ test "each step of a session is refused only if it has to be, or takes the fewes
   }
 
   expect json.try_decode<Job>(json.encode(job)) == job
+}
+
+test "an amendment keeps the sheets that trying every choice does, and marks those it changes" (
+  seed: u32,
+) {
+  set_time_limit(120s)
+  var dice = random.new(seed), job = started(edit dice)
+
+  // Each figure as it was when its sheet was last locked or approved.
+  var approved = Map<Int, Figure>()
+  for _ in 0..20 {
+    if job.set.sheets.is_empty() { return }
+    for index, sheet in copy job.set.sheets {
+      if not dice.chance(if sheet.is_locked { 0.1 } else { 0.6 }) { continue }
+      job.set_locked(index, not sheet.is_locked or dice.chance(0.5))
+      for figure in sheet.figures() { approved[figure.id] = figure }
+    }
+
+    if dice.chance(0.1) { job.track_from_here() }
+    brief = edited(job, Edit.all[dice.below(Edit.all.size)], edit dice)
+    match job.outcome_of(brief) {
+      :refused(_) => {
+        expect plain_model.fewest_sheets(brief) is none
+        continue
+      }
+      :ready(next) => job = next
+      :offered(offer) => {
+        expect_best_amendment(offer, job)
+        job = offer.job
+      }
+    }
+
+    expect_old_sheets_accounted_for(job)
+    expect_no_needless_enlargement(job)
+    for sheet in job.set.sheets {
+      expect sheet.needs_approval()
+        == (sheet.is_locked and sheet.figures().any(it => is_revised(it, approved[it.id])))
+    }
+  }
+
+  expect json.try_decode<Job>(json.encode(job)) == job
+}
+
+fn is_revised(now: Figure, was: Figure) -> Bool {
+  plain_model.printed(now) != plain_model.printed(was)
+}
+
+fn expect_best_amendment(offer: Offer, job: Job) {
+  (before, after) = (job.set, offer.job.set)
+  best = plain_amendment.best(after.brief, before) else panic("it should have been refused")
+  expect after.sheets.size == best.sheet_count
+  expect after.sheets.filter(it => it.is_locked).map(it => it.placements)
+    == best.staying.values().sorted_by(it => it[0].figure.number.rank())
+
+  var reopened = List<Size>(), in_place = List<Size>()
+  for index, sheet in before.sheets {
+    if best.staying.get(index) is some(placements) {
+      if placements.any(now => sheet.figures().all(was => is_revised(now.figure, was))) {
+        in_place.push(index)
+      }
+    } else if sheet.is_locked {
+      reopened.push(index)
+    }
+  }
+
+  expect offer.amendment.in_place == in_place
+    and offer.amendment.reopened.map(it => it.index) == reopened
+  expect not (in_place + reopened).is_empty()
 }
 
 // Ids can be edited by hand, in the figures, the links or the set that changes are measured from.
@@ -167,11 +243,38 @@ fn edited(job: Job, kind: Edit, edit dice: Rng) -> Brief {
       brief = form.brief(job) else panic("the form is filled in")
     }
     :remeasure => editing.put(edit brief, Figure { ..late, id: chosen.id, number: chosen.number })
+    :reletter => editing.put(edit brief, Figure {
+      ..chosen,
+      lettering: max(chosen.lettering + Mm.units(dice.below(3) - 1), 0.1),
+    })
+    :swap_artwork => {
+      artwork = Artwork {
+        digest: "{dice.below(2)}",
+        across: u32(chosen.width.units),
+        down: u32(chosen.height.units),
+      }
+
+      editing.put(edit brief, Figure { ..chosen, artwork })
+    }
+    :renumber => {
+      number = Number {
+        whole: max(chosen.number.whole + dice.below(5) - 2, 1),
+        letter: [0, 1, 10][dice.below(3)],
+      }
+
+      editing.put_and_renumber(edit brief, Figure { ..chosen, number })
+    }
+    :retitle => editing.put(edit brief, Figure { ..chosen, title: "{chosen.title}!", kind: :graph })
     :toggle_upright =>
       editing.put(edit brief, Figure { ..chosen, stays_upright: not chosen.stays_upright })
     :remove => editing.remove(edit brief, chosen.id)
     :close_gaps => editing.close_gaps(edit brief)
     :link => links.join(edit brief, link.bond, link.ids)
+    :link_several => links.join(
+      edit brief,
+      :scale,
+      job.set.brief.figures.filter(_ => dice.chance(0.4)).map(it => it.id),
+    )
     :unlink => for bond in Bond.all { links.release(edit brief, bond, [chosen.id]) }
     :set_gap => brief.office.gap = office.gap
     :widen_gap_a_little =>

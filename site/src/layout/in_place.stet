@@ -77,7 +77,8 @@ fn new_caption(placed: Placement, number: Number, is_sideways: Bool, format: For
 // The middle may fall between two tenths. It then leans as the former did, so that a caption of the
 // same length doesn't shift into a margin.
 fn centred(length: Mm, figure_edges: Mm, former_edges: Mm) -> Mm {
-  (figure_edges - length).div(2, if former_edges > figure_edges { :up } else { :down })
+  lean = if former_edges > figure_edges { 1 } else { 0 }
+  Mm.units(((figure_edges - length).units + lean).floor_div(2))
 }
 
 // A new caption is held to all that one on a new sheet would be, including room for its tail.

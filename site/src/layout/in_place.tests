@@ -74,10 +74,15 @@ test "a caption that's put back is just where it was, whatever the rounding" {
 }
 
 test "a caption that touches the margin can take another number of the same length" {
-  sheet =
-    locked_with([drawn("1", 10.0, 240.0, lettering: 3.2), drawn("3", 142.5, 240.0, lettering: 3.2)])
-  expect sheet.placements[0].caption.left == 25.0
-  expect amended(sheet, it => renumber(edit it, 1, "2")).placements[0].caption.left == 25.0
+  left = Mm.units(each(250, 0))
+  office = Office { format: Format { left, right: 40.0 - left } }
+  sheet = locked_with(
+    [drawn("1", 10.0, 240.0, lettering: 3.2), drawn("3", 142.5, 240.0, lettering: 3.2)],
+    office: office,
+  )
+  expect sheet.placements[0].caption.left == left
+  expect amended(sheet, it => renumber(edit it, 1, "2"), office: office).placements[0].caption.left
+    == left
 }
 
 test "a longer caption may not cross a margin, leave the paper or narrow the gap" {

@@ -65,28 +65,32 @@ pub fn runs_that_fit(blocks: [Extent], room: Extent, gap: Mm) -> Set<(Int, Int)>
 // Tries every way to divide the figures that keeps the sheets which are locked in `previous`. It's
 // none if no way works.
 pub fn fewest_sheets(brief: Brief, previous: DrawingSet = DrawingSet.empty()) -> Int? {
-  (figures, office) = (brief.figures, brief.office)
+  office = brief.office
   locked = previous.sheets.filter(sheet => sheet.is_locked)
+  for sheet in locked {
+    if office.format != previous.brief.office.format or is_tight(sheet, office.gap) { return none }
+    for placed in sheet.placements {
+      now = try brief.figures.first_where(it => it.id == placed.figure.id)
+      if printed(now) != printed(placed.figure) or now.stays_upright and sheet.is_sideways {
+        return none
+      }
+    }
+  }
+
+  fewest_sheets_with(brief, locked)
+}
+
+// The `locked` sheets are taken to be sound, and only their figures' ids and scales are read.
+pub fn fewest_sheets_with(brief: Brief, locked: [Sheet]) -> Int? {
+  (figures, office) = (brief.figures, brief.office)
   if office.format.caption_height < office.min_lettering
-      or Set.of(figures.map(it => it.number)).size < figures.size
-      or locked.any(
-        it => office.format != previous.brief.office.format or is_tight(it, office.gap)
-      ) {
+      or Set.of(figures.map(it => it.number)).size < figures.size {
     return none
   }
 
   var blocks = List<Extent>()
   for figure in figures {
     blocks.push(block(figure, try smallest_scale(brief, figure, locked), office.format))
-  }
-
-  for sheet in locked {
-    for placed in sheet.placements {
-      now = try figures.first_where(it => it.id == placed.figure.id)
-      if printed(now) != printed(placed.figure) or now.stays_upright and sheet.is_sideways {
-        return none
-      }
-    }
   }
 
   Extent { width, height } = room(office.format)
@@ -178,7 +182,7 @@ pub fn smallest_scale(brief: Brief, figure: Figure, locked: [Sheet]) -> Int? {
 }
 
 // Whether anything of one figure's is closer than the gap to anything of another's.
-fn is_tight(sheet: Sheet, gap: Mm) -> Bool {
+pub fn is_tight(sheet: Sheet, gap: Mm) -> Bool {
   for later, b in sheet.placements {
     for a in sheet.placements[..later] {
       for one in [a.outline, a.caption] {
@@ -190,7 +194,7 @@ fn is_tight(sheet: Sheet, gap: Mm) -> Bool {
   false
 }
 
-fn space_between(a: Rect, b: Rect) -> Mm {
+pub fn space_between(a: Rect, b: Rect) -> Mm {
   across = max(a.left, b.left) - min(a.left + a.width, b.left + b.width)
   down = max(a.top, b.top) - min(a.top + a.height, b.top + b.height)
   max(across, down)
