@@ -55,6 +55,10 @@
 .sheet .enlarge { margin-inline-start: auto }
 .lock.is-on { background: var(--approved); border-color: var(--approved); color: var(--background) }
 .lock.is-on svg { color: inherit }
+/* Nothing about an amended sheet is green, until it has been approved again. */
+.unapproved { --approved: var(--changed) }
+.summary .unapproved dd { color: var(--changed) }
+.approval { display: flex; flex-wrap: wrap; justify-content: space-between; align-items: center; gap: 0.25rem; margin: 0.4rem 0 0; font-size: 0.85rem; color: var(--changed) }
 
 /* A sheet's drawing, whose lengths are millimetres of paper. */
 

@@ -11,6 +11,10 @@ import ./rules/office { Office }
 pub fn open_with(figures: List<Figure>, office: Office = Office {}) -> BrowserTab {
   var job = Job(title: "Hinge")
   job.redo(Brief { figures, office }) catch _ { panic("the figures can't be arranged") }
+  open_job(job)
+}
+
+pub fn open_job(job: Job) -> BrowserTab {
   tab = open_tab("/")
   tab.store(:unsent, "job", json.encode(job))
   tab.reload()
@@ -27,6 +31,8 @@ pub fn lock_all(tab: BrowserTab) {
 }
 
 pub fn locked_sheets(tab: BrowserTab) -> List<Text> { tab.texts(css(".sheet.locked h3")) }
+
+pub fn marked_sheets(tab: BrowserTab) -> List<Text> { tab.texts(css(".sheet:has(.approval) h3")) }
 
 pub fn describe_figure(tab: BrowserTab, number: Str, width: Str, height: Str, lettering: Str) {
   tab.type("Number", number)

@@ -7,7 +7,7 @@ import ../rules/geometry { mm }
 import ../rules/sheet { Placement }
 import ./dialogs
 import ./sheet_drawing { SheetDrawing }
-import ./sheets { LockButton }
+import ./sheets { ApprovalMark, LockButton }
 
 pub view SheetDialog(first: Size) {
   var index: Size = first
@@ -34,7 +34,7 @@ pub view SheetDialog(first: Size) {
             heading={desk.set.heading(@index)}
           />
         </Zoomable>
-        <div class="particulars">
+        <div class="particulars" class.unapproved={sheet.needs_approval()}>
           <header>
             <h2 class="apart">"Sheet {@index + 1} of {@count}"</h2>
             <button
@@ -63,6 +63,7 @@ pub view SheetDialog(first: Size) {
           <ul>
             for placed in sheet.placements key placed.figure.id { <Particulars placed={placed}/> }
           </ul>
+          if sheet.needs_approval() { <ApprovalMark index={@index}/> }
           <LockButton index={@index} is_locked={sheet.is_locked}/>
         </div>
       </div>

@@ -18,7 +18,7 @@ pub view Sheets() {
 }
 
 view SheetCard(index: Size, sheet: Sheet) {
-  <li class="sheet" class.locked={sheet.is_locked}>
+  <li class="sheet" class.locked={sheet.is_locked} class.unapproved={sheet.needs_approval()}>
     <SheetDrawing sheet={sheet} format={desk.office.format} heading={desk.set.heading(index)}>
       for placed in sheet.placements key placed.figure.id { <FigureButton placed={placed}/> }
     </SheetDrawing>
@@ -38,6 +38,7 @@ view SheetCard(index: Size, sheet: Sheet) {
       </button>
       <LockButton index={index} is_locked={sheet.is_locked}/>
     </header>
+    if sheet.needs_approval() { <ApprovalMark index={index}/> }
   </li>
 }
 
@@ -70,4 +71,18 @@ pub view LockButton(index: Size, is_locked: Bool) {
   >
     if is_locked { <Icon name={icons.lock}/>"Locked" } else { <Icon name={icons.lock_open}/>"Lock" }
   </button>
+}
+
+// To lock a sheet again approves it as it is now.
+pub view ApprovalMark(index: Size) {
+  <p class="approval">
+    <strong>"Approve again"</strong>
+    <button
+      class="small"
+      aria-label="Approve sheet {index + 1}"
+      on.click={desk.set_locked(index, true)}
+    >
+      "Approve"
+    </button>
+  </p>
 }
