@@ -156,6 +156,17 @@
   display: grid; gap: 0.5rem; justify-items: start; padding: 0.7rem 0.8rem; text-align: start;
   background: var(--background); border: 1px solid var(--destructive); border-radius: var(--radius);
 }
+.offer {
+  display: grid; gap: 0.7rem; padding: 0.8rem; text-align: start;
+  background: var(--background); border: 1px solid var(--changed); border-radius: var(--radius);
+}
+.offer h3 { margin: 0; font-size: 1em }
+.offer dl { display: block; margin: 0 }
+.offer dt { font-size: 0.75rem; font-weight: 600; color: var(--muted-foreground) }
+.offer dd { margin: 0.1rem 0 0 }
+.offer dd + dt { margin-top: 0.6rem }
+.forecast details { text-align: start }
+.obstacles { display: grid; gap: 0.5rem }
 input:invalid { border-color: var(--destructive) }
 
 .close-up { width: min(62rem, 100vw - 1.5rem) }

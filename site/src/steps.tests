@@ -34,6 +34,27 @@ pub fn locked_sheets(tab: BrowserTab) -> List<Text> { tab.texts(css(".sheet.lock
 
 pub fn marked_sheets(tab: BrowserTab) -> List<Text> { tab.texts(css(".sheet:has(.approval) h3")) }
 
+pub fn open_six_locked() -> BrowserTab {
+  tab = open_six()
+  lock_all(tab)
+  tab
+}
+
+pub const amend = "Amend the approved sheets"
+
+// What's amended in place, then each cause of reopening, and then the count of sheets.
+pub fn offer(tab: BrowserTab) -> List<Text> { tab.texts(css(".offer dd")) }
+
+// Fills in a new figure that takes the number of another.
+pub fn describe_late_figure(tab: BrowserTab, number: Str, width: Str, height: Str, lettering: Str) {
+  tab.click("Add figure")
+  describe_figure(tab, number, width, height, lettering)
+  tab.click("Renumber from FIG. {number} on, to make room")
+}
+
+// Each sheet's verdict, as in "Sheet 2 new".
+pub fn listed(tab: BrowserTab) -> List<Text> { tab.texts(css(".changes p:first-child")) }
+
 pub fn describe_figure(tab: BrowserTab, number: Str, width: Str, height: Str, lettering: Str) {
   tab.type("Number", number)
   tab.type("Width (mm)", width)

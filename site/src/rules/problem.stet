@@ -69,6 +69,26 @@ pub fn Conflict.explain(self) -> Text {
   }
 }
 
+// The same for several sheets at once, and so without their figures.
+pub table in_general(conflict: Conflict) -> Str {
+  :limits               => "these limits would change them"
+  :edited(_)            => "this would change a figure on each"
+  :intruder(_)          => "another figure would come between two on each"
+  :shared_sheet(..)     => "a link would bring another figure onto each"
+  :shared_scale(..)     => "each shares a scale with a figure that needs a larger one"
+  :two_scales(..)       => "each shares a scale with a figure that's locked at another"
+  :no_room(..)          => "each shares a scale that's too large for a linked figure's sheet"
+  :format               => "the paper, margins or caption height would change"
+  :gap                  => "their figures would be closer than the gap"
+  :removed(_)           => "each would lose a figure"
+  :resized(_)           => "a figure on each would change its width or height"
+  :turned(_)            => "a figure on each would have to stand upright"
+  :small_lettering(_)   => "lettering on each would be below the minimum"
+  :caption_in_margin(_) => "a new caption on each would cross a margin"
+  :caption_too_near(_)  => "a new caption on each would be too near another figure"
+  :out_of_order         => "their figures and captions wouldn't read in order"
+}
+
 fn explain_size(figure: Figure, scale: Scale, cause: Number, room: Extent) -> Text {
   whose: Text = if cause == figure.number {
     "Its lettering"

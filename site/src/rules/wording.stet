@@ -1,7 +1,9 @@
 // Sentences about sheets and how they've changed.
+import ./amendment { Reopening }
 import ./changes { Change, changes_between, renumberings }
 import ./drawing_set { DrawingSet }
 import ./figure { Figure }
+import ./problem { in_general }
 import ./sheet { Placement, Sheet }
 
 // As in "FIG. 3" or "FIGS. 3, 4, 4A".
@@ -103,16 +105,7 @@ pub fn report(changes: [Change], before: DrawingSet, after: DrawingSet) -> List<
 
 // One step's effect in brief, as in "13 sheets, up from 12. Sheets 5, 6 change."
 pub fn forecast(before: DrawingSet, after: DrawingSet) -> Text {
-  (was, now) = (before.sheets.size, after.sheets.size)
-  total = now.with_noun("sheet", "sheets")
-  var notes: List<Text> = [
-    if now == was {
-      "Still {total}."
-    } else {
-      "{total}, {if now > was { "up" } else { "down" }} from {was}."
-    },
-  ]
-
+  var notes: List<Text> = [sheet_count(before, after)]
   changes = changes_between(before, after)
   redone = changes
     .filter(it => it is not :renumbered(..))
@@ -127,4 +120,40 @@ pub fn forecast(before: DrawingSet, after: DrawingSet) -> Text {
   }
 
   notes.join(" ")
+}
+
+pub fn sheet_count(before: DrawingSet, after: DrawingSet) -> Text {
+  (was, now) = (before.sheets.size, after.sheets.size)
+  total = now.with_noun("sheet", "sheets")
+  if now == was { return "Still {total}." }
+  "{total}, {if now > was { "up" } else { "down" }} from {was}."
+}
+
+// As in "Sheet 2" or "Sheets 1, 2, 4 to 20". The indexes have to be in order.
+pub fn sheet_numbers(indexes: [Size]) -> Text {
+  var parts = List<Text>()
+  for first in indexes.filter(it => it == 0 or not indexes.has(it - 1)) {
+    var last = first
+    while indexes.has(Size(last + 1)) { last += 1 }
+    parts.push(match last - first {
+      0 => "{first + 1}"
+      1 => "{first + 1}, {last + 1}"
+      else => "{first + 1} to {last + 1}"
+    })
+  }
+
+  "{if indexes.size == 1 { "Sheet" } else { "Sheets" }} {parts.join(", ")}"
+}
+
+expect sheet_numbers([1]) == "Sheet 2"
+expect sheet_numbers([0, 1, 3, 5, 6, 7]) == "Sheets 1, 2, 4, 6 to 8"
+
+// Sheets that are reopened for the same kind of cause share a line, so there are never many.
+pub fn reopenings(reopened: [Reopening]) -> List<Text> {
+  var alike = Map<Text, List<Reopening>>()
+  for it in reopened { alike.get_or_insert(in_general(it.cause), []).push(it) }
+  alike.map((general, group) => {
+    cause: Text = if group is [only] { only.cause.explain() } else { general }
+    "{sheet_numbers(group.map(it => it.index))}: {cause}."
+  })
 }

@@ -1,6 +1,6 @@
 // The one dialog that's open, if any.
 import ../desk
-import ../job { Outcome }
+import ../job { Job, Outcome }
 import ./figure_dialog { FigureDialog }
 import ./job_menu { OpenDialog }
 import ./limits_dialog { LimitsDialog }
@@ -14,9 +14,14 @@ var opened: Opened? = none
 pub fn open(dialog: Opened) { @opened = dialog }
 pub fn close() { @opened = none }
 
-// Makes the change that the dialog has been previewing, if it can be made, and closes it.
+// Makes the change that the dialog has been previewing, if it can be made, and closes it. An offer
+// is only accepted by its own button, so that Enter in a field never unlocks a sheet.
 pub fn accept(take outcome: Outcome?) {
   some(:ready(job)) = outcome else return
+  finish(job)
+}
+
+pub fn finish(job: Job) {
   desk.adopt(job)
   close()
 }

@@ -63,7 +63,7 @@ pub view FigureDialog(id: Int?) {
           if @outcome is some(:ready(job)) and @entry.figure(desk.job) is some(figure) {
             <Landing set={job.set} id={figure.id}/>
           }
-          <Forecast outcome={@outcome}>
+          <Forecast outcome={@outcome} can_amend={not @is_reading} on.amend={dialogs.finish(value)}>
             if @is_outdated {
               "This figure has been changed or removed in another tab. Cancel, and start from how it is now."
             } else if Number.parse(@entry.number) is none {

@@ -86,7 +86,7 @@ pub view LimitsDialog() {
             />
             <p class="landing">"{format.sight().extent().text()} inside the margins"</p>
           }
-          <Forecast outcome={@outcome}>
+          <Forecast outcome={@outcome} on.amend={dialogs.finish(value)}>
             if @is_outdated {
               "The limits have been changed in another tab. Cancel, and start from how they are now."
             } else if @entry.has_narrow_gap() {

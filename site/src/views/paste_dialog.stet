@@ -1,7 +1,7 @@
 // Takes many figures at once, as lines of text.
 import widgets/dialog
 import ../desk
-import ../job { Outcome }
+import ../job { Job, Outcome }
 import ../pasting
 import ./dialogs
 import ./forecast { Forecast }
@@ -27,9 +27,13 @@ pub view PasteDialog() {
   live reading = read_list(@typed)
 
   fn add() {
-    outcome = copy @reading.0
-    if outcome is some(:ready(_)) { @typed = "" }
-    dialogs.accept(outcome)
+    some(:ready(job)) = copy @reading.0 else return
+    finish(job)
+  }
+
+  fn finish(job: Job) {
+    @typed = ""
+    dialogs.finish(job)
   }
 
   if not @typed.is_blank() { <Unsaved/> }
@@ -51,7 +55,7 @@ pub view PasteDialog() {
       <small class="muted">
         "One figure to a line, in millimetres. Rows copied from a spreadsheet work too, and the title is optional."
       </small>
-      <Forecast outcome={@reading.0}>
+      <Forecast outcome={@reading.0} on.amend={finish(value)}>
         <span class.danger={not @typed.is_blank()}>{@reading.1}</span>
       </Forecast>
       <footer>

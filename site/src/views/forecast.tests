@@ -1,0 +1,175 @@
+import test_tabs { BrowserTab, css, open_tab }
+import ../png_header { png_of }
+import ../rules/examples { drawn }
+import ../steps {
+  amend, attach, describe_late_figure, drawn_sheets, listed, lock_all, locked_sheets, marked_sheets,
+  offer, open_six_locked, open_with, paste_list,
+}
+
+with test_tabs
+
+fn outline(tab: BrowserTab, number: Int) -> List<Text> {
+  ["x", "y", "width", "height"].filter_map(name => tab.attribute("Edit FIG. {number}", name))
+}
+
+test "a late figure between locked sheets only recaptions the later ones, as one step" {
+  tab = open_six_locked()
+  before = [1, 2, 3, 4, 5, 6].map(number => outline(tab, number))
+  describe_late_figure(tab, "3", "170", "115", "4")
+  expect offer(tab)
+    == ["Sheets 2, 3: still locked, and no figure moves.", "None.", "4 sheets, up from 3."]
+  tab.click(amend)
+  expect drawn_sheets(tab) == "1 2 | 3 | 4 5 | 6 7"
+  expect [1, 2, 4, 5, 6, 7].map(number => outline(tab, number)) == before and before[0].size == 4
+  expect locked_sheets(tab) == ["Sheet 1", "Sheet 3", "Sheet 4"]
+    and marked_sheets(tab) == ["Sheet 3", "Sheet 4"]
+  expect tab.texts(css(".sheet .verdict")) == ["renumbered", "new", "recaptioned", "recaptioned"]
+  tab.click("Copy list")
+  expect tab.copied() == """
+    Sheet 1, renumbered: 1/3 is now 1/4.
+    Sheet 2, new: Has FIG. 3.
+    Sheet 3, recaptioned: Was sheet 2. FIG. 4 was FIG. 3. FIG. 5 was FIG. 4.
+    Sheet 4, recaptioned: Was sheet 3. FIG. 6 was FIG. 5. FIG. 7 was FIG. 6.
+    Renumbered figures
+    FIG. 3 is now FIG. 4
+    FIG. 4 is now FIG. 5
+    FIG. 5 is now FIG. 6
+    FIG. 6 is now FIG. 7
+    """
+  tab.click("Undo")
+  expect drawn_sheets(tab) == "1 2 | 3 4 | 5 6" and locked_sheets(tab).size == 3
+  expect marked_sheets(tab).is_empty() and tab.count(css(".verdict")) == 0
+}
+
+test "a late figure within a locked sheet reopens just that one" {
+  tab = open_six_locked()
+  describe_late_figure(tab, "4", "60", "30", "4")
+  expect offer(tab) == [
+    "Sheet 3: still locked, and no figure moves.",
+    "Sheet 2: FIG. 4 would come between two of its figures.",
+    "Still 3 sheets.",
+  ]
+  tab.click(amend)
+  expect drawn_sheets(tab) == "1 2 | 3 4 5 | 6 7"
+  expect locked_sheets(tab) == ["Sheet 1", "Sheet 3"] and marked_sheets(tab) == ["Sheet 3"]
+  expect listed(tab) == ["Sheet 2 redrawn", "Sheet 3 recaptioned"]
+    and tab.count(css(".sheet .verdict")) == 2
+  expect tab.texts(css(".renumbered-figures li"))
+    == ["FIG. 4 is now FIG. 5", "FIG. 5 is now FIG. 6", "FIG. 6 is now FIG. 7"]
+}
+
+test "artwork of the same size is amended in place" {
+  tab = open_six_locked()
+  tab.click("Edit FIG. 1")
+  attach(tab, png_of(1700, 1150))
+  expect offer(tab) == ["Sheet 1: still locked, and no figure moves.", "None.", "Still 3 sheets."]
+  tab.click(amend)
+  expect marked_sheets(tab) == ["Sheet 1"] and listed(tab) == ["Sheet 1 redrawn"]
+}
+
+test "so is lettering, unless it would be too small" {
+  tab = open_six_locked()
+  tab.click("Edit FIG. 3")
+  tab.type("Lettering (mm)", "3.2")
+  tab.click(amend)
+  expect marked_sheets(tab) == ["Sheet 2"]
+    and tab.attribute("Edit FIG. 3", "data-tip") == "FIG. 3: 100%, 3.2 mm numerals"
+  tab.click("Undo")
+  tab.click("Edit FIG. 3")
+  tab.type("Lettering (mm)", "3.1")
+  expect offer(tab) == [
+    "None.",
+    "Sheet 2: the lettering of FIG. 3 would be below the minimum.",
+    "4 sheets, up from 3.",
+  ]
+  tab.click(amend)
+  expect drawn_sheets(tab) == "1 2 | 3 | 4 | 5 6" and locked_sheets(tab) == ["Sheet 1", "Sheet 4"]
+  expect tab.attribute("Edit FIG. 3", "data-tip") == "FIG. 3: 104%, 3.2 mm numerals"
+  expect tab.texts(css(".sheet:has(header .muted) h3")) == ["Sheet 2"]
+}
+
+test "a sheet whose longer caption has no room is reopened" {
+  tab = open_with([
+    drawn("8", 170.0, 240.0, lettering: 3.2),
+    drawn("9", 19.5, 240.0, lettering: 3.2),
+    drawn("10", 142.5, 240.0, lettering: 3.2),
+  ])
+  lock_all(tab)
+  describe_late_figure(tab, "8", "170", "240", "3.2")
+  expect offer(tab) == [
+    "Sheet 1: still locked, and no figure moves.",
+    "Sheet 2: the new caption “FIG. 10” would cross a margin.",
+    "4 sheets, up from 2.",
+  ]
+  tab.click(amend)
+  expect drawn_sheets(tab) == "8 | 9 | 10 | 11" and locked_sheets(tab) == ["Sheet 2"]
+  expect listed(tab)[..2] == ["Sheet 1 new", "Sheet 2 recaptioned"]
+}
+
+test "a figure that fits no sheet is refused for that, with no offer" {
+  tab = open_six_locked()
+  describe_late_figure(tab, "3", "400", "400", "3.2")
+  expect tab.texts(css(".problem")) == [
+    "FIG. 3 doesn't fit a sheet. Its lettering needs 100%, making it 400 × 400 mm, and there is 170 × 254 mm for a figure and its caption.",
+  ]
+  expect not tab.is_visible(amend)
+}
+
+test "other paper reopens every sheet, but neither Enter nor Cancel does" {
+  tab = open_six_locked()
+  saved = tab.stored(:unsent, "job")
+  tab.click("Limits")
+  tab.type("Paper", "Letter")
+  expect offer(tab) == [
+    "None.",
+    "Sheets 1 to 3: the paper, margins or caption height would change.",
+    "Still 3 sheets.",
+  ]
+  tab.press_in("Top margin (mm)", "enter")
+  tab.click("Cancel")
+  expect tab.stored(:unsent, "job") == saved
+  tab.click("Limits")
+  tab.type("Paper", "Letter")
+  tab.click(amend)
+  expect locked_sheets(tab).is_empty() and tab.count(css(".on-letter .sheet")) == 3
+}
+
+test "a pasted list can amend some sheets and reopen others, and is then used up" {
+  tab = open_six_locked()
+  paste_list(tab, "1, 160, 115, 4\n3, 170, 115, 3.5\n6, 170, 100, 4")
+  expect offer(tab) == [
+    "Sheet 2: still locked, and no figure moves.",
+    "Sheets 1, 3: a figure on each would change its width or height.",
+    "Still 3 sheets.",
+  ]
+  tab.click(amend)
+  expect locked_sheets(tab) == ["Sheet 2"] and marked_sheets(tab) == ["Sheet 2"]
+  tab.click("Job")
+  tab.click("Paste a list of figures…")
+  expect tab.value(css("textarea")) == ""
+}
+
+test "an offer takes in a sheet that another tab locks meanwhile" {
+  tab = open_six_locked()
+  tab.click("Unlock sheet 2")
+  describe_late_figure(tab, "4", "60", "30", "4")
+  expect offer(tab)[1] == "None."
+  open_tab("/").click("Lock sheet 2")
+  expect offer(tab)[1].starts_with("Sheet 2: ")
+}
+
+test "with twenty locked sheets, an offer is a few lines that fit a phone" {
+  set_time_limit(120s)
+  tab = open_with(List.filled_by(20, at => drawn("{at + 1}", 170.0, 240.0, lettering: 4.0)))
+  lock_all(tab)
+  tab.resize(360, 740)
+  describe_late_figure(tab, "2", "170", "240", "4")
+  expect offer(tab)
+    == ["Sheets 2 to 20: still locked, and no figure moves.", "None.", "21 sheets, up from 20."]
+  expect tab.bounding_box(css(".forecast")).height < 400.0
+    and not tab.overflows_horizontally(css("dialog"))
+  expect not tab.is_visible("Unlock sheet 20 now")
+  tab.click(css(".forecast summary"))
+  tab.click("Unlock sheet 20 now")
+  expect offer(tab)[0].starts_with("Sheets 2 to 19: ")
+}
