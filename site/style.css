@@ -180,6 +180,8 @@ input:invalid { border-color: var(--destructive) }
 .particulars .muted { font-size: 0.78rem }
 
 .paste { width: min(40rem, 100vw - 1.5rem) }
+.amend { width: min(30rem, 100vw - 1.5rem) }
+.amend h2 { outline: none }
 .paste textarea { height: 14rem; font-family: ui-monospace, monospace }
 
 /* Tablets and phones. */

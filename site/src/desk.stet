@@ -32,18 +32,31 @@ pub fn adopt(next: Job) {
   @saved.set(next)
 }
 
-// Changes the brief, redoes the unlocked sheets and says what came of it. Returns false if refused.
+// A change from one brief to another, which locks have refused and an amendment could make.
+pub data Waiting { from: Brief, to: Brief }
+
+pub var waiting: Waiting? = none
+
+pub fn stop_waiting() { @waiting = none }
+
+// Changes the brief, redoes the unlocked sheets and says what came of it. Returns false if that's
+// refused, or is left `waiting`.
 pub fn revise(change: fn(edit Brief)) -> ignorable Bool {
-  var revised = copy @brief, next = copy @job
+  var revised = copy @brief
   change(edit revised)
-  next.redo(revised) catch refusal {
-    toasts.show(refusal.problems[0].explain(), kind: :error, duration: 10s)
-    return false
+  outcome = @job.outcome_of(revised)
+  match outcome {
+    :ready(next) => announce_and_adopt(next)
+    :offered(_) => @waiting = Waiting { from: @brief, to: revised }
+    :refused(problems) => toasts.show(problems[0].explain(), kind: :error, duration: 10s)
   }
 
+  outcome is :ready(_)
+}
+
+pub fn announce_and_adopt(next: Job) {
   toasts.show(wording.forecast(@set, next.set))
   adopt(next)
-  true
 }
 
 pub fn set_locked(index: Size, is_locked: Bool) {

@@ -74,6 +74,13 @@ pub fn paste_list(tab: BrowserTab, list: Str) {
   tab.type(css("textarea"), list)
 }
 
+pub fn open_file(tab: BrowserTab, text: Str) {
+  tab.click("Job")
+  tab.click("Open a file…")
+  tab.add_file("job.json", "application/json", text.bytes)
+  tab.drop_files(css(".drop-zone"), ["job.json"])
+}
+
 // The captions that are drawn on each sheet, as in "1 2 | 3".
 pub fn drawn_sheets(tab: BrowserTab) -> Text {
   sheets = List.filled_by(tab.count(css(".sheet")), index => {

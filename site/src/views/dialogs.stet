@@ -1,6 +1,7 @@
 // The one dialog that's open, if any.
 import ../desk
 import ../job { Job, Outcome }
+import ./amend_dialog { AmendDialog }
 import ./figure_dialog { FigureDialog }
 import ./job_menu { OpenDialog }
 import ./limits_dialog { LimitsDialog }
@@ -28,7 +29,7 @@ pub fn finish(job: Job) {
 
 pub view Dialogs() {
   match @opened {
-    none => {}
+    none => if desk.waiting is some(change) { <AmendDialog change={change}/> }
     some(:new_figure) => <FigureDialog id={none}/>
     some(:figure(id)) => <FigureDialog id={id}/>
     some(:paste) => <PasteDialog/>

@@ -75,9 +75,7 @@ pub view FigureDialog(id: Int?) {
             }
           </Forecast>
           if @is_locked and @is_ready {
-            <p class="muted">
-              "Its sheet is locked, so nothing that prints can be changed or removed."
-            </p>
+            <p class="muted">"Its sheet is locked, so a change that prints needs an amendment."</p>
           }
         </div>
       </div>
@@ -86,7 +84,7 @@ pub view FigureDialog(id: Int?) {
           <button
             type="button"
             class="ghost danger apart"
-            disabled={@is_locked or @is_outdated}
+            disabled={@is_outdated}
             on.click={remove(own)}
           >
             "Remove"

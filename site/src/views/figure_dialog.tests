@@ -77,7 +77,11 @@ test "a figure is changed or removed, unless its sheet is locked" {
   expect drawn_sheets(tab) == "1 2 | 3 5 | 6"
   tab.click("Edit FIG. 1")
   tab.type("Width (mm)", "100")
-  expect tab.is_disabled("Remove") and tab.is_disabled("Save and redo the rest")
+  expect tab.is_disabled("Save and redo the rest")
+  tab.click("Remove")
+  expect tab.is_visible("Sheet 1 is locked, and this would change FIG. 1 on it.")
+  tab.click("Cancel")
+  expect drawn_sheets(tab) == "1 2 | 3 5 | 6"
 }
 
 test "a locked figure's title, sketch and direction are saved, and change no sheet" {

@@ -26,9 +26,14 @@ pub view FigureTable() {
     data_table.table(@lines, line => "{line.id}", columns, is_paged: false, selectable: true)
   live ticked = @table.selected_rows().map(line => line.id)
 
-  fn link(bond: Bond) {
-    ids = copy @ticked
-    if desk.revise(brief => links.join(edit brief, bond, ids)) { @table.clear_selection() }
+  // The ticks stay unless the link is made, which may be by an amendment.
+  action link(bond: Bond) {
+    skip if running
+
+    (ids, before) = (copy @ticked, copy desk.brief.links)
+    is_made = desk.revise(brief => links.join(edit brief, bond, ids))
+    await until desk.waiting is none
+    if is_made or desk.brief.links != before { @table.clear_selection() }
   }
 
   fn unlink() {

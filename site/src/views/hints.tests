@@ -23,6 +23,7 @@ test "a gap in the numbers is closed, unless that would change a locked sheet" {
   expect tab.is_visible("There is no FIG. 2, and offices want consecutive numbers.")
   tab.click("Renumber")
   expect tab.is_visible("Sheet 3 is locked, and this would change FIG. 5 on it.")
+  tab.click("Cancel")
   tab.click("Unlock sheet 3")
   tab.click("Renumber")
   expect tab.texts(css(".sheet .caption")) == ["FIG. 1", "FIG. 2", "FIG. 3", "FIG. 4", "FIG. 5"]

@@ -1,19 +1,13 @@
 import test_tabs { BrowserTab, TabStorageArea, css, open_tab, role }
 import ../png_header { png_of }
 import ../rules/examples { drawn }
-import ../steps { attach, drawn_sheets, insert, open_six, open_with, paste_list }
+import ../steps { attach, drawn_sheets, insert, open_file, open_six, open_with, paste_list }
 
 with test_tabs
 
 fn choose(tab: BrowserTab, item: Str) {
   tab.click("Job")
   tab.click(item)
-}
-
-fn open_file(tab: BrowserTab, text: Str) {
-  choose(tab, "Open a file…")
-  tab.add_file("job.json", "application/json", text.bytes)
-  tab.drop_files(css(".drop-zone"), ["job.json"])
 }
 
 test "a saved job opens in another browser, with its locks, changes and artwork" {
