@@ -25,10 +25,16 @@ view Introduction() {
       <strong>"Enter your figures."</strong>
       " They go on the fewest sheets that keep their numerals readable. Click one to change it."
     </li>
-    <li><strong>"Lock the approved sheets."</strong>" Nothing on them will move again."</li>
+    <li>
+      <strong>"Lock the approved sheets."</strong>" Nothing on them moves while they're locked."
+    </li>
     <li>
       <strong>"Add a late figure."</strong>
       " The rest are redone, and each sheet that changes is listed here."
+    </li>
+    <li>
+      <strong>"Amend, if locks are in the way."</strong>
+      " Sheets take new numbers, artwork or lettering in place, and show “Approve again”. You're told first if one has to be reopened."
     </li>
   </ol>
   <button disabled={desk.set.sheets.is_empty()} on.click={desk.track_from_here()}>
@@ -53,7 +59,7 @@ view Changes(baseline: DrawingSet) {
 
   if desk.changes.is_empty() {
     <p class="muted">
-      "None so far. Add or change a figure, and each sheet that then differs is listed here."
+      "None so far. Add or change a figure, and each sheet that then differs is listed here. If locked sheets are in the way, you can amend them."
     </p>
     return
   }

@@ -1,6 +1,7 @@
 import test_tabs { css, open_tab, role }
 import ../steps {
-  describe_figure, drawn_sheets, insert, lock_all, locked_sheets, open_six, open_with,
+  describe_figure, drawn_sheets, insert, locked_sheets, marked_sheets, open_file, open_six,
+  open_with,
 }
 
 with test_tabs
@@ -84,15 +85,23 @@ test "a figure is changed or removed, unless its sheet is locked" {
   expect drawn_sheets(tab) == "1 2 | 3 5 | 6"
 }
 
+// The last version without amendments saved this, with all three sheets locked.
+const old_six: Str = embed "../golden/six.json"
+
 test "a locked figure's title, sketch and direction are saved, and change no sheet" {
-  tab = open_six()
-  lock_all(tab)
+  set_time_limit(120s)
+  tab = open_tab("/")
+  open_file(tab, old_six)
+  expect locked_sheets(tab).size == 3 and marked_sheets(tab).is_empty()
   tab.click("Edit FIG. 5")
   tab.type("Title", "Latch")
   tab.type("Stand-in sketch", "Graph")
   tab.click("Never turn it sideways")
+  expect tab.count(css(".offer")) == 0
   tab.click("Save and redo the rest")
-  expect locked_sheets(tab).size == 3 and tab.count(css(".verdict")) == 0
+  expect locked_sheets(tab).size == 3
+    and marked_sheets(tab).is_empty()
+    and tab.count(css(".verdict")) == 0
   tab.click("Edit FIG. 5")
   expect tab.value("Title") == "Latch" and tab.value("Stand-in sketch") == "graph"
   expect tab.is_checked("Never turn it sideways")
