@@ -59,6 +59,7 @@
 .unapproved { --approved: var(--changed) }
 .summary .unapproved dd { color: var(--changed) }
 .approval { display: flex; flex-wrap: wrap; justify-content: space-between; align-items: center; gap: 0.25rem; margin: 0.4rem 0 0; font-size: 0.85rem; color: var(--changed) }
+.approval button { background: var(--background); border-color: var(--changed) }
 
 /* A sheet's drawing, whose lengths are millimetres of paper. */
 
@@ -107,7 +108,7 @@
 .changes p { display: flex; justify-content: space-between; align-items: center; margin: 0 }
 .changes .detail { margin-top: 0.25rem; font-size: 0.85rem; color: var(--muted-foreground) }
 .renumbered { columns: 2; font-size: 0.8rem; color: var(--muted-foreground) }
-.renumbered-figures { columns: 10rem; font-size: 0.85rem }
+.renumbered-figures { font-size: 0.85rem }
 :is(.renumbered, .renumbered-figures) li { margin: 0 }
 
 .verdict {
@@ -205,6 +206,8 @@ input:invalid { border-color: var(--destructive) }
   .sheet header > span { display: none }
   .sheet header { gap: 0 }
   .sheet h3 { font-size: 0.85rem }
+  .sheet .approval { font-size: 0.75rem }
+  .sheet .approval button { padding-inline: 0.4rem }
   .two-sides { grid-template-columns: minmax(0, 1fr) }
   .preview { height: auto }
   .close-up .two-sides { grid-template: 55dvh auto / minmax(0, 1fr) }

@@ -122,3 +122,14 @@ await withPage(process.env.SITE, async page => {
   await page.waitFor(() => document.querySelector("dialog[open] .sketch") !== null);
   await expectTruePrint(page, "a4");
 });
+
+// An amended sheet prints with its new captions, and without its mark.
+await withPage(process.env.SITE, async page => {
+  for (let number = 1; number <= 12; number++) await page.click(`Lock sheet ${number}`);
+  await page.click("Add figure");
+  for (const [field, value] of [["Number", "1"], ["Width", "80"], ["Height", "80"]]) await page.fill(field, value);
+  await page.tick("Renumber from");
+  await page.click("Amend the approved sheets");
+  await page.waitFor(() => document.querySelectorAll(".sheet .approval").length === 12);
+  await expectTruePrint(page, "a4");
+});

@@ -113,6 +113,13 @@ class Page {
     }, label, value);
   }
 
+  tick(label) {
+    return this.waitFor(label => {
+      [...document.querySelectorAll("label")].find(it => it.textContent.startsWith(label)).control.click();
+      return true;
+    }, label);
+  }
+
   async openFile(text) {
     await this.click("Job");
     await this.click("Open a file…");
