@@ -147,3 +147,17 @@ test "a brief that no unlocking would help is refused for its own fault" {
     id: 9,
   })) fails Refusal { problems: [:too_large(..)] }
 }
+
+test "a sheet with a stray caption stays, unless new captions would leave that astray" {
+  set = all_locked(Brief {
+    figures: ["1", "3"].map(label => drawn(label, 170.0, 100.0, lettering: 3.2)),
+  })
+
+  var sheets = copy set.sheets
+  sheets[0].placements[0].caption.top += 1.0
+  stray = DrawingSet.checked(set.brief, sheets) else panic("it's still sound")
+  expect amended(stray, it => it.figures[1].lettering = 4.0) == ["1@100 3@100", "1"]
+  expect amended(stray, it => it.figures[0].number.whole = 2) == ["2@100 3@100", "1"]
+  expect amended(stray, it => it.figures[1].number.whole = 2)
+    == ["1@100 2@100", "", "1: its figures and their captions wouldn't read in order"]
+}
