@@ -27,7 +27,7 @@ The form and a pasted list both refuse a height that's over 1% from the one that
 
 A change that can't be arranged is refused with the reason, so the sheets on show are always a complete set. A pasted line that could mean two things, such as "1, 80,5, 60, 4", is refused too. A form can't be saved once another tab has changed the figure or the limits that it shows.
 
-Typing is slow with hundreds of small figures, since each keystroke redoes the sheets. That takes about 0.1 s for thirty figures, and about 1 s for 300 small ones.
+Typing is slow with hundreds of small figures, since each keystroke redoes the sheets. That takes about 0.1 s for thirty figures, and about 1 s for 300 small ones. An offer to amend 998 locked sheets takes about 0.5 s, and 3 s to accept. Choosing the sheets to reopen is an exact search, which can take seconds or longer if one change sets forty or more against each other through many different links.
 
 ## Amending approved sheets
 
@@ -56,17 +56,24 @@ These are checked on every arrangement, and on every job that's loaded. It's pro
 
 These are checked on every redo, also by proved checks.
 
-- Every locked sheet keeps its figures, scales, positions, paper and margins.
+- Every locked sheet keeps its figures, scales, positions, paper and margins, and its record of what was approved. Only what never prints may change.
 - On every other sheet, each caption is straight under its own figure and at most 3 mm from it, with nothing between them. Each figure and its caption are wholly above or wholly to the left of every later one, as the sheet is read. A job that was edited by hand can break these two and still open, with a warning.
 
-If the search ever failed a check, that redo would panic and its sheets wouldn't be used. That this never happens is only partly proved, as below, and otherwise tested.
+These are checked on every amendment, in place of those two, and also by proved checks.
+
+- Each locked sheet is reopened, amended in place or untouched, just as the offer has it, and no other sheet becomes locked. That the page shows the offer truly is only tested.
+- A sheet that stays locked keeps its paper, margins and direction, and its record of what was approved. Each figure keeps its place, size and scale, and its caption too unless it's renumbered.
+- A sheet that's unlocked, or has a new caption, keeps the rules above on captions and order.
+
+If the search ever failed a check, that redo or amendment would panic and its sheets wouldn't be used. That this never happens is only partly proved, as below, and otherwise tested.
 
 ### Proved outright
 
 - A figure's least scale is the smallest whole percentage at which its lettering reaches the minimum.
 - The layout that's chosen for a run of figures has each of them once and in order, and turns none that has to stay upright. If it has room for them, and all the lettering reaches the minimum, then its sheet keeps the rules on margins, gaps, sizes, captions and order, under any limits. That the search picks scales which are readable and leave room is only tested.
 - Given which runs of figures fit on a sheet, no way of splitting them uses fewer sheets. Finding those runs is only tested.
-- Once changes are tracked, a sheet of the current set is in their list exactly when its figures, their places, its paper, its margins or its "3/12" differ. What the list says about it, and the listing of withdrawn sheets, are only tested.
+- Once changes are tracked, a sheet of the current set is in their list exactly when its figures, their places, its paper, its margins or its "3/12" differ in what prints, or a figure that it has or had is renumbered. What the list says about it, the listing of withdrawn sheets, and "Renumbered figures" are only tested.
+- A sheet needs approval just when it's locked, and a figure's number, artwork or lettering differs from its record of what was approved. Locking or unlocking a sheet starts that afresh. Given the checks above, no redo or amendment leaves a changed sheet locked and unmarked. Showing and saving the mark, and keeping it off paper, are only tested.
 - A refused change leaves the job as it was, and locking or unlocking a sheet moves nothing.
 - Linking views links them all and breaks no other link, and unlinking frees just those that were chosen. A figure is linked to each partner that's chosen for it, and that can only break links to its old partners. That linking joins nothing more, and what becomes of a partner that's dropped, are only tested.
 - Renumbering loses no figure, and changes nothing about one but its number. That it keeps their order and closes the gaps is only tested.
@@ -80,7 +87,8 @@ If the search ever failed a check, that redo would panic and its sheets wouldn't
 ### Only tested
 
 - **The count of sheets, and refusing only when it has to.** These are compared with a slow model that works out its own sizes, on up to 14 figures and on sessions of 30 edits, with random limits, links, locks and earlier sets. A refusal that's only due to a lock has to name a locked sheet.
-- **What's drawn and printed.** Artwork, captions and sheet numbers are measured in Chromium. [print.mjs](site/test/print.mjs) prints one job to PDF on each paper, and another that has every kind of sketch. It measures the pages, the places of artwork and captions, and the height of the lettering, and accounts for every line and word, so that no sketch is among them. [ink.mjs](site/test/ink.mjs) finds each figure's pixels on full sheets, in two fonts. A real printer hasn't been tried.
+- **Which sheets an amendment reopens, and when one is offered.** These are compared with a slow model that tries every choice of sheets to keep, on sessions of 20 edits. So are the count of sheets, the centring of new captions, and the room for their tails. The causes that an offer gives are only tested by examples.
+- **What's drawn and printed.** Artwork, captions and sheet numbers are measured in Chromium. [print.mjs](site/test/print.mjs) prints one job to PDF on each paper, another that has every kind of sketch, and one that has been amended. It measures the pages, the places of artwork and captions, and the height of the lettering, and accounts for every line and word, so that no sketch is among them. [ink.mjs](site/test/ink.mjs) finds each figure's pixels on full sheets, in two fonts. A real printer hasn't been tried.
 - How far figures grow, when a sheet is turned, leaving unlocked sheets alone, reading the forms and pasted lists, saving, and finding the jobs that can't be read. [crash.mjs](site/test/crash.mjs) kills the browser to see that the job outlasts that.
 
 Nothing checks a figure's entered lettering against its artwork. The page takes your word for it.
@@ -89,9 +97,13 @@ Nothing checks a figure's entered lettering against its artwork. The page takes 
 
 - Outlines are rectangles, so a small figure never tucks into the empty corner of a large one.
 - "As few as it can" means among layouts made by cutting a sheet in two again and again, with earlier figures above or to the left. That covers rows, columns and mixtures of them. Pinwheel layouts aren't sought.
-- Figure order is never broken to spare a locked sheet. A late figure that falls between two figures on one is refused, with a button to unlock that. Likewise, two views that share a sheet bring along those between them.
+- Figure order is never broken to spare a locked sheet. A late figure that falls between two figures on one is refused, with a button to unlock that and an offer to reopen it. Likewise, two views that share a sheet bring along those between them.
 - A locked sheet's "3/12" may change, and the sheet is then listed as renumbered.
-- A hand-edited job with a stray caption, or a sheet out of order, opens with a warning and an offer to redo the sheet.
+- A hand-edited job with a stray caption, or a sheet out of order, opens with a warning and an offer to redo the sheet. If that's locked, it can be amended in place, but new numbers reopen it unless they put it right.
+- A new caption that ends in J or Q needs the same room for its tail as on a new sheet. New numbers may change the order of a locked sheet's figures, if it still reads in order.
+- A new caption is centred to the nearest 0.1 mm. A figure that gets its approved number back gets its approved caption back exactly.
+- In an offer, sheets that are reopened for the same kind of cause share a line, which then names no figure. Enter in a field never accepts an offer. The buttons that unlock one sheet are still there, folded away if there are over three.
+- Two figures with no artwork can print alike. If one takes the other's number, their sheets are still listed.
 - Limits refuses a gap of 3 mm or less, since a caption is 3 mm from its own figure. A job that was saved with such a gap still opens, and its figures can be edited, but its other limits can only be changed along with the gap.
 - Among sets with the fewest sheets, it prefers to change few sheets, then to turn few, and then to fill them evenly. Figures then grow into the spare room, smallest lettering first, up to the largest scale. One whose lettering is too small is enlarged past that.
 - All the figures on a sheet stand the same way. A sheet is turned if its figures only fit that way, or if that makes its lettering about a fifth larger.
@@ -103,7 +115,7 @@ Nothing checks a figure's entered lettering against its artwork. The page takes 
 | In site/src | |
 |-|-|
 | rules/ | Figures, limits and sheets, the promises, their checks and the harms that they rule out, and the list of changes |
-| layout/ | The search, which starts in arrange.stet |
+| layout/ | The search, which starts in arrange.stet. Amendments are in in_place.stet and staying.stet |
 | sketch/ | The stand-in drawings |
 | job.stet, desk.stet, unreadable.stet | A job, the page's saved state with its undo, and the saved jobs that can't be read |
 | app.stet, views/ | What's on the screen |
