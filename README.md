@@ -6,14 +6,12 @@ A web page that arranges a patent application's figures on as few sheets as it c
     stet test --scripts # the scripts need node and chromium
     stet prove
 
-**An open question.** Should a locked sheet be able to stay under new margins that its figures still fit? For now, any change to the paper, the margins or the caption height reopens every locked sheet. A locked sheet has always kept those, and they place its "3/12", so it could otherwise print differently with no mark to say so.
-
 ## Using it
 
 It opens on a sample of thirty figures. **Job** starts your own, and saves or opens it as a file.
 
 1. Enter the office's paper, margins and minimum lettering under **Limits**.
-2. **Add figure** takes a width, a height, the smallest lettering, and the views that it shares a sheet or a scale with. It shows where the figure will land as you type. You can also paste a list from a spreadsheet, and link several views at once under **Figures**.
+2. **Add figure** takes a width, a height, the smallest lettering, and the views that it shares a sheet or a scale with. It can also [fix the figure's scale](#fixing-a-scale), and it shows where the figure will land as you type. You can also paste a list from a spreadsheet, and link several views at once under **Figures**.
 3. **Lock** the sheets that the attorney has approved.
 4. Add a late figure, either as 7A, or as a new 8 that renumbers the rest. The unlocked sheets are redone, and each changed sheet is listed until you **Mark as sent**.
 5. If locks are in the way, **Amend the approved sheets**, as [below](#amending-approved-sheets).
@@ -29,15 +27,24 @@ A change that can't be arranged is refused with the reason, so the sheets on sho
 
 Typing is slow with hundreds of small figures, since each keystroke redoes the sheets. That takes about 0.1 s for thirty figures, and about 1 s for 300 small ones. An offer to amend 998 locked sheets takes about 0.5 s, and 3 s to accept. Choosing the sheets to reopen is an exact search, which can take seconds or longer if one change sets forty or more against each other through many different links.
 
+## Fixing a scale
+
+**Fixed scale (%)** in a figure's form takes a whole number from 10 to 400. Blank lets the page choose, and new figures and those of older jobs are blank. The table shows it as in "85%, fixed". It's saved with the job, and stays with the figure through renumbering and pasted measurements.
+
+- **The figure is drawn at exactly that percentage** of its entered size, even above the largest scale in Limits, and so is every view that shares its scale. It may still be turned. The set has the fewest sheets that allow it, and other figures grow as usual.
+- **A scale that can't be arranged is refused,** with a reason that names the figure and the scale. It may be too large for a sheet, or for views that share one. It may put the figure's lettering, or a linked view's, below the minimum. Or a linked view may be fixed at another. The same goes for a later change to a figure, a link or the limits, since a fixed scale never gives way.
+- **On a locked sheet,** fixing a figure at its present scale needs no amendment, and nor does clearing the field. Neither marks the sheet or lists it. Another scale gets the offer, which reopens that sheet and any other that has a linked view.
+- **Clearing the field** on an unlocked sheet lets the figure and its linked views find their own scale again, even if their sheets have been sent.
+
 ## Amending approved sheets
 
 A change that's refused only because of locks comes with an offer, **Amend the approved sheets**. It names the sheets that would be amended in place and those that would be reopened, by their present numbers, says why each is reopened, and gives the new count of sheets. Accepting makes the whole change, as one step of Undo. A change that couldn't be arranged even with nothing locked gets no offer, and its refusal gives that cause.
 
 - **Amended in place.** The sheet stays locked, and each figure keeps its place, scale and direction. Figures may get new numbers, artwork or lettering. A renumbered figure's caption has its new full size, centred 3 mm under it.
-- **Reopened.** A sheet is unlocked and redone only if it gains or loses a figure, a figure's width or height changes, or staying would break one of the rules below. As few are reopened as can be. Among choices of equally few, the earliest sheet on which they differ stays locked.
+- **Reopened.** A sheet is unlocked and redone only if it gains or loses a figure, a figure's width or height changes, a figure is fixed at another scale, or staying would break one of the rules below. New paper, margins or caption height reopen every locked sheet. As few are reopened as can be. Among choices of equally few, the earliest sheet on which they differ stays locked.
 - **Approval.** Locking a sheet approves it. It shows **Approve again** just while its figures' numbers, artwork or lettering differ from when it was last locked or approved, and the summary counts such sheets. The mark is saved with the job, and is never printed. Unlocking drops it, and Mark as sent doesn't. In a job from an earlier version, each locked sheet is approved.
 - **The list of changes** calls a sheet "recaptioned" if only its figures' numbers differ, and perhaps its "3/12". It ends with "Renumbered figures", if there are any, for correcting the application's text.
-- **What never prints** needs no amendment, and neither marks a sheet nor lists it. That's a figure's title, its kind of sketch, and "Never turn it sideways" on an upright sheet.
+- **What never prints** needs no amendment, and neither marks a sheet nor lists it. That's a figure's title, its kind of sketch, "Never turn it sideways" on an upright sheet, and whether the scale that it has is fixed.
 
 ## The rules
 
