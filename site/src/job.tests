@@ -1,6 +1,8 @@
 // Whole sessions of work. The search panics if it breaks a promise, so these look for a way to make
 // it, with limits, links, locks and an earlier set all changing at once.
+import codec
 import random { Rng }
+import sha256 { Sha256 }
 import ./figure_form { FigureForm }
 import ./layout/arrange { fewest_sheets }
 import ./layout/briefs { between, varied_brief, varied_figure, varied_link, varied_office }
@@ -110,6 +112,38 @@ test "an amendment keeps the sheets that trying every choice does, and marks tho
   }
 
   expect json.try_decode<Job>(json.encode(job)) == job
+}
+
+// A digest of every job, offer and refusal in these sessions.
+fn fingerprint(session_count: Int, kinds: [Edit]) -> Text {
+  var digest = Sha256()
+  for seed in 0..session_count {
+    var dice = random.new(u32(seed)), job = started(edit dice)
+    for _ in 0..20 {
+      if job.set.sheets.is_empty() { break }
+      job.set_locked(dice.below(job.set.sheets.size), dice.chance(0.4))
+      if dice.chance(0.2) { job.track_from_here() }
+      match job.outcome_of(edited(job, kinds[dice.below(kinds.size)], edit dice)) {
+        :refused(problems) => for problem in problems { digest.add(problem.explain()) }
+        :ready(next) => job = next
+        :offered(offer) => {
+          for it in offer.amendment.reopened { digest.add(it.cause.explain()) }
+          job = offer.job
+        }
+      }
+
+      digest.add(json.encode(job))
+    }
+  }
+
+  codec.hex(digest.digest()[..8])
+}
+
+// The last version without fixed scales gave this digest. A change to how sessions are generated
+// gives another, so take that from the code as it was before any other change.
+test "a job with no fixed scale is arranged just as it was before there were any" {
+  set_time_limit(120s)
+  expect fingerprint(40, Edit.all) == "8ccc1e464e10c5c2"
 }
 
 fn is_revised(now: Figure, was: Figure) -> Bool {
