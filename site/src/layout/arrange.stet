@@ -1,5 +1,6 @@
 // Proposes a set of sheets for a brief. It finds the fewest sheets with every figure as small as
-// its lettering allows, and then lets the figures grow into the room that's left.
+// its lettering or its fixed scale allows, and then lets the figures grow into the room that's
+// left.
 import ../rules/amendment { Amendment }
 import ../rules/brief { Brief }
 import ../rules/check
@@ -73,8 +74,8 @@ pub fn amend(
 
 // How many sheets the set would have if it were redone, which is quicker to find than the sheets.
 pub fn fewest_sheets(set: DrawingSet) -> Int {
-  var scales = Scales(set.brief)
   {
+    var scales = Scales(set.brief)
     locked = keep_locked(set, set.brief, edit scales).map(it => it.run)
     choose_runs(set.brief, scales, locked, []).size
   } catch _ {

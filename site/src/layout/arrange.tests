@@ -1,6 +1,6 @@
 import random
 import ../rules/brief { Link }
-import ../rules/examples { drawn }
+import ../rules/examples { drawn, fixed_at }
 import ../rules/figure { Figure, Lettering }
 import ../rules/geometry { Extent, Length, Mm }
 import ../rules/office { Office }
@@ -76,6 +76,59 @@ test "a brief that contradicts itself is refused" {
   expect outcome([drawn("1", 9.0, 9.0), drawn("1", 9.0, 9.0)]) == "There is already a FIG. 1."
   expect outcome([], office: Office { min_lettering: 5.1 })
     .starts_with("Captions are lettering too")
+}
+
+// Two of these fill a sheet, at 100%. They could shrink to 80%.
+fn half(number: Str) -> Figure { drawn(number, 170.0, 115.0, lettering: 4.0) }
+
+test "a fixed figure doesn't grow into spare room, and the others do" {
+  expect outcome([fixed_at(85, half("1")), half("2")]) == "1@85 2@100"
+}
+
+test "nor is it shrunk to save a sheet" {
+  (one, two) = (drawn("1", 170.0, 140.0, lettering: 4.0), drawn("2", 170.0, 140.0, lettering: 4.0))
+  expect outcome([one, two]) == "1@82 2@82"
+  expect outcome([fixed_at(84, one), two]) == "1@84 2@80"
+  expect outcome([fixed_at(85, one), two]) == "1@85 | 2@100"
+}
+
+test "it may be above the largest scale, and is turned or refused like any other" {
+  expect outcome([fixed_at(140, half("3"))]) == "turned 3@140"
+  expect outcome([fixed_at(141, half("3"))])
+    == "FIG. 3 doesn't fit a sheet. Its scale is fixed at 141%, making it 239.7 × 162.2 mm, and there is 170 × 254 mm for a figure and its caption."
+  expect outcome([Figure { ..fixed_at(120, half("3")), stays_upright: true }])
+    .starts_with("FIG. 3 doesn't fit an upright sheet. Its scale is fixed at 120%")
+}
+
+test "it can't take lettering below the minimum" {
+  expect outcome([fixed_at(80, half("1"))]) == "1@80"
+  expect outcome([fixed_at(79, half("1"))])
+    == "FIG. 1 is fixed at 79%, but its lettering needs 80% to reach the minimum."
+}
+
+test "a linked view takes the fixed scale, or else the reason names both" {
+  links: List<Link> = [Link { bond: :scale, ids: [1, 2] }]
+  small = drawn("2", 20.0, 20.0)
+  expect outcome([half("1"), fixed_at(120, small)], links: links) == "turned 1@120 2@120"
+  expect outcome([fixed_at(90, half("1")), fixed_at(90, small)], links: links) == "1@90 2@90"
+  expect outcome([fixed_at(90, half("1")), fixed_at(95, small)], links: links)
+    == "FIG. 1 is fixed at 90% and FIG. 2 is fixed at 95%, but they share a scale."
+  expect outcome([half("1"), fixed_at(60, small)], links: links)
+    == "FIG. 2 is fixed at 60%, but it shares that scale with FIG. 1, whose lettering needs 80% to reach the minimum."
+  expect outcome([half("1"), fixed_at(141, small)], links: links).starts_with(
+    "FIG. 1 doesn't fit a sheet. It shares a scale with FIG. 2, which is fixed at 141%"
+  )
+}
+
+test "views that can't share their sheet name each fixed scale that they have" {
+  pair = Link { bond: :sheet, ids: [1, 2] }
+  crowded = "FIGS. 1 to 2 have to share a sheet, and don't fit on one with readable lettering"
+  expect outcome([half("1"), fixed_at(120, half("2"))], links: [pair])
+    == "{crowded} while FIG. 2 is fixed at 120%."
+  expect outcome([fixed_at(90, half("1")), half("2"), fixed_at(110, half("3"))], links: [
+    pair,
+    Link { bond: :scale, ids: [2, 3] },
+  ]) == "{crowded} while FIG. 1 is fixed at 90% and FIG. 3 is fixed at 110%."
 }
 
 fn sheet_count(brief: Brief) -> Int? {

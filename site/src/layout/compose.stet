@@ -100,6 +100,7 @@ spec fn is_allowed(figure: Figure, scale: Scale, is_sideways: Bool, office: Offi
   figure.lettering * scale >= office.min_lettering * 100
     and office.format.caption_height >= office.min_lettering
     and not (is_sideways and figure.stays_upright)
+    and (figure.fixed_scale is none or figure.fixed_scale == scale)
 }
 
 pub fn Design.sheet(self, figures: [Figure], scales: [Scale], office: Office) -> Sheet {

@@ -1,6 +1,7 @@
 // Chooses which figures go on each sheet, with every figure at its least scale.
 import ../rules/brief { Brief }
-import ../rules/problem { Problem, refuse_if_any }
+import ../rules/figure { Figure }
+import ../rules/problem { Fixed, Problem, refuse_if_any }
 import ./compose
 import ./packing { Packing }
 import ./scales { Scales }
@@ -78,20 +79,29 @@ pub fn fits(run: Run, brief: Brief, scales: Scales) -> Bool {
 pub fn misfits(bundle: Run, brief: Brief, scales: Scales) -> List<Problem> {
   var problems = List<Problem>()
   figures = brief.figures
+  var fixed = Set<Fixed>()
   for position in bundle.start..bundle.end {
+    cause = cause_of_scale(position, brief, scales)
+    if Fixed.of(cause) is some(found) { _ = fixed.add(found) }
     if fits(Run { start: position, end: position + 1 }, brief, scales) { continue }
-    group = scales.group_of(position)
+    scale = scales.group_of(position).range.least
     room = brief.office.format.field().extent()
-    problems.push(
-      :too_large(figures[position], group.range.least, figures[group.cause].number, room)
-    )
+    problems.push(:too_large(figures[position], scale, cause, room))
   }
 
   if problems.is_empty() and not fits(bundle, brief, scales) {
-    problems.push(:crowded(figures[bundle.start].number, figures[bundle.end - 1].number))
+    problems.push(
+      :crowded(figures[bundle.start].number, figures[bundle.end - 1].number, fixed.keys())
+    )
   }
 
   problems
+}
+
+// Several linked figures may be fixed alike, and each then answers for itself.
+fn cause_of_scale(position: Int, brief: Brief, scales: Scales) -> read Figure {
+  is_fixed = brief.figures[position].fixed_scale is not none
+  brief.figures[if is_fixed { position } else { scales.group_of(position).cause }]
 }
 
 // What a sheet can hold. `shares` is how much of one each figure covers, in thousandths.

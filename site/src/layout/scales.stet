@@ -2,13 +2,16 @@
 // there's no way to give them different scales.
 import ../rules/brief { Brief }
 import ../rules/figure { Scale }
+import ../rules/problem { Fixed, Problem, refuse_if_any }
 import ./compose { Range }
 
 // `members` are positions among the brief's figures, and `cause` is the one that sets `least`.
+// A group is fixed by a member's own fixed scale, or else by a sheet that's kept.
 pub data Group { members: List<Int>, range: Range, cause: Int, is_fixed: Bool = false }
 
 pub type Scales { pub readonly groups: List<Group>, group_indexes: List<Int> }
 
+// Refuses a fixed scale that's too small for some lettering, or is linked to another.
 pub fn Scales.new(brief: Brief) -> Scales {
   var scales = Scales { groups: [], group_indexes: List.filled(brief.figures.size, 0) }
   for members in linked_positions(brief) {
@@ -22,6 +25,22 @@ pub fn Scales.new(brief: Brief) -> Scales {
     })
   }
 
+  var problems = List<Problem>()
+  for position, figure in brief.figures {
+    fixed = Fixed.of(figure) else continue
+    if scales.fix(position, fixed.scale) { continue }
+    group = scales.group_of(position)
+    cause = brief.figures[group.cause]
+    problems.push(
+      if group.is_fixed and Fixed.of(cause) is some(earlier) {
+        :fixed_differently(earlier, fixed)
+      } else {
+        :fixed_too_small(fixed, cause.number, group.range.least)
+      }
+    )
+  }
+
+  refuse_if_any(problems)
   scales
 }
 

@@ -52,6 +52,7 @@ fn is_well_placed(placed: Placement, is_sideways: Bool, office: Office) -> Bool 
     and caption.extent() == format.caption_extent(figure.number).turned_if(is_sideways)
     and is_caption_under
     and (not is_sideways or not figure.stays_upright)
+    and figure.allows(scale)
     and scale >= figure.least_scale(office.min_lettering)
     and format.caption_height >= office.min_lettering
 }

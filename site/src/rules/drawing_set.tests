@@ -36,6 +36,12 @@ test "lettering may not fall below the minimum" {
   expect not passes([[square(1, 25.0, 33.0, scale: 99)]])
 }
 
+test "a figure with a fixed scale may have no other" {
+  var placed = square(1, 25.0, 33.0, scale: each(109, 110, 111))
+  placed.figure.fixed_scale = 110
+  expect passes([[placed]]) == (placed.scale == 110)
+}
+
 test "a figure may not be missing, repeated or out of order" {
   (one, two) = (square(1, 25.0, 33.0), square(2, 25.0, 33.0))
   expect passes([[one], [two]])

@@ -42,6 +42,9 @@ pub type Lettering = Mm where 0.1 <= it <= 100.0, "Enter 0.1 to 100 mm."
 // needs in order to reach the largest minimum.
 pub type Scale = Int where 1 <= it <= 100_000
 
+// A scale that the illustrator asks for.
+pub type FixedScale = Int where 10 <= it <= 400
+
 // What a figure shows, which only decides the sketch that stands in for it.
 pub table Kind | label: Str {
   blank        | "Outline only"
@@ -72,6 +75,7 @@ pub data Figure {
   height: Length,
   lettering: Lettering,
   stays_upright: Bool = false,
+  fixed_scale: FixedScale? = none,
 }
 
 pub fn Figure.name(self) -> Text { "{@number.caption()} {@title}".trim() }
@@ -92,6 +96,8 @@ pub fn Figure.least_scale(self, minimum: Lettering) -> Scale {
   (minimum.units * 100).ceil_div(@lettering.units)
 }
 
+pub fn Figure.allows(self, scale: Scale) -> Bool { (@fixed_scale else scale) == scale }
+
 // The room that the figure takes, which is rounded up so that the drawing never sticks out of it.
 pub fn Figure.extent_at(self, scale: Scale) -> Extent {
   Extent { width: scaled_up(@width, scale), height: scaled_up(@height, scale) }
@@ -110,7 +116,15 @@ pub fn Figure.lettering_at(self, scale: Scale) -> Mm {
   Mm.units(@lettering.units * scale / 100)
 }
 
-// Whether the two would print alike. A title and a sketch are only for the illustrator.
+// Whether the two would print alike at one scale. A title and a sketch are only for the
+// illustrator.
 pub fn Figure.looks_like(self, other: Figure) -> Bool {
-  self == Figure { ..other, id: @id, title: @title, kind: @kind, stays_upright: @stays_upright }
+  self == Figure {
+    ..other,
+    id: @id,
+    title: @title,
+    kind: @kind,
+    stays_upright: @stays_upright,
+    fixed_scale: @fixed_scale,
+  }
 }

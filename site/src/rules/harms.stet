@@ -73,6 +73,22 @@ pub proof fn no_numeral_is_too_small(set: DrawingSet) {
   }
 }
 
+// Whoever puts a ruler to a fixed figure finds the size that the application's text says, to within
+// a tenth of a millimetre.
+pub proof fn a_fixed_figure_measures_true(set: DrawingSet) {
+  claim every sheet in set.sheets {
+    every placed in sheet.placements {
+      if placed.figure.fixed_scale is some(percent) {
+        (outline, figure) = (placed.outline, placed.figure)
+        across = if sheet.is_sideways { outline.height } else { outline.width }
+        down = if sheet.is_sideways { outline.width } else { outline.height }
+        -100 < across.units * 100 - figure.width.units * percent < 100
+          and -100 < down.units * 100 - figure.height.units * percent < 100
+      }
+    }
+  }
+}
+
 // Unless the illustrator was told that its sheet would be reopened, a locked figure is still locked
 // at the same spot on the same paper.
 pub proof fn no_locked_figure_moves_unannounced(

@@ -5,10 +5,22 @@ import ./geometry { Extent }
 pub type Problem =
   | number_taken(Number)
   | small_captions
-  // `cause` is the figure whose lettering sets the scale, which may be a linked one.
-  | too_large(figure: Figure, scale: Scale, cause: Number, room: Extent)
-  | crowded(first: Number, last: Number)
+  // `cause` is the figure whose lettering or fixed scale sets the scale, which may be a linked one.
+  | too_large(figure: Figure, scale: Scale, cause: Figure, room: Extent)
+  | crowded(first: Number, last: Number, fixed: List<Fixed>)
+  // `finest` has the smallest lettering of the figures that share the scale.
+  | fixed_too_small(fixed: Fixed, finest: Number, needed: Scale)
+  | fixed_differently(one: Fixed, other: Fixed)
   | locked(sheet_index: Int, conflict: Conflict)
+
+// A figure that has a fixed scale.
+pub data Fixed { number: Number, scale: Scale }
+
+pub fn Fixed.of(figure: Figure) -> Fixed? {
+  Fixed { number: figure.number, scale: try figure.fixed_scale }
+}
+
+fn Fixed.text(self) -> Text { "{@number.caption()} is fixed at {@scale}%" }
 
 // How a brief would disturb a locked sheet.
 pub type Conflict =
@@ -41,7 +53,9 @@ pub fn Problem.explain(self) -> Text {
     :number_taken(number) => "There is already a {number.caption()}."
     :small_captions => "Captions are lettering too, so they can't be smaller than the minimum."
     :too_large(figure, scale, cause, room) => explain_size(figure, scale, cause, room)
-    :crowded(first, last) => "FIGS. {first.text()} to {last.text()} have to share a sheet, and don't fit on one with readable lettering."
+    :crowded(first, last, fixed) => explain_crowding(first, last, fixed)
+    :fixed_too_small(fixed, finest, needed) => explain_lettering(fixed, finest, needed)
+    :fixed_differently(one, other) => "{one.text()} and {other.text()}, but they share a scale."
     :locked(index, conflict) => "Sheet {index + 1} is locked, and {conflict.explain()}."
   }
 }
@@ -89,14 +103,35 @@ pub table in_general(conflict: Conflict) -> Str {
   :out_of_order         => "their figures and captions wouldn't read in order"
 }
 
-fn explain_size(figure: Figure, scale: Scale, cause: Number, room: Extent) -> Text {
-  whose: Text = if cause == figure.number {
-    "Its lettering"
-  } else {
-    "It shares a scale with {cause.caption()}, which"
+fn explain_size(figure: Figure, scale: Scale, cause: Figure, room: Extent) -> Text {
+  why: Text = match (cause.id == figure.id, cause.fixed_scale) {
+    (true, none) => "Its lettering needs"
+    (true, some(_)) => "Its scale is fixed at"
+    (false, none) => "It shares a scale with {cause.number.caption()}, which needs"
+    (false, some(_)) => "It shares a scale with {cause.number.caption()}, which is fixed at"
   }
 
   standing = if figure.stays_upright { "an upright sheet" } else { "a sheet" }
-  "{figure.number.caption()} doesn't fit {standing}. {whose} needs {scale}%, making it "
+  "{figure.number.caption()} doesn't fit {standing}. {why} {scale}%, making it "
     + "{figure.extent_at(scale).text()}, and there is {room.text()} for a figure and its caption."
+}
+
+fn explain_crowding(first: Number, last: Number, fixed: [Fixed]) -> Text {
+  proviso: Text = if fixed.is_empty() {
+    ""
+  } else {
+    " while {fixed.map(it => it.text()).join(" and ")}"
+  }
+
+  "FIGS. {first.text()} to {last.text()} have to share a sheet, and don't fit on one with readable lettering{proviso}."
+}
+
+fn explain_lettering(fixed: Fixed, finest: Number, needed: Scale) -> Text {
+  whose: Text = if finest == fixed.number {
+    "its lettering"
+  } else {
+    "it shares that scale with {finest.caption()}, whose lettering"
+  }
+
+  "{fixed.text()}, but {whose} needs {needed}% to reach the minimum."
 }

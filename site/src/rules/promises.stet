@@ -43,6 +43,7 @@ pub spec fn is_well_placed(placed: Placement, is_sideways: Bool, office: Office)
   is_within_margins(placed.outline, office.format)
     and is_within_margins(placed.caption, office.format)
     and holds_its_figure(placed, is_sideways)
+    and keeps_a_fixed_scale(placed)
     and is_captioned(placed, is_sideways, office.format)
     and is_readable(placed, office)
     and not (is_sideways and placed.figure.stays_upright)
@@ -77,6 +78,10 @@ spec fn holds_its_figure(placed: Placement, is_sideways: Bool) -> Bool {
 // It's rounded up to a tenth of a millimetre.
 spec fn is_scaled(on_paper: Mm, drawn: Mm, percent: Int) -> Bool {
   (on_paper - 0.1) * 100 < drawn * percent <= on_paper * 100
+}
+
+spec fn keeps_a_fixed_scale(placed: Placement) -> Bool {
+  if placed.figure.fixed_scale is some(fixed) { placed.scale == fixed }
 }
 
 // The caption has its full size, and is under its figure as that is read.
@@ -328,5 +333,5 @@ spec fn has_the_same_ink(one: Sheet, other: Sheet) -> Bool {
 }
 
 spec fn as_printed(figure: Figure) -> Figure {
-  Figure { ..figure, id: 0, title: "", kind: :blank, stays_upright: false }
+  Figure { ..figure, id: 0, title: "", kind: :blank, stays_upright: false, fixed_scale: none }
 }
