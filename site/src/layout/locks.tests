@@ -1,6 +1,6 @@
 import random
 import ../rules/brief { Link }
-import ../rules/examples { drawn }
+import ../rules/examples { drawn, fixed_at }
 import ../rules/figure { Figure }
 import ../rules/problem { Refusal }
 import ./arrange { arrange }
@@ -48,6 +48,26 @@ test "but a figure on a sideways one can't be told to stay upright" {
   set.set_locked(0, true)
   brief.figures[0].stays_upright = true
   expect arrange(brief, previous: set) fails Refusal { problems: [:locked(0, :edited(_))] }
+}
+
+test "a locked figure can be fixed at the scale that it has, and at no other" {
+  expect redone(it => it.figures[3].fixed_scale = 100) == "1@100 2@100 | 3@100 4@100 | 5@100 6@100"
+  expect redone(it => it.figures[3].fixed_scale = 90)
+    == "Sheet 2 is locked, and FIG. 4 would go from 100% to a fixed 90%."
+  expect redone(it => {
+    it.figures[0].fixed_scale = 90
+    it.links.push(Link { bond: :scale, ids: [1, 4] })
+  })
+    == "Sheet 2 is locked, and has FIG. 4 at 100%. That shares a scale with FIG. 1, which is fixed at 90%."
+}
+
+test "a locked figure keeps its scale when that's no longer fixed, even above the largest" {
+  var brief = Brief { figures: [fixed_at(120, half("1"))] }
+  var set = arrange(brief)
+  set.set_locked(0, true)
+  brief.figures[0].fixed_scale = none
+  cleared = arrange(brief, previous: set)
+  expect summary(cleared) == "turned 1@120" and not cleared.sheets[0].needs_approval()
 }
 
 test "limits can change as long as the locked sheets look the same and comply" {

@@ -105,6 +105,26 @@ test "but not one at which a linked figure wouldn't fit, or couldn't be read" {
   })[0] == "1@100 | 2@100 | 3@100 | 4@100"
 }
 
+test "a fixed scale reopens each sheet that has another, however many agree on that" {
+  expect amended(locked_at([100, 100, 90]), it => {
+    it.figures[0].fixed_scale = 90
+    link_all(edit it)
+  })
+    == [
+      "1@90 | 2@90 | 3@90",
+      "",
+      "1: FIG. 1 would go from 100% to a fixed 90%",
+      "2: has FIG. 2 at 100%. That shares a scale with FIG. 1, which is fixed at 90%",
+    ]
+}
+
+test "a figure that's fixed at its own scale can still be amended in place" {
+  expect amended(locked_at([90, 100]), it => {
+    (it.figures[0].fixed_scale, it.figures[1].fixed_scale) = (90, 100)
+    it.figures[1].lettering = 3.5
+  }) == ["1@90 | 2@100", "2"]
+}
+
 // A late pair that shares a sheet, and fits unless both are at 100%.
 fn add_pair(edit brief: Brief, scale_of_first: Int, scale_of_second: Int) {
   ids = [Int(brief.figures.size) + 1, brief.figures.size + 2]
