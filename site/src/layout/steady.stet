@@ -17,7 +17,9 @@ pub fn choose_steadily(
   edit kept: List<Kept>,
 ) -> List<Run> {
   locked = kept.map(it => it.run)
+  released = released_positions(baseline.brief, brief, scales)
   seen = seen_sheets(baseline, brief)
+    .filter(it => not released.any(position => it.run.has(position)))
     .filter(it => not locked.has(it.run) and with_scales_of(it, scales) is not none)
   favoured = seen.map(it => it.run)
   var runs = choose_runs(brief, scales, locked, favoured)
@@ -58,6 +60,17 @@ fn was_freed(id: Int, before: Brief, after: Brief) -> Bool {
     after.figures.any(it => it.id == partner.id)
       and not links.partners(after, :scale, id).any(it => it.id == partner.id)
   })
+}
+
+// So does whoever clears a fixed scale, for that figure and those that share its scale. If a lock
+// or another figure still holds them, there's nothing to find.
+fn released_positions(before: Brief, after: Brief, scales: Scales) -> List<Int> {
+  were_fixed = Set.of(before.figures.filter(it => it.fixed_scale is not none).map(it => it.id))
+  scales.groups
+    .filter(
+      group => not group.is_fixed and group.members.any(it => were_fixed.has(after.figures[it].id))
+    )
+    .flat_map(group => group.members)
 }
 
 // The sheet, if its figures still follow one another and look as they did.

@@ -1,4 +1,5 @@
 import ../rules/brief { Link }
+import ../rules/changes { changes_between }
 import ../rules/examples { drawn }
 import ../rules/figure { Figure }
 import ./arrange { arrange }
@@ -24,6 +25,34 @@ test "a sheet keeps its shared scale until that's unlinked" {
   expect summary(arrange(brief, baseline: baseline)) == "1@55 | 2@55"
   brief.links.clear()
   expect summary(arrange(brief, baseline: baseline)) == "1@61 | 2@82"
+}
+
+test "a seen sheet gives way to a fixed scale, and its views find their own once that's cleared" {
+  figures = ["1", "2", "3"].map(number => drawn(number, 170.0, 240.0, lettering: 4.0))
+  free = Brief { figures, links: [Link { bond: :scale, ids: [1, 3] }] }
+  var fixed = copy free
+  fixed.figures[0].fixed_scale = 85
+  sent = arrange(fixed, baseline: arrange(free))
+  expect summary(sent) == "1@85 | 2@100 | 3@85"
+  expect summary(arrange(free, baseline: sent)) == "1@100 | 2@100 | 3@100"
+}
+
+test "a seen sheet stays if a figure is fixed at the scale that it has" {
+  var brief = Brief { figures: ["1", "2", "2A", "3", "4"].map(half) }
+  sent = arrange(brief, baseline: arrange(Brief { figures: ["1", "2", "3", "4"].map(half) }))
+  brief.figures[3].fixed_scale = 100
+  expect summary(arrange(brief)) == "1@100 2@100 | 2A@100 3@100 | 4@100"
+  expect changes_between(sent, arrange(brief, baseline: sent)).is_empty()
+}
+
+test "or if it's cleared while a lock holds that scale" {
+  var brief = Brief { figures: ["1", "2", "2A", "3", "4"].map(half) }
+  brief.links.push(Link { bond: :scale, ids: [1, 1002, 3] })
+  brief.figures[0].fixed_scale = 100
+  var sent = arrange(brief, baseline: arrange(Brief { figures: ["1", "2", "3", "4"].map(half) }))
+  sent.set_locked(0, true)
+  brief.figures[0].fixed_scale = none
+  expect changes_between(sent, arrange(brief, previous: sent, baseline: sent)).is_empty()
 }
 
 test "redoing a set changes nothing" (seed: u32) {
