@@ -12,9 +12,10 @@ import ./pasting
 import ./rules/brief { Bond, Link }
 import ./rules/editing
 import ./rules/examples { drawn }
-import ./rules/figure { Artwork, Number }
+import ./rules/figure { Artwork, FixedScale, Number }
 import ./rules/geometry { Mm }
 import ./rules/links
+import ./rules/sheet { all_placements }
 
 type Edit =
   | insert
@@ -35,6 +36,9 @@ type Edit =
   | set_min_lettering
   | set_largest_scale
   | set_format
+  | fix_scale
+  | fix_near_present_scale
+  | clear_fixed_scale
 
 test "each step of a session is refused only if it has to be, or takes the fewest sheets" (
   seed: u32,
@@ -114,6 +118,68 @@ test "an amendment keeps the sheets that trying every choice does, and marks tho
   expect json.try_decode<Job>(json.encode(job)) == job
 }
 
+test "with many scales fixed, one more is kept, offered, or refused by its figure and scale" (
+  seed: u32,
+) {
+  set_time_limit(120s)
+  var dice = random.new(seed), job = started(edit dice)
+  kinds: List<Edit> = [
+    :fix_scale, :fix_near_present_scale, :fix_near_present_scale, :clear_fixed_scale,
+  ]
+  for _ in 0..20 {
+    job.set_locked(dice.below(job.set.sheets.size), dice.chance(0.5))
+    if dice.chance(0.3) { job.track_from_here() }
+    brief = edited(job, kinds[dice.below(kinds.size)], edit dice)
+    figure = brief.figures.first_where(it => not job.set.brief.figures.has(it)) else continue
+    is_locked = job.set.sheets.any(it => it.is_locked and it.has(figure.id))
+    is_rescaled = figure.fixed_scale is some(fixed) and fixed != scale_of(figure, job)
+    match job.outcome_of(brief) {
+      :refused(problems) => {
+        expect is_rescaled and plain_model.fewest_sheets(brief) is none
+        for reason in problems.map(it => it.explain()) {
+          expect reason.contains(figure.number.caption())
+            and reason.contains("fixed at {figure.fixed_scale else 0}%")
+        }
+
+        continue
+      }
+      :offered(offer) => {
+        expect is_rescaled and offer.amendment.in_place.is_empty()
+        expect_best_amendment(offer, job)
+        job = offer.job
+      }
+      :ready(next) => {
+        expect not (is_locked and is_rescaled)
+        expect next.set.sheets.size == plain_model.fewest_sheets(brief, previous: job.set)
+        expect locked_sheets(next) == locked_sheets(job)
+        job = next
+      }
+    }
+
+    expect_no_needless_enlargement(job)
+    for it in brief.figures {
+      expect it.fixed_scale is none or it.fixed_scale == scale_of(it, job)
+    }
+  }
+
+  expect json.try_decode<Job>(json.encode(job)) == job
+}
+
+test "to fix a locked figure at its scale, or to clear that, lists no sheet" (seed: u32) {
+  var dice = random.new(seed), job = started(edit dice)
+  index = dice.below(job.set.sheets.size)
+  job.set_locked(index, true)
+  for placed in copy job.set.sheets[index].placements {
+    for fixed_scale in [FixedScale.of(placed.scale), none] {
+      var brief = copy job.set.brief
+      editing.put(edit brief, Figure { ..placed.figure, fixed_scale })
+      job.redo(brief)
+      expect job.changes().is_empty() and not job.set.sheets[index].needs_approval()
+      job.track_from_here()
+    }
+  }
+}
+
 // A digest of every job, offer and refusal in these sessions.
 fn fingerprint(session_count: Int, kinds: [Edit]) -> Text {
   var digest = Sha256()
@@ -143,7 +209,7 @@ fn fingerprint(session_count: Int, kinds: [Edit]) -> Text {
 // gives another, so take that from the code as it was before any other change.
 test "a job with no fixed scale is arranged just as it was before there were any" {
   set_time_limit(120s)
-  expect fingerprint(40, Edit.all) == "8ccc1e464e10c5c2"
+  expect fingerprint(40, Edit.all[..Int(Edit.fix_scale)]) == "8ccc1e464e10c5c2"
 }
 
 fn is_revised(now: Figure, was: Figure) -> Bool {
@@ -248,6 +314,11 @@ fn expect_no_needless_enlargement(job: Job) {
   }
 }
 
+fn scale_of(figure: Figure, job: Job) -> Int {
+  all_placements(job.set.sheets).first_where(it => it.figure.id == figure.id)?.scale
+    else panic("every figure is on a sheet")
+}
+
 fn started(edit dice: Rng) -> Job {
   loop {
     brief = varied_brief(edit dice, 9)
@@ -316,6 +387,15 @@ fn edited(job: Job, kind: Edit, edit dice: Rng) -> Brief {
     :set_min_lettering => brief.office.min_lettering = office.min_lettering
     :set_largest_scale => brief.office.largest_scale = office.largest_scale
     :set_format => brief.office.format = office.format
+    :fix_scale => editing.put(edit brief, Figure { ..chosen, fixed_scale: 10 + dice.below(391) })
+    :fix_near_present_scale => {
+      wanted = scale_of(chosen, job) + [0, 0, -1, 1, -10, 10][dice.below(6)]
+      editing.put(edit brief, Figure { ..chosen, fixed_scale: FixedScale.of(wanted) })
+    }
+    :clear_fixed_scale => {
+      figure = job.set.brief.figures.first_where(it => it.fixed_scale is not none) else chosen
+      editing.put(edit brief, Figure { ..figure, fixed_scale: none })
+    }
   }
 
   brief

@@ -122,7 +122,7 @@ pub fn fewest_sheets_with(brief: Brief, locked: [Sheet]) -> Int? {
 }
 
 pub fn printed(figure: Figure) -> Figure {
-  Figure { ..figure, title: "", kind: :blank, stays_upright: false }
+  Figure { ..figure, title: "", kind: :blank, stays_upright: false, fixed_scale: none }
 }
 
 fn parts_a_link(brief: Brief, run: [Figure]) -> Bool {
@@ -160,7 +160,8 @@ fn block(figure: Figure, scale: Int, format: Format) -> Extent {
   }
 }
 
-// It's none if the locked sheets ask for two scales, or for one that's too small.
+// It's none if the locked sheets and the fixed figures ask for two scales, or for one that's too
+// small.
 pub fn smallest_scale(brief: Brief, figure: Figure, locked: [Sheet]) -> Int? {
   var ids = Set.of([figure.id])
   for _ in brief.links {
@@ -176,9 +177,17 @@ pub fn smallest_scale(brief: Brief, figure: Figure, locked: [Sheet]) -> Int? {
   var scale = 1
   while linked.any(it => it.lettering * scale < brief.office.min_lettering * 100) { scale += 1 }
 
-  fixed = locked.flat_map(sheet => sheet.placements).filter(it => ids.has(it.figure.id))
-  first = fixed.first() else return scale
-  if first.scale >= scale and fixed.all(it => it.scale == first.scale) { first.scale } else { none }
+  var asked = List<Int>()
+  for member in linked {
+    if member.fixed_scale is some(fixed) { asked.push(fixed) }
+  }
+
+  for placed in locked.flat_map(sheet => sheet.placements) {
+    if ids.has(placed.figure.id) { asked.push(placed.scale) }
+  }
+
+  first = asked.first() else return scale
+  if first >= scale and asked.all(it => it == first) { first } else { none }
 }
 
 // Whether anything of one figure's is closer than the gap to anything of another's.
