@@ -139,6 +139,7 @@
 .fields.in-pairs { grid-template-columns: repeat(2, minmax(0, 1fr)) }
 .fields > small { margin-top: -0.4rem }
 .span-2 { grid-column: span 2 }
+.fields > .beside-field { margin-bottom: 0.35rem }
 .span-all { grid-column: 1 / -1 }
 .artwork { display: grid; grid-template-columns: repeat(auto-fit, minmax(12rem, 1fr)); gap: 0.8rem; align-items: end }
 .partners { display: grid; gap: 0.35rem }

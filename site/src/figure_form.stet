@@ -3,7 +3,7 @@ import ./job { Job }
 import ./png_header { Header }
 import ./rules/brief { Brief }
 import ./rules/editing
-import ./rules/figure { Artwork, Figure, Kind, Lettering, Number }
+import ./rules/figure { Artwork, Figure, FixedScale, Kind, Lettering, Number }
 import ./rules/geometry { Extent, Length, Mm, is_near, mm }
 import ./rules/links
 import ./rules/promises
@@ -23,6 +23,8 @@ pub data FigureForm {
   height: Length? = none,
   lettering: Lettering? = none,
   stays_upright: Bool = false,
+  // This is kept as it's typed, so that a mistake isn't taken for a blank.
+  fixed_scale: Text = "",
   same_sheet: List<Int> = [],
   same_scale: List<Int> = [],
   remeasure: Remeasure? = none,
@@ -45,6 +47,7 @@ pub fn FigureForm.about(figure: Figure, brief: Brief) -> FigureForm {
     height: figure.height,
     lettering: figure.lettering,
     stays_upright: figure.stays_upright,
+    fixed_scale: if figure.fixed_scale is some(scale) { "{scale}" } else { "" },
     same_sheet: links.partners(brief, :sheet, figure.id).map(it => it.id),
     same_scale: links.partners(brief, :scale, figure.id).map(it => it.id),
   }
@@ -106,8 +109,17 @@ spec fn is_within_a_hundredth(length: Mm, of: Length?) -> Bool {
   of is some(other) and other.units * 99 <= length.units * 100 <= other.units * 101
 }
 
-// Returns none while something is missing.
+fn read_scale(typed: Str) -> FixedScale? { FixedScale.of(try typed.trim().parse_digits(10)) }
+
+pub fn FigureForm.has_bad_scale(self) -> Bool {
+  not @fixed_scale.is_blank() and read_scale(@fixed_scale) is none
+}
+
+// Returns none while something is missing or mistyped.
 pub fn FigureForm.figure(self, job: Job) -> Figure? {
+  claim if result is some(figure) and figure.fixed_scale is none { @fixed_scale.is_blank() }
+
+  if @has_bad_scale() { return none }
   Figure {
     id: @id else job.unused_id(),
     number: try Number.parse(@number),
@@ -118,6 +130,7 @@ pub fn FigureForm.figure(self, job: Job) -> Figure? {
     height: try @height,
     lettering: try @lettering,
     stays_upright: @stays_upright,
+    fixed_scale: read_scale(@fixed_scale),
   }
 }
 

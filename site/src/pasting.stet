@@ -21,6 +21,12 @@ pub fn brief_with(job: Job, text: Str) -> Brief fails BadLine {
     }
   }
 
+  claim if succeeds {
+    every was in job.set.brief.figures {
+      any now in result.figures { now.id == was.id and now.fixed_scale == was.fixed_scale }
+    }
+  }
+
   var brief = job.set.brief, listed = List<Number>()
   for index, cells in rows_of(text) {
     if cells.all(cell => cell.is_blank()) { continue }

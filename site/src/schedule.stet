@@ -17,6 +17,7 @@ pub data Line {
   is_sideways: Bool,
   is_locked: Bool,
   scale: Int,
+  is_fixed: Bool,
   numerals: Mm,
   same_sheet: Text,
   same_scale: Text,
@@ -39,6 +40,7 @@ pub fn lines(set: DrawingSet) -> List<Line> {
         is_sideways: sheet.is_sideways,
         is_locked: sheet.is_locked,
         scale: placed.scale,
+        is_fixed: figure.fixed_scale is not none,
         numerals: figure.lettering_at(placed.scale),
         same_sheet: partner_numbers(set, :sheet, figure.id),
         same_scale: partner_numbers(set, :scale, figure.id),

@@ -1,6 +1,6 @@
 // Steps that the page tests share.
 import json
-import test_tabs { BrowserTab, css, open_tab }
+import test_tabs { BrowserTab, css, open_tab, role }
 import ./job { Job }
 import ./png_header { png_of }
 import ./rules/brief { Brief }
@@ -103,4 +103,28 @@ pub fn open_with_artwork() -> BrowserTab {
   tab.type("Lettering (mm)", "3.2")
   tab.click("Insert and redo the rest")
   tab
+}
+
+// Opens a figure's form, and fills in its fixed scale.
+pub fn type_fixed_scale(tab: BrowserTab, number: Str, scale: Str) {
+  tab.click("Edit FIG. {number}")
+  tab.type("Fixed scale (%)", scale)
+}
+
+pub fn fix_scale(tab: BrowserTab, number: Str, scale: Str) {
+  type_fixed_scale(tab, number, scale)
+  tab.click("Save and redo the rest")
+}
+
+// The Scale column of the table of figures.
+pub fn scales(tab: BrowserTab) -> List<Text> {
+  tab.click(role(:tab, "Figures"))
+  shown = tab.texts(css("tbody :is(td, th):nth-child(7)"))
+  tab.click(role(:tab, "Sheets"))
+  shown
+}
+
+// A figure's outline on the upright paper, as in "170 × 115".
+pub fn on_paper(tab: BrowserTab, number: Str) -> Text {
+  ["width", "height"].filter_map(name => tab.attribute("Edit FIG. {number}", name)).join(" × ")
 }

@@ -68,6 +68,8 @@ pub view FigureDialog(id: Int?) {
               "This figure has been changed or removed in another tab. Cancel, and start from how it is now."
             } else if Number.parse(@entry.number) is none {
               "Give it a number from 1 to 999, with or without a letter, such as 7 or 7A."
+            } else if @entry.has_bad_scale() {
+              "A fixed scale has to be a whole number from 10 to 400. Leave it blank to let the page choose."
             } else if @entry.height is not none and @entry.unstretched_height() is some(height) {
               "At that width, the artwork needs a height of {mm(height)} mm, to within 1%."
             } else {
@@ -127,7 +129,17 @@ view Fields(edit entry: FigureForm, children: view()) {
     </small>
     <Partners label="Same sheet as" own_id={@entry.id} ids={edit @entry.same_sheet}/>
     <Partners label="Same scale as" own_id={@entry.id} ids={edit @entry.same_scale}/>
-    <label class="span-all">
+    <label>
+      "Fixed scale (%)"
+      <input
+        inputmode="numeric"
+        autocomplete="off"
+        placeholder="Optional"
+        aria-invalid={@entry.has_bad_scale()}
+        value={edit @entry.fixed_scale}
+      />
+    </label>
+    <label class="span-2 beside-field">
       <input type="checkbox" checked={edit @entry.stays_upright}/>"Never turn it sideways"
     </label>
     children()

@@ -10,11 +10,11 @@ import ./dialogs
 
 const columns = [
   column("caption", "Figure", width: 90),
-  column("title", "Title", width: 180),
+  column("title", "Title", width: 170),
   column("drawn", "As drawn", sortable: false, width: 150),
   column("lettering", "Lettering", width: 95),
   column("sheet", "Sheet", width: 85),
-  column("scale", "Scale", width: 75),
+  column("scale", "Scale", width: 110),
   column("numerals", "On paper", width: 105),
   column("same_sheet", "Same sheet", sortable: false, width: 130, cell_class: "wrap"),
   column("same_scale", "Same scale", sortable: false, width: 100, cell_class: "wrap"),
@@ -73,7 +73,7 @@ pub view FigureTable() {
           </button>
           "lettering" => "{mm(line.lettering)} mm"
           "sheet" => <SheetCell line={line}/>
-          "scale" => "{line.scale}%"
+          "scale" => if line.is_fixed { "{line.scale}%, fixed" } else { "{line.scale}%" }
           "numerals" => "{mm(line.numerals)} mm"
           else => "{@table.cell_text(line, field)}"
         }

@@ -2,8 +2,8 @@ import test_tabs { BrowserTab, css, open_tab }
 import ../png_header { png_of }
 import ../rules/examples { drawn }
 import ../steps {
-  amend, attach, describe_late_figure, drawn_sheets, listed, lock_all, locked_sheets, marked_sheets,
-  offer, open_six_locked, open_with, paste_list,
+  amend, attach, describe_late_figure, drawn_sheets, fix_scale, listed, lock_all, locked_sheets,
+  marked_sheets, offer, on_paper, open_six_locked, open_with, paste_list, scales, type_fixed_scale,
 }
 
 with test_tabs
@@ -172,4 +172,28 @@ test "with twenty locked sheets, an offer is a few lines that fit a phone" {
   tab.click(css(".forecast summary"))
   tab.click("Unlock sheet 20 now")
   expect offer(tab)[0].starts_with("Sheets 2 to 19: ")
+}
+
+test "a locked figure is fixed at its scale, or cleared, freely, and another scale is offered" {
+  set_time_limit(120s)
+  tab = open_six_locked()
+  for (typed, shown) in [("100", "100%, fixed"), ("", "100%")] {
+    fix_scale(tab, "5", typed)
+    expect scales(tab)[4] == shown and locked_sheets(tab).size == 3
+    expect marked_sheets(tab).is_empty() and tab.count(css(".verdict")) == 0
+  }
+
+  type_fixed_scale(tab, "5", "90")
+  expect offer(tab)
+    == ["None.", "Sheet 3: FIG. 5 would go from 100% to a fixed 90%.", "Still 3 sheets."]
+  tab.click(amend)
+  expect on_paper(tab, "5") == "153 × 103.5" and locked_sheets(tab) == ["Sheet 1", "Sheet 2"]
+  expect listed(tab) == ["Sheet 3 redrawn"]
+  expect tab.texts(css(".changes .detail")) == ["FIG. 5 goes from 100% to 90%."]
+}
+
+test "a fixed scale that no sheet could take gets no offer" {
+  tab = open_six_locked()
+  type_fixed_scale(tab, "5", each("79", "141"))
+  expect offer(tab).is_empty() and tab.has_text(css(".problem"), "fixed at")
 }
