@@ -49,8 +49,9 @@
 .sheet { position: relative; margin: 0 }
 .sheet .paper { box-shadow: 0 1px 2px #0003, 0 6px 16px -6px #0004 }
 .sheet header { display: flex; align-items: center; gap: 0.25rem; margin-top: 0.5rem; font-size: 0.75rem }
-.sheet header span { overflow: hidden; text-overflow: ellipsis }
-.sheet h3 { margin: 0; font-size: 1rem; white-space: nowrap }
+/* "sideways" goes under the name if there's no room beside it. */
+.sheet-name { display: flex; flex-wrap: wrap; align-items: baseline; column-gap: 0.25rem; line-height: 1 }
+.sheet h3 { margin: 0; font-size: 1rem; line-height: 1; white-space: nowrap }
 .sheet.locked .paper { outline: 3px solid var(--approved) }
 .sheet .enlarge { margin-inline-start: auto }
 .lock.is-on { background: var(--approved); border-color: var(--approved); color: var(--background) }
@@ -204,7 +205,7 @@ input:invalid { border-color: var(--destructive) }
   .summary { column-gap: 1rem }
   .summary dd { font-size: 1.35rem }
   .sheets { grid-template-columns: repeat(auto-fill, minmax(9.5rem, 1fr)); gap: 1.25rem 0.9rem }
-  .sheet header > span { display: none }
+  .sheet-name span { display: none }
   .sheet header { gap: 0 }
   .sheet h3 { font-size: 0.85rem }
   .sheet .approval { font-size: 0.75rem }

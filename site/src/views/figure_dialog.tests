@@ -217,7 +217,7 @@ test "a large fixed scale turns its sheet, until it's too large for one" {
   tab = open_six()
   fix_scale(tab, "3", "120")
   expect drawn_sheets(tab).starts_with("1 2 | 3 | 4") and tab.count(css(".sheet")) == 4
-  expect tab.texts(css(".sheet:has(header > .muted) h3")) == ["Sheet 2"]
+  expect tab.texts(css(".sheet:has(header .muted) h3")) == ["Sheet 2"]
   expect on_paper(tab, "3") == "138 × 204"
   fix_scale(tab, "3", "140")
   expect tab.count(css(".sheet")) == 4 and on_paper(tab, "3") == "161 × 238"

@@ -26,8 +26,10 @@ view SheetCard(index: Size, sheet: Sheet) {
       <Verdict change={change}/>
     }
     <header>
-      <h3>"Sheet {index + 1}"</h3>
-      if sheet.is_sideways { <span class="muted">"sideways"</span> }
+      <div class="sheet-name">
+        <h3>"Sheet {index + 1}"</h3>
+        if sheet.is_sideways { <span class="muted">"sideways"</span> }
+      </div>
       <button
         class="ghost icon small enlarge"
         aria-label="Enlarge sheet {index + 1}"

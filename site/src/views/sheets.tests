@@ -2,7 +2,7 @@ import test_tabs { BrowserTab, css }
 import ../job { Job }
 import ../rules/brief { Brief }
 import ../rules/examples { drawn }
-import ../steps { locked_sheets, marked_sheets, open_job }
+import ../steps { locked_sheets, marked_sheets, open_job, open_with }
 
 with test_tabs
 
@@ -55,4 +55,17 @@ test "the mark outlasts Mark as sent, a new title and a reload, and is never pri
   expect tab.screen().contains("Approve")
   tab.set_printing(true)
   expect tab.texts(css(".heading")).size == 3 and not tab.screen().lower_ascii().contains("approve")
+}
+
+test "“sideways” shows whole under a locked sheet, in a window 1280 pixels wide" {
+  set_time_limit(120s)
+  tab = open_with(List.filled_by(10, at => drawn("{at + 1}", 250.0, 150.0, lettering: 3.2)))
+  tab.resize(1280, 800)
+  for number in [1, 10] {
+    tab.click("Lock sheet {number}")
+    sheet = ".sheet:nth-child({number})"
+    expect tab.texts(css("{sheet} header .muted")) == ["sideways"]
+    expect not tab.overflows_horizontally(css("{sheet} header .muted"))
+    expect not tab.overflows_horizontally(css("{sheet} header"))
+  }
 }
