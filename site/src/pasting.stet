@@ -21,14 +21,12 @@ pub fn brief_with(job: Job, text: Str) -> Brief fails BadLine {
     }
   }
 
-  claim if succeeds {
-    every was in job.set.brief.figures {
-      any now in result.figures { now.id == was.id and now.fixed_scale == was.fixed_scale }
-    }
-  }
+  claim if succeeds { keeps_fixed_scales(job.set.brief.figures, result.figures) }
 
   var brief = job.set.brief, listed = List<Number>()
   for index, cells in rows_of(text) {
+    invariant keeps_fixed_scales(job.set.brief.figures, brief.figures)
+
     if cells.all(cell => cell.is_blank()) { continue }
     if listed.is_empty() and is_heading(cells) {
       check_heading(cells, index + 1)
@@ -57,6 +55,14 @@ pub fn brief_with(job: Job, text: Str) -> Brief fails BadLine {
   }
 
   brief
+}
+
+// Each figure is still there, and is fixed or free just as it was.
+spec fn keeps_fixed_scales(before: [Figure], after: [Figure]) -> Bool {
+  every was in before {
+    (any now in after { now.id == was.id })
+      and every now in after { now.id != was.id or now.fixed_scale == was.fixed_scale }
+  }
 }
 
 fn rows_of(text: Str) -> List<List<Text>> {

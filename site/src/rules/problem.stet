@@ -72,7 +72,8 @@ pub fn Conflict.explain(self) -> Text {
     :shared_scale(locked, scale, other, needed) => "has {locked.caption()} at {scale}%. That shares a scale with {other.caption()}, which needs {needed}%"
     :two_scales(locked, scale, other, other_scale) => "has {locked.caption()} at {scale}%. That shares a scale with {other.caption()}, which is locked at {other_scale}%"
     :no_room(locked, scale, other) => "has {locked.caption()} at {scale}%. {other.caption()} shares that scale, which is too large for its own sheet"
-    :rescaled(scale, fixed) => "{fixed.number.caption()} would go from {scale}% to a fixed {fixed.scale}%"
+    :rescaled(scale, fixed) =>
+      "{fixed.number.caption()} would go from {scale}% to a fixed {fixed.scale}%"
     :linked_to_fixed(locked, scale, other) => "has {locked.caption()} at {scale}%. That shares a scale with {other.number.caption()}, which is fixed at {other.scale}%"
     :format => "the paper, margins or caption height would change"
     :gap => "its figures would be closer than the gap"
@@ -96,8 +97,8 @@ pub table in_general(conflict: Conflict) -> Str {
   :shared_scale(..)     => "each shares a scale with a figure that needs a larger one"
   :two_scales(..)       => "each shares a scale with a figure that's locked at another"
   :no_room(..)          => "each shares a scale that's too large for a linked figure's sheet"
-  :rescaled(..) => "a figure on each would be fixed at another scale"
-  :linked_to_fixed(..) => "each shares a scale with a figure that's fixed at another"
+  :rescaled(..)         => "a figure on each would be fixed at another scale"
+  :linked_to_fixed(..)  => "each shares a scale with a figure that's fixed at another"
   :format               => "the paper, margins or caption height would change"
   :gap                  => "their figures would be closer than the gap"
   :removed(_)           => "each would lose a figure"
