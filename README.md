@@ -60,6 +60,7 @@ These are checked on every arrangement, and on every job that's loaded. It's pro
 - No lettering falls below the entered minimum, and that includes captions.
 - Views linked by scale have one scale, and views linked by sheet are on one sheet.
 - A figure that has to stay upright is never turned.
+- A figure with a fixed scale is at that scale.
 
 These are checked on every redo, also by proved checks.
 
@@ -77,7 +78,7 @@ If the search ever failed a check, that redo or amendment would panic and its sh
 ### Proved outright
 
 - A figure's least scale is the smallest whole percentage at which its lettering reaches the minimum.
-- The layout that's chosen for a run of figures has each of them once and in order, and turns none that has to stay upright. If it has room for them, and all the lettering reaches the minimum, then its sheet keeps the rules on margins, gaps, sizes, captions and order, under any limits. That the search picks scales which are readable and leave room is only tested.
+- The layout that's chosen for a run of figures has each of them once and in order, and turns none that has to stay upright. If it has room for them, all the lettering reaches the minimum, and each fixed figure is given its scale, then its sheet keeps the rules on margins, gaps, sizes, captions and order, under any limits. That the search picks such scales is only tested.
 - Given which runs of figures fit on a sheet, no way of splitting them uses fewer sheets. Finding those runs is only tested.
 - Once changes are tracked, a sheet of the current set is in their list exactly when its figures, their places, its paper, its margins or its "3/12" differ in what prints, or a figure that it has or had is renumbered. What the list says about it, the listing of withdrawn sheets, and "Renumbered figures" are only tested.
 - A sheet needs approval just when it's locked, and a figure's number, artwork or lettering differs from its record of what was approved. Locking or unlocking a sheet starts that afresh. Given the checks above, no redo or amendment leaves a changed sheet locked and unmarked. Showing and saving the mark, and keeping it off paper, are only tested.
@@ -85,6 +86,7 @@ If the search ever failed a check, that redo or amendment would panic and its sh
 - Linking views links them all and breaks no other link, and unlinking frees just those that were chosen. A figure is linked to each partner that's chosen for it, and that can only break links to its old partners. That linking joins nothing more, and what becomes of a partner that's dropped, are only tested.
 - Renumbering loses no figure, and changes nothing about one but its number. That it keeps their order and closes the gaps is only tested.
 - Renumbering and pasting change no link, and removing a figure breaks just its own. None of those changes the limits, and nor does linking or a figure's form.
+- Given the checks above, a fixed figure's outline is that percentage of its entered size, to within 0.1 mm. Pasting loses no figure, and leaves each one fixed or free as it was. The form only leaves a figure's scale free if the field is blank. Reading the number that was typed, saving the form, and what the table shows are only tested.
 - Attaching artwork gives the form the size that the file was found to state, and keeps the lettering just when the rule above says so. Reading that size from the PNG, what the form says, and saving the form are only tested.
 - Neither the form nor a pasted list can give a figure a height that's over 1% from the one that suits its artwork. Finding the artwork's shape, and the height that a refusal gives, are only tested.
 - The Limits form only gives a gap over 3 mm. With such a gap, each caption is nearer to its own figure than to any other, unless its sheet was edited by hand. That the form accepts the wider gaps is only tested.
@@ -93,7 +95,8 @@ If the search ever failed a check, that redo or amendment would panic and its sh
 
 ### Only tested
 
-- **The count of sheets, and refusing only when it has to.** These are compared with a slow model that works out its own sizes, on up to 14 figures and on sessions of 30 edits, with random limits, links, locks and earlier sets. A refusal that's only due to a lock has to name a locked sheet.
+- **The count of sheets, and refusing only when it has to.** These are compared with a slow model that works out its own sizes, on up to 14 figures and on sessions of 30 edits, with random limits, links, locks and earlier sets, and in the sessions fixed scales too. A refusal that's only due to a lock has to name a locked sheet, and that of a fixed scale has to name its figure and the scale.
+- **That a job with no fixed scale is arranged as before.** Forty generated sessions have to give the same sheets, refusals and causes of reopening as they did in the last version without fixed scales.
 - **Which sheets an amendment reopens, and when one is offered.** These are compared with a slow model that tries every choice of sheets to keep, on sessions of 20 edits. So are the count of sheets, the centring of new captions, and the room for their tails. The causes that an offer gives are only tested by examples.
 - **What's drawn and printed.** Artwork, captions and sheet numbers are measured in Chromium. [print.mjs](site/test/print.mjs) prints one job to PDF on each paper, another that has every kind of sketch, and one that has been amended. It measures the pages, the places of artwork and captions, and the height of the lettering, and accounts for every line and word, so that no sketch is among them. [ink.mjs](site/test/ink.mjs) finds each figure's pixels on full sheets, in two fonts. A real printer hasn't been tried.
 - How far figures grow, when a sheet is turned, leaving unlocked sheets alone, reading the forms and pasted lists, saving, and finding the jobs that can't be read. [crash.mjs](site/test/crash.mjs) kills the browser to see that the job outlasts that.
@@ -110,9 +113,11 @@ Nothing checks a figure's entered lettering against its artwork. The page takes 
 - A new caption that ends in J or Q needs the same room for its tail as on a new sheet. New numbers may change the order of a locked sheet's figures, if it still reads in order.
 - A new caption is centred to the nearest 0.1 mm. A figure that gets its approved number back gets its approved caption back exactly.
 - In an offer, sheets that are reopened for the same kind of cause share a line, which then names no figure. Enter in a field never accepts an offer. The buttons that unlock one sheet are still there, folded away if there are over three.
+- A fixed scale doesn't outrank the minimum lettering or a link. Only the figure whose field is filled in says "fixed" in the table, and not the views that share its scale.
+- A figure that's cleared while its sheet is locked keeps its scale, even one above the largest. It may take another at the first redo after that sheet is unlocked.
 - Two figures with no artwork can print alike. If one takes the other's number, their sheets are still listed.
 - Limits refuses a gap of 3 mm or less, since a caption is 3 mm from its own figure. A job that was saved with such a gap still opens, and its figures can be edited, but its other limits can only be changed along with the gap.
-- Among sets with the fewest sheets, it prefers to change few sheets, then to turn few, and then to fill them evenly. Figures then grow into the spare room, smallest lettering first, up to the largest scale. One whose lettering is too small is enlarged past that.
+- Among sets with the fewest sheets, it prefers to change few sheets, then to turn few, and then to fill them evenly. Figures then grow into the spare room, smallest lettering first, up to the largest scale. One whose lettering is too small is enlarged past that, unless its scale is fixed.
 - All the figures on a sheet stand the same way. A sheet is turned if its figures only fit that way, or if that makes its lettering about a fifth larger.
 - Lengths are to a tenth of a millimetre, scales are whole percentages, and figures are numbered 1 to 999 with an optional letter.
 - The browser keeps one job. Attached artwork stays in its storage until the site's data is cleared. So does a saved job that can't be read. The warning offers that as a download, exactly as it was stored, and so does the **Job** menu for as long as the browser has it. If there are several, the menu has each. Such a text is the `job` field of a saved file, so a mended one opens as `{"version":1,"artwork":[],"job":…}`.
