@@ -48,11 +48,17 @@ A change that's refused only because of locks comes with an offer, **Amend the a
 
 ## The rules
 
-They're stated in [promises.stet](site/src/rules/promises.stet), which shares no function or size with the code that it judges. They're about each figure's and caption's rectangle. That the ink keeps to the margins and the gap too is only tested.
+The rules that are checked are stated in [promises.stet](site/src/rules/promises.stet), which shares no function or size with the code that it judges. All the checks and proofs below share three gaps.
+
+- **They go by the measurements that the page has taken in.** Reading those from a form, a pasted list or a PNG is only tested. Nothing checks the entered lettering against the artwork.
+- **They're about each figure's and caption's rectangle.** That the ink keeps to the margins and the gap too is only tested. The page doesn't check that the browser can draw an attached PNG, or draws it in the shape that was read from the file.
+- **They're about the code behind the screen.** That each button and form makes the right change, and that the result is saved, shown and printed truly, is only tested.
+
+[REVIEWS.md](REVIEWS.md) has the bugs that have been found in those gaps.
 
 ### Checked as the page runs
 
-These are checked on every arrangement, and on every job that's loaded. It's proved that a set passes the check just when it keeps them, and that no other set can be made.
+These are checked on every arrangement, and on every job that's loaded. It's proved that the check passes exactly the sets that keep them, and that no set can skip it.
 
 - Each figure appears exactly once, and the sheets are in figure order.
 - Each figure and its caption are inside the margins, below the sheet's number, and at least the entered gap from every other figure and caption. None overlaps another, even with no gap.
@@ -64,12 +70,12 @@ These are checked on every arrangement, and on every job that's loaded. It's pro
 
 These are checked on every redo, also by proved checks.
 
-- Every locked sheet keeps its figures, scales, positions, paper and margins, and its record of what was approved. Only what never prints may change.
-- On every other sheet, each caption is straight under its own figure and at most 3 mm from it, with nothing between them. Each figure and its caption are wholly above or wholly to the left of every later one, as the sheet is read. A job that was edited by hand can break these two and still open, with a warning.
+- Every locked sheet keeps its figures, scales, positions, paper and margins, and its record of what was approved. Of what prints, only its "3/12" may change.
+- On every other sheet, each caption is straight under its own figure and at most 3 mm from it, with nothing between them. Each figure and its caption are wholly above or wholly to the left of every later one, as the sheet is read. A job that was edited by hand can have a stray caption or a sheet out of order, and still open, with a warning.
 
-These are checked on every amendment, in place of those two, and also by proved checks.
+An amendment gets these proved checks in place of a redo's.
 
-- Each locked sheet is reopened, amended in place or untouched, just as the offer has it, and no other sheet becomes locked. That the page shows the offer truly is only tested.
+- Each locked sheet is reopened, amended in place or untouched, just as the offer has it, and no other sheet becomes locked.
 - A sheet that stays locked keeps its paper, margins and direction, and its record of what was approved. Each figure keeps its place, size and scale, and its caption too unless it's renumbered.
 - A sheet that's unlocked, or has a new caption, keeps the rules above on captions and order.
 
@@ -77,21 +83,35 @@ If the search ever failed a check, that redo or amendment would panic and its sh
 
 ### Proved outright
 
+Arranging:
+
 - A figure's least scale is the smallest whole percentage at which its lettering reaches the minimum.
-- The layout that's chosen for a run of figures has each of them once and in order, and turns none that has to stay upright. If it has room for them, all the lettering reaches the minimum, and each fixed figure is given its scale, then its sheet keeps the rules on margins, gaps, sizes, captions and order, under any limits. That the search picks such scales is only tested.
-- Given which runs of figures fit on a sheet, no way of splitting them uses fewer sheets. Finding those runs is only tested.
-- Once changes are tracked, a sheet of the current set is in their list exactly when its figures, their places, its paper, its margins or its "3/12" differ in what prints, or a figure that it has or had is renumbered. What the list says about it, the listing of withdrawn sheets, and "Renumbered figures" are only tested.
-- A sheet needs approval just when it's locked, and a figure's number, artwork or lettering differs from its record of what was approved. Locking or unlocking a sheet starts that afresh. Given the checks above, no redo or amendment leaves a changed sheet locked and unmarked. Showing and saving the mark, and keeping it off paper, are only tested.
-- A refused change leaves the job as it was, and locking or unlocking a sheet moves nothing.
-- Linking views links them all and breaks no other link, and unlinking frees just those that were chosen. A figure is linked to each partner that's chosen for it, and that can only break links to its old partners. That linking joins nothing more, and what becomes of a partner that's dropped, are only tested.
+- A sheet's layout has each of its figures once and in order, and turns none that has to stay upright.
+- A sheet keeps the rules on margins, gaps, sizes, captions and order, under any limits, if it's given suitable scales. Those are scales that fit its layout, keep all lettering at or above the minimum, and match any that are fixed. That the search picks such scales is only tested.
+- Given which groups of consecutive figures fit on a sheet, no way of dividing the figures uses fewer sheets. Finding those groups is only tested.
+- A fixed figure's outline is that percentage of its entered size, to within 0.1 mm. This rests on the checks above.
+
+Locks and changes:
+
+- A redo that's refused changes nothing, and locking or unlocking a sheet moves nothing.
+- Once changes are tracked, a sheet is listed exactly when it has changed since tracking began, or since Mark as sent. It has changed if its figures' numbers, measurements, artwork, scales or places differ, if its paper, margins or "3/12" do, or if a figure that it has or had is renumbered. What the list says about it, the listing of withdrawn sheets, and "Renumbered figures" are only tested.
+- A sheet needs approval exactly when it's locked, and a figure's number, artwork or lettering differs from what was approved. Locking or unlocking it starts that afresh. Given the checks above, no redo or amendment can change one of those three and leave the sheet locked and unmarked.
+
+Editing:
+
+- Linking views links them all and breaks no other link, and unlinking frees just those that were chosen.
+- Choosing a figure's partners links it to each of them, and can only break links to its old partners. That this or linking joins nothing more, and what becomes of a partner that's dropped, are only tested.
 - Renumbering loses no figure, and changes nothing about one but its number. That it keeps their order and closes the gaps is only tested.
 - Renumbering and pasting change no link, and removing a figure breaks just its own. None of those changes the limits, and nor does linking or a figure's form.
-- Given the checks above, a fixed figure's outline is that percentage of its entered size, to within 0.1 mm. Pasting loses no figure, and leaves each one fixed or free as it was. The form only leaves a figure's scale free if the field is blank. Reading the number that was typed, saving the form, and what the table shows are only tested.
-- Attaching artwork gives the form the size that the file was found to state, and keeps the lettering just when the rule above says so. Reading that size from the PNG, what the form says, and saving the form are only tested.
-- Neither the form nor a pasted list can give a figure a height that's over 1% from the one that suits its artwork. Finding the artwork's shape, and the height that a refusal gives, are only tested.
-- The Limits form only gives a gap over 3 mm. With such a gap, each caption is nearer to its own figure than to any other, unless its sheet was edited by hand. That the form accepts the wider gaps is only tested.
-- Whatever ids were put in by hand, one that no figure or link has can always be found. That each new figure is given such an id is only tested.
-- The page only starts a print if it has found no artwork missing, or a question has been answered with yes. Finding the missing artwork, and what's asked, are only tested. The browser's own Print command doesn't ask.
+- Pasting loses no figure, and changes no fixed scale. The form only leaves a figure's scale free if that field is blank.
+- Attaching artwork gives the form the size that the file was found to state. The lettering is kept only if that size is within 1% of the old width and height, or the form had neither.
+- Neither the form nor a pasted list can give a figure a height that's over 1% from the one that suits its artwork's shape, as the page found it. The height that a refusal suggests is only tested.
+- Limits only accepts a gap over 3 mm. With such a gap, each caption is nearer to its own figure than to any other, unless its sheet was edited by hand. An older job may have a narrower gap. That Limits accepts every wider one is only tested.
+- The page can always find an unused id for a new figure, even in a job whose ids were edited by hand. That each new figure is given that id is only tested.
+
+Printing:
+
+- The page's buttons only print if no artwork was found missing, or you've answered yes to a question. Finding what's missing, and the question's words, are only tested. The browser's own Print command doesn't ask.
 
 ### Only tested
 
@@ -100,8 +120,6 @@ If the search ever failed a check, that redo or amendment would panic and its sh
 - **Which sheets an amendment reopens, and when one is offered.** These are compared with a slow model that tries every choice of sheets to keep, on sessions of 20 edits. So are the count of sheets, the centring of new captions, and the room for their tails. The causes that an offer gives are only tested by examples.
 - **What's drawn and printed.** Artwork, captions and sheet numbers are measured in Chromium. [print.mjs](site/test/print.mjs) prints one job to PDF on each paper, another that has every kind of sketch, and one that has been amended. It measures the pages, the places of artwork and captions, and the height of the lettering, and accounts for every line and word, so that no sketch is among them. [ink.mjs](site/test/ink.mjs) finds each figure's pixels on full sheets, in two fonts. A real printer hasn't been tried.
 - How far figures grow, when a sheet is turned, leaving unlocked sheets alone, reading the forms and pasted lists, saving, and finding the jobs that can't be read. [crash.mjs](site/test/crash.mjs) kills the browser to see that the job outlasts that.
-
-Nothing checks a figure's entered lettering against its artwork. The page takes your word for it.
 
 ## Where the spec was silent
 
