@@ -1,8 +1,9 @@
-import test_tabs { css, open_tab, role }
+import test_tabs { BrowserTab, css, open_tab, role }
 import ../rules/examples { drawn }
 import ../steps {
-  describe_figure, describe_late_figure, drawn_sheets, fix_scale, insert, locked_sheets,
-  marked_sheets, on_paper, open_file, open_six, open_with, paste_list, scales, type_fixed_scale,
+  amend, describe_figure, describe_late_figure, drawn_sheets, fix_scale, insert, locked_sheets,
+  marked_sheets, offer, open_six_locked, on_paper, open_file, open_six, open_with, paste_list,
+  scales, type_fixed_scale,
 }
 
 with test_tabs
@@ -306,4 +307,61 @@ test "an older file has the same sheets, locks and marks, and no fixed scale" {
   expect marked_sheets(tab) == ["Sheet 2"] and scales(tab) == List.filled(6, "100%")
   tab.click("Edit FIG. 3")
   expect tab.value("Fixed scale (%)") == ""
+}
+
+// Opens FIG. 1's form. FIG. 2 only fits a sheet at 82%.
+fn edit_first_of_three() -> BrowserTab {
+  tab = open_with([])
+  paste_list(tab, "1, 170, 115, 4\n2, 170, 300, 4\n12, 170, 115, 4")
+  tab.click("Add and arrange")
+  tab.click("Edit FIG. 1")
+  tab
+}
+
+test "a number that's left typed in Same scale as links that figure" {
+  set_time_limit(120s)
+  tab = edit_first_of_three()
+  tab.type(role(:field, "Same scale as"), each("2", "FIG. 2"))
+  if each(true, false) { tab.press("tab") }
+  expect tab.has_text(css(".landing"), "at 82%")
+  tab.click("Save and redo the rest")
+  expect scales(tab) == ["82%", "82%", "100%"]
+}
+
+test "other text there stops the save, until the field is emptied" {
+  set_time_limit(120s)
+  tab = edit_first_of_three()
+  for typed in ["9", "hinge", "1", "2, 12"] {
+    tab.type(role(:field, "Same scale as"), typed)
+    tab.press("tab")
+    expect tab.has_text(css(".forecast"), "Same scale as")
+    expect tab.is_disabled("Save and redo the rest")
+    tab.press_in("Title", "enter")
+  }
+
+  tab.type(role(:field, "Same scale as"), "")
+  tab.press("tab")
+  tab.click("Save and redo the rest")
+  expect scales(tab) == ["100%", "82%", "100%"]
+}
+
+test "a new figure shares the sheet that's left typed, and the next one starts with none" {
+  tab = open_with(["1", "2"].map(number => drawn(number, 170.0, 115.0, lettering: 4.0)))
+  tab.click("Add figure")
+  describe_figure(tab, "3", "170", "115", "4")
+  tab.type(role(:field, "Same sheet as"), "2")
+  tab.click("Insert and add another")
+  expect tab.value(role(:field, "Same sheet as")) == ""
+  tab.click("Cancel")
+  expect drawn_sheets(tab) == "1 | 2 3"
+}
+
+test "a link that's left typed gets the offer" {
+  set_time_limit(120s)
+  tab = open_six_locked()
+  tab.click("Edit FIG. 3")
+  tab.type(role(:field, "Same sheet as"), "2")
+  expect offer(tab).last() == "4 sheets, up from 3."
+  tab.click(amend)
+  expect drawn_sheets(tab) == "1 | 2 3 | 4 | 5 6" and locked_sheets(tab) == ["Sheet 4"]
 }
