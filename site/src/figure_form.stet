@@ -1,15 +1,18 @@
 // What has been typed about one figure, and the brief that it leads to.
 import ./job { Job }
 import ./png_header { Header }
-import ./rules/brief { Brief }
+import ./rules/brief { Bond, Brief, Link }
 import ./rules/editing
 import ./rules/figure { Artwork, Figure, FixedScale, Kind, Lettering, Number }
 import ./rules/geometry { Extent, Length, Mm, is_near, mm }
-import ./rules/links
+import ./rules/links { are_linked }
 import ./rules/promises
 
 // Why new artwork has emptied a form's lettering.
 pub data Remeasure { old_outline: Text, stated: Extent? }
+
+// All that "Same sheet as" or "Same scale as" shows: the figures' ids, and any text after them.
+pub data LinkField { picked: List<Int> = [], typed: Text = "" }
 
 // `id` is none for a figure that's being added.
 pub data FigureForm {
@@ -25,8 +28,8 @@ pub data FigureForm {
   stays_upright: Bool = false,
   // This is kept as it's typed, so that a mistake isn't taken for a blank.
   fixed_scale: Text = "",
-  same_sheet: List<Int> = [],
-  same_scale: List<Int> = [],
+  same_sheet: LinkField = LinkField {},
+  same_scale: LinkField = LinkField {},
   remeasure: Remeasure? = none,
 }
 
@@ -48,8 +51,8 @@ pub fn FigureForm.about(figure: Figure, brief: Brief) -> FigureForm {
     lettering: figure.lettering,
     stays_upright: figure.stays_upright,
     fixed_scale: if figure.fixed_scale is some(scale) { "{scale}" } else { "" },
-    same_sheet: links.partners(brief, :sheet, figure.id).map(it => it.id),
-    same_scale: links.partners(brief, :scale, figure.id).map(it => it.id),
+    same_sheet: LinkField { picked: links.partners(brief, :sheet, figure.id).map(it => it.id) },
+    same_scale: LinkField { picked: links.partners(brief, :scale, figure.id).map(it => it.id) },
   }
 }
 
@@ -149,6 +152,10 @@ pub fn FigureForm.brief(self, job: Job) -> Brief? {
   claim (result is not none)
     == (@figure(job) is some(figure) and promises.suits_its_artwork(figure))
   claim if result is some(after) { after.office == job.set.brief.office }
+  claim if result is some(after) and @figure(job) is some(figure) {
+    makes_all_shown(after.links, :sheet, figure.id, @same_sheet, job.set.brief.figures)
+      and makes_all_shown(after.links, :scale, figure.id, @same_scale, job.set.brief.figures)
+  }
 
   figure = try @figure(job)
   if figure.unstretched_height() is not none { return none }
@@ -159,7 +166,15 @@ pub fn FigureForm.brief(self, job: Job) -> Brief? {
     editing.put(edit brief, figure)
   }
 
-  links.set_partners(edit brief, :sheet, figure.id, @same_sheet)
-  links.set_partners(edit brief, :scale, figure.id, @same_scale)
+  links.set_partners(edit brief, :sheet, figure.id, @same_sheet.picked)
+  links.set_partners(edit brief, :scale, figure.id, @same_scale.picked)
   brief
+}
+
+// A typed number is the one that its figure has in `listed`, before any renumbering.
+spec fn makes_all_shown(made: [Link], bond: Bond, id: Int, field: LinkField, listed: [Figure]) -> Bool {
+  (every other in field.picked { other == id or are_linked(made, bond, id, other) })
+    and (field.typed.is_blank() or any other in listed {
+      Number.parse(field.typed) == other.number and are_linked(made, bond, id, other.id)
+    })
 }

@@ -343,8 +343,8 @@ fn edited(job: Job, kind: Edit, edit dice: Rng) -> Brief {
         (form.number, form.renumbers) = (chosen.number.text(), true)
       }
 
-      if dice.chance(0.2) { form.same_sheet = [chosen.id] }
-      if dice.chance(0.4) { form.same_scale = [link.ids[0]] }
+      if dice.chance(0.2) { form.same_sheet.picked = [chosen.id] }
+      if dice.chance(0.4) { form.same_scale.picked = [link.ids[0]] }
       brief = form.brief(job) else panic("the form is filled in")
     }
     :remeasure => editing.put(edit brief, Figure { ..late, id: chosen.id, number: chosen.number })

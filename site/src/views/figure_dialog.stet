@@ -3,7 +3,7 @@ import text_search
 import widgets/combobox { MultiSelect, Option }
 import widgets/dialog
 import ../desk
-import ../figure_form { FigureForm }
+import ../figure_form { FigureForm, LinkField }
 import ../rules/drawing_set { DrawingSet }
 import ../rules/editing
 import ../rules/figure { Figure, Number }
@@ -127,8 +127,8 @@ view Fields(edit entry: FigureForm, children: view()) {
     <small class="span-all muted">
       "Measure it as drawn: a box round the whole figure, and the height of its smallest numeral."
     </small>
-    <Partners label="Same sheet as" own_id={@entry.id} ids={edit @entry.same_sheet}/>
-    <Partners label="Same scale as" own_id={@entry.id} ids={edit @entry.same_scale}/>
+    <Partners label="Same sheet as" own_id={@entry.id} field={edit @entry.same_sheet}/>
+    <Partners label="Same scale as" own_id={@entry.id} field={edit @entry.same_scale}/>
     <label>
       "Fixed scale (%)"
       <input
@@ -148,19 +148,17 @@ view Fields(edit entry: FigureForm, children: view()) {
 
 fn option(figure: Figure) -> Option { Option { value: "{figure.id}", label: figure.name() } }
 
-view Partners(label: Str, own_id: Int?, edit ids: List<Int>) {
-  var search = ""
-
+view Partners(label: Str, own_id: Int?, edit field: LinkField) {
   live others = desk.brief.figures.filter(figure => own_id != figure.id)
 
   <div class="span-all partners">
     <span aria-hidden="true">{label}</span>
     <MultiSelect
       aria-label={label}
-      chosen={@others.filter(figure => @ids.has(figure.id)).map(option)}
-      options={@others.map(option).filter(it => text_search.contains(it.label, @search))}
-      on.search={@search = value}
-      on.change={@ids = value.filter_map(chosen => chosen.value.to_int())}
+      chosen={@others.filter(figure => @field.picked.has(figure.id)).map(option)}
+      options={@others.map(option).filter(it => text_search.contains(it.label, @field.typed))}
+      on.search={@field.typed = value}
+      on.change={@field.picked = value.filter_map(chosen => chosen.value.to_int())}
     />
   </div>
 }

@@ -1,3 +1,4 @@
+import random
 import test_tabs { BrowserTab, css, open_tab, role }
 import ../rules/examples { drawn }
 import ../steps {
@@ -364,4 +365,49 @@ test "a link that's left typed gets the offer" {
   expect offer(tab).last() == "4 sheets, up from 3."
   tab.click(amend)
   expect drawn_sheets(tab) == "1 | 2 3 | 4 | 5 6" and locked_sheets(tab) == ["Sheet 4"]
+}
+
+// The figures that a link's field shows, as chips or as text. It's none if the text names no other.
+fn shown_partners(tab: BrowserTab, field: Str) -> List<Text>? {
+  chips = tab.texts(css(".chip")).map(chip => chip.replace(" ×", ""))
+  typed: List<Text> = match tab.value(field).trim() {
+    "" => []
+    "2" | "fig 2" => ["FIG. 2"]
+    "7a" => ["FIG. 7A"]
+    else => return none
+  }
+
+  Set.of(chips + typed).keys().sorted()
+}
+
+test "whatever is typed or pressed in a link's field, the form saves just the links it shows" {
+  set_time_limit(5m)
+  var dice = random.new(each(0..6))
+  label = ["Same sheet as", "Same scale as"][dice.below(2)]
+  field = role(:field, label)
+  tab = open_with(["1", "2", "7A", "12"].map(number => drawn(number, 20.0, 20.0)))
+  tab.click("Edit FIG. 1")
+  for _ in 0..6 {
+    tab.type(field, [" 2 ", "fig 2", "7a", "7a", "1", "7", "pin", ""][dice.below(8)])
+    for _ in 0..dice.below(3) {
+      chip = css(".chip:first-of-type button")
+      match dice.below(5) {
+        0 if tab.count(css("[role=option]")) > 0 =>
+          tab.press_in(field, ["enter", "escape"][dice.below(2)])
+        1 if tab.count(chip) > 0 => tab.press_in(chip, "enter")
+        2 => tab.press_in(field, "backspace")
+        3 => tab.press_in(field, "down")
+        else => tab.press_in(field, "tab")
+      }
+    }
+
+    shown = shown_partners(tab, field)
+    tab.press_in("Title", "enter")
+    if shown is none {
+      expect tab.has_text(css(".forecast"), label)
+    } else {
+      tab.press_in("Edit FIG. 1", "enter")
+      expect shown_partners(tab, field) == shown and tab.value(field) == ""
+    }
+  }
 }
