@@ -17,6 +17,8 @@ It opens on a sample of thirty figures. **Job** starts your own, and saves or op
 5. If locks are in the way, **Amend the approved sheets**, as [below](#amending-approved-sheets).
 6. **Print** all the sheets or the changed ones, at 100%, or download the placements for a drawing program.
 
+Text that's left in **Same sheet as** or **Same scale as** counts as picking a figure, if it's just another figure's number, such as "2", "7a" or "FIG. 2". That's the number as the list shows it, before any renumbering that the form asks for. Any other text stops the save, with a message that names the field.
+
 A figure is drawn from the PNG that you attach. Until then it has a made-up sketch in a dashed outline, whose numerals are their true size. A sketch is only for the screen. On paper, even by the browser's own Print command, such a figure has just its dashed outline, the words "No artwork" and its caption. The page's print buttons ask first, and name each figure on the sheets being printed whose artwork is absent or not loaded.
 
 Attaching or replacing artwork sets the width and height to the size that the PNG states, if it states one. A side that's outside 0.1 to 10,000 mm is left blank. The lettering is emptied too, unless the PNG states a size within 1% of both the old width and the old height, or the form had neither. Files can state the wrong size, so you may type another afterwards, and your word is then taken.
@@ -101,6 +103,7 @@ Editing:
 
 - Linking views links them all and breaks no other link, and unlinking frees just those that were chosen.
 - Choosing a figure's partners links it to each of them, and can only break links to its old partners. That this or linking joins nothing more, and what becomes of a partner that's dropped, are only tested.
+- The figure's form links it to each figure that's picked, and to the one whose number is left typed. No other text there can be saved, and such a number never stops the form from being read. Reading a number, and that the form holds what its fields show, are only tested.
 - Renumbering loses no figure, and changes nothing about one but its number. That it keeps their order and closes the gaps is only tested.
 - Renumbering and pasting change no link, and removing a figure breaks just its own. None of those changes the limits, and nor does linking or a figure's form.
 - Pasting loses no figure, and changes no fixed scale. The form only leaves a figure's scale free if that field is blank.

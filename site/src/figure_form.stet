@@ -14,6 +14,14 @@ pub data Remeasure { old_outline: Text, stated: Extent? }
 // All that "Same sheet as" or "Same scale as" shows: the figures' ids, and any text after them.
 pub data LinkField { picked: List<Int> = [], typed: Text = "" }
 
+// Text that's just another figure's number counts as picking it. Any other text gives none.
+pub fn LinkField.ids(self, own_id: Int?, brief: Brief) -> List<Int>? {
+  if @typed.is_blank() { return @picked }
+  number = try Number.parse(@typed)
+  named = try brief.figures.first_where(it => it.number == number and own_id != it.id)
+  if @picked.has(named.id) { @picked } else { @picked + [named.id] }
+}
+
 // `id` is none for a figure that's being added.
 pub data FigureForm {
   id: Int? = none,
@@ -150,7 +158,10 @@ pub fn FigureForm.taken_number(self, brief: Brief) -> Number? {
 
 pub fn FigureForm.brief(self, job: Job) -> Brief? {
   claim (result is not none)
-    == (@figure(job) is some(figure) and promises.suits_its_artwork(figure))
+    == (@figure(job) is some(figure)
+      and promises.suits_its_artwork(figure)
+      and is_understood(@same_sheet, figure.id, job.set.brief.figures)
+      and is_understood(@same_scale, figure.id, job.set.brief.figures))
   claim if result is some(after) { after.office == job.set.brief.office }
   claim if result is some(after) and @figure(job) is some(figure) {
     makes_all_shown(after.links, :sheet, figure.id, @same_sheet, job.set.brief.figures)
@@ -159,6 +170,8 @@ pub fn FigureForm.brief(self, job: Job) -> Brief? {
 
   figure = try @figure(job)
   if figure.unstretched_height() is not none { return none }
+  same_sheet = try @same_sheet.ids(@id, job.set.brief)
+  same_scale = try @same_scale.ids(@id, job.set.brief)
   var brief = job.set.brief
   if @renumbers {
     editing.put_and_renumber(edit brief, figure)
@@ -166,13 +179,24 @@ pub fn FigureForm.brief(self, job: Job) -> Brief? {
     editing.put(edit brief, figure)
   }
 
-  links.set_partners(edit brief, :sheet, figure.id, @same_sheet.picked)
-  links.set_partners(edit brief, :scale, figure.id, @same_scale.picked)
+  links.set_partners(edit brief, :sheet, figure.id, same_sheet)
+  links.set_partners(edit brief, :scale, figure.id, same_scale)
   brief
 }
 
+spec fn is_understood(field: LinkField, id: Int, listed: [Figure]) -> Bool {
+  field.typed.is_blank()
+    or any other in listed { Number.parse(field.typed) == other.number and other.id != id }
+}
+
 // A typed number is the one that its figure has in `listed`, before any renumbering.
-spec fn makes_all_shown(made: [Link], bond: Bond, id: Int, field: LinkField, listed: [Figure]) -> Bool {
+spec fn makes_all_shown(
+  made: [Link],
+  bond: Bond,
+  id: Int,
+  field: LinkField,
+  listed: [Figure],
+) -> Bool {
   (every other in field.picked { other == id or are_linked(made, bond, id, other) })
     and (field.typed.is_blank() or any other in listed {
       Number.parse(field.typed) == other.number and are_linked(made, bond, id, other.id)

@@ -24,6 +24,7 @@ pub view FigureDialog(id: Int?) {
   var entry = form_for(id)
   var as_opened = form_for(id)
   var is_reading = false
+  var inserted = 0
 
   // Every field is saved, so an outdated form would take back another tab's change.
   live is_outdated = id is not none and form_for(id) != @as_opened
@@ -32,6 +33,13 @@ pub view FigureDialog(id: Int?) {
   } else {
     @entry.brief(desk.job).map(brief => desk.job.outcome_of(brief))
   }
+
+  live unclear_links = [
+    ("“Same sheet as”", @entry.same_sheet),
+    ("“Same scale as”", @entry.same_scale),
+  ]
+    .filter(((_, field)) => field.ids(id, desk.brief) is none)
+    .map(((label, _)) => "{label}")
 
   live is_ready = @outcome is some(:ready(_)) and not @is_reading
   live original = desk.brief.figures.first_where(it => id == it.id)?.number
@@ -43,6 +51,7 @@ pub view FigureDialog(id: Int?) {
     some(:ready(job)) = copy @outcome else return
     desk.adopt(job)
     @entry = FigureForm.next_in(desk.brief)
+    @inserted += 1
     Window.focus("figure-number")
   }
 
@@ -56,7 +65,8 @@ pub view FigureDialog(id: Int?) {
     <form on.submit={dialogs.accept(@outcome)}>
       <h2>{@title}</h2>
       <div class="two-sides">
-        <Fields entry={edit @entry}>
+        // A MultiSelect keeps its own copy of what's typed, which only a new key empties.
+        <Fields key={@inserted} entry={edit @entry}>
           <ArtworkField entry={edit @entry} is_reading={edit @is_reading}/>
         </Fields>
         <div class="preview">
@@ -68,6 +78,8 @@ pub view FigureDialog(id: Int?) {
               "This figure has been changed or removed in another tab. Cancel, and start from how it is now."
             } else if Number.parse(@entry.number) is none {
               "Give it a number from 1 to 999, with or without a letter, such as 7 or 7A."
+            } else if not @unclear_links.is_empty() {
+              "In {@unclear_links.join(" and ")}, type another figure's number, pick one from the list, or clear the text."
             } else if @entry.has_bad_scale() {
               "A fixed scale has to be a whole number from 10 to 400. Leave it blank to let the page choose."
             } else if @entry.height is not none and @entry.unstretched_height() is some(height) {
@@ -155,6 +167,7 @@ view Partners(label: Str, own_id: Int?, edit field: LinkField) {
     <span aria-hidden="true">{label}</span>
     <MultiSelect
       aria-label={label}
+      aria-invalid={@field.ids(own_id, desk.brief) is none}
       chosen={@others.filter(figure => @field.picked.has(figure.id)).map(option)}
       options={@others.map(option).filter(it => text_search.contains(it.label, @field.typed))}
       on.search={@field.typed = value}
