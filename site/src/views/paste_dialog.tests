@@ -1,5 +1,5 @@
-import test_tabs
-import ../steps { drawn_sheets, open_with, open_with_artwork, paste_list }
+import test_tabs { css, role }
+import ../steps { drawn_sheets, open_with, open_with_artwork, paste_list, scales }
 
 with test_tabs
 
@@ -41,4 +41,33 @@ test "a line that would squash a figure's artwork is refused, with the height th
   tab.type(list, "1, 150, 100, 4")
   tab.click("Add and arrange")
   expect tab.attribute("Edit FIG. 1", "data-tip") == "FIG. 1: 100%, 4 mm numerals"
+}
+
+test "a list is refused at a heading that has other columns or units" {
+  set_time_limit(120s)
+  tab = open_with([])
+  tab.click("Paste a list")
+  for text in [
+    "Figure\tWidth\tHeight\tScale\tLettering\n1\t170\t200\t100\t4",
+    "Figure, Width (mm), Height (mm), Lettering (points)\n1, 170, 200, 14",
+    "Figure, Width [in], Height [in], Lettering [in]\n1, 6.5, 8, 0.2",
+    "Figure, A, B, C\n1, 170, 200, 4",
+  ] {
+    tab.type(list, text)
+    expect tab.texts(css(".forecast"))
+      == ["Line 1: the columns have to be number, width, height and lettering, in millimetres."]
+    expect tab.is_disabled("Add and arrange")
+  }
+}
+
+test "a list is read alike with a known heading or with none, and with commas or tabs" {
+  set_time_limit(120s)
+  heading = each("Figure, Width (mm), Height (mm), Lettering height, Title\n", "")
+  rows = "{heading}1, 170, 200, 4, Hinge\n2, 170, 200, 4, Pin\n3, 170, 200, 4, Leaf"
+  tab = open_with([])
+  paste_list(tab, rows.replace(", ", each(", ", "\t")))
+  tab.click("Add and arrange")
+  expect drawn_sheets(tab) == "1 | 2 | 3" and scales(tab) == ["100%", "100%", "100%"]
+  tab.click(role(:tab, "Figures"))
+  for title in ["Hinge", "Pin", "Leaf"] { expect tab.has_text(css("tbody"), title) }
 }
