@@ -101,3 +101,70 @@ test "a list is read as it was meant or else refused, and a plain one is read" (
     }
   }
 }
+
+// What a spreadsheet's column may hold. Each has its own value, so a mix-up shows.
+table Column | value: Str {
+  width      | "17"
+  height     | "20"
+  lettering  | "4"
+  other      | "50"
+}
+
+fn names_of(column: Column) -> List<Text> {
+  match column {
+    :width => ["Width", "W", "Figure width"]
+    :height => ["Height", "H", "Figure height"]
+    :lettering => [
+      "Lettering", "Lettering height", "Letter height", "Smallest lettering", "Numeral height",
+      "Text height",
+    ]
+    :other => [
+      "Scale", "A", "", "Sheet width", "Line width", "Caption height", "Minimum lettering", "Höhe",
+      "Size 2", "Height × width",
+    ]
+  }
+}
+
+const in_mm: List<Text> = [
+  "", " (mm)", " [MM]", "/mm", " mm", " in millimetres", "(in millimeters)",
+]
+
+const in_others: List<Text> = [
+  " (points)",
+  " [in]",
+  " in",
+  " (in/mm)",
+  "/cm",
+  " m",
+  " (µm)",
+  " px",
+  " %",
+  " \u{2033}",
+  " (0.1 mm)",
+  " in mils",
+]
+
+fn one_of(edit dice: random.Rng, texts: [Text]) -> Text { texts[dice.below(texts.size)] }
+
+test "a heading is accepted just if it has width, height and lettering, in millimetres" (
+  seed: u32,
+) {
+  var dice = random.new(seed), heading: List<Text> = ["Figure"], row: List<Text> = ["1"]
+  var is_right = true
+  for needed in [Column.width, :height, :lettering] {
+    column = if dice.chance(0.8) { needed } else { Column.all[dice.below(4)] }
+    is_in_mm = dice.chance(0.8)
+    name = one_of(edit dice, names_of(column))
+    heading.push(name + one_of(edit dice, if is_in_mm { in_mm } else { in_others }))
+    row.push(column.value)
+    is_right = is_right and column == needed and is_in_mm
+  }
+
+  separator = one_of(edit dice, ["\t", ",", ", "])
+  expect pasted("{heading.join(separator)}\n{row.join(separator)}")
+    == if is_right {
+      "FIG. 1/17.0/20.0/4.0"
+    } else {
+      "1: the columns have to be number, width, height and lettering, in millimetres"
+    }
+}
