@@ -27,6 +27,16 @@ The form and a pasted list both refuse a height that's over 1% from the one that
 
 A change that can't be arranged is refused with the reason, so the sheets on show are always a complete set. A pasted line that could mean two things, such as "1, 80,5, 60, 4", is refused too. A form can't be saved once another tab has changed the figure or the limits that it shows.
 
+A pasted list may have a heading, which is refused unless its second, third and fourth columns have these names, in this order. Capitals and spaces don't matter.
+
+| Column | Known names |
+|-|-|
+| Second | Width, W, Figure width |
+| Third | Height, H, Figure height |
+| Fourth | Lettering, Lettering height, Letter height, Smallest lettering, Numeral height, Text height |
+
+A name may be followed by "mm", "millimetres" or "millimeters", with or without "in", and by nothing else. That unit may be in round or square brackets, or come after a slash, an underscore or, in a spreadsheet's cell, a comma. The other columns may have any name that doesn't contain "cm", "centimet", "inch", or "in" or "pt" in brackets.
+
 Typing is slow with hundreds of small figures, since each keystroke redoes the sheets. That takes about 0.1 s for thirty figures, and about 1 s for 300 small ones. An offer to amend 998 locked sheets takes about 0.5 s, and 3 s to accept. Choosing the sheets to reopen is an exact search, which can take seconds or longer if one change sets forty or more against each other through many different links.
 
 ## Fixing a scale

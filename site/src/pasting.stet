@@ -100,24 +100,46 @@ fn typed_rows(text: Str) -> List<List<Text>> {
 }
 
 fn is_heading(cells: [Text]) -> Bool {
-  cells.size >= 4 and not cells.any(cell => cell.bytes.any(byte => byte.is_digit()))
+  cells.size >= 4
+    and not cells[0].bytes.any(byte => byte.is_digit())
+    and cells[1..4].all(cell => read_mm(cell) is none)
 }
 
-const other_units: List<Text> = ["cm", "centimet", "inch", "(in)", "(pt)"]
+// The names that the second, third and fourth columns may have. README.md lists them too.
+const column_names: List<List<Text>> = [
+  ["width", "w", "figure width"],
+  ["height", "h", "figure height"],
+  [
+    "lettering", "lettering height", "letter height", "smallest lettering", "numeral height",
+    "text height",
+  ],
+]
 
-// A heading can be in any words, as long as those that are known don't contradict the reading.
+const millimetres: List<Text> = ["mm", "millimetres", "millimeters"]
+
+// The other columns may have any name, but one such as "Figure (inches)" speaks for the whole list.
+const other_units: List<Text> = ["cm", "centimet", "inch", "(in)", "[in]", "(pt)", "[pt]"]
+
 fn check_heading(cells: [Text], line_number: Int) {
-  names = cells[1..4].map(cell => cell.lower_ascii())
-  if names[0].contains("height")
-      or names[1].contains("width")
-      or names[..2].any(name => name.contains("letter"))
-      or names.any(name => other_units.any(unit => name.contains(unit))) {
+  is_known = [0, 1, 2].all(at => column_names[at].any(name => is_headed(cells[at + 1], name)))
+  if not is_known or cells.any(cell => other_units.any(unit => squeezed(cell).contains(unit))) {
     fail BadLine {
       line_number,
       reason: "the columns have to be number, width, height and lettering, in millimetres",
     }
   }
 }
+
+// Whether the cell has just this name, and perhaps a unit as in "(mm)", "/mm" or "in millimetres".
+fn is_headed(cell: Str, name: Str) -> Bool {
+  text = squeezed(cell)
+  rest = text.strip_prefix(squeezed(name)) else return false
+  rest.is_empty() or millimetres.flat_map(unit => [unit, "in{unit}"]).any(unit => {
+    [unit, "({unit})", "[{unit}]", "/{unit}", ",{unit}", "_{unit}"].has(rest)
+  })
+}
+
+fn squeezed(text: Str) -> Text { text.lower_ascii().words().list().join("") }
 
 fn read_figure(cells: [Text], id: Int, line_number: Int) -> Figure {
   [number, width, height, lettering, ..] = cells else fail BadLine {

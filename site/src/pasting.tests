@@ -40,6 +40,18 @@ test "a heading with other columns or units isn't passed over" {
     == "1: the columns have to be number, width, height and lettering, in millimetres"
 }
 
+test "nor is one that gives its unit in another column, or in a second row" {
+  expect pasted("Figure (inches), Width, Height, Lettering\n1, 8, 6, 4")
+    .starts_with("1: the columns")
+  expect pasted("Figure, Width, Height, Lettering\n, in, in, in\n1, 8, 6, 4")
+    .starts_with("2: the columns")
+}
+
+test "a first line with a mistake isn't taken for a heading" {
+  expect pasted("A, 80, 60, 4") == "1: “A” isn't a number such as 7 or 7A"
+  expect pasted("1, wide, tall, small") == "1: “wide” isn't a width such as 120 or 84.5"
+}
+
 test "the rows between two ditto marks aren't taken for a title" {
   expect pasted("1\t80\t60\t4\t\"\n2\t80\t60\t4\t\"")
     == "1: its quotation mark runs on into other cells, so take that out"
