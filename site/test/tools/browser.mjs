@@ -1,7 +1,7 @@
 // Serves the built page on the loopback address, and drives it in Chromium.
 import { spawn } from "node:child_process";
 import { once } from "node:events";
-import { mkdtemp, readFile, rm } from "node:fs/promises";
+import { mkdtemp, readFile, rm, writeFile } from "node:fs/promises";
 import { createServer } from "node:http";
 import { tmpdir } from "node:os";
 import { extname, join } from "node:path";
@@ -46,7 +46,7 @@ async function visit(url, profile, steps) {
   try {
     const { targetId } = await send("Target.createTarget", { url });
     const { sessionId } = await send("Target.attachToTarget", { targetId, flatten: true });
-    await steps(new Page((method, params) => send(method, params, sessionId)));
+    await steps(new Page((method, params) => send(method, params, sessionId), profile));
   } finally {
     if (chromium.kill(0)) process.kill(-chromium.pid, "SIGKILL");
     await ended;
@@ -74,8 +74,8 @@ function connect(chromium) {
 }
 
 class Page {
-  constructor(send) {
-    this.send = send;
+  constructor(send, folder) {
+    Object.assign(this, { send, folder, fileCount: 0 });
   }
 
   // Calls a function inside the page.
@@ -118,6 +118,32 @@ class Page {
       [...document.querySelectorAll("label")].find(it => it.textContent.startsWith(label)).control.click();
       return true;
     }, label);
+  }
+
+  // Chooses a file from the disk in the open dialog, and doesn't wait for it to be read.
+  async choose(contents) {
+    const path = join(this.folder, `chosen-${this.fileCount++}`);
+    await writeFile(path, contents);
+    await this.waitFor(() => document.querySelector("dialog[open] input[type=file]") !== null);
+    const { result } = await this.send("Runtime.evaluate", { expression: `document.querySelector("dialog input[type=file]")` });
+    await this.send("DOM.setFileInputFiles", { objectId: result.objectId, files: [path] });
+  }
+
+  // Like a person's, this key and this click wait their turn if the page is busy.
+  async pressEscape() {
+    const key = { key: "Escape", code: "Escape", windowsVirtualKeyCode: 27 };
+    await Promise.all(["keyDown", "keyUp"].map(type => this.send("Input.dispatchKeyEvent", { type, ...key })));
+  }
+
+  async clickAt(point) {
+    const click = { ...point, button: "left", clickCount: 1 };
+    await Promise.all(["mousePressed", "mouseReleased"].map(type => this.send("Input.dispatchMouseEvent", { type, ...click })));
+  }
+
+  async reload() {
+    await this.run(() => void (window.isStale = true));
+    await this.send("Page.reload");
+    await this.waitFor(() => !window.isStale && document.querySelector(".top-bar") !== null);
   }
 
   async openFile(text) {

@@ -1,0 +1,39 @@
+// Writes PNG files, at 10,000 pixels to the metre unless told otherwise.
+import { crc32, deflateSync } from "node:zlib";
+
+export function words(...numbers) {
+  const bytes = Buffer.alloc(4 * numbers.length);
+  numbers.forEach((number, at) => bytes.writeUInt32BE(number, 4 * at));
+  return bytes;
+}
+
+export function chunk(name, ...parts) {
+  const body = Buffer.concat([name, ...parts].map(it => Buffer.from(it)));
+  return Buffer.concat([words(body.length - 4), body, words(crc32(body))]);
+}
+
+// The picture is grey. `fill` is given each row's bytes, which start out white, and its number.
+export function pictureData({ across, down, depth = 8, fill }) {
+  const stride = 1 + Math.ceil((across * depth) / 8);
+  const rows = Buffer.alloc(stride * down, 255);
+  for (let y = 0; y < down; y++) {
+    rows[y * stride] = 0;
+    fill(rows.subarray(y * stride + 1, (y + 1) * stride), y);
+  }
+
+  return deflateSync(rows);
+}
+
+// `before` and `after` are more chunks, for each side of the picture data.
+export function png(picture) {
+  const { across, down, depth = 8, perMetre = 10_000, before = [], after = [], data = pictureData(picture) } = picture;
+  return Buffer.concat([
+    Buffer.from("\x89PNG\r\n\x1a\n", "latin1"),
+    chunk("IHDR", words(across, down), [depth, 0, 0, 0, 0]),
+    chunk("pHYs", words(perMetre, perMetre), [1]),
+    ...before,
+    chunk("IDAT", data),
+    ...after,
+    chunk("IEND"),
+  ]);
+}
