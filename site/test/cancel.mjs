@@ -12,13 +12,9 @@ const noise = (across, down) => png({ across, down, fill: row => randomFillSync(
 const hasFigures = count => document.querySelectorAll(".sheet .figure").length === count;
 const isClosed = () => document.querySelector("dialog[open]") === null;
 
-async function showOpenDialog(page) {
+async function startOpening(page, file) {
   await page.click("Job");
   await page.click("Open a file…");
-}
-
-async function startOpening(page, file) {
-  await showOpenDialog(page);
   await page.choose(file);
 }
 
