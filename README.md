@@ -8,7 +8,7 @@ A web page that arranges a patent application's figures on as few sheets as it c
 
 ## Using it
 
-It opens on a sample of thirty figures. **Job** starts your own, and saves or opens it as a file.
+It opens on a sample of thirty figures. **Job** starts your own, and saves or opens it as a file. The dialog says when it's reading one, and Cancel, Escape or a click outside stops that file from opening.
 
 1. Enter the office's paper, margins and minimum lettering under **Limits**.
 2. **Add figure** takes a width, a height, the smallest lettering, and the views that it shares a sheet or a scale with. It can also [fix the figure's scale](#fixing-a-scale), and it shows where the figure will land as you type. You can also paste a list from a spreadsheet, and link several views at once under **Figures**.

@@ -1,6 +1,6 @@
 // Steps that the page tests share.
 import json
-import test_tabs { BrowserTab, css, open_tab, role }
+import test_tabs { BrowserTab, css, open_tab, role, wait }
 import ./job { Job }
 import ./png_header { png_of }
 import ./rules/brief { Brief }
@@ -75,6 +75,11 @@ pub fn paste_list(tab: BrowserTab, list: Str) {
 }
 
 pub fn open_file(tab: BrowserTab, text: Str) {
+  start_opening(tab, text)
+  wait(1s)
+}
+
+pub fn start_opening(tab: BrowserTab, text: Str) {
   tab.click("Job")
   tab.click("Open a file…")
   tab.add_file("job.json", "application/json", text.bytes)

@@ -49,34 +49,54 @@ pub view JobMenu() {
   </Menu>
 }
 
+// Reading keeps the page busy. A pause before lets it say so, and one after lets it hear a Cancel
+// that was pressed meanwhile.
+const breather = 50ms
+
 pub view OpenDialog() {
   var problem: Text? = none
 
   action open(file: File) {
     skip if running
 
+    @problem = none
+    await sleep(breather)
     job = await job_files.read_job(file) catch error {
       @problem = error.message
       return
     }
 
+    await sleep(breather)
     desk.adopt(job)
     dialogs.close()
   }
 
-  <dialog.Dialog aria-label="Open a file" on.close={dialogs.close()}>
+  // An action would otherwise outlive its view.
+  fn cancel() {
+    open.stop()
+    dialogs.close()
+  }
+
+  <dialog.Dialog aria-label="Open a file" on.close={cancel()}>
     <h2>"Open a file"</h2>
     <uploads.DropZone class="empty" on.files={for file in value { open(file) }}>
-      <p>"Drop a saved job here. It will replace the one that's open."</p>
+      <p role="status">
+        if open.running {
+          "Reading the file. It will replace the job that's open."
+        } else {
+          "Drop a saved job here. It will replace the one that's open."
+        }
+      </p>
       <uploads.FileButton
         accept=".json"
         multiple={false}
+        disabled={open.running}
         on.files={for file in value { open(file) }}
       >
         "Choose a file"
       </uploads.FileButton>
     </uploads.DropZone>
     if @problem is some(problem) { <p class="danger" role="alert">{problem}</p> }
-    <footer><button class="ghost" on.click={dialogs.close()}>"Cancel"</button></footer>
+    <footer><button class="ghost" on.click={cancel()}>"Cancel"</button></footer>
   </dialog.Dialog>
 }

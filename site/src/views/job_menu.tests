@@ -1,7 +1,9 @@
-import test_tabs { BrowserTab, TabStorageArea, css, open_tab, role }
+import test_tabs { BrowserTab, TabStorageArea, css, open_tab, role, wait }
 import ../png_header { png_of }
 import ../rules/examples { drawn }
-import ../steps { attach, drawn_sheets, insert, open_file, open_six, open_with, paste_list }
+import ../steps {
+  attach, drawn_sheets, insert, open_file, open_six, open_with, paste_list, start_opening,
+}
 
 with test_tabs
 
@@ -35,6 +37,15 @@ test "some other file leaves the job as it was" {
   expect tab.has_text(css("dialog .danger"), "That isn't a job")
   tab.click("Cancel")
   expect drawn_sheets(tab) == "1 2 | 3 4 | 5 6"
+}
+
+test "the dialog says that it's reading, and a cancelled file leaves the job and Undo alone" {
+  tab = open_six()
+  start_opening(tab, `{"version":1,"artwork":[],"job":{}}`)
+  expect tab.is_visible("Reading the file. It will replace the job that's open.")
+  if each(true, false) { tab.click("Cancel") } else { tab.press("escape") }
+  wait(1m)
+  expect drawn_sheets(tab) == "1 2 | 3 4 | 5 6" and tab.is_disabled("Undo")
 }
 
 test "a job is only replaced after a yes, and Undo brings it back" {
