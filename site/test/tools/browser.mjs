@@ -104,6 +104,12 @@ class Page {
     }, label);
   }
 
+  edit(number) {
+    return this.waitFor(label => {
+      return document.querySelector(`.sheet [aria-label="${label}"]`).dispatchEvent(new MouseEvent("click", { bubbles: true }));
+    }, `Edit FIG. ${number}`);
+  }
+
   fill(label, value) {
     return this.waitFor((label, value) => {
       const field = [...document.querySelectorAll("label")].find(it => it.textContent.startsWith(label)).control;

@@ -37,3 +37,21 @@ export function png(picture) {
     chunk("IEND"),
   ]);
 }
+
+// A black disc, 600 pixels across, with a nick in its top left quarter that shows which way is up.
+export const circle = {
+  across: 1200,
+  down: 800,
+  fill: (row, y) => row.forEach((_, x) => {
+    if (Math.hypot(x - 599.5, y - 399.5) < 300 && Math.hypot(x - 450, y - 340) > 40) row[x] = 0;
+  }),
+};
+
+// Black and white, with a bar across its middle.
+export const barred = (across, down, dpi) => png({
+  across,
+  down,
+  depth: 1,
+  perMetre: Math.round(dpi / 0.0254),
+  fill: (row, y) => Math.abs(y - down / 2) < down / 10 && row.fill(0),
+});
