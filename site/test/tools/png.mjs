@@ -26,10 +26,10 @@ export function pictureData({ across, down, depth = 8, fill }) {
 
 // `before` and `after` are more chunks, for each side of the picture data.
 export function png(picture) {
-  const { across, down, depth = 8, perMetre = 10_000, before = [], after = [], data = pictureData(picture) } = picture;
+  const { across, down, depth = 8, colour = 0, perMetre = 10_000, before = [], after = [], data = pictureData(picture) } = picture;
   return Buffer.concat([
     Buffer.from("\x89PNG\r\n\x1a\n", "latin1"),
-    chunk("IHDR", words(across, down), [depth, 0, 0, 0, 0]),
+    chunk("IHDR", words(across, down), [depth, colour, 0, 0, 0]),
     chunk("pHYs", words(perMetre, perMetre), [1]),
     ...before,
     chunk("IDAT", data),
@@ -38,14 +38,17 @@ export function png(picture) {
   ]);
 }
 
-// A black disc, 600 pixels across, with a nick in its top left quarter that shows which way is up.
-export const circle = {
-  across: 1200,
-  down: 800,
-  fill: (row, y) => row.forEach((_, x) => {
-    if (Math.hypot(x - 599.5, y - 399.5) < 300 && Math.hypot(x - 450, y - 340) > 40) row[x] = 0;
-  }),
-};
+// A black disc, with a hole in its top left quarter that shows which way is up. `x` and `y` are
+// fractions of the picture's width and height.
+export function isInk(x, y) {
+  return Math.hypot(1200 * x - 600, 800 * y - 400) < 300 && Math.hypot(1200 * x - 450, 800 * y - 300) > 70;
+}
+
+export function disc(across, down) {
+  return { across, down, fill: (row, y) => row.forEach((_, x) => isInk((x + 0.5) / across, (y + 0.5) / down) && (row[x] = 0)) };
+}
+
+export const circle = disc(1200, 800);
 
 // Black and white, with a bar across its middle.
 export const barred = (across, down, dpi) => png({

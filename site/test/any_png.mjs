@@ -1,0 +1,105 @@
+#!/usr/bin/env node
+// Gives the page PNGs with every kind of fault, in a form and in a job's file, and looks at what's
+// drawn. A figure that Print doesn't name has to have its whole drawing, and a sound one isn't named.
+import assert from "node:assert/strict";
+import { attach, namedByPrint, submit } from "./tools/artwork.mjs";
+import { withPage } from "./tools/browser.mjs";
+import { jobFile, pasteJob } from "./tools/jobs.mjs";
+import { chunk, disc, isInk, pictureData, png } from "./tools/png.mjs";
+
+const picture = disc(300, 200);
+const data = pictureData(picture);
+
+const sound = [
+  { name: "plain", file: png(picture) },
+  { name: "with a comment", file: png({ ...picture, before: [chunk("tEXt", "Title\0Disc")] }) },
+  { name: "in two parts", file: png({ ...picture, data: data.subarray(0, 99), after: [chunk("IDAT", data.subarray(99))] }) },
+  { name: "on a clear ground", file: png({ ...picture, before: [chunk("tRNS", [0, 255])] }) },
+];
+
+// Their checksums are right, unless the name says otherwise.
+const faulty = Object.entries({
+  "with no data": { data: [] },
+  "with half its rows": { data: pictureData({ ...picture, down: 100 }) },
+  "with a gap in its data": { data: data.subarray(0, 99), after: [chunk("tEXt", "a\0b"), chunk("IDAT", data.subarray(99))] },
+  "with an unknown chunk that it needs": { before: [chunk("ABCD")] },
+  "with no palette": { colour: 3 },
+  "of an unknown depth": { depth: 3, data },
+  "all white": { fill: () => {} },
+  "drawn in clear ink": { before: [chunk("tRNS", [0, 0])] },
+}).map(([name, fault]) => ({ name, file: png({ ...picture, ...fault }) }));
+
+for (let at = 2; at < data.length - 8; at += Math.floor(data.length / 6)) {
+  faulty.push(
+    { name: `cut at ${at}`, file: png({ ...picture, data: data.subarray(0, at) }) },
+    { name: `zeroed at ${at}`, file: png({ ...picture, data: Buffer.from(data).fill(0, at, at + 8) }) },
+    { name: `flipped at ${at}`, file: png({ ...picture, data: data.map((byte, place) => (place === at ? byte ^ 16 : byte)) }) },
+    { name: `zeroed at ${at}, under its old checksum`, file: png(picture).fill(0, 62 + at, 70 + at) },
+  );
+}
+
+// Runs in the page. Enlarges the sheets, and returns where a figure's outline then is.
+function outlineOf(number) {
+  document.querySelector(".sheets").style.display = "block";
+  for (const paper of document.querySelectorAll(".sheet .paper")) Object.assign(paper.style, { width: "1050px", height: "1485px" });
+  const outline = document.querySelector(`.sheet [aria-label="Edit FIG. ${number}"]`);
+  outline.scrollIntoView({ block: "center" });
+  const { x, y, width, height } = outline.getBoundingClientRect();
+  return { x: x + scrollX, y: y + scrollY, width, height, scale: 1 };
+}
+
+// Runs in the page.
+async function darkPixels(png) {
+  const bitmap = await createImageBitmap(new Blob([Uint8Array.from(atob(png), it => it.charCodeAt(0))]));
+  const { width, height } = bitmap, pen = new OffscreenCanvas(width, height).getContext("2d");
+  pen.drawImage(bitmap, 0, 0);
+  return { width, height, dark: pen.getImageData(0, 0, width, height).data.filter((_, at) => at % 4 === 0).map(red => red < 128).join("") };
+}
+
+// Pixels within two of an edge may go either way.
+async function isDrawnTruly(page, number) {
+  const { data } = await page.send("Page.captureScreenshot", { clip: await page.run(outlineOf, number) });
+  const { width, height, dark } = await page.run(darkPixels, data);
+  for (let y = 3; y < height - 3; y++) {
+    for (let x = 3; x < width - 3; x++) {
+      const around = [[-2, -2], [-2, 3], [3, -2], [3, 3]].map(([dx, dy]) => isInk((x + dx) / width, (y + dy) / height));
+      if (!around.includes(dark[y * width + x] === "1")) return false;
+    }
+  }
+
+  return true;
+}
+
+// `cases` are the job's figures, in order.
+async function findFaults(page, cases) {
+  const named = await namedByPrint(page), faults = [];
+  for (const [at, it] of cases.entries()) {
+    if (named.includes(at + 1)) {
+      if (sound.includes(it)) faults.push(`${it.name}: named, though it's sound`);
+    } else if (!(await isDrawnTruly(page, at + 1))) {
+      faults.push(`${it.name}: not drawn truly, and not named`);
+    }
+  }
+
+  return faults;
+}
+
+await withPage(process.env.SITE, async page => {
+  await page.send("Emulation.setDeviceMetricsOverride", { width: 1600, height: 1000, deviceScaleFactor: 1, mobile: false });
+  const cases = [...sound, ...faulty];
+  await page.openFile(jobFile(await pasteJob(page, cases.length, "30, 20, 3.2"), cases.map(it => it.file)));
+  assert.deepEqual(await findFaults(page, cases), [], "in a job's file");
+
+  await page.openFile(jobFile({}));
+  const accepted = [];
+  for (const it of cases) {
+    await page.click("Add figure");
+    const reason = await attach(page, it.file);
+    assert(reason === null || !sound.includes(it), `${it.name}: ${reason}`);
+    if (reason === null) accepted.push(it);
+    await page.fill("Lettering", "3.2");
+    await submit(page, reason === null ? "Insert and redo the rest" : "Cancel");
+  }
+
+  assert.deepEqual(await findFaults(page, accepted), [], "in the form");
+});
