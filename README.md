@@ -19,7 +19,9 @@ It opens on a sample of thirty figures. **Job** starts your own, and saves or op
 
 Text that's left in **Same sheet as** or **Same scale as** counts as picking a figure, if it's just another figure's number, such as "2", "7a" or "FIG. 2". That's the number as the list shows it, before any renumbering that the form asks for. Any other text stops the save, with a message that names the field.
 
-A figure is drawn from the PNG that you attach. Until then it has a made-up sketch in a dashed outline, whose numerals are their true size. A sketch is only for the screen. On paper, even by the browser's own Print command, such a figure has just its dashed outline, the words "No artwork" and its caption. The page's print buttons ask first, and name each figure on the sheets being printed whose artwork is absent or not loaded.
+A figure is drawn from the PNG that you attach. Until then it has a made-up sketch in a dashed outline, whose numerals are their true size. A sketch is only for the screen. On paper, even by the browser's own Print command, such a figure has just its dashed outline, the words "No artwork" and its caption. The page's print buttons ask first, and name each figure on the sheets being printed whose artwork is absent, not loaded, unusable or blank.
+
+A PNG is refused, with the reason, if it has over 280 million pixels, if its picture data is damaged, or if the browser can't draw all of it. A4 at 1200 dpi has 139 million, and A3 has 278. The form then keeps what it had. A job that already has such artwork still opens, and the figure has a dashed outline and the words "Artwork unusable" until that's replaced. A sound PNG that would leave the paper wholly white is accepted, and is only named as blank.
 
 Attaching or replacing artwork sets the width and height to the size that the PNG states, if it states one. A side that's outside 0.1 to 10,000 mm is left blank. The lettering is emptied too, unless the PNG states a size within 1% of both the old width and the old height, or the form had neither. Files can state the wrong size, so you may type another afterwards, and your word is then taken.
 

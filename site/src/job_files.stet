@@ -43,7 +43,8 @@ pub fn read_job(file: File) -> Job {
   text = await Files.read_text(file) else fail OpenError.not_a_job
   saved = json.try_decode<JobFile>(text) else fail OpenError.not_a_job
   for png in saved.artwork {
-    if await pictures.keep(png) is none { fail OpenError.no_room }
+    checked = await pictures.try_check(png)
+    if await pictures.keep(png, checked) is none { fail OpenError.no_room }
   }
 
   saved.job

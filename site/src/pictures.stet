@@ -2,18 +2,34 @@
 import codec
 import sha256
 import ./desk
+import ./png_check { Checked }
+import ./rules/figure { Figure }
 
-var urls = Map<Text, Url>()
+// A job from an earlier version may have a PNG that would now be refused.
+type Loaded = usable(Url, Checked) | unusable
+
+var loaded = Map<Text, Loaded>()
 
 pub live digests = desk.brief.figures.filter_map(figure => figure.artwork?.digest)
 
-pub fn url(digest: Str) -> Url? { @urls.get(digest) }
+// What's in a figure's outline. The sheets and Print's question both go by this.
+pub type Showing = drawn(Url) | blank(Url) | absent | unloaded | unusable
+
+pub fn showing(figure: Figure) -> Showing {
+  artwork = figure.artwork else return :absent
+  match @loaded.get(artwork.digest) else return :unloaded {
+    :usable(url, checked) => if checked.is_blank { :blank(url) } else { :drawn(url) }
+    :unusable => :unusable
+  }
+}
 
 task load_pictures {
   restart on @digests
 
-  for digest in @digests.filter(it => not @urls.has(it)) {
-    if await load(digest) is some(png) { show(digest, png) }
+  for digest in @digests {
+    if not @loaded.has(digest) and await load(digest) is some(png) {
+      show(digest, png, await try_check(png))
+    }
   }
 }
 
@@ -22,15 +38,23 @@ pub fn load(digest: Text) -> List<u8>? {
   await Files.read_bytes(file)
 }
 
-// Returns the picture's digest, or none if the browser wouldn't store it.
-pub fn keep(png: List<u8>) -> Text? {
+pub fn try_check(png: [u8]) -> Checked? { await png_check.check(png) catch _ { none } }
+
+// Returns the picture's digest, or none if the browser wouldn't store it. One that has failed its
+// check is kept too, but never drawn.
+pub fn keep(png: List<u8>, checked: Checked?) -> Text? {
   digest = codec.hex(sha256.sha256(png))
   file = Files.from_bytes("{digest}.png", "image/png", png)
   if not await Storage.set_file("artwork/{digest}", file) { return none }
-  show(digest, png)
+  show(digest, png, checked)
   digest
 }
 
-fn show(digest: Str, png: [u8]) {
-  @urls[digest] = Url.picture("data:image/png;base64,{codec.base64(png)}") else return
+fn show(digest: Str, png: [u8], checked: Checked?) {
+  if checked is some(found) {
+    url = Url.picture("data:image/png;base64,{codec.base64(png)}") else return
+    @loaded[digest] = :usable(url, found)
+  } else {
+    @loaded[digest] = :unusable
+  }
 }

@@ -2,27 +2,32 @@
 import ./rules/geometry { Extent, Mm }
 
 // `across` and `down` count square pixels. `outline` is the picture's width and height on paper, if
-// the file has a resolution. It may be more or less than a figure can have.
-pub data Header { across: u32, down: u32, outline: Extent? } where across > 0 and down > 0
+// the file has a resolution. It may be more or less than a figure can have. `pixels` counts those
+// that the file really has.
+pub data Header { across: u32, down: u32, outline: Extent?, pixels: u64 }
+  where across > 0 and down > 0
 
 pub fn read_header(bytes: [u8]) -> Header? {
   if not bytes.starts_with([0x89, 'P', 'N', 'G']) { return none }
-  size = try find_chunk(bytes, "IHDR")
-  (across, down) = (try bytes.be32(size), try bytes.be32(size + 4))
-  if across == 0 or down == 0 or find_chunk(bytes, "IEND") is none { return none }
-  (x, y) = pixels_per_metre(bytes) else return Header { across, down, outline: none }
+  chunks = try chunks_of(bytes)
+  size = try body_of(chunks, "IHDR")
+  (across, down) = (try size.be32(0), try size.be32(4))
+  if across == 0 or down == 0 { return none }
+  pixels = u64(across) * down
+  (x, y) = pixels_per_metre(chunks) else return Header { across, down, outline: none, pixels }
   Header {
     across: try resampled(across, x, max(x, y)),
     down: try resampled(down, y, max(x, y)),
     outline: Extent { width: try length_of(across, x), height: try length_of(down, y) },
+    pixels,
   }
 }
 
 // Across and down, which differ in some scans and faxes.
-fn pixels_per_metre(bytes: [u8]) -> (u32, u32)? {
-  at = try find_chunk(bytes, "pHYs")
-  (x, y) = (try bytes.be32(at), try bytes.be32(at + 4))
-  is_in_metres = bytes.get(at + 8) == 1
+fn pixels_per_metre(chunks: [Chunk]) -> (u32, u32)? {
+  body = try body_of(chunks, "pHYs")
+  (x, y) = (try body.be32(0), try body.be32(4))
+  is_in_metres = body.get(8) == 1
   if is_in_metres and x > 0 and y > 0 { (x, y) } else { none }
 }
 
@@ -34,12 +39,28 @@ fn length_of(pixels: u32, per_metre: u32) -> Mm? {
   Mm.from_ratio(Int(pixels) * 1000, per_metre, :half_up)
 }
 
-// Where a chunk's data starts. Its length and name come before that, and a checksum after.
-fn find_chunk(bytes: [u8], name: Str) -> Int? {
-  var at = 8
+// The compressed pixels, which may be spread over many chunks.
+pub fn picture_data(bytes: [u8]) -> List<u8> {
+  var packed = List<u8>()
+  for chunk in chunks_of(bytes) else [] {
+    if chunk.name == "IDAT" { packed.extend(chunk.body) }
+  }
+
+  packed
+}
+
+data Chunk { name: [u8], body: [u8] }
+
+// It's none if the file is cut short. A chunk starts with its length, and ends with a checksum.
+fn chunks_of(bytes: [u8]) -> List<Chunk>? {
+  var chunks = List<Chunk>(), at = 8
   loop {
-    length = try bytes.be32(at)
-    if bytes[at + 4..].starts_with(name) { return at + 8 }
-    at += 12 + Int(length)
+    end = at + 8 + Int(try bytes.be32(at))
+    if end > bytes.size { return none }
+    if bytes[at + 4..].starts_with("IEND") { return chunks }
+    chunks.push(Chunk { name: bytes[at + 4..at + 8], body: bytes[at + 8..end] })
+    at = end + 4
   }
 }
+
+fn body_of(chunks: [Chunk], name: Str) -> [u8]? { chunks.first_where(it => it.name == name)?.body }

@@ -8,13 +8,33 @@ pub fn small_png() -> List<u8> {
   codec.from_base64(text) else panic("that's base64")
 }
 
-// A file with just the chunks that the page reads. `per_metre` is its resolution across and down.
+// A black picture, at one bit to the pixel. `per_metre` is its resolution across and down.
 pub fn png_of(across: u32, down: u32, per_metre: (u32, u32)? = (10_000, 10_000)) -> List<u8> {
+  png_with(packed_zeros((1 + Int(across).ceil_div(8)) * down), across, down, per_metre)
+}
+
+pub fn png_with(packed: [u8], across: u32, down: u32, per_metre: (u32, u32)?) -> List<u8> {
   var png: List<u8> = small_png()[..8]
-  add_chunk(edit png, "IHDR", [across, down], [8, 0, 0, 0, 0])
+  add_chunk(edit png, "IHDR", [across, down], [1, 0, 0, 0, 0])
   if per_metre is some((x, y)) { add_chunk(edit png, "pHYs", [x, y], [1]) }
+  add_chunk(edit png, "IDAT", [], packed)
   add_chunk(edit png, "IEND", [], [])
   png
+}
+
+// In zlib's format, with its fixed codes: one zero, then copies of 258, and then any that are left.
+fn packed_zeros(count: Int) -> List<u8> {
+  (start, zero, copy_258, end) = ("110", "00110000", "1100010100000", "0000000")
+  bits = start + zero + copy_258.repeat((count - 1) / 258) + zero.repeat((count - 1) % 258) + end
+  var packed: List<u8> = [0x78, 0x01]
+  for eight in bits.bytes.chunks(8) {
+    var byte: u8 = 0
+    for at, bit in eight { byte |= (bit - '0') << at }
+    packed.push(byte)
+  }
+
+  packed.put_be32(u32(count % 65_521 * 65_536 + 1))
+  packed
 }
 
 fn add_chunk(edit png: List<u8>, name: Str, numbers: [u32], rest: [u8]) {
@@ -27,16 +47,21 @@ fn add_chunk(edit png: List<u8>, name: Str, numbers: [u32], rest: [u8]) {
 }
 
 expect read_header(small_png())
-  == Header { across: 3, down: 2, outline: Extent { width: 150.0, height: 100.0 } }
+  == Header { across: 3, down: 2, outline: Extent { width: 150.0, height: 100.0 }, pixels: 6 }
 
-expect read_header(png_of(3, 2, per_metre: (0, 20))) == Header { across: 3, down: 2, outline: none }
+expect read_header(png_of(3, 2, per_metre: (0, 20)))
+  == Header { across: 3, down: 2, outline: none, pixels: 6 }
 
 // A fax, at 204 by 98 to the inch.
-expect read_header(png_of(1728, 1078, per_metre: (8031, 3858)))
-  == Header { across: 1728, down: 2244, outline: Extent { width: 215.2, height: 279.4 } }
+expect read_header(png_of(1728, 1078, per_metre: (8031, 3858))) == Header {
+  across: 1728,
+  down: 2244,
+  outline: Extent { width: 215.2, height: 279.4 },
+  pixels: 1728 * 1078,
+}
 
 test "no size or resolution makes it panic" (across: u32, down: u32, per_metre: (u32, u32)?) {
-  _ = read_header(png_of(across, down, per_metre: per_metre))
+  _ = read_header(png_with([], across, down, per_metre))
 }
 
 test "a file that was cut short isn't taken" {

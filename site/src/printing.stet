@@ -29,17 +29,29 @@ fn explain(lacking: [Figure]) -> Text {
     notes.push("Sketches aren't printed, so a figure with no artwork is only a dashed outline.")
   }
 
-  unloaded = lacking.filter(figure => figure.artwork is not none)
+  unloaded = lacking.filter(figure => pictures.showing(figure) is :unloaded)
   if not unloaded.is_empty() {
     notes.push(
       "The artwork of {wording.captions(unloaded)} is still loading, or it's missing from this browser and has to be attached again."
     )
   }
 
+  unusable = lacking.filter(figure => pictures.showing(figure) is :unusable)
+  if not unusable.is_empty() {
+    notes.push(
+      "The artwork of {wording.captions(unusable)} is damaged or too large, so it's left out until it's replaced."
+    )
+  }
+
+  blank = lacking.filter(figure => pictures.showing(figure) is :blank(_))
+  if not blank.is_empty() {
+    notes.push("The artwork of {wording.captions(blank)} is blank.")
+  }
+
   notes.join(" ")
 }
 
-// The figures on the sheets being printed whose artwork is absent, or isn't loaded.
+// The figures on the sheets being printed whose artwork wouldn't be on the paper.
 pub fn figures_without_artwork(only_changed: Bool) -> List<Figure> {
   sheets = if only_changed {
     desk.changes.filter_map(change => change.index()).map(index => desk.set.sheets[index])
@@ -49,7 +61,7 @@ pub fn figures_without_artwork(only_changed: Bool) -> List<Figure> {
 
   sheets
     .flat_map(sheet => sheet.figures())
-    .filter(figure => figure.artwork is not some(artwork) or pictures.url(artwork.digest) is none)
+    .filter(figure => pictures.showing(figure) is not :drawn(_))
 }
 
 // The browser's own Print command should get the whole set again.

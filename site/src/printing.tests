@@ -1,4 +1,6 @@
-import test_tabs { BrowserTab, css, role }
+import codec
+import sha256
+import test_tabs { BrowserTab, becomes_true, css, role }
 import ./png_header { png_of }
 import ./rules/examples { drawn }
 import ./rules/figure { Artwork, Figure }
@@ -115,4 +117,29 @@ test "one question names the figures with no artwork, and those whose artwork is
   expect tab.has_text(css("dialog"), "The artwork of FIG. 2 is still loading")
   tab.click("Print anyway")
   expect tab.count(css("dialog")) == 0
+}
+
+// Each PNG is the artwork of a figure of 120 × 80 mm, as an earlier version would have stored it.
+fn open_with_stored(pngs: [List<u8>]) -> BrowserTab {
+  digests = pngs.map(png => codec.hex(sha256.sha256(png)))
+  tab = open_with(List.filled_by(pngs.size, at => Figure {
+    ..drawn("{at + 1}", 120.0, 80.0, lettering: 3.2),
+    artwork: Artwork { digest: digests[at], across: 1200, down: 800 },
+  }))
+
+  for at, png in pngs { tab.store_file("artwork/{digests[at]}", png) }
+  tab.reload()
+  expect becomes_true(5s, () => not tab.screen().contains("not loaded"))
+  tab
+}
+
+test "an older job's damaged artwork has a notice in its place, and Print says why" {
+  set_time_limit(120s)
+  var damaged = png_of(1200, 800)
+  damaged[80..280].fill(0)
+  tab = open_with_stored([damaged, png_of(1200, 800)])
+  expect tab.is_visible("Artwork unusable") and tab.count(css(".sheet image")) == 1
+  tab.click("Print")
+  expect tab.is_visible("Print without the artwork of FIG. 1?")
+  expect tab.has_text(css("dialog"), "The artwork of FIG. 1 is damaged")
 }

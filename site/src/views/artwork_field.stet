@@ -3,7 +3,7 @@ import icons { Icon }
 import uploads
 import ../figure_form { FigureForm }
 import ../pictures
-import ../png_header { read_header }
+import ../png_check
 import ../rules/figure { Kind }
 import ../rules/geometry { Length, mm }
 
@@ -21,9 +21,10 @@ pub view ArtworkField(edit entry: FigureForm, edit is_reading: Bool) {
   // Returns what went wrong, if anything.
   fn take_in(file: File) -> Text? {
     png = await Files.read_bytes(file) else return "That file couldn't be read."
-    header = read_header(png) else return "That isn't a whole PNG file."
-    digest = await pictures.keep(png) else return "This browser wouldn't store the picture."
-    @entry.attach(digest, header)
+    checked = await png_check.check(png) catch flaw { return "{flaw.reason}" }
+    digest =
+      await pictures.keep(png, checked) else return "This browser wouldn't store the picture."
+    @entry.attach(digest, checked.header)
     none
   }
 

@@ -1,5 +1,5 @@
 import test_tabs { BrowserTab, becomes_true, css, role }
-import ../png_header { png_of, small_png }
+import ../png_header { png_of, png_with, small_png }
 import ../rules/examples { drawn }
 import ../rules/figure { Artwork, Figure }
 import ../steps { attach, describe_figure, open_six, open_with, open_with_artwork, paste_list }
@@ -62,6 +62,16 @@ test "larger artwork brings its own size, and its lettering has to be entered ag
   expect tab.attribute("Edit FIG. 1", "data-tip") == "FIG. 1: 100%, 3.2 mm numerals"
   expect ["width", "height"].filter_map(name => tab.attribute(css(".sheet image"), name))
     == ["180", "120"]
+}
+
+test "artwork that wouldn't print is refused with the reason, and the form keeps what it had" {
+  set_time_limit(120s)
+  var damaged = png_of(1800, 1200)
+  damaged[80..280].fill(0)
+  (png, reason) = each((damaged, "is damaged"), (png_with([], 20_000, 14_001, none), "280 million"))
+  tab = replace_artwork(png)
+  expect tab.has_text(css("dialog .danger"), reason) and measurements(tab) == "120.0/80.0/3.2"
+  expect tab.texts(css(".forecast")) == ["Still 1 sheet. No sheet changes."]
 }
 
 test "artwork within 1% of the old size keeps the lettering" {

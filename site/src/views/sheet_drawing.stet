@@ -75,26 +75,23 @@ pub view Frame(at: Rect, ...rect) {
 // lettering.
 view Drawing(placed: Placement, is_sideways: Bool) {
   live extent = placed.outline.extent().turned_if(is_sideways)
-  live url = if placed.figure.artwork is some(artwork) {
-    pictures.url(artwork.digest)
-  } else {
-    none
-  }
+  live showing = pictures.showing(placed.figure)
 
-  if @url is none { <Frame class="outline" at={placed.outline}/> }
+  if @showing is :absent | :unloaded | :unusable { <Frame class="outline" at={placed.outline}/> }
   <Standing within={placed.outline} is_sideways={is_sideways}>
-    if @url is some(url) {
-      <image
+    match @showing {
+      :drawn(url) | :blank(url) => <image
         href={url}
         width={float(@extent.width)}
         height={float(@extent.height)}
         preserveAspectRatio="none"
       />
-    } else if placed.figure.artwork is none {
-      <StandInSketch figure={placed.figure} scale={placed.scale}/>
-      <Notice class="print-only" words="No artwork" room={@extent}/>
-    } else {
-      <Notice words="Artwork not loaded" room={@extent}/>
+      :absent => {
+        <StandInSketch figure={placed.figure} scale={placed.scale}/>
+        <Notice class="print-only" words="No artwork" room={@extent}/>
+      }
+      :unloaded => <Notice words="Artwork not loaded" room={@extent}/>
+      :unusable => <Notice words="Artwork unusable" room={@extent}/>
     }
   </Standing>
 }
