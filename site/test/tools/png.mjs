@@ -58,3 +58,17 @@ export const barred = (across, down, dpi) => png({
   perMetre: Math.round(dpi / 0.0254),
   fill: (row, y) => Math.abs(y - down / 2) < down / 10 && row.fill(0),
 });
+
+// An eXIf chunk's contents, with a camera's make and then the orientation.
+export function exif(orientation, { order = "MM", type = 3 } = {}) {
+  const number = (size, value) => (order === "MM" ? words(value).subarray(4 - size) : words(value).reverse().subarray(0, size));
+  const entry = (tag, type, count, value) => [number(2, tag), number(2, type), number(4, count), Buffer.concat([value], 4)];
+  return Buffer.concat([
+    Buffer.from(order), number(2, 42), number(4, 8), number(2, orientation === null ? 1 : 2),
+    ...entry(0x10f, 2, 4, Buffer.from("Pen")),
+    ...(orientation === null ? [] : entry(0x112, type, 1, number(type === 3 ? 2 : 4, orientation))),
+    words(0),
+  ]);
+}
+
+export const tagged = (picture, orientation) => png({ ...picture, before: [chunk("eXIf", exif(orientation))] });
