@@ -1,11 +1,12 @@
 #!/usr/bin/env node
 // Gives the page PNGs with every kind of fault, in a form and in a job's file, and looks at what's
-// drawn. A figure that Print doesn't name has to have its whole drawing, and a sound one isn't named.
+// drawn. A figure that Print doesn't name has to have its whole drawing, in shape and turned as its
+// tag says. A sound one isn't named.
 import assert from "node:assert/strict";
 import { attach, namedByPrint, submit } from "./tools/artwork.mjs";
 import { withPage } from "./tools/browser.mjs";
 import { jobFile, pasteJob } from "./tools/jobs.mjs";
-import { chunk, disc, isInk, pictureData, png } from "./tools/png.mjs";
+import { chunk, disc, exif, isInk, pictureData, png, tagged } from "./tools/png.mjs";
 
 const picture = disc(300, 200);
 const data = pictureData(picture);
@@ -16,6 +17,22 @@ const sound = [
   { name: "in two parts", file: png({ ...picture, data: data.subarray(0, 99), after: [chunk("IDAT", data.subarray(99))] }) },
   { name: "on a clear ground", file: png({ ...picture, before: [chunk("tRNS", [0, 255])] }) },
 ];
+
+// For each orientation, where a point of the drawing is in the file's picture.
+const sources = {
+  1: (x, y) => [x, y], 2: (x, y) => [1 - x, y], 3: (x, y) => [1 - x, 1 - y], 4: (x, y) => [x, 1 - y],
+  5: (x, y) => [y, x], 6: (x, y) => [y, 1 - x], 7: (x, y) => [1 - y, 1 - x], 8: (x, y) => [1 - y, x],
+};
+
+for (let orientation = 1; orientation <= 8; orientation++) {
+  sound.push({ name: `tagged ${orientation}`, orientation, file: tagged(picture, orientation) });
+}
+
+sound.push(
+  { name: "tagged 6, low bytes first", orientation: 6, file: png({ ...picture, before: [chunk("eXIf", exif(6, { order: "II" }))] }) },
+  { name: "with other tags", file: tagged(picture, null) },
+  { name: "tagged 1 after its data", file: png({ ...picture, after: [chunk("eXIf", exif(1))] }) },
+);
 
 // Their checksums are right, unless the name says otherwise.
 const faulty = Object.entries({
@@ -38,6 +55,21 @@ for (let at = 2; at < data.length - 8; at += Math.floor(data.length / 6)) {
   );
 }
 
+// A half turn doesn't show in the picture's size.
+for (const orientation of [3, 6]) {
+  const tag = chunk("eXIf", exif(orientation));
+  for (const [how, chunks] of Object.entries({
+    "after its data": { after: [tag] },
+    "after a tag of 1": { before: [chunk("eXIf", exif(1)), tag] },
+    "as a long number": { before: [chunk("eXIf", exif(orientation, { type: 4 }))] },
+    "as in a JPEG": { before: [chunk("eXIf", "Exif\0\0", exif(orientation))] },
+    "and cut short": { before: [chunk("eXIf", exif(orientation).subarray(0, -6))] },
+    "under a wrong checksum": { before: [Buffer.from(tag).fill(0, tag.length - 4)] },
+  })) {
+    faulty.push({ name: `tagged ${orientation} ${how}`, orientation, file: png({ ...picture, ...chunks }) });
+  }
+}
+
 // Runs in the page. Enlarges the sheets, and returns where a figure's outline then is.
 function outlineOf(number) {
   document.querySelector(".sheets").style.display = "block";
@@ -57,12 +89,13 @@ async function darkPixels(png) {
 }
 
 // Pixels within two of an edge may go either way.
-async function isDrawnTruly(page, number) {
+async function isDrawnTruly(page, number, orientation = 1) {
   const { data } = await page.send("Page.captureScreenshot", { clip: await page.run(outlineOf, number) });
   const { width, height, dark } = await page.run(darkPixels, data);
+  if (Math.abs((orientation < 5 ? width / height : height / width) - 1.5) > 0.03) return false;
   for (let y = 3; y < height - 3; y++) {
     for (let x = 3; x < width - 3; x++) {
-      const around = [[-2, -2], [-2, 3], [3, -2], [3, 3]].map(([dx, dy]) => isInk((x + dx) / width, (y + dy) / height));
+      const around = [[-2, -2], [-2, 3], [3, -2], [3, 3]].map(([dx, dy]) => isInk(...sources[orientation]((x + dx) / width, (y + dy) / height)));
       if (!around.includes(dark[y * width + x] === "1")) return false;
     }
   }
@@ -71,12 +104,12 @@ async function isDrawnTruly(page, number) {
 }
 
 // `cases` are the job's figures, in order.
-async function findFaults(page, cases) {
+async function findFaults(page, cases, isSound) {
   const named = await namedByPrint(page), faults = [];
   for (const [at, it] of cases.entries()) {
     if (named.includes(at + 1)) {
-      if (sound.includes(it)) faults.push(`${it.name}: named, though it's sound`);
-    } else if (!(await isDrawnTruly(page, at + 1))) {
+      if (isSound(it)) faults.push(`${it.name}: named, though it's sound`);
+    } else if (!(await isDrawnTruly(page, at + 1, it.orientation))) {
       faults.push(`${it.name}: not drawn truly, and not named`);
     }
   }
@@ -88,7 +121,10 @@ await withPage(process.env.SITE, async page => {
   await page.send("Emulation.setDeviceMetricsOverride", { width: 1600, height: 1000, deviceScaleFactor: 1, mobile: false });
   const cases = [...sound, ...faulty];
   await page.openFile(jobFile(await pasteJob(page, cases.length, "30, 20, 3.2"), cases.map(it => it.file)));
-  assert.deepEqual(await findFaults(page, cases), [], "in a job's file");
+
+  // An earlier version gave each of them the unturned outline.
+  const isSoundThere = it => sound.includes(it) && !(it.orientation >= 5);
+  assert.deepEqual(await findFaults(page, cases, isSoundThere), [], "in a job's file");
 
   await page.openFile(jobFile({}));
   const accepted = [];
@@ -101,5 +137,5 @@ await withPage(process.env.SITE, async page => {
     await submit(page, reason === null ? "Insert and redo the rest" : "Cancel");
   }
 
-  assert.deepEqual(await findFaults(page, accepted), [], "in the form");
+  assert.deepEqual(await findFaults(page, accepted, it => sound.includes(it)), [], "in the form");
 });
