@@ -23,6 +23,8 @@ A figure is drawn from the PNG that you attach. Until then it has a made-up sket
 
 A PNG is refused, with the reason, if it has over 280 million pixels, if its picture data is damaged, or if the browser can't draw all of it. A4 at 1200 dpi has 139 million, and A3 has 278. The form then keeps what it had. A job that already has such artwork still opens, and the figure has a dashed outline and the words "Artwork unusable" until that's replaced. A sound PNG that would leave the paper wholly white is accepted, and is only named as blank.
 
+A PNG with an orientation tag is turned or mirrored as that says, and a quarter turn swaps its width and height. It's refused if browsers may not follow the tag: one that comes after the picture data, is repeated, damaged or oddly written, or disagrees with the shape that this browser draws. Only the `eXIf` chunk counts as a tag. In an older job, such artwork is unusable. So is any that a quarter turn puts out of shape, until it's attached again.
+
 Attaching or replacing artwork sets the width and height to the size that the PNG states, if it states one. A side that's outside 0.1 to 10,000 mm is left blank. The lettering is emptied too, unless the PNG states a size within 1% of both the old width and the old height, or the form had neither. Files can state the wrong size, so you may type another afterwards, and your word is then taken.
 
 The form and a pasted list both refuse a height that's over 1% from the one that suits the artwork at that width, and give that height, to the nearest 0.1 mm. A job that was saved with such a figure still opens and prints, and its other figures can be edited. For artwork that's under about 5 mm wide or 10 mm high, rounding can put even its stated size over that 1%.

@@ -1,4 +1,4 @@
-// Finds out whether a PNG will print, by having the browser draw it.
+// Finds out whether a PNG will print, and in what shape, by having the browser draw it.
 import browser
 import ./png_header { Header, picture_data, read_header }
 
@@ -9,17 +9,22 @@ pub table Flaw | reason: Str {
   not_whole | "That isn't a whole PNG file."
   too_large | "That picture has over 280 million pixels, so it might print blank. Save it at a lower resolution."
   damaged   | "That PNG is damaged, or this browser can't draw it. Export it again."
+  unclear_turn | "That PNG has an orientation tag that browsers may not follow. Save it the right way up, with no tag."
 }
 
-// A blank picture leaves white paper white.
-pub data Checked { header: Header, is_blank: Bool }
+// `header` is the picture as it's drawn, after any quarter turn. A blank one leaves paper white.
+pub data Checked { header: Header, is_turned: Bool, is_blank: Bool }
 
 pub fn check(png: [u8]) -> Checked fails Flaw {
-  header = read_header(png) else fail Flaw.not_whole
-  if header.pixels > max_pixels { fail Flaw.too_large }
+  stored = read_header(png) else fail Flaw.not_whole
+  is_turned = png_header.is_turned(png) else fail Flaw.unclear_turn
+  header = if is_turned { stored.turned() } else { stored }
+  (across, down) = header.pixels
+  if u64(across) * down > max_pixels { fail Flaw.too_large }
   bitmap = await decode(png) catch _ { fail Flaw.damaged }
   on_exit(() => bitmap.close())
-  Checked { header, is_blank: not has_ink(bitmap) }
+  if (bitmap.width < bitmap.height) != (across < down) { fail Flaw.unclear_turn }
+  Checked { header, is_turned, is_blank: not has_ink(bitmap) }
 }
 
 // An <image> draws what it can of a damaged file, where a bitmap fails. But even a bitmap ignores

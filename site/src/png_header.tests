@@ -37,6 +37,18 @@ fn packed_zeros(count: Int) -> List<u8> {
   packed
 }
 
+// Adds an eXIf chunk that has just an orientation, straight after the header.
+pub fn tagged(png: [u8], orientation: u16) -> List<u8> {
+  var start: List<u8> = png[..33]
+  add_chunk(
+    edit start,
+    "eXIf",
+    [0x4d4d_002a, 8, 0x0001_0112, 0x0003_0000, 0x1_0000 + u32(orientation), 0],
+    [0, 0],
+  )
+  start + png[33..]
+}
+
 fn add_chunk(edit png: List<u8>, name: Str, numbers: [u32], rest: [u8]) {
   var chunk = concat([name])
   for number in numbers { chunk.put_be32(number) }
@@ -47,17 +59,17 @@ fn add_chunk(edit png: List<u8>, name: Str, numbers: [u32], rest: [u8]) {
 }
 
 expect read_header(small_png())
-  == Header { across: 3, down: 2, outline: Extent { width: 150.0, height: 100.0 }, pixels: 6 }
+  == Header { across: 3, down: 2, outline: Extent { width: 150.0, height: 100.0 }, pixels: (3, 2) }
 
 expect read_header(png_of(3, 2, per_metre: (0, 20)))
-  == Header { across: 3, down: 2, outline: none, pixels: 6 }
+  == Header { across: 3, down: 2, outline: none, pixels: (3, 2) }
 
 // A fax, at 204 by 98 to the inch.
 expect read_header(png_of(1728, 1078, per_metre: (8031, 3858))) == Header {
   across: 1728,
   down: 2244,
   outline: Extent { width: 215.2, height: 279.4 },
-  pixels: 1728 * 1078,
+  pixels: (1728, 1078),
 }
 
 test "no size or resolution makes it panic" (across: u32, down: u32, per_metre: (u32, u32)?) {
@@ -68,8 +80,13 @@ test "a file that was cut short isn't taken" {
   expect read_header(small_png()[..each(0..small_png().size - 4)]) is none
 }
 
-test "damage never makes it panic" (at: u8, byte: u8) {
-  var bytes = small_png()
+test "damage never makes it panic" (at: u8, byte: u8, has_tag: Bool) {
+  var bytes = if has_tag { tagged(small_png(), 6) } else { small_png() }
   bytes[Int(at) % bytes.size] = byte
-  _ = read_header(bytes)
+  _ = (read_header(bytes), is_turned(bytes), picture_data(bytes))
+}
+
+test "orientations 5 to 8 turn a picture, and an unknown one is unclear" {
+  turns = List.filled_by(10, orientation => is_turned(tagged(small_png(), u16(orientation))))
+  expect turns == [false, false, false, false, false, true, true, true, true, none]
 }

@@ -39,7 +39,14 @@ fn explain(lacking: [Figure]) -> Text {
   unusable = lacking.filter(figure => pictures.showing(figure) is :unusable)
   if not unusable.is_empty() {
     notes.push(
-      "The artwork of {wording.captions(unusable)} is damaged or too large, so it's left out until it's replaced."
+      "The artwork of {wording.captions(unusable)} is damaged, too large or unclear about which way up it is, so it has to be replaced."
+    )
+  }
+
+  misshapen = lacking.filter(figure => pictures.showing(figure) is :misshapen)
+  if not misshapen.is_empty() {
+    notes.push(
+      "The artwork of {wording.captions(misshapen)} is tagged for a quarter turn, so it would be out of shape. Attach it again."
     )
   }
 

@@ -1,7 +1,7 @@
 import codec
 import sha256
 import test_tabs { BrowserTab, becomes_true, css, role }
-import ./png_header { png_of }
+import ./png_header { png_of, tagged }
 import ./rules/examples { drawn }
 import ./rules/figure { Artwork, Figure }
 import ./steps { attach, insert, open_six, open_with }
@@ -142,4 +142,15 @@ test "an older job's damaged artwork has a notice in its place, and Print says w
   tab.click("Print")
   expect tab.is_visible("Print without the artwork of FIG. 1?")
   expect tab.has_text(css("dialog"), "The artwork of FIG. 1 is damaged")
+}
+
+test "so has artwork that a tag turns out of shape, but not any that's only stretched" {
+  set_time_limit(120s)
+  tab = open_with_stored([
+    png_of(800, 800), tagged(png_of(1200, 800), 6), tagged(png_of(800, 1200), 6),
+  ])
+  expect tab.is_visible("Artwork unusable") and tab.count(css(".sheet image")) == 2
+  tab.click("Print")
+  expect tab.is_visible("Print without the artwork of FIG. 2?")
+  expect tab.has_text(css("dialog"), "The artwork of FIG. 2 is tagged for a quarter turn")
 }

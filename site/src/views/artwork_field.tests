@@ -1,5 +1,5 @@
 import test_tabs { BrowserTab, becomes_true, css, role }
-import ../png_header { png_of, png_with, small_png }
+import ../png_header { png_of, png_with, small_png, tagged }
 import ../rules/examples { drawn }
 import ../rules/figure { Artwork, Figure }
 import ../steps { attach, describe_figure, open_six, open_with, open_with_artwork, paste_list }
@@ -158,6 +158,13 @@ test "artwork whose pixels aren't square has the shape that it states" {
   expect measurements(tab) == "120.0/80.0/3.2" and not tab.is_disabled("Save and redo the rest")
   tab.type("Width (mm)", "150")
   expect tab.is_visible("Make it 100 mm high")
+}
+
+test "a quarter turn swaps its sides, along with their resolutions" {
+  tab = replace_artwork(tagged(png_of(1200, 400, per_metre: (10_000, 5000)), 8))
+  expect measurements(tab) == "80.0/120.0/"
+  tab.type("Width (mm)", "100")
+  expect tab.is_visible("Make it 150 mm high")
 }
 
 test "a job with a squashed figure still opens, and its other figures can be edited" {

@@ -77,7 +77,7 @@ view Drawing(placed: Placement, is_sideways: Bool) {
   live extent = placed.outline.extent().turned_if(is_sideways)
   live showing = pictures.showing(placed.figure)
 
-  if @showing is :absent | :unloaded | :unusable { <Frame class="outline" at={placed.outline}/> }
+  if @showing is not (:drawn(_) | :blank(_)) { <Frame class="outline" at={placed.outline}/> }
   <Standing within={placed.outline} is_sideways={is_sideways}>
     match @showing {
       :drawn(url) | :blank(url) => <image
@@ -91,7 +91,7 @@ view Drawing(placed: Placement, is_sideways: Bool) {
         <Notice class="print-only" words="No artwork" room={@extent}/>
       }
       :unloaded => <Notice words="Artwork not loaded" room={@extent}/>
-      :unusable => <Notice words="Artwork unusable" room={@extent}/>
+      :unusable | :misshapen => <Notice words="Artwork unusable" room={@extent}/>
     }
   </Standing>
 }
