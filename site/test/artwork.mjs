@@ -26,7 +26,9 @@ await withPage(process.env.SITE, async page => {
   }
 
   await page.edit(1);
+  const saysReading = page.waitFor(() => document.querySelector("dialog .artwork").textContent.includes("Reading"));
   assert.equal(await attach(page, barred(9921, 14031, 1200)), null);
+  await saysReading;
   assert.equal(await measurements(page), "210.0/297.0/");
   await page.fill("Lettering", "4");
   await submit(page, "Save and redo the rest");

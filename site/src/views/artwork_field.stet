@@ -45,7 +45,13 @@ pub view ArtworkField(edit entry: FigureForm, edit is_reading: Bool) {
       on.files={for file in value { attach(file) }}
     >
       <Icon name={icons.image_plus}/>
-      if @entry.artwork is none { "Attach artwork (PNG)" } else { "Replace artwork (PNG)" }
+      if @is_reading {
+        "Reading the PNG…"
+      } else if @entry.artwork is none {
+        "Attach artwork (PNG)"
+      } else {
+        "Replace artwork (PNG)"
+      }
     </uploads.FileButton>
   </div>
   if @problem is some(problem) {
