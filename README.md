@@ -27,7 +27,7 @@ A PNG with an orientation tag is turned or mirrored as that says, and a quarter 
 
 Attaching or replacing artwork sets the width and height to the size that the PNG states, if it states one. A side that's outside 0.1 to 10,000 mm is left blank. The lettering is emptied too, unless the PNG states a size within 1% of both the old width and the old height, or the form had neither. Files can state the wrong size, so you may type another afterwards, and your word is then taken.
 
-The form and a pasted list both refuse a height that's over 1% from the one that suits the artwork at that width, and give that height, to the nearest 0.1 mm. A job that was saved with such a figure still opens and prints, and its other figures can be edited. For artwork that's under about 5 mm wide or 10 mm high, rounding can put even its stated size over that 1%.
+The form and a pasted list both refuse a height that's over 1% from the one that suits the artwork at that width, and give that height, to the nearest 0.1 mm. A job that was saved with such a figure still opens and prints with no question, unless an orientation tag is the cause, and its other figures can be edited. For artwork that's under about 5 mm wide or 10 mm high, rounding can put even its stated size over that 1%.
 
 A change that can't be arranged is refused with the reason, so the sheets on show are always a complete set. A pasted line that could mean two things, such as "1, 80,5, 60, 4", is refused too. A form can't be saved once another tab has changed the figure or the limits that it shows.
 
@@ -42,6 +42,8 @@ A pasted list may have a heading, which is refused unless its second, third and 
 A name may be followed by "mm", "millimetres" or "millimeters", with or without "in", and by nothing else. That unit may be in round or square brackets, or come after a slash, an underscore or, in a spreadsheet's cell, a comma. The other columns may have any name that doesn't contain "cm", "centimet", "inch", or "in" or "pt" in brackets.
 
 Typing is slow with hundreds of small figures, since each keystroke redoes the sheets. That takes about 0.1 s for thirty figures, and about 1 s for 300 small ones. An offer to amend 998 locked sheets takes about 0.5 s, and 3 s to accept. Choosing the sheets to reopen is an exact search, which can take seconds or longer if one change sets forty or more against each other through many different links.
+
+Each PNG is checked again whenever the page opens, and isn't loaded until then. That takes about 0.1 s for one of 1.5 million pixels, and 1 s for A4 at 1200 dpi.
 
 ## Fixing a scale
 
@@ -67,10 +69,10 @@ A change that's refused only because of locks comes with an offer, **Amend the a
 The rules that are checked are stated in [promises.stet](site/src/rules/promises.stet), which shares no function or size with the code that it judges. All the checks and proofs below share three gaps.
 
 - **They go by the measurements that the page has taken in.** Reading those from a form, a pasted list or a PNG is only tested. Nothing checks the entered lettering against the artwork.
-- **They're about each figure's and caption's rectangle.** That the ink keeps to the margins and the gap too is only tested. The page doesn't check that the browser can draw an attached PNG, or draws it in the shape that was read from the file.
+- **They're about each figure's and caption's rectangle.** That the ink keeps to the margins and the gap too is only tested. The browser is made to draw each PNG as it's attached or loaded, but that this finds every one that would print blank or out of shape is only tested.
 - **They're about the code behind the screen.** That each button and form makes the right change, and that the result is saved, shown and printed truly, is only tested.
 
-[REVIEWS.md](REVIEWS.md) has the bugs that have been found in those gaps.
+[REVIEWS.md](REVIEWS.md) has the bugs that have been found in those gaps, and says which are still open.
 
 ### Checked as the page runs
 
@@ -117,7 +119,7 @@ Editing:
 
 - Linking views links them all and breaks no other link, and unlinking frees just those that were chosen.
 - Choosing a figure's partners links it to each of them, and can only break links to its old partners. That this or linking joins nothing more, and what becomes of a partner that's dropped, are only tested.
-- The figure's form links it to each figure that's picked, and to the one whose number is left typed. No other text there can be saved, and such a number never stops the form from being read. Reading a number, and that the form holds what its fields show, are only tested.
+- The figure's form links it to each figure that's picked, and to the one whose number is left typed. No other text there can be saved, and such a number is always understood. Reading a number, and that the form holds what its fields show, are only tested.
 - Renumbering loses no figure, and changes nothing about one but its number. That it keeps their order and closes the gaps is only tested.
 - Renumbering and pasting change no link, and removing a figure breaks just its own. None of those changes the limits, and nor does linking or a figure's form.
 - Pasting loses no figure, and changes no fixed scale. The form only leaves a figure's scale free if that field is blank.
@@ -136,6 +138,9 @@ Printing:
 - **That a job with no fixed scale is arranged as before.** Forty generated sessions have to give the same sheets, refusals and causes of reopening as they did in the last version without fixed scales.
 - **Which sheets an amendment reopens, and when one is offered.** These are compared with a slow model that tries every choice of sheets to keep, on sessions of 20 edits. So are the count of sheets, the centring of new captions, and the room for their tails. The causes that an offer gives are only tested by examples.
 - **What's drawn and printed.** Artwork, captions and sheet numbers are measured in Chromium. [print.mjs](site/test/print.mjs) prints one job to PDF on each paper, another that has every kind of sketch, and one that has been amended. It measures the pages, the places of artwork and captions, and the height of the lettering, and accounts for every line and word, so that no sketch is among them. [ink.mjs](site/test/ink.mjs) finds each figure's pixels on full sheets, in two fonts. A real printer hasn't been tried.
+- **Faulty and tagged PNGs.** [any_png.mjs](site/test/any_png.mjs) gives the page about sixty, in the form and in a job's file, and compares each figure that Print doesn't name with the drawing that it should have, pixel by pixel. [artwork.mjs](site/test/artwork.mjs) prints tagged ones and A4 at 1200 dpi to PDF.
+- **That nothing changes the job once it's cancelled.** [cancel.mjs](site/test/cancel.mjs) cancels a file of 60 MB, and [cancel_anytime.mjs](site/test/cancel_anytime.mjs) each dialog that reads a file, at several stages and while the page is busy.
+- **A pasted list's heading,** on generated ones whose columns' meanings and units are known.
 - How far figures grow, when a sheet is turned, leaving unlocked sheets alone, reading the forms and pasted lists, saving, and finding the jobs that can't be read. [crash.mjs](site/test/crash.mjs) kills the browser to see that the job outlasts that.
 
 ## Where the spec was silent
@@ -165,6 +170,7 @@ Printing:
 | layout/ | The search, which starts in arrange.stet. Amendments are in in_place.stet and staying.stet |
 | sketch/ | The stand-in drawings |
 | job.stet, desk.stet, unreadable.stet | A job, the page's saved state with its undo, and the saved jobs that can't be read |
+| pictures.stet, png_check.stet | The artwork that's stored, and whether each PNG will print |
 | app.stet, views/ | What's on the screen |
 
 It uses Stet's look, data_table, zoomable, undo, uploads, icons, dialog, toasts, tabs, menus, tooltips, shortcuts and MultiSelect. It leaves out sortable, since a figure's place is its number, which the application's text cites and a stray drag shouldn't change. It leaves out panes, since the sheets scroll and print with the page, beside a list that needs no resizing. And it leaves out diff_view, which compares text and not sheets.

@@ -1,5 +1,7 @@
 # Reviews
 
+Four of the bugs below are still open: the first review's bug 4, and the second's bugs 3, 4 and 5. The others have been fixed. The owner has settled the first review's four questions as README.md has them.
+
 ## 2027-01-08, of b55adfa
 
 I drove the built page in Chromium and printed it to PDF. Everything below has the usual limits, and starts from an empty job.
