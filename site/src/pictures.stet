@@ -45,7 +45,9 @@ pub fn load(digest: Text) -> List<u8>? {
   await Files.read_bytes(file)
 }
 
-pub fn try_check(png: [u8]) -> Checked? { await png_check.check(png) catch _ { none } }
+pub fn try_check(png: [u8]) -> Checked? {
+  await png_check.check(png) catch _ { none }
+}
 
 // Returns the picture's digest, or none if the browser wouldn't store it. One that has failed its
 // check is kept too, but never drawn.

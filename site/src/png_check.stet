@@ -6,9 +6,9 @@ import ./png_header { Header, picture_data, read_header }
 const max_pixels = 280_000_000
 
 pub table Flaw | reason: Str {
-  not_whole | "That isn't a whole PNG file."
-  too_large | "That picture has over 280 million pixels, so it might print blank. Save it at a lower resolution."
-  damaged   | "That PNG is damaged, or this browser can't draw it. Export it again."
+  not_whole    | "That isn't a whole PNG file."
+  too_large    | "That picture has over 280 million pixels, so it might print blank. Save it at a lower resolution."
+  damaged      | "That PNG is damaged, or this browser can't draw it. Export it again."
   unclear_turn | "That PNG has an orientation tag that browsers may not follow. Save it the right way up, with no tag."
 }
 
