@@ -1,11 +1,42 @@
 import test_tabs { TabStorageArea, css, open_tab, role }
-import ./steps { open_six }
+import ./steps { describe_figure, details, drawn_sheets, listed, open_six, scales, sideways_sheets }
 
 with test_tabs
 
 test "the sample shows each of its thirty figures once, in order" {
   tab = open_tab("/")
   expect tab.texts(css(".sheet .caption")) == List.filled_by(30, index => "FIG. {index + 1}")
+}
+
+test "the job that README.md takes a newcomer through runs as it's shown there" {
+  set_time_limit(120s)
+  tab = open_tab("/")
+  tab.click("Job")
+  tab.click("Start an empty job")
+  tab.click("Paste a list")
+  tab.type(css("textarea"), """
+    1, 180, 220, 4, Front view
+    2, 90, 60, 3.5, Pin
+    3, 80, 100, 4, Leaf
+    4, 250, 120, 4, Section
+    """)
+  tab.click("Add and arrange")
+  expect drawn_sheets(tab) == "1 | 2 3 | 4" and sideways_sheets(tab) == ["Sheet 3"]
+  expect scales(tab) == ["94%", "100%", "100%", "100%"]
+
+  tab.click("Lock sheet 1")
+  tab.click("Add figure")
+  describe_figure(tab, "3A", "60", "40", "4")
+  tab.click("Insert and redo the rest")
+  expect drawn_sheets(tab) == "1 | 2 3 3A | 4"
+  expect listed(tab) == ["Sheet 2 redrawn"] and details(tab) == ["Gains FIG. 3A."]
+  expect tab.texts(css(".sheet .verdict")) == ["redrawn"]
+
+  tab.click("Print these")
+  expect tab.is_visible("Print without the artwork of FIGS. 2, 3, 3A?")
+  tab.click("Print anyway")
+  tab.click("Mark as sent")
+  expect listed(tab).is_empty()
 }
 
 test "a lock is kept through a reload" {

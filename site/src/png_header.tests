@@ -13,6 +13,16 @@ pub fn png_of(across: u32, down: u32, per_metre: (u32, u32)? = (10_000, 10_000))
   png_with(packed_zeros((1 + Int(across).ceil_div(8)) * down), across, down, per_metre)
 }
 
+// All white, and 120 × 80 mm. Its palette has no other color.
+pub fn white_png() -> List<u8> {
+  var png: List<u8> = small_png()[..8]
+  add_chunk(edit png, "IHDR", [1200, 800], [1, 3, 0, 0, 0])
+  add_chunk(edit png, "PLTE", [], [255, 255, 255])
+  add_chunk(edit png, "IDAT", [], packed_zeros(151 * 800))
+  add_chunk(edit png, "IEND", [], [])
+  png
+}
+
 pub fn png_with(packed: [u8], across: u32, down: u32, per_metre: (u32, u32)?) -> List<u8> {
   var png: List<u8> = small_png()[..8]
   add_chunk(edit png, "IHDR", [across, down], [1, 0, 0, 0, 0])

@@ -1,7 +1,7 @@
 import codec
 import sha256
 import test_tabs { BrowserTab, becomes_true, css, role }
-import ./png_header { png_of, tagged }
+import ./png_header { png_of, small_png, tagged, white_png }
 import ./rules/examples { drawn }
 import ./rules/figure { Artwork, Figure }
 import ./steps { attach, insert, open_six, open_with }
@@ -119,16 +119,24 @@ test "one question names the figures with no artwork, and those whose artwork is
   expect tab.count(css("dialog")) == 0
 }
 
-// Each PNG is the artwork of a figure of 120 × 80 mm, as an earlier version would have stored it.
-fn open_with_stored(pngs: [List<u8>]) -> BrowserTab {
-  digests = pngs.map(png => codec.hex(sha256.sha256(png)))
-  tab = open_with(List.filled_by(pngs.size, at => Figure {
-    ..drawn("{at + 1}", 120.0, 80.0, lettering: 3.2),
-    artwork: Artwork { digest: digests[at], across: 1200, down: 800 },
-  }))
+fn digest_of(png: [u8]) -> Text { codec.hex(sha256.sha256(png)) }
 
-  for at, png in pngs { tab.store_file("artwork/{digests[at]}", png) }
+// Each PNG is the artwork of a figure of 120 × 80 mm, as an earlier version would have taken it.
+fn figures_showing(pngs: [List<u8>]) -> List<Figure> {
+  List.filled_by(pngs.size, at => Figure {
+    ..drawn("{at + 1}", 120.0, 80.0, lettering: 3.2),
+    artwork: Artwork { digest: digest_of(pngs[at]), across: 1200, down: 800 },
+  })
+}
+
+fn store_artwork(tab: BrowserTab, pngs: [List<u8>]) {
+  for png in pngs { tab.store_file("artwork/{digest_of(png)}", png) }
   tab.reload()
+}
+
+fn open_with_stored(pngs: [List<u8>]) -> BrowserTab {
+  tab = open_with(figures_showing(pngs))
+  store_artwork(tab, pngs)
   expect becomes_true(5s, () => not tab.screen().contains("not loaded"))
   tab
 }
@@ -153,4 +161,39 @@ test "so has artwork that a tag turns out of shape, but not any that's only stre
   tab.click("Print")
   expect tab.is_visible("Print without the artwork of FIG. 2?")
   expect tab.has_text(css("dialog"), "The artwork of FIG. 2 is tagged for a quarter turn")
+}
+
+test "Print gives each kind of reason in turn, and a saved file warns of missing artwork" {
+  set_time_limit(120s)
+  var damaged = png_of(1200, 800)
+  damaged[80..280].fill(0)
+  lost = small_png()
+  pngs: List<List<u8>> = [
+    white_png(),
+    tagged(png_of(1200, 800), 6),
+    damaged,
+    lost,
+    png_of(1200, 800),
+  ]
+  tab = open_with(figures_showing(pngs) + [drawn("6", 120.0, 80.0, lettering: 3.2)])
+  tab.type("Job title", "")
+  tab.press("enter")
+  store_artwork(tab, pngs.filter(png => png != lost))
+  expect becomes_true(5s, () => tab.count(css(".sheet text", text: "Artwork not loaded")) == 1)
+  tab.click("Print")
+  expect tab.is_visible("Print without the artwork of FIGS. 1, 2, 3, 4, 6?")
+  reasons = [
+    "Sketches aren't printed, so a figure with no artwork is only a dashed outline.",
+    "The artwork of FIG. 4 is still loading, or it's missing from this browser and has to be attached again.",
+    "The artwork of FIG. 3 is damaged, too large or unclear about which way up it is, so it has to be replaced.",
+    "The artwork of FIG. 2 is tagged for a quarter turn, so it would be out of shape. Attach it again.",
+    "The artwork of FIG. 1 is blank.",
+  ]
+  expect tab.is_visible(reasons.join(" "))
+
+  tab.click("Cancel")
+  tab.click("Job")
+  tab.click("Save to a file")
+  expect tab.downloads().map(file => file.name) == ["Drawing sheets.json"]
+  expect tab.is_visible("A figure's artwork is missing from this browser, so it isn't in the file.")
 }

@@ -133,3 +133,13 @@ pub fn scales(tab: BrowserTab) -> List<Text> {
 pub fn on_paper(tab: BrowserTab, number: Str) -> Text {
   ["width", "height"].filter_map(name => tab.attribute("Edit FIG. {number}", name)).join(" × ")
 }
+
+pub fn sideways_sheets(tab: BrowserTab) -> List<Text> {
+  tab.texts(css(".sheet:has(header .muted) h3"))
+}
+
+// What each listed sheet's entry says, as in "Gains FIG. 3A."
+pub fn details(tab: BrowserTab) -> List<Text> { tab.texts(css(".changes .detail")) }
+
+// Why a change is refused, or the locks that are in its way.
+pub fn obstacles(tab: BrowserTab) -> List<Text> { tab.texts(css(".problem p")) }

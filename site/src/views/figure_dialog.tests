@@ -3,8 +3,8 @@ import test_tabs { BrowserTab, css, open_tab, role }
 import ../rules/examples { drawn }
 import ../steps {
   amend, describe_figure, describe_late_figure, drawn_sheets, fix_scale, insert, locked_sheets,
-  marked_sheets, offer, open_six_locked, on_paper, open_file, open_six, open_with, paste_list,
-  scales, type_fixed_scale,
+  marked_sheets, offer, open_six_locked, on_paper, open_file, open_six, open_with,
+  open_with_artwork, paste_list, scales, type_fixed_scale,
 }
 
 with test_tabs
@@ -33,6 +33,39 @@ test "a half-filled form can't be sent, and is forgotten when it's cancelled" {
   expect tab.is_disabled("Undo")
   tab.click("Add figure")
   expect tab.value("Width (mm)") == ""
+}
+
+test "the form gives one reason at a time, and mending each brings the next" {
+  set_time_limit(120s)
+  tab = open_with_artwork()
+  tab.click("Edit FIG. 1")
+  describe_figure(tab, "x", "120", "90", "")
+  for label in ["Same sheet as", "Same scale as"] { tab.type(role(:field, label), "9") }
+  tab.type("Fixed scale (%)", "5")
+  advice = "type another figure's number, pick one from the list, or clear the text."
+  steps: List<(Text, Text, Text)> = [
+    ("Give it a number from 1 to 999, with or without a letter, such as 7 or 7A.", "Number", "1"),
+    ("In “Same sheet as” and “Same scale as”, {advice}", "Same sheet as", ""),
+    ("In “Same scale as”, {advice}", "Same scale as", ""),
+    (
+      "A fixed scale has to be a whole number from 10 to 400. Leave it blank to let the page choose.",
+      "Fixed scale (%)",
+      "",
+    ),
+    ("At that width, the artwork needs a height of 80 mm, to within 1%.", "Height (mm)", "80"),
+    (
+      "Enter its width, height and lettering, with one decimal place at most, to see where it will go.",
+      "Lettering (mm)",
+      "3.2",
+    ),
+  ]
+
+  for (reason, label, mended) in steps {
+    expect tab.texts(css(".forecast")) == [reason] and tab.is_disabled("Save and redo the rest")
+    tab.type(role(:field, label), mended)
+  }
+
+  expect not tab.is_disabled("Save and redo the rest")
 }
 
 test "a figure can't split a locked sheet until that's unlocked" {

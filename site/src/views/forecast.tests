@@ -3,7 +3,8 @@ import ../png_header { png_of }
 import ../rules/examples { drawn }
 import ../steps {
   amend, attach, describe_late_figure, drawn_sheets, fix_scale, listed, lock_all, locked_sheets,
-  marked_sheets, offer, on_paper, open_six_locked, open_with, paste_list, scales, type_fixed_scale,
+  marked_sheets, obstacles, offer, on_paper, open_six_locked, open_with, open_with_artwork,
+  paste_list, scales, sideways_sheets, type_fixed_scale,
 }
 
 with test_tabs
@@ -196,4 +197,67 @@ test "a fixed scale that no sheet could take gets no offer" {
   tab = open_six_locked()
   type_fixed_scale(tab, "5", each("79", "141"))
   expect offer(tab).is_empty() and tab.has_text(css(".problem"), "fixed at")
+}
+
+test "a wider gap is an obstacle on each locked sheet, and one line of the offer" {
+  set_time_limit(120s)
+  tab = open_six_locked()
+  tab.click("Limits")
+  tab.type("Gap between figures (mm)", "9")
+  expect obstacles(tab)
+    == [1, 2, 3].map(number => "Sheet {number} is locked, and these limits would change it.")
+  expect offer(tab)
+    == ["None.", "Sheets 1 to 3: their figures would be closer than the gap.", "Still 3 sheets."]
+  tab.click(amend)
+  expect locked_sheets(tab).is_empty()
+  expect scales(tab) == ["100%", "99%", "100%", "99%", "100%", "99%"]
+}
+
+test "a larger minimum reopens each sheet whose lettering would be below it" {
+  tab = open_six_locked()
+  tab.click("Limits")
+  tab.type("Minimum lettering (mm)", "4.1")
+  expect offer(tab) == [
+    "None.",
+    "Sheets 1 to 3: lettering on each would be below the minimum.",
+    "6 sheets, up from 3.",
+  ]
+}
+
+test "a figure whose width and lettering both change reopens its sheet for the width" {
+  tab = open_six_locked()
+  paste_list(tab, "3, 160, 115, 3")
+  expect obstacles(tab) == ["Sheet 2 is locked, and this would change FIG. 3 on it."]
+  expect offer(tab)
+    == ["None.", "Sheet 2: the width or height of FIG. 3 would change.", "4 sheets, up from 3."]
+}
+
+test "a figure that has to stand upright reopens its sideways sheet" {
+  set_time_limit(120s)
+  tab = open_with([])
+  paste_list(tab, "1, 250, 100, 5")
+  tab.click("Add and arrange")
+  expect sideways_sheets(tab) == ["Sheet 1"]
+  tab.click("Lock sheet 1")
+  tab.click("Edit FIG. 1")
+  tab.click("Never turn it sideways")
+  expect obstacles(tab) == ["Sheet 1 is locked, and this would change FIG. 1 on it."]
+  expect offer(tab) == ["None.", "Sheet 1: FIG. 1 would have to stand upright.", "Still 1 sheet."]
+  tab.click(amend)
+  expect locked_sheets(tab).is_empty() and sideways_sheets(tab).is_empty()
+  expect scales(tab) == ["68%"]
+}
+
+test "detaching artwork amends its sheet in place, and Print then names the figure" {
+  set_time_limit(120s)
+  tab = open_with_artwork()
+  tab.click("Lock sheet 1")
+  tab.click("Edit FIG. 1")
+  tab.click("Detach the artwork")
+  expect offer(tab) == ["Sheet 1: still locked, and no figure moves.", "None.", "Still 1 sheet."]
+  tab.click(amend)
+  expect marked_sheets(tab) == ["Sheet 1"] and tab.is_visible("Approve again")
+  expect listed(tab) == ["Sheet 1 redrawn"]
+  tab.click("Print")
+  expect tab.is_visible("Print without the artwork of FIG. 1?")
 }

@@ -1,6 +1,6 @@
 import test_tabs { css }
 import ../rules/examples { drawn }
-import ../steps { drawn_sheets, insert, open_six, open_with }
+import ../steps { details, drawn_sheets, insert, listed, open_six, open_with, scales }
 
 with test_tabs
 
@@ -41,6 +41,31 @@ test "limits aren't applied while one is blank, or if they would change a locked
     and tab.is_disabled("Apply and redo")
   tab.click("Use the usual limits")
   expect not tab.is_disabled("Apply and redo")
+}
+
+test "a new margin redraws every tracked sheet, though no scale changes" {
+  set_time_limit(120s)
+  tab = open_six()
+  tab.click("Track changes without locking")
+  tab.click("Limits")
+  tab.type("Bottom margin (mm)", "5")
+  tab.click("Apply and redo")
+  expect scales(tab) == List.filled(6, "100%")
+  expect listed(tab) == ["Sheet 1 redrawn", "Sheet 2 redrawn", "Sheet 3 redrawn"]
+  expect details(tab)
+    == List.filled(3, "The paper, margins or captions are new. Its figures have moved.")
+}
+
+test "the usual limits put back a margin, and keep the paper" {
+  set_time_limit(120s)
+  tab = open_six()
+  tab.click("Limits")
+  tab.type("Paper", "Letter")
+  tab.type("Top margin (mm)", "30")
+  tab.click("Use the usual limits")
+  expect tab.value("Paper") == "letter" and tab.value("Top margin (mm)") == "25.0"
+  tab.click("Apply and redo")
+  expect drawn_sheets(tab) == "1 2 | 3 4 | 5 6" and scales(tab) == List.filled(6, "92%")
 }
 
 test "a double click unlocks only the sheet that it was aimed at" {
