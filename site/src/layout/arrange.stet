@@ -9,7 +9,8 @@ import ../rules/problem { Problem, refuse_if_any }
 import ../rules/promises
 import ../rules/sheet { Sheet }
 import ./compose { Design }
-import ./locks { Kept, keep_locked }
+import ./kept { Kept }
+import ./locks { keep_locked }
 import ./runs { Run, bundles_of, choose_runs, misfits }
 import ./scales { Scales }
 import ./staying { keep_most }

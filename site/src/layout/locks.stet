@@ -4,11 +4,9 @@ import ../rules/check
 import ../rules/drawing_set { DrawingSet }
 import ../rules/problem { Conflict, Fixed, Problem, refuse_if_any }
 import ../rules/sheet { Placement, Sheet }
+import ./kept { Kept }
 import ./runs { Run, bundles_of, fits, free_bundles, misfits }
 import ./scales { Scales }
-
-// A sheet that's used just as it is, for this run of the brief's figures.
-pub data Kept { run: Run, sheet: Sheet }
 
 // A locked sheet also fixes the scale of every figure that's linked to one of its own.
 pub fn keep_locked(previous: DrawingSet, brief: Brief, edit scales: Scales) -> List<Kept> {
@@ -22,7 +20,7 @@ pub fn keep_locked(previous: DrawingSet, brief: Brief, edit scales: Scales) -> L
         fail Conflict.limits
       }
 
-      found = locate(sheet, brief)
+      found = Kept.locked(sheet, brief)
       fix_scales(found, brief, edit scales)
       kept.push(found)
     } catch conflict {
@@ -58,37 +56,6 @@ pub fn blame_lock(
   }
 
   panic("a lock has raised one of the bundle's scales")
-}
-
-// The sheet takes the brief's figures, which may only differ from its own in what never prints.
-fn locate(locked: Sheet, brief: Brief) -> Kept {
-  var sheet = locked
-  for edit placed in sheet.placements {
-    own = copy placed.figure
-    placed.figure = brief.figures.first_where(
-      it => it.id == own.id and it.looks_like(own) and not (it.stays_upright and locked.is_sideways)
-    ) else fail Conflict.edited(own.number)
-  }
-
-  Kept { run: run_of(sheet, brief), sheet }
-}
-
-// Where the sheet's figures are in the brief, which has to have them all. No other may join them.
-pub fn run_of(sheet: Sheet, brief: Brief) -> Run {
-  figures = brief.figures
-  positions = brief.positions(Link { bond: :sheet, ids: sheet.figures().map(it => it.id) })
-  run = Run { start: positions[0], end: positions[positions.size - 1] + 1 }
-  for figure in figures[run.start..run.end] {
-    if not sheet.has(figure.id) { fail Conflict.intruder(figure.number) }
-  }
-
-  for bundle in bundles_of(brief) {
-    if bundle.start < run.start < bundle.end or bundle.start < run.end < bundle.end {
-      fail Conflict.shared_sheet(figures[bundle.start].number, figures[bundle.end - 1].number)
-    }
-  }
-
-  run
 }
 
 pub fn fix_scales(kept: Kept, brief: Brief, edit scales: Scales) {

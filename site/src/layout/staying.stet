@@ -6,7 +6,8 @@ import ../rules/drawing_set { DrawingSet }
 import ../rules/figure { Scale }
 import ../rules/problem { Conflict }
 import ./in_place { amend_in_place }
-import ./locks { Kept, blame_lock, fix_scales }
+import ./kept { Kept }
+import ./locks { blame_lock, fix_scales }
 import ./runs { Run, bundles_of, fits }
 import ./scales { Scales }
 

@@ -4,8 +4,7 @@ import ../rules/brief { Brief }
 import ../rules/check
 import ../rules/drawing_set { DrawingSet }
 import ../rules/links
-import ../rules/sheet { Sheet }
-import ./locks { Kept }
+import ./kept { Kept }
 import ./runs { Run, choose_runs, fits }
 import ./scales { Scales }
 
@@ -51,7 +50,7 @@ fn seen_sheets(baseline: DrawingSet, brief: Brief) -> List<Kept> {
   settled = baseline.sheets.filter(
     sheet => not sheet.placements.any(it => was_freed(it.figure.id, baseline.brief, brief))
   )
-  settled.filter(check.reads_plainly).filter_map(sheet => find_again(sheet, brief))
+  settled.filter(check.reads_plainly).filter_map(sheet => Kept.seen(sheet, brief))
 }
 
 // Whoever unlinks a figure's scale from another's expects it to find its own.
@@ -71,22 +70,6 @@ fn released_positions(before: Brief, after: Brief, scales: Scales) -> List<Int> 
       group => not group.is_fixed and group.members.any(it => were_fixed.has(after.figures[it].id))
     )
     .flat_map(group => group.members)
-}
-
-// The sheet, if its figures still follow one another and look as they did.
-fn find_again(seen: Sheet, brief: Brief) -> Kept? {
-  start = try brief.figures.find_where(figure => figure.id == seen.placements[0].figure.id)
-  var sheet = Sheet { ..seen, is_locked: false, approved: none }
-  for offset, placed in seen.placements {
-    figure = try brief.figures.get(start + offset)
-    if not figure.looks_like(placed.figure) or figure.stays_upright and seen.is_sideways {
-      return none
-    }
-
-    sheet.placements[offset].figure = figure
-  }
-
-  Kept { run: Run { start, end: start + seen.placements.size }, sheet }
 }
 
 fn with_scales_of(kept: Kept, scales: Scales) -> Scales? {

@@ -55,6 +55,14 @@ test "or if it's cleared while a lock holds that scale" {
   expect changes_between(sent, arrange(brief, previous: sent, baseline: sent)).is_empty()
 }
 
+test "a seen sheet stays if a figure after its first is entered again as it was" {
+  var brief = Brief { figures: ["1", "2", "3", "4"].map(half) }
+  baseline = arrange(brief)
+  brief.figures[3].id = 9
+  brief.figures.insert(2, half("2A"))
+  expect summary(arrange(brief, baseline: baseline)) == "1@100 2@100 | 2A@100 | 3@100 4@100"
+}
+
 test "redoing a set changes nothing" (seed: u32) {
   brief = likely_brief(seed, 12)
   baseline = arrange(brief) catch _ { return }
