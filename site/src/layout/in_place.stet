@@ -6,8 +6,7 @@ import ../rules/geometry { Distance, Mm, Rect }
 import ../rules/office { Format, Office, leading }
 import ../rules/problem { Conflict }
 import ../rules/sheet { Placement, Sheet }
-import ./kept { Kept, can_stand_on, run_of }
-import ./locks { check_fixed_scale }
+import ./kept { Kept, can_stand_on, check_fixed_scale, run_of }
 
 // Gives the sheet the brief's figures. `format` is the one that it was locked under. Links by scale
 // involve other sheets, so they're left to the caller.
@@ -36,7 +35,7 @@ fn put_in_place(figure: Figure, locked: Sheet, office: Office) -> Placement {
     fail Conflict.resized(number)
   }
 
-  check_fixed_scale(Placement { ..was, figure })
+  check_fixed_scale(figure, was.scale)
   if not can_stand_on(figure, locked) { fail Conflict.turned(number) }
   if was.scale < figure.least_scale(office.min_lettering) { fail Conflict.small_lettering(number) }
   if number == was.figure.number { return Placement { ..was, figure } }

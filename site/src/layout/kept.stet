@@ -1,15 +1,16 @@
-// Matches a sheet of an earlier set to the brief, so that its figures can stay where they are.
-// A sheet is kept in one of three ways, which are meant to differ.
+// Matches a sheet of an earlier set to the brief, so that its figures can stay where they are,
+// and holds their scales. A sheet is kept in one of three ways, which are meant to differ.
 //
 // - `Kept.locked` is for a redo. The sheet has to stay, so it needs its very own figures, and
 //   anything that's in the way is a reason to refuse the brief.
 // - `Kept.seen` is for an unlocked sheet. That only stays if it can, so it gives no reason.
 // - `amend_in_place`, in in_place.stet, is for an amendment. Some of what prints may then change.
 import ../rules/brief { Brief, Link }
-import ../rules/figure { Figure }
-import ../rules/problem { Conflict }
+import ../rules/figure { Figure, Scale }
+import ../rules/problem { Conflict, Fixed }
 import ../rules/sheet { Sheet }
 import ./runs { Run, bundles_of }
+import ./scales { Hold, Scales }
 
 // A sheet that isn't redone, with this run of the brief's figures on it.
 pub data Kept { run: Run, sheet: Sheet }
@@ -70,4 +71,35 @@ pub fn run_of(sheet: Sheet, brief: Brief) -> Run {
   }
 
   run
+}
+
+pub fn Kept.holds(self) -> List<Hold> {
+  List.filled_by(@sheet.placements.size, offset => Hold {
+    position: @run.start + offset,
+    scale: @sheet.placements[offset].scale,
+  })
+}
+
+// Holds the sheet's scales, or says why one can't be. Those before that one are still held.
+pub fn Kept.hold_scales(self, brief: Brief, edit scales: Scales) {
+  Hold { position, scale } = scales.hold(@holds()) else return
+  check_fixed_scale(brief.figures[position], scale)
+  group = scales.group_of(position)
+  (own, other) = (brief.figures[position].number, brief.figures[group.cause].number)
+  if group.is_fixed and Fixed.of(brief.figures[group.cause]) is some(fixed) {
+    fail Conflict.linked_to_fixed(own, scale, fixed)
+  }
+
+  if group.is_fixed {
+    fail Conflict.two_scales(own, scale, other, group.range.least)
+  }
+
+  fail Conflict.shared_scale(own, scale, other, group.range.least)
+}
+
+// `scale` is the one that the figure has on its sheet.
+pub fn check_fixed_scale(figure: Figure, scale: Scale) {
+  if Fixed.of(figure) is some(fixed) and fixed.scale != scale {
+    fail Conflict.rescaled(scale, fixed)
+  }
 }

@@ -3,7 +3,6 @@ import ../rules/brief { Brief, Link }
 import ../rules/check
 import ../rules/drawing_set { DrawingSet }
 import ../rules/problem { Conflict, Fixed, Problem, refuse_if_any }
-import ../rules/sheet { Placement, Sheet }
 import ./kept { Kept }
 import ./runs { Run, bundles_of, fits, free_bundles, misfits }
 import ./scales { Scales }
@@ -21,7 +20,7 @@ pub fn keep_locked(previous: DrawingSet, brief: Brief, edit scales: Scales) -> L
       }
 
       found = Kept.locked(sheet, brief)
-      fix_scales(found, brief, edit scales)
+      found.hold_scales(brief, edit scales)
       kept.push(found)
     } catch conflict {
       problems.push(:locked(index, conflict))
@@ -56,30 +55,4 @@ pub fn blame_lock(
   }
 
   panic("a lock has raised one of the bundle's scales")
-}
-
-pub fn fix_scales(kept: Kept, brief: Brief, edit scales: Scales) {
-  for offset, placed in kept.sheet.placements {
-    check_fixed_scale(placed)
-    position = kept.run.start + offset
-    if not scales.fix(position, placed.scale) {
-      group = scales.group_of(position)
-      (own, other) = (placed.figure.number, brief.figures[group.cause].number)
-      if group.is_fixed and Fixed.of(brief.figures[group.cause]) is some(fixed) {
-        fail Conflict.linked_to_fixed(own, placed.scale, fixed)
-      }
-
-      if group.is_fixed {
-        fail Conflict.two_scales(own, placed.scale, other, group.range.least)
-      }
-
-      fail Conflict.shared_scale(own, placed.scale, other, group.range.least)
-    }
-  }
-}
-
-pub fn check_fixed_scale(placed: Placement) {
-  if Fixed.of(placed.figure) is some(fixed) and fixed.scale != placed.scale {
-    fail Conflict.rescaled(placed.scale, fixed)
-  }
 }

@@ -71,13 +71,25 @@ pub fn Scales.least(self, start: Int, end: Int) -> List<Scale> {
 
 // Settles the scale of a figure's group. Returns false if that's too small for its lettering, or if
 // the group has been given another.
-pub fn Scales.fix(edit self, position: Int, scale: Scale) -> Bool {
+fn Scales.fix(edit self, position: Int, scale: Scale) -> Bool {
   edit group = @groups[@group_indexes[position]]
   if group.is_fixed { return scale == group.range.least }
   if scale < group.range.least { return false }
   group.range = Range { least: scale, most: scale }
   (group.cause, group.is_fixed) = (position, true)
   true
+}
+
+// A kept sheet has the figure at `position`, and so holds its whole group at this scale.
+pub data Hold { position: Int, scale: Scale }
+
+// Takes the holds in order, and stops at the first that's refused, which it returns.
+pub fn Scales.hold(edit self, holds: [Hold]) -> Hold? {
+  for wanted in holds {
+    if not @fix(wanted.position, wanted.scale) { return wanted }
+  }
+
+  none
 }
 
 // Raises each least scale as far as it can go, a percent at a time. The group that has grown least

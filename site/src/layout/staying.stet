@@ -7,7 +7,7 @@ import ../rules/figure { Scale }
 import ../rules/problem { Conflict }
 import ./in_place { amend_in_place }
 import ./kept { Kept }
-import ./locks { blame_lock, fix_scales }
+import ./locks { blame_lock }
 import ./runs { Run, bundles_of, fits }
 import ./scales { Scales }
 
@@ -27,7 +27,7 @@ pub fn keep_most(
     {
       kept = amend_in_place(sheet, previous.brief.office.format, brief)
       var alone = copy scales
-      fix_scales(kept, brief, edit alone)
+      kept.hold_scales(brief, edit alone)
       able[index] = kept
     } catch cause {
       reopened.push(Reopening { index, cause })
@@ -37,7 +37,7 @@ pub fn keep_most(
   var search = Search(brief, scales, able)
   staying = search.best_of(able.keys())
   for index in staying {
-    fix_scales(able[index], brief, edit scales) catch _ { panic("their scales agree") }
+    able[index].hold_scales(brief, edit scales) catch _ { panic("their scales agree") }
   }
 
   for index in able.keys().filter(it => not staying.has(it)) {
@@ -66,9 +66,7 @@ type Search {
 fn Search.new(brief: Brief, unfixed: Scales, able: Map<Size, Kept>) -> Search {
   var fixes = Map<Size, Map<Int, Scale>>()
   for index, kept in able {
-    for offset, placed in kept.sheet.placements {
-      fixes.get_or_insert(index, Map())[unfixed.group_index(kept.run.start + offset)] = placed.scale
-    }
+    fixes[index] = Map.of(kept.holds(), it => (unfixed.group_index(it.position), it.scale))
   }
 
   bundles = bundles_of(brief)
@@ -109,14 +107,10 @@ fn Search.best_of(edit self, sheets: Choice) -> Choice {
 fn Search.ways_out(self, sheets: Choice) -> List<Choice>? {
   var scales = copy @unfixed
   for index in sheets {
-    kept = @able[index]
-    for offset, placed in kept.sheet.placements {
-      position = kept.run.start + offset
-      if scales.fix(position, placed.scale) { continue }
-      group = scales.group_index(position)
-      wanted = Set.of(sheets.filter_map(it => @fixes[it].get(group))).keys()
-      return wanted.map(scale => sheets.filter(it => (@fixes[it].get(group) else scale) == scale))
-    }
+    refused = scales.hold(@able[index].holds()) else continue
+    group = scales.group_index(refused.position)
+    wanted = Set.of(sheets.filter_map(it => @fixes[it].get(group))).keys()
+    return wanted.map(scale => sheets.filter(it => (@fixes[it].get(group) else scale) == scale))
   }
 
   bundle = try @first_stuck(sheets, scales)
@@ -160,7 +154,7 @@ fn Search.why_not(
   previous: DrawingSet,
 ) -> Conflict {
   var scales = copy fixed
-  fix_scales(@able[index], @brief, edit scales) catch cause { return cause }
+  @able[index].hold_scales(@brief, edit scales) catch cause { return cause }
   bundle = @first_stuck(staying + [index], scales) else panic("the sheet could have stayed")
   :locked(_, cause) =
     blame_lock(bundle, previous, @brief, fixed, scales) else panic("it blames a lock")

@@ -72,28 +72,22 @@ fn released_positions(before: Brief, after: Brief, scales: Scales) -> List<Int> 
     .flat_map(group => group.members)
 }
 
-fn with_scales_of(kept: Kept, scales: Scales) -> Scales? {
-  var fixed = scales
-  for offset, placed in kept.sheet.placements {
-    position = kept.run.start + offset
-    if placed.scale > scales.group_of(position).range.most
-        or not fixed.fix(position, placed.scale) {
-      return none
-    }
-  }
-
-  fixed
+// A lock may hold a scale that's above the largest, but a sheet that has only been seen may not.
+fn with_scales_of(seen: Kept, scales: Scales) -> Scales? {
+  holds = seen.holds()
+  if holds.any(it => it.scale > scales.group_of(it.position).range.most) { return none }
+  var held = scales
+  if held.hold(holds) is none { held } else { none }
 }
 
-// If two of the sheets disagree about a group's scale, the first one wins.
+// Holds just the scales that reach beyond their own sheet, and each by itself. If two of the sheets
+// disagree about one, the first wins.
 fn with_shared_scales_of(seen: [Kept], scales: Scales) -> Scales {
   var held = scales
   for kept in seen {
-    for offset, placed in kept.sheet.placements {
-      position = kept.run.start + offset
-      if not scales.group_of(position).members.all(it => kept.run.has(it)) {
-        _ = held.fix(position, placed.scale)
-      }
+    for wanted in kept.holds() {
+      is_shared = scales.group_of(wanted.position).members.any(it => not kept.run.has(it))
+      if is_shared { _ = held.hold([wanted]) }
     }
   }
 
