@@ -280,7 +280,7 @@ fn locked_sheets(job: Job) -> List<Sheet> {
 fn expect_true_reason(problem: Problem, job: Job, brief: Brief) {
   :locked(index, conflict) = problem else panic("an offer's obstacles are all locks")
   expect job.set.sheets[index].is_locked
-  if conflict is :shared_scale(_, _, other, needed) {
+  if conflict is :clash(:shared_scale(_, _, other, needed)) {
     expect brief.figures.any(
       it => it.number == other and plain_model.smallest_scale(brief, it, []) == needed
     )

@@ -1,29 +1,29 @@
 // Amends one locked sheet without moving its figures, or says why it can't stay.
+import ../rules/amendment { Cause }
 import ../rules/brief { Brief }
 import ../rules/check
 import ../rules/figure { Figure, Number }
 import ../rules/geometry { Distance, Mm, Rect }
 import ../rules/office { Format, Office, leading }
-import ../rules/problem { Conflict }
 import ../rules/sheet { Placement, Sheet }
 import ./kept { Kept, can_stand_on, check_fixed_scale, run_of }
 
 // Gives the sheet the brief's figures. `format` is the one that it was locked under. Links by scale
 // involve other sheets, so they're left to the caller.
-pub fn amend_in_place(locked: Sheet, format: Format, brief: Brief) -> Kept fails Conflict {
+pub fn amend_in_place(locked: Sheet, format: Format, brief: Brief) -> Kept fails Cause {
   office = brief.office
-  if office.format != format { fail Conflict.format }
+  if office.format != format { fail Cause.format }
   for figure in locked.figures() {
-    if not brief.figures.any(it => it.id == figure.id) { fail Conflict.removed(figure.number) }
+    if not brief.figures.any(it => it.id == figure.id) { fail Cause.removed(figure.number) }
   }
 
-  run = run_of(locked, brief)
+  run = run_of(locked, brief) catch clash { fail Cause.clash(clash) }
   placements = brief.figures[run.start..run.end].map(figure => put_in_place(figure, locked, office))
   var sheet = Sheet { ..locked, placements }
   check_new_captions(sheet, locked, office)
 
   // All that `is_sound` asks has been seen to by now, except for a wider gap.
-  if not check.is_sound(sheet, office) { fail Conflict.gap }
+  if not check.is_sound(sheet, office) { fail Cause.gap }
   if not sheet.looks_like(locked) { sheet.approved = locked.approved else locked.placements }
   Kept { run, sheet }
 }
@@ -32,12 +32,12 @@ fn put_in_place(figure: Figure, locked: Sheet, office: Office) -> Placement {
   was = locked.placement_of(figure.id) else panic("the run has just the sheet's figures")
   number = figure.number
   if figure.width != was.figure.width or figure.height != was.figure.height {
-    fail Conflict.resized(number)
+    fail Cause.resized(number)
   }
 
-  check_fixed_scale(figure, was.scale)
-  if not can_stand_on(figure, locked) { fail Conflict.turned(number) }
-  if was.scale < figure.least_scale(office.min_lettering) { fail Conflict.small_lettering(number) }
+  check_fixed_scale(figure, was.scale) catch clash { fail Cause.clash(clash) }
+  if not can_stand_on(figure, locked) { fail Cause.turned(number) }
+  if was.scale < figure.least_scale(office.min_lettering) { fail Cause.small_lettering(number) }
   if number == was.figure.number { return Placement { ..was, figure } }
 
   // A figure that gets its approved number back has to look just as it was approved.
@@ -46,7 +46,7 @@ fn put_in_place(figure: Figure, locked: Sheet, office: Office) -> Placement {
   )
   caption = approved?.caption
     else new_caption(was, number, locked.is_sideways, office.format)
-    else fail Conflict.caption_in_margin(number)
+    else fail Cause.caption_in_margin(number)
   Placement { ..was, figure, caption }
 }
 
@@ -89,16 +89,14 @@ fn check_new_captions(sheet: Sheet, locked: Sheet, office: Office) {
     inked.filter(it => locked.placement_of(it.figure.id)?.figure.number != it.figure.number)
   for placed in renumbered {
     Figure { id, number, .. } = placed.figure
-    if not office.format.field().contains(placed.caption) {
-      fail Conflict.caption_in_margin(number)
-    }
+    if not office.format.field().contains(placed.caption) { fail Cause.caption_in_margin(number) }
 
     if inked.any(it => it.figure.id != id and not check.are_clear(placed, it, office.gap)) {
-      fail Conflict.caption_too_near(number)
+      fail Cause.caption_too_near(number)
     }
   }
 
-  if not renumbered.is_empty() and not check.reads_plainly(sheet) { fail Conflict.out_of_order }
+  if not renumbered.is_empty() and not check.reads_plainly(sheet) { fail Cause.out_of_order }
 }
 
 fn with_tail(placed: Placement, is_sideways: Bool, format: Format) -> Placement {

@@ -96,7 +96,7 @@ test "a longer caption may not cross a margin, leave the paper or narrow the gap
       sheet,
       it => renumber(edit it, 9, "10"),
       office: office,
-    ) fails Conflict.caption_in_margin(number("10"))
+    ) fails Cause.caption_in_margin(number("10"))
   }
 
   sheet = locked_with([
@@ -104,28 +104,26 @@ test "a longer caption may not cross a margin, leave the paper or narrow the gap
     drawn("2", 19.5, 240.0, lettering: 3.2),
     drawn("3", 64.5, 240.0, lettering: 3.2),
   ])
-  expect amended(sheet, it => renumber(edit it, 2, "2A")) fails Conflict.caption_too_near(
-    number("2A")
-  )
+  expect amended(sheet, it => renumber(edit it, 2, "2A")) fails Cause.caption_too_near(number("2A"))
 }
 
 test "nor may the tail of a J or a Q" {
   tailed = each("8J", "8Q")
   expect amended(halves(), it => renumber(edit it, 9, "8K")).needs_approval()
-  expect amended(halves(), it => renumber(edit it, 9, tailed)) fails Conflict.caption_in_margin(
+  expect amended(halves(), it => renumber(edit it, 9, tailed)) fails Cause.caption_in_margin(
     number(tailed)
   )
-  expect amended(halves(), it => renumber(edit it, 8, tailed)) fails Conflict.caption_too_near(
+  expect amended(halves(), it => renumber(edit it, 8, tailed)) fails Cause.caption_too_near(
     number(tailed)
   )
   sideways = locked_with([drawn("1", 254.0, 162.0, lettering: 3.2)])
-  expect amended(sideways, it => renumber(edit it, 1, tailed)) fails Conflict.caption_in_margin(
+  expect amended(sideways, it => renumber(edit it, 1, tailed)) fails Cause.caption_in_margin(
     number(tailed)
   )
 }
 
 test "figures may change order, only if the sheet still reads in order" {
-  expect amended(halves(), it => renumber(edit it, 8, "10")) fails Conflict.out_of_order
+  expect amended(halves(), it => renumber(edit it, 8, "10")) fails Cause.out_of_order
 
   // Two rows of two can be read as two columns.
   grid = locked_with(["1", "2", "3", "4"].map(label => drawn(label, 80.0, 115.0, lettering: 3.2)))
@@ -134,19 +132,19 @@ test "figures may change order, only if the sheet still reads in order" {
 
 test "each other reason that it can't stay is told apart" {
   sheet = halves()
-  expect amended(sheet, it => it.office.format.bottom = 9.0) fails Conflict.format
-  expect amended(sheet, it => it.office.gap = 8.1) fails Conflict.gap
-  expect amended(sheet, it => editing.remove(edit it, 8)) fails Conflict.removed(number("8"))
-  expect amended(sheet, it => it.figures[1].width = 169.9) fails Conflict.resized(number("9"))
-  expect amended(sheet, it => it.figures[1].height = 114.9) fails Conflict.resized(number("9"))
-  expect amended(sheet, it => it.figures[1].lettering = 3.1) fails Conflict.small_lettering(
+  expect amended(sheet, it => it.office.format.bottom = 9.0) fails Cause.format
+  expect amended(sheet, it => it.office.gap = 8.1) fails Cause.gap
+  expect amended(sheet, it => editing.remove(edit it, 8)) fails Cause.removed(number("8"))
+  expect amended(sheet, it => it.figures[1].width = 169.9) fails Cause.resized(number("9"))
+  expect amended(sheet, it => it.figures[1].height = 114.9) fails Cause.resized(number("9"))
+  expect amended(sheet, it => it.figures[1].lettering = 3.1) fails Cause.small_lettering(
     number("9")
   )
-  expect amended(sheet, it => it.figures.insert(1, drawn("8A", 1.0, 1.0))) fails Conflict.intruder(
-    number("8A")
+  expect amended(sheet, it => it.figures.insert(1, drawn("8A", 1.0, 1.0))) fails Cause.clash(
+    :intruder(number("8A"))
   )
   expect amended(
     locked_with([drawn("2", 400.0, 100.0)]),
     it => it.figures[0].stays_upright = true,
-  ) fails Conflict.turned(number("2"))
+  ) fails Cause.turned(number("2"))
 }

@@ -7,7 +7,7 @@
 // - `amend_in_place`, in in_place.stet, is for an amendment. Some of what prints may then change.
 import ../rules/brief { Brief, Link }
 import ../rules/figure { Figure, Scale }
-import ../rules/problem { Conflict, Fixed }
+import ../rules/problem { Clash, Conflict, Fixed }
 import ../rules/sheet { Sheet }
 import ./runs { Run, bundles_of }
 import ./scales { Hold, Scales }
@@ -15,14 +15,15 @@ import ./scales { Hold, Scales }
 // A sheet that isn't redone, with this run of the brief's figures on it.
 pub data Kept { run: Run, sheet: Sheet }
 
-pub fn Kept.locked(sheet: Sheet, brief: Brief) -> Kept {
+pub fn Kept.locked(sheet: Sheet, brief: Brief) -> Kept fails Conflict {
   for own in sheet.figures() {
     if not brief.figures.any(it => it.id == own.id and can_replace(it, own, sheet)) {
       fail Conflict.edited(own.number)
     }
   }
 
-  Kept.unchanged(sheet, run_of(sheet, brief), brief)
+  run = run_of(sheet, brief) catch clash { fail Conflict.clash(clash) }
+  Kept.unchanged(sheet, run, brief)
 }
 
 // Only its first figure is found by id, so a later one may have been removed and entered again as
@@ -61,12 +62,12 @@ pub fn run_of(sheet: Sheet, brief: Brief) -> Run {
   positions = brief.positions(Link { bond: :sheet, ids: sheet.figures().map(it => it.id) })
   run = Run { start: positions[0], end: positions[positions.size - 1] + 1 }
   for figure in figures[run.start..run.end] {
-    if not sheet.has(figure.id) { fail Conflict.intruder(figure.number) }
+    if not sheet.has(figure.id) { fail Clash.intruder(figure.number) }
   }
 
   for bundle in bundles_of(brief) {
     if bundle.start < run.start < bundle.end or bundle.start < run.end < bundle.end {
-      fail Conflict.shared_sheet(figures[bundle.start].number, figures[bundle.end - 1].number)
+      fail Clash.shared_sheet(figures[bundle.start].number, figures[bundle.end - 1].number)
     }
   }
 
@@ -87,19 +88,15 @@ pub fn Kept.hold_scales(self, brief: Brief, edit scales: Scales) {
   group = scales.group_of(position)
   (own, other) = (brief.figures[position].number, brief.figures[group.cause].number)
   if group.is_fixed and Fixed.of(brief.figures[group.cause]) is some(fixed) {
-    fail Conflict.linked_to_fixed(own, scale, fixed)
+    fail Clash.linked_to_fixed(own, scale, fixed)
   }
 
-  if group.is_fixed {
-    fail Conflict.two_scales(own, scale, other, group.range.least)
-  }
+  if group.is_fixed { fail Clash.two_scales(own, scale, other, group.range.least) }
 
-  fail Conflict.shared_scale(own, scale, other, group.range.least)
+  fail Clash.shared_scale(own, scale, other, group.range.least)
 }
 
 // `scale` is the one that the figure has on its sheet.
 pub fn check_fixed_scale(figure: Figure, scale: Scale) {
-  if Fixed.of(figure) is some(fixed) and fixed.scale != scale {
-    fail Conflict.rescaled(scale, fixed)
-  }
+  if Fixed.of(figure) is some(fixed) and fixed.scale != scale { fail Clash.rescaled(scale, fixed) }
 }

@@ -1,10 +1,10 @@
 // Fits the locked sheets into a new brief, or says how the brief would disturb them.
-import ../rules/brief { Brief, Link }
+import ../rules/brief { Brief }
 import ../rules/check
 import ../rules/drawing_set { DrawingSet }
-import ../rules/problem { Conflict, Fixed, Problem, refuse_if_any }
+import ../rules/problem { Clash, Conflict, Problem, refuse_if_any }
 import ./kept { Kept }
-import ./runs { Run, bundles_of, fits, free_bundles, misfits }
+import ./runs { Run, fits, free_bundles, misfits }
 import ./scales { Scales }
 
 // A locked sheet also fixes the scale of every figure that's linked to one of its own.
@@ -20,7 +20,7 @@ pub fn keep_locked(previous: DrawingSet, brief: Brief, edit scales: Scales) -> L
       }
 
       found = Kept.locked(sheet, brief)
-      found.hold_scales(brief, edit scales)
+      found.hold_scales(brief, edit scales) catch clash { fail Conflict.clash(clash) }
       kept.push(found)
     } catch conflict {
       problems.push(:locked(index, conflict))
@@ -32,26 +32,28 @@ pub fn keep_locked(previous: DrawingSet, brief: Brief, edit scales: Scales) -> L
   // A lock is only blamed for figures that would fit without it.
   stuck = free_bundles(brief, kept.map(it => it.run)).filter(it => not fits(it, brief, scales))
   refuse_if_any(stuck.flat_map(bundle => misfits(bundle, brief, unfixed)))
-  refuse_if_any(stuck.map(bundle => blame_lock(bundle, previous, brief, unfixed, scales)))
+  refuse_if_any(stuck.map(bundle => {
+    Blame { holder_id, clash } = blame_hold(bundle, brief, unfixed, scales)
+    index = previous.sheets.find_where(it => it.has(holder_id)) else panic("it's on a locked sheet")
+    Problem.locked(index, :clash(clash))
+  }))
+
   kept
 }
 
-pub fn blame_lock(
-  bundle: Run,
-  previous: DrawingSet,
-  brief: Brief,
-  unfixed: Scales,
-  fixed: Scales,
-) -> Problem {
+// The figure with this id is on a locked sheet, and holds a scale that's too large for others.
+pub data Blame { holder_id: Int, clash: Clash }
+
+// The bundle has to fit at the `unfixed` scales, and not at the `fixed` ones.
+pub fn blame_hold(bundle: Run, brief: Brief, unfixed: Scales, fixed: Scales) -> Blame {
   for position in bundle.start..bundle.end {
     group = fixed.group_of(position)
     if group.range.least == unfixed.group_of(position).range.least { continue }
     holder = brief.figures[group.cause]
-    index = previous.sheets.find_where(it => it.has(holder.id)) else panic("it's on a locked sheet")
-    return :locked(
-      index,
-      :no_room(holder.number, group.range.least, brief.figures[position].number),
-    )
+    return Blame {
+      holder_id: holder.id,
+      clash: :no_room(holder.number, group.range.least, brief.figures[position].number),
+    }
   }
 
   panic("a lock has raised one of the bundle's scales")

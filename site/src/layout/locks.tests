@@ -112,7 +112,9 @@ test "so it is when a late figure comes between those views" {
   set.set_locked(0, true)
   brief.figures.insert(4, drawn("4A", 90.0, 120.0))
   expect arrange(brief).sheets.size == 3
-  expect arrange(brief, previous: set) fails Refusal { problems: [:locked(0, :no_room(..))] }
+  expect arrange(brief, previous: set) fails Refusal {
+    problems: [:locked(0, :clash(:no_room(..)))],
+  }
 }
 
 test "a locked sheet survives any late figure" (seed: u32, choice: u8, after: u8) {
@@ -123,7 +125,9 @@ test "a locked sheet survives any late figure" (seed: u32, choice: u8, after: u8
   number = 1 + Int(after) % 12
   brief.figures.insert(number, drawn("{number}A", 90.0, 120.0))
   later = arrange(brief, previous: set) catch refusal {
-    expect refusal.problems.all(it => it is :crowded(..) | :locked(_, :intruder(_) | :no_room(..)))
+    expect refusal.problems.all(
+      it => it is :crowded(..) | :locked(_, :clash(:intruder(_) | :no_room(..)))
+    )
     expect plain_model.fewest_sheets(brief, previous: set) is none
     return
   }

@@ -1,13 +1,13 @@
 // Chooses the locked sheets that stay through an amendment. Each is first tried by itself. Those
 // that pass can then only get in each other's way through the scales that they fix.
-import ../rules/amendment { Amendment, Reopening }
+import ../rules/amendment { Amendment, Cause, Reopening }
 import ../rules/brief { Brief }
 import ../rules/drawing_set { DrawingSet }
 import ../rules/figure { Scale }
-import ../rules/problem { Conflict }
+import ../rules/problem { Clash }
 import ./in_place { amend_in_place }
 import ./kept { Kept }
-import ./locks { blame_lock }
+import ./locks { blame_hold }
 import ./runs { Run, bundles_of, fits }
 import ./scales { Scales }
 
@@ -27,7 +27,7 @@ pub fn keep_most(
     {
       kept = amend_in_place(sheet, previous.brief.office.format, brief)
       var alone = copy scales
-      kept.hold_scales(brief, edit alone)
+      kept.hold_scales(brief, edit alone) catch clash { fail Cause.clash(clash) }
       able[index] = kept
     } catch cause {
       reopened.push(Reopening { index, cause })
@@ -41,7 +41,7 @@ pub fn keep_most(
   }
 
   for index in able.keys().filter(it => not staying.has(it)) {
-    reopened.push(Reopening { index, cause: search.why_not(index, staying, scales, previous) })
+    reopened.push(Reopening { index, cause: :clash(search.why_not(index, staying, scales)) })
   }
 
   in_place = staying.filter(index => not able[index].sheet.looks_like(previous.sheets[index]))
@@ -146,17 +146,9 @@ fn Search.unrelated_parts(self, sheets: Choice) -> List<Choice> {
 }
 
 // What would go wrong if this sheet stayed too. `fixed` has the scales of those that do stay.
-fn Search.why_not(
-  self,
-  index: Size,
-  staying: Choice,
-  fixed: Scales,
-  previous: DrawingSet,
-) -> Conflict {
+fn Search.why_not(self, index: Size, staying: Choice, fixed: Scales) -> Clash {
   var scales = copy fixed
-  @able[index].hold_scales(@brief, edit scales) catch cause { return cause }
+  @able[index].hold_scales(@brief, edit scales) catch clash { return clash }
   bundle = @first_stuck(staying + [index], scales) else panic("the sheet could have stayed")
-  :locked(_, cause) =
-    blame_lock(bundle, previous, @brief, fixed, scales) else panic("it blames a lock")
-  cause
+  blame_hold(bundle, @brief, fixed, scales).clash
 }

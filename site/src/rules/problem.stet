@@ -22,10 +22,12 @@ pub fn Fixed.of(figure: Figure) -> Fixed? {
 
 fn Fixed.text(self) -> Text { "{@number.caption()} is fixed at {@scale}%" }
 
-// How a brief would disturb a locked sheet.
-pub type Conflict =
-  | limits
-  | edited(Number)
+// Why a redo can't leave a locked sheet just as it prints. An amendment tells the first two apart
+// more finely, by the `Cause` in amendment.stet.
+pub type Conflict = limits | edited(Number) | clash(Clash)
+
+// What keeps a locked sheet from staying, in a redo and in an amendment alike.
+pub type Clash =
   | intruder(Number)
   | shared_sheet(first: Number, last: Number)
   | shared_scale(locked: Number, scale: Scale, other: Number, needed: Scale)
@@ -33,16 +35,6 @@ pub type Conflict =
   | no_room(locked: Number, scale: Scale, other: Number)
   | rescaled(scale: Scale, fixed: Fixed)
   | linked_to_fixed(locked: Number, scale: Scale, other: Fixed)
-  // A lock refuses any change to its sheet, so only an amendment has to tell these apart.
-  | format
-  | gap
-  | removed(Number)
-  | resized(Number)
-  | turned(Number)
-  | small_lettering(Number)
-  | caption_in_margin(Number)
-  | caption_too_near(Number)
-  | out_of_order
 
 pub data Refusal { problems: List<Problem> }
 
@@ -66,6 +58,12 @@ pub fn Conflict.explain(self) -> Text {
   match self {
     :limits => "these limits would change it"
     :edited(number) => "this would change {number.caption()} on it"
+    :clash(clash) => clash.explain()
+  }
+}
+
+pub fn Clash.explain(self) -> Text {
+  match self {
     :intruder(number) => "{number.caption()} would come between two of its figures"
     :shared_sheet(first, last) =>
       "FIGS. {first.text()} to {last.text()} would have to share a sheet"
@@ -75,39 +73,7 @@ pub fn Conflict.explain(self) -> Text {
     :rescaled(scale, fixed) =>
       "{fixed.number.caption()} would go from {scale}% to a fixed {fixed.scale}%"
     :linked_to_fixed(locked, scale, other) => "has {locked.caption()} at {scale}%. That shares a scale with {other.number.caption()}, which is fixed at {other.scale}%"
-    :format => "the paper, margins or caption height would change"
-    :gap => "its figures would be closer than the gap"
-    :removed(number) => "{number.caption()} would be removed"
-    :resized(number) => "the width or height of {number.caption()} would change"
-    :turned(number) => "{number.caption()} would have to stand upright"
-    :small_lettering(number) => "the lettering of {number.caption()} would be below the minimum"
-    :caption_in_margin(number) => "the new caption “{number.caption()}” would cross a margin"
-    :caption_too_near(number) =>
-      "the new caption “{number.caption()}” would be too near another figure"
-    :out_of_order => "its figures and their captions wouldn't read in order"
   }
-}
-
-// The same for several sheets at once, and so without their figures.
-pub table in_general(conflict: Conflict) -> Str {
-  :limits               => "these limits would change them"
-  :edited(_)            => "this would change a figure on each"
-  :intruder(_)          => "another figure would come between two on each"
-  :shared_sheet(..)     => "a link would bring another figure onto each"
-  :shared_scale(..)     => "each shares a scale with a figure that needs a larger one"
-  :two_scales(..)       => "each shares a scale with a figure that's locked at another"
-  :no_room(..)          => "each shares a scale that's too large for a linked figure's sheet"
-  :rescaled(..)         => "a figure on each would be fixed at another scale"
-  :linked_to_fixed(..)  => "each shares a scale with a figure that's fixed at another"
-  :format               => "the paper, margins or caption height would change"
-  :gap                  => "their figures would be closer than the gap"
-  :removed(_)           => "each would lose a figure"
-  :resized(_)           => "a figure on each would change its width or height"
-  :turned(_)            => "a figure on each would have to stand upright"
-  :small_lettering(_)   => "lettering on each would be below the minimum"
-  :caption_in_margin(_) => "a new caption on each would cross a margin"
-  :caption_too_near(_)  => "a new caption on each would be too near another figure"
-  :out_of_order         => "their figures and captions wouldn't read in order"
 }
 
 fn explain_size(figure: Figure, scale: Scale, cause: Figure, room: Extent) -> Text {

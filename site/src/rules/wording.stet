@@ -1,9 +1,8 @@
 // Sentences about sheets and how they've changed.
-import ./amendment { Reopening }
+import ./amendment { Reopening, in_general }
 import ./changes { Change, changes_between, renumberings }
 import ./drawing_set { DrawingSet }
 import ./figure { Figure }
-import ./problem { in_general }
 import ./sheet { Placement, Sheet }
 
 // As in "FIG. 3" or "FIGS. 3, 4, 4A".
