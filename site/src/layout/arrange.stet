@@ -115,7 +115,7 @@ fn fill(brief: Brief, all_runs: [Run], least: Scales, kept: [Kept]) -> List<Shee
     Design.best(figures[run.start..run.end], least.ranges(run.start, run.end), office)
   })
 
-  // The scales on a kept sheet are fixed, so any figure that grows is in one of these runs.
+  // The scales on a kept sheet are held, so any figure that grows is in one of these runs.
   var scales = copy least
   scales.grow((trial, position) => {
     index = runs.partition_point(run => run.end <= position)

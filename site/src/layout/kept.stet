@@ -87,13 +87,11 @@ pub fn Kept.hold_scales(self, brief: Brief, edit scales: Scales) {
   check_fixed_scale(brief.figures[position], scale)
   group = scales.group_of(position)
   (own, other) = (brief.figures[position].number, brief.figures[group.cause].number)
-  if group.is_fixed and Fixed.of(brief.figures[group.cause]) is some(fixed) {
-    fail Clash.linked_to_fixed(own, scale, fixed)
+  match group.basis {
+    :lettering => fail Clash.shared_scale(own, scale, other, group.range.least)
+    :fixed(fixed) => fail Clash.linked_to_fixed(own, scale, fixed)
+    :held => fail Clash.two_scales(own, scale, other, group.range.least)
   }
-
-  if group.is_fixed { fail Clash.two_scales(own, scale, other, group.range.least) }
-
-  fail Clash.shared_scale(own, scale, other, group.range.least)
 }
 
 // `scale` is the one that the figure has on its sheet.

@@ -7,9 +7,9 @@ import ./kept { Kept }
 import ./runs { Run, fits, free_bundles, misfits }
 import ./scales { Scales }
 
-// A locked sheet also fixes the scale of every figure that's linked to one of its own.
+// A locked sheet also holds the scale of every figure that's linked to one of its own.
 pub fn keep_locked(previous: DrawingSet, brief: Brief, edit scales: Scales) -> List<Kept> {
-  unfixed = copy scales
+  unheld = copy scales
   var kept = List<Kept>(), problems = List<Problem>()
   for index, sheet in previous.sheets {
     if not sheet.is_locked { continue }
@@ -31,9 +31,9 @@ pub fn keep_locked(previous: DrawingSet, brief: Brief, edit scales: Scales) -> L
 
   // A lock is only blamed for figures that would fit without it.
   stuck = free_bundles(brief, kept.map(it => it.run)).filter(it => not fits(it, brief, scales))
-  refuse_if_any(stuck.flat_map(bundle => misfits(bundle, brief, unfixed)))
+  refuse_if_any(stuck.flat_map(bundle => misfits(bundle, brief, unheld)))
   refuse_if_any(stuck.map(bundle => {
-    Blame { holder_id, clash } = blame_hold(bundle, brief, unfixed, scales)
+    Blame { holder_id, clash } = blame_hold(bundle, brief, unheld, scales)
     index = previous.sheets.find_where(it => it.has(holder_id)) else panic("it's on a locked sheet")
     Problem.locked(index, :clash(clash))
   }))
@@ -44,11 +44,11 @@ pub fn keep_locked(previous: DrawingSet, brief: Brief, edit scales: Scales) -> L
 // The figure with this id is on a locked sheet, and holds a scale that's too large for others.
 pub data Blame { holder_id: Int, clash: Clash }
 
-// The bundle has to fit at the `unfixed` scales, and not at the `fixed` ones.
-pub fn blame_hold(bundle: Run, brief: Brief, unfixed: Scales, fixed: Scales) -> Blame {
+// The bundle has to fit at the `unheld` scales, and not at the `held` ones.
+pub fn blame_hold(bundle: Run, brief: Brief, unheld: Scales, held: Scales) -> Blame {
   for position in bundle.start..bundle.end {
-    group = fixed.group_of(position)
-    if group.range.least == unfixed.group_of(position).range.least { continue }
+    group = held.group_of(position)
+    if group.range.least == unheld.group_of(position).range.least { continue }
     holder = brief.figures[group.cause]
     return Blame {
       holder_id: holder.id,

@@ -1,13 +1,17 @@
 // The scales that are still open to each figure. Linked figures are one group with one range, so
 // there's no way to give them different scales.
+//
+// A scale is "fixed" if the illustrator typed it, and "held" if a sheet that's kept has it.
 import ../rules/brief { Brief }
 import ../rules/figure { Scale }
 import ../rules/problem { Fixed, Problem, refuse_if_any }
 import ./compose { Range }
 
+// What gives a group its least scale. Only on `lettering` may it have any other.
+pub type Basis = lettering | fixed(Fixed) | held
+
 // `members` are positions among the brief's figures, and `cause` is the one that sets `least`.
-// A group is fixed by a member's own fixed scale, or else by a sheet that's kept.
-pub data Group { members: List<Int>, range: Range, cause: Int, is_fixed: Bool = false }
+pub data Group { members: List<Int>, range: Range, cause: Int, basis: Basis = :lettering }
 
 pub type Scales { pub readonly groups: List<Group>, group_indexes: List<Int> }
 
@@ -28,14 +32,13 @@ pub fn Scales.new(brief: Brief) -> Scales {
   var problems = List<Problem>()
   for position, figure in brief.figures {
     fixed = Fixed.of(figure) else continue
-    if scales.fix(position, fixed.scale) { continue }
+    if scales.settle(position, fixed.scale, :fixed(fixed)) { continue }
     group = scales.group_of(position)
-    cause = brief.figures[group.cause]
     problems.push(
-      if group.is_fixed and Fixed.of(cause) is some(earlier) {
+      if group.basis is :fixed(earlier) {
         :fixed_differently(earlier, fixed)
       } else {
-        :fixed_too_small(fixed, cause.number, group.range.least)
+        :fixed_too_small(fixed, brief.figures[group.cause].number, group.range.least)
       }
     )
   }
@@ -69,14 +72,14 @@ pub fn Scales.least(self, start: Int, end: Int) -> List<Scale> {
   @group_indexes[start..end].map(index => @groups[index].range.least)
 }
 
-// Settles the scale of a figure's group. Returns false if that's too small for its lettering, or if
-// the group has been given another.
-fn Scales.fix(edit self, position: Int, scale: Scale) -> Bool {
+// Leaves a figure's group just this scale. Returns false if that's too small for its lettering, or
+// if the group is already fixed or held at another.
+fn Scales.settle(edit self, position: Int, scale: Scale, basis: Basis) -> Bool {
   edit group = @groups[@group_indexes[position]]
-  if group.is_fixed { return scale == group.range.least }
+  if group.basis is not :lettering { return scale == group.range.least }
   if scale < group.range.least { return false }
   group.range = Range { least: scale, most: scale }
-  (group.cause, group.is_fixed) = (position, true)
+  (group.cause, group.basis) = (position, basis)
   true
 }
 
@@ -86,7 +89,7 @@ pub data Hold { position: Int, scale: Scale }
 // Takes the holds in order, and stops at the first that's refused, which it returns.
 pub fn Scales.hold(edit self, holds: [Hold]) -> Hold? {
   for wanted in holds {
-    if not @fix(wanted.position, wanted.scale) { return wanted }
+    if not @settle(wanted.position, wanted.scale, :held) { return wanted }
   }
 
   none

@@ -1,5 +1,5 @@
 // Chooses the locked sheets that stay through an amendment. Each is first tried by itself. Those
-// that pass can then only get in each other's way through the scales that they fix.
+// that pass can then only get in each other's way through the scales that they hold.
 import ../rules/amendment { Amendment, Cause, Reopening }
 import ../rules/brief { Brief }
 import ../rules/drawing_set { DrawingSet }
@@ -53,34 +53,34 @@ pub fn keep_most(
 
 type Search {
   brief: Brief,
-  unfixed: Scales,
+  unheld: Scales,
   bundles: List<Run>,
   able: Map<Size, Kept>,
-  // For each sheet, the scale that it gives each of its groups.
-  fixes: Map<Size, Map<Int, Scale>>,
-  // Each has the sheets that fix some scale in one bundle.
+  // For each sheet, the scale at which it holds each of its groups.
+  held_by: Map<Size, Map<Int, Scale>>,
+  // Each has the sheets that hold some scale in one bundle.
   ties: List<Choice> = [],
   known: Map<Choice, Choice> = Map(),
 }
 
-fn Search.new(brief: Brief, unfixed: Scales, able: Map<Size, Kept>) -> Search {
-  var fixes = Map<Size, Map<Int, Scale>>()
+fn Search.new(brief: Brief, unheld: Scales, able: Map<Size, Kept>) -> Search {
+  var held_by = Map<Size, Map<Int, Scale>>()
   for index, kept in able {
-    fixes[index] = Map.of(kept.holds(), it => (unfixed.group_index(it.position), it.scale))
+    held_by[index] = Map.of(kept.holds(), it => (unheld.group_index(it.position), it.scale))
   }
 
   bundles = bundles_of(brief)
   ties = bundles.map(bundle => {
-    groups = List.filled_by(bundle.end - bundle.start, at => unfixed.group_index(bundle.start + at))
-    able.keys().filter(index => groups.any(group => fixes[index].has(group)))
+    groups = List.filled_by(bundle.end - bundle.start, at => unheld.group_index(bundle.start + at))
+    able.keys().filter(index => groups.any(group => held_by[index].has(group)))
   })
 
   Search {
     brief,
-    unfixed,
+    unheld,
     bundles,
     able,
-    fixes,
+    held_by,
     ties: Set.of(ties.filter(it => it.size > 1)).keys(),
   }
 }
@@ -105,29 +105,29 @@ fn Search.best_of(edit self, sheets: Choice) -> Choice {
 // Returns none if the sheets can all stay. Otherwise it finds one clash among them, and each way to
 // end that. Any of the sheets that could stay together are all within one of those ways.
 fn Search.ways_out(self, sheets: Choice) -> List<Choice>? {
-  var scales = copy @unfixed
+  var scales = copy @unheld
   for index in sheets {
     refused = scales.hold(@able[index].holds()) else continue
     group = scales.group_index(refused.position)
-    wanted = Set.of(sheets.filter_map(it => @fixes[it].get(group))).keys()
-    return wanted.map(scale => sheets.filter(it => (@fixes[it].get(group) else scale) == scale))
+    wanted = Set.of(sheets.filter_map(it => @held_by[it].get(group))).keys()
+    return wanted.map(scale => sheets.filter(it => (@held_by[it].get(group) else scale) == scale))
   }
 
   bundle = try @first_stuck(sheets, scales)
   var ways = List<Choice>()
   for position in bundle.start..bundle.end {
-    if scales.group_of(position).range.least > @unfixed.group_of(position).range.least {
-      ways.push(sheets.filter(it => not @fixes[it].has(scales.group_index(position))))
+    if scales.group_of(position).range.least > @unheld.group_of(position).range.least {
+      ways.push(sheets.filter(it => not @held_by[it].has(scales.group_index(position))))
     }
   }
 
   ways
 }
 
-// A bundle that's on none of these sheets, and doesn't fit at the scales that they fix.
+// A bundle that's on none of these sheets, and doesn't fit at the scales that they hold.
 fn Search.first_stuck(self, sheets: [Size], scales: Scales) -> Run? {
   @bundles.first_where(bundle => {
-    scales.least(bundle.start, bundle.end) != @unfixed.least(bundle.start, bundle.end)
+    scales.least(bundle.start, bundle.end) != @unheld.least(bundle.start, bundle.end)
       and not sheets.any(index => @able[index].run.has(bundle.start))
       and not fits(bundle, @brief, scales)
   })
@@ -145,10 +145,10 @@ fn Search.unrelated_parts(self, sheets: Choice) -> List<Choice> {
   parts
 }
 
-// What would go wrong if this sheet stayed too. `fixed` has the scales of those that do stay.
-fn Search.why_not(self, index: Size, staying: Choice, fixed: Scales) -> Clash {
-  var scales = copy fixed
+// What would go wrong if this sheet stayed too. `held` has the scales of those that do stay.
+fn Search.why_not(self, index: Size, staying: Choice, held: Scales) -> Clash {
+  var scales = copy held
   @able[index].hold_scales(@brief, edit scales) catch clash { return clash }
   bundle = @first_stuck(staying + [index], scales) else panic("the sheet could have stayed")
-  blame_hold(bundle, @brief, fixed, scales).clash
+  blame_hold(bundle, @brief, held, scales).clash
 }

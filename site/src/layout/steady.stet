@@ -62,12 +62,13 @@ fn was_freed(id: Int, before: Brief, after: Brief) -> Bool {
 }
 
 // So does whoever clears a fixed scale, for that figure and those that share its scale. If a lock
-// or another figure still holds them, there's nothing to find.
+// holds that scale, or another of them is still fixed, there's nothing to find.
 fn released_positions(before: Brief, after: Brief, scales: Scales) -> List<Int> {
   were_fixed = Set.of(before.figures.filter(it => it.fixed_scale is not none).map(it => it.id))
   scales.groups
     .filter(
-      group => not group.is_fixed and group.members.any(it => were_fixed.has(after.figures[it].id))
+      group => group.basis is :lettering
+        and group.members.any(it => were_fixed.has(after.figures[it].id))
     )
     .flat_map(group => group.members)
 }
