@@ -1,6 +1,6 @@
 // What has been typed about one figure, and the brief that it leads to.
+import ./artwork/png_header { Header }
 import ./job { Job }
-import ./png_header { Header }
 import ./rules/brief { Bond, Brief, Link }
 import ./rules/editing
 import ./rules/figure { Artwork, Figure, FixedScale, Kind, Lettering, Number }

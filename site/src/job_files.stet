@@ -2,9 +2,9 @@
 import browser
 import json { Json }
 import widgets/toasts
+import ./artwork/pictures
 import ./desk
 import ./job { Job }
-import ./pictures
 import ./schedule
 
 data JobFile { version: Int, job: Job, artwork: List<List<u8>> } where version == 1

@@ -1,7 +1,7 @@
 // The sheets on the screen are the ones that print. The style sheet gives each a page of its own.
 import widgets/dialog
+import ./artwork/pictures
 import ./desk
-import ./pictures
 import ./rules/figure { Figure }
 import ./rules/wording
 

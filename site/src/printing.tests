@@ -1,7 +1,7 @@
 import codec
 import sha256
 import test_tabs { BrowserTab, becomes_true, css, role }
-import ./png_header { png_of, small_png, tagged, white_png }
+import ./artwork/example_pngs { damaged_png, png_of, small_png, tagged, white_png }
 import ./rules/examples { drawn }
 import ./rules/figure { Artwork, Figure }
 import ./steps { attach, insert, open_six, open_with }
@@ -143,9 +143,7 @@ fn open_with_stored(pngs: [List<u8>]) -> BrowserTab {
 
 test "an older job's damaged artwork has a notice in its place, and Print says why" {
   set_time_limit(120s)
-  var damaged = png_of(1200, 800)
-  damaged[80..280].fill(0)
-  tab = open_with_stored([damaged, png_of(1200, 800)])
+  tab = open_with_stored([damaged_png(1200, 800), png_of(1200, 800)])
   expect tab.is_visible("Artwork unusable") and tab.count(css(".sheet image")) == 1
   tab.click("Print")
   expect tab.is_visible("Print without the artwork of FIG. 1?")
@@ -165,13 +163,11 @@ test "so has artwork that a tag turns out of shape, but not any that's only stre
 
 test "Print gives each kind of reason in turn, and a saved file warns of missing artwork" {
   set_time_limit(120s)
-  var damaged = png_of(1200, 800)
-  damaged[80..280].fill(0)
   lost = small_png()
   pngs: List<List<u8>> = [
     white_png(),
     tagged(png_of(1200, 800), 6),
-    damaged,
+    damaged_png(1200, 800),
     lost,
     png_of(1200, 800),
   ]

@@ -1,8 +1,8 @@
 // Steps that the page tests share.
 import json
 import test_tabs { BrowserTab, css, open_tab, role, wait }
+import ./artwork/example_pngs { png_of }
 import ./job { Job }
-import ./png_header { png_of }
 import ./rules/brief { Brief }
 import ./rules/examples { drawn }
 import ./rules/figure { Figure }

@@ -1,9 +1,9 @@
 // Attaches a figure's real drawing, or else picks the sketch that stands in for it.
 import icons { Icon }
 import uploads
+import ../artwork/pictures
+import ../artwork/png_check
 import ../figure_form { FigureForm }
-import ../pictures
-import ../png_check
 import ../rules/figure { Kind }
 import ../rules/geometry { Length, mm }
 

@@ -1,5 +1,5 @@
 import test_tabs { BrowserTab, becomes_true, css, role }
-import ../png_header { png_of, png_with, small_png, tagged }
+import ../artwork/example_pngs { damaged_png, png_of, png_with, small_png, tagged }
 import ../rules/examples { drawn }
 import ../rules/figure { Artwork, Figure }
 import ../steps { attach, describe_figure, open_six, open_with, open_with_artwork, paste_list }
@@ -66,9 +66,10 @@ test "larger artwork brings its own size, and its lettering has to be entered ag
 
 test "artwork that wouldn't print is refused with the reason, and the form keeps what it had" {
   set_time_limit(120s)
-  var damaged = png_of(1800, 1200)
-  damaged[80..280].fill(0)
-  (png, reason) = each((damaged, "is damaged"), (png_with([], 20_000, 14_001, none), "280 million"))
+  (png, reason) = each(
+    (damaged_png(1800, 1200), "is damaged"),
+    (png_with([], 20_000, 14_001, none), "280 million"),
+  )
   tab = replace_artwork(png)
   expect tab.has_text(css("dialog .danger"), reason) and measurements(tab) == "120.0/80.0/3.2"
   expect tab.texts(css(".forecast")) == ["Still 1 sheet. No sheet changes."]

@@ -1,5 +1,5 @@
 import test_tabs { BrowserTab, css, open_tab }
-import ../png_header { png_of }
+import ../artwork/example_pngs { png_of }
 import ../rules/examples { drawn }
 import ../steps {
   amend, attach, describe_late_figure, drawn_sheets, fix_scale, listed, lock_all, locked_sheets,

@@ -1,5 +1,5 @@
 import test_tabs { BrowserTab, TabStorageArea, css, open_tab, role, wait }
-import ../png_header { png_of }
+import ../artwork/example_pngs { png_of }
 import ../rules/examples { drawn }
 import ../steps {
   attach, drawn_sheets, insert, open_file, open_six, open_with, paste_list, start_opening,

@@ -1,6 +1,6 @@
 // A sheet as it will print, in millimetres. The line round the sight and the sketches only show on
 // a screen.
-import ../pictures
+import ../artwork/pictures
 import ../rules/figure { Figure, Scale }
 import ../rules/geometry { Extent, Rect, float }
 import ../rules/office { Format }

@@ -1,6 +1,6 @@
 // No claim says what a view draws, so these measure it, against sizes that were worked out by hand.
 import test_tabs { BrowserTab, css }
-import ../png_header { png_of }
+import ../artwork/example_pngs { png_of }
 import ../rules/examples { drawn }
 import ../rules/figure { Artwork, Figure }
 import ../steps { attach, open_with }

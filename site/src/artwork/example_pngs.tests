@@ -1,3 +1,4 @@
+// PNG files for tests.
 import codec
 import crc
 
@@ -11,6 +12,13 @@ pub fn small_png() -> List<u8> {
 // A black picture, at one bit to the pixel. `per_metre` is its resolution across and down.
 pub fn png_of(across: u32, down: u32, per_metre: (u32, u32)? = (10_000, 10_000)) -> List<u8> {
   png_with(packed_zeros((1 + Int(across).ceil_div(8)) * down), across, down, per_metre)
+}
+
+// Some of its picture data is overwritten with zeros.
+pub fn damaged_png(across: u32, down: u32) -> List<u8> {
+  var png = png_of(across, down)
+  png[80..280].fill(0)
+  png
 }
 
 // All white, and 120 × 80 mm. Its palette has no other color.
@@ -66,37 +74,4 @@ fn add_chunk(edit png: List<u8>, name: Str, numbers: [u32], rest: [u8]) {
   png.put_be32(u32(chunk.size - 4))
   png.extend(chunk)
   png.put_be32(crc.crc32(0, chunk))
-}
-
-expect read_header(small_png())
-  == Header { across: 3, down: 2, outline: Extent { width: 150.0, height: 100.0 }, pixels: (3, 2) }
-
-expect read_header(png_of(3, 2, per_metre: (0, 20)))
-  == Header { across: 3, down: 2, outline: none, pixels: (3, 2) }
-
-// A fax, at 204 by 98 to the inch.
-expect read_header(png_of(1728, 1078, per_metre: (8031, 3858))) == Header {
-  across: 1728,
-  down: 2244,
-  outline: Extent { width: 215.2, height: 279.4 },
-  pixels: (1728, 1078),
-}
-
-test "no size or resolution makes it panic" (across: u32, down: u32, per_metre: (u32, u32)?) {
-  _ = read_header(png_with([], across, down, per_metre))
-}
-
-test "a file that was cut short isn't taken" {
-  expect read_header(small_png()[..each(0..small_png().size - 4)]) is none
-}
-
-test "damage never makes it panic" (at: u8, byte: u8, has_tag: Bool) {
-  var bytes = if has_tag { tagged(small_png(), 6) } else { small_png() }
-  bytes[Int(at) % bytes.size] = byte
-  _ = (read_header(bytes), is_turned(bytes), picture_data(bytes))
-}
-
-test "orientations 5 to 8 turn a picture, and an unknown one is unclear" {
-  turns = List.filled_by(10, orientation => is_turned(tagged(small_png(), u16(orientation))))
-  expect turns == [false, false, false, false, false, true, true, true, true, none]
 }

@@ -1,9 +1,9 @@
 // The figures' artwork. It's too large to keep in the job, which names each picture by its digest.
 import codec
 import sha256
-import ./desk
+import ../desk
 import ./png_check { Checked }
-import ./rules/figure { Artwork, Figure }
+import ../rules/figure { Artwork, Figure }
 
 // A job from an earlier version may have a PNG that would now be refused.
 type Loaded = usable(Url, Checked) | unusable

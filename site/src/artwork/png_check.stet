@@ -1,6 +1,8 @@
 // Finds out whether a PNG will print, and in what shape, by having the browser draw it.
 import browser
-import ./png_header { Header, picture_data, read_header }
+import ./png_chunks { chunks_of, picture_data }
+import ./png_header { Header, read_header }
+import ./png_turn
 
 // A3 at 1200 dpi is just within this.
 const max_pixels = 280_000_000
@@ -16,12 +18,13 @@ pub table Flaw | reason: Str {
 pub data Checked { header: Header, is_turned: Bool, is_blank: Bool }
 
 pub fn check(png: [u8]) -> Checked fails Flaw {
-  stored = read_header(png) else fail Flaw.not_whole
-  is_turned = png_header.is_turned(png) else fail Flaw.unclear_turn
+  chunks = chunks_of(png) else fail Flaw.not_whole
+  stored = read_header(chunks) else fail Flaw.not_whole
+  is_turned = png_turn.is_turned(chunks) else fail Flaw.unclear_turn
   header = if is_turned { stored.turned() } else { stored }
   (across, down) = header.pixels
   if u64(across) * down > max_pixels { fail Flaw.too_large }
-  bitmap = await decode(png) catch _ { fail Flaw.damaged }
+  bitmap = await decode(png, picture_data(chunks)) catch _ { fail Flaw.damaged }
   on_exit(() => bitmap.close())
   if (bitmap.width < bitmap.height) != (across < down) { fail Flaw.unclear_turn }
   Checked { header, is_turned, is_blank: not has_ink(bitmap) }
@@ -29,9 +32,9 @@ pub fn check(png: [u8]) -> Checked fails Flaw {
 
 // An <image> draws what it can of a damaged file, where a bitmap fails. But even a bitmap ignores
 // the checksum at the end of the picture data, so that's unpacked by itself first.
-fn decode(png: [u8]) -> ImageBitmap {
-  packed = Blob([Uint8Array(picture_data(png))]).stream()
-  await packed.pipe_through(DecompressionStream(:deflate)).pipe_to(WritableStream())
+fn decode(png: [u8], packed: [u8]) -> ImageBitmap {
+  stream = Blob([Uint8Array(packed)]).stream()
+  await stream.pipe_through(DecompressionStream(:deflate)).pipe_to(WritableStream())
   await window.create_image_bitmap(Blob([Uint8Array(png)]))
 }
 
