@@ -1,5 +1,5 @@
 // What has been typed about one figure, and the brief that it leads to.
-import ./artwork/png_header { Header }
+import ./artwork/png_header { DrawnSize }
 import ./job { Job }
 import ./rules/brief { Bond, Brief, Link }
 import ./rules/editing
@@ -64,9 +64,9 @@ pub fn FigureForm.about(figure: Figure, brief: Brief) -> FigureForm {
   }
 }
 
-pub fn FigureForm.attach(edit self, digest: Text, header: Header) {
+pub fn FigureForm.attach(edit self, digest: Text, size: DrawnSize) {
   claim @artwork?.digest == digest
-  claim if header.outline is some(stated) {
+  claim if size.outline is some(stated) {
     is_taken_from(@width, stated.width) and is_taken_from(@height, stated.height)
   } else {
     @width == old @width and @height == old @height
@@ -74,7 +74,7 @@ pub fn FigureForm.attach(edit self, digest: Text, header: Header) {
 
   // Lettering that was measured at one size is never taken for the lettering at another.
   spec is_unmeasured = old @width is none and old @height is none
-  spec is_same_size = header.outline is some(stated)
+  spec is_same_size = size.outline is some(stated)
     and is_within_a_hundredth(stated.width, old @width)
     and is_within_a_hundredth(stated.height, old @height)
   claim if is_unmeasured or is_same_size {
@@ -83,16 +83,16 @@ pub fn FigureForm.attach(edit self, digest: Text, header: Header) {
     @lettering is none
   }
 
-  @artwork = Artwork { digest, across: header.across, down: header.down }
+  @artwork = size.artwork(digest)
   if @lettering is none and edit @remeasure is some(pending) {
-    pending.stated = header.outline
-  } else if @outline_text() is some(old_outline) and not @is_about(header.outline) {
-    (@lettering, @remeasure) = (none, Remeasure { old_outline, stated: header.outline })
+    pending.stated = size.outline
+  } else if @outline_text() is some(old_outline) and not @is_about(size.outline) {
+    (@lettering, @remeasure) = (none, Remeasure { old_outline, stated: size.outline })
   } else {
     @remeasure = none
   }
 
-  if header.outline is some(stated) {
+  if size.outline is some(stated) {
     (@width, @height) = (Length.of(stated.width), Length.of(stated.height))
   }
 }
@@ -147,8 +147,7 @@ pub fn FigureForm.figure(self, job: Job) -> Figure? {
 
 // The height that suits the artwork at this width, if what's entered is over 1% away from it.
 pub fn FigureForm.unstretched_height(self) -> Mm? {
-  wanted = (try @artwork).height_at(try @width)
-  if @height is some(height) and is_near(height, wanted) { none } else { wanted }
+  (try @artwork).unstretched_height(try @width, @height)
 }
 
 pub fn FigureForm.taken_number(self, brief: Brief) -> Number? {

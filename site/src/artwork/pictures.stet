@@ -3,7 +3,7 @@ import codec
 import sha256
 import ../desk
 import ./png_check { Checked }
-import ../rules/figure { Artwork, Figure }
+import ../rules/figure { Figure }
 
 // A job from an earlier version may have a PNG that would now be refused.
 type Loaded = usable(Url, Checked) | unusable
@@ -18,16 +18,16 @@ pub type Showing = drawn(Url) | blank(Url) | absent | unloaded | unusable | miss
 pub fn showing(figure: Figure) -> Showing {
   artwork = figure.artwork else return :absent
   match @loaded.get(artwork.digest) else return :unloaded {
-    :usable(_, checked) if ignores_turn(figure, artwork, checked) => :misshapen
+    :usable(_, checked) if ignores_turn(figure, artwork.digest, checked) => :misshapen
     :usable(url, checked) => if checked.is_blank { :blank(url) } else { :drawn(url) }
     :unusable => :unusable
   }
 }
 
 // Earlier versions gave a figure the outline of its picture as that's stored.
-fn ignores_turn(figure: Figure, stored: Artwork, checked: Checked) -> Bool {
-  artwork = Artwork { ..stored, across: checked.header.across, down: checked.header.down }
-  checked.is_turned and Figure { ..figure, artwork }.unstretched_height() is not none
+fn ignores_turn(figure: Figure, digest: Text, checked: Checked) -> Bool {
+  checked.is_turned
+    and checked.size.artwork(digest).unstretched_height(figure.width, figure.height) is not none
 }
 
 task load_pictures {

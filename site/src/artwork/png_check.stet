@@ -1,7 +1,7 @@
 // Finds out whether a PNG will print, and in what shape, by having the browser draw it.
 import browser
 import ./png_chunks { chunks_of, picture_data }
-import ./png_header { Header, read_header }
+import ./png_header { DrawnSize, read_header }
 import ./png_turn
 
 // A3 at 1200 dpi is just within this.
@@ -14,20 +14,19 @@ pub table Flaw | reason: Str {
   unclear_turn | "That PNG has an orientation tag that browsers may not follow. Save it the right way up, with no tag."
 }
 
-// `header` is the picture as it's drawn, after any quarter turn. A blank one leaves paper white.
-pub data Checked { header: Header, is_turned: Bool, is_blank: Bool }
+// A blank picture leaves the paper white.
+pub data Checked { size: DrawnSize, is_turned: Bool, is_blank: Bool }
 
 pub fn check(png: [u8]) -> Checked fails Flaw {
   chunks = chunks_of(png) else fail Flaw.not_whole
-  stored = read_header(chunks) else fail Flaw.not_whole
+  header = read_header(chunks) else fail Flaw.not_whole
   is_turned = png_turn.is_turned(chunks) else fail Flaw.unclear_turn
-  header = if is_turned { stored.turned() } else { stored }
-  (across, down) = header.pixels
-  if u64(across) * down > max_pixels { fail Flaw.too_large }
+  if u64(header.across) * header.down > max_pixels { fail Flaw.too_large }
   bitmap = await decode(png, picture_data(chunks)) catch _ { fail Flaw.damaged }
   on_exit(() => bitmap.close())
-  if (bitmap.width < bitmap.height) != (across < down) { fail Flaw.unclear_turn }
-  Checked { header, is_turned, is_blank: not has_ink(bitmap) }
+  is_tall = if is_turned { header.down < header.across } else { header.across < header.down }
+  if (bitmap.width < bitmap.height) != is_tall { fail Flaw.unclear_turn }
+  Checked { size: header.drawn_size(is_turned), is_turned, is_blank: not has_ink(bitmap) }
 }
 
 // An <image> draws what it can of a damaged file, where a bitmap fails. But even a bitmap ignores

@@ -60,8 +60,10 @@ pub table Kind | label: Str {
 // A picture of the drawing, and its size in square pixels, which gives its shape.
 pub data Artwork { digest: Text, across: u32, down: u32 } where across > 0 and down > 0
 
-pub fn Artwork.height_at(self, width: Length) -> Mm {
-  Mm.units((2 * width.units * @down + @across) / (2 * Int(@across)))
+// The height that suits it at this width, unless `height` is already within 1% of that.
+pub fn Artwork.unstretched_height(self, width: Length, height: Length?) -> Mm? {
+  wanted = Mm.units((2 * width.units * @down + @across) / (2 * Int(@across)))
+  if height is some(given) and is_near(given, wanted) { none } else { wanted }
 }
 
 // `width` and `height` are the outline, a box round the whole drawing with its numerals.
@@ -84,8 +86,7 @@ pub fn Figure.name(self) -> Text { "{@number.caption()} {@title}".trim() }
 pub fn Figure.unstretched_height(self) -> Mm? {
   claim (result is none) == promises.suits_its_artwork(self)
 
-  wanted = (try @artwork).height_at(@width)
-  if is_near(@height, wanted) { none } else { wanted }
+  (try @artwork).unstretched_height(@width, @height)
 }
 
 // The smallest scale at which the figure's lettering still reaches `minimum`.

@@ -24,7 +24,7 @@ pub view ArtworkField(edit entry: FigureForm, edit is_reading: Bool) {
     checked = await png_check.check(png) catch flaw { return "{flaw.reason}" }
     digest =
       await pictures.keep(png, checked) else return "This browser wouldn't store the picture."
-    @entry.attach(digest, checked.header)
+    @entry.attach(digest, checked.size)
     none
   }
 
