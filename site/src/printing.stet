@@ -1,6 +1,6 @@
 // The sheets on the screen are the ones that print. The style sheet gives each a page of its own.
 import widgets/dialog
-import ./artwork/pictures
+import ./artwork/pictures { Showing }
 import ./desk
 import ./rules/figure { Figure }
 import ./rules/wording
@@ -23,36 +23,38 @@ pub action print(only_changed: Bool = false) {
   Window.print()
 }
 
+// Why a figure's artwork wouldn't be on the paper. Print gives its reasons in this order.
+type Lack = absent | unloaded | unusable | misshapen | blank
+
+table lack_in(showing: Showing) -> Lack? {
+  :drawn(_)  => none
+  :absent    => :absent
+  :unloaded  => :unloaded
+  :unusable  => :unusable
+  :misshapen => :misshapen
+  :blank(_)  => :blank
+}
+
+fn lack_of(figure: Figure) -> Lack? { lack_in(pictures.showing(figure)) }
+
+fn Lack.explain(self, figures: [Figure]) -> Text {
+  artwork = "The artwork of {wording.captions(figures)}"
+  match self {
+    :absent => "Sketches aren't printed, so a figure with no artwork is only a dashed outline."
+    :unloaded =>
+      "{artwork} is still loading, or it's missing from this browser and has to be attached again."
+    :unusable => "{artwork} is damaged, too large or unclear about which way up it is, so it has to be replaced."
+    :misshapen =>
+      "{artwork} is tagged for a quarter turn, so it would be out of shape. Attach it again."
+    :blank => "{artwork} is blank."
+  }
+}
+
 fn explain(lacking: [Figure]) -> Text {
   var notes = List<Text>()
-  if lacking.any(figure => figure.artwork is none) {
-    notes.push("Sketches aren't printed, so a figure with no artwork is only a dashed outline.")
-  }
-
-  unloaded = lacking.filter(figure => pictures.showing(figure) is :unloaded)
-  if not unloaded.is_empty() {
-    notes.push(
-      "The artwork of {wording.captions(unloaded)} is still loading, or it's missing from this browser and has to be attached again."
-    )
-  }
-
-  unusable = lacking.filter(figure => pictures.showing(figure) is :unusable)
-  if not unusable.is_empty() {
-    notes.push(
-      "The artwork of {wording.captions(unusable)} is damaged, too large or unclear about which way up it is, so it has to be replaced."
-    )
-  }
-
-  misshapen = lacking.filter(figure => pictures.showing(figure) is :misshapen)
-  if not misshapen.is_empty() {
-    notes.push(
-      "The artwork of {wording.captions(misshapen)} is tagged for a quarter turn, so it would be out of shape. Attach it again."
-    )
-  }
-
-  blank = lacking.filter(figure => pictures.showing(figure) is :blank(_))
-  if not blank.is_empty() {
-    notes.push("The artwork of {wording.captions(blank)} is blank.")
+  for lack in Lack.all {
+    figures = lacking.filter(figure => lack_of(figure) == lack)
+    if not figures.is_empty() { notes.push(lack.explain(figures)) }
   }
 
   notes.join(" ")
@@ -66,9 +68,7 @@ pub fn figures_without_artwork(only_changed: Bool) -> List<Figure> {
     desk.set.sheets
   }
 
-  sheets
-    .flat_map(sheet => sheet.figures())
-    .filter(figure => pictures.showing(figure) is not :drawn(_))
+  sheets.flat_map(sheet => sheet.figures()).filter(figure => lack_of(figure) is not none)
 }
 
 // The browser's own Print command should get the whole set again.
