@@ -22,6 +22,33 @@ pub fn LinkField.ids(self, own_id: Int?, brief: Brief) -> List<Int>? {
   if @picked.has(named.id) { @picked } else { @picked + [named.id] }
 }
 
+pub table link_label(bond: Bond) -> Str {
+  :sheet => "Same sheet as"
+  :scale => "Same scale as"
+}
+
+// Why a form leads to no brief. It gives the first of these that applies.
+pub type Mistake =
+  | bad_number
+  | unclear_links(List<Bond>)
+  | bad_scale
+  | stretched(suited_height: Mm)
+  | unmeasured
+
+pub fn Mistake.explain(self) -> Text {
+  match self {
+    :bad_number => "Give it a number from 1 to 999, with or without a letter, such as 7 or 7A."
+    :unclear_links(bonds) => {
+      fields = bonds.map(bond => "“{link_label(bond)}”").join(" and ")
+      "In {fields}, type another figure's number, pick one from the list, or clear the text."
+    }
+    :bad_scale => "A fixed scale has to be a whole number from 10 to 400. Leave it blank to let the page choose."
+    :stretched(height) =>
+      "At that width, the artwork needs a height of {mm(height)} mm, to within 1%."
+    :unmeasured => "Enter its width, height and lettering, with one decimal place at most, to see where it will go."
+  }
+}
+
 // `id` is none for a figure that's being added.
 pub data FigureForm {
   id: Int? = none,
@@ -155,22 +182,27 @@ pub fn FigureForm.taken_number(self, brief: Brief) -> Number? {
   if brief.figures.any(it => it.number == number and @id != it.id) { number } else { none }
 }
 
-pub fn FigureForm.brief(self, job: Job) -> Brief? {
-  claim (result is not none)
+pub fn FigureForm.brief(self, job: Job) -> Brief fails Mistake {
+  claim succeeds
     == (@figure(job) is some(figure)
       and promises.suits_its_artwork(figure)
       and is_understood(@same_sheet, figure.id, job.set.brief.figures)
       and is_understood(@same_scale, figure.id, job.set.brief.figures))
-  claim if result is some(after) { after.office == job.set.brief.office }
-  claim if result is some(after) and @figure(job) is some(figure) {
-    makes_all_shown(after.links, :sheet, figure.id, @same_sheet, job.set.brief.figures)
-      and makes_all_shown(after.links, :scale, figure.id, @same_scale, job.set.brief.figures)
+  claim if succeeds { result.office == job.set.brief.office }
+  claim if succeeds and @figure(job) is some(figure) {
+    makes_all_shown(result.links, :sheet, figure.id, @same_sheet, job.set.brief.figures)
+      and makes_all_shown(result.links, :scale, figure.id, @same_scale, job.set.brief.figures)
   }
 
-  figure = try @figure(job)
-  if figure.unstretched_height() is not none { return none }
-  same_sheet = try @same_sheet.ids(@id, job.set.brief)
-  same_scale = try @same_scale.ids(@id, job.set.brief)
+  if Number.parse(@number) is none { fail Mistake.bad_number }
+  (same_sheet, same_scale) = @linked_ids(job.set.brief)
+  if @has_bad_scale() { fail Mistake.bad_scale }
+  if @height is not none and @unstretched_height() is some(height) {
+    fail Mistake.stretched(height)
+  }
+
+  figure = @figure(job) else fail Mistake.unmeasured
+
   var brief = job.set.brief
   if @renumbers {
     editing.put_and_renumber(edit brief, figure)
@@ -181,6 +213,16 @@ pub fn FigureForm.brief(self, job: Job) -> Brief? {
   links.set_partners(edit brief, :sheet, figure.id, same_sheet)
   links.set_partners(edit brief, :scale, figure.id, same_scale)
   brief
+}
+
+// The figures that it's to share a sheet with, and those that it's to share a scale with.
+fn FigureForm.linked_ids(self, brief: Brief) -> (List<Int>, List<Int>) {
+  match (@same_sheet.ids(@id, brief), @same_scale.ids(@id, brief)) {
+    (some(same_sheet), some(same_scale)) => (same_sheet, same_scale)
+    (none, some(_)) => fail Mistake.unclear_links([:sheet])
+    (some(_), none) => fail Mistake.unclear_links([:scale])
+    (none, none) => fail Mistake.unclear_links([:sheet, :scale])
+  }
 }
 
 spec fn is_understood(field: LinkField, id: Int, listed: [Figure]) -> Bool {

@@ -262,7 +262,7 @@ test "whatever ids a job has, each new figure gets one of its own" (chosen: [u8;
 
   job.redo(pasting.brief_with(job, "2, 9, 9, 4\n1, 9, 9, 4\n3, 9, 9, 4\n4, 9, 9, 4"))
   form = FigureForm { number: "5", width: 9.0, height: 9.0, lettering: 4.0 }
-  job.redo(form.brief(job) else panic("the form is filled in"))
+  job.redo(form.brief(job))
   figures = job.set.brief.figures
   expect figures.size == 5 and not figures[1..].any(figure => ids.has(figure.id))
 }
@@ -345,7 +345,7 @@ fn edited(job: Job, kind: Edit, edit dice: Rng) -> Brief {
 
       if dice.chance(0.2) { form.same_sheet.picked = [chosen.id] }
       if dice.chance(0.4) { form.same_scale.picked = [link.ids[0]] }
-      brief = form.brief(job) else panic("the form is filled in")
+      brief = form.brief(job) catch _ { panic("the form is filled in") }
     }
     :remeasure => editing.put(edit brief, Figure { ..late, id: chosen.id, number: chosen.number })
     :reletter => editing.put(edit brief, Figure {

@@ -1,8 +1,9 @@
 // The one dialog that's open, if any.
 import ../desk
-import ../job { Job, Outcome }
+import ../job { Job }
 import ./amend_dialog { AmendDialog }
 import ./figure_dialog { FigureDialog }
+import ./forecast { Prospect }
 import ./job_menu { OpenDialog }
 import ./limits_dialog { LimitsDialog }
 import ./paste_dialog { PasteDialog }
@@ -17,8 +18,8 @@ pub fn close() { @opened = none }
 
 // Makes the change that the dialog has been previewing, if it can be made, and closes it. An offer
 // is only accepted by its own button, so that Enter in a field never unlocks a sheet.
-pub fn accept(take outcome: Outcome?) {
-  some(:ready(job)) = outcome else return
+pub fn accept(take prospect: Prospect) {
+  :known(:ready(job)) = prospect else return
   finish(job)
 }
 

@@ -3,14 +3,15 @@ import text_search
 import widgets/combobox { MultiSelect, Option }
 import widgets/dialog
 import ../desk
-import ../figure_form { FigureForm, LinkField }
+import ../figure_form { FigureForm, LinkField, link_label }
+import ../rules/brief { Bond }
 import ../rules/drawing_set { DrawingSet }
 import ../rules/editing
-import ../rules/figure { Figure, Number }
+import ../rules/figure { Figure }
 import ../rules/geometry { mm }
 import ./artwork_field { ArtworkField }
 import ./dialogs
-import ./forecast { Forecast }
+import ./forecast { Forecast, Prospect }
 import ./sheet_drawing { Frame, SheetDrawing }
 import ./unsaved { Unsaved }
 
@@ -18,6 +19,17 @@ fn form_for(id: Int?) -> FigureForm {
   figure =
     desk.brief.figures.first_where(it => id == it.id) else return FigureForm.next_in(desk.brief)
   FigureForm.about(figure, desk.brief)
+}
+
+fn read_form(entry: FigureForm, is_outdated: Bool) -> Prospect {
+  if is_outdated {
+    return :unknown(
+      "This figure has been changed or removed in another tab. Cancel, and start from how it is now."
+    )
+  }
+
+  brief = entry.brief(desk.job) catch mistake { return :unknown(mistake.explain()) }
+  :known(desk.job.outcome_of(brief))
 }
 
 pub view FigureDialog(id: Int?) {
@@ -28,27 +40,15 @@ pub view FigureDialog(id: Int?) {
 
   // Every field is saved, so an outdated form would take back another tab's change.
   live is_outdated = id is not none and form_for(id) != @as_opened
-  live outcome = if @is_outdated {
-    none
-  } else {
-    @entry.brief(desk.job).map(brief => desk.job.outcome_of(brief))
-  }
-
-  live unclear_links = [
-    ("“Same sheet as”", @entry.same_sheet),
-    ("“Same scale as”", @entry.same_scale),
-  ]
-    .filter(((_, field)) => field.ids(id, desk.brief) is none)
-    .map(((label, _)) => "{label}")
-
-  live is_ready = @outcome is some(:ready(_)) and not @is_reading
+  live prospect = read_form(@entry, @is_outdated)
+  live is_ready = @prospect is :known(:ready(_)) and not @is_reading
   live original = desk.brief.figures.first_where(it => id == it.id)?.number
   live title = @original?.caption() else "Add a figure"
   live is_locked =
     desk.set.sheets.any(sheet => sheet.is_locked and id is some(own) and sheet.has(own))
 
   fn save_and_go_on() {
-    some(:ready(job)) = copy @outcome else return
+    :known(:ready(job)) = copy @prospect else return
     desk.adopt(job)
     @entry = FigureForm.next_in(desk.brief)
     @inserted += 1
@@ -62,7 +62,7 @@ pub view FigureDialog(id: Int?) {
 
   if @entry != form_for(id) { <Unsaved/> }
   <dialog.AlertDialog class="wide-dialog" aria-label={@title} on.close={dialogs.close()}>
-    <form on.submit={dialogs.accept(@outcome)}>
+    <form on.submit={dialogs.accept(@prospect)}>
       <h2>{@title}</h2>
       <div class="two-sides">
         // A MultiSelect keeps its own copy of what's typed, which only a new key empties.
@@ -70,24 +70,14 @@ pub view FigureDialog(id: Int?) {
           <ArtworkField entry={edit @entry} is_reading={edit @is_reading}/>
         </Fields>
         <div class="preview">
-          if @outcome is some(:ready(job)) and @entry.figure(desk.job) is some(figure) {
+          if @prospect is :known(:ready(job)) and @entry.figure(desk.job) is some(figure) {
             <Landing set={job.set} id={figure.id}/>
           }
-          <Forecast outcome={@outcome} can_amend={not @is_reading} on.amend={dialogs.finish(value)}>
-            if @is_outdated {
-              "This figure has been changed or removed in another tab. Cancel, and start from how it is now."
-            } else if Number.parse(@entry.number) is none {
-              "Give it a number from 1 to 999, with or without a letter, such as 7 or 7A."
-            } else if not @unclear_links.is_empty() {
-              "In {@unclear_links.join(" and ")}, type another figure's number, pick one from the list, or clear the text."
-            } else if @entry.has_bad_scale() {
-              "A fixed scale has to be a whole number from 10 to 400. Leave it blank to let the page choose."
-            } else if @entry.height is not none and @entry.unstretched_height() is some(height) {
-              "At that width, the artwork needs a height of {mm(height)} mm, to within 1%."
-            } else {
-              "Enter its width, height and lettering, with one decimal place at most, to see where it will go."
-            }
-          </Forecast>
+          <Forecast
+            prospect={@prospect}
+            can_amend={not @is_reading}
+            on.amend={dialogs.finish(value)}
+          />
           if @is_locked and @is_ready {
             <p class="muted">"Its sheet is locked, so a change that prints needs an amendment."</p>
           }
@@ -139,8 +129,8 @@ view Fields(edit entry: FigureForm, children: view()) {
     <small class="span-all muted">
       "Measure it as drawn: a box round the whole figure, and the height of its smallest numeral."
     </small>
-    <Partners label="Same sheet as" own_id={@entry.id} field={edit @entry.same_sheet}/>
-    <Partners label="Same scale as" own_id={@entry.id} field={edit @entry.same_scale}/>
+    <Partners bond={:sheet} own_id={@entry.id} field={edit @entry.same_sheet}/>
+    <Partners bond={:scale} own_id={@entry.id} field={edit @entry.same_scale}/>
     <label>
       "Fixed scale (%)"
       <input
@@ -160,13 +150,14 @@ view Fields(edit entry: FigureForm, children: view()) {
 
 fn option(figure: Figure) -> Option { Option { value: "{figure.id}", label: figure.name() } }
 
-view Partners(label: Str, own_id: Int?, edit field: LinkField) {
+view Partners(bond: Bond, own_id: Int?, edit field: LinkField) {
+  live label = link_label(bond)
   live others = desk.brief.figures.filter(figure => own_id != figure.id)
 
   <div class="span-all partners">
-    <span aria-hidden="true">{label}</span>
+    <span aria-hidden="true">{@label}</span>
     <MultiSelect
-      aria-label={label}
+      aria-label={@label}
       aria-invalid={@field.ids(own_id, desk.brief) is none}
       chosen={@others.filter(figure => @field.picked.has(figure.id)).map(option)}
       options={@others.map(option).filter(it => text_search.contains(it.label, @field.typed))}

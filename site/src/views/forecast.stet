@@ -7,18 +7,26 @@ import ../rules/amendment { Amendment }
 import ../rules/problem { Problem }
 import ../rules/wording
 
+// What would come of a dialog's change, or else why that can't be worked out yet.
+pub type Prospect = known(Outcome) | unknown(reason: Text)
+
 // More obstacles than this are folded away under an offer, which they would crowd out.
 const max_unfolded = 3
 
-// `children` says what's still to be entered, while there's no outcome. `on.amend` sends the job
-// that an accepted offer makes.
-pub view Forecast(outcome: Outcome?, children: view(), on.amend: Job, can_amend: Bool = true) {
+// `on.amend` sends the job that an accepted offer makes. `is_mistake` shows the reason for an
+// unknown prospect as an error, and not as a hint.
+pub view Forecast(
+  prospect: Prospect,
+  on.amend: Job,
+  can_amend: Bool = true,
+  is_mistake: Bool = false,
+) {
   <div class="forecast" aria-live="polite">
-    match outcome {
-      none => <p class="muted">children()</p>
-      some(:ready(job)) => <p>{wording.forecast(desk.set, job.set)}</p>
-      some(:refused(problems)) => <Obstacles problems={problems}/>
-      some(:offered(offer)) => {
+    match prospect {
+      :unknown(reason) => <p class="muted"><span class.danger={is_mistake}>{reason}</span></p>
+      :known(:ready(job)) => <p>{wording.forecast(desk.set, job.set)}</p>
+      :known(:refused(problems)) => <Obstacles problems={problems}/>
+      :known(:offered(offer)) => {
         <div class="offer">
           <Terms offer={offer}/>
           <button

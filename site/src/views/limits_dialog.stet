@@ -8,7 +8,7 @@ import ../rules/office { CaptionHeight, Format, LargestScale, Margin, Office, Pa
 import ../rules/promises
 import ../rules/sheet { Sheet }
 import ./dialogs
-import ./forecast { Forecast }
+import ./forecast { Forecast, Prospect }
 import ./sheet_drawing { SheetDrawing }
 import ./unsaved { Unsaved }
 
@@ -53,17 +53,32 @@ fn LimitsForm.office(self) -> Office? {
   }
 }
 
+fn read_form(entry: LimitsForm, is_outdated: Bool) -> Prospect {
+  if is_outdated {
+    return :unknown(
+      "The limits have been changed in another tab. Cancel, and start from how they are now."
+    )
+  }
+
+  if entry.has_narrow_gap() {
+    return :unknown(
+      "The gap has to be over {mm(leading)} mm. A caption is {mm(leading)} mm from its own figure, and has to be farther than that from any other."
+    )
+  }
+
+  office = entry.office() else return :unknown(
+    "Fill in every limit, with one decimal place at most. A margin can be up to 90 mm, a gap 3.1 to 90 mm, a caption 1 to 30 mm, and the largest scale 10 to 400%."
+  )
+  :known(desk.job.outcome_of(Brief { ..desk.brief, office }))
+}
+
 pub view LimitsDialog() {
   var entry = LimitsForm(desk.office)
   var as_opened = desk.office
 
   // Every field is saved, so an outdated form would take back another tab's change.
   live is_outdated = desk.office != @as_opened
-  live outcome = if @is_outdated {
-    none
-  } else {
-    @entry.office().map(office => desk.job.outcome_of(Brief { ..desk.brief, office }))
-  }
+  live prospect = read_form(@entry, @is_outdated)
 
   if @entry != LimitsForm(desk.office) { <Unsaved/> }
   <dialog.AlertDialog
@@ -71,12 +86,12 @@ pub view LimitsDialog() {
     aria-label="The office's limits"
     on.close={dialogs.close()}
   >
-    <form on.submit={dialogs.accept(@outcome)}>
+    <form on.submit={dialogs.accept(@prospect)}>
       <h2>"The office's limits"</h2>
       <div class="two-sides">
         <Fields entry={edit @entry}/>
         <div class="preview">
-          if @outcome is some(:ready(job)) {
+          if @prospect is :known(:ready(job)) {
             format = job.set.brief.office.format
             first: read Sheet? = job.set.sheets.first()
             <SheetDrawing
@@ -86,15 +101,7 @@ pub view LimitsDialog() {
             />
             <p class="landing">"{format.sight().extent().text()} inside the margins"</p>
           }
-          <Forecast outcome={@outcome} on.amend={dialogs.finish(value)}>
-            if @is_outdated {
-              "The limits have been changed in another tab. Cancel, and start from how they are now."
-            } else if @entry.has_narrow_gap() {
-              "The gap has to be over {mm(leading)} mm. A caption is {mm(leading)} mm from its own figure, and has to be farther than that from any other."
-            } else {
-              "Fill in every limit, with one decimal place at most. A margin can be up to 90 mm, a gap 3.1 to 90 mm, a caption 1 to 30 mm, and the largest scale 10 to 400%."
-            }
-          </Forecast>
+          <Forecast prospect={@prospect} on.amend={dialogs.finish(value)}/>
         </div>
       </div>
       <footer>
@@ -106,7 +113,9 @@ pub view LimitsDialog() {
           "Use the usual limits"
         </button>
         <button type="button" class="ghost" on.click={dialogs.close()}>"Cancel"</button>
-        <button class="primary" disabled={@outcome is not some(:ready(_))}>"Apply and redo"</button>
+        <button class="primary" disabled={@prospect is not :known(:ready(_))}>
+          "Apply and redo"
+        </button>
       </footer>
     </form>
   </dialog.AlertDialog>

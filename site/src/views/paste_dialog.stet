@@ -1,33 +1,32 @@
 // Takes many figures at once, as lines of text.
 import widgets/dialog
 import ../desk
-import ../job { Job, Outcome }
+import ../job { Job }
 import ../pasting
 import ./dialogs
-import ./forecast { Forecast }
+import ./forecast { Forecast, Prospect }
 import ./unsaved { Unsaved }
 
 // This outlasts the dialog, which may be closed by mistake, or to change a limit.
 var typed = ""
 
-// The outcome of the list, or else what's wrong with it.
-fn read_list(text: Str) -> (Outcome?, Text) {
+fn read_list(text: Str) -> Prospect {
   if text.is_blank() {
-    return (none, "A figure that's already in the job gets the new measurements.")
+    return :unknown("A figure that's already in the job gets the new measurements.")
   }
 
   brief = pasting.brief_with(desk.job, text) catch bad {
-    return (none, "Line {bad.line_number}: {bad.reason}.")
+    return :unknown("Line {bad.line_number}: {bad.reason}.")
   }
 
-  (desk.job.outcome_of(brief), "")
+  :known(desk.job.outcome_of(brief))
 }
 
 pub view PasteDialog() {
-  live reading = read_list(@typed)
+  live prospect = read_list(@typed)
 
   fn add() {
-    some(:ready(job)) = copy @reading.0 else return
+    :known(:ready(job)) = copy @prospect else return
     finish(job)
   }
 
@@ -55,12 +54,10 @@ pub view PasteDialog() {
       <small class="muted">
         "One figure to a line, in millimetres. Rows copied from a spreadsheet work too, and the title is optional."
       </small>
-      <Forecast outcome={@reading.0} on.amend={finish(value)}>
-        <span class.danger={not @typed.is_blank()}>{@reading.1}</span>
-      </Forecast>
+      <Forecast prospect={@prospect} is_mistake={not @typed.is_blank()} on.amend={finish(value)}/>
       <footer>
         <button type="button" class="ghost" on.click={dialogs.close()}>"Cancel"</button>
-        <button class="primary" disabled={@reading.0 is not some(:ready(_))}>
+        <button class="primary" disabled={@prospect is not :known(:ready(_))}>
           "Add and arrange"
         </button>
       </footer>

@@ -8,7 +8,11 @@ const list = "Number, width, height, lettering, title"
 test "an empty job is filled from a list, once its mistakes are mended" {
   tab = open_with([])
   tab.click("Paste a list")
+  expect tab.texts(css(".forecast"))
+    == ["A figure that's already in the job gets the new measurements."]
+  expect tab.count(css(".forecast .danger")) == 0
   tab.type(list, "1, 170, 240, 3.2\n2, 170, tall, 3.2")
+  expect tab.count(css(".forecast .danger")) == 1
   expect tab.is_visible("Line 2: “tall” isn't a height such as 120 or 84.5.")
     and tab.is_disabled("Add and arrange")
   tab.type(list, "1, 170, 240, 3.2\n2, 300, 300, 3.2")
