@@ -1,5 +1,7 @@
 import test_tabs { TabStorageArea, css, open_tab, role }
-import ./steps { describe_figure, details, drawn_sheets, listed, open_six, scales, sideways_sheets }
+import ./steps {
+  describe_figure, details, drawn_sheets, listed, locked_sheets, open_six, scales, sideways_sheets,
+}
 
 with test_tabs
 
@@ -43,9 +45,9 @@ test "a lock is kept through a reload" {
   tab = open_tab("/")
   tab.click("Lock sheet 2")
   tab.reload()
-  expect tab.texts(css(".sheet.locked h3")) == ["Sheet 2"]
+  expect locked_sheets(tab) == ["Sheet 2"]
   tab.click("Unlock sheet 2")
-  expect tab.count(css(".sheet.locked")) == 0
+  expect locked_sheets(tab).is_empty()
 }
 
 test "steps are undone and redone, by button or by key" {
@@ -54,19 +56,19 @@ test "steps are undone and redone, by button or by key" {
   tab.click("Lock sheet 2")
   tab.click("Lock sheet 5")
   tab.click("Undo")
-  expect tab.texts(css(".sheet.locked h3")) == ["Sheet 2"]
+  expect locked_sheets(tab) == ["Sheet 2"]
   tab.press("ctrl+z")
-  expect tab.count(css(".sheet.locked")) == 0
+  expect locked_sheets(tab).is_empty()
   tab.press("ctrl+shift+z")
   tab.click("Redo")
-  expect tab.texts(css(".sheet.locked h3")) == ["Sheet 2", "Sheet 5"]
+  expect locked_sheets(tab) == ["Sheet 2", "Sheet 5"]
 }
 
 test "two tabs share the job, and neither can undo the other's work" {
   (first, second) = (open_tab("/"), open_tab("/"))
   first.click("Lock sheet 1")
   second.click("Lock sheet 2")
-  expect first.texts(css(".sheet.locked h3")) == ["Sheet 1", "Sheet 2"]
+  expect locked_sheets(first) == ["Sheet 1", "Sheet 2"]
   expect first.is_disabled("Undo")
 }
 
@@ -78,7 +80,7 @@ test "a saved job that breaks a promise isn't shown" {
   area: TabStorageArea = each(:unsent, :local)
   tab.store(area, "job", saved.replace(`"min_lettering":3.2`, `"min_lettering":4.5`))
   tab.reload()
-  expect tab.has_text(role(:alert), "couldn't be read") and tab.count(css(".sheet.locked")) == 0
+  expect tab.has_text(role(:alert), "couldn't be read") and locked_sheets(tab).is_empty()
 }
 
 test "a job is taken up from where earlier versions kept it" {
@@ -89,7 +91,7 @@ test "a job is taken up from where earlier versions kept it" {
   tab.reload()
   tab.click("Lock sheet 3")
   tab.reload()
-  expect tab.texts(css(".sheet.locked h3")) == ["Sheet 1", "Sheet 3"]
+  expect locked_sheets(tab) == ["Sheet 1", "Sheet 3"]
   expect tab.value("Job title") == "Hinge"
 }
 

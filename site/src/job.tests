@@ -66,7 +66,7 @@ test "each step of a session is refused only if it has to be, or takes the fewes
       }
       :ready(next) => {
         expect next.set.sheets.size == fewest
-        expect locked_sheets(next) == locked_sheets(job)
+        expect locked_as_printed(next) == locked_as_printed(job)
         expect_old_sheets_accounted_for(next)
         expect_no_needless_enlargement(next)
         job = next
@@ -151,7 +151,7 @@ test "with many scales fixed, one more is kept, offered, or refused by its figur
       :ready(next) => {
         expect not (is_locked and is_rescaled)
         expect next.set.sheets.size == plain_model.fewest_sheets(brief, previous: job.set)
-        expect locked_sheets(next) == locked_sheets(job)
+        expect locked_as_printed(next) == locked_as_printed(job)
         job = next
       }
     }
@@ -205,11 +205,18 @@ fn fingerprint(session_count: Int, kinds: [Edit]) -> Text {
   codec.hex(digest.digest()[..8])
 }
 
+// The dice pick an edit by its place in this list, so the digest below rests on its order.
+const edits_before_fixed_scales: List<Edit> = [
+  :insert, :insert_and_renumber, :remeasure, :reletter, :swap_artwork, :renumber, :retitle,
+  :toggle_upright, :remove, :close_gaps, :link, :link_several, :unlink, :set_gap,
+  :widen_gap_a_little, :set_min_lettering, :set_largest_scale, :set_format,
+]
+
 // The last version without fixed scales gave this digest. A change to how sessions are generated
 // gives another, so take that from the code as it was before any other change.
 test "a job with no fixed scale is arranged just as it was before there were any" {
   set_time_limit(120s)
-  expect fingerprint(40, Edit.all[..Int(Edit.fix_scale)]) == "8ccc1e464e10c5c2"
+  expect fingerprint(40, edits_before_fixed_scales) == "8ccc1e464e10c5c2"
 }
 
 fn is_revised(now: Figure, was: Figure) -> Bool {
@@ -267,8 +274,8 @@ test "whatever ids a job has, each new figure gets one of its own" (chosen: [u8;
   expect figures.size == 5 and not figures[1..].any(figure => ids.has(figure.id))
 }
 
-// This leaves out what never prints.
-fn locked_sheets(job: Job) -> List<Sheet> {
+// The locked sheets, without what never prints.
+fn locked_as_printed(job: Job) -> List<Sheet> {
   var sheets = job.set.sheets.filter(sheet => sheet.is_locked)
   for edit sheet in sheets {
     for edit placed in sheet.placements { placed.figure = plain_model.printed(placed.figure) }
@@ -309,7 +316,8 @@ fn expect_no_needless_enlargement(job: Job) {
   brief = job.set.brief
   for placed in job.set.sheets.flat_map(sheet => sheet.placements) {
     if placed.scale > brief.office.largest_scale {
-      expect placed.scale == plain_model.smallest_scale(brief, placed.figure, locked_sheets(job))
+      expect placed.scale
+        == plain_model.smallest_scale(brief, placed.figure, locked_as_printed(job))
     }
   }
 }

@@ -4,7 +4,7 @@ import test_tabs { BrowserTab, css, open_tab, role, wait }
 import ./artwork/example_pngs { png_of }
 import ./job { Job }
 import ./rules/brief { Brief }
-import ./rules/examples { drawn }
+import ./rules/examples { drawn, half }
 import ./rules/figure { Figure }
 import ./rules/office { Office }
 
@@ -22,8 +22,11 @@ pub fn open_job(job: Job) -> BrowserTab {
 }
 
 // Three sheets, each filled by two figures at 100%. They could shrink to 80%.
-pub fn open_six() -> BrowserTab {
-  open_with(List.filled_by(6, index => drawn("{index + 1}", 170.0, 115.0, lettering: 4.0)))
+pub fn open_six() -> BrowserTab { open_with(List.filled_by(6, index => half("{index + 1}"))) }
+
+// FIG. 1 is upright at 55%, and FIG. 2 is sideways at 63%.
+pub fn open_two() -> BrowserTab {
+  open_with([drawn("1", 300.0, 440.0), drawn("2", 400.0, 100.0)])
 }
 
 pub fn lock_all(tab: BrowserTab) {

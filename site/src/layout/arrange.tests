@@ -1,6 +1,6 @@
 import random
 import ../rules/brief { Link }
-import ../rules/examples { drawn, fixed_at }
+import ../rules/examples { drawn, fixed_at, half }
 import ../rules/figure { Figure, Lettering }
 import ../rules/geometry { Extent, Length, Mm }
 import ../rules/office { Office }
@@ -77,9 +77,6 @@ test "a brief that contradicts itself is refused" {
   expect outcome([], office: Office { min_lettering: 5.1 })
     .starts_with("Captions are lettering too")
 }
-
-// Two of these fill a sheet, at 100%. They could shrink to 80%.
-fn half(number: Str) -> Figure { drawn(number, 170.0, 115.0, lettering: 4.0) }
 
 test "a fixed figure doesn't grow into spare room, and the others do" {
   expect outcome([fixed_at(85, half("1")), half("2")]) == "1@85 2@100"

@@ -1,5 +1,5 @@
 import ../rules/editing
-import ../rules/examples { drawn }
+import ../rules/examples { drawn, half }
 import ../rules/figure { Artwork }
 import ./arrange { arrange }
 
@@ -23,9 +23,7 @@ fn renumber(edit brief: Brief, id: Int, label: Str) {
 
 fn number(label: Str) -> Number { Number.parse(label) else panic("not a figure's number") }
 
-fn halves() -> Sheet {
-  locked_with(["8", "9"].map(label => drawn(label, 170.0, 115.0, lettering: 4.0)))
-}
+fn halves() -> Sheet { locked_with(["8", "9"].map(half)) }
 
 test "a longer caption is centred 3 mm under its figure, and nothing else moves" {
   sheet = amended(halves(), it => renumber(edit it, 9, "10"))

@@ -1,14 +1,11 @@
 import random
 import ../rules/brief { Link }
-import ../rules/examples { drawn, fixed_at }
+import ../rules/examples { drawn, fixed_at, half }
 import ../rules/figure { Figure }
 import ../rules/problem { Refusal }
 import ./arrange { arrange }
 import ./briefs { likely_brief, summary, varied_brief, varied_figure }
 import ./plain_model
-
-// Two of these fill a sheet, at 100%. They could shrink to 80%.
-fn half(number: Str) -> Figure { drawn(number, 170.0, 115.0, lettering: 4.0) }
 
 // Locks the middle one of three sheets, changes the brief, and redoes the rest.
 fn redone(change: fn(edit Brief)) -> Text {

@@ -1,16 +1,14 @@
 import ../rules/brief { Link }
 import ../rules/changes { changes_between }
-import ../rules/examples { drawn }
+import ../rules/examples { drawn, half, unshrinkable_half }
 import ../rules/figure { Figure }
 import ./arrange { arrange }
 import ./briefs { likely_brief, summary }
 
-fn half(number: Str) -> Figure { drawn(number, 170.0, 115.0, lettering: 3.2) }
-
 test "a late figure gets a sheet of its own, and doesn't push the rest along" {
-  var brief = Brief { figures: ["1", "2", "3", "4", "5", "6"].map(half) }
+  var brief = Brief { figures: ["1", "2", "3", "4", "5", "6"].map(unshrinkable_half) }
   baseline = arrange(brief)
-  brief.figures.insert(2, half("2A"))
+  brief.figures.insert(2, unshrinkable_half("2A"))
   expect summary(arrange(brief)) == "1@100 2@100 | 2A@100 3@100 | 4@100 5@100 | 6@100"
   expect summary(arrange(brief, baseline: baseline))
     == "1@100 2@100 | 2A@100 | 3@100 4@100 | 5@100 6@100"
@@ -38,28 +36,34 @@ test "a seen sheet gives way to a fixed scale, and its views find their own once
 }
 
 test "a seen sheet stays if a figure is fixed at the scale that it has" {
-  var brief = Brief { figures: ["1", "2", "2A", "3", "4"].map(half) }
-  sent = arrange(brief, baseline: arrange(Brief { figures: ["1", "2", "3", "4"].map(half) }))
+  var brief = Brief { figures: ["1", "2", "2A", "3", "4"].map(unshrinkable_half) }
+  sent = arrange(brief, baseline: arrange(Brief {
+    figures: ["1", "2", "3", "4"].map(unshrinkable_half),
+  }))
+
   brief.figures[3].fixed_scale = 100
   expect summary(arrange(brief)) == "1@100 2@100 | 2A@100 3@100 | 4@100"
   expect changes_between(sent, arrange(brief, baseline: sent)).is_empty()
 }
 
 test "or if it's cleared while a lock holds that scale" {
-  var brief = Brief { figures: ["1", "2", "2A", "3", "4"].map(half) }
+  var brief = Brief { figures: ["1", "2", "2A", "3", "4"].map(unshrinkable_half) }
   brief.links.push(Link { bond: :scale, ids: [1, 1002, 3] })
   brief.figures[0].fixed_scale = 100
-  var sent = arrange(brief, baseline: arrange(Brief { figures: ["1", "2", "3", "4"].map(half) }))
+  var sent = arrange(brief, baseline: arrange(Brief {
+    figures: ["1", "2", "3", "4"].map(unshrinkable_half),
+  }))
+
   sent.set_locked(0, true)
   brief.figures[0].fixed_scale = none
   expect changes_between(sent, arrange(brief, previous: sent, baseline: sent)).is_empty()
 }
 
 test "a seen sheet stays if a figure after its first is entered again as it was" {
-  var brief = Brief { figures: ["1", "2", "3", "4"].map(half) }
+  var brief = Brief { figures: ["1", "2", "3", "4"].map(unshrinkable_half) }
   baseline = arrange(brief)
   brief.figures[3].id = 9
-  brief.figures.insert(2, half("2A"))
+  brief.figures.insert(2, unshrinkable_half("2A"))
   expect summary(arrange(brief, baseline: baseline)) == "1@100 2@100 | 2A@100 | 3@100 4@100"
 }
 
@@ -87,7 +91,7 @@ test "keeping sheets steady never costs a sheet, or gets a brief refused" (
 test "late figures are split so that a scale they share with a seen sheet can stay" {
   var brief = Brief { figures: [drawn("1", 170.0, 240.0, lettering: 4.0)] }
   baseline = arrange(brief)
-  brief.figures.push(drawn("2", 170.0, 115.0, lettering: 4.0))
+  brief.figures.push(half("2"))
   brief.figures.push(drawn("3", 170.0, 130.0, lettering: 3.2))
   brief.figures.push(drawn("4", 170.0, 100.0, lettering: 3.2))
   brief.links.push(Link { bond: :scale, ids: [1, 2] })
@@ -96,7 +100,7 @@ test "late figures are split so that a scale they share with a seen sheet can st
 }
 
 test "a seen sheet is spread out for a wider gap, even though its figures still fit" {
-  var brief = Brief { figures: [half("1"), drawn("2", 170.0, 105.0, lettering: 3.2)] }
+  var brief = Brief { figures: [unshrinkable_half("1"), drawn("2", 170.0, 105.0, lettering: 3.2)] }
   baseline = arrange(brief)
   expect baseline.sheets[0].placements.map(it => it.outline.top) == [35.5, 171.5]
   brief.office.gap = 18.0

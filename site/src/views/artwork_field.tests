@@ -2,7 +2,9 @@ import test_tabs { BrowserTab, becomes_true, css, role }
 import ../artwork/example_pngs { damaged_png, png_of, png_with, small_png, tagged }
 import ../rules/examples { drawn }
 import ../rules/figure { Artwork, Figure }
-import ../steps { attach, describe_figure, open_six, open_with, open_with_artwork, paste_list }
+import ../steps {
+  attach, describe_figure, details, open_six, open_with, open_with_artwork, paste_list,
+}
 
 with test_tabs
 
@@ -28,7 +30,7 @@ test "new artwork changes a sheet, so a locked one refuses it" {
   expect tab.is_disabled("Save and redo the rest")
   tab.click("Unlock sheet 1 now")
   tab.click("Save and redo the rest")
-  expect tab.texts(css(".changes .detail")) == ["FIG. 1 is revised."]
+  expect details(tab) == ["FIG. 1 is revised."]
 }
 
 test "another kind of file is turned down" {

@@ -1,5 +1,5 @@
 import test_tabs { css }
-import ../steps { describe_figure, drawn_sheets, insert, open_six }
+import ../steps { describe_figure, details, drawn_sheets, insert, open_six }
 
 with test_tabs
 
@@ -52,7 +52,7 @@ test "a new figure isn't mistaken for one that was removed" {
   tab.click("Edit FIG. 6")
   tab.click("Remove")
   insert(tab, "6", "170", "100", "4")
-  expect tab.texts(css(".changes .detail")) == ["Gains FIG. 6. Loses the old FIG. 6."]
+  expect details(tab) == ["Gains FIG. 6. Loses the old FIG. 6."]
 }
 
 test "renumbered figures end the list, even one that has moved to another sheet" {

@@ -1,10 +1,10 @@
 import random
 import test_tabs { BrowserTab, css, open_tab, role }
-import ../rules/examples { drawn }
+import ../rules/examples { drawn, half }
 import ../steps {
-  amend, describe_figure, describe_late_figure, drawn_sheets, fix_scale, insert, locked_sheets,
-  marked_sheets, offer, open_six_locked, on_paper, open_file, open_six, open_with,
-  open_with_artwork, paste_list, scales, type_fixed_scale,
+  amend, describe_figure, describe_late_figure, details, drawn_sheets, fix_scale, insert,
+  locked_sheets, marked_sheets, obstacles, offer, on_paper, open_file, open_six, open_six_locked,
+  open_with, open_with_artwork, paste_list, scales, sideways_sheets, type_fixed_scale,
 }
 
 with test_tabs
@@ -171,7 +171,7 @@ test "a figure is kept upright, and its form remembers that" {
   tab.click("Edit FIG. 1")
   tab.click("Never turn it sideways")
   tab.click("Save and redo the rest")
-  expect tab.texts(css(".changes .detail")) == ["Now upright. FIG. 1 goes from 100% to 68%."]
+  expect details(tab) == ["Now upright. FIG. 1 goes from 100% to 68%."]
   expect tab.attribute("Edit FIG. 1", "data-tip") == "FIG. 1: 68%, 3.4 mm numerals"
   tab.press_in("Edit FIG. 1", "enter")
   expect tab.is_checked("Never turn it sideways")
@@ -199,7 +199,7 @@ test "a late figure that's too large at a locked sheet's scale blames the lock" 
   describe_figure(tab, "7", "200", "280", "4")
   tab.type(role(:field, "Same scale as"), "2")
   tab.click(role(:option, "FIG. 2"))
-  expect tab.texts(css(".problem p")) == [
+  expect obstacles(tab) == [
     "Sheet 1 is locked, and has FIG. 2 at 100%. FIG. 7 shares that scale, which is too large for its own sheet.",
   ]
   tab.click("Unlock sheet 1 now")
@@ -252,7 +252,7 @@ test "a large fixed scale turns its sheet, until it's too large for one" {
   tab = open_six()
   fix_scale(tab, "3", "120")
   expect drawn_sheets(tab).starts_with("1 2 | 3 | 4") and tab.count(css(".sheet")) == 4
-  expect tab.texts(css(".sheet:has(header .muted) h3")) == ["Sheet 2"]
+  expect sideways_sheets(tab) == ["Sheet 2"]
   expect on_paper(tab, "3") == "138 × 204"
   fix_scale(tab, "3", "140")
   expect tab.count(css(".sheet")) == 4 and on_paper(tab, "3") == "161 × 238"
@@ -380,7 +380,7 @@ test "other text there stops the save, until the field is emptied" {
 }
 
 test "a new figure shares the sheet that's left typed, and the next one starts with none" {
-  tab = open_with(["1", "2"].map(number => drawn(number, 170.0, 115.0, lettering: 4.0)))
+  tab = open_with(["1", "2"].map(half))
   tab.click("Add figure")
   describe_figure(tab, "3", "170", "115", "4")
   tab.type(role(:field, "Same sheet as"), "2")

@@ -2,9 +2,9 @@ import test_tabs { BrowserTab, css, open_tab }
 import ../artwork/example_pngs { png_of }
 import ../rules/examples { drawn }
 import ../steps {
-  amend, attach, describe_late_figure, drawn_sheets, fix_scale, listed, lock_all, locked_sheets,
-  marked_sheets, obstacles, offer, on_paper, open_six_locked, open_with, open_with_artwork,
-  paste_list, scales, sideways_sheets, type_fixed_scale,
+  amend, attach, describe_late_figure, details, drawn_sheets, fix_scale, listed, lock_all,
+  locked_sheets, marked_sheets, obstacles, offer, on_paper, open_six_locked, open_with,
+  open_with_artwork, paste_list, scales, sideways_sheets, type_fixed_scale,
 }
 
 with test_tabs
@@ -86,7 +86,7 @@ test "so is lettering, unless it would be too small" {
   tab.click(amend)
   expect drawn_sheets(tab) == "1 2 | 3 | 4 | 5 6" and locked_sheets(tab) == ["Sheet 1", "Sheet 4"]
   expect tab.attribute("Edit FIG. 3", "data-tip") == "FIG. 3: 104%, 3.2 mm numerals"
-  expect tab.texts(css(".sheet:has(header .muted) h3")) == ["Sheet 2"]
+  expect sideways_sheets(tab) == ["Sheet 2"]
 }
 
 test "a sheet whose longer caption has no room is reopened" {
@@ -190,7 +190,7 @@ test "a locked figure is fixed at its scale, or cleared, freely, and another sca
   tab.click(amend)
   expect on_paper(tab, "5") == "153 × 103.5" and locked_sheets(tab) == ["Sheet 1", "Sheet 2"]
   expect listed(tab) == ["Sheet 3 redrawn"]
-  expect tab.texts(css(".changes .detail")) == ["FIG. 5 goes from 100% to 90%."]
+  expect details(tab) == ["FIG. 5 goes from 100% to 90%."]
 }
 
 test "a fixed scale that no sheet could take gets no offer" {

@@ -1,8 +1,8 @@
 import test_tabs { BrowserTab, TabStorageArea, css, open_tab, role, wait }
 import ../artwork/example_pngs { png_of }
-import ../rules/examples { drawn }
 import ../steps {
-  attach, drawn_sheets, insert, open_file, open_six, open_with, paste_list, start_opening,
+  attach, drawn_sheets, insert, locked_sheets, open_file, open_six, open_two, paste_list,
+  start_opening,
 }
 
 with test_tabs
@@ -27,7 +27,7 @@ test "a saved job opens in another browser, with its locks, changes and artwork"
   other = open_tab("/", browser: "phone")
   open_file(other, file.text())
   expect drawn_sheets(other) == "1 2 | 3 4 | 5 6" and other.value("Job title") == "Door hinge"
-  expect other.texts(css(".sheet.locked h3")) == ["Sheet 3"]
+  expect locked_sheets(other) == ["Sheet 3"]
   expect other.texts(css(".changes strong")) == ["Sheet 1"] and other.count(css("image")) == 1
 }
 
@@ -61,7 +61,7 @@ test "a job is only replaced after a yes, and Undo brings it back" {
 }
 
 test "the placements download with their measurements" {
-  tab = open_with([drawn("1", 300.0, 440.0), drawn("2", 400.0, 100.0)])
+  tab = open_two()
   choose(tab, "Download placements (CSV)")
   expect tab.downloads()[0].text().lines()[1..]
     == ["FIG. 1,,1,0,55,27.5,35,165,242,100.2,280", "FIG. 2,,2,90,63,74.5,34,63,252,140.5,150.3"]

@@ -1,6 +1,9 @@
 import test_tabs { css }
 import ../rules/examples { drawn }
-import ../steps { details, drawn_sheets, insert, listed, open_six, open_with, scales }
+import ../steps {
+  details, drawn_sheets, insert, listed, locked_sheets, open_six, open_six_locked, open_with,
+  scales,
+}
 
 with test_tabs
 
@@ -69,13 +72,12 @@ test "the usual limits put back a margin, and keep the paper" {
 }
 
 test "a double click unlocks only the sheet that it was aimed at" {
-  tab = open_six()
-  for number in 1..=3 { tab.click("Lock sheet {number}") }
+  tab = open_six_locked()
   tab.click("Limits")
   tab.type("Top margin (mm)", "20")
   tab.double_click("Unlock sheet 1 now")
   tab.click("Cancel")
-  expect tab.texts(css(".sheet.locked h3")) == ["Sheet 2", "Sheet 3"]
+  expect locked_sheets(tab) == ["Sheet 2", "Sheet 3"]
 }
 
 test "each limit is kept as it was entered" {
@@ -126,5 +128,5 @@ test "a job that was saved with no gap opens unchanged, and its figures can be e
   tab.click("Edit FIG. 3")
   tab.type("Width (mm)", "160")
   tab.click("Save and redo the rest")
-  expect drawn_sheets(tab) == "1 2 | 3 4" and tab.texts(css(".sheet.locked h3")) == ["Sheet 1"]
+  expect drawn_sheets(tab) == "1 2 | 3 4" and locked_sheets(tab) == ["Sheet 1"]
 }

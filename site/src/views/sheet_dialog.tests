@@ -1,12 +1,7 @@
-import test_tabs { BrowserTab, css }
-import ../rules/examples { drawn }
-import ../steps { open_with }
+import test_tabs { css }
+import ../steps { locked_sheets, open_two }
 
 with test_tabs
-
-fn open_two() -> BrowserTab {
-  open_with([drawn("1", 300.0, 440.0), drawn("2", 400.0, 100.0)])
-}
 
 test "each sheet's measurements are given, and it can be locked from there" {
   tab = open_two()
@@ -20,7 +15,7 @@ test "each sheet's measurements are given, and it can be locked from there" {
   expect tab.is_disabled("Next sheet") and tab.texts(css("dialog .heading")) == ["2/2"]
   tab.click(css("dialog .lock"))
   tab.click("Close")
-  expect tab.texts(css(".sheet.locked h3")) == ["Sheet 2"]
+  expect locked_sheets(tab) == ["Sheet 2"]
 }
 
 test "a sideways figure, its numerals and its caption are drawn to those measurements" {

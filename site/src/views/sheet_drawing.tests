@@ -3,14 +3,9 @@ import test_tabs { BrowserTab, css }
 import ../artwork/example_pngs { png_of }
 import ../rules/examples { drawn }
 import ../rules/figure { Artwork, Figure }
-import ../steps { attach, open_with }
+import ../steps { attach, open_two, open_with }
 
 with test_tabs
-
-// FIG. 1 is upright at 55%, and FIG. 2 is sideways at 63%.
-fn open_two() -> BrowserTab {
-  open_with([drawn("1", 300.0, 440.0), drawn("2", 400.0, 100.0)])
-}
 
 // The left, top, width and height of part of a sheet, in millimetres. There are 96 pixels to the
 // inch.
