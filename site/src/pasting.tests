@@ -16,7 +16,7 @@ expect pasted("1, 80, 60, 4\n\n1, 80, 60, 4") == "3: FIG. 1 is listed twice"
 expect pasted("1, 80, 0, 4") == "1: “0” isn't a height such as 120 or 84.5"
 expect pasted("1, 80, 60") == "1: it needs a number, a width, a height and a lettering height"
 
-test "a figure that's already there keeps its id and its title" {
+test "a pasted figure that's already in the job keeps its id and its title" {
   var job = Job()
   job.redo(brief_with(job, "1, 80, 60, 4, Pin"))
   figures = brief_with(job, "2, 10, 10, 4\n1, 90, 60, 4").figures
@@ -40,7 +40,7 @@ test "a heading with other columns or units isn't passed over" {
     == "1: the columns have to be number, width, height and lettering, in millimetres"
 }
 
-test "nor is one that gives its unit in another column, or in a second row" {
+test "a heading that gives its unit in another column, or in a second row, is refused" {
   expect pasted("Figure (inches), Width, Height, Lettering\n1, 8, 6, 4")
     .starts_with("1: the columns")
   expect pasted("Figure, Width, Height, Lettering\n, in, in, in\n1, 8, 6, 4")

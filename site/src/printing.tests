@@ -23,7 +23,7 @@ test "every sheet prints at its true size, with nothing else, even from the tabl
   expect paper_size(tab) == ["210.0", "297.0"]
 }
 
-test "so does a Letter sheet" {
+test "a Letter sheet prints at its true size" {
   tab = open_six()
   tab.click("Limits")
   tab.type("Paper", "Letter")
@@ -60,7 +60,7 @@ test "Print says so before it leaves out a figure's artwork" {
   expect tab.is_visible("Print without the artwork of FIG. 1?")
 }
 
-test "it only asks about the sheets that are being printed" {
+test "Print only asks about the sheets that are being printed" {
   tab = open_with(["1", "2"].map(without_picture))
   tab.click("Lock sheet 1")
   tab.click("Edit FIG. 2")
@@ -150,7 +150,7 @@ test "an older job's damaged artwork has a notice in its place, and Print says w
   expect tab.has_text(css("dialog"), "The artwork of FIG. 1 is damaged")
 }
 
-test "so has artwork that a tag turns out of shape, but not any that's only stretched" {
+test "older artwork gets a notice if a tag turns it out of shape, but not if it's just stretched" {
   set_time_limit(120s)
   tab = open_with_stored([
     png_of(800, 800), tagged(png_of(1200, 800), 6), tagged(png_of(800, 1200), 6),

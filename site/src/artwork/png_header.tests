@@ -36,6 +36,6 @@ test "no size or resolution makes reading a header panic" (
   _ = header_of(png_with([], across, down, per_metre))?.drawn_size(is_turned)
 }
 
-test "a file that was cut short isn't taken" {
+test "a PNG that was cut short isn't taken" {
   expect header_of(small_png()[..each(0..small_png().size - 4)]) is none
 }

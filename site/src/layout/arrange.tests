@@ -82,14 +82,14 @@ test "a fixed figure doesn't grow into spare room, and the others do" {
   expect outcome([fixed_at(85, half("1")), half("2")]) == "1@85 2@100"
 }
 
-test "nor is it shrunk to save a sheet" {
+test "a fixed figure isn't shrunk to save a sheet" {
   (one, two) = (drawn("1", 170.0, 140.0, lettering: 4.0), drawn("2", 170.0, 140.0, lettering: 4.0))
   expect outcome([one, two]) == "1@82 2@82"
   expect outcome([fixed_at(84, one), two]) == "1@84 2@80"
   expect outcome([fixed_at(85, one), two]) == "1@85 | 2@100"
 }
 
-test "it may be above the largest scale, and is turned or refused like any other" {
+test "a fixed figure may be above the largest scale, and is turned or refused like any other" {
   expect outcome([fixed_at(140, half("3"))]) == "turned 3@140"
   expect outcome([fixed_at(141, half("3"))])
     == "FIG. 3 doesn't fit a sheet. Its scale is fixed at 141%, making it 239.7 × 162.2 mm, and there is 170 × 254 mm for a figure and its caption."
@@ -97,7 +97,7 @@ test "it may be above the largest scale, and is turned or refused like any other
     .starts_with("FIG. 3 doesn't fit an upright sheet. Its scale is fixed at 120%")
 }
 
-test "it can't take lettering below the minimum" {
+test "a fixed scale can't take lettering below the minimum" {
   expect outcome([fixed_at(80, half("1"))]) == "1@80"
   expect outcome([fixed_at(79, half("1"))])
     == "FIG. 1 is fixed at 79%, but its lettering needs 80% to reach the minimum."
@@ -137,7 +137,7 @@ test "there are as few sheets as trying everything finds" (seed: u32) {
   expect sheet_count(brief) == plain_model.fewest_sheets(brief)
 }
 
-test "so there are under any limits" (seed: u32) {
+test "under any limits, there are as few sheets as trying everything finds" (seed: u32) {
   var dice = random.new(seed)
   for count in [2, 5, 9, 14] {
     brief = varied_brief(edit dice, count)

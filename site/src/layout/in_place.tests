@@ -32,7 +32,7 @@ test "a longer caption is centred 3 mm under its figure, and nothing else moves"
   expect sheet.placements[1].caption == Rect { left: 98.2, top: 282.0, width: 23.5, height: 5.0 }
 }
 
-test "so it is on a sideways sheet" {
+test "a longer caption is centred 3 mm under its figure on a sideways sheet" {
   sheet = amended(locked_with([drawn("2", 400.0, 100.0)]), it => renumber(edit it, 2, "100A"))
   expect sheet.placements[0].outline == Rect { left: 74.5, top: 34.0, width: 63.0, height: 252.0 }
   expect sheet.placements[0].caption == Rect { left: 140.5, top: 143.8, width: 5.0, height: 32.5 }
@@ -53,7 +53,7 @@ test "new artwork, lettering or a number needs approval, until it's put back" {
   expect not back.needs_approval() and back.looks_like(halves())
 }
 
-test "what never prints needs none" {
+test "a change to what never prints needs no approval" {
   sheet = amended(halves(), it => it.figures[0] = Figure {
     ..it.figures[0],
     title: "Latch",
@@ -105,7 +105,7 @@ test "a longer caption may not cross a margin, leave the paper or narrow the gap
   expect amended(sheet, it => renumber(edit it, 2, "2A")) fails Cause.caption_too_near(number("2A"))
 }
 
-test "nor may the tail of a J or a Q" {
+test "the tail of a new caption's J or Q may not cross a margin or narrow the gap" {
   tailed = each("8J", "8Q")
   expect amended(halves(), it => renumber(edit it, 9, "8K")).needs_approval()
   expect amended(halves(), it => renumber(edit it, 9, tailed)) fails Cause.caption_in_margin(
@@ -128,7 +128,7 @@ test "figures may change order, only if the sheet still reads in order" {
   expect amended(grid, it => renumber(edit it, 2, "3A")).figures().map(it => it.id) == [1, 3, 2, 4]
 }
 
-test "each other reason that it can't stay is told apart" {
+test "each cause of reopening a sheet, other than its captions, is told apart" {
   sheet = halves()
   expect amended(sheet, it => it.office.format.bottom = 9.0) fails Cause.format
   expect amended(sheet, it => it.office.gap = 8.1) fails Cause.gap

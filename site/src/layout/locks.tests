@@ -25,7 +25,7 @@ test "a late figure flows round a locked sheet" {
     == "1@100 2@100 | 2A@100 | 3@100 4@100 | 5@100 6@100"
 }
 
-test "nothing on a locked sheet can be changed, removed or come between" {
+test "a redo can't resize or remove a locked figure, or put another between two" {
   edited = "Sheet 2 is locked, and this would change FIG. 4 on it."
   expect redone(it => it.figures[3].width = 100.0) == edited
   expect redone(it => it.figures.retain(figure => figure.id != 4)) == edited
@@ -39,7 +39,7 @@ test "what never prints can be changed on a locked sheet" {
   }) == "1@100 2@100 | 3@100 4@100 | 5@100 6@100"
 }
 
-test "but a figure on a sideways one can't be told to stay upright" {
+test "a figure on a locked sideways sheet can't be told to stay upright" {
   var brief = Brief { figures: [drawn("1", 250.0, 100.0)] }
   var set = arrange(brief)
   set.set_locked(0, true)
@@ -103,7 +103,7 @@ test "a lock is blamed for views that would share a sheet at a smaller scale" {
     == "Sheet 2 is locked, and has FIG. 3 at 100%. FIG. 6 shares that scale, which is too large for its own sheet."
 }
 
-test "so it is when a late figure comes between those views" {
+test "a lock is blamed when a late figure crowds views that share a sheet and its scale" {
   var brief = likely_brief(583983370, 12)
   var set = arrange(brief)
   set.set_locked(0, true)
@@ -132,7 +132,7 @@ test "a locked sheet survives any late figure" (seed: u32, choice: u8, after: u8
   expect later.sheets.filter(sheet => sheet.is_locked) == [set.sheets[index]]
 }
 
-test "the rest take as few sheets as the locks allow, under any limits" (seed: u32) {
+test "the unlocked figures take as few sheets as the locks allow, under any limits" (seed: u32) {
   var dice = random.new(seed), brief = varied_brief(edit dice, 12)
   var set = arrange(brief) catch _ { return }
   for index in 0..set.sheets.size { set.set_locked(index, dice.below(3) == 0) }

@@ -23,7 +23,7 @@ test "a run fits just when trying every layout says so" (sides: [(Side, Side); 6
   }
 }
 
-test "the model's shortcut finds the same runs, with any gap" (
+test "the model's shortcut finds the same runs as trying every layout, with any gap" (
   sides: [(Side, Side); 6],
   tenths: u8,
 ) {

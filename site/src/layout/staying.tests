@@ -87,13 +87,13 @@ test "a link takes the scale that the most locked sheets have" {
   ]
 }
 
-test "or among equals, that of the earliest" {
+test "of scales that equally many locked sheets have, a link takes that of the earliest" {
   expect amended(locked_at([100, 90]), it => link_all(edit it))[0] == "1@100 | 2@100"
   expect amended(locked_at([85, 90, 100, 100, 90]), it => link_all(edit it))[0]
     == "1@90 | 2@90 | 3@90 | 4@90 | 5@90"
 }
 
-test "but not one at which a linked figure wouldn't fit, or couldn't be read" {
+test "a link takes no locked scale at which one of its figures wouldn't fit, or couldn't be read" {
   expect amended(locked_at([100, 100, 90]), it => {
     it.figures.push(drawn("4", 185.0, 260.0, lettering: 4.0))
     link_all(edit it)

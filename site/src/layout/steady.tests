@@ -46,7 +46,7 @@ test "a seen sheet stays if a figure is fixed at the scale that it has" {
   expect changes_between(sent, arrange(brief, baseline: sent)).is_empty()
 }
 
-test "or if it's cleared while a lock holds that scale" {
+test "a seen sheet stays if a fixed scale is cleared while a lock holds that scale" {
   var brief = Brief { figures: ["1", "2", "2A", "3", "4"].map(unshrinkable_half) }
   brief.links.push(Link { bond: :scale, ids: [1, 1002, 3] })
   brief.figures[0].fixed_scale = 100

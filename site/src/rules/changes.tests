@@ -35,7 +35,7 @@ test "one more sheet changes the total on all the others" {
   ]
 }
 
-test "a sheet that goes is listed too" {
+test "a sheet that goes is listed as withdrawn" {
   expect report(it => it.figures.retain(figure => figure.id != 2)) == [
     "Sheet 1, renumbered: 1/3 is now 1/2.",
     "Sheet 2, renumbered: 3/3 is now 2/2.",
@@ -43,7 +43,7 @@ test "a sheet that goes is listed too" {
   ]
 }
 
-test "a new caption or drawing counts, even where nothing moves" {
+test "a new caption or drawing lists its sheet, even where nothing moves" {
   expect report(it => it.figures[2].number = Number { whole: 4 })
     == ["Sheet 3, recaptioned: FIG. 4 was FIG. 3.", "Renumbered figures", "FIG. 3 is now FIG. 4"]
   expect report(it => it.figures[2].lettering = 6.5) == ["Sheet 3, redrawn: FIG. 3 is revised."]
@@ -91,7 +91,7 @@ test "a new figure doesn't pass for the one whose number it took" {
   ]
 }
 
-test "nor do two that look alike, when they trade numbers" {
+test "two figures that look alike don't pass for each other when they trade numbers" {
   expect report(it => (it.figures[0].id, it.figures[1].id) = (2, 1)) == [
     "Sheet 1, recaptioned: Was sheet 2. FIG. 1 was FIG. 2.",
     "Sheet 2, recaptioned: Was sheet 1. FIG. 2 was FIG. 1.",

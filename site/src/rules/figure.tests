@@ -4,7 +4,7 @@ test "a number reads back from its caption" (number: Number) {
 
 expect Number.parse(" fig 7b ") == Number { whole: 7, letter: 2 }
 
-test "other text isn't a number" {
+test "text that isn't 1 to 999, with at most one letter, isn't a figure's number" {
   expect Number.parse(each("", "A", "0", "1000", "-3", "7AB", "7.5", "7é", "FIG.")) is none
 }
 

@@ -9,7 +9,7 @@ fn stays_inside(figure: Figure) -> Bool {
 
 test "a sketch stays inside its outline" (figure: Figure) { expect stays_inside(figure) }
 
-test "so does that of a sliver" {
+test "the sketch of a sliver stays inside its outline" {
   for kind in Kind.all {
     expect stays_inside(Figure { ..drawn("1", 140.1, 0.7, lettering: 0.1), kind })
     expect stays_inside(Figure { ..drawn("1", 4.8, 1243.2, lettering: 0.1), kind })

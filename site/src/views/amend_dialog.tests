@@ -107,7 +107,7 @@ test "a link that no unlocking would help is refused for that, with no offer" {
   expect not tab.is_visible(amend)
 }
 
-test "the change can still be made by unlocking" {
+test "a change that gets an offer can still be made by unlocking" {
   tab = open_six_locked()
   remove(tab, 4)
   tab.click("Unlock sheet 2 now")

@@ -33,7 +33,7 @@ test "new artwork changes a sheet, so a locked one refuses it" {
   expect details(tab) == ["FIG. 1 is revised."]
 }
 
-test "another kind of file is turned down" {
+test "artwork that isn't a PNG is turned down" {
   tab = open_six()
   tab.click("Edit FIG. 1")
   attach(tab, "GIF89a".bytes)
@@ -106,13 +106,13 @@ test "artwork that states too large a size isn't given the old one" {
   expect tab.has_text(css(".remeasure"), "states a size of 18000 × 12000 mm")
 }
 
-test "a second try at the file still gives the outline that the figure had" {
+test "attaching artwork a second time still gives the outline that the figure had" {
   tab = replace_artwork(png_of(1800, 1200))
   attach(tab, png_of(each(1801, 2400), 1200))
   expect tab.has_text(css(".remeasure"), "the old outline was 120 × 80 mm")
 }
 
-test "half an outline is enough to empty the lettering" {
+test "a width or a height alone is enough for new artwork to empty the lettering" {
   (field, outline) = each(("Width (mm)", "150 mm wide"), ("Height (mm)", "150 mm high"))
   tab = open_six()
   tab.click("Add figure")
@@ -122,7 +122,7 @@ test "half an outline is enough to empty the lettering" {
   expect tab.has_text(css(".remeasure"), "the old outline was {outline}.")
 }
 
-test "a size that's typed afterwards is taken" {
+test "a size that's typed after attaching artwork is taken" {
   tab = replace_artwork(png_of(1800, 1200))
   describe_figure(tab, "1", "90", "60", "4")
   tab.click("Save and redo the rest")
@@ -146,7 +146,7 @@ test "the form refuses a height that's over 1% from the artwork's, and gives tha
   }
 }
 
-test "it does so even if no figure could be that high" {
+test "the form gives the height that suits the artwork, even if no figure could be that high" {
   tab = replace_artwork(png_of(10, 1000, per_metre: none))
   tab.type("Lettering (mm)", "3.2")
   expect tab.is_disabled("Save and redo the rest") and tab.has_text(css(".forecast"), "12000 mm")
@@ -163,7 +163,7 @@ test "artwork whose pixels aren't square has the shape that it states" {
   expect tab.is_visible("Make it 100 mm high")
 }
 
-test "a quarter turn swaps its sides, along with their resolutions" {
+test "a quarter turn swaps the artwork's sides, along with their resolutions" {
   tab = replace_artwork(tagged(png_of(1200, 400, per_metre: (10_000, 5000)), 8))
   expect measurements(tab) == "80.0/120.0/"
   tab.type("Width (mm)", "100")

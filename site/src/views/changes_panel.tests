@@ -20,7 +20,7 @@ test "a late figure's changes are listed, and marked on their sheets" {
   expect tab.texts(css(".sheet .verdict")) == ["renumbered", "new", "redrawn", "renumbered"]
 }
 
-test "the list is copied whole, and starts again once it's marked as sent" {
+test "the list of changes is copied whole, and starts again once it's marked as sent" {
   tab = open_six()
   tab.click("Track changes without locking")
   insert(tab, "7", "170", "240", "3.2")

@@ -40,7 +40,7 @@ test "when two tabs have forms open, the later save never takes back the earlier
   }
 }
 
-test "nor does it bring back a figure, or break a link" {
+test "a form that was left open doesn't take back another tab's removal or link" {
   slow = open_six()
   quick = open_tab("/")
   fill(slow, :title)

@@ -68,7 +68,7 @@ test "artwork of the same size is amended in place" {
   expect marked_sheets(tab) == ["Sheet 1"] and listed(tab) == ["Sheet 1 redrawn"]
 }
 
-test "so is lettering, unless it would be too small" {
+test "new lettering is amended in place, unless it would be too small" {
   tab = open_six_locked()
   tab.click("Edit FIG. 3")
   tab.type("Lettering (mm)", "3.2")

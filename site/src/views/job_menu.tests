@@ -31,7 +31,7 @@ test "a saved job opens in another browser, with its locks, changes and artwork"
   expect other.texts(css(".changes strong")) == ["Sheet 1"] and other.count(css("image")) == 1
 }
 
-test "some other file leaves the job as it was" {
+test "opening a file that isn't a job leaves the job as it was" {
   tab = open_six()
   open_file(tab, each(`{}`, "hello"))
   expect tab.has_text(css("dialog .danger"), "That isn't a job")
@@ -39,7 +39,7 @@ test "some other file leaves the job as it was" {
   expect drawn_sheets(tab) == "1 2 | 3 4 | 5 6"
 }
 
-test "the dialog says that it's reading, and a cancelled file leaves the job and Undo alone" {
+test "Open a file says that it's reading, and a cancelled file leaves the job and Undo alone" {
   tab = open_six()
   start_opening(tab, `{"version":1,"artwork":[],"job":{}}`)
   expect tab.is_visible("Reading the file. It will replace the job that's open.")
@@ -93,7 +93,7 @@ fn rescued(tab: BrowserTab) -> List<Text> {
   tab.downloads()[before..].map(file => file.text()).sorted()
 }
 
-test "it's offered just as it was, wherever any version kept it and whatever is done next" {
+test "an unreadable job is offered as it was, wherever it was kept and whatever is done next" {
   set_time_limit(5m)
   (area, key, text): (TabStorageArea, Str, Str) = each(
     (:unsent, "job", " \{ \"title\": \"Türangel 蝶番\",\r\n"),
@@ -114,7 +114,7 @@ test "it's offered just as it was, wherever any version kept it and whatever is 
   expect rescued(tab) == [text]
 }
 
-test "each of several is offered, and the warning has the one that it's about" {
+test "each of several unreadable jobs is offered, and the warning has the one that it's about" {
   set_time_limit(5m)
   tab = open_tab("/")
   var lost = List<Text>()

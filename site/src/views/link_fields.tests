@@ -85,7 +85,7 @@ test "a number that's left typed in Same scale as links that figure" {
   expect scales(tab) == ["82%", "82%", "100%"]
 }
 
-test "other text there stops the save, until the field is emptied" {
+test "text in a link's field that names no other figure stops the save, until it's emptied" {
   set_time_limit(120s)
   tab = edit_first_of_three()
   for typed in ["9", "hinge", "1", "2, 12"] {

@@ -18,7 +18,7 @@ test "each sheet's measurements are given, and it can be locked from there" {
   expect locked_sheets(tab) == ["Sheet 2"]
 }
 
-test "a sideways figure, its numerals and its caption are drawn to those measurements" {
+test "a sideways figure, its numerals and its caption are drawn to their sheet's measurements" {
   tab = open_two()
   outline = ["x", "y", "width", "height"].filter_map(
     name => tab.attribute(css(".sheet:last-child .outline"), name)

@@ -36,7 +36,7 @@ test "an amended sheet is marked and counted until it's approved, which can be u
   expect marked_sheets(tab) == ["Sheet 2"]
 }
 
-test "unlocking drops the mark, and locking approves the sheet as it is" {
+test "unlocking drops “Approve again”, and locking approves the sheet as it is" {
   tab = open_amended()
   tab.click("Unlock sheet 2")
   expect marked_sheets(tab) == ["Sheet 3"]
@@ -44,7 +44,7 @@ test "unlocking drops the mark, and locking approves the sheet as it is" {
   expect marked_sheets(tab) == ["Sheet 3"]
 }
 
-test "the mark outlasts Mark as sent, a new title and a reload, and is never printed" {
+test "“Approve again” outlasts Mark as sent, a new title and a reload, and is never printed" {
   tab = open_amended()
   tab.click("Mark as sent")
   tab.click("Edit FIG. 2")
