@@ -3,7 +3,7 @@
 // drawn. A figure that Print doesn't name has to have its whole drawing, in shape and turned as its
 // tag says. A sound one isn't named.
 import assert from "node:assert/strict";
-import { attach, namedByPrint, submit } from "./tools/artwork.mjs";
+import { attach, namedByPrint } from "./tools/artwork.mjs";
 import { withPage } from "./tools/browser.mjs";
 import { jobFile, pasteJob } from "./tools/jobs.mjs";
 import { chunk, disc, exif, isInk, pictureData, png, tagged } from "./tools/png.mjs";
@@ -134,7 +134,7 @@ await withPage(process.env.SITE, async page => {
     assert(reason === null || !sound.includes(it), `${it.name}: ${reason}`);
     if (reason === null) accepted.push(it);
     await page.fill("Lettering", "3.2");
-    await submit(page, reason === null ? "Insert and redo the rest" : "Cancel");
+    await page.submit(reason === null ? "Insert and redo the rest" : "Cancel");
   }
 
   assert.deepEqual(await findFaults(page, accepted, it => sound.includes(it)), [], "in the form");

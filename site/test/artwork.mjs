@@ -1,7 +1,7 @@
 #!/usr/bin/env node
 // Attaches and prints PNGs that are damaged, very large or tagged to be turned, at their real sizes.
 import assert from "node:assert/strict";
-import { attach, measurements, namedByPrint, submit } from "./tools/artwork.mjs";
+import { attach, measurements, namedByPrint } from "./tools/artwork.mjs";
 import { withPage } from "./tools/browser.mjs";
 import { jobFile, pasteJob } from "./tools/jobs.mjs";
 import { readPages } from "./tools/pdf.mjs";
@@ -21,7 +21,7 @@ await withPage(process.env.SITE, async page => {
     await page.edit(1);
     assert.match((await attach(page, file)) ?? "accepted", reason);
     assert.equal(await measurements(page), "150.0/100.0/4.0");
-    await submit(page, "Save and redo the rest");
+    await page.submit("Save and redo the rest");
     assert.deepEqual(await page.savedJob(), job);
   }
 
@@ -31,7 +31,7 @@ await withPage(process.env.SITE, async page => {
   await saysReading;
   assert.equal(await measurements(page), "210.0/297.0/");
   await page.fill("Lettering", "4");
-  await submit(page, "Save and redo the rest");
+  await page.submit("Save and redo the rest");
   assert.deepEqual(await namedByPrint(page), []);
   assert.deepEqual(await printedSizes(page), ["168.0 × 237.6"]);
 });
@@ -50,7 +50,7 @@ await withPage(process.env.SITE, async page => {
     assert.equal(await attach(page, file), null);
     assert.equal(await measurements(page), `${width}.0/${height}.0/`);
     await page.fill("Lettering", "3.2");
-    await submit(page, "Insert and redo the rest");
+    await page.submit("Insert and redo the rest");
     assert.deepEqual(await namedByPrint(page), []);
     assert.deepEqual(await printedSizes(page), [`${width}.0 × ${height}.0`]);
     assert.equal(Math.round(readPages(await page.printToPdf())[0].pictures[0].turn) + 0, turn);
@@ -74,6 +74,6 @@ await withPage(process.env.SITE, async page => {
   await page.edit(2);
   await attach(page, tagged(circle, 6));
   await page.fill("Lettering", "3.2");
-  await submit(page, "Amend the approved sheets");
+  await page.submit("Amend the approved sheets");
   assert.deepEqual(await namedByPrint(page), [1]);
 });

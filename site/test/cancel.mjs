@@ -10,13 +10,6 @@ import { png } from "./tools/png.mjs";
 
 const noise = (across, down) => png({ across, down, fill: row => randomFillSync(row) });
 const hasFigures = count => document.querySelectorAll(".sheet .figure").length === count;
-const isClosed = () => document.querySelector("dialog[open]") === null;
-
-async function startOpening(page, file) {
-  await page.click("Job");
-  await page.click("Open a file…");
-  await page.choose(file);
-}
 
 // A file of 60 MB, at its real speed.
 await withPage(process.env.SITE, async page => {
@@ -24,7 +17,7 @@ await withPage(process.env.SITE, async page => {
   const small = jobFile(await pasteJob(page, 2, "150, 100, 4"));
 
   const started = Date.now();
-  await startOpening(page, large);
+  await page.startOpening(large);
   await page.waitFor(hasFigures, 30);
   const ample = 1.5 * (Date.now() - started);
 
@@ -33,11 +26,11 @@ await withPage(process.env.SITE, async page => {
   const six = await page.savedJob();
   const shown = [];
   for (const cancel of [() => page.click("Cancel"), () => page.pressEscape()]) {
-    await startOpening(page, large);
+    await page.startOpening(large);
     await sleep(1000);
     shown.push(await page.run(() => document.querySelector("dialog[open]").innerText));
     await cancel();
-    await page.waitFor(isClosed);
+    await page.waitForDialogToClose();
   }
 
   await page.click("Add figure");
@@ -54,7 +47,7 @@ await withPage(process.env.SITE, async page => {
   await page.reload();
   assert.deepEqual(await page.savedJob(), six);
 
-  await startOpening(page, large);
+  await page.startOpening(large);
   await sleep(1000);
   await page.click("Cancel");
   await page.openFile(small);

@@ -54,7 +54,7 @@ await withPage(process.env.SITE, async page => {
   }
 
   async function expectNoChange(what) {
-    await page.waitFor(() => document.querySelector("dialog[open]") === null);
+    await page.waitForDialogToClose();
     await page.click("Add figure");
     await sleep(500);
     const width = await page.run(() => document.querySelector("dialog[open] [inputmode=decimal]")?.value);

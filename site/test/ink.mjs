@@ -3,6 +3,7 @@
 // caption, and holds that to the margins and the gap. Lengths are in tenths of a millimetre.
 import assert from "node:assert/strict";
 import { withPage } from "./tools/browser.mjs";
+import { jobFile, pasteList, withFigures } from "./tools/jobs.mjs";
 
 const margins = { left: 250, top: 250, right: 1950, bottom: 2870 };
 const gap = 80;
@@ -16,25 +17,17 @@ const fullSheets = [
   "101, 30, 246, 3.2", "101Q, 132, 244.5, 3.2", "102Q, 254, 160.5, 3.2",
 ];
 
-async function submit(page, button) {
-  await page.click(button);
-  await page.waitFor(() => document.querySelector("dialog[open]") === null);
-}
-
 // Each figure gets some sketch, and one that's narrow names artwork that isn't there.
 async function makeJob(page, captionHeight, lines) {
-  await page.openFile(JSON.stringify({ version: 1, job: {}, artwork: [] }));
+  await page.openFile(jobFile({}));
   await page.click("Limits");
   await page.fill("Caption height", captionHeight);
-  await submit(page, "Apply and redo");
-  await page.click("Paste a list");
-  await page.fill("Number, width", lines.join("\n"));
-  await submit(page, "Add and arrange");
-  await page.openFile(JSON.stringify({ version: 1, job: await page.savedJob(), artwork: [] }, (_, value) => {
-    if (!value?.lettering) return value;
-    const artwork = value.width <= 30 ? { digest: "lost", across: 1, down: 1 } : null;
-    return { ...value, kind: kinds[value.id % kinds.length], artwork };
+  await page.submit("Apply and redo");
+  const job = withFigures(await pasteList(page, lines), ({ id, width }) => ({
+    kind: kinds[id % kinds.length],
+    artwork: width <= 30 ? { digest: "lost", across: 1, down: 1 } : null,
   }));
+  await page.openFile(jobFile(job));
 }
 
 // Shows just one part of one sheet, at ten pixels to the millimetre. Returns roughly where it is.

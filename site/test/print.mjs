@@ -2,29 +2,20 @@
 // Prints the built page to PDF on each paper, and measures that against the set that was checked.
 // A page test can't, since it doesn't see the size of a printed page or its margins.
 import assert from "node:assert/strict";
-import { createHash } from "node:crypto";
 import { readFileSync } from "node:fs";
 import { withPage } from "./tools/browser.mjs";
+import { jobFile } from "./tools/jobs.mjs";
 import { readPages } from "./tools/pdf.mjs";
+import { disc, png } from "./tools/png.mjs";
 
 const papers = { a4: { width: 210, height: 297 }, letter: { width: 215.9, height: 279.4 } };
 const notice = "No artwork";
 
-const png = "iVBORw0KGgoAAAANSUhEUgAAAAMAAAACCAAAAAC4HznGAAAACXBIWXMAAAAUAAAA"
-  + "FAFcjIF8AAAAEElEQVR42mNg0AhgSOnZAgAFgAIdxR9S/wAAAABJRU5ErkJggg==";
-
 // Every figure gets artwork but FIG. 5, which only has a sketch. Nothing is locked.
-function jobFile() {
-  const file = JSON.parse(readFileSync(new URL("../src/golden/hinge.json", import.meta.url)));
-  const artwork = { digest: createHash("sha256").update(png, "base64").digest("hex"), across: 3, down: 2 };
-  return JSON.stringify({ ...file, artwork: [png] }, (key, value) => {
-    if (key === "is_locked") return false;
-    return value.lettering && value.id !== 5 ? { ...value, artwork } : value;
-  });
-}
-
 async function openJob(page) {
-  await page.openFile(jobFile());
+  const text = readFileSync(new URL("../src/golden/hinge.json", import.meta.url));
+  const { job } = JSON.parse(text, (key, value) => (key === "is_locked" ? false : value));
+  await page.openFile(jobFile(job, [png(disc(3, 2))], figure => (figure.id === 5 ? null : 0)));
   await page.waitFor(() => document.querySelectorAll(".sheet image").length === 5);
 }
 
@@ -112,8 +103,7 @@ await withPage(process.env.SITE, async page => {
     await page.click("Print");
     await page.waitFor(() => document.querySelector("dialog[open]") !== null);
     assert.equal(await page.run(() => window.prints), 0, "nothing is printed before a yes");
-    await page.click(answer);
-    await page.waitFor(() => document.querySelector("dialog[open]") === null);
+    await page.submit(answer);
   }
   await page.waitFor(() => window.prints === 1);
 

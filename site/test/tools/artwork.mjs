@@ -17,11 +17,6 @@ export async function attach(page, png) {
   return page.run(() => document.querySelector("dialog .danger[role=alert]")?.textContent ?? null);
 }
 
-export async function submit(page, button) {
-  await page.click(button);
-  await page.waitFor(() => document.querySelector("dialog[open]") === null);
-}
-
 // Once the artwork has loaded, presses Print, and returns the numbers of the figures that it names.
 export async function namedByPrint(page, button = "Print") {
   await page.waitFor(() => !document.querySelector(".sheets").textContent.includes("not loaded"));
@@ -30,6 +25,6 @@ export async function namedByPrint(page, button = "Print") {
   await page.waitFor(() => window.hasPrinted || document.querySelector("dialog[open]") !== null);
   const question = await page.run(() => document.querySelector("dialog[open] h2")?.textContent);
   if (!question) return [];
-  await submit(page, "Cancel");
+  await page.submit("Cancel");
   return question.match(/\d+/g).map(Number);
 }

@@ -152,16 +152,25 @@ class Page {
     await this.waitFor(() => !window.isStale && document.querySelector(".top-bar") !== null);
   }
 
-  async openFile(text) {
+  waitForDialogToClose() {
+    return this.waitFor(() => document.querySelector("dialog[open]") === null);
+  }
+
+  // Presses a button that closes its dialog.
+  async submit(button) {
+    await this.click(button);
+    await this.waitForDialogToClose();
+  }
+
+  async startOpening(file) {
     await this.click("Job");
     await this.click("Open a file…");
-    await this.waitFor(text => {
-      const [field, chosen] = [document.querySelector("dialog input[type=file]"), new DataTransfer()];
-      chosen.items.add(new File([text], "job.json"));
-      field.files = chosen.files;
-      return field.dispatchEvent(new Event("change", { bubbles: true }));
-    }, text);
-    await this.waitFor(() => document.querySelector("dialog[open]") === null);
+    await this.choose(file);
+  }
+
+  async openFile(file) {
+    await this.startOpening(file);
+    await this.waitForDialogToClose();
   }
 
   // Stet puts the name of the storage area before the key.
